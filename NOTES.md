@@ -1,0 +1,15 @@
+# Notes
+
+## Open questions
+1. **Should a stage also change the rated top-oil rise?** SPEC.md has a stage step only the oil exponent and the time constant, and the program does just that. But above nameplate a larger exponent means hotter oil, so holding a stage off can *lengthen* the allowed duration, which real fans wouldn't do. The screen warns whenever a stage stays off.
+2. **What are an exponent's "stated bounds"?** SPEC.md states none. Oil and winding exponents have to be from 0.6 to 1, which covers the IEEE and IEC loading guides' values, with room for measured ones.
+3. **How does the load reach the overload?** If it jumped, every stage would engage at time zero. So it climbs in a straight line from a steady earlier load, over a time that the engineer sets, which may be zero.
+4. **Does anything but the hot spot end an overload?** SPEC.md names only its limit, so there's none on the top oil or on the loss of life.
+
+## Rules that must always hold
+1. When a stage switches, the temperature rises carry over unchanged. Only their rates change.
+2. I'm never allowed to run past the time at which the hot spot first reaches its limit.
+3. A unit's stages are accepted only if their switching loads strictly increase and every exponent is within its bounds. That stays so when I move a switching point.
+4. A plot's time grid starts at zero, is evenly spaced in whole seconds, and includes the moment each stage engages.
+5. The curve and the figures on the screen are for the unit and the settings on the screen, never for earlier ones.
+6. No unit in the fleet file goes missing. If one can't be used, I'm told why.
