@@ -1,0 +1,58 @@
+// A transformer's fan and pump stages, and the rule for which lists of them are accepted.
+
+pub type Percent = Decimal(2)
+
+// A load, as a percentage of the nameplate rating.
+pub type Load = Percent where 0 <= it <= 300, "must be from 0 to 300"
+
+pub type Exponent = F64 where 0.6 <= it <= 1.0, "must be from 0.6 to 1"
+pub type TimeConstant = F64 where it > 0.0, "must be above 0"
+
+// How the oil responds to load while one stage, or none, is the highest that's running.
+pub data Cooling { oil_exponent: Exponent, oil_minutes: TimeConstant }
+
+pub type Equipment = fan | pump
+pub data Stage { equipment: Equipment, switching_load: Load, cooling: Cooling }
+
+// The stage at `index` doesn't switch on at a higher load than the one before it.
+pub data OutOfOrder { index: Size }
+
+spec fn strictly_increase(stages: [Stage]) -> Bool {
+  every i in 1..stages.size { stages[i - 1].switching_load < stages[i].switching_load }
+}
+
+pub type Stages { pub readonly list: List<Stage> }
+  claim strictly_increase(@list)
+  claim every stage in @list { 0.6 <= stage.cooling.oil_exponent <= 1.0 }
+
+pub fn Stages.accept(take list: List<Stage>) -> Stages {
+  claim succeeds == strictly_increase(old list)
+  claim if succeeds { identical(result.list, old list) }
+
+  for index in 1..list.size {
+    if list[index].switching_load <= list[index - 1].switching_load { fail OutOfOrder { index } }
+  }
+
+  Stages { list }
+}
+
+// Returns false, and changes nothing, if the stage would meet or pass one of its neighbors.
+pub fn Stages.move(edit self, index: Size, switching_load: Load) -> Bool {
+  require index < @list.size
+
+  claim result
+    == ((index == 0 or (old @list)[index - 1].switching_load < switching_load)
+      and (index == @list.size - 1 or switching_load < (old @list)[index + 1].switching_load))
+  claim @list.size == (old @list).size
+  claim every i, stage in old @list {
+    identical(
+      @list[i],
+      if result and i == index { Stage { ..stage, switching_load } } else { stage },
+    )
+  }
+
+  if @list.get(index - 1) is some(below) and switching_load <= below.switching_load { return false }
+  if @list.get(index + 1) is some(above) and switching_load >= above.switching_load { return false }
+  @list[index].switching_load = switching_load
+  true
+}
