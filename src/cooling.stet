@@ -6,7 +6,7 @@ pub type Percent = Decimal(2)
 pub type Load = Percent where 0 <= it <= 300, "must be from 0 to 300"
 
 pub type Exponent = F64 where 0.6 <= it <= 1.0, "must be from 0.6 to 1"
-pub type TimeConstant = F64 where it > 0.0, "must be above 0"
+pub type TimeConstant = F64 where it > 0.0 and it.is_finite(), "must be a number above 0"
 
 // How the oil responds to load while one stage, or none, is the highest that's running.
 pub data Cooling { oil_exponent: Exponent, oil_minutes: TimeConstant }

@@ -1,0 +1,92 @@
+import ./samples { header, row, three_stages }
+
+fn refusal(line: Str) -> Text? {
+  if parse(header + line)[0].reading is :refused(reason) { reason } else { none }
+}
+
+fn stage_refusal(stages: Str) -> Text? { refusal(row("Alder", "T-1", stages)) }
+
+test "each column reaches its field" {
+  entries =
+    parse(header + "Alder , T-1,40,50,25,4.5,0.7,6,140,0.8,180,Fan 62.5 0.9 150;pump 99 1 90")
+  stages = Stages.accept([
+    Stage {
+      equipment: :fan,
+      switching_load: 62.5,
+      cooling: Cooling { oil_exponent: 0.9, oil_minutes: 150.0 },
+    },
+    Stage {
+      equipment: :pump,
+      switching_load: 99,
+      cooling: Cooling { oil_exponent: 1.0, oil_minutes: 90.0 },
+    },
+  ])
+  unit = Unit {
+    rating_mva: 40.0,
+    top_oil_rise: 50.0,
+    hot_spot_rise: 25.0,
+    loss_ratio: 4.5,
+    winding_exponent: 0.7,
+    winding_minutes: 6.0,
+    hot_spot_limit: 140.0,
+    natural_cooling: Cooling { oil_exponent: 0.8, oil_minutes: 180.0 },
+    stages,
+  }
+
+  expect entries == [Entry { line: 2, station: "Alder", serial: "T-1", reading: :accepted(unit) }]
+}
+
+test "a spreadsheet's export is read, whatever its other columns" {
+  text = "\u{feff}Owner,{header.upper_ascii()}Us,{row(`"Alder, North"`, "T-1", "")}"
+  entries = parse(text.replace("\n", "\r\n"))
+  expect entries[0].station == "Alder, North" and entries[0].reading is :accepted(_)
+}
+
+test "switching loads have to strictly increase" {
+  expect stage_refusal(each("", "fan 0 0.6 1", three_stages)) is none
+  expect stage_refusal(each("fan 80 0.9 150; pump 80 1 90", "fan 80 0.9 150; pump 70 1 90"))
+    == "stage 2: its switching load must be above stage 1's"
+}
+
+test "a stage's exponent has to be within its bounds" {
+  expect stage_refusal("fan 80 0.9 150; pump 90 {each("0.59", "1.01", "nan", "x")} 90")
+    == "stage 2: its exponent must be from 0.6 to 1"
+}
+
+test "a malformed stage is refused" {
+  expect stage_refusal("fan 80 0.9") == "stage 1: expected four words, as in fan 70 0.9 150"
+  expect stage_refusal("mist 80 0.9 150") == "stage 1: it must begin with fan or pump"
+  expect stage_refusal("fan 80 0.9 {each("0", "inf", "1e999")}")
+    == "stage 1: its time constant must be above 0"
+  expect stage_refusal("fan {each("-1", "301", "70.123")} 0.9 150")
+    == "stage 1: its load must be from 0 to 300, with 2 decimals at most"
+}
+
+test "a bad constant is refused by its column's name" {
+  expect refusal("A,1,40,50,25,4.5,1.1,6,140,0.8,180,") == "winding_exponent: must be from 0.6 to 1"
+  expect refusal("A,1,40,50,25,4.5,0.8,6,140,0.5,180,") == "oil_exponent: must be from 0.6 to 1"
+  expect refusal("A,1,40,50,25,4.5,0.8,6,1400,0.8,180,")
+    == "hot_spot_limit: must be above 0 and at most 250"
+  expect refusal("A, ,40,50,25,4.5,0.8,6,140,0.8,180,") == "serial: can't be blank"
+  reason = refusal("A,1,40,50,25,4.5,0.8,6,140,0.8,{each("", "0", "inf", "NaN", "1e999")},")
+  expect reason is some(text) and text.starts_with("oil_minutes: ")
+}
+
+test "every row is listed, and a bad one doesn't affect the others" (are_good: List<Bool>) {
+  var text = copy header
+  for index, is_good in are_good {
+    text.add(row("Alder", "T-{index}", if is_good { three_stages } else { "fan" }))
+  }
+
+  entries = parse(text)
+  expect entries.map(entry => entry.reading is :accepted(_)) == are_good
+  for index, entry in entries {
+    expect entry.serial == "T-{index}" and entry.line == index + 2
+  }
+}
+
+test "a file that isn't a fleet's table fails as a whole" {
+  expect parse("") fails MissingColumn { name: "station" }
+  expect parse(header.replace(",stages", "")) fails MissingColumn { name: "stages" }
+  expect parse(header + "Alder,T-1\n") fails csv.ParseError { line: 2, kind: :wrong_cell_count }
+}
