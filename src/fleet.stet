@@ -7,6 +7,8 @@ import ./unit { HotSpotLimit, LossRatio, Rating, RatedRise, Unit }
 pub data Entry { line: Size, station: Text, serial: Text, reading: Reading }
 pub type Reading = accepted(Unit) | refused(Text)
 
+pub fn Entry.name(self) -> Text { "{@station}  {@serial}" }
+
 pub data MissingColumn { name: Text }
 
 type Name = Text where not it.is_empty(), "can't be blank"

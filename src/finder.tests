@@ -1,0 +1,48 @@
+import ./samples { header, row }
+
+fn finder_of(names: [(Str, Str)]) -> Finder {
+  var text = copy header
+  for (station, serial) in names { text.add(row(station, serial, "")) }
+  Finder.new(fleet.parse(text))
+}
+
+fn Finder.serials(self) -> List<Text> { @matches.value.map(index => @entries[index].serial) }
+
+fn found(typed: Str) -> List<Text> {
+  var finder = finder_of([
+    ("OAK RIDGE", "W-551"),
+    ("Elm", "T-100"),
+    ("Hawthorn Crossing", "T-10"),
+    ("Peñasco", "G-77"),
+  ])
+  finder.search(typed)
+  finder.serials()
+}
+
+test "with nothing typed, every unit is listed in the file's order" {
+  expect found(each("", " ")) == ["W-551", "T-100", "T-10", "G-77"]
+}
+
+test "parts of a station and a serial match in any order, case or accent" {
+  expect found(each("oak", "Oak", "okrdg", "551", "55 ridge")) == ["W-551"]
+  expect found(each("penas", "PEÑ")) == ["G-77"]
+  expect found("oak 77").is_empty()
+}
+
+test "a serial that's typed in full comes first" { expect found("t-10") == ["T-10", "T-100"] }
+
+test "a new search selects its best match" {
+  var finder = finder_of([("Elm", "1"), ("Ash", "2"), ("Ash", "3")])
+  finder.select(2)
+  finder.search("ash")
+  expect finder.at(finder.selected)?.serial == "2" and finder.at(2) is none
+}
+
+test "no match is dropped from a fleet of thousands" {
+  serials = List.filled_by(3000, index => "T-{index}")
+  var finder = finder_of(serials.map(serial => ("Elm", serial[..])))
+  finder.search("elm")
+  expect finder.match_count() == 3000
+  finder.search("elm 2741")
+  expect finder.serials() == ["T-2741"]
+}
