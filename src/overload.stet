@@ -1,0 +1,63 @@
+// A proposed overload: how the load climbs, and when that switches each stage on.
+import ./cooling { Load }
+
+// Time is counted in whole seconds from when the load starts to climb, for one day.
+pub const horizon = 24 * 3600
+pub type Second = Int where 0 <= it <= horizon
+
+pub type Ambient = Int where -60 <= it <= 60    // °C
+pub type LoadBefore = Int where 0 <= it <= 100  // percent of nameplate
+pub type Level = Int where 100 <= it <= 300     // percent of nameplate
+pub type RampMinutes = Int where 0 <= it <= 720
+
+// The load has long been steady at `load_before`. It climbs in a straight line to `level`, and
+// stays there.
+pub data Overload {
+  ambient: Ambient = 35,
+  level: Level = 140,
+  load_before: LoadBefore = 70,
+  ramp_minutes: RampMinutes = 30,
+}
+
+pub type Engagement = already_on | at(Second) | stays_off
+
+pub fn Overload.ramp_seconds(self) -> Second { @ramp_minutes * 60 }
+
+// Returns the load as a multiple of the nameplate rating.
+pub fn Overload.load_at(self, second: Second) -> F64 {
+  if second >= @ramp_seconds() { return F64(@level) / 100.0 }
+  F64(@scaled_ramp_load(second)) / F64(100 * @ramp_seconds())
+}
+
+// The load partway up the ramp, in percent, times the ramp's length. It's a whole number, so
+// rounding can't move a switching moment.
+fn Overload.scaled_ramp_load(self, second: Second) -> Int {
+  @load_before * @ramp_seconds() + (@level - @load_before) * second
+}
+
+pub fn Overload.starts_with(self, load: Load) -> Bool { load <= Load(@load_before) }
+
+pub fn Overload.has_reached(self, load: Load, second: Second) -> Bool {
+  if second >= @ramp_seconds() { return load <= Load(@level) }
+  load.units * @ramp_seconds() <= 100 * @scaled_ramp_load(second)
+}
+
+// Returns when a stage with this switching load engages.
+pub fn Overload.engagement(self, load: Load) -> Engagement {
+  // The moment that's reported is the first second at which the load is high enough.
+  claim every second: Second {
+    @has_reached(load, second) == match result {
+      :already_on => true
+      :at(moment) => second >= moment
+      :stays_off => false
+    }
+  }
+
+  claim (result is :already_on) == @starts_with(load)
+  claim if result is :at(moment) { moment <= @ramp_seconds() }
+
+  if @starts_with(load) { return :already_on }
+  if load > Load(@level) { return :stays_off }
+  climb_needed = load.units - 100 * @load_before
+  :at((climb_needed * @ramp_seconds()).ceil_div(100 * (@level - @load_before)))
+}

@@ -1,0 +1,28 @@
+const ramp = Overload { load_before: 70, level: 140, ramp_minutes: 30 }
+
+test "the load climbs in a straight line, and then holds" {
+  expect ramp.load_at(0) == 0.7 and ramp.load_at(900) == 1.05
+  expect ramp.load_at(each(1800, 1801, horizon)) == 1.4
+}
+
+test "a stage engages at the first whole second when the load has reached its switching load" {
+  expect ramp.engagement(105) == :at(900)
+  expect ramp.engagement(80) == :at(258)  // The load passes 80 % after 257.1 seconds.
+  expect ramp.engagement(70.01) == :at(1)
+  expect ramp.engagement(140) == :at(1800)
+}
+
+test "a stage outside the ramp's loads doesn't switch" {
+  expect ramp.engagement(each(0, 70)) == :already_on
+  expect ramp.engagement(140.01) == :stays_off
+}
+
+test "a sudden overload engages its stages at time zero" {
+  sudden = Overload { ..ramp, ramp_minutes: 0 }
+  expect sudden.load_at(0) == 1.4 and sudden.engagement(each(71, 140)) == :at(0)
+}
+
+test "a load that stays at nameplate switches nothing" {
+  flat = Overload { load_before: 100, level: 100 }
+  expect flat.engagement(100) == :already_on and flat.engagement(100.01) == :stays_off
+}
