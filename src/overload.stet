@@ -21,6 +21,14 @@ pub data Overload {
 
 pub type Engagement = already_on | at(Second) | stays_off
 
+pub spec fn Engagement.is_running_at(self, second: Int) -> Bool {
+  match self {
+    :already_on => true
+    :at(moment) => second >= moment
+    :stays_off => false
+  }
+}
+
 pub fn Overload.ramp_seconds(self) -> Second { @ramp_minutes * 60 }
 
 // Returns the load as a multiple of the nameplate rating.
@@ -45,14 +53,7 @@ pub fn Overload.has_reached(self, load: Load, second: Second) -> Bool {
 // Returns when a stage with this switching load engages.
 pub fn Overload.engagement(self, load: Load) -> Engagement {
   // The moment that's reported is the first second at which the load is high enough.
-  claim every second: Second {
-    @has_reached(load, second) == match result {
-      :already_on => true
-      :at(moment) => second >= moment
-      :stays_off => false
-    }
-  }
-
+  claim every second: Second { @has_reached(load, second) == result.is_running_at(second) }
   claim (result is :already_on) == @starts_with(load)
   claim if result is :at(moment) { moment <= @ramp_seconds() }
 

@@ -1,0 +1,102 @@
+// The temperature rises through an overload, by the exponential model of IEEE C57.91, clause 7.
+import ./cooling { Cooling, TimeConstant }
+import ./overload { Overload, Second, horizon }
+import ./unit { Unit }
+
+// The top oil's rise is over the ambient air, and the hot spot's is over the top oil.
+pub data Rises { top_oil: F64, hot_spot: F64 }
+
+Rises is vector
+
+fn Rises.times(self, other: Rises) -> Rises {
+  Rises { top_oil: @top_oil * other.top_oil, hot_spot: @hot_spot * other.hot_spot }
+}
+
+pub fn Rises.hot_spot_over_ambient(self) -> F64 { @top_oil + @hot_spot }
+
+// Where the rises are heading, and the share of the way there that each covers in a second. This is
+// all that a stage can change.
+data Drive { ultimate: Rises, share: Rises }
+
+fn Rises.after_second(self, drive: Drive) -> Rises { self + (drive.ultimate - self) * drive.share }
+
+// `rises[n]` is the state after n seconds. Stages engage at whole seconds, so a grid of every
+// second holds each of those moments, wherever the switching points are moved.
+pub type Curve { pub readonly rises: List<Rises> }
+  claim @rises.size == horizon + 1
+
+pub fn Curve.new(unit: Unit, overload: Overload) -> Curve {
+  // Each second starts from exactly the rises that the last one ended with, even if a stage has
+  // switched between them.
+  claim identical(result.rises[0], starting_rises(unit, overload))
+  claim every second in 0..horizon {
+    identical(
+      result.rises[second + 1],
+      result.rises[second].after_second(drive_during(unit, overload, second)),
+    )
+  }
+
+  var rises: List<Rises> = [starting_rises(unit, overload)]
+
+  // Nothing about the drive changes once the ramp is over.
+  held = drive_during(unit, overload, overload.ramp_seconds())
+  for second in 0..horizon {
+    invariant rises.size == second + 1 and identical(rises[0], starting_rises(unit, overload))
+    invariant every done in 0..second {
+      identical(rises[done + 1], rises[done].after_second(drive_during(unit, overload, done)))
+    }
+
+    drive = if second < overload.ramp_seconds() {
+      drive_during(unit, overload, second)
+    } else {
+      held
+    }
+
+    rises.push(rises[second].after_second(drive))
+  }
+
+  Curve { rises }
+}
+
+fn starting_rises(unit: Unit, overload: Overload) -> Rises {
+  running = unit.stages.list.partition_point(stage => overload.starts_with(stage.switching_load))
+  ultimate_rises(unit, cooling_with(unit, running), F64(overload.load_before) / 100.0)
+}
+
+fn drive_during(unit: Unit, overload: Overload, second: Second) -> Drive {
+  require second < horizon
+
+  cooling = cooling_with(unit, stages_running(unit, overload, second))
+  Drive {
+    // The load is highest at the end of the second, so this errs on the hot side.
+    ultimate: ultimate_rises(unit, cooling, overload.load_at(second + 1)),
+    share: Rises {
+      top_oil: share_per_second(cooling.oil_minutes),
+      hot_spot: share_per_second(unit.winding_minutes),
+    },
+  }
+}
+
+fn stages_running(unit: Unit, overload: Overload, second: Second) -> Size {
+  // The curve switches each stage at the very moment that's reported for it.
+  claim every index, stage in unit.stages.list {
+    (index < result) == overload.engagement(stage.switching_load).is_running_at(second)
+  }
+
+  unit.stages.list.partition_point(stage => overload.has_reached(stage.switching_load, second))
+}
+
+fn cooling_with(unit: Unit, running: Size) -> Cooling {
+  if running == 0 { unit.natural_cooling } else { unit.stages.list[running - 1].cooling }
+}
+
+// The rises that this load would settle at. `load` is a multiple of the nameplate rating.
+fn ultimate_rises(unit: Unit, cooling: Cooling, load: F64) -> Rises {
+  relative_loss = (load * load * unit.loss_ratio + 1.0) / (unit.loss_ratio + 1.0)
+  Rises {
+    top_oil: unit.top_oil_rise * relative_loss.pow(cooling.oil_exponent),
+    hot_spot: unit.hot_spot_rise * load.pow(2.0 * unit.winding_exponent),
+  }
+}
+
+fn share_per_second(minutes: TimeConstant) -> F64 { -(-1.0 / (60.0 * minutes)).expm1() }

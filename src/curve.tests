@@ -1,0 +1,53 @@
+import ./model
+import ./samples { three_stages, unit_with }
+
+test "at nameplate load, the rises stay at their rated values" {
+  curve = Curve(unit_with(three_stages), Overload { load_before: 100, level: 100 })
+  expect curve.rises.all(rises => rises == Rises { top_oil: 50.0, hot_spot: 25.0 })
+}
+
+test "a sudden overload follows the loading guide's closed form" {
+  curve = Curve(unit_with("fan 110 0.9 120"), Overload { level: 150, ramp_minutes: 0 })
+
+  // The oil heads from 50 (3.205 / 5.5)^0.8 = 32.460 for 50 (11.125 / 5.5)^0.9 = 94.257, and the
+  // hot spot from 25 (0.7)^1.6 = 14.129 for 25 (1.5)^1.6 = 47.828. One time constant covers 63.212
+  // %.
+  expect curve.rises[0].top_oil.is_near(32.460, 0.001)
+  expect curve.rises[120 * 60].top_oil.is_near(71.523, 0.001)
+  expect curve.rises[0].hot_spot.is_near(14.129, 0.001)
+  expect curve.rises[6 * 60].hot_spot.is_near(35.431, 0.001)
+}
+
+test "when a stage engages, the rises carry over and only the rate changes" {
+  overload = Overload { load_before: 70, level: 140, ramp_minutes: 30 }
+  without = Curve(unit_with(""), overload).rises
+  staged = Curve(unit_with("pump 105 1.0 60"), overload).rises
+  expect overload.engagement(105) == :at(900)
+  expect staged[..=900] == without[..=900]
+
+  // The time constant falls from 180 minutes to 60, and the oil heads a little higher.
+  speedup = (staged[901] - staged[900]).top_oil / (without[901] - without[900]).top_oil
+  expect 3.0 < speedup < 3.3
+  expect staged[901].hot_spot == without[901].hot_spot
+}
+
+test "the curve agrees with the plain model, and is never cooler" (overload: Overload) {
+  unit = unit_with(three_stages)
+  curve = Curve(unit, overload)
+  expected = model.points(unit, overload, 13 * 3600)
+
+  // Each second is heated at its final load, so the curve may run up to a second ahead.
+  for second in 0..expected.size - 1 by 7 {
+    (now, next, rises) = (expected[second], expected[second + 1], curve.rises[second])
+    expect now.top_oil - 0.001 <= rises.top_oil <= next.top_oil + 0.001
+    expect now.hot_spot - 0.001 <= rises.hot_spot_over_ambient() <= next.hot_spot + 0.001
+  }
+}
+
+test "no accepted unit has a rise that's negative or isn't finite" (
+  unit: Unit,
+  overload: Overload,
+) {
+  curve = Curve(unit, overload)
+  expect curve.rises.all(rises => 0.0 <= rises.top_oil < 2000.0 and 0.0 <= rises.hot_spot < 2000.0)
+}
