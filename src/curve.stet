@@ -1,6 +1,6 @@
 // The temperature rises through an overload, by the exponential model of IEEE C57.91, clause 7.
 import ./cooling { Cooling, TimeConstant }
-import ./overload { Overload, Second, horizon }
+import ./overload { Ambient, Overload, Second, horizon }
 import ./unit { Unit }
 
 // The top oil's rise is over the ambient air, and the hot spot's is over the top oil.
@@ -13,6 +13,10 @@ fn Rises.times(self, other: Rises) -> Rises {
 }
 
 pub fn Rises.hot_spot_over_ambient(self) -> F64 { @top_oil + @hot_spot }
+
+pub fn Rises.hot_spot_celsius(self, ambient: Ambient) -> F64 {
+  F64(ambient) + @hot_spot_over_ambient()
+}
 
 // Where the rises are heading, and the share of the way there that each covers in a second. This is
 // all that a stage can change.

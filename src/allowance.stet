@@ -1,0 +1,61 @@
+// How long an overload may last, and how much of the insulation's life that uses up.
+import ./curve { Curve }
+import ./overload { Ambient, Second, horizon }
+
+pub type Allowance =
+  | no_time        // The hot spot is at its limit before the overload begins.
+  | until(Second)  // The hot spot reaches its limit one second after this.
+  | whole_day      // The hot spot stays below its limit up to the horizon.
+
+pub fn Allowance.seconds(self) -> Second {
+  match self {
+    :no_time => 0
+    :until(second) => second
+    :whole_day => horizon
+  }
+}
+
+spec fn is_below_limit(curve: Curve, ambient: Int, limit: F64, second: Second) -> Bool {
+  F64(ambient) + (curve.rises[second].top_oil + curve.rises[second].hot_spot) < limit
+}
+
+pub fn find(curve: Curve, ambient: Ambient, limit: F64) -> Allowance {
+  // The allowed duration never goes past a moment when the hot spot is at its limit.
+  claim every second in 0..=horizon {
+    is_below_limit(curve, ambient, limit, second) or result.seconds() <= max(second - 1, 0)
+  }
+
+  // Nor does it stop short.
+  claim match result {
+    :no_time => not is_below_limit(curve, ambient, limit, 0)
+    :until(last) => last < horizon
+      and is_below_limit(curve, ambient, limit, last)
+      and not is_below_limit(curve, ambient, limit, last + 1)
+    :whole_day => every second in 0..=horizon { is_below_limit(curve, ambient, limit, second) }
+  }
+
+  match curve.rises.find_where(rises => not rises.hot_spot_celsius(ambient) < limit) {
+    none => :whole_day
+    some(0) => :no_time
+    some(first) => :until(first - 1)
+  }
+}
+
+// These are IEEE C57.91's figures for thermally upgraded paper, which ages normally at 110 °C.
+const normal_life_hours = 180_000.0
+const aging_constant = 15_000.0
+const normal_kelvins = 383.0
+
+// Returns how many times faster than normal the insulation ages.
+fn aging_rate(hot_spot_celsius: F64) -> F64 {
+  (aging_constant / normal_kelvins - aging_constant / (hot_spot_celsius + 273.0)).exp()
+}
+
+// Returns the hours of normal life that are used up from time zero to `end`.
+pub fn hours_of_life(curve: Curve, ambient: Ambient, end: Second) -> F64 {
+  var seconds = 0.0
+  for rises in curve.rises[1..=end] { seconds += aging_rate(rises.hot_spot_celsius(ambient)) }
+  seconds / 3600.0
+}
+
+pub fn percent_of_life(hours: F64) -> F64 { 100.0 * hours / normal_life_hours }

@@ -1,0 +1,52 @@
+import ./model
+import ./overload { Overload }
+import ./samples { three_stages, unit_with }
+
+// The hot spot stays exactly 75 K above the ambient air.
+fn steady_curve() -> Curve {
+  Curve(unit_with(""), Overload { load_before: 100, level: 100 })
+}
+
+test "a hot spot that's exactly at its limit has reached it" {
+  expect find(steady_curve(), 35, 110.0) == :no_time
+  expect find(steady_curve(), 34, 110.0) == :whole_day
+}
+
+test "the first crossing counts, even if the hot spot then cools" {
+  // The exponent drops when the pump starts at the top of the ramp, and the oil cools again.
+  overload = Overload { ambient: 30, load_before: 100, level: 150, ramp_minutes: 600 }
+  curve = Curve(unit_with("fan 50 1.0 30; pump 150 0.6 30"), overload)
+  expect curve.rises[horizon].hot_spot_celsius(30) < 160.0
+  expect find(curve, 30, 160.0) is :until(second) and second < 600 * 60
+}
+
+test "the allowed duration is within two seconds of the plain model's" (overload: Overload) {
+  unit = unit_with(three_stages)
+  allowed = find(Curve(unit, overload), overload.ambient, 140.0).seconds()
+  points = model.points(unit, overload, min(allowed + 2, horizon))
+  reached = points.find_where(point => F64(overload.ambient) + point.hot_spot >= 140.0)
+  expect if reached is some(first) { allowed <= first } else { allowed >= horizon - 1 }
+}
+
+test "a hotter day or a heavier load never buys time" (overload: Overload) {
+  unit = unit_with("")
+  curve = Curve(unit, overload)
+  allowed = find(curve, overload.ambient, 140.0).seconds()
+  expect find(curve, 60, 140.0).seconds() <= allowed
+  heavier = Curve(unit, Overload { ..overload, level: 300 })
+  expect find(heavier, overload.ambient, 140.0).seconds() <= allowed
+}
+
+test "aging matches the loading guide's table" {
+  expect aging_rate(110.0) == 1.0
+  expect aging_rate(80.0).is_near(0.0358, 0.0001)
+  expect aging_rate(120.0).is_near(2.7089, 0.0001)
+  expect aging_rate(140.0).is_near(17.1994, 0.001)
+}
+
+test "a day at 110 °C costs a day of life" {
+  expect hours_of_life(steady_curve(), 35, horizon) == 24.0
+  expect hours_of_life(steady_curve(), 45, 3600).is_near(2.7089, 0.0001)
+  expect hours_of_life(steady_curve(), 45, 0) == 0.0
+  expect percent_of_life(24.0).is_near(0.0133, 0.0001)
+}
