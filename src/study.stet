@@ -1,0 +1,66 @@
+// One unit under one proposed overload, with the outcome kept up to date as settings change.
+import ./allowance { Allowance }
+import ./cooling { Load, Percent }
+import ./curve { Curve }
+import ./overload { Ambient, Level, LoadBefore, Overload, RampMinutes, horizon }
+import ./unit { Unit }
+
+pub data Outcome { curve: Curve, allowance: Allowance, hours_of_life: F64 }
+
+fn Outcome.new(unit: Unit, overload: Overload) -> Outcome {
+  // The allowed duration is judged by this unit's own limit, at the proposed ambient temperature.
+  claim every second in 0..=horizon {
+    result.curve.rises[second].hot_spot_celsius(overload.ambient) < unit.hot_spot_limit
+      or result.allowance.seconds() <= second
+  }
+
+  curve = Curve(unit, overload)
+  allowed = allowance.find(curve, overload.ambient, unit.hot_spot_limit)
+  hours_of_life = allowance.hours_of_life(curve, overload.ambient, allowed.seconds())
+  Outcome { curve, allowance: allowed, hours_of_life }
+}
+
+pub type Setting = ambient | level | load_before | ramp | switching_load(Size)
+pub type Refusal = out_of_range | out_of_order
+
+pub type Study {
+  pub readonly unit: Unit,
+  pub readonly overload: Overload,
+  pub readonly outcome: Frozen<Outcome>,
+}
+  // The outcome is never left over from earlier settings.
+  claim identical(@outcome.value, Outcome.new(@unit, @overload))
+
+pub fn Study.new(take unit: Unit, overload: Overload) -> Study {
+  outcome = Frozen.of(Outcome(unit, overload))
+  Study { unit, overload, outcome }
+}
+
+pub fn Study.settings(self) -> List<Setting> {
+  var settings: List<Setting> = [:ambient, :level, :load_before, :ramp]
+  for index in 0..@unit.stages.list.size { settings.push(:switching_load(index)) }
+  settings
+}
+
+// `change` is in the setting's own unit: degrees, percentage points or minutes.
+pub fn Study.adjust(edit self, setting: Setting, change: i8) {
+  claim if fails { identical(self, old self) }
+
+  var unit = @unit, overload = copy @overload
+  match setting {
+    :ambient =>
+      overload.ambient = Ambient.of(overload.ambient + change) else fail Refusal.out_of_range
+    :level => overload.level = Level.of(overload.level + change) else fail Refusal.out_of_range
+    :load_before => overload.load_before =
+      LoadBefore.of(overload.load_before + change) else fail Refusal.out_of_range
+    :ramp => overload.ramp_minutes =
+      RampMinutes.of(overload.ramp_minutes + change) else fail Refusal.out_of_range
+    :switching_load(index) => {
+      load = Load.of(unit.stages.list[index].switching_load + Percent(change))
+        else fail Refusal.out_of_range
+      if not unit.stages.move(index, load) { fail Refusal.out_of_order }
+    }
+  }
+
+  self = Study(unit, overload)
+}

@@ -1,0 +1,41 @@
+import ./samples { three_stages, unit_with }
+
+fn sample() -> Study { Study(unit_with(three_stages), Overload {}) }
+
+test "the sample's outcome matches an integration in hundredths of a second" {
+  // That reached 140 °C after 5,157.5 seconds, and used 7.34 hours of life.
+  outcome = sample().outcome
+  expect outcome.allowance == :until(5157) and outcome.hours_of_life.is_near(7.34, 0.01)
+}
+
+test "each setting changes its own value" {
+  var study = sample()
+  study.adjust(:ambient, 1)
+  study.adjust(:level, 2)
+  study.adjust(:load_before, -3)
+  study.adjust(:ramp, 4)
+  study.adjust(:switching_load(1), -5)
+  expect study.overload == Overload { ambient: 36, level: 142, load_before: 67, ramp_minutes: 34 }
+  expect study.unit == unit_with("fan 80 0.85 150; fan 95 0.9 120; pump 120 1.0 90")
+}
+
+test "a change to any setting changes the outcome" {
+  var study = sample()
+  before = study.outcome.allowance
+  study.adjust(each(study.settings()), 10)
+  expect study.outcome.allowance != before
+}
+
+test "a setting can't leave its range" {
+  var study = sample()
+  expect study.adjust(:ambient, 26) fails :out_of_range
+  expect study.adjust(:level, -41) fails :out_of_range
+  expect study.adjust(:load_before, 31) fails :out_of_range
+  expect study.adjust(:ramp, -31) fails :out_of_range
+  expect study.adjust(:switching_load(0), -81) fails :out_of_range
+}
+
+test "a switching point can't meet its neighbor" {
+  var study = sample()
+  expect study.adjust(:switching_load(1), each(-20, 20)) fails :out_of_order
+}
