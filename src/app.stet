@@ -1,7 +1,44 @@
 // The program's state, which knows nothing about the screen.
+import ./cooling { Stages }
 import ./finder { Finder }
 import ./fleet { Entry }
+import ./overload { Overload }
+import ./study { Refusal, Study }
 
-pub type App { pub finder: Finder }
+// `overload` is what the next unit to be opened starts with.
+pub type App { pub finder: Finder, pub open: OpenUnit? = none, overload: Overload = Overload {} }
+
+pub type OpenUnit {
+  pub readonly name: Text,
+  pub readonly filed_stages: Stages,  // as the fleet file has them
+  pub readonly study: Study,
+  pub readonly selected: Size = 0,        // a position in the study's settings
+  pub readonly refusal: Refusal? = none,  // why the last change wasn't made
+}
 
 pub fn App.new(take entries: List<Entry>) -> App { App { finder: Finder.new(entries) } }
+
+// Does nothing if there's no match, or its row was refused. The search screen says which.
+pub fn App.open_selected(edit self) {
+  if @finder.at(@finder.selected) is some(entry) and entry.reading is :accepted(unit) {
+    @open = OpenUnit {
+      name: entry.name(),
+      filed_stages: unit.stages,
+      study: Study(unit, @overload),
+    }
+  }
+}
+
+pub fn App.close(edit self) {
+  if @open.take() is some(closed) { @overload = closed.study.overload }
+}
+
+pub fn OpenUnit.select(edit self, position: Size) {
+  if position != @selected { @refusal = none }
+  @selected = position
+}
+
+pub fn OpenUnit.adjust_selected(edit self, change: i8) {
+  @refusal = none
+  @study.adjust(@study.settings()[@selected], change) catch refusal { @refusal = refusal }
+}

@@ -18,15 +18,17 @@ const matched_style = Style { color: :cyan, bold: true }
 pub fn show(edit app: App) {
   ui.panel("Find a transformer", height: :fill, padding: (1, 0), () => {
     var typed = copy app.finder.typed
-    _ = ui.text_input("search", edit typed, placeholder: "Type parts of a station or a serial")
+    is_submitted =
+      ui.text_input("search", edit typed, placeholder: "Type parts of a station or a serial")
     if typed != app.finder.typed { app.finder.search(typed) }
+    if is_submitted { app.open_selected() }
     ui.separator()
     matches(edit app.finder)
     ui.separator()
     status(app.finder)
   })
 
-  ui.label("↑↓ choose   Esc clear, or quit", style: ui.theme().muted)
+  ui.label("↑↓ choose   Enter open   Esc clear, or quit", style: ui.theme().muted)
   if ui.is_pressed(:escape) {
     if app.finder.typed.is_empty() { ui.quit() } else { app.finder.search("") }
   }

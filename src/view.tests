@@ -5,6 +5,10 @@ import ./fleet
 import ./samples { header, row, three_stages }
 
 const down = "\x1b[B"
+const right = "\x1b[C"
+const left = "\x1b[D"
+const shift_right = "\x1b[1;2C"
+const shift_left = "\x1b[1;2D"
 const escape = "\x1b"
 
 type Viewer { app: App, session: ui.Session }
@@ -53,5 +57,74 @@ test "Esc clears the search, and then quits" {
   var viewer = Viewer()
   expect viewer.press("fork{escape}").text().contains("3 of 3") and not viewer.session.has_quit()
   _ = viewer.press(escape)
+  expect viewer.session.has_quit()
+}
+
+// Returns whether the screen has these words in a row, however they're spaced.
+fn says(screen: Str, words: Str) -> Bool { screen.words().list().join(" ").contains(words) }
+
+test "Enter opens a unit, with its engagements, allowed duration and loss of life" {
+  screen = screen_after("alder\r")
+  expect says(screen, "Alder Creek WE-20417 40 MVA") and says(screen, "Overload 140 % 56.0 MVA")
+  expect says(screen, "Stage 1 fan 80 % on at 0:04:18")
+  expect says(screen, "Stage 2 fan 100 % on at 0:12:52")
+  expect says(screen, "Stage 3 pump 120 % on at 0:21:26")
+  expect says(screen, "Allowed: 1:25:57")
+  expect says(screen, "Hot spot 140.0 of 140 °C") and says(screen, "Top oil 97.2 °C")
+  expect says(screen, "Life lost: 0.0041 %") and says(screen, "7.3 h of normal life")
+}
+
+test "Enter opens the highlighted unit, but not a refused one or an empty list" {
+  opened = screen_after("{down}\r")
+  expect says(opened, "Dry Fork MC-931") and says(opened, "Allowed:")
+  expect says(screen_after(each("willow\r", "zzz\r")), "Find a transformer")
+}
+
+test "the arrows change the chosen setting, and the result follows" {
+  hotter = screen_after("\r{shift_right}{left}")
+  expect says(hotter, "Ambient 44 °C") and not says(hotter, "1:25:57")
+  lighter = screen_after("\r{down}{shift_left.repeat(3)}{right}")
+  expect says(lighter, "Overload 111 %") and says(lighter, "Allowed: at least 24 h")
+}
+
+test "a moved stage shows its filed load and its new moment" {
+  screen = screen_after("\r{down.repeat(4)}{shift_right}")
+  expect says(screen, "Stage 1 fan (was 80) 90 % on at 0:08:35")
+  expect says(screen_after("\r{down.repeat(4)}{shift_left}"), "70 % already on")
+}
+
+test "a stage that stays off brings a warning" {
+  expect not says(screen_after("\r"), "A stage stays off")
+  screen = screen_after("\r{down.repeat(6)}{shift_right.repeat(3)}")
+  expect says(screen, "150 % stays off") and says(screen, "A stage stays off")
+}
+
+test "a change that's refused says why, until the next one" {
+  blocked = "\r{down.repeat(4)}{shift_right.repeat(2)}"
+  expect says(screen_after(blocked), "90 %") and says(screen_after(blocked), "each stage must")
+  expect not says(screen_after(blocked + each(right, down)), "Not changed")
+  expect says(screen_after("\r{shift_right.repeat(3)}"), "outside this setting's range")
+}
+
+test "a unit that's too hot already is allowed no time" {
+  var viewer = Viewer()
+  viewer.app = App.new(fleet.parse(header + row("Elm", "1", "").replace(",140,", ",80,")))
+  screen = viewer.press("\r").text()
+  expect says(screen, "Allowed: no time") and says(screen, "Hot spot 81.6 of 80 °C")
+}
+
+test "the proposal carries over to the next unit, and moved stages don't" {
+  var viewer = Viewer()
+  _ = viewer.press("\r{right}{down.repeat(4)}{right}{escape}")
+  screen = viewer.press("\r").text()
+  expect says(screen, "Ambient 36 °C") and says(screen, "Stage 1 fan 80 %")
+  expect viewer.press("/fork\r").text().starts_with(" Dry Fork  MC-931")
+}
+
+test "q quits from a unit, and is only a letter in the search" {
+  var viewer = Viewer()
+  _ = viewer.press("q\x7f\r")
+  expect not viewer.session.has_quit()
+  _ = viewer.press("q")
   expect viewer.session.has_quit()
 }

@@ -1,0 +1,118 @@
+// The second screen: one unit's settings, and what the overload comes to.
+import extra/term_ui as ui
+import extra/tui { Style }
+import ./allowance
+import ./app { OpenUnit }
+import ./cooling { Load }
+import ./overload { Engagement, Second }
+import ./study { Refusal, Setting, Study }
+
+const help = "↑↓ choose   ←→ change   Shift ←→ by 10   Esc find another   q quit"
+const bold = Style { bold: true }
+const warning = Style { color: :yellow }
+const alarm = Style { color: :red, bold: true }
+
+// Rows inside the two panels. The result needs the fewest, and past the most the settings scroll.
+const fewest_rows = 7
+const most_rows = 12
+
+table explain(refusal: Refusal) -> Str {
+  :out_of_range => "Not changed: that's outside this setting's range."
+  :out_of_order => "Not changed: each stage must switch on at a higher load than the one before."
+}
+
+pub fn show(edit open: OpenUnit) {
+  ui.label(" {open.name}  {open.study.unit.rating_mva} MVA", style: bold)
+  ui.spacer()
+  rows = open.study.settings().size.clamp(fewest_rows, most_rows)
+  ui.row(height: :fixed(rows + 2), () => {
+    ui.panel("Proposal", width: :fill, padding: (1, 0), () => settings(edit open))
+    ui.panel("Result", width: :fixed(28), padding: (1, 0), () => figures(open.study))
+  })
+
+  if open.refusal is some(refusal) {
+    ui.label(explain(refusal), style: alarm)
+  } else {
+    ui.label(help, style: ui.theme().muted)
+  }
+
+  if ui.is_pressed(:left) { open.adjust_selected(-1) }
+  if ui.is_pressed(:right) { open.adjust_selected(1) }
+  if ui.is_pressed(:left, mods: :shift) { open.adjust_selected(-10) }
+  if ui.is_pressed(:right, mods: :shift) { open.adjust_selected(10) }
+}
+
+fn settings(edit open: OpenUnit) {
+  all = open.study.settings()
+  selected = ui.list("settings", all.size, open.selected, position => {
+    (name, value, remark) = describe(open, all[position])
+    ui.label("{name.pad_end(23)}{value.pad_start(8)}  {remark}")
+  })
+
+  open.select(selected)
+}
+
+// Returns a setting's name, its value and a remark.
+fn describe(open: OpenUnit, setting: Setting) -> (Text, Text, Text) {
+  overload = open.study.overload
+  match setting {
+    :ambient => ("Ambient", "{overload.ambient} °C", "")
+    :level => ("Overload", "{overload.level} %", mva(open.study, overload.level))
+    :load_before =>
+      ("Load before", "{overload.load_before} %", mva(open.study, overload.load_before))
+    :ramp => ("Load climbs for", "{overload.ramp_minutes} min", "")
+    :switching_load(index) => {
+      stage = open.study.unit.stages.list[index]
+      filed = open.filed_stages.list[index].switching_load
+      moved = if stage.switching_load == filed { "" } else { " (was {number(filed)})" }
+      (
+        "Stage {index + 1} {stage.equipment.name}{moved}",
+        "{number(stage.switching_load)} %",
+        engagement_text(overload.engagement(stage.switching_load)),
+      )
+    }
+  }
+}
+
+fn engagement_text(engagement: Engagement) -> Text {
+  match engagement {
+    :already_on => "already on"
+    :at(second) => "on at {clock(second)}"
+    :stays_off => "stays off"
+  }
+}
+
+fn figures(study: Study) {
+  (allowed, hours) = (study.outcome.allowance, study.outcome.hours_of_life)
+  match allowed {
+    :no_time => ui.label("Allowed: no time", style: alarm)
+    :until(second) => ui.label("Allowed: {clock(second)}", style: bold)
+    :whole_day => ui.label("Allowed: at least 24 h", style: bold)
+  }
+
+  rises = study.outcome.curve.rises[allowed.seconds()]
+  ambient = study.overload.ambient
+  ui.label(
+    "Hot spot {rises.hot_spot_celsius(ambient).to_fixed(1)} of {study.unit.hot_spot_limit} °C"
+  )
+  ui.label("Top oil {(F64(ambient) + rises.top_oil).to_fixed(1)} °C")
+  ui.label("Life lost: {allowance.percent_of_life(hours).to_fixed(4)} %", style: bold)
+  ui.label("{hours.to_fixed(1)} h of normal life")
+
+  // The rated rises don't depend on the stage, so the model flatters a unit with idle cooling.
+  if study.unit.stages.list.any(
+    stage => study.overload.engagement(stage.switching_load) is :stays_off
+  ) {
+    ui.text("A stage stays off, so it may run hotter.", style: warning)
+  }
+}
+
+fn mva(study: Study, percent: Int) -> Text {
+  "{(study.unit.rating_mva * F64(percent) / 100.0).to_fixed(1)} MVA"
+}
+
+fn number(load: Load) -> Text { load.text().without_trailing_zeros() }
+
+fn clock(second: Second) -> Text {
+  "{second / 3600}:{(second / 60 % 60).zero_pad(2)}:{(second % 60).zero_pad(2)}"
+}
