@@ -4,7 +4,8 @@ import extra/tui { Style }
 import ./allowance
 import ./app { OpenUnit }
 import ./cooling { Load }
-import ./overload { Engagement, Second }
+import ./overload { Engagement, clock }
+import ./plot
 import ./study { Refusal, Setting, Study }
 
 const help = "↑↓ choose   ←→ change   Shift ←→ by 10   Esc find another   q quit"
@@ -23,7 +24,7 @@ table explain(refusal: Refusal) -> Str {
 
 pub fn show(edit open: OpenUnit) {
   ui.label(" {open.name}  {open.study.unit.rating_mva} MVA", style: bold)
-  ui.spacer()
+  ui.canvas((edit frame) => plot.draw(edit frame, open.study))
   rows = open.study.settings().size.clamp(fewest_rows, most_rows)
   ui.row(height: :fixed(rows + 2), () => {
     ui.panel("Proposal", width: :fill, padding: (1, 0), () => settings(edit open))
@@ -112,7 +113,3 @@ fn mva(study: Study, percent: Int) -> Text {
 }
 
 fn number(load: Load) -> Text { load.text().without_trailing_zeros() }
-
-fn clock(second: Second) -> Text {
-  "{second / 3600}:{(second / 60 % 60).zero_pad(2)}:{(second % 60).zero_pad(2)}"
-}
