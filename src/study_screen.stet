@@ -27,7 +27,10 @@ pub fn show(edit open: OpenUnit) {
   ui.canvas((edit frame) => plot.draw(edit frame, open.study))
   rows = open.study.settings().size.clamp(fewest_rows, most_rows)
   ui.row(height: :fixed(rows + 2), () => {
-    ui.panel("Proposal", width: :fill, padding: (1, 0), () => settings(edit open))
+    ui.panel("Proposal", width: :fill, padding: (1, 0), () => {
+      ui.with_size((columns, _) => settings(edit open, columns))
+    })
+
     ui.panel("Result", width: :fixed(28), padding: (1, 0), () => figures(open.study))
   })
 
@@ -43,11 +46,16 @@ pub fn show(edit open: OpenUnit) {
   if ui.is_pressed(:right, mods: :shift) { open.adjust_selected(10) }
 }
 
-fn settings(edit open: OpenUnit) {
+fn settings(edit open: OpenUnit, columns: Int) {
+  // In a narrow window the names give way, so that the values and moments stay in sight.
+  name_width = Size((columns - 25).clamp(8, 23))
   all = open.study.settings()
   selected = ui.list("settings", all.size, open.selected, position => {
     (name, value, remark) = describe(open, all[position])
-    ui.label("{name.pad_end(23)}{value.pad_start(8)}  {remark}")
+    ui.row(() => {
+      ui.label(name, width: :fixed(name_width))
+      ui.label("{value.pad_start(8)}  {remark}", width: :fill)
+    })
   })
 
   open.select(selected)

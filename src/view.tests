@@ -2,6 +2,7 @@
 import extra/term_ui as ui
 import extra/tui { Frame }
 import ./fleet
+import ./overload
 import ./samples { header, row, three_stages }
 
 const down = "\x1b[B"
@@ -127,4 +128,30 @@ test "q quits from a unit, and is only a letter in the search" {
   expect not viewer.session.has_quit()
   _ = viewer.press("q")
   expect viewer.session.has_quit()
+}
+
+test "a narrow window still shows each value and moment" {
+  var viewer = Viewer((64, 24))
+  screen = viewer.press("\r").text()
+  expect says(screen, "35 °C") and says(screen, "120 % on at 0:21:26")
+}
+
+test "whatever is pressed, at any size, the screen is of the current settings" (
+  choices: List<u8>,
+  columns: u8,
+  rows: u8,
+) {
+  var viewer = Viewer((columns, rows))
+  _ = viewer.press("\r")
+  for choice in choices.first_items(20) {
+    events = viewer.session.active_events()
+    viewer.session.send_event(events[choice % events.size])
+    screen = viewer.press("").text()
+    open = viewer.app.open else continue
+    if columns >= 80 and rows >= 24 and open.study.outcome.allowance is :until(second) {
+      time = overload.clock(second)
+      expect says(screen, "Allowed: {time}") and says(screen, "allowed {time}")
+      expect says(screen, "Ambient {open.study.overload.ambient} °C")
+    }
+  }
 }

@@ -44,6 +44,12 @@ fn main() {
   terminal.add("we-098765".bytes)
   wait_for(terminal, edit screen, "Station 24691  WE-098765")
   wait_for(terminal, edit screen, " 1 of 100,000 match")
+  terminal.add("\r".bytes)
+  wait_for(terminal, edit screen, "allowed 1:25:57")
+  terminal.add("\x1b[C".repeat(15).bytes)  // Right, from 35 °C to 50 °C
+  wait_for(terminal, edit screen, "allowed 0:47:05")
+  terminal.add("\x1b".bytes)
+  wait_for(terminal, edit screen, " 1 of 100,000 match")
   terminal.add("\x1b".bytes)
   wait_for(terminal, edit screen, "100,000 of 100,000 match")
   terminal.add("\x1b".bytes)
