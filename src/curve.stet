@@ -22,7 +22,22 @@ pub fn Rises.hot_spot_celsius(self, ambient: Ambient) -> F64 {
 // all that a stage can change.
 data Drive { ultimate: Rises, share: Rises }
 
-fn Rises.after_second(self, drive: Drive) -> Rises { self + (drive.ultimate - self) * drive.share }
+fn Rises.after_second(self, drive: Drive) -> Rises {
+  // Neither rise ever jumps, whatever the drive was a second ago.
+  claim moves_gradually(@top_oil, result.top_oil, drive.ultimate.top_oil, drive.share.top_oil)
+  claim moves_gradually(@hot_spot, result.hot_spot, drive.ultimate.hot_spot, drive.share.hot_spot)
+
+  self + (drive.ultimate - self) * drive.share
+}
+
+// No accepted unit's rise passes 2,000 K. The 1e-9 is for rounding.
+spec fn moves_gradually(from: F64, to: F64, ultimate: F64, share: F64) -> Bool {
+  if 0.0 <= from <= 2000.0 and 0.0 <= ultimate <= 2000.0 and 0.0 <= share <= 1.0 {
+    (to - from).abs() <= (ultimate - from).abs() * share + 1e-9
+  } else {
+    true
+  }
+}
 
 // `rises[n]` is the state after n seconds. Stages engage at whole seconds, so a grid of every
 // second holds each of those moments, wherever the switching points are moved.
