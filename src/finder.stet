@@ -38,7 +38,10 @@ pub fn Finder.search(edit self, typed: Str) {
 
   // The library prefers short names, which would put T-100 at Elm above T-10 at Hawthorn. The sort
   // is stable, so this only lifts a serial that was typed in full.
-  matches.sort_by(index => not @entries[index].serial.equals_no_case_ascii(typed.trim()))
+  if not typed.is_blank() {
+    matches.sort_by(index => not @entries[index].serial.equals_no_case_ascii(typed.trim()))
+  }
+
   @matches = Frozen.of(matches)
   @typed = typed
   @selected = 0

@@ -46,3 +46,9 @@ test "no match is dropped from a fleet of thousands" {
   finder.search("elm 2741")
   expect finder.serials() == ["T-2741"]
 }
+
+test "an empty search doesn't lift a row whose serial is blank" {
+  var finder = finder_of([("Elm", "1"), ("Ash", "")])
+  finder.search("")
+  expect finder.serials() == ["1", ""]
+}
