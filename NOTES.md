@@ -13,3 +13,17 @@
 4. A plot's time grid starts at zero, is evenly spaced in whole seconds, and includes the moment each stage engages.
 5. The curve and the figures on the screen are for the unit and the settings on the screen, never for earlier ones.
 6. No unit in the fleet file goes missing. If one can't be used, I'm told why.
+
+## Other rules
+- Times are counted from when the load starts to climb, and not from when it passes nameplate.
+- The allowed duration is the last whole second before the hot spot reaches its limit, so it's rounded down.
+- A stage engages at the first whole second when the load is at or above its switching load. One that was running at the earlier load is "already on". None switches off.
+- Each second is heated at the load that it ends with, which errs on the hot side.
+- The loss of life is all the aging up to the allowed duration, with normal aging not subtracted and the cooling afterward not added. It assumes thermally upgraded paper, which lasts 180,000 hours at 110 °C.
+- The temperatures in the result are those at the allowed duration.
+- The plot shows both rises over the ambient air, so changing the ambient moves the limit and the mark, and not the rises. It goes on past the allowed duration as if the overload did.
+- A change that would leave a setting's range, or make a stage meet its neighbor, is refused whole.
+- The proposal carries over to the next unit that's opened. Moved switching points don't.
+- The search ignores case and accents, and a serial that's typed in full comes first.
+- Two rows may have the same station and serial. Both are listed, with their line numbers.
+- A file that isn't well-formed CSV, lacks a column or has no units ends the program with exit code 1.
