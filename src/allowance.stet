@@ -8,6 +8,11 @@ pub type Allowance =
   | whole_day      // The hot spot stays below its limit up to the horizon.
 
 pub fn Allowance.seconds(self) -> Second {
+  // Other claims are stated in terms of this one's result.
+  claim if self is :until(last) { result == last }
+  claim if self is :no_time { result == 0 }
+  claim if self is :whole_day { result == 86_400 }
+
   match self {
     :no_time => 0
     :until(second) => second
@@ -19,6 +24,17 @@ spec fn is_below_limit(curve: Curve, ambient: Int, limit: F64, second: Second) -
   F64(ambient) + (curve.rises[second].top_oil + curve.rises[second].hot_spot) < limit
 }
 
+// The hot spot is below the limit all through this allowance, and reaches it one second later.
+pub spec fn Allowance.is_exact(self, curve: Curve, ambient: Int, limit: F64) -> Bool {
+  match self {
+    :no_time => not is_below_limit(curve, ambient, limit, 0)
+    :until(last) => last < horizon
+      and every second in 0..=last { is_below_limit(curve, ambient, limit, second) }
+      and not is_below_limit(curve, ambient, limit, last + 1)
+    :whole_day => every second in 0..=horizon { is_below_limit(curve, ambient, limit, second) }
+  }
+}
+
 pub fn find(curve: Curve, ambient: Ambient, limit: F64) -> Allowance {
   // The allowed duration never goes past a moment when the hot spot is at its limit.
   claim every second in 0..=horizon {
@@ -26,13 +42,7 @@ pub fn find(curve: Curve, ambient: Ambient, limit: F64) -> Allowance {
   }
 
   // Nor does it stop short.
-  claim match result {
-    :no_time => not is_below_limit(curve, ambient, limit, 0)
-    :until(last) => last < horizon
-      and is_below_limit(curve, ambient, limit, last)
-      and not is_below_limit(curve, ambient, limit, last + 1)
-    :whole_day => every second in 0..=horizon { is_below_limit(curve, ambient, limit, second) }
-  }
+  claim result.is_exact(curve, ambient, limit)
 
   match curve.rises.find_where(rises => not rises.hot_spot_celsius(ambient) < limit) {
     none => :whole_day

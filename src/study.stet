@@ -14,6 +14,16 @@ fn Outcome.new(unit: Unit, overload: Overload) -> Outcome {
       or result.allowance.seconds() <= second
   }
 
+  // It stops just short of that same limit, and not of some lower one.
+  claim result.allowance.is_exact(result.curve, overload.ambient, unit.hot_spot_limit)
+
+  // The curve is this unit's under this overload, and the aging is counted to the allowed duration.
+  claim identical(result.curve, Curve(unit, overload))
+  claim identical(
+    result.hours_of_life,
+    allowance.hours_of_life(result.curve, overload.ambient, result.allowance.seconds()),
+  )
+
   curve = Curve(unit, overload)
   allowed = allowance.find(curve, overload.ambient, unit.hot_spot_limit)
   hours_of_life = allowance.hours_of_life(curve, overload.ambient, allowed.seconds())

@@ -8,6 +8,15 @@ test "the sample's outcome matches an integration in hundredths of a second" {
   expect outcome.allowance == :until(5157) and outcome.hours_of_life.is_near(7.34, 0.01)
 }
 
+test "a unit is judged by its own limit, above or below the usual 140 °C" {
+  limit = each(95.5, 130.0, 160.0, 250.0)
+  unit = Unit { ..unit_with(three_stages), hot_spot_limit: limit }
+  outcome = Study(unit, Overload { level: 250 }).outcome
+  last = outcome.allowance.seconds()
+  expect outcome.curve.rises[last].hot_spot_celsius(35) < limit
+  expect outcome.curve.rises[last + 1].hot_spot_celsius(35) >= limit
+}
+
 test "each setting changes its own value" {
   var study = sample()
   study.adjust(:ambient, 1)
