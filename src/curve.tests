@@ -1,5 +1,5 @@
 import ./model
-import ./samples { three_stages, unit_with }
+import ./samples { plausible_unit, three_stages, unit_with }
 
 test "at nameplate load, the rises stay at their rated values" {
   curve = Curve(unit_with(three_stages), Overload { load_before: 100, level: 100 })
@@ -42,6 +42,33 @@ test "the curve agrees with the plain model, and is never cooler" (overload: Ove
     expect now.top_oil - 0.001 <= rises.top_oil <= next.top_oil + 0.001
     expect now.hot_spot - 0.001 <= rises.hot_spot_over_ambient() <= next.hot_spot + 0.001
   }
+}
+
+// Each second is heated at its final load, so the curve is at least as hot as the model, and no
+// hotter than the model would be if the load climbed a second sooner.
+fn expect_model_agrees(unit: Unit, overload: Overload) {
+  on_time = model.points(unit, overload, horizon)
+  early = model.points(unit, overload, horizon, lead: 1)
+  for second, rises in Curve(unit, overload).rises {
+    (low, high) = (on_time[second], early[second])
+    expect low.top_oil - 0.001 <= rises.top_oil <= high.top_oil + 0.001
+    expect low.hot_spot - 0.001 <= rises.top_oil + rises.hot_spot <= high.hot_spot + 0.001
+  }
+}
+
+test "a plausible unit's curve agrees with the plain model" (seed: u64, overload: Overload) {
+  expect_model_agrees(plausible_unit(seed), overload)
+}
+
+test "any accepted unit's curve agrees with the plain model" (unit: Unit, overload: Overload) {
+  expect_model_agrees(unit, overload)
+}
+
+test "the hot spot settles by the unit's own winding exponent" {
+  // At twice the nameplate load, 25 K is multiplied by 4 to the power of the exponent.
+  (winding_exponent, settled) = each((0.6, 57.435), (0.8, 75.786), (1.0, 100.0))
+  curve = Curve(Unit { ..unit_with(""), winding_exponent }, Overload { level: 200 })
+  expect curve.rises[horizon].hot_spot.is_near(settled, 0.001)
 }
 
 test "no accepted unit has a rise that's negative or isn't finite" (

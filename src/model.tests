@@ -1,5 +1,5 @@
-// A plain model to test against. It integrates the loading guide's differential equations by the
-// midpoint method, under a load that climbs smoothly, and calls none of the program's code.
+// A plain model to test against. It integrates the loading guide's differential equations under a
+// load that climbs smoothly, and calls none of the program's code.
 import ./cooling { Cooling }
 import ./overload { Overload }
 import ./unit { Unit }
@@ -31,34 +31,55 @@ fn settled_winding(unit: Unit, percent: F64) -> F64 {
   unit.hot_spot_rise * (percent / 100.0).powi(2).pow(unit.winding_exponent)
 }
 
-fn midpoint_step(rise: F64, start_target: F64, middle_target: F64, minutes: F64) -> F64 {
-  halfway = rise + 0.5 * (start_target - rise) / (minutes * 60.0)
-  rise + (middle_target - halfway) / (minutes * 60.0)
+// Returns a rise one second later, while its target moves steadily from `from` to `to`.
+fn step(rise: F64, from: F64, to: F64, minutes: F64) -> F64 {
+  seconds = minutes * 60.0
+
+  // The midpoint method is too coarse for a short time constant, so that gets the exact solution.
+  if minutes < 10.0 {
+    lag = (to - from) * seconds
+    return to - lag + (rise - from + lag) * (-1.0 / seconds).exp()
+  }
+
+  halfway = rise + 0.5 * (from - rise) / seconds
+  rise + (0.5 * (from + to) - halfway) / seconds
 }
 
-// Returns the rises at each second from 0 to `seconds`.
-pub fn points(unit: Unit, overload: Overload, seconds: Int) -> List<Point> {
+// Returns the rises at each second from 0 to `seconds`. The load climbs `lead` seconds ahead of
+// time, though the stages still switch on time.
+pub fn points(unit: Unit, overload: Overload, seconds: Int, lead: Int = 0) -> List<Point> {
   before = F64(overload.load_before)
   var oil = settled_oil(unit, cooling_at(unit, before), before)
   var winding = settled_winding(unit, before), all = List<Point>()
+  var oil_targets = (0.0, 0.0), winding_targets = (0.0, 0.0), oil_minutes = 0.0
   for second in 0..=seconds {
     all.push(Point { top_oil: oil, hot_spot: oil + winding })
-    start = percent_at(overload, F64(second))
-    middle = percent_at(overload, F64(second) + 0.5)
-    cooling = cooling_at(unit, start)
-    oil = midpoint_step(
-      oil,
-      settled_oil(unit, cooling, start),
-      settled_oil(unit, cooling, middle),
-      cooling.oil_minutes,
-    )
-    winding = midpoint_step(
-      winding,
-      settled_winding(unit, start),
-      settled_winding(unit, middle),
-      unit.winding_minutes,
-    )
+
+    // The targets stay as they are once the load has stopped climbing.
+    if second <= overload.ramp_minutes * 60 {
+      cooling = cooling_at(unit, percent_at(overload, F64(second)))
+      start = percent_at(overload, F64(second + lead))
+      end = percent_at(overload, F64(second + lead + 1))
+      oil_targets = (settled_oil(unit, cooling, start), settled_oil(unit, cooling, end))
+      winding_targets = (settled_winding(unit, start), settled_winding(unit, end))
+      oil_minutes = cooling.oil_minutes
+    }
+
+    oil = step(oil, oil_targets.0, oil_targets.1, oil_minutes)
+    winding = step(winding, winding_targets.0, winding_targets.1, unit.winding_minutes)
   }
 
   all
+}
+
+// Returns the hours of normal life that are used up after the first point. Each second counts at
+// the temperature that it ends with.
+pub fn hours_of_life(all: [Point], ambient: Int) -> F64 {
+  var hours = 0.0
+  for point in all[1..] {
+    kelvins = F64(ambient + 273) + point.hot_spot
+    hours += (15_000.0 * (kelvins - 383.0) / (kelvins * 383.0)).exp() / 3600.0
+  }
+
+  hours
 }

@@ -1,4 +1,5 @@
-import ./samples { three_stages, unit_with }
+import ./model
+import ./samples { plausible_unit, three_stages, unit_with }
 
 fn sample() -> Study { Study(unit_with(three_stages), Overload {}) }
 
@@ -6,6 +7,34 @@ test "the sample's outcome matches an integration in hundredths of a second" {
   // That reached 140 °C after 5,157.5 seconds, and used 7.34 hours of life.
   outcome = sample().outcome
   expect outcome.allowance == :until(5157) and outcome.hours_of_life.is_near(7.34, 0.01)
+}
+
+// Returns the first second at which the model's hot spot is this hot, or else a day and a second.
+fn first_reaching(points: [model.Point], ambient: Int, celsius: F64) -> Int {
+  points.find_where(point => F64(ambient) + point.hot_spot >= celsius) else horizon + 1
+}
+
+// The curve lies between the model's and the one for a load that climbs a second sooner, to within
+// 0.001 K. So the figures have to lie between theirs.
+fn expect_model_agrees(unit: Unit, overload: Overload) {
+  outcome = Study(unit, overload).outcome
+  (allowed, ambient, limit) = (outcome.allowance.seconds(), overload.ambient, unit.hot_spot_limit)
+  on_time = model.points(unit, overload, min(allowed + 1, horizon))
+  early = model.points(unit, overload, min(allowed + 1, horizon), lead: 1)
+  expect allowed <= max(first_reaching(on_time, ambient, limit + 0.001) - 1, 0)
+  expect allowed >= first_reaching(early, ambient, limit - 0.001) - 1
+
+  // 0.001 K changes the rate of aging by less than 0.04 %.
+  expect outcome.hours_of_life >= 0.9996 * model.hours_of_life(on_time[..=allowed], ambient)
+  expect outcome.hours_of_life <= 1.0004 * model.hours_of_life(early[..=allowed], ambient)
+}
+
+test "a plausible unit's outcome agrees with the plain model" (seed: u64, overload: Overload) {
+  expect_model_agrees(plausible_unit(seed), overload)
+}
+
+test "any accepted unit's outcome agrees with the plain model" (unit: Unit, overload: Overload) {
+  expect_model_agrees(unit, overload)
 }
 
 test "a unit is judged by its own limit, above or below the usual 140 °C" {
