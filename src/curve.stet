@@ -1,5 +1,5 @@
 // The temperature rises through an overload, by the exponential model of IEEE C57.91, clause 7.
-import ./cooling { Cooling, TimeConstant }
+import ./cooling { Cooling, Load, TimeConstant }
 import ./overload { Ambient, Overload, Second, horizon }
 import ./unit { Unit }
 
@@ -78,14 +78,13 @@ pub fn Curve.new(unit: Unit, overload: Overload) -> Curve {
 }
 
 fn starting_rises(unit: Unit, overload: Overload) -> Rises {
-  running = unit.stages.list.partition_point(stage => overload.starts_with(stage.switching_load))
-  ultimate_rises(unit, cooling_with(unit, running), F64(overload.load_before) / 100.0)
+  ultimate_rises(unit, cooling_before(unit, overload), F64(overload.load_before) / 100.0)
 }
 
 fn drive_during(unit: Unit, overload: Overload, second: Second) -> Drive {
   require second < horizon
 
-  cooling = cooling_with(unit, stages_running(unit, overload, second))
+  cooling = cooling_during(unit, overload, second)
   Drive {
     // The load is highest at the end of the second, so this errs on the hot side.
     ultimate: ultimate_rises(unit, cooling, overload.load_at(second + 1)),
@@ -94,6 +93,27 @@ fn drive_during(unit: Unit, overload: Overload, second: Second) -> Drive {
       hot_spot: share_per_second(unit.winding_minutes),
     },
   }
+}
+
+// `cooling` is that of the last stage that's on, or the unit's natural cooling if none is.
+spec fn is_of_last_stage_on(cooling: Cooling, unit: Unit, is_on: fn(Load) -> Bool) -> Bool {
+  match unit.stages.list.find_last_where(stage => is_on(stage.switching_load)) {
+    some(index) => identical(cooling, unit.stages.list[index].cooling)
+    none => identical(cooling, unit.natural_cooling)
+  }
+}
+
+fn cooling_before(unit: Unit, overload: Overload) -> Cooling {
+  claim is_of_last_stage_on(result, unit, load => overload.engagement(load) is :already_on)
+
+  running = unit.stages.list.partition_point(stage => overload.starts_with(stage.switching_load))
+  cooling_with(unit, running)
+}
+
+fn cooling_during(unit: Unit, overload: Overload, second: Second) -> Cooling {
+  claim is_of_last_stage_on(result, unit, load => overload.engagement(load).is_running_at(second))
+
+  cooling_with(unit, stages_running(unit, overload, second))
 }
 
 fn stages_running(unit: Unit, overload: Overload, second: Second) -> Size {

@@ -54,11 +54,21 @@ pub fn Overload.has_reached(self, load: Load, second: Second) -> Bool {
   load.units * @ramp_seconds() <= 100 * @scaled_ramp_load(second)
 }
 
+// Whether the straight line from the earlier load to the overload is at `load` or above it. This
+// calls none of the code above, so that a slip there can't change the rule too.
+spec fn Overload.is_at_least(self, load: Load, second: Int) -> Bool {
+  ramp = 60 * @ramp_minutes
+  if second >= ramp { return 100 * @level >= load.units }
+  100 * (@load_before * (ramp - second) + @level * second) >= load.units * ramp
+}
+
 // Returns when a stage with this switching load engages.
 pub fn Overload.engagement(self, load: Load) -> Engagement {
   // The moment that's reported is the first second at which the load is high enough.
   claim every second: Second { @has_reached(load, second) == result.is_running_at(second) }
+  claim every second: Second { @is_at_least(load, second) == result.is_running_at(second) }
   claim (result is :already_on) == @starts_with(load)
+  claim (result is :already_on) == (load.units <= 100 * @load_before)
   claim if result is :at(moment) { moment <= @ramp_seconds() }
 
   if @starts_with(load) { return :already_on }

@@ -26,3 +26,29 @@ test "a load that stays at nameplate switches nothing" {
   flat = Overload { load_before: 100, level: 100 }
   expect flat.engagement(100) == :already_on and flat.engagement(100.01) == :stays_off
 }
+
+// The moment is found in whole numbers, and the heating uses a float.
+test "the load that heats the unit first reaches a stage's load at the reported moment" (
+  overload: Overload,
+  load: Load,
+) {
+  is_reached = List.filled_by(
+    overload.ramp_minutes * 60 + 1,
+    second => 100.0 * overload.load_at(second) + 1e-9 >= F64(load),
+  )
+
+  expect is_reached.find(true) == match overload.engagement(load) {
+    :already_on => 0
+    :at(moment) => moment
+    :stays_off => none
+  }
+}
+
+test "every second of the day reads back from the clock" {
+  for second in 0..=horizon {
+    [hours, minutes, seconds] = clock(second).split(':').list() else panic("it has three parts")
+    expect hours.to_int() == second / 3600
+    expect minutes.size == 2 and minutes.to_int() == second % 3600 / 60
+    expect seconds.size == 2 and seconds.to_int() == second % 60
+  }
+}
