@@ -1,6 +1,6 @@
 // One unit under one proposed overload, with the outcome kept up to date as settings change.
 import ./allowance { Allowance }
-import ./cooling { Load, Percent }
+import ./cooling { Load, Percent, Stage }
 import ./curve { Curve }
 import ./overload { Ambient, Level, LoadBefore, Overload, RampMinutes, horizon }
 import ./unit { Unit }
@@ -42,6 +42,8 @@ pub type Study {
   claim identical(@outcome.value, Outcome.new(@unit, @overload))
 
 pub fn Study.new(take unit: Unit, overload: Overload) -> Study {
+  claim identical(result.unit, old unit) and result.overload == overload
+
   outcome = Frozen.of(Outcome(unit, overload))
   Study { unit, overload, outcome }
 }
@@ -52,8 +54,63 @@ pub fn Study.settings(self) -> List<Setting> {
   settings
 }
 
+// A setting's value, in hundredths of its own unit.
+spec fn Study.hundredths(self, setting: Setting) -> Int {
+  match setting {
+    :ambient => 100 * @overload.ambient
+    :level => 100 * @overload.level
+    :load_before => 100 * @overload.load_before
+    :ramp => 100 * @overload.ramp_minutes
+    :switching_load(index) => @unit.stages.list.get(index)?.switching_load.units else 0
+  }
+}
+
+// Why the setting can't take this value, if it can't. The ranges are the ones in README.md.
+spec fn Study.refusal_of(self, setting: Setting, hundredths: Int) -> Refusal? {
+  (low, high) = match setting {
+    :ambient => (-60, 60)
+    :level => (100, 300)
+    :load_before => (0, 100)
+    :ramp => (0, 720)
+    :switching_load(_) => (0, 300)
+  }
+
+  if not 100 * low <= hundredths <= 100 * high { return :out_of_range }
+  :switching_load(moved) = setting else return none
+  is_in_order = every index, stage in @unit.stages.list {
+    (index >= moved or stage.switching_load.units < hundredths)
+      and (index <= moved or stage.switching_load.units > hundredths)
+  }
+
+  if is_in_order { none } else { :out_of_order }
+}
+
+spec fn differ_only_in_switching_loads(a: Unit, b: Unit) -> Bool {
+  identical(a, Unit { ..b, stages: a.stages })
+    and a.stages.list.size == b.stages.list.size
+    and every index, stage in a.stages.list {
+      identical(stage, Stage { ..b.stages.list[index], switching_load: stage.switching_load })
+    }
+}
+
 // `change` is in the setting's own unit: degrees, percentage points or minutes.
 pub fn Study.adjust(edit self, setting: Setting, change: i8) {
+  spec wanted = (old self).hundredths(setting) + 100 * change
+
+  // A change is refused only for cause, and says which.
+  claim match (old self).refusal_of(setting, wanted) {
+    none => succeeds
+    some(:out_of_range) => fails :out_of_range
+    some(:out_of_order) => fails :out_of_order
+  }
+
+  // It's made in full or not at all, and it changes nothing else.
+  claim if succeeds { @hundredths(setting) == wanted }
+  claim every other: Setting {
+    other == setting or @hundredths(other) == (old self).hundredths(other)
+  }
+
+  claim differ_only_in_switching_loads(@unit, old @unit)
   claim if fails { identical(self, old self) }
 
   var unit = @unit, overload = copy @overload
