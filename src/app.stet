@@ -20,6 +20,19 @@ pub fn App.new(take entries: List<Entry>) -> App { App { finder: Finder.new(entr
 
 // Does nothing if there's no match, or its row was refused. The search screen says which.
 pub fn App.open_selected(edit self) {
+  // The name that's shown and the unit that's studied are both the selected row's.
+  claim if @finder.at(@finder.selected) is some(entry) and entry.reading is :accepted(unit) {
+    @open is some(opened)
+      and opened.name == entry.name()
+      and identical(opened.study.unit, unit)
+      and identical(opened.filed_stages, unit.stages)
+      and opened.study.overload == old @overload
+  } else {
+    identical(@open, old @open)
+  }
+
+  claim identical(@finder, old @finder)
+
   if @finder.at(@finder.selected) is some(entry) and entry.reading is :accepted(unit) {
     @open = OpenUnit {
       name: entry.name(),
@@ -30,6 +43,10 @@ pub fn App.open_selected(edit self) {
 }
 
 pub fn App.close(edit self) {
+  // The proposal carries over, and the fleet keeps nothing of the moved switching points.
+  claim if old @open is some(closed) { @overload == closed.study.overload }
+  claim @open is none and identical(@finder, old @finder)
+
   if @open.take() is some(closed) { @overload = closed.study.overload }
 }
 

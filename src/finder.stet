@@ -12,8 +12,17 @@ pub type Finder {
   pub readonly selected: Size = 0,
   pub readonly refused_count: Size,
 }
+  // What's searched is each row's own name.
+  claim @names.size == @entries.size
+  claim every index, entry in @entries.value { @names[index] == entry.name() }
 
 pub fn Finder.new(take entries: List<Entry>) -> Finder {
+  // Every row is listed at first, refused or not, in the file's order.
+  claim result.match_count() == (old entries).size
+  claim every rank, entry in old entries {
+    result.at(rank) is some(listed) and identical(listed, entry)
+  }
+
   names = entries.map(entry => entry.name())
   refused_count = entries.count(entry => entry.reading is :refused(_))
   matches = List.filled_by(entries.size, index => Size(index))
@@ -34,6 +43,8 @@ pub fn Finder.at(self, rank: Size) -> read Entry? { @entries[try @matches.get(ra
 pub fn Finder.select(edit self, rank: Size) { @selected = rank }
 
 pub fn Finder.search(edit self, typed: Str) {
+  claim identical(@entries, old @entries)
+
   var matches = query(typed).best_match_indexes(@names.value, @names.size)
 
   // The library prefers short names, which would put T-100 at Elm above T-10 at Hawthorn. The sort

@@ -52,3 +52,26 @@ test "an empty search doesn't lift a row whose serial is blank" {
   finder.search("")
   expect finder.serials() == ["1", ""]
 }
+
+fn expect_found(station: Str, serial: Str) {
+  entry = Entry { line: 2, station, serial, reading: :refused("it's listed all the same") }
+  var finder = Finder.new([entry])
+  for typed in [station, serial, entry.name()[..]] {
+    finder.search(typed)
+    expect finder.match_count() == 1
+  }
+}
+
+test "any row is found by its station, its serial or both" (station: Text, serial: Text) {
+  expect_found(station, serial)
+}
+
+test "so is one in another alphabet, or with signs that some pickers treat as operators" {
+  expect_found(each("İzmir", "ΒΟΛΟΣ", "Łódź", "Жигули", "東京"), each("!1", "^A$", "'a | b", "T/1"))
+}
+
+test "rows with the same name are all listed, each with its own line" {
+  var finder = finder_of([("Elm", "1"), ("Ash", "2"), ("Elm", "1")])
+  finder.search("elm 1")
+  expect finder.match_count() == 2 and finder.at(0)?.line == 2 and finder.at(1)?.line == 4
+}
