@@ -53,6 +53,42 @@ test "a stage's exponent has to be within its bounds" {
     == "stage 2: its exponent must be from 0.6 to 1"
 }
 
+// There are few loads, so that ties are common, and the exponents lie on both sides of each bound.
+data Filed { load: FiledLoad, exponent: FiledExponent }
+type FiledLoad = Int where 98 <= it <= 103      // hundredths above 79 %
+type FiledExponent = Int where 58 <= it <= 102  // hundredths
+type FiledStages = List<Filed> where it.size <= 4
+
+fn decimal(hundredths: Int) -> Text { "{hundredths / 100}.{(hundredths % 100).zero_pad(2)}" }
+
+test "a row's stages are accepted exactly when they keep the rule, and just as filed" (
+  filed: FiledStages,
+) {
+  cells = filed.map(stage => "fan {decimal(7900 + stage.load)} {decimal(stage.exponent)} 90")
+  loads = filed.map(stage => stage.load)
+  keeps_rule = loads.is_sorted()
+    and Set.of(loads).size == loads.size
+    and filed.all(stage => 60 <= stage.exponent <= 100)
+
+  reading = parse(header + row("Alder", "T-1", cells.join(";")))[0].reading
+  expect (reading is :accepted(_)) == keeps_rule
+  if reading is :accepted(unit) {
+    expect unit.stages.list.size == filed.size
+    for index, stage in unit.stages.list {
+      expect stage.switching_load.units == 7900 + filed[index].load
+      expect stage.cooling.oil_exponent == F64(filed[index].exponent) / 100.0
+    }
+  }
+}
+
+test "a bad stage at any place in the list refuses the row, and isn't just left out" {
+  var stages: List<Str> = ["fan 80 0.9 150", "fan 100 0.9 120", "pump 120 1.0 90"]
+  index = each(0..3)
+  stages[index] = each("", "fan", "fan 1 0.9 150 2", "mist 1 0.9 150", "fan 1 1.1 150", "fan 1 1 0")
+  reason = stage_refusal(stages.join(";"))
+  expect reason is some(text) and text.starts_with("stage {index + 1}: ")
+}
+
 test "a malformed stage is refused" {
   expect stage_refusal("fan 80 0.9") == "stage 1: expected four words, as in fan 70 0.9 150"
   expect stage_refusal("mist 80 0.9 150") == "stage 1: it must begin with fan or pump"
@@ -70,6 +106,44 @@ test "a bad constant is refused by its column's name" {
   expect refusal("A, ,40,50,25,4.5,0.8,6,140,0.8,180,") == "serial: can't be blank"
   reason = refusal("A,1,40,50,25,4.5,0.8,6,140,0.8,{each("", "0", "inf", "NaN", "1e999")},")
   expect reason is some(text) and text.starts_with("oil_minutes: ")
+}
+
+// Returns why the sample row is refused when this column holds this value.
+fn refusal_with(column: Str, value: Str) -> Text? {
+  var cells = row("Alder", "T-1", "").split(',').list()
+  cells[header.split(',').list().find(column) else panic("there's no such column")] = value
+  refusal(cells.join(","))
+}
+
+test "each constant is accepted up to the ends of its range, and refused past them" {
+  (column, lowest, highest, too_low, too_high) = each(
+    ("rating_mva", "0.001", "1e9", "0", "1e999"),
+    ("top_oil_rise", "0.001", "200", "0", "200.001"),
+    ("hot_spot_rise", "0.001", "200", "0", "200.001"),
+    ("loss_ratio", "0.001", "1000", "0", "1000.001"),
+    ("winding_exponent", "0.6", "1", "0.599", "1.001"),
+    ("winding_minutes", "0.001", "1e9", "0", "1e999"),
+    ("hot_spot_limit", "0.001", "250", "0", "250.001"),
+    ("oil_exponent", "0.6", "1", "0.599", "1.001"),
+    ("oil_minutes", "0.001", "1e9", "0", "1e999"),
+  )
+
+  expect refusal_with(column, lowest) is none and refusal_with(column, highest) is none
+  for value in [too_low, too_high, "-1", "", "nan", "inf", "x"] {
+    expect refusal_with(column, value) is some(reason) and reason.starts_with("{column}: ")
+  }
+}
+
+test "a row with no name is still listed, and so is one that repeats another" {
+  repeated = row("Elm", "1", "")
+  entries = parse(header + repeated + repeated + row("", "2", "") + "\n" + ",".repeat(11))
+  expect entries.map(entry => (entry.line, entry.reading is :accepted(_)))
+    == [(2, true), (3, true), (4, false), (6, false)]
+}
+
+test "a stray quote or a repeated column fails the file, and doesn't hide a row or a value" {
+  expect parse(header + row(`"Elm`, "1", "") + row("Ash", "2", "")) fails csv.ParseError { .. }
+  expect parse("Hot_Spot_Limit,{header}90,{row("Elm", "1", "")}") fails csv.ParseError { .. }
 }
 
 test "every row is listed, and a bad one doesn't affect the others" (are_good: List<Bool>) {

@@ -52,6 +52,17 @@ test "a refused row is reported, and the viewer still opens" {
   expect Log.lines == ["allowance: line 3 is refused: stage 1: its exponent must be from 0.6 to 1"]
 }
 
+test "every refused row is reported, wherever it is in the file" {
+  run_as_written()
+  io.save("fleet.csv", header + row("", "1", "") + row("Elm", "2", "") + row("Ash", "", ""))
+  Stdin.after(1s, "\x1b")
+  expect main() == 0 and Stdout.out.contains("Refused: station: can't be blank")
+  expect Log.lines == [
+    "allowance: line 2 is refused: station: can't be blank",
+    "allowance: line 4 is refused: serial: can't be blank",
+  ]
+}
+
 fn complaint_about(contents: Str) -> Text {
   io.save("fleet.csv", contents)
   expect main() == 1 and Stdout.out.is_empty()
