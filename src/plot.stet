@@ -49,7 +49,16 @@ fn Scale.dot_y(self, rise: F64) -> Int {
   4 * @rows - 3 - round_down(4.0 * rise / F64(@kelvins_per_row))
 }
 
-fn Scale.column(self, second: Int) -> Int { left_margin + @dot_x(second) / 2 }
+fn Scale.column(self, second: Int) -> Int {
+  // Each second of the span is between the axes, and within a column of where even spacing puts it.
+  claim if @columns >= 1 and 0 <= second <= @span {
+    0 <= result - left_margin < @columns
+      and ((result - left_margin) * @span - second * (@columns - 1)).abs() < @span
+  }
+
+  left_margin + @dot_x(second) / 2
+}
+
 fn Scale.axis_row(self) -> Int { top_margin + @rows }
 
 fn round_down(number: F64) -> Int { number.floor().to_int() else panic("every rise is finite") }
@@ -57,6 +66,8 @@ fn round_down(number: F64) -> Int { number.floor().to_int() else panic("every ri
 fn limit_rise(study: Study) -> F64 { study.unit.hot_spot_limit - F64(study.overload.ambient) }
 
 fn scale_for(study: Study, columns: Int, rows: Int) -> Scale {
+  claim result.span == span(study) and result.columns == columns
+
   end = span(study)
   var peak = limit_rise(study)
   for rises in study.outcome.curve.rises[..=end] { peak = max(peak, rises.hot_spot_over_ambient()) }
@@ -114,18 +125,33 @@ fn draw_time_axis(edit frame: Frame, scale: Scale) {
 }
 
 fn draw_stages(edit frame: Frame, scale: Scale, study: Study) {
+  // Every stage that engages is marked, whether before the allowed duration or after it.
+  claim every position, stage in study.unit.stages.list {
+    if study.overload.engagement(stage.switching_load) is :at(second) {
+      mark_stage(index: position, moment: second) called
+    }
+  }
+
+  // No mark is made at any other moment.
+  claim before mark_stage(_, _, position, second, _) {
+    study.unit.stages.list.get(position) is some(stage)
+      and study.overload.engagement(stage.switching_load) == :at(second)
+  }
+
   var free_column = 0
   for index, stage in study.unit.stages.list {
     :at(moment) = study.overload.engagement(stage.switching_load) else continue
-    for row in top_margin..scale.axis_row() {
-      frame.put(scale.column(moment), row, "┊", stage_style)
-    }
-
-    // Stages that share a column have their numbers side by side.
-    (column, number) = (max(scale.column(moment), free_column), "{index + 1}")
-    frame.put(column, scale.axis_row(), number, stage_style)
-    free_column = column + number.size
+    mark_stage(edit frame, scale, index, moment, edit free_column)
   }
+}
+
+fn mark_stage(edit frame: Frame, scale: Scale, index: Size, moment: Second, edit free_column: Int) {
+  for row in top_margin..scale.axis_row() { frame.put(scale.column(moment), row, "┊", stage_style) }
+
+  // Stages that share a column have their numbers side by side.
+  (column, number) = (max(scale.column(moment), free_column), "{index + 1}")
+  frame.put(column, scale.axis_row(), number, stage_style)
+  free_column = column + number.size
 }
 
 fn draw_curves(edit frame: Frame, scale: Scale, study: Study) {
@@ -166,7 +192,10 @@ fn draw_allowed(edit frame: Frame, scale: Scale, study: Study) {
   column = scale.column(second)
   for row in top_margin..scale.axis_row() { frame.put(column, row, "┃", allowed_style) }
 
-  label = " allowed {clock(second)} "
+  // In a narrow window the word gives way, so that the time isn't cut off or drawn over an axis.
+  room = max(column - left_margin, left_margin + scale.columns - 1 - column)
+  worded = " allowed {clock(second)} "
+  label = if worded.size <= room { worded } else { " {clock(second)} " }
   start = if column - label.size >= left_margin { column - label.size } else { column + 1 }
   frame.put(start, scale.axis_row() - 1, label, allowed_style)
 }

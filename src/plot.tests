@@ -1,5 +1,6 @@
 import ./overload { Overload }
-import ./samples { three_stages, unit_with }
+import ./picture { Picture, text_of }
+import ./samples { plausible_unit, three_stages, unit_with }
 import ./unit { Unit }
 
 fn drawn(study: Study, size: (Int, Int) = (80, 13)) -> Text {
@@ -46,6 +47,15 @@ test "stages that engage together are all numbered" {
 test "the plot reaches a stage that engages after the limit" {
   study = Study(unit_with("pump 300 1.0 90"), Overload { level: 300, ramp_minutes: 600 })
   expect study.outcome.allowance.seconds() < 5 * 3600 and span(study) == 12 * 3600
+
+  // Ten hours is five sixths of the way along, far to the right of the allowed duration.
+  lines = drawn(study).lines().map(line => line.char_list())
+  expect lines[11][61] == '1' and lines[10][61] == '┊'
+  expect lines[10].find('┃') is some(mark) and mark < 35
+}
+
+test "a narrow plot shows the whole of the allowed duration, and both axes" {
+  expect drawn(sample(Overload {}), (33, 6)).lines()[3] == "   0 ┤⠉⠉⠉⠉ 1:25:57 ┃      ├ 35"
 }
 
 test "a window that's too small says so" {
@@ -60,4 +70,86 @@ test "any accepted unit can be drawn at any size" (
 ) {
   plot = drawn(Study(unit, overload), (columns, rows))
   expect plot.contains("h:mm") == (columns >= 33 and rows >= 6)
+}
+
+// The sizes that have room for a plot. A smaller one says so, as the test above shows.
+data Window { columns: WindowColumns, rows: WindowRows }
+type WindowColumns = Int where 33 <= it <= 400
+type WindowRows = Int where 6 <= it <= 80
+
+fn expect_even_time_axis(plot: Picture, end: Int) {
+  ticks = plot.ticks()
+  expect ticks.size >= 2 and ticks[1].second > 0
+  expect ticks.size == end / ticks[1].second + 1
+  for index, tick in ticks {
+    expect tick.second == index * ticks[1].second
+      and tick.column == plot.column_of(tick.second, end)
+    cell = plot.cells[plot.axis_row()][tick.column]
+    expect cell.glyph == '┬' or cell.color == :magenta
+  }
+}
+
+fn expect_stages_marked(plot: Picture, study: Study, end: Int) {
+  var stage_columns = List<Int>(), numbers = ""
+  for index, stage in study.unit.stages.list {
+    :at(moment) = study.overload.engagement(stage.switching_load) else continue
+    column = plot.column_of(moment, end)
+    stage_columns.push(column)
+    numbers = numbers.pad_end(column) + "{index + 1}"
+  }
+
+  axis = plot.cells[plot.axis_row()]
+  shown = axis.map(cell => if cell.color == :magenta { "{cell.glyph}" } else { " " }).join("")
+  expect shown == numbers.pad_end(axis.size)[..axis.size]
+
+  // A stage's line fills its column, wherever nothing is drawn over it.
+  for row in plot.cells[1..=plot.rows] {
+    for column, cell in row {
+      is_covered = cell.color is :yellow | :cyan | :red | :green
+      expect (cell.glyph == '┊') == (stage_columns.has(column) and not is_covered)
+    }
+  }
+}
+
+fn expect_allowed_marked(plot: Picture, study: Study, end: Int) {
+  (allowed, rows) = (study.outcome.allowance, plot.cells[1..=plot.rows])
+  if allowed is :whole_day {
+    expect rows.all(row => row.all(cell => cell.color != :green))
+    return
+  }
+
+  for row in rows {
+    expect row.count(cell => cell.glyph == '┃') == 1
+    expect row[plot.column_of(allowed.seconds(), end)].glyph == '┃'
+  }
+
+  // The label is whole and between the axes. With 37 columns, there's always room for its word.
+  label = text_of(plot.cells[plot.rows][plot.left..plot.left + plot.columns])
+  expect label.contains(" {clock(allowed.seconds())} ")
+  expect plot.columns < 37 or label.contains(" allowed {clock(allowed.seconds())} ")
+}
+
+fn expect_true_picture(study: Study, window: Window) {
+  var frame = Frame.new((window.columns, window.rows))
+  draw(edit frame, study)
+  (plot, end) = (Picture(frame), span(study))
+  expect_even_time_axis(plot, end)
+  expect_stages_marked(plot, study, end)
+  expect_allowed_marked(plot, study, end)
+}
+
+test "a plausible unit's plot reads back as its study" (
+  seed: u64,
+  overload: Overload,
+  window: Window,
+) {
+  expect_true_picture(Study(plausible_unit(seed), overload), window)
+}
+
+test "any accepted unit's plot reads back as its study" (
+  unit: Unit,
+  overload: Overload,
+  window: Window,
+) {
+  expect_true_picture(Study(unit, overload), window)
 }
