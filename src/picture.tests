@@ -50,3 +50,21 @@ pub fn Picture.ticks(self) -> List<Tick> {
 }
 
 fn number_in(cells: [Cell]) -> Int { text_of(cells).trim().to_int() else panic("no number") }
+
+// Returns the number that labels this row on the left axis, and the one on the right.
+pub fn Picture.labels(self, row: Int) -> (Int, Int) {
+  (number_in(@cells[row][..@left - 1]), number_in(@cells[row][@left + @columns + 1..]))
+}
+
+// Braille numbers its dots down the left and then down the right, with the bottom two added last.
+const left_dots_upward = [7, 3, 2, 1]
+const right_dots_upward = [8, 6, 5, 4]
+
+// A dot's `x` counts from the left axis, and its `y` up from the time axis.
+pub fn Picture.cell_of(self, x: Int, y: Int) -> Cell { @cells[@rows - y / 4][@left + x / 2] }
+
+pub fn Picture.has_dot(self, x: Int, y: Int) -> Bool {
+  pattern = Int(@cell_of(x, y).glyph) - Int('\u{2800}')
+  number = if x % 2 == 0 { left_dots_upward[y % 4] } else { right_dots_upward[y % 4] }
+  0 <= pattern < 256 and pattern / 2.pow(number - 1) % 2 == 1
+}

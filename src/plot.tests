@@ -129,6 +129,68 @@ fn expect_allowed_marked(plot: Picture, study: Study, end: Int) {
   expect plot.columns < 37 or label.contains(" allowed {clock(allowed.seconds())} ")
 }
 
+// Returns the kelvins between two rows, as the left axis gives them.
+fn read_rise_axes(plot: Picture, ambient: Int) -> Int {
+  per_row = plot.labels(plot.rows - 2).0 / 2
+  expect per_row > 0
+  for height in 0..plot.rows by 2 {
+    expect plot.labels(plot.rows - height) == (height * per_row, ambient + height * per_row)
+  }
+
+  per_row
+}
+
+// A label stands for the middle of its row, which has four dots.
+fn height_of(rise: F64, per_row: Int) -> Int {
+  2 + ((4.0 * rise / F64(per_row)).floor().to_int() else panic("the rise isn't finite"))
+}
+
+// Returns the dots of an unbroken line through the rise at every second.
+fn line_through(plot: Picture, rises: [F64], per_row: Int) -> Set<(Int, Int)> {
+  var dots = Set<(Int, Int)>(), last = height_of(rises[0], per_row)
+  for second, rise in rises {
+    (x, y) = (second * (2 * plot.columns - 1) / (rises.size - 1), height_of(rise, per_row))
+    dots.add((x, y))
+    for between in min(y, last) + 1..max(y, last) { dots.add((x, between)) }
+    last = y
+  }
+
+  dots
+}
+
+fn expect_curves_drawn(plot: Picture, study: Study, end: Int) {
+  per_row = read_rise_axes(plot, study.overload.ambient)
+  shown = study.outcome.curve.rises[..=end]
+  top_oil = line_through(plot, shown.map(rises => rises.top_oil), per_row)
+  hot_spot = line_through(plot, shown.map(rises => rises.top_oil + rises.hot_spot), per_row)
+  var limit = Set<(Int, Int)>()
+  headroom = study.unit.hot_spot_limit - F64(study.overload.ambient)
+  if headroom >= 0.0 {
+    for column in 0..plot.columns { limit.add((2 * column, height_of(headroom, per_row))) }
+  }
+
+  // Where lines share a cell, it has the color of the last of them here.
+  var dots = Set<(Int, Int)>(), colors = Map<(Int, Int), tui.Color>()
+  for (line, color) in [
+    (limit, tui.Color.red),
+    (top_oil, tui.Color.cyan),
+    (hot_spot, tui.Color.yellow),
+  ] {
+    dots.add_all(line)
+    for (x, y) in line { colors[(x / 2, y / 4)] = color }
+  }
+
+  expect dots.all(((_, y)) => 0 <= y < 4 * plot.rows)
+  for x in 0..2 * plot.columns {
+    for y in 0..4 * plot.rows {
+      color = plot.cell_of(x, y).color
+      if color == :green { continue }  // The allowed duration is drawn over the curves.
+      expect plot.has_dot(x, y) == dots.has((x, y))
+      if plot.has_dot(x, y) { expect colors.get((x / 2, y / 4)) == color }
+    }
+  }
+}
+
 fn expect_true_picture(study: Study, window: Window) {
   var frame = Frame.new((window.columns, window.rows))
   draw(edit frame, study)
@@ -136,6 +198,7 @@ fn expect_true_picture(study: Study, window: Window) {
   expect_even_time_axis(plot, end)
   expect_stages_marked(plot, study, end)
   expect_allowed_marked(plot, study, end)
+  expect_curves_drawn(plot, study, end)
 }
 
 test "a plausible unit's plot reads back as its study" (
