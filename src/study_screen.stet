@@ -48,7 +48,7 @@ pub fn show(edit open: OpenUnit) {
 
 fn settings(edit open: OpenUnit, columns: Int) {
   // In a narrow window the names give way, so that the values and moments stay in sight.
-  name_width = Size((columns - 25).clamp(8, 23))
+  name_width = Size((columns - 25).clamp(8, 26))
   all = open.study.settings()
   selected = ui.list("settings", all.size, open.selected, position => {
     (name, value, remark) = describe(open, all[position])

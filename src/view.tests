@@ -1,10 +1,15 @@
 // A Session runs the view with no terminal.
 import extra/term_ui as ui
 import extra/tui { Frame }
-import ./fleet
-import ./overload
-import ./samples { header, row, three_stages }
+import ./cooling { Load, Percent, Stage, Stages }
+import ./fleet { Entry }
+import ./overload { Overload }
+import ./plot
+import ./samples { header, plausible_unit, row, three_stages }
+import ./study { Study }
+import ./unit { Unit }
 
+const up = "\x1b[A"
 const down = "\x1b[B"
 const right = "\x1b[C"
 const left = "\x1b[D"
@@ -94,6 +99,13 @@ test "a moved stage shows its filed load and its new moment" {
   expect says(screen_after("\r{down.repeat(4)}{shift_left}"), "70 % already on")
 }
 
+test "a wide window has room for the whole of a filed load" {
+  var viewer = Viewer((90, 24))
+  viewer.app = App.new(fleet.parse(header + row("Elm", "1", "pump 100.25 1.0 90")))
+  screen = viewer.press("\r{down.repeat(4)}{right}").text()
+  expect screen.contains("Stage 1 pump (was 100.25)") and says(screen, "101.25 % on at")
+}
+
 test "a stage that stays off brings a warning" {
   expect not says(screen_after("\r"), "A stage stays off")
   screen = screen_after("\r{down.repeat(6)}{shift_right.repeat(3)}")
@@ -153,5 +165,153 @@ test "whatever is pressed, at any size, the screen is of the current settings" (
       expect says(screen, "Allowed: {time}") and says(screen, "allowed {time}")
       expect says(screen, "Ambient {open.study.overload.ambient} °C")
     }
+  }
+}
+
+// What the engineer has asked for so far, kept without the program's own state.
+data Asked { name: Text, filed: Unit, stages: List<Stage>, overload: Overload, selected: Int }
+
+fn Asked.new(entry: Entry, overload: Overload) -> Asked {
+  :accepted(filed) = entry.reading else panic("every sample is accepted")
+  Asked {
+    name: "{entry.station} {entry.serial}",
+    filed,
+    stages: filed.stages.list,
+    overload,
+    selected: 0,
+  }
+}
+
+// Returns none if the change has to be refused.
+fn Asked.after_change(self, change: Int) -> Asked? {
+  var next = self
+  match @selected {
+    0 => next.overload.ambient = try overload.Ambient.of(@overload.ambient + change)
+    1 => next.overload.level = try overload.Level.of(@overload.level + change)
+    2 => next.overload.load_before = try overload.LoadBefore.of(@overload.load_before + change)
+    3 => next.overload.ramp_minutes = try overload.RampMinutes.of(@overload.ramp_minutes + change)
+    else => {
+      edit stage = next.stages[@selected - 4]
+      stage.switching_load = try Load.of(stage.switching_load + Percent(change))
+      _ = Stages.accept(next.stages) catch _ { return none }
+    }
+  }
+
+  next
+}
+
+fn expect_settings_shown(screen: Str, asked: Asked) {
+  (proposal, rating) = (asked.overload, asked.filed.rating_mva)
+  expect says(screen, "{asked.name} {rating} MVA")
+  expect says(screen, "Ambient {proposal.ambient} °C")
+  expect says(screen, "Load climbs for {proposal.ramp_minutes} min")
+  for (name, percent) in [
+    ("Overload", Int(proposal.level)),
+    ("Load before", proposal.load_before),
+  ] {
+    expect says(screen, "{name} {percent} % {(rating * F64(percent) / 100.0).to_fixed(1)} MVA")
+  }
+
+  for index, stage in asked.stages {
+    (load, filed) = (stage.switching_load, asked.filed.stages.list[index].switching_load)
+    was = if load == filed { "" } else { " (was {F64(filed)})" }
+    moment = match proposal.engagement(load) {
+      :already_on => "already on"
+      :at(second) => "on at {overload.clock(second)}"
+      :stays_off => "stays off"
+    }
+
+    expect says(screen, "Stage {index + 1} {stage.equipment.name}{was} {F64(load)} % {moment}")
+  }
+
+  expect says(screen, "A stage stays off")
+    == asked.stages.any(stage => stage.switching_load > Load(proposal.level))
+}
+
+fn expect_outcome_shown(screen: Frame, asked: Asked) {
+  fresh = Study(Unit { ..asked.filed, stages: Stages.accept(asked.stages) }, asked.overload)
+  (text, allowed, hours) = (screen.text(), fresh.outcome.allowance, fresh.outcome.hours_of_life)
+  duration = match allowed {
+    :no_time => "no time"
+    :until(second) => overload.clock(second)
+    :whole_day => "at least 24 h"
+  }
+
+  (rises, air) = (fresh.outcome.curve.rises[allowed.seconds()], F64(asked.overload.ambient))
+  hot_spot = air + (rises.top_oil + rises.hot_spot)
+  expect says(text, "Allowed: {duration}")
+  expect says(text, "Hot spot {hot_spot.to_fixed(1)} of {asked.filed.hot_spot_limit} °C")
+  expect says(text, "Top oil {(air + rises.top_oil).to_fixed(1)} °C")
+  expect says(text, "Life lost: {(hours / 1800.0).to_fixed(4)} %")
+  expect says(text, " {hours.to_fixed(1)} h of normal life")
+
+  // The plot fills the rows between the name and the panels.
+  panels = text.lines().find_where(line => line.contains("Proposal")) else panic("no panels")
+  var plotted = Frame.new((screen.columns, panels - 1))
+  plot.draw(edit plotted, fresh)
+  expect screen.runs()[1..panels] == plotted.runs()[..]
+}
+
+table Arrow | keys: Str   | change: Int {
+  less      | left        | -1
+  more      | right       | 1
+  much_less | shift_left  | -10
+  much_more | shift_right | 10
+}
+
+type Step = move_up | move_down(Presses) | change(Arrow, Presses) | open(Choice) | resize(Growth)
+type Presses = Int where 1 <= it <= 4
+type Choice = Int where 0 <= it <= 2
+type Growth = Int where 0 <= it <= 20
+type Steps = List<Step> where it.size <= 12
+
+test "after any steps, the whole screen is of the unit and the settings that were asked for" (
+  seed: u32,
+  steps: Steps,
+) {
+  entries = List.filled_by(3, index => Entry {
+    line: index + 2,
+    station: "Elm",
+    serial: "T-{index}",
+    reading: :accepted(plausible_unit(u64(seed) + u64(index))),
+  })
+
+  var viewer = Viewer { app: App.new(entries), session: ui.Session.new((90, 24)) }
+  var asked = Asked(entries[0], Overload {}), is_refused = false
+  _ = viewer.press("\r")
+  for step in steps {
+    selected_before = asked.selected
+    screen = match step {
+      :move_up => {
+        asked.selected = max(asked.selected - 1, 0)
+        viewer.press(up)
+      }
+      :move_down(presses) => {
+        asked.selected = min(asked.selected + presses, 3 + asked.stages.size)
+        viewer.press(down.repeat(presses))
+      }
+      :change(arrow, presses) => {
+        for _ in 0..presses {
+          changed = asked.after_change(arrow.change)
+          is_refused = changed is none
+          if changed is some(next) { asked = copy next }
+        }
+
+        viewer.press(arrow.keys.repeat(presses))
+      }
+      :open(choice) => {
+        (asked, is_refused) = (Asked(entries[choice], asked.overload), false)
+        viewer.press("/\x7f{choice}\r")
+      }
+      :resize(growth) => {
+        viewer.session.resize((90 + growth, 24 + growth))
+        viewer.press("")
+      }
+    }
+
+    if asked.selected != selected_before { is_refused = false }
+    expect says(screen.text(), "Not changed") == is_refused
+    expect_settings_shown(screen.text(), asked)
+    expect_outcome_shown(screen, asked)
   }
 }
