@@ -1,4 +1,4 @@
-import ./samples { header, row, three_stages }
+import ./samples { header, plausible_unit, row, three_stages }
 
 fn refusal(line: Str) -> Text? {
   if parse(header + line)[0].reading is :refused(reason) { reason } else { none }
@@ -34,6 +34,23 @@ test "each column reaches its field" {
   }
 
   expect entries == [Entry { line: 2, station: "Alder", serial: "T-1", reading: :accepted(unit) }]
+}
+
+fn expect_reads_back(unit: Unit) {
+  stages = unit.stages.list.map(stage => {
+    cooling = stage.cooling
+    "{stage.equipment.name} {stage.switching_load} {cooling.oil_exponent} {cooling.oil_minutes}"
+  })
+
+  line = "Elm,1,{unit.rating_mva},{unit.top_oil_rise},{unit.hot_spot_rise},{unit.loss_ratio},"
+    + "{unit.winding_exponent},{unit.winding_minutes},{unit.hot_spot_limit},"
+    + "{unit.natural_cooling.oil_exponent},{unit.natural_cooling.oil_minutes},{stages.join("; ")}"
+  expect parse(header + line)[0].reading == :accepted(unit)
+}
+
+test "any unit that's written to the file reads back the same" (unit: Unit, seed: u64) {
+  expect_reads_back(unit)
+  expect_reads_back(plausible_unit(seed))
 }
 
 test "a spreadsheet's export is read, whatever its other columns" {
