@@ -54,12 +54,15 @@ test "a refused row is reported, and the viewer still opens" {
 
 test "every refused row is reported, wherever it is in the file" {
   run_as_written()
-  io.save("fleet.csv", header + row("", "1", "") + row("Elm", "2", "") + row("Ash", "", ""))
+  io.save(
+    "fleet.csv",
+    header + row("", "1", "") + row("Elm", "2", "").repeat(500) + row("Ash", "", ""),
+  )
   Stdin.after(1s, "\x1b")
   expect main() == 0 and Stdout.out.contains("Refused: station: can't be blank")
   expect Log.lines == [
     "allowance: line 2 is refused: station: can't be blank",
-    "allowance: line 4 is refused: serial: can't be blank",
+    "allowance: line 503 is refused: serial: can't be blank",
   ]
 }
 
@@ -67,6 +70,11 @@ fn complaint_about(contents: Str) -> Text {
   io.save("fleet.csv", contents)
   expect main() == 1 and Stdout.out.is_empty()
   Log.lines.last() else panic("nothing was reported")
+}
+
+test "the fleet file has to be named" {
+  Env.arguments = []
+  expect main() == 2 and Stdout.out.is_empty()
 }
 
 test "a file that can't be used ends the program before the screen opens" {

@@ -59,6 +59,12 @@ test "a refused unit can be found, and says why" {
     .contains("Refused: stage 2: its switching load must be above stage 1's")
 }
 
+test "each row is listed with its rating, its stages and its line, and the selected one explained" {
+  screen = screen_after(down.repeat(2))
+  expect says(screen, "WE-20417 40 MVA 3 2") and says(screen, "MC-931 40 MVA 0 3")
+  expect says(screen, "SI-49003 refused 4") and says(screen, "Refused: stage 2")
+}
+
 test "Esc clears the search, and then quits" {
   var viewer = Viewer()
   expect viewer.press("fork{escape}").text().contains("3 of 3") and not viewer.session.has_quit()
