@@ -163,6 +163,18 @@ test "a stray quote or a repeated column fails the file, and doesn't hide a row 
   expect parse("Hot_Spot_Limit,{header}90,{row("Elm", "1", "")}") fails csv.ParseError { .. }
 }
 
+test "ditto marks on two rows don't hide the second" {
+  text = header.replace("\n", ",notes\n")
+    + row("Elm", "1", ",new")
+    + row("Elm", "2", `,"`)
+    + row("Elm", "3", `,"`)
+    + row("Ash", "4", ",")
+  entries = parse(text)
+  expect entries.map(entry => (entry.line, entry.serial[..], entry.reading is :accepted(_)))
+    == [(2, "1", true), (3, "2", false), (4, "3", false), (5, "4", true)]
+  expect entries[2].reading == :refused("a stray quote seems to join lines 3 to 4 into one row")
+}
+
 test "every row is listed, and a bad one doesn't affect the others" (are_good: List<Bool>) {
   var text = copy header
   for index, is_good in are_good {
