@@ -175,6 +175,58 @@ test "ditto marks on two rows don't hide the second" {
   expect entries[2].reading == :refused("a stray quote seems to join lines 3 to 4 into one row")
 }
 
+// The cells of a header and four different units, with a column of notes at this position.
+fn table_with_notes(position: Size) -> List<List<Text>> {
+  var text = copy header
+  for index in 0..4 {
+    text.add(row("Elm", "T-{index}", "fan 8{index} 0.9 90").replace(",40,", ",4{index},"))
+  }
+
+  var lines = csv.rows(text, ',')
+  for index, edit cells in lines {
+    cells.insert(position, if index == 0 { "notes" } else { "" })
+  }
+
+  lines
+}
+
+fn file_of(lines: [List<Text>]) -> Text { lines.map(cells => cells.join(",")).join("\n") }
+
+test "wherever two stray quotes are, no unit is lost or given another's values unannounced" {
+  clean = table_with_notes(each(0, 2, 12))
+  filed = parse(file_of(clean))
+  (first_line, last_line) = (each(0..5), each(0..5))
+  for first_column in 0..13 {
+    for last_column in 0..13 {
+      var lines = copy clean
+      lines[first_line][first_column].insert(0, `"`)
+      lines[last_line][last_column].push('"')
+
+      // A file that fails as a whole is announced.
+      entries = parse(file_of(lines)) catch _ { continue }
+      expect entries.map(entry => (entry.line, entry.name()))
+        == filed.map(entry => (entry.line, entry.name()))
+      for index, entry in entries {
+        is_quoted = first_line <= index + 1 <= last_line
+        expect entry == filed[index] or (is_quoted and entry.reading is :refused(_))
+      }
+    }
+  }
+}
+
+test "a note of several lines is still just a note" {
+  var lines = table_with_notes(each(0, 2, 6, 12))
+  column = lines[0].find("notes") else panic("there's a column of notes")
+  lines[1][column] = each(
+    "\"Rewound in 1998, 2004, 2011\nNew fans, pumps\"",
+    "\"Checked:\n{"oil, ".repeat(30)}\n{"fans, ".repeat(30)}\"",
+    "\"Gases: {"12, ".repeat(30)}\"",
+  )
+
+  entries = parse(file_of(lines))
+  expect entries.size == 4 and entries.all(entry => entry.reading is :accepted(_))
+}
+
 test "every row is listed, and a bad one doesn't affect the others" (are_good: List<Bool>) {
   var text = copy header
   for index, is_good in are_good {
