@@ -26,4 +26,5 @@
 - The proposal carries over to the next unit that's opened. Moved switching points don't.
 - The search ignores case and accents, and a serial that's typed in full comes first.
 - Two rows may have the same station and serial. Both are listed, with their line numbers.
+- Two stray quotes, such as ditto marks, can join rows into one. So if a cell has a line break, a whole row's commas and a number between them, each line of its row is refused. In the header, that counts as an unclosed quote.
 - A file that isn't well-formed CSV, lacks a column or has no units ends the program with exit code 1.

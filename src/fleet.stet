@@ -40,8 +40,17 @@ pub fn parse(text: Str) -> List<Entry> {
     if not reader.names.has(name) { fail MissingColumn { name } }
   }
 
+  if hides_rows(reader.names) {
+    fail csv.ParseError { line: reader.line, kind: :unclosed_quote }
+  }
+
   var entries = List<Entry>()
   while reader.next() {
+    if hides_rows(reader.row) {
+      entries.append(refuse_joined_rows(reader))
+      continue
+    }
+
     entries.push(Entry {
       line: reader.line,
       station: cell(reader, "station"),
@@ -51,6 +60,42 @@ pub fn parse(text: Str) -> List<Entry> {
   }
 
   entries
+}
+
+// Two stray quotes in a column, such as ditto marks, make one well-formed cell of all that's
+// between them. Unlike a note of several lines, that has a whole row's commas, and numbers between
+// them.
+fn hides_rows(cells: [Text]) -> Bool {
+  cells.any(text => {
+    text.has('\n')
+      and text.split(',').count() >= cells.size
+      and text.split(',').any(part => part.trim().to_float() is not none)
+  })
+}
+
+// Returns an entry for each line of the current row, so that each unit can still be found.
+fn refuse_joined_rows(reader: csv.Reader) -> List<Entry> {
+  text = reader.row.join(",")
+  last_line = reader.line + text.count("\n")
+  reason = "a stray quote seems to join lines {reader.line} to {last_line} into one row"
+  var entries = List<Entry>()
+  for offset, line in text.lines() {
+    if line.is_blank() { continue }
+    entries.push(Entry {
+      line: reader.line + offset,
+      station: unquoted_cell(line, reader.names, "station"),
+      serial: unquoted_cell(line, reader.names, "serial"),
+      reading: :refused(reason),
+    })
+  }
+
+  entries
+}
+
+// The cell is blank if the line is too short to have it.
+fn unquoted_cell(line: Str, names: [Text], column: Str) -> Text {
+  position = names.find(column) else panic("the header was checked")
+  (line.split(',').get(position) else "").trim()
 }
 
 fn cell(reader: csv.Reader, column: Str) -> Text {

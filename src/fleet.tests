@@ -207,7 +207,7 @@ test "wherever two stray quotes are, no unit is lost or given another's values u
       expect entries.map(entry => (entry.line, entry.name()))
         == filed.map(entry => (entry.line, entry.name()))
       for index, entry in entries {
-        is_quoted = first_line <= index + 1 <= last_line
+        is_quoted = min(first_line, last_line) <= index + 1 <= max(first_line, last_line)
         expect entry == filed[index] or (is_quoted and entry.reading is :refused(_))
       }
     }
