@@ -31,6 +31,23 @@ test "parts of a station and a serial match in any order, case or accent" {
 
 test "a serial that's typed in full comes first" { expect found("t-10") == ["T-10", "T-100"] }
 
+fn best_match(names: [(Str, Str)], typed: Str) -> Text? {
+  var finder = finder_of(names)
+  finder.search(typed)
+  (try finder.at(0)).name()
+}
+
+test "a serial that's typed in full comes first beside its station too" {
+  expect best_match([("Sub 1", "T-12"), ("Sub 12", "T-1")], "sub 12 t-1") == "Sub 12  T-1"
+  expect best_match([("Ridge", "T-100"), ("Oak Ridge", "T-10")], "ridge t-10") == "Oak Ridge  T-10"
+}
+
+test "a serial that's typed in full comes first in any case, and without its accents" {
+  (letters, typed) = each(("ТМ", "тм"), ("Ö", "o"), ("Ö", "ö"), ("Ł", "l"), ("ΟΣ", "οσ"))
+  names: List<(Str, Str)> = [("Elm", "{letters}-100"), ("Hawthorn Crossing", "{letters}-10")]
+  expect best_match(names, "{typed}-10") == "Hawthorn Crossing  {letters}-10"
+}
+
 test "a new search selects its best match" {
   var finder = finder_of([("Elm", "1"), ("Ash", "2"), ("Ash", "3")])
   finder.select(2)
