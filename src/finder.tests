@@ -48,6 +48,52 @@ test "a serial that's typed in full comes first in any case, and without its acc
   expect best_match(names, "{typed}-10") == "Hawthorn Crossing  {letters}-10"
 }
 
+// The way that a serial begins in the file, and a way to type that.
+table Prefix | filed: Str | typed: Str {
+  digits     | ""         | ""
+  ascii      | "T-"       | "t-"
+  cyrillic   | "ТМ-"      | "тм-"
+  accented   | "Ö"        | "o"
+  spaced     | "WE "      | "We  "
+}
+
+// These numbers are parts of each other, so a search for one unit matches many.
+const alike_numbers = [1, 2, 11, 12, 21, 112, 121]
+type Pick = Int where 0 <= it <= 6
+data Lookalike { station: Pick, prefix: Prefix, serial: Pick }
+type Lookalikes = List<Lookalike> where it.size <= 30
+
+test "what's typed in full is never beaten by a unit that only has its letters" (
+  units: Lookalikes,
+) {
+  entries = units.map(unit => Entry {
+    line: 2,
+    station: "Sub {alike_numbers[unit.station]}",
+    serial: "{unit.prefix.filed}{alike_numbers[unit.serial]}",
+    reading: :refused("it's listed all the same"),
+  })
+
+  var finder = Finder.new(entries)
+  for index, unit in units {
+    wanted = entries[index]
+    serial = "{unit.prefix.typed}{alike_numbers[unit.serial]}"
+    for typed in ["{wanted.station} {serial}", " {serial} {wanted.station} "] {
+      finder.search(typed)
+      expect finder.at(0)?.name() == wanted.name()
+    }
+
+    finder.search(serial)
+    expect finder.at(0)?.serial == wanted.serial
+
+    finder.search("su {serial}")
+    expect finder.at(0)?.serial == wanted.serial
+
+    // The 12 in "Sub 12" may be some other station's serial.
+    finder.search(wanted.station)
+    expect finder.at(0)?.station == wanted.station
+  }
+}
+
 test "a new search selects its best match" {
   var finder = finder_of([("Elm", "1"), ("Ash", "2"), ("Ash", "3")])
   finder.select(2)
