@@ -24,7 +24,7 @@
 - The plot shows both rises over the ambient air, so changing the ambient moves the limit and the mark, and not the rises. It goes on past the allowed duration as if the overload did.
 - A change that would leave a setting's range, or make a stage meet its neighbor, is refused whole.
 - The proposal carries over to the next unit that's opened. Moved switching points don't.
-- The search ignores case and accents, and a serial that's typed in full comes first.
+- The search ignores case and accents, and what's typed in full comes first: a serial, alone or with its station, then a station alone, and then a serial among other words.
 - Two rows may have the same station and serial. Both are listed, with their line numbers.
 - Two stray quotes, such as ditto marks, can join rows into one. So if a cell has a line break, a whole row's commas and a number between them, each line of its row is refused. In the header, that counts as an unclosed quote.
 - A file that isn't well-formed CSV, lacks a column or has no units ends the program with exit code 1.
