@@ -154,6 +154,15 @@ test "a narrow window still shows each value and moment" {
   expect says(screen, "35 °C") and says(screen, "120 % on at 0:21:26")
 }
 
+test "units at a station with a long name can be told apart" {
+  station = "North Fork Feather River Hydroelectric Switchyard 230 kV"
+  var viewer = Viewer()
+  viewer.app =
+    App.new(fleet.parse(header + row(station, "WE-20417", "") + row(station, "WE-20418", "")))
+  screen = viewer.press("").text()
+  expect says(screen, "North Fork") and says(screen, "WE-20417") and says(screen, "WE-20418")
+}
+
 test "whatever is pressed, at any size, the screen is of the current settings" (
   choices: List<u8>,
   columns: u8,
