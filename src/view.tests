@@ -163,6 +163,29 @@ test "units at a station with a long name can be told apart" {
   expect says(screen, "North Fork") and says(screen, "WE-20417") and says(screen, "WE-20418")
 }
 
+type StationLetters = Int where 0 <= it <= 150
+type SerialDigits = Int where 1 <= it <= 16
+type ScreenColumns = Int where 60 <= it <= 200
+
+test "both screens show a unit's whole serial and rating, however long its station's name" (
+  letters: StationLetters,
+  is_wide: Bool,
+  digits: SerialDigits,
+  columns: ScreenColumns,
+) {
+  station = "Elm" + (if is_wide { "東" } else { "x" }).repeat(letters)
+  serial = "T-{"7".repeat(digits)}"
+  var viewer = Viewer((columns, 24))
+  viewer.app = App.new(fleet.parse(header + row(station, serial, "")))
+  for keys in ["", "elm t-7", "\r"] {
+    screen = viewer.press(keys).text()
+    expect says(screen, "Elm") and says(screen, " {serial} 40 MVA")
+
+    // The station is only cut short for lack of room. Borders and other columns take 34 at most.
+    if 3 + 2 * letters + serial.size + 34 <= columns { expect says(screen, "{station} {serial}") }
+  }
+}
+
 test "whatever is pressed, at any size, the screen is of the current settings" (
   choices: List<u8>,
   columns: u8,
