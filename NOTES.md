@@ -25,6 +25,7 @@
 - A change that would leave a setting's range, or make a stage meet its neighbor, is refused whole.
 - The proposal carries over to the next unit that's opened. Moved switching points don't.
 - The search ignores case and accents, and what's typed in full comes first: a serial, alone or with its station, then a station alone, and then a serial among other words.
+- A station's name is cut short if that keeps the serial and the rating in sight.
 - Two rows may have the same station and serial. Both are listed, with their line numbers.
 - Two stray quotes, such as ditto marks, can join rows into one. So if a cell has a line break, a whole row's commas and a number between them, each line of its row is refused. In the header, that counts as an unclosed quote.
 - A file that isn't well-formed CSV, lacks a column or has no units ends the program with exit code 1.

@@ -9,7 +9,8 @@ import ./study { Refusal, Study }
 pub type App { pub finder: Finder, pub open: OpenUnit? = none, overload: Overload = Overload {} }
 
 pub type OpenUnit {
-  pub readonly name: Text,
+  pub readonly station: Text,
+  pub readonly serial: Text,
   pub readonly filed_stages: Stages,  // as the fleet file has them
   pub readonly study: Study,
   pub readonly selected: Size = 0,        // a position in the study's settings
@@ -23,7 +24,8 @@ pub fn App.open_selected(edit self) {
   // The name that's shown and the unit that's studied are both the selected row's.
   claim if @finder.at(@finder.selected) is some(entry) and entry.reading is :accepted(unit) {
     @open is some(opened)
-      and opened.name == entry.name()
+      and opened.station == entry.station
+      and opened.serial == entry.serial
       and identical(opened.study.unit, unit)
       and identical(opened.filed_stages, unit.stages)
       and opened.study.overload == old @overload
@@ -35,7 +37,8 @@ pub fn App.open_selected(edit self) {
 
   if @finder.at(@finder.selected) is some(entry) and entry.reading is :accepted(unit) {
     @open = OpenUnit {
-      name: entry.name(),
+      station: entry.station,
+      serial: entry.serial,
       filed_stages: unit.stages,
       study: Study(unit, @overload),
     }

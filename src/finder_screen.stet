@@ -1,4 +1,5 @@
 // The first screen: a search box above the units that match.
+import unicode
 import extra/term_ui as ui
 import extra/tui { Style }
 import ./app { App }
@@ -55,7 +56,14 @@ fn highlighted_name(finder: Finder, entry: Entry) {
     tui.StyledRange { start, end: start + 1, style: matched_style }
   })
 
-  ui.styled_text(tui.styled_runs(entry.name(), ranges), wraps: false)
+  // A long station name gives way, since only the serial tells a station's units apart.
+  name = entry.name()
+  (station, rest) = (name[..entry.station.size], name[entry.station.size..])
+  ui.with_size(height: :fixed(1), (width, _) => ui.row(() => {
+    room = Size(max(width - unicode.display_width(rest), 0))
+    ui.styled_text(tui.styled_runs(station, ranges), wraps: false, width: :at_most(room))
+    ui.styled_text(tui.styled_runs(rest, ranges, offset: station.size), wraps: false)
+  }))
 }
 
 fn detail(entry: Entry, column: Size) {

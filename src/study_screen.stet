@@ -1,4 +1,5 @@
 // The second screen: one unit's settings, and what the overload comes to.
+import unicode
 import extra/term_ui as ui
 import extra/tui { Style }
 import ./allowance
@@ -23,7 +24,7 @@ table explain(refusal: Refusal) -> Str {
 }
 
 pub fn show(edit open: OpenUnit) {
-  ui.label(" {open.name}  {open.study.unit.rating_mva} MVA", style: bold)
+  ui.with_size(height: :fixed(1), (columns, _) => title(open, columns))
   ui.canvas((edit frame) => plot.draw(edit frame, open.study))
   rows = open.study.settings().size.clamp(fewest_rows, most_rows)
   ui.row(height: :fixed(rows + 2), () => {
@@ -44,6 +45,13 @@ pub fn show(edit open: OpenUnit) {
   if ui.is_pressed(:right) { open.adjust_selected(1) }
   if ui.is_pressed(:left, mods: :shift) { open.adjust_selected(-10) }
   if ui.is_pressed(:right, mods: :shift) { open.adjust_selected(10) }
+}
+
+// A long station name gives way, so that the serial and the rating stay in sight.
+fn title(open: OpenUnit, columns: Int) {
+  rest = "  {open.serial}  {open.study.unit.rating_mva} MVA"
+  station = unicode.truncate(" {open.station}", columns - unicode.display_width(rest))
+  ui.label("{station}{rest}", style: bold)
 }
 
 fn settings(edit open: OpenUnit, columns: Int) {

@@ -49,6 +49,15 @@ test "typing narrows the list" {
   expect screen_after("zzz").contains("0 of 3 match")
 }
 
+test "the letters that matched are highlighted, in the station and in the serial" {
+  var viewer = Viewer()
+  runs = viewer.press("fork 93").runs()[4]
+  marked = runs.filter(run => run.style.color == :cyan and run.style.bold).map(run => run.text)
+
+  // The panel's border has the same style.
+  expect marked == ["│", "Fork", "93", "│"]
+}
+
 test "the arrows choose a unit" {
   var viewer = Viewer()
   expect ui.highlighted_text(viewer.press(down)).contains("Dry Fork")
