@@ -59,6 +59,11 @@ test "a spreadsheet's export is read, whatever its other columns" {
   expect entries[0].station == "Alder, North" and entries[0].reading is :accepted(_)
 }
 
+test "two columns that aren't used may have the same name" {
+  text = header.replace("\n", ",notes,{each("notes", "Notes")}\n") + row("Elm", "1", ",a,b")
+  expect parse(text) == parse(header + row("Elm", "1", ""))
+}
+
 test "switching loads have to strictly increase" {
   expect stage_refusal(each("", "fan 0 0.6 1", three_stages)) is none
   expect stage_refusal(each("fan 80 0.9 150; pump 80 1 90", "fan 80 0.9 150; pump 70 1 90"))
