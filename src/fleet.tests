@@ -64,6 +64,35 @@ test "two columns that aren't used may have the same name" {
   expect parse(text) == parse(header + row("Elm", "1", ""))
 }
 
+const other_names: List<Text> = [
+  "", " ", "notes", "Notes", " notes ", "Last\ntest", "a, \"b\"", "1", "1 notes", "serial 2",
+]
+
+data OtherColumn { name: u8, position: u8 }
+type OtherColumns = List<OtherColumn> where it.size <= 20
+
+test "other columns change nothing, whatever they're called and wherever they are" (
+  others: OtherColumns,
+  has_preamble: Bool,
+) {
+  plain = header + row("Elm", "1", three_stages) + row("Ash", "2", "fan")
+  var lines = csv.rows(plain, ',')
+  for other in others {
+    name = other_names[other.name % other_names.size]
+    for index, edit cells in lines {
+      cells.insert(other.position % (cells.size + 1), if index == 0 { name } else { "9" })
+    }
+  }
+
+  var writer = csv.Writer.for_programs(',')
+  for cells in lines { writer.write_row(cells) }
+  text = (if has_preamble { "\u{feff}\n" } else { "" }) + writer.take_text()
+
+  // The units are on the file's last two lines.
+  lines_added = text.count("\n") - plain.count("\n")
+  expect parse(text) == parse(plain).map(entry => Entry { ..entry, line: entry.line + lines_added })
+}
+
 test "switching loads have to strictly increase" {
   expect stage_refusal(each("", "fan 0 0.6 1", three_stages)) is none
   expect stage_refusal(each("fan 80 0.9 150; pump 80 1 90", "fan 80 0.9 150; pump 70 1 90"))
