@@ -28,4 +28,4 @@
 - A station's name is cut short if that keeps the serial and the rating in sight.
 - Two rows may have the same station and serial. Both are listed, with their line numbers.
 - Two stray quotes, such as ditto marks, can join rows into one. So if a cell has a line break, a whole row's commas and a number between them, each line of its row is refused. In the header, that counts as an unclosed quote.
-- A file that isn't well-formed CSV, lacks a column or has no units ends the program with exit code 1.
+- A file that isn't well-formed CSV, lacks or repeats a column that's used, or has no units ends the program with exit code 1.

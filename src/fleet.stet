@@ -34,14 +34,11 @@ type BadStage { number: Int, problem: Text }
 
 // Fails only if the file as a whole can't be read as a table with the right columns.
 pub fn parse(text: Str) -> List<Entry> {
-  var reader = csv.named_reader(text, ',')
-  reader.rename_columns(name => name.trim().lower_ascii())
+  numbered = number_other_columns(text)
+  var reader = csv.named_reader(numbered, ',')
+  reader.rename_columns(column_name)
   for name in csv.column_names<Row>() {
     if not reader.names.has(name) { fail MissingColumn { name } }
-  }
-
-  if hides_rows(reader.names) {
-    fail csv.ParseError { line: reader.line, kind: :unclosed_quote }
   }
 
   var entries = List<Entry>()
@@ -60,6 +57,28 @@ pub fn parse(text: Str) -> List<Entry> {
   }
 
   entries
+}
+
+fn column_name(heading: Str) -> Text { heading.trim().lower_ascii() }
+
+// The library refuses any heading that's repeated, which is only right for a column that's used.
+// The others keep their text after the number, so that a line break there still counts as a line.
+fn number_other_columns(text: Str) -> Text {
+  var header = csv.reader(text, ',')
+  if not header.next() { return text }
+  if hides_rows(header.row) {
+    fail csv.ParseError { line: header.line, kind: :unclosed_quote }
+  }
+
+  var changes = List<csv.Change>()
+  for column, heading in header.row {
+    if csv.column_names<Row>().has(column_name(heading)) { continue }
+    changes.push(:set(header.row_number, column, "{column}:{heading}"))
+  }
+
+  csv.with_changes(text, csv.Writer.for_programs(','), changes) catch csv.MissingRow(_) {
+    panic("the header was just read")
+  }
 }
 
 // Two stray quotes in a column, such as ditto marks, make one well-formed cell of all that's
