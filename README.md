@@ -51,17 +51,17 @@ It's CSV in UTF-8, with a header and a row for each unit. The columns may be in 
 | `oil_exponent`, `oil_minutes` | The exponent n, from 0.6 to 1, and the oil's time constant, with every stage off |
 | `stages` | Blank, or a list such as `fan 80 0.9 150; pump 120 1.0 90` |
 
-A stage is `fan` or `pump`, its switching load (0 to 300 % of nameplate, with up to two decimals), and the oil's exponent and time constant once it's on. A row that breaks a rule is refused, and the rest of the fleet still opens. The search shows the reason, as it does for Willow Bend in the demo, and it's also printed to standard error.
+A stage is `fan` or `pump`, its switching load (0 to 300 % of nameplate, with up to two decimals), and the oil's exponent and time constant once it's on. A row that breaks a rule is refused, and the rest of the fleet still opens. The search shows the reason, as it does for Willow Bend in the demo, and it's also printed to standard error. But a row with too few or too many cells, or a lone stray quote, stops the whole file from opening.
 
 ## What's proved
 Each item ends with where its proof stops.
 - **The rises carry over when a stage switches.** Every second starts from exactly the rises that the one before ended with, and moves them no more than that second's share of the way to where they're heading. That bound takes the rises to be from 0 to 2,000 K and the share from 0 to 1, which is only tested, as is the formula for a second's heating.
-- **A stage engages at the first whole second when the load reaches its switching load.** The curve switches it at that same moment, and picks the constants of the last stage that's on. What the formula does with them is only tested.
+- **A stage engages at the first whole second when the load reaches its switching load.** The constants that are looked up for any second are those of the last stage that's on by then. That the curve is heated with those constants, and so switches at that moment, is only tested.
 - **The allowed duration stops one second short of the unit's own limit,** at the proposed ambient, and the hot spot is below the limit until then. It's zero if the unit starts that hot, and "at least 24 h" only if the limit isn't reached in that time. This is about the hot spot as it's computed at each whole second, so it's only as right as the formula.
 - **A list of well-formed stages is accepted exactly when its switching loads strictly increase,** and they still do after one is moved. No accepted stage has an exponent outside its bounds. Reading the stages from the file's text is only tested.
 - **The curve has a point for every second from 0 to 24 hours.** The plot's span includes the allowed duration and the moment each stage engages, and its seconds are spread evenly between the axes, to within a column. When the stages are drawn, each one that engages is marked for its own moment, and no other is. What ends up in the screen's cells is only tested.
 - **A study's curve, allowed duration and loss of life are always those of its unit and its current settings.** A change is refused, and changes nothing, exactly when it would leave the setting's range or make a stage meet or pass its neighbor. Otherwise it changes that one setting by that amount. Which key changes which setting, and the formula for the loss of life, are only tested.
-- **Every row that was read is listed at first, and the unit that's opened is the selected row's,** under that row's name and with the last proposal. That every row of the file is read, and what a search matches, are only tested.
+- **Every row that was read is listed at first, and the unit that's opened is the selected row's,** under that row's name and with the last proposal. That every row of the file is read, and what a search matches and in what order, are only tested.
 
 ## What's checked at run time
 The range of each number in the fleet file, including every exponent's bounds, is checked as the file is read. The program isn't proved free of panics, so an index or a sum that the compiler can't prove safe is checked as it runs.
@@ -70,5 +70,6 @@ The range of each number in the fleet file, including every exponent's bounds, i
 - The rises at every second, the allowed duration and the loss of life are compared with a separate integration of the model's equations, in src/model.tests. Both the unit and the overload are generated. The model comes from the same reading of the loading guide, and nothing is compared with a real transformer.
 - Generated plots are read back from their cells, at sizes up to 400 by 80. The axes, every dot of the curves and the limit, each stage's line and number, and the allowed duration have to be where they belong.
 - After generated keys, every setting and figure on the screen, and the plot, have to match a fresh study of what was asked for.
-- Generated units read back from the fleet file unchanged, and generated stage lists are accepted only if they keep the rule. Every row is listed, and can be found by its own name.
+- Generated units read back from the fleet file unchanged, and generated stage lists are accepted only if they keep the rule. Every row is listed, and can be found by its own name. Other columns change nothing, and two stray quotes can't hide a row.
+- In generated fleets of lookalike names, a station or a serial that's typed in full comes first. From 60 columns, a long station name doesn't hide a serial of up to 18 characters.
 - test/run.stet drives the built program on a terminal with 100,000 units.
