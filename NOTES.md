@@ -1,10 +1,12 @@
 # Notes
 
 ## Open questions
-1. **Should a stage also change the rated top-oil rise?** SPEC.md has a stage step only the oil exponent and the time constant, and the program does just that. But above nameplate a larger exponent means hotter oil, so holding a stage off can *lengthen* the allowed duration, which real fans wouldn't do. The screen warns whenever a stage stays off.
+1. **Should a stage also change the rated top-oil rise?** SPEC.md has a stage step only the oil exponent and the time constant, and the program does just that. But above nameplate a larger exponent means hotter oil, so holding a stage off can *lengthen* the allowed duration, which real fans wouldn't do. For the demo's WE-20417 at 125 %, holding off the pump and the second fan turns 3:55:07 into "at least 24 h". The screen warns whenever a stage stays off, but not when one only comes on late. Should it? With a climb of 360 minutes to 140 %, moving that pump to 140 % turns 5:32:57 into 5:50:13 with no warning, though the pump doesn't start until 6:00:00.
 2. **What are an exponent's "stated bounds"?** SPEC.md states none. Oil and winding exponents have to be from 0.6 to 1, which covers the IEEE and IEC loading guides' values, with room for measured ones.
 3. **How does the load reach the overload?** If it jumped, every stage would engage at time zero. So it climbs in a straight line from a steady earlier load, over a time that the engineer sets, which may be zero.
-4. **Does anything but the hot spot end an overload?** SPEC.md names only its limit, so there's none on the top oil or on the loss of life.
+4. **Does anything but the hot spot end an overload?** SPEC.md names only its limit, so there's none on the top oil or on the loss of life. So a unit with rated rises of 65 and 15 K is allowed to take its top oil to 114 °C, past the loading guide's usual 110 °C.
+5. **Should the loss of life include the cooling afterward?** It stops at the allowed duration, while the windings are at their hottest. If the load then drops back, WE-20417's 7.3 hours at the first proposal would be about 9.5, and its 0.2 hours for a jump to 300 % would be about 0.9.
+6. **Should the file say how many stages a unit has?** If it's cut short just after a stage in its last cell, nothing shows that. WE-20417 without its pump is allowed 1:59:45 and not 1:25:57, with no warning.
 
 ## Rules that must always hold
 1. When a stage switches, the temperature rises carry over unchanged. Only their rates change.
