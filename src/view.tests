@@ -127,6 +127,32 @@ test "a stage that stays off brings a warning" {
   expect says(screen, "150 % stays off") and says(screen, "A stage stays off")
 }
 
+// Returns the words in the Result panel, so that a line that wraps there reads as one.
+fn result_of(screen: Str) -> Text {
+  lines = screen.lines().filter_map(line => line.cut_text("││").1)
+  lines.join(" ").replace("│", " ").words().list().join(" ")
+}
+
+test "a pump that's put off until later says that the file allows less" {
+  slow_climb = "\r{down.repeat(3)}{shift_right.repeat(33)}{down.repeat(3)}"
+  filed = result_of(screen_after(slow_climb))
+  expect filed.contains("Allowed: 5:32:57") and not filed.contains("stage")
+
+  later = result_of(screen_after(slow_climb + shift_right.repeat(2)))
+  expect later.contains("Allowed: 5:50:13")
+  expect later.contains("The file's stages allow only 5:32:57")
+
+  sooner = result_of(screen_after(slow_climb + shift_left))
+  expect sooner.contains("Allowed: 5:29:29") and not sooner.contains("stage")
+}
+
+test "both warnings show whole at 80 by 24, with every figure" {
+  result = result_of(screen_after("\r{down.repeat(6)}{shift_right.repeat(3)}"))
+  expect result.contains("Allowed: 1:59:45") and result.contains("h of normal life")
+  expect result.contains("The file's stages allow only 1:25:57")
+  expect result.contains("A stage stays off, so it may run hotter.") and not result.contains("…")
+}
+
 test "a change that's refused says why, until the next one" {
   blocked = "\r{down.repeat(4)}{shift_right.repeat(2)}"
   expect says(screen_after(blocked), "90 %") and says(screen_after(blocked), "each stage must")
