@@ -1,6 +1,8 @@
 // A Session runs the view with no terminal.
+import random
 import extra/term_ui as ui
 import extra/tui { Frame }
+import ./allowance { Allowance }
 import ./cooling { Load, Percent, Stage, Stages }
 import ./fleet { Entry }
 import ./overload { Overload }
@@ -301,13 +303,24 @@ fn expect_settings_shown(screen: Str, asked: Asked) {
     == asked.stages.any(stage => stage.switching_load > Load(proposal.level))
 }
 
+// Returns how a duration is worded, and a number that's larger for a longer one.
+fn duration_of(allowed: Allowance) -> (Text, Int) {
+  match allowed {
+    :no_time => ("no time", -1)
+    :until(second) => (overload.clock(second), second)
+    :whole_day => ("at least 24 h", 86_400)
+  }
+}
+
 fn expect_outcome_shown(screen: Frame, asked: Asked) {
   fresh = Study(Unit { ..asked.filed, stages: Stages.accept(asked.stages) }, asked.overload)
   (text, allowed, hours) = (screen.text(), fresh.outcome.allowance, fresh.outcome.hours_of_life)
-  duration = match allowed {
-    :no_time => "no time"
-    :until(second) => overload.clock(second)
-    :whole_day => "at least 24 h"
+  (duration, length) = duration_of(allowed)
+  (filed, filed_length) = duration_of(Study(asked.filed, asked.overload).outcome.allowance)
+  expect result_of(text).contains("The file's stages") == (length > filed_length)
+  if length > filed_length {
+    only = if filed_length < 0 { "" } else { "only " }
+    expect result_of(text).contains("The file's stages allow {only}{filed}")
   }
 
   (rises, air) = (fresh.outcome.curve.rises[allowed.seconds()], F64(asked.overload.ambient))
@@ -386,5 +399,37 @@ test "after any steps, the whole screen is of the unit and the settings that wer
     expect says(screen.text(), "Not changed") == is_refused
     expect_settings_shown(screen.text(), asked)
     expect_outcome_shown(screen, asked)
+  }
+}
+
+// Few of the steps above move a stage far enough to matter. These move each stage by up to 30 %,
+// and then change each part of the proposal.
+test "a duration that's longer than the file's says so, and no other does" (seed: u64) {
+  entry = Entry { line: 2, station: "Elm", serial: "1", reading: :accepted(plausible_unit(seed)) }
+  var viewer = Viewer { app: App.new([entry]), session: ui.Session.new((80, 24)) }
+  var asked = Asked(entry, Overload {}), rng = random.new(~seed)
+  _ = viewer.press("\r")
+  for setting in reverse 0..4 + asked.stages.size {
+    arrow = if rng.chance(0.5) { Arrow.much_less } else { Arrow.much_more }
+    presses = rng.between(1, 3)
+    asked.selected = setting
+    for _ in 0..presses {
+      if asked.after_change(arrow.change) is some(next) { asked = copy next }
+    }
+
+    keys = up.repeat(8) + down.repeat(setting) + arrow.keys.repeat(presses)
+    expect_outcome_shown(viewer.press(keys), asked)
+  }
+}
+
+test "no window, however small, shows the longer duration without the file's" {
+  var viewer = Viewer()
+  _ = viewer.press("\r{down.repeat(6)}{shift_right.repeat(3)}")
+  for columns in 0..=80 by 4 {
+    for rows in 0..=24 {
+      viewer.session.resize((columns, rows))
+      screen = viewer.press("").text()
+      if screen.contains("1:59") { expect screen.contains("1:25:57") }
+    }
   }
 }
