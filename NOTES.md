@@ -1,7 +1,7 @@
 # Notes
 
 ## Open questions
-1. **Should a stage also change the rated top-oil rise?** SPEC.md has a stage step only the oil exponent and the time constant, and the program does just that. But above nameplate a larger exponent means hotter oil, so holding a stage off can *lengthen* the allowed duration, which real fans wouldn't do. For the demo's WE-20417 at 125 %, holding off the pump and the second fan turns 3:55:07 into "at least 24 h". The screen warns whenever a stage stays off, but not when one only comes on late. Should it? With a climb of 360 minutes to 140 %, moving that pump to 140 % turns 5:32:57 into 5:50:13 with no warning, though the pump doesn't start until 6:00:00.
+1. **Should a stage also change the rated top-oil rise?** SPEC.md has a stage step only the oil exponent and the time constant, and the program does just that. But above nameplate a larger exponent means hotter oil, so holding a stage off can *lengthen* the allowed duration, which real fans wouldn't do. For the demo's WE-20417 at 125 %, holding off the pump and the second fan turns 3:55:07 into "at least 24 h".
 2. **What are an exponent's "stated bounds"?** SPEC.md states none. Oil and winding exponents have to be from 0.6 to 1, which covers the IEEE and IEC loading guides' values, with room for measured ones.
 3. **How does the load reach the overload?** If it jumped, every stage would engage at time zero. So it climbs in a straight line from a steady earlier load, over a time that the engineer sets, which may be zero.
 4. **Does anything but the hot spot end an overload?** SPEC.md names only its limit, so there's none on the top oil or on the loss of life. So a unit with rated rises of 65 and 15 K is allowed to take its top oil to 114 °C, past the loading guide's usual 110 °C.
@@ -15,6 +15,7 @@
 4. A plot's time grid starts at zero, is evenly spaced in whole seconds, and includes the moment each stage engages.
 5. The curve and the figures on the screen are for the unit and the settings on the screen, never for earlier ones.
 6. No unit in the fleet file goes missing. If one can't be used, I'm told why.
+7. Moving a switching point never shows me a longer duration than the file's without telling me so.
 
 ## Other rules
 - Times are counted from when the load starts to climb, and not from when it passes nameplate.
@@ -25,6 +26,7 @@
 - The temperatures in the result are those at the allowed duration.
 - The plot shows both rises over the ambient air, so changing the ambient moves the limit and the mark, and not the rises. It goes on past the allowed duration as if the overload did.
 - A change that would leave a setting's range, or make a stage meet its neighbor, is refused whole.
+- The warning that the file's stages allow less compares the two at the same proposal. "No time" is shorter than 0:00:00, and a tie doesn't warn. It stands above the duration, so that no window shows that without it.
 - The proposal carries over to the next unit that's opened. Moved switching points don't.
 - The search ignores case and accents, and what's typed in full comes first: a serial, alone or with its station, then a station alone, and then a serial among other words.
 - A station's name is cut short if that keeps the serial and the rating in sight.

@@ -20,6 +20,11 @@ pub fn Allowance.seconds(self) -> Second {
   }
 }
 
+// "No time" is shorter than any other duration, even 0:00:00.
+pub fn Allowance.is_longer_than(self, other: Allowance) -> Bool {
+  @seconds() > other.seconds() or (other is :no_time and self is not :no_time)
+}
+
 spec fn is_below_limit(curve: Curve, ambient: Int, limit: F64, second: Second) -> Bool {
   F64(ambient) + (curve.rises[second].top_oil + curve.rises[second].hot_spot) < limit
 }

@@ -1,5 +1,4 @@
 // The program's state, which knows nothing about the screen.
-import ./cooling { Stages }
 import ./finder { Finder }
 import ./fleet { Entry }
 import ./overload { Overload }
@@ -11,7 +10,6 @@ pub type App { pub finder: Finder, pub open: OpenUnit? = none, overload: Overloa
 pub type OpenUnit {
   pub readonly station: Text,
   pub readonly serial: Text,
-  pub readonly filed_stages: Stages,  // as the fleet file has them
   pub readonly study: Study,
   pub readonly selected: Size = 0,        // a position in the study's settings
   pub readonly refusal: Refusal? = none,  // why the last change wasn't made
@@ -27,7 +25,7 @@ pub fn App.open_selected(edit self) {
       and opened.station == entry.station
       and opened.serial == entry.serial
       and identical(opened.study.unit, unit)
-      and identical(opened.filed_stages, unit.stages)
+      and identical(opened.study.filed, unit)
       and opened.study.overload == old @overload
   } else {
     identical(@open, old @open)
@@ -36,12 +34,7 @@ pub fn App.open_selected(edit self) {
   claim identical(@finder, old @finder)
 
   if @finder.at(@finder.selected) is some(entry) and entry.reading is :accepted(unit) {
-    @open = OpenUnit {
-      station: entry.station,
-      serial: entry.serial,
-      filed_stages: unit.stages,
-      study: Study(unit, @overload),
-    }
+    @open = OpenUnit { station: entry.station, serial: entry.serial, study: Study(unit, @overload) }
   }
 }
 

@@ -35,17 +35,37 @@ pub type Refusal = out_of_range | out_of_order
 
 pub type Study {
   pub readonly unit: Unit,
+  pub readonly filed: Unit,  // as the fleet file has it, with no switching point moved
   pub readonly overload: Overload,
   pub readonly outcome: Frozen<Outcome>,
+  filed_allowance: Allowance,
 }
-  // The outcome is never left over from earlier settings.
+  // Neither result is ever left over from earlier settings.
   claim identical(@outcome.value, Outcome.new(@unit, @overload))
+  claim @filed_allowance == Outcome.new(@filed, @overload).allowance
 
 pub fn Study.new(take unit: Unit, overload: Overload) -> Study {
   claim identical(result.unit, old unit) and result.overload == overload
+  claim identical(result.filed, old unit)
 
   outcome = Frozen.of(Outcome(unit, overload))
-  Study { unit, overload, outcome }
+  Study { unit, filed: unit, overload, filed_allowance: outcome.allowance, outcome }
+}
+
+// Returns what the file's own stages allow at this proposal, if the moved ones allow longer.
+pub fn Study.shorter_as_filed(self) -> Allowance? {
+  spec shown = @outcome.allowance
+  spec filed = Outcome.new(@filed, @overload).allowance
+
+  // Not one second is gained unannounced.
+  claim if shown.seconds() > filed.seconds() { result == filed }
+
+  // Nor is any time at all, where the file allows none. Otherwise there's no warning.
+  claim if shown.seconds() <= filed.seconds() {
+    result == if filed is :no_time and shown == :until(0) { some(filed) } else { none }
+  }
+
+  if @outcome.allowance.is_longer_than(@filed_allowance) { @filed_allowance } else { none }
 }
 
 pub fn Study.settings(self) -> List<Setting> {
@@ -110,7 +130,7 @@ pub fn Study.adjust(edit self, setting: Setting, change: i8) {
     other == setting or @hundredths(other) == (old self).hundredths(other)
   }
 
-  claim differ_only_in_switching_loads(@unit, old @unit)
+  claim differ_only_in_switching_loads(@unit, old @unit) and identical(@filed, old @filed)
   claim if fails { identical(self, old self) }
 
   var unit = @unit, overload = copy @overload
@@ -129,5 +149,22 @@ pub fn Study.adjust(edit self, setting: Setting, change: i8) {
     }
   }
 
-  self = Study(unit, overload)
+  // A second curve is only needed when the proposal changes while a stage is moved.
+  outcome = Frozen.of(Outcome(unit, overload))
+  filed_allowance = if overload == @overload {
+    @filed_allowance
+  } else if unit == @filed {
+    proof equal_units_are_identical(unit, @filed)
+    outcome.allowance
+  } else {
+    Outcome(@filed, overload).allowance
+  }
+
+  self = Study { unit, filed: @filed, overload, outcome, filed_allowance }
+}
+
+// None of a unit's floats can be zero, which would be equal to its negative.
+proof fn equal_units_are_identical(a: Unit, b: Unit) {
+  require a == b
+  claim identical(a, b)
 }

@@ -77,3 +77,23 @@ test "a switching point can't meet its neighbor" {
   var study = sample()
   expect study.adjust(:switching_load(1), each(-20, 20)) fails :out_of_order
 }
+
+test "only a longer duration than the file's warns, from no time up to a whole day" {
+  durations: List<Allowance> = [:no_time, :until(0), :until(1), :until(horizon - 1), :whole_day]
+  for rank, duration in durations {
+    for other_rank, other in durations {
+      expect duration.is_longer_than(other) == (rank > other_rank)
+    }
+  }
+}
+
+test "a move that gains nothing doesn't warn, and nor does one that's taken back" {
+  var study = sample()
+  study.adjust(:switching_load(2), 30)
+  expect study.shorter_as_filed() == :until(5157)
+  study.adjust(:level, -30)
+  expect study.outcome.allowance == :whole_day and study.shorter_as_filed() is none
+  study.adjust(:level, 30)
+  study.adjust(:switching_load(2), -30)
+  expect study.shorter_as_filed() is none
+}

@@ -1,7 +1,7 @@
 // The second screen: one unit's settings, and what the overload comes to.
 import unicode
 import extra/term_ui as ui
-import extra/tui { Style }
+import extra/tui { Run, Style }
 import ./allowance
 import ./app { OpenUnit }
 import ./cooling { Load }
@@ -14,7 +14,7 @@ const bold = Style { bold: true }
 const warning = Style { color: :yellow }
 const alarm = Style { color: :red, bold: true }
 
-// Rows inside the two panels. The result needs the fewest, and past the most the settings scroll.
+// Rows for the settings, which scroll past the most. The panels grow if the result needs more.
 const fewest_rows = 7
 const most_rows = 12
 
@@ -27,9 +27,9 @@ pub fn show(edit open: OpenUnit) {
   ui.with_size(height: :fixed(1), (columns, _) => title(open, columns))
   ui.canvas((edit frame) => plot.draw(edit frame, open.study))
   rows = open.study.settings().size.clamp(fewest_rows, most_rows)
-  ui.row(height: :fixed(rows + 2), () => {
+  ui.row(height: :fit, () => {
     ui.panel("Proposal", width: :fill, padding: (1, 0), () => {
-      ui.with_size((columns, _) => settings(edit open, columns))
+      ui.with_size(height: :fixed(rows), (columns, _) => settings(edit open, columns))
     })
 
     ui.panel("Result", width: :fixed(28), padding: (1, 0), () => figures(open.study))
@@ -80,7 +80,7 @@ fn describe(open: OpenUnit, setting: Setting) -> (Text, Text, Text) {
     :ramp => ("Load climbs for", "{overload.ramp_minutes} min", "")
     :switching_load(index) => {
       stage = open.study.unit.stages.list[index]
-      filed = open.filed_stages.list[index].switching_load
+      filed = open.study.filed.stages.list[index].switching_load
       moved = if stage.switching_load == filed { "" } else { " (was {number(filed)})" }
       (
         "Stage {index + 1} {stage.equipment.name}{moved}",
@@ -99,14 +99,28 @@ fn engagement_text(engagement: Engagement) -> Text {
   }
 }
 
-fn figures(study: Study) {
-  (allowed, hours) = (study.outcome.allowance, study.outcome.hours_of_life)
-  match allowed {
-    :no_time => ui.label("Allowed: no time", style: alarm)
-    :until(second) => ui.label("Allowed: {clock(second)}", style: bold)
-    :whole_day => ui.label("Allowed: at least 24 h", style: bold)
+fn duration(study: Study) {
+  var runs = List<Run>()
+
+  // The warning comes first, and in the same paragraph, so that a window that cuts it short can't
+  // show the longer duration.
+  if study.shorter_as_filed() is some(filed) {
+    time = if filed is :no_time { "no time" } else { "only {clock(filed.seconds())}" }
+    runs.push(Run { text: "The file's stages allow {time}\n", style: warning })
   }
 
+  runs.push(match study.outcome.allowance {
+    :no_time => Run { text: "Allowed: no time", style: alarm }
+    :until(second) => Run { text: "Allowed: {clock(second)}", style: bold }
+    :whole_day => Run { text: "Allowed: at least 24 h", style: bold }
+  })
+
+  ui.styled_text(runs)
+}
+
+fn figures(study: Study) {
+  duration(study)
+  (allowed, hours) = (study.outcome.allowance, study.outcome.hours_of_life)
   rises = study.outcome.curve.rises[allowed.seconds()]
   ambient = study.overload.ambient
   ui.label(

@@ -148,6 +148,15 @@ test "a pump that's put off until later says that the file allows less" {
   expect sooner.contains("Allowed: 5:29:29") and not sooner.contains("stage")
 }
 
+test "the warning says so if the file's stages allow no time" {
+  // Below nameplate, the fan's smaller exponent leaves the oil hotter before the overload.
+  var viewer = Viewer()
+  viewer.app = App.new(fleet.parse(header + row("Elm", "1", "fan 70 0.6 90").replace("140", "84")))
+  expect result_of(viewer.press("\r").text()).starts_with("Allowed: no time")
+  expect result_of(viewer.press("{down.repeat(4)}{right}").text())
+    .starts_with("The file's stages allow no time Allowed: 0:")
+}
+
 test "both warnings show whole at 80 by 24, with every figure" {
   result = result_of(screen_after("\r{down.repeat(6)}{shift_right.repeat(3)}"))
   expect result.contains("Allowed: 1:59:45") and result.contains("h of normal life")
