@@ -66,6 +66,26 @@ test "every refused row is reported, wherever it is in the file" {
   ]
 }
 
+test "ragged rows are reported, and the viewer still opens" {
+  run_as_written()
+  io.save(
+    "fleet.csv",
+    header
+      + row("Alder Creek", "WE-20417", three_stages)
+      + "Pine Gap,PG-1,40,65,15,4.5,0.8,6,140,0.8,180\n"
+      + "Maple Flats,MF-1,40,80,25,4.5,0.8,6,140,0.8,180,"
+      + "fan 80 0.85 150 68; fan 100 0.9 120 58; pump 120 1.0 90 50,\n",
+  )
+  Stdin.after(1s, "\r")
+  Stdin.after(2s, "q")
+  expect main() == 0
+  expect ["WE-20417", "PG-1", "MF-1", "1:25:57"].all(text => Stdout.out.contains(text))
+  expect Log.lines == [
+    "allowance: line 3 is refused: it has 11 cells where the header has 12",
+    "allowance: line 4 is refused: it has 13 cells where the header has 12",
+  ]
+}
+
 fn complaint_about(contents: Str) -> Text {
   io.save("fleet.csv", contents)
   expect main() == 1 and Stdout.out.is_empty()
