@@ -274,6 +274,56 @@ test "every row is listed, and a bad one doesn't affect the others" (are_good: L
   }
 }
 
+type CellCount = Int where 1 <= it <= 30
+type CellCounts = List<CellCount?> where it.size <= 6
+type Turn = Int where 0 <= it <= 12
+
+// A count of none leaves the row whole. The columns are rotated, so that the station and the serial
+// can be anywhere, or past the end of a short row.
+test "a ragged row is refused alone, under what's in its station and serial positions" (
+  counts: CellCounts,
+  turn: Turn,
+  has_note: Bool,
+) {
+  var lines = table_with_notes(12)
+  for edit cells in lines { cells = cells[turn..] + cells[..turn] }
+  names = lines[0]
+  var text = file_of([names]), expected = List<Entry>()
+  for index, count in counts {
+    var cells = copy lines[1 + index % 4]
+
+    // A note's second line, with many more cells after it, can't be told from a row of its own.
+    is_noted = has_note and (count else 13) <= 17
+    cells[12 - turn] = if is_noted { "Rewound, 1998\nNew fans" } else { "-" }
+    whole = parse(file_of([names]) + "\n" + written(cells))[0]
+    cells.truncate(count else 13)
+    cells.grow_to(count else 13, "")
+    reason = "it has {cells.size.with_noun("cell", "cells")} where the header has 13"
+    expected.push(Entry {
+      line: text.count("\n") + 2,
+      station: cells.get((13 - turn) % 13) else "",
+      serial: cells.get((14 - turn) % 13) else "",
+      reading: if cells.size == 13 { whole.reading } else { :refused(reason) },
+    })
+
+    expect whole.reading is :accepted(_)
+    text.add("\n" + written(cells))
+  }
+
+  expect parse(text) == expected
+}
+
+fn written(cells: [Text]) -> Text {
+  var writer = csv.Writer.for_programs(',')
+  writer.write_row(cells)
+  writer.take_text().trim_end()
+}
+
+test "a lone stray quote stops the file, even in or after a ragged row" {
+  bad = each("Ash,\"2", "Ash,2\"", row("Ash", "2", ",,,\""), row("Ash", "2", ",,,5\" pipe"))
+  expect parse(header + "Elm,1\n" + bad) fails csv.ParseError { line: 3, .. }
+}
+
 test "a file that isn't a fleet's table fails as a whole" {
   expect parse("") fails MissingColumn { name: "station" }
   expect parse(header.replace(",stages", "")) fails MissingColumn { name: "stages" }
