@@ -31,5 +31,6 @@
 - The search ignores case and accents, and what's typed in full comes first: a serial, alone or with its station, then a station alone, and then a serial among other words.
 - A station's name is cut short if that keeps the serial and the rating in sight.
 - Two rows may have the same station and serial. Both are listed, with their line numbers.
-- Two stray quotes, such as ditto marks, can join rows into one. So if a cell has a line break, a whole row's commas and a number between them, each line of its row is refused. In the header, that counts as an unclosed quote.
-- A file that isn't well-formed CSV, lacks or repeats a column that's used, or has no units ends the program with exit code 1.
+- A ragged row's station or serial is blank if the row is too short to have it. A line of nothing but spaces is a row of one cell.
+- Two stray quotes, such as ditto marks, can join rows into one. So each line of a row is refused if a cell has a line break, a whole row's commas and a number between them, or if the row is ragged and two of its lines each have a number and over three quarters of a row's cells. A header that has swallowed a row counts as an unclosed quote.
+- A file that isn't well-formed CSV, apart from ragged rows, or that lacks or repeats a column that's used, or has no units ends the program with exit code 1.

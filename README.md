@@ -51,7 +51,7 @@ It's CSV in UTF-8, with a header and a row for each unit. The columns may be in 
 | `oil_exponent`, `oil_minutes` | The exponent n, from 0.6 to 1, and the oil's time constant, with every stage off |
 | `stages` | Blank, or a list such as `fan 80 0.9 150; pump 120 1.0 90` |
 
-A stage is `fan` or `pump`, its switching load (0 to 300 % of nameplate, with up to two decimals), and the oil's exponent and time constant once it's on. A row that breaks a rule is refused, and the rest of the fleet still opens. The search shows the reason, as it does for Willow Bend in the demo, and it's also printed to standard error. But a row with too few or too many cells, or a lone stray quote, stops the whole file from opening.
+A stage is `fan` or `pump`, its switching load (0 to 300 % of nameplate, with up to two decimals), and the oil's exponent and time constant once it's on. A row that breaks a rule is refused, and the rest of the fleet still opens. The search shows the reason, as it does for Willow Bend in the demo, and it's also printed to standard error. A row with too few or too many cells is refused too, and listed under whatever stands in its station and serial positions. But a lone stray quote stops the whole file from opening.
 
 ## What's proved
 Each item ends with where its proof stops.
@@ -70,6 +70,6 @@ The range of each number in the fleet file, including every exponent's bounds, i
 - The rises at every second, the allowed duration and the loss of life are compared with a separate integration of the model's equations, in src/model.tests. Both the unit and the overload are generated. The model comes from the same reading of the loading guide, and nothing is compared with a real transformer.
 - Generated plots are read back from their cells, at sizes up to 400 by 80. The axes, every dot of the curves and the limit, each stage's line and number, and the allowed duration have to be where they belong.
 - After generated keys, every setting and figure on the screen, and the plot, have to match a fresh study of what was asked for.
-- Generated units read back from the fleet file unchanged, and generated stage lists are accepted only if they keep the rule. Every row is listed, and can be found by its own name. Other columns change nothing, and two stray quotes can't hide a row.
+- Generated units read back from the fleet file unchanged, and generated stage lists are accepted only if they keep the rule. Every row is listed, and can be found by its own name. Other columns change nothing, a ragged row is refused alone, and two stray quotes can't hide a row.
 - In generated fleets of lookalike names, a station or a serial that's typed in full comes first. From 60 columns, a long station name doesn't hide a serial of up to 18 characters.
 - test/run.stet drives the built program on a terminal with 100,000 units.

@@ -1,5 +1,6 @@
 // Reads the fleet file, which is CSV with a row for each unit.
 import csv
+import system
 import ./cooling { Cooling, Equipment, Exponent, Load, Percent, Stage, Stages, TimeConstant }
 import ./unit { HotSpotLimit, LossRatio, Rating, RatedRise, Unit }
 
@@ -34,95 +35,127 @@ type BadStage { number: Int, problem: Text }
 
 // Fails only if the file as a whole can't be read as a table with the right columns.
 pub fn parse(text: Str) -> List<Entry> {
-  numbered = number_other_columns(text)
-  var reader = csv.named_reader(numbered, ',')
-  reader.rename_columns(column_name)
-  for name in csv.column_names<Row>() {
-    if not reader.names.has(name) { fail MissingColumn { name } }
+  // A reader with names stops at a ragged row, so this one has none, and passes on the whole rows.
+  var reader = csv.reader(text, ',')
+  header = Header.read(edit reader)
+  var decoder = csv.named_line_reader(',')
+  decoder.max_row_bytes = system.no_limit
+  pass_on(header.names, edit decoder)
+
+  var entries = List<Entry>(), has_whole_row = false
+  while reader.next() {
+    (cells, width) = (reader.row[..], header.names.size)
+    if cells.size == width { has_whole_row = true }
+    if hides_rows(cells, width) or (cells.size != width and spans_rows(cells, width)) {
+      entries.append(refuse_joined_rows(header, reader.line, cells))
+    } else if cells.size != width {
+      entries.push(header.entry(reader.line, cells, :refused("it has {header.mismatch(cells)}")))
+    } else {
+      pass_on(cells, edit decoder)
+      entries.push(header.entry(reader.line, cells, read_row(decoder)))
+    }
   }
 
-  var entries = List<Entry>()
-  while reader.next() {
-    if hides_rows(reader.row) {
-      entries.append(refuse_joined_rows(reader))
-      continue
-    }
-
-    entries.push(Entry {
-      line: reader.line,
-      station: cell(reader, "station"),
-      serial: cell(reader, "serial"),
-      reading: read_row(reader),
-    })
+  // A header that has swallowed the first row fits none of the others.
+  if header.may_hold_row and not has_whole_row {
+    fail csv.ParseError { line: header.line, kind: :unclosed_quote }
   }
 
   entries
 }
 
-fn column_name(heading: Str) -> Text { heading.trim().lower_ascii() }
+fn pass_on(cells: [Text], edit decoder: csv.LineReader) {
+  var text = ""
+  csv.add_exact_row(edit text, cells, ',', line_ending: :lf)
+  for line in text.trim_suffix("\n").split('\n') {
+    if decoder.add_line("{line}\n") is :invalid(_) { panic("the row was checked") }
+  }
+}
 
-// The library refuses any heading that's repeated, which is only right for a column that's used.
-// The others keep their text after the number, so that a line break there still counts as a line.
-fn number_other_columns(text: Str) -> Text {
-  var header = csv.reader(text, ',')
-  if not header.next() { return text }
-  if hides_rows(header.row) {
-    fail csv.ParseError { line: header.line, kind: :unclosed_quote }
+type Header {
+  line: Size,
+  names: List<Text>,   // blank for a column that isn't used, since those may repeat
+  may_hold_row: Bool,  // what follows a line break in it looks like a unit's row
+}
+
+fn Header.read(edit reader: csv.Reader) -> Header {
+  cells: List<Text> = if reader.next() { reader.row } else { [] }
+  line = reader.line
+  if hides_rows(cells, cells.size) { fail csv.ParseError { line, kind: :unclosed_quote } }
+
+  used = csv.column_names<Row>()
+  names = cells.map(heading => {
+    name = heading.trim().lower_ascii()
+    if used.has(name) { name } else { Text() }
+  })
+
+  if used.any(name => names.count(other => other == name) > 1) {
+    fail csv.ParseError { line, kind: :duplicate_column }
   }
 
-  var changes = List<csv.Change>()
-  for column, heading in header.row {
-    if csv.column_names<Row>().has(column_name(heading)) { continue }
-    changes.push(:set(header.row_number, column, "{column}:{heading}"))
+  for name in used {
+    if not names.has(name) { fail MissingColumn { name } }
   }
 
-  csv.with_changes(text, csv.Writer.for_programs(','), changes) catch csv.MissingRow(_) {
-    panic("the header was just read")
-  }
+  may_hold_row = cells.join(",").cut('\n').1 is some(rest) and looks_like_row(rest, used.size)
+  Header { line, names, may_hold_row }
+}
+
+fn Header.entry(self, line: Size, cells: [Text], take reading: Reading) -> Entry {
+  Entry { line, station: @cell(cells, "station"), serial: @cell(cells, "serial"), reading }
+}
+
+// The cell is blank if the row is too short to have it.
+fn Header.cell(self, cells: [Text], column: Str) -> Text {
+  position = @names.find(column) else panic("the header was checked")
+  (cells.get(position) else "").trim()
+}
+
+fn Header.mismatch(self, cells: [Text]) -> Text {
+  "{cells.size.with_noun("cell", "cells")} where the header has {@names.size}"
 }
 
 // Two stray quotes in a column, such as ditto marks, make one well-formed cell of all that's
 // between them. Unlike a note of several lines, that has a whole row's commas, and numbers between
 // them.
-fn hides_rows(cells: [Text]) -> Bool {
-  cells.any(text => {
-    text.has('\n')
-      and text.split(',').count() >= cells.size
-      and text.split(',').any(part => part.trim().to_float() is not none)
-  })
+fn hides_rows(cells: [Text], width: Size) -> Bool {
+  cells.any(text => text.has('\n') and text.split(',').count() >= width and has_number(text))
 }
 
-// Returns an entry for each line of the current row, so that each unit can still be found.
-fn refuse_joined_rows(reader: csv.Reader) -> List<Entry> {
-  text = reader.row.join(",")
-  last_line = reader.line + text.count("\n")
-  reason = "a stray quote seems to join lines {reader.line} to {last_line} into one row"
+// Two stray quotes in different columns make a ragged row, whose joined cell may have no comma at
+// all. But its lines still look like rows.
+fn spans_rows(cells: [Text], width: Size) -> Bool {
+  cells.join(",").lines().count(line => looks_like_row(line, width)) >= 2
+}
+
+// It may be a little short, since it may have been ragged to begin with.
+fn looks_like_row(line: Str, width: Size) -> Bool {
+  4 * line.split(',').count() > 3 * width and has_number(line)
+}
+
+fn has_number(text: Str) -> Bool {
+  text.split(',').any(part => part.trim().to_float() is not none)
+}
+
+// Returns an entry for each line of the row, so that each unit can still be found.
+fn refuse_joined_rows(header: Header, first_line: Size, cells: [Text]) -> List<Entry> {
+  text = cells.join(",")
+  last_line = first_line + text.count("\n")
+  var reason = "a stray quote seems to join lines {first_line} to {last_line} into one row"
+  if cells.size != header.names.size { reason.add(", of {header.mismatch(cells)}") }
+
   var entries = List<Entry>()
   for offset, line in text.lines() {
     if line.is_blank() { continue }
-    entries.push(Entry {
-      line: reader.line + offset,
-      station: unquoted_cell(line, reader.names, "station"),
-      serial: unquoted_cell(line, reader.names, "serial"),
-      reading: :refused(reason),
-    })
+    parts = line.split(',').map(part => "{part}")
+    entries.push(header.entry(first_line + offset, parts, :refused(reason)))
   }
 
   entries
 }
 
-// The cell is blank if the line is too short to have it.
-fn unquoted_cell(line: Str, names: [Text], column: Str) -> Text {
-  position = names.find(column) else panic("the header was checked")
-  (line.split(',').get(position) else "").trim()
-}
-
-fn cell(reader: csv.Reader, column: Str) -> Text {
-  (reader.get(column) else panic("the header was checked")).trim()
-}
-
-fn read_row(reader: csv.Reader) -> Reading {
-  unit = to_unit(reader.decode<Row>(csv.RecordOptions { trim_cells: true })) catch e {
+fn read_row(decoder: csv.LineReader) -> Reading {
+  unit = to_unit(decoder.decode<Row>(csv.RecordOptions { trim_cells: true })) catch e {
     return :refused(match e {
       csv.RecordError(bad) => "{bad.column}: {bad.message}"
       BadStage(bad) => "stage {bad.number}: {bad.problem}"

@@ -228,6 +228,8 @@ fn file_of(lines: [List<Text>]) -> Text { lines.map(cells => cells.join(",")).jo
 
 test "wherever two stray quotes are, no unit is lost or given another's values unannounced" {
   clean = table_with_notes(each(0, 2, 12))
+  [some(station), some(serial)] =
+    [clean[0].find("station"), clean[0].find("serial")] else panic("the header has both")
   filed = parse(file_of(clean))
   (first_line, last_line) = (each(0..5), each(0..5))
   for first_column in 0..13 {
@@ -238,14 +240,46 @@ test "wherever two stray quotes are, no unit is lost or given another's values u
 
       // A file that fails as a whole is announced.
       entries = parse(file_of(lines)) catch _ { continue }
-      expect entries.map(entry => (entry.line, entry.name()))
-        == filed.map(entry => (entry.line, entry.name()))
+      var listed = filed.map(entry => (entry.line, entry.name()))
+
+      // Quotes around cells of one line make it ragged, and move what's in those two positions.
+      if first_line == last_line and first_line > 0 {
+        cells = csv.rows(lines[first_line].join(","), ',')[0]
+        name = [station, serial].map(position => (cells.get(position) else "").trim()).join("  ")
+        listed[first_line - 1].1 = name
+      }
+
+      expect entries.map(entry => (entry.line, entry.name())) == listed
       for index, entry in entries {
         is_quoted = min(first_line, last_line) <= index + 1 <= max(first_line, last_line)
         expect entry == filed[index] or (is_quoted and entry.reading is :refused(_))
       }
     }
   }
+}
+
+test "stray quotes in two columns don't hide a row, even one that was short" {
+  second = row(`Ash"`, "2", "").trim_end()
+  text = header + row("Elm", "1", `"`) + each(second[..], second.trim_suffix(","))
+  entries = parse(text)
+  expect entries.map(entry => entry.name()) == ["Elm  1", "Ash  2"]
+  expect entries[1].reading is :refused(reason)
+    and reason.starts_with("a stray quote seems to join lines 2 to 3 into one row, of 2")
+    and reason.ends_with(" cells where the header has 12")
+}
+
+test "a heading of two lines, with years after it, isn't taken for a row" {
+  years = ",\"Peak\nload\",{List.filled_by(12, index => "{2015 + index}").join(",")}\n"
+  text = header.replace("\n", years) + row("Elm", "1", "") + row("Ash", "2", ",".repeat(13))
+  expect parse(text).map(entry => entry.reading is :accepted(_)) == [false, true]
+}
+
+test "any text at all can stand in a quoted cell of a whole row" (note: Text) {
+  var lines = table_with_notes(each(0, 12))
+  column = lines[0].find("notes") else panic("there's a column of notes")
+  lines[1][column] = each(note[..], "a\r\r\n\n\"b\"\r", "\u{feff}")
+  entries = parse(lines.map(cells => written(cells)).join("\n"))
+  expect entries.size == 4 and entries.all(entry => entry.reading is :accepted(_))
 }
 
 test "a note of several lines is still just a note" {
@@ -259,6 +293,10 @@ test "a note of several lines is still just a note" {
 
   entries = parse(file_of(lines))
   expect entries.size == 4 and entries.all(entry => entry.reading is :accepted(_))
+}
+
+test "a row may be longer than the CSV library's usual limit" {
+  expect parse(header + row("x".repeat(2_000_000), "1", ""))[0].reading is :accepted(_)
 }
 
 test "every row is listed, and a bad one doesn't affect the others" (are_good: List<Bool>) {
@@ -327,5 +365,4 @@ test "a lone stray quote stops the file, even in or after a ragged row" {
 test "a file that isn't a fleet's table fails as a whole" {
   expect parse("") fails MissingColumn { name: "station" }
   expect parse(header.replace(",stages", "")) fails MissingColumn { name: "stages" }
-  expect parse(header + "Alder,T-1\n") fails csv.ParseError { line: 2, kind: :wrong_cell_count }
 }

@@ -101,7 +101,7 @@ test "a file that can't be used ends the program before the screen opens" {
   run_as_written()
   expect complaint_about("name\nElm\n") == "allowance: there's no column station"
   expect complaint_about(header) == "allowance: the file has no units"
-  expect complaint_about(header + "Elm,1\n").starts_with("allowance: line 2")
+  expect complaint_about(header + "Elm,\"1\n").starts_with("allowance: line 2")
   io.remove("fleet.csv")
   expect main() == 1 and Log.lines.any(line => line.contains("no such file"))
 }
