@@ -1,16 +1,11 @@
 # Notes
 
 ## Open questions
-1. **Should a stage also change the rated top-oil rise?** SPEC.md has a stage step only the oil exponent and the time constant, and the program does just that. But above nameplate a larger exponent means hotter oil, so holding a stage off can *lengthen* the allowed duration, which real fans wouldn't do. For the demo's WE-20417 at 125 %, holding off the pump and the second fan turns 3:55:07 into "at least 24 h".
-2. **What are an exponent's "stated bounds"?** SPEC.md states none. Oil and winding exponents have to be from 0.6 to 1, which covers the IEEE and IEC loading guides' values, with room for measured ones.
-3. **How does the load reach the overload?** If it jumped, every stage would engage at time zero. So it climbs in a straight line from a steady earlier load, over a time that the engineer sets, which may be zero.
-4. **Does anything but the hot spot end an overload?** SPEC.md names only its limit, so there's none on the top oil or on the loss of life. So a unit with rated rises of 65 and 15 K is allowed to take its top oil to 114 °C, past the loading guide's usual 110 °C.
-5. **Should the loss of life include the cooling afterward?** It stops at the allowed duration, while the windings are at their hottest. If the load then drops back, WE-20417's 7.3 hours at the first proposal would be about 9.5, and its 0.2 hours for a jump to 300 % would be about 0.9.
-6. **Should the file say how many stages a unit has?** If it's cut short just after a stage in its last cell, nothing shows that. WE-20417 without its pump is allowed 1:59:45 and not 1:25:57, with no warning.
+There are none.
 
 ## Rules that must always hold
-1. When a stage switches, the temperature rises carry over unchanged. Only their rates change.
-2. I'm never allowed to run past the time at which the hot spot first reaches its limit.
+1. When a stage switches, the temperature rises carry over unchanged, also where it changes the rated rise. Only their rates change.
+2. I'm never allowed to run past the time at which the hot spot or the top oil first reaches its limit.
 3. A unit's stages are accepted only if their switching loads strictly increase and every exponent is within its bounds. That stays so when I move a switching point.
 4. A plot's time grid starts at zero, is evenly spaced in whole seconds, and includes the moment each stage engages.
 5. The curve and the figures on the screen are for the unit and the settings on the screen, never for earlier ones.
@@ -19,14 +14,17 @@
 
 ## Other rules
 - Times are counted from when the load starts to climb, and not from when it passes nameplate.
-- The allowed duration is the last whole second before the hot spot reaches its limit, so it's rounded down.
+- The allowed duration is the last whole second before the hot spot or the top oil reaches its limit, so it's rounded down. It's "no time" if either starts there.
 - A stage engages at the first whole second when the load is at or above its switching load. One that was running at the earlier load is "already on". None switches off.
+- A stage's rated top-oil rise changes where the oil is heading from the moment it engages. The starting temperatures use the rise of the last stage that's already on.
+- "A stage stays off, so it may run hotter" shows only if a stage with four words stays off. A fifth word that repeats the rise before it counts as a fifth word.
 - Each second is heated at the load that it ends with, which errs on the hot side.
 - The loss of life is all the aging up to the allowed duration, with normal aging not subtracted and the cooling afterward not added. It assumes thermally upgraded paper, which lasts 180,000 hours at 110 °C.
 - The temperatures in the result are those at the allowed duration.
-- The plot shows both rises over the ambient air, so changing the ambient moves the limit and the mark, and not the rises. It goes on past the allowed duration as if the overload did.
+- The plot shows both rises over the ambient air, so changing the ambient moves the limits and the mark, and not the rises. A limit below the ambient isn't drawn. It goes on past the allowed duration as if the overload did.
 - A change that would leave a setting's range, or make a stage meet its neighbor, is refused whole.
 - The warning that the file's stages allow less compares the two at the same proposal. "No time" is shorter than 0:00:00, and a tie doesn't warn. It stands above the duration, so that no window shows that without it.
+- In a window of 80 by 24, every figure and warning is whole and in sight.
 - The proposal carries over to the next unit that's opened. Moved switching points don't.
 - The search ignores case and accents, and what's typed in full comes first: a serial, alone or with its station, then a station alone, and then a serial among other words.
 - A station's name is cut short if that keeps the serial and the rating in sight.

@@ -1,6 +1,6 @@
 # Cooling Stage Allowance Viewer
 
-Shows how long a power transformer can carry an overload. Type parts of a station or a serial, pick the unit, and see its top-oil and hot-spot rises, when each fan and pump stage engages, the allowed duration and the loss of life. It uses the exponential model of IEEE C57.91, clause 7, at every second for 24 hours. Read the open questions in NOTES.md before you rely on its figures.
+Shows how long a power transformer can carry an overload. Type parts of a station or a serial, pick the unit, and see its top-oil and hot-spot rises, when each fan and pump stage engages, the allowed duration and the loss of life. It uses the exponential model of IEEE C57.91, clause 7, at every second for 24 hours. The load climbs in a straight line from a steady earlier load. The loss of life stops at the allowed duration, so it leaves out the aging while the unit cools afterward.
 
     stet release -o out/allowance
     out/allowance demo/fleet.csv
@@ -52,6 +52,8 @@ It's CSV in UTF-8, with a header and a row for each unit. The columns may be in 
 | `stages` | Blank, or a list such as `fan 80 0.9 150; pump 120 1.0 90` |
 
 A stage is `fan` or `pump`, its switching load (0 to 300 % of nameplate, with up to two decimals), and the oil's exponent and time constant once it's on. A row that breaks a rule is refused, and the rest of the fleet still opens. The search shows the reason, as it does for Willow Bend in the demo, and it's also printed to standard error. A row with too few or too many cells is refused too, and listed under whatever stands in its station and serial positions. But a lone stray quote stops the whole file from opening.
+
+The file doesn't count a unit's stages. So if it's cut off just after a stage, nothing shows that the later ones are missing, and the allowed duration may be too long.
 
 ## What's proved
 Each item ends with where its proof stops.
