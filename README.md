@@ -43,7 +43,7 @@ It's CSV in UTF-8, with a header and a row for each unit. The columns may be in 
 |-|-|
 | `station`, `serial` | Text that isn't blank |
 | `rating_mva` | The nameplate rating |
-| `top_oil_rise` | The rise over ambient at nameplate load, up to 200 K |
+| `top_oil_rise` | The rise over ambient at nameplate load with every stage off, up to 200 K |
 | `hot_spot_rise` | The rise over the top oil at nameplate load, up to 200 K |
 | `loss_ratio` | Load loss at nameplate divided by no-load loss, up to 1,000 |
 | `winding_exponent`, `winding_minutes` | The exponent m, from 0.6 to 1, and the winding's time constant |
@@ -51,7 +51,9 @@ It's CSV in UTF-8, with a header and a row for each unit. The columns may be in 
 | `oil_exponent`, `oil_minutes` | The exponent n, from 0.6 to 1, and the oil's time constant, with every stage off |
 | `stages` | Blank, or a list such as `fan 80 0.9 150; pump 120 1.0 90` |
 
-A stage is `fan` or `pump`, its switching load (0 to 300 % of nameplate, with up to two decimals), and the oil's exponent and time constant once it's on. A row that breaks a rule is refused, and the rest of the fleet still opens. The search shows the reason, as it does for Willow Bend in the demo, and it's also printed to standard error. A row with too few or too many cells is refused too, and listed under whatever stands in its station and serial positions. But a lone stray quote stops the whole file from opening.
+A stage is `fan` or `pump`, its switching load (0 to 300 % of nameplate, with up to two decimals), and the oil's exponent and time constant once it's on. It may have a fifth word, as in `fan 80 0.85 150 68`, which is the top-oil rise at nameplate load once it's on. That has to be above 0, and no higher than the rise that applies before it. A stage with four words keeps the rise before it, so it gets no credit for its cooling, and the result warns if it stays off. Maple Flats in the demo has a rise for each stage.
+
+A row that breaks a rule is refused, and the rest of the fleet still opens. The search shows the reason, as it does for Willow Bend in the demo, and it's also printed to standard error. A row with too few or too many cells is refused too, and listed under whatever stands in its station and serial positions. But a lone stray quote stops the whole file from opening.
 
 The file doesn't count a unit's stages. So if it's cut off just after a stage, nothing shows that the later ones are missing, and the allowed duration may be too long.
 

@@ -8,6 +8,7 @@ Elm Street,SI-48820,60,48,27,6,0.8,7,140,0.8,200,fan 72.5 0.9 160; pump 105 1.0 
 Granite Falls,HY-61544,300,44,30,7.5,1.0,7,130,0.8,260,fan 55 0.9 170; pump 90 1.0 90
 Harbor North,WE-31009,50,53,24,5.1,0.8,6,140,0.8,190,fan 85 0.85 160; fan 110 0.9 130
 Harbor South,WE-31010,50,53,24,5.1,0.8,6,140,0.8,190,fan 85 0.85 160; fan 110 0.9 130
+Maple Flats,MF-1,40,80,25,4.5,0.8,6,140,0.8,180,fan 80 0.85 150 68; fan 100 0.9 120 58; pump 120 1.0 90 50
 Oak Ridge,GE-80266,75,47,29,5.5,0.8,8,140,0.8,220,fan 90 0.9 150; pump 125 1.0 80
 Peñasco,PR-12077,20,54,22,3.8,0.8,5,140,0.8,170,fan 95 0.9 125
 Willow Bend,SI-49003,30,51,25,4,0.8,6,140,0.8,180,fan 100 0.9 140; pump 90 1.0 90

@@ -8,11 +8,24 @@ pub type Load = Percent where 0 <= it <= 300, "must be from 0 to 300"
 pub type Exponent = F64 where 0.6 <= it <= 1.0, "must be from 0.6 to 1"
 pub type TimeConstant = F64 where it > 0.0 and it.is_finite(), "must be a number above 0"
 
+// In kelvins. This range is far wider than any real unit's, and keeps every figure finite.
+pub type RatedRise = F64 where 0.0 < it <= 200.0, "must be above 0 and at most 200"
+
 // How the oil responds to load while one stage, or none, is the highest that's running.
-pub data Cooling { oil_exponent: Exponent, oil_minutes: TimeConstant }
+pub data Cooling {
+  top_oil_rise: RatedRise,  // over the ambient air, at nameplate load
+  oil_exponent: Exponent,
+  oil_minutes: TimeConstant,
+}
 
 pub type Equipment = fan | pump
-pub data Stage { equipment: Equipment, switching_load: Load, cooling: Cooling }
+
+pub data Stage {
+  equipment: Equipment,
+  switching_load: Load,
+  cooling: Cooling,
+  has_own_rise: Bool,  // If not, its cooling has the top-oil rise that applies before it.
+}
 
 // The stage at `index` doesn't switch on at a higher load than the one before it.
 pub data OutOfOrder { index: Size }

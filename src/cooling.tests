@@ -1,6 +1,11 @@
 fn fans_at(loads: [Load]) -> List<Stage> {
-  cooling = Cooling { oil_exponent: 0.9, oil_minutes: 120.0 }
-  loads.map(switching_load => Stage { equipment: :fan, switching_load, cooling })
+  cooling = Cooling { top_oil_rise: 50.0, oil_exponent: 0.9, oil_minutes: 120.0 }
+  loads.map(switching_load => Stage {
+    equipment: :fan,
+    switching_load,
+    cooling,
+    has_own_rise: false,
+  })
 }
 
 test "rising switching loads are accepted, and so is a unit with no stages" {

@@ -133,7 +133,7 @@ fn cooling_with(unit: Unit, running: Size) -> Cooling {
 fn ultimate_rises(unit: Unit, cooling: Cooling, load: F64) -> Rises {
   relative_loss = (load * load * unit.loss_ratio + 1.0) / (unit.loss_ratio + 1.0)
   Rises {
-    top_oil: unit.top_oil_rise * relative_loss.pow(cooling.oil_exponent),
+    top_oil: cooling.top_oil_rise * relative_loss.pow(cooling.oil_exponent),
     hot_spot: unit.hot_spot_rise * load.pow(2.0 * unit.winding_exponent),
   }
 }

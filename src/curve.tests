@@ -31,6 +31,21 @@ test "when a stage engages, the rises carry over and only the rate changes" {
   expect staged[901].hot_spot == without[901].hot_spot
 }
 
+test "when a stage lowers the rated rise, the rises carry over and the oil heads lower" {
+  overload = Overload { load_before: 70, level: 140, ramp_minutes: 30 }
+  kept = Curve(unit_with("pump 105 1.0 60"), overload).rises
+  lowered = Curve(unit_with("pump 105 1.0 60 10"), overload).rises
+  expect lowered[..=900] == kept[..=900] and lowered[901].hot_spot == kept[901].hot_spot
+  expect -0.01 < (lowered[901] - lowered[900]).top_oil < 0.0
+  expect (5.0 * lowered[horizon].top_oil).is_near(kept[horizon].top_oil, 0.001)
+}
+
+test "the oil starts from the rated rise of the last stage that's already on" {
+  unit = unit_with("fan 80 0.85 150 45; fan 100 0.9 120; pump 101 1.0 90 30")
+  curve = Curve(unit, Overload { load_before: 100, ramp_minutes: each(0, 30) })
+  expect curve.rises[0].top_oil == 45.0
+}
+
 test "the curve agrees with the plain model, and is never cooler" (overload: Overload) {
   unit = unit_with(three_stages)
   curve = Curve(unit, overload)

@@ -1,8 +1,10 @@
 // Reads the fleet file, which is CSV with a row for each unit.
 import csv
 import system
-import ./cooling { Cooling, Equipment, Exponent, Load, Percent, Stage, Stages, TimeConstant }
-import ./unit { HotSpotLimit, LossRatio, Rating, RatedRise, Unit }
+import ./cooling {
+  Cooling, Equipment, Exponent, Load, Percent, RatedRise, Stage, Stages, TimeConstant,
+}
+import ./unit { HotSpotLimit, LossRatio, Rating, Unit }
 
 // A row whose values can't be used is kept too, so that whoever looks for that unit learns why.
 pub data Entry { line: Size, station: Text, serial: Text, reading: Reading }
@@ -170,30 +172,53 @@ fn read_row(decoder: csv.LineReader) -> Reading {
 fn to_unit(row: Row) -> Unit {
   Unit {
     rating_mva: row.rating_mva,
-    top_oil_rise: row.top_oil_rise,
     hot_spot_rise: row.hot_spot_rise,
     loss_ratio: row.loss_ratio,
     winding_exponent: row.winding_exponent,
     winding_minutes: row.winding_minutes,
     hot_spot_limit: row.hot_spot_limit,
-    natural_cooling: Cooling { oil_exponent: row.oil_exponent, oil_minutes: row.oil_minutes },
-    stages: parse_stages(row.stages),
+    natural_cooling: Cooling {
+      top_oil_rise: row.top_oil_rise,
+      oil_exponent: row.oil_exponent,
+      oil_minutes: row.oil_minutes,
+    },
+    stages: parse_stages(row.stages, row.top_oil_rise),
   }
 }
 
-// Reads a cell such as "fan 70 0.9 150; pump 100 1.0 90". A blank one means that there are none.
-fn parse_stages(text: Str) -> Stages {
+// Each stage lowers the rated rise or keeps it, and one with no rise of its own keeps it.
+spec fn never_raise(stages: [Stage], natural_rise: F64) -> Bool {
+  every index, stage in stages {
+    before = if index == 0 { natural_rise } else { stages[index - 1].cooling.top_oil_rise }
+    0.0 < stage.cooling.top_oil_rise <= before
+      and (stage.has_own_rise or stage.cooling.top_oil_rise == before)
+  }
+}
+
+// Reads a cell such as "fan 70 0.9 150; pump 100 1.0 90 45". A blank one means that there are none.
+fn parse_stages(text: Str, natural_rise: RatedRise) -> Stages {
+  claim if succeeds { never_raise(result.list, natural_rise) }
+
   var stages = List<Stage>()
   if not text.is_blank() {
-    for part in text.split(';') { stages.push(parse_stage(part, stages.size + 1)) }
+    for part in text.split(';') {
+      invariant never_raise(stages, natural_rise)
+
+      rise_before = stages.last()?.cooling.top_oil_rise else natural_rise
+      stages.push(parse_stage(part, stages.size + 1, rise_before))
+    }
   }
 
   Stages.accept(stages)
 }
 
-fn parse_stage(text: Str, number: Int) -> Stage {
-  [kind, load, exponent, minutes] = text.words().list()
-    else fail BadStage { number, problem: "expected four words, as in fan 70 0.9 150" }
+fn parse_stage(text: Str, number: Int, rise_before: RatedRise) -> Stage {
+  words = text.words().list()
+  if words.size != 4 and words.size != 5 {
+    fail BadStage { number, problem: "expected four or five words, as in fan 70 0.9 150" }
+  }
+
+  (kind, load, exponent, minutes) = (words[0], words[1], words[2], words[3])
 
   equipment = Equipment.from_name(kind.lower_ascii())
     else fail BadStage { number, problem: "it must begin with fan or pump" }
@@ -206,9 +231,23 @@ fn parse_stage(text: Str, number: Int) -> Stage {
     else fail BadStage { number, problem: "its exponent must be from 0.6 to 1" }
   oil_minutes = parse_time_constant(minutes)
     else fail BadStage { number, problem: "its time constant must be above 0" }
-  Stage { equipment, switching_load, cooling: Cooling { oil_exponent, oil_minutes } }
+
+  has_own_rise = words.size == 5
+  rise = if has_own_rise { parse_rise(words[4], rise_before) } else { some(rise_before) }
+  top_oil_rise = rise else fail BadStage {
+    number,
+    problem: "its top-oil rise must be above 0 and at most {rise_before}",
+  }
+
+  cooling = Cooling { top_oil_rise, oil_exponent, oil_minutes }
+  Stage { equipment, switching_load, cooling, has_own_rise }
 }
 
 fn parse_load(text: Str) -> Load? { Load.of(try Percent.read(text)) }
 fn parse_exponent(text: Str) -> Exponent? { Exponent.of(try text.to_float()) }
 fn parse_time_constant(text: Str) -> TimeConstant? { TimeConstant.of(try text.to_float()) }
+
+fn parse_rise(text: Str, highest: RatedRise) -> RatedRise? {
+  rise = try RatedRise.of(try text.to_float())
+  if rise <= highest { rise } else { none }
+}

@@ -1,4 +1,4 @@
-import ./samples { header, plausible_unit, row, three_stages }
+import ./samples { header, maple_flats, plausible_unit, row, three_stages }
 
 fn refusal(line: Str) -> Text? {
   if parse(header + line)[0].reading is :refused(reason) { reason } else { none }
@@ -8,28 +8,29 @@ fn stage_refusal(stages: Str) -> Text? { refusal(row("Alder", "T-1", stages)) }
 
 test "each column reaches its field" {
   entries =
-    parse(header + "Alder , T-1,40,50,25,4.5,0.7,6,140,0.8,180,Fan 62.5 0.9 150;pump 99 1 90")
+    parse(header + "Alder , T-1,40,50,25,4.5,0.7,6,140,0.8,180,Fan 62.5 0.9 150;pump 99 1 90 42.5")
   stages = Stages.accept([
     Stage {
       equipment: :fan,
       switching_load: 62.5,
-      cooling: Cooling { oil_exponent: 0.9, oil_minutes: 150.0 },
+      cooling: Cooling { top_oil_rise: 50.0, oil_exponent: 0.9, oil_minutes: 150.0 },
+      has_own_rise: false,
     },
     Stage {
       equipment: :pump,
       switching_load: 99,
-      cooling: Cooling { oil_exponent: 1.0, oil_minutes: 90.0 },
+      cooling: Cooling { top_oil_rise: 42.5, oil_exponent: 1.0, oil_minutes: 90.0 },
+      has_own_rise: true,
     },
   ])
   unit = Unit {
     rating_mva: 40.0,
-    top_oil_rise: 50.0,
     hot_spot_rise: 25.0,
     loss_ratio: 4.5,
     winding_exponent: 0.7,
     winding_minutes: 6.0,
     hot_spot_limit: 140.0,
-    natural_cooling: Cooling { oil_exponent: 0.8, oil_minutes: 180.0 },
+    natural_cooling: Cooling { top_oil_rise: 50.0, oil_exponent: 0.8, oil_minutes: 180.0 },
     stages,
   }
 
@@ -40,16 +41,29 @@ fn expect_reads_back(unit: Unit) {
   stages = unit.stages.list.map(stage => {
     cooling = stage.cooling
     "{stage.equipment.name} {stage.switching_load} {cooling.oil_exponent} {cooling.oil_minutes}"
+      + if stage.has_own_rise { " {cooling.top_oil_rise}" } else { "" }
   })
 
-  line = "Elm,1,{unit.rating_mva},{unit.top_oil_rise},{unit.hot_spot_rise},{unit.loss_ratio},"
+  line = "Elm,1,{unit.rating_mva},{unit.natural_cooling.top_oil_rise},"
+    + "{unit.hot_spot_rise},{unit.loss_ratio},"
     + "{unit.winding_exponent},{unit.winding_minutes},{unit.hot_spot_limit},"
     + "{unit.natural_cooling.oil_exponent},{unit.natural_cooling.oil_minutes},{stages.join("; ")}"
   expect parse(header + line)[0].reading == :accepted(unit)
 }
 
+// A generated unit's stages have any rises, and a file's only keep the rise or lower it.
+fn with_falling_rises(unit: Unit) -> Unit {
+  var stages = copy unit.stages.list, rise = unit.natural_cooling.top_oil_rise
+  for edit stage in stages {
+    if stage.has_own_rise { rise = min(rise, stage.cooling.top_oil_rise) }
+    stage.cooling.top_oil_rise = rise
+  }
+
+  Unit { ..unit, stages: Stages.accept(stages) }
+}
+
 test "any unit that's written to the file reads back the same" (unit: Unit, seed: u64) {
-  expect_reads_back(unit)
+  expect_reads_back(with_falling_rises(unit))
   expect_reads_back(plausible_unit(seed))
 }
 
@@ -132,16 +146,51 @@ test "a row's stages are accepted exactly when they keep the rule, and just as f
   }
 }
 
+test "a stage's rise has to be above 0, and no higher than the one before it" {
+  expect refusal(
+    maple_flats("fan 80 0.85 150 {each("81", "80.001", "0", "-1", "nan", "inf", "x")}")
+  ) == "stage 1: its top-oil rise must be above 0 and at most 80"
+  expect refusal(maple_flats("fan 80 0.85 150 68; fan 100 0.9 120; pump 120 1.0 90 70"))
+    == "stage 3: its top-oil rise must be above 0 and at most 68"
+  expect refusal(maple_flats(each("fan 80 0.85 150 80", "fan 80 0.85 150 0.001"))) is none
+}
+
+// There are few rises, so that ties are common. The row's own is 50.
+type FiledRise = Int where 47 <= it <= 51
+type FiledRises = List<FiledRise?> where it.size <= 5
+
+test "the first stage that raises the rise is named, and otherwise each has the last one given" (
+  rises: FiledRises,
+) {
+  var cells = List<Text>(), applied = List<F64>(), current = 50, first_bad: Int? = none
+  for index, rise in rises {
+    cells.push("fan 8{index} 0.9 90 " + (rise.map(kelvins => "{kelvins}") else ""))
+    if (rise else current) > current and first_bad is none { first_bad = index + 1 }
+    current = rise else current
+    applied.push(F64(current))
+  }
+
+  match parse(header + row("Alder", "T-1", cells.join(";")))[0].reading {
+    :refused(reason) => expect first_bad is some(number) and reason.starts_with("stage {number}: ")
+    :accepted(unit) => {
+      stages = unit.stages.list
+      expect first_bad is none and stages.map(stage => stage.cooling.top_oil_rise) == applied
+      expect stages.map(stage => stage.has_own_rise) == rises.map(rise => rise is not none)
+    }
+  }
+}
+
 test "a bad stage at any place in the list refuses the row, and isn't just left out" {
   var stages: List<Str> = ["fan 80 0.9 150", "fan 100 0.9 120", "pump 120 1.0 90"]
   index = each(0..3)
-  stages[index] = each("", "fan", "fan 1 0.9 150 2", "mist 1 0.9 150", "fan 1 1.1 150", "fan 1 1 0")
+  stages[index] =
+    each("", "fan", "fan 1 0.9 150 2 2", "mist 1 0.9 150", "fan 1 1.1 150", "fan 1 1 0")
   reason = stage_refusal(stages.join(";"))
   expect reason is some(text) and text.starts_with("stage {index + 1}: ")
 }
 
 test "a malformed stage is refused" {
-  expect stage_refusal("fan 80 0.9") == "stage 1: expected four words, as in fan 70 0.9 150"
+  expect stage_refusal("fan 80 0.9") == "stage 1: expected four or five words, as in fan 70 0.9 150"
   expect stage_refusal("mist 80 0.9 150") == "stage 1: it must begin with fan or pump"
   expect stage_refusal("fan 80 0.9 {each("0", "inf", "1e999")}")
     == "stage 1: its time constant must be above 0"

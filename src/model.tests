@@ -24,7 +24,7 @@ fn cooling_at(unit: Unit, percent: F64) -> Cooling {
 
 fn settled_oil(unit: Unit, cooling: Cooling, percent: F64) -> F64 {
   loss = 1.0 + unit.loss_ratio * (percent / 100.0).powi(2)
-  unit.top_oil_rise * (loss / (1.0 + unit.loss_ratio)).pow(cooling.oil_exponent)
+  cooling.top_oil_rise * (loss / (1.0 + unit.loss_ratio)).pow(cooling.oil_exponent)
 }
 
 fn settled_winding(unit: Unit, percent: F64) -> F64 {

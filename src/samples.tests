@@ -1,6 +1,6 @@
 // Fleet files and units that several modules' tests share.
 import random
-import ./cooling { Cooling, Load, Percent, Stage, Stages }
+import ./cooling { Cooling, Load, Percent, RatedRise, Stage, Stages }
 import ./fleet
 import ./unit { Unit }
 
@@ -13,40 +13,55 @@ pub fn row(station: Str, serial: Str, stages: Str) -> Text {
   "{station},{serial},40,50,25,4.5,0.8,6,140,0.8,180,{stages}\n"
 }
 
-pub fn unit_with(stages: Str) -> Unit {
-  entries = fleet.parse(header + row("Alder Creek", "WE-20417", stages))
-  :accepted(unit) = entries[0].reading else panic("the sample was refused")
+pub const rated_stages = "fan 80 0.85 150 68; fan 100 0.9 120 58; pump 120 1.0 90 50"
+
+pub fn maple_flats(stages: Str) -> Text {
+  "Maple Flats,MF-1,40,80,25,4.5,0.8,6,140,0.8,180,{stages}\n"
+}
+
+pub fn unit_in(file: Str) -> Unit {
+  :accepted(unit) = fleet.parse(file)[0].reading else panic("the sample was refused")
   unit
 }
 
+pub fn unit_with(stages: Str) -> Unit { unit_in(header + row("Alder Creek", "WE-20417", stages)) }
+
 fn between(edit rng: random.Rng, low: F64, high: F64) -> F64 { low + (high - low) * rng.float() }
 
-fn plausible_cooling(edit rng: random.Rng) -> Cooling {
-  Cooling { oil_exponent: between(edit rng, 0.6, 1.0), oil_minutes: between(edit rng, 30.0, 300.0) }
+fn plausible_cooling(edit rng: random.Rng, top_oil_rise: RatedRise) -> Cooling {
+  Cooling {
+    top_oil_rise,
+    oil_exponent: between(edit rng, 0.6, 1.0),
+    oil_minutes: between(edit rng, 30.0, 300.0),
+  }
 }
 
 // A generated Unit leans toward the ends of its ranges. This one is more like a real unit, so its
 // stages engage and its limit is reached partway through the day, and no two constants are alike.
 pub fn plausible_unit(seed: u64) -> Unit {
   var rng = random.new(seed), stages = List<Stage>(), hundredths = 4000
+  natural_rise = between(edit rng, 30.0, 70.0)
+  var rise = natural_rise
   for _ in 0..rng.below(6) {
+    has_own_rise = rng.chance(0.5)
+    if has_own_rise { rise *= between(edit rng, 0.8, 1.0) }
     hundredths += rng.between(1, 4000)
     stages.push(Stage {
       equipment: if rng.chance(0.5) { :fan } else { :pump },
       switching_load: Load(Percent.units(hundredths)),
-      cooling: plausible_cooling(edit rng),
+      cooling: plausible_cooling(edit rng, rise),
+      has_own_rise,
     })
   }
 
   Unit {
     rating_mva: F64(rng.between(5, 500)),
-    top_oil_rise: between(edit rng, 30.0, 60.0),
     hot_spot_rise: between(edit rng, 15.0, 35.0),
     loss_ratio: between(edit rng, 2.0, 9.0),
     winding_exponent: between(edit rng, 0.6, 1.0),
     winding_minutes: between(edit rng, 2.0, 20.0),
     hot_spot_limit: F64(rng.between(105, 200)),
-    natural_cooling: plausible_cooling(edit rng),
+    natural_cooling: plausible_cooling(edit rng, natural_rise),
     stages: Stages.accept(stages),
   }
 }

@@ -130,10 +130,10 @@ fn figures(study: Study) {
   ui.label("Life lost: {allowance.percent_of_life(hours).to_fixed(4)} %", style: bold)
   ui.label("{hours.to_fixed(1)} h of normal life")
 
-  // The rated rises don't depend on the stage, so the model flatters a unit with idle cooling.
-  if study.unit.stages.list.any(
-    stage => study.overload.engagement(stage.switching_load) is :stays_off
-  ) {
+  // If the file doesn't say what a stage takes off the rise, the model flatters a unit without it.
+  if study.unit.stages.list.any(stage => {
+    not stage.has_own_rise and study.overload.engagement(stage.switching_load) is :stays_off
+  }) {
     ui.text("A stage stays off, so it may run hotter.", style: warning)
   }
 }

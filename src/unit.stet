@@ -1,10 +1,9 @@
 // A transformer's rating and thermal constants. Rises are in kelvins, and temperatures in °C.
-import ./cooling { Cooling, Exponent, Stages, TimeConstant }
+import ./cooling { Cooling, Exponent, RatedRise, Stages, TimeConstant }
 
 pub type Rating = F64 where it > 0.0 and it.is_finite(), "must be a number above 0"
 
-// These two ranges are far wider than any real unit's, and keep every figure finite.
-pub type RatedRise = F64 where 0.0 < it <= 200.0, "must be above 0 and at most 200"
+// This range is far wider than any real unit's, and keeps every figure finite.
 pub type LossRatio = F64 where 0.0 < it <= 1000.0, "must be above 0 and at most 1000"
 
 // Paper chars long before 250 °C, so a higher limit is a slip that would allow any overload.
@@ -12,7 +11,6 @@ pub type HotSpotLimit = F64 where 0.0 < it <= 250.0, "must be above 0 and at mos
 
 pub data Unit {
   rating_mva: Rating,
-  top_oil_rise: RatedRise,   // over the ambient air, at nameplate load
   hot_spot_rise: RatedRise,  // over the top oil, at nameplate load
   loss_ratio: LossRatio,     // the loss at nameplate load, divided by the loss at no load
   winding_exponent: Exponent,

@@ -7,7 +7,7 @@ import ./cooling { Load, Percent, Stage, Stages }
 import ./fleet { Entry }
 import ./overload { Overload }
 import ./plot
-import ./samples { header, plausible_unit, row, three_stages }
+import ./samples { header, maple_flats, plausible_unit, rated_stages, row, three_stages }
 import ./study { Study }
 import ./unit { Unit }
 
@@ -150,10 +150,9 @@ test "a pump that's put off until later says that the file allows less" {
 
 test "the warning says so if the file's stages allow no time" {
   // Below nameplate, the fan's smaller exponent leaves the oil hotter before the overload.
-  var viewer = Viewer()
-  viewer.app = App.new(fleet.parse(header + row("Elm", "1", "fan 70 0.6 90").replace("140", "84")))
-  expect result_of(viewer.press("\r").text()).starts_with("Allowed: no time")
-  expect result_of(viewer.press("{down.repeat(4)}{right}").text())
+  file = header + row("Elm", "1", "fan 70 0.6 90").replace("140", "84")
+  expect result_after(file, "").starts_with("Allowed: no time")
+  expect result_after(file, down.repeat(4) + right)
     .starts_with("The file's stages allow no time Allowed: 0:")
 }
 
@@ -162,6 +161,39 @@ test "both warnings show whole at 80 by 24, with every figure" {
   expect result.contains("Allowed: 1:59:45") and result.contains("h of normal life")
   expect result.contains("The file's stages allow only 1:25:57")
   expect result.contains("A stage stays off, so it may run hotter.") and not result.contains("…")
+}
+
+// Opens the file's first unit, and returns the result after these keys.
+fn result_after(file: Str, keys: Str) -> Text {
+  var viewer = Viewer()
+  viewer.app = App.new(fleet.parse(file))
+  result_of(viewer.press("\r{keys}").text())
+}
+
+test "a stage is credited with the rise that it takes off" {
+  file = header + maple_flats(rated_stages)
+  result = result_after(file, "")
+  expect result.starts_with("Allowed: 0:49:57") and result.contains("Top oil 97.4 °C")
+  expect result.ends_with(" 4.6 h of normal life")
+  expect result_after(file, down.repeat(2) + shift_right.repeat(3)).starts_with("Allowed: 0:35:26")
+  expect result_after(file.replace("90 50", each("90", "90 58")), "")
+    .starts_with("Allowed: 0:42:34")
+}
+
+test "a stage with a rise of its own stays off with no warning, unless that buys time" {
+  file = header + maple_flats(rated_stages)
+  lighter = down + shift_left.repeat(2)
+  expect result_after(file, lighter).starts_with("Allowed: at least 24 h")
+
+  held_off = result_after(file, lighter + down.repeat(5) + shift_right.repeat(3))
+  expect held_off.starts_with("Allowed: 3:31:23") and not held_off.contains("stage")
+
+  heavier = result_after(
+    file,
+    lighter + down.repeat(5) + shift_right.repeat(3) + up.repeat(5) + shift_right.repeat(2),
+  )
+  expect heavier.starts_with("The file's stages allow only 0:49:57 Allowed: 0:50:35")
+  expect not heavier.contains("stays off")
 }
 
 test "a change that's refused says why, until the next one" {
@@ -308,8 +340,9 @@ fn expect_settings_shown(screen: Str, asked: Asked) {
     expect says(screen, "Stage {index + 1} {stage.equipment.name}{was} {F64(load)} % {moment}")
   }
 
-  expect says(screen, "A stage stays off")
-    == asked.stages.any(stage => stage.switching_load > Load(proposal.level))
+  expect says(screen, "A stage stays off") == asked.stages.any(
+    stage => stage.switching_load > Load(proposal.level) and not stage.has_own_rise
+  )
 }
 
 // Returns how a duration is worded, and a number that's larger for a longer one.
