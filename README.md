@@ -48,8 +48,11 @@ It's CSV in UTF-8, with a header and a row for each unit. The columns may be in 
 | `loss_ratio` | Load loss at nameplate divided by no-load loss, up to 1,000 |
 | `winding_exponent`, `winding_minutes` | The exponent m, from 0.6 to 1, and the winding's time constant |
 | `hot_spot_limit` | Up to 250 °C |
+| `top_oil_limit` | Up to 250 °C. If it's blank, or the file has no such column, the top oil has no limit |
 | `oil_exponent`, `oil_minutes` | The exponent n, from 0.6 to 1, and the oil's time constant, with every stage off |
 | `stages` | Blank, or a list such as `fan 80 0.9 150; pump 120 1.0 90` |
+
+The allowed duration is the last whole second before the hot spot or the top oil reaches its limit. With a limit on the oil, the result reads as in "Top oil 110.0 of 110 °C".
 
 A stage is `fan` or `pump`, its switching load (0 to 300 % of nameplate, with up to two decimals), and the oil's exponent and time constant once it's on. It may have a fifth word, as in `fan 80 0.85 150 68`, which is the top-oil rise at nameplate load once it's on. That has to be above 0, and no higher than the rise that applies before it. A stage with four words keeps the rise before it, so it gets no credit for its cooling, and the result warns if it stays off. Maple Flats in the demo has a rise for each stage.
 

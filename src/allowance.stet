@@ -1,11 +1,12 @@
 // How long an overload may last, and how much of the insulation's life that uses up.
-import ./curve { Curve }
+import ./curve { Curve, Rises }
 import ./overload { Ambient, Second, horizon }
+import ./unit { Unit }
 
 pub type Allowance =
-  | no_time        // The hot spot is at its limit before the overload begins.
-  | until(Second)  // The hot spot reaches its limit one second after this.
-  | whole_day      // The hot spot stays below its limit up to the horizon.
+  | no_time        // The hot spot or the top oil is at its limit before the overload begins.
+  | until(Second)  // One of them reaches its limit one second after this.
+  | whole_day      // Both stay below their limits up to the horizon.
 
 pub fn Allowance.seconds(self) -> Second {
   // Other claims are stated in terms of this one's result.
@@ -25,31 +26,42 @@ pub fn Allowance.is_longer_than(self, other: Allowance) -> Bool {
   @seconds() > other.seconds() or (other is :no_time and self is not :no_time)
 }
 
-spec fn is_below_limit(curve: Curve, ambient: Int, limit: F64, second: Second) -> Bool {
-  F64(ambient) + (curve.rises[second].top_oil + curve.rises[second].hot_spot) < limit
+spec fn is_below_limits(curve: Curve, ambient: Int, unit: Unit, second: Second) -> Bool {
+  rises = curve.rises[second]
+  F64(ambient) + (rises.top_oil + rises.hot_spot) < unit.hot_spot_limit
+    and if unit.top_oil_limit is some(limit) { F64(ambient) + rises.top_oil < limit } else { true }
 }
 
-// The hot spot is below the limit all through this allowance, and reaches it one second later.
-pub spec fn Allowance.is_exact(self, curve: Curve, ambient: Int, limit: F64) -> Bool {
+// Both temperatures are below their limits all through this allowance, and one of them reaches its
+// limit a second later.
+pub spec fn Allowance.is_exact(self, curve: Curve, ambient: Int, unit: Unit) -> Bool {
   match self {
-    :no_time => not is_below_limit(curve, ambient, limit, 0)
+    :no_time => not is_below_limits(curve, ambient, unit, 0)
     :until(last) => last < horizon
-      and every second in 0..=last { is_below_limit(curve, ambient, limit, second) }
-      and not is_below_limit(curve, ambient, limit, last + 1)
-    :whole_day => every second in 0..=horizon { is_below_limit(curve, ambient, limit, second) }
+      and every second in 0..=last { is_below_limits(curve, ambient, unit, second) }
+      and not is_below_limits(curve, ambient, unit, last + 1)
+    :whole_day => every second in 0..=horizon { is_below_limits(curve, ambient, unit, second) }
   }
 }
 
-pub fn find(curve: Curve, ambient: Ambient, limit: F64) -> Allowance {
-  // The allowed duration never goes past a moment when the hot spot is at its limit.
+fn has_reached_limit(rises: Rises, ambient: Ambient, unit: Unit) -> Bool {
+  if unit.top_oil_limit is some(limit) and not rises.top_oil_celsius(ambient) < limit {
+    return true
+  }
+
+  not rises.hot_spot_celsius(ambient) < unit.hot_spot_limit
+}
+
+pub fn find(curve: Curve, ambient: Ambient, unit: Unit) -> Allowance {
+  // The allowed duration never goes past a moment when either temperature is at its limit.
   claim every second in 0..=horizon {
-    is_below_limit(curve, ambient, limit, second) or result.seconds() <= max(second - 1, 0)
+    is_below_limits(curve, ambient, unit, second) or result.seconds() <= max(second - 1, 0)
   }
 
   // Nor does it stop short.
-  claim result.is_exact(curve, ambient, limit)
+  claim result.is_exact(curve, ambient, unit)
 
-  match curve.rises.find_where(rises => not rises.hot_spot_celsius(ambient) < limit) {
+  match curve.rises.find_where(rises => has_reached_limit(rises, ambient, unit)) {
     none => :whole_day
     some(0) => :no_time
     some(first) => :until(first - 1)

@@ -1,15 +1,32 @@
 import ./model
 import ./overload { Overload }
 import ./samples { three_stages, unit_with }
+import ./unit { Limit }
 
 // The hot spot stays exactly 75 K above the ambient air.
 fn steady_curve() -> Curve {
   Curve(unit_with(""), Overload { load_before: 100, level: 100 })
 }
 
+fn limited(hot_spot_limit: F64, top_oil_limit: Limit? = none) -> Unit {
+  Unit { ..unit_with(""), hot_spot_limit, top_oil_limit }
+}
+
+test "top oil that's exactly at its limit has reached it" {
+  expect find(steady_curve(), 35, limited(140.0, 85.0)) == :no_time
+  expect find(steady_curve(), 34, limited(140.0, 85.0)) == :whole_day
+}
+
+test "the oil's first crossing counts, even if a stage then cools it" {
+  unit = Unit { ..unit_with("pump 150 0.8 30 30"), hot_spot_limit: 200.0, top_oil_limit: 100.0 }
+  curve = Curve(unit, Overload { level: 150, ramp_minutes: 720 })
+  expect curve.rises[horizon].top_oil_celsius(35) < 100.0
+  expect find(curve, 35, unit) is :until(second) and second < 720 * 60
+}
+
 test "a hot spot that's exactly at its limit has reached it" {
-  expect find(steady_curve(), 35, 110.0) == :no_time
-  expect find(steady_curve(), 34, 110.0) == :whole_day
+  expect find(steady_curve(), 35, limited(110.0)) == :no_time
+  expect find(steady_curve(), 34, limited(110.0)) == :whole_day
 }
 
 test "the first crossing counts, even if the hot spot then cools" {
@@ -17,12 +34,12 @@ test "the first crossing counts, even if the hot spot then cools" {
   overload = Overload { ambient: 30, load_before: 100, level: 150, ramp_minutes: 600 }
   curve = Curve(unit_with("fan 50 1.0 30; pump 150 0.6 30"), overload)
   expect curve.rises[horizon].hot_spot_celsius(30) < 160.0
-  expect find(curve, 30, 160.0) is :until(second) and second < 600 * 60
+  expect find(curve, 30, limited(160.0)) is :until(second) and second < 600 * 60
 }
 
 test "the allowed duration is within two seconds of the plain model's" (overload: Overload) {
   unit = unit_with(three_stages)
-  allowed = find(Curve(unit, overload), overload.ambient, 140.0).seconds()
+  allowed = find(Curve(unit, overload), overload.ambient, limited(140.0)).seconds()
   points = model.points(unit, overload, min(allowed + 2, horizon))
   reached = points.find_where(point => F64(overload.ambient) + point.hot_spot >= 140.0)
   expect if reached is some(first) { allowed <= first } else { allowed >= horizon - 1 }
@@ -31,10 +48,10 @@ test "the allowed duration is within two seconds of the plain model's" (overload
 test "a hotter day or a heavier load never buys time" (overload: Overload) {
   unit = unit_with("")
   curve = Curve(unit, overload)
-  allowed = find(curve, overload.ambient, 140.0).seconds()
-  expect find(curve, 60, 140.0).seconds() <= allowed
+  allowed = find(curve, overload.ambient, limited(140.0)).seconds()
+  expect find(curve, 60, limited(140.0)).seconds() <= allowed
   heavier = Curve(unit, Overload { ..overload, level: 300 })
-  expect find(heavier, overload.ambient, 140.0).seconds() <= allowed
+  expect find(heavier, overload.ambient, limited(140.0)).seconds() <= allowed
 }
 
 test "aging matches the loading guide's table" {

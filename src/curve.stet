@@ -14,6 +14,8 @@ fn Rises.times(self, other: Rises) -> Rises {
 
 pub fn Rises.hot_spot_over_ambient(self) -> F64 { @top_oil + @hot_spot }
 
+pub fn Rises.top_oil_celsius(self, ambient: Ambient) -> F64 { F64(ambient) + @top_oil }
+
 pub fn Rises.hot_spot_celsius(self, ambient: Ambient) -> F64 {
   F64(ambient) + @hot_spot_over_ambient()
 }

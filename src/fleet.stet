@@ -4,7 +4,7 @@ import system
 import ./cooling {
   Cooling, Equipment, Exponent, Load, Percent, RatedRise, Stage, Stages, TimeConstant,
 }
-import ./unit { HotSpotLimit, LossRatio, Rating, Unit }
+import ./unit { Limit, LossRatio, Rating, Unit }
 
 // A row whose values can't be used is kept too, so that whoever looks for that unit learns why.
 pub data Entry { line: Size, station: Text, serial: Text, reading: Reading }
@@ -25,13 +25,16 @@ data Row {
   loss_ratio: LossRatio,
   winding_exponent: Exponent,
   winding_minutes: TimeConstant,
-  hot_spot_limit: HotSpotLimit,
+  hot_spot_limit: Limit,
+  top_oil_limit: Limit?,
   oil_exponent: Exponent,
   oil_minutes: TimeConstant,
   stages: Text,
 }
 
 Row is csv.Csv
+
+const optional_columns: [Str; 1] = ["top_oil_limit"]
 
 type BadStage { number: Int, problem: Text }
 
@@ -96,7 +99,7 @@ fn Header.read(edit reader: csv.Reader) -> Header {
   }
 
   for name in used {
-    if not names.has(name) { fail MissingColumn { name } }
+    if not names.has(name) and not optional_columns.has(name) { fail MissingColumn { name } }
   }
 
   may_hold_row = cells.join(",").cut('\n').1 is some(rest) and looks_like_row(rest, used.size)
@@ -157,7 +160,8 @@ fn refuse_joined_rows(header: Header, first_line: Size, cells: [Text]) -> List<E
 }
 
 fn read_row(decoder: csv.LineReader) -> Reading {
-  unit = to_unit(decoder.decode<Row>(csv.RecordOptions { trim_cells: true })) catch e {
+  options = csv.RecordOptions { allow_missing: optional_columns, trim_cells: true }
+  unit = to_unit(decoder.decode<Row>(options)) catch e {
     return :refused(match e {
       csv.RecordError(bad) => "{bad.column}: {bad.message}"
       BadStage(bad) => "stage {bad.number}: {bad.problem}"
@@ -177,6 +181,7 @@ fn to_unit(row: Row) -> Unit {
     winding_exponent: row.winding_exponent,
     winding_minutes: row.winding_minutes,
     hot_spot_limit: row.hot_spot_limit,
+    top_oil_limit: row.top_oil_limit,
     natural_cooling: Cooling {
       top_oil_rise: row.top_oil_rise,
       oil_exponent: row.oil_exponent,

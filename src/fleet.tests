@@ -1,4 +1,4 @@
-import ./samples { header, maple_flats, plausible_unit, row, three_stages }
+import ./samples { header, maple_flats, pine_gap, plausible_unit, row, three_stages, unit_in }
 
 fn refusal(line: Str) -> Text? {
   if parse(header + line)[0].reading is :refused(reason) { reason } else { none }
@@ -30,6 +30,7 @@ test "each column reaches its field" {
     winding_exponent: 0.7,
     winding_minutes: 6.0,
     hot_spot_limit: 140.0,
+    top_oil_limit: none,
     natural_cooling: Cooling { top_oil_rise: 50.0, oil_exponent: 0.8, oil_minutes: 180.0 },
     stages,
   }
@@ -48,7 +49,9 @@ fn expect_reads_back(unit: Unit) {
     + "{unit.hot_spot_rise},{unit.loss_ratio},"
     + "{unit.winding_exponent},{unit.winding_minutes},{unit.hot_spot_limit},"
     + "{unit.natural_cooling.oil_exponent},{unit.natural_cooling.oil_minutes},{stages.join("; ")}"
-  expect parse(header + line)[0].reading == :accepted(unit)
+  oil_limit = unit.top_oil_limit.map(limit => "{limit}") else ""
+  expect parse("top_oil_limit,{header}{oil_limit},{line}")[0].reading == :accepted(unit)
+  expect parse(header + line)[0].reading == :accepted(Unit { ..unit, top_oil_limit: none })
 }
 
 // A generated unit's stages have any rises, and a file's only keep the rise or lower it.
@@ -231,6 +234,24 @@ test "each constant is accepted up to the ends of its range, and refused past th
   expect refusal_with(column, lowest) is none and refusal_with(column, highest) is none
   for value in [too_low, too_high, "-1", "", "nan", "inf", "x"] {
     expect refusal_with(column, value) is some(reason) and reason.starts_with("{column}: ")
+  }
+}
+
+test "the top oil's limit is blank, or above 0 and up to 250" {
+  expect unit_in(pine_gap(each("", " ", `""`))).top_oil_limit is none
+  expect unit_in(pine_gap("0.001")).top_oil_limit == 0.001
+  expect unit_in(pine_gap(" 250 ").replace("top_oil_limit", " Top_Oil_Limit")).top_oil_limit
+    == 250.0
+  for value in ["0", "251", "250.001", "hot", "-1", "nan", "inf", "none", "110 °C"] {
+    expect parse(pine_gap(value))[0].reading is :refused(reason)
+      and reason.starts_with("top_oil_limit: ")
+  }
+}
+
+test "two columns for the top oil's limit fail the file" {
+  expect parse("top_oil_limit," + pine_gap("110")) fails csv.ParseError {
+    kind: :duplicate_column,
+    ..,
   }
 }
 

@@ -19,6 +19,12 @@ pub fn maple_flats(stages: Str) -> Text {
   "Maple Flats,MF-1,40,80,25,4.5,0.8,6,140,0.8,180,{stages}\n"
 }
 
+// A whole file, whose last column is the top oil's limit.
+pub fn pine_gap(limit: Str) -> Text {
+  header.replace("\n", ",top_oil_limit\n")
+    + "Pine Gap,PG-1,40,65,15,4.5,0.8,6,140,0.8,180,,{limit}\n"
+}
+
 pub fn unit_in(file: Str) -> Unit {
   :accepted(unit) = fleet.parse(file)[0].reading else panic("the sample was refused")
   unit
@@ -61,6 +67,7 @@ pub fn plausible_unit(seed: u64) -> Unit {
     winding_exponent: between(edit rng, 0.6, 1.0),
     winding_minutes: between(edit rng, 2.0, 20.0),
     hot_spot_limit: F64(rng.between(105, 200)),
+    top_oil_limit: if rng.chance(0.5) { F64(rng.between(80, 140)) } else { none },
     natural_cooling: plausible_cooling(edit rng, natural_rise),
     stages: Stages.accept(stages),
   }

@@ -8,14 +8,21 @@ import ./unit { Unit }
 pub data Outcome { curve: Curve, allowance: Allowance, hours_of_life: F64 }
 
 fn Outcome.new(unit: Unit, overload: Overload) -> Outcome {
-  // The allowed duration is judged by this unit's own limit, at the proposed ambient temperature.
+  // The allowed duration is judged by this unit's own limits, at the proposed ambient temperature.
   claim every second in 0..=horizon {
     result.curve.rises[second].hot_spot_celsius(overload.ambient) < unit.hot_spot_limit
       or result.allowance.seconds() <= second
   }
 
-  // It stops just short of that same limit, and not of some lower one.
-  claim result.allowance.is_exact(result.curve, overload.ambient, unit.hot_spot_limit)
+  claim if unit.top_oil_limit is some(limit) {
+    every second in 0..=horizon {
+      result.curve.rises[second].top_oil_celsius(overload.ambient) < limit
+        or result.allowance.seconds() <= second
+    }
+  }
+
+  // It stops just short of one of those same limits, and not of some lower one.
+  claim result.allowance.is_exact(result.curve, overload.ambient, unit)
 
   // The curve is this unit's under this overload, and the aging is counted to the allowed duration.
   claim identical(result.curve, Curve(unit, overload))
@@ -25,7 +32,7 @@ fn Outcome.new(unit: Unit, overload: Overload) -> Outcome {
   )
 
   curve = Curve(unit, overload)
-  allowed = allowance.find(curve, overload.ambient, unit.hot_spot_limit)
+  allowed = allowance.find(curve, overload.ambient, unit)
   hours_of_life = allowance.hours_of_life(curve, overload.ambient, allowed.seconds())
   Outcome { curve, allowance: allowed, hours_of_life }
 }

@@ -9,20 +9,24 @@ test "the sample's outcome matches an integration in hundredths of a second" {
   expect outcome.allowance == :until(5157) and outcome.hours_of_life.is_near(7.34, 0.01)
 }
 
-// Returns the first second at which the model's hot spot is this hot, or else a day and a second.
-fn first_reaching(points: [model.Point], ambient: Int, celsius: F64) -> Int {
-  points.find_where(point => F64(ambient) + point.hot_spot >= celsius) else horizon + 1
+// Returns the first second at which the model's hot spot or top oil is `margin` past its limit, or
+// else a day and a second.
+fn first_reaching(points: [model.Point], ambient: Int, unit: Unit, margin: F64) -> Int {
+  points.find_where(point => {
+    F64(ambient) + point.hot_spot >= unit.hot_spot_limit + margin
+      or (unit.top_oil_limit is some(limit) and F64(ambient) + point.top_oil >= limit + margin)
+  }) else horizon + 1
 }
 
 // The curve lies between the model's and the one for a load that climbs a second sooner, to within
 // 0.001 K. So the figures have to lie between theirs.
 fn expect_model_agrees(unit: Unit, overload: Overload) {
   outcome = Study(unit, overload).outcome
-  (allowed, ambient, limit) = (outcome.allowance.seconds(), overload.ambient, unit.hot_spot_limit)
+  (allowed, ambient) = (outcome.allowance.seconds(), overload.ambient)
   on_time = model.points(unit, overload, min(allowed + 1, horizon))
   early = model.points(unit, overload, min(allowed + 1, horizon), lead: 1)
-  expect allowed <= max(first_reaching(on_time, ambient, limit + 0.001) - 1, 0)
-  expect allowed >= first_reaching(early, ambient, limit - 0.001) - 1
+  expect allowed <= max(first_reaching(on_time, ambient, unit, 0.001) - 1, 0)
+  expect allowed >= first_reaching(early, ambient, unit, -0.001) - 1
 
   // 0.001 K changes the rate of aging by less than 0.04 %.
   expect outcome.hours_of_life >= 0.9996 * model.hours_of_life(on_time[..=allowed], ambient)

@@ -126,7 +126,8 @@ fn figures(study: Study) {
   ui.label(
     "Hot spot {rises.hot_spot_celsius(ambient).to_fixed(1)} of {study.unit.hot_spot_limit} °C"
   )
-  ui.label("Top oil {(F64(ambient) + rises.top_oil).to_fixed(1)} °C")
+  of_limit = study.unit.top_oil_limit.map(limit => " of {limit}") else ""
+  ui.label("Top oil {rises.top_oil_celsius(ambient).to_fixed(1)}{of_limit} °C")
   ui.label("Life lost: {allowance.percent_of_life(hours).to_fixed(4)} %", style: bold)
   ui.label("{hours.to_fixed(1)} h of normal life")
 

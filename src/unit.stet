@@ -7,7 +7,7 @@ pub type Rating = F64 where it > 0.0 and it.is_finite(), "must be a number above
 pub type LossRatio = F64 where 0.0 < it <= 1000.0, "must be above 0 and at most 1000"
 
 // Paper chars long before 250 °C, so a higher limit is a slip that would allow any overload.
-pub type HotSpotLimit = F64 where 0.0 < it <= 250.0, "must be above 0 and at most 250"
+pub type Limit = F64 where 0.0 < it <= 250.0, "must be above 0 and at most 250"
 
 pub data Unit {
   rating_mva: Rating,
@@ -15,7 +15,8 @@ pub data Unit {
   loss_ratio: LossRatio,     // the loss at nameplate load, divided by the loss at no load
   winding_exponent: Exponent,
   winding_minutes: TimeConstant,
-  hot_spot_limit: HotSpotLimit,
+  hot_spot_limit: Limit,
+  top_oil_limit: Limit?,
   natural_cooling: Cooling,  // with every fan and pump off
   stages: Stages,
 }

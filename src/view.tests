@@ -7,7 +7,7 @@ import ./cooling { Load, Percent, Stage, Stages }
 import ./fleet { Entry }
 import ./overload { Overload }
 import ./plot
-import ./samples { header, maple_flats, plausible_unit, rated_stages, row, three_stages }
+import ./samples { header, maple_flats, pine_gap, plausible_unit, rated_stages, row, three_stages }
 import ./study { Study }
 import ./unit { Unit }
 
@@ -196,6 +196,19 @@ test "a stage with a rise of its own stays off with no warning, unless that buys
   expect not heavier.contains("stays off")
 }
 
+test "the top oil's limit ends the overload if it's reached first" {
+  result = result_after(pine_gap("110"), "")
+  expect result.starts_with("Allowed: 2:34:41 Hot spot 135.7 of 140 °C Top oil 110.0 of 110 °C")
+  expect result.ends_with(" 9.9 h of normal life")
+  expect result_after(pine_gap("120"), "")
+    .starts_with("Allowed: 3:04:19 Hot spot 140.0 of 140 °C Top oil 114.3 of 120 °C")
+  expect result_after(pine_gap(""), "")
+    .starts_with("Allowed: 3:04:19 Hot spot 140.0 of 140 °C Top oil 114.3 °C")
+
+  too_hot = result_after(pine_gap("75"), "")
+  expect too_hot.starts_with("Allowed: no time") and too_hot.contains("Top oil 77.2 of 75 °C")
+}
+
 test "a change that's refused says why, until the next one" {
   blocked = "\r{down.repeat(4)}{shift_right.repeat(2)}"
   expect says(screen_after(blocked), "90 %") and says(screen_after(blocked), "each stage must")
@@ -369,7 +382,8 @@ fn expect_outcome_shown(screen: Frame, asked: Asked) {
   hot_spot = air + (rises.top_oil + rises.hot_spot)
   expect says(text, "Allowed: {duration}")
   expect says(text, "Hot spot {hot_spot.to_fixed(1)} of {asked.filed.hot_spot_limit} °C")
-  expect says(text, "Top oil {(air + rises.top_oil).to_fixed(1)} °C")
+  oil_limit = if asked.filed.top_oil_limit is some(limit) { "of {limit} " } else { "" }
+  expect says(text, "Top oil {(air + rises.top_oil).to_fixed(1)} {oil_limit}°C")
   expect says(text, "Life lost: {(hours / 1800.0).to_fixed(4)} %")
   expect says(text, " {hours.to_fixed(1)} h of normal life")
 
