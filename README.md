@@ -52,7 +52,7 @@ It's CSV in UTF-8, with a header and a row for each unit. The columns may be in 
 | `oil_exponent`, `oil_minutes` | The exponent n, from 0.6 to 1, and the oil's time constant, with every stage off |
 | `stages` | Blank, or a list such as `fan 80 0.9 150; pump 120 1.0 90` |
 
-The allowed duration is the last whole second before the hot spot or the top oil reaches its limit. With a limit on the oil, the result reads as in "Top oil 110.0 of 110 °C".
+The allowed duration is the last whole second before the hot spot or the top oil reaches its limit. With a limit on the oil, the result reads as in "Top oil 110.0 of 110 °C", and the plot draws that limit dashed, where the hot spot's is dotted.
 
 A stage is `fan` or `pump`, its switching load (0 to 300 % of nameplate, with up to two decimals), and the oil's exponent and time constant once it's on. It may have a fifth word, as in `fan 80 0.85 150 68`, which is the top-oil rise at nameplate load once it's on. That has to be above 0, and no higher than the rise that applies before it. A stage with four words keeps the rise before it, so it gets no credit for its cooling, and the result warns if it stays off. Maple Flats in the demo has a rise for each stage.
 
@@ -75,7 +75,7 @@ The range of each number in the fleet file, including every exponent's bounds, i
 
 ## What's only tested
 - The rises at every second, the allowed duration and the loss of life are compared with a separate integration of the model's equations, in src/model.tests. Both the unit and the overload are generated. The model comes from the same reading of the loading guide, and nothing is compared with a real transformer.
-- Generated plots are read back from their cells, at sizes up to 400 by 80. The axes, every dot of the curves and the limit, each stage's line and number, and the allowed duration have to be where they belong.
+- Generated plots are read back from their cells, at sizes up to 400 by 80. The axes, every dot of the curves and the limits, each stage's line and number, and the allowed duration have to be where they belong.
 - After generated keys, every setting and figure on the screen, and the plot, have to match a fresh study of what was asked for.
 - Generated units read back from the fleet file unchanged, and generated stage lists are accepted only if they keep the rule. Every row is listed, and can be found by its own name. Other columns change nothing, a ragged row is refused alone, and two stray quotes can't hide a row.
 - In generated fleets of lookalike names, a station or a serial that's typed in full comes first. From 60 columns, a long station name doesn't hide a serial of up to 18 characters.

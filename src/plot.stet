@@ -1,4 +1,4 @@
-// Draws a study's rises against time, with the limit, the stages and the allowed duration marked.
+// Draws a study's rises against time, with the limits, the stages and the allowed duration marked.
 import extra/tui { Frame, Style }
 import ./curve { Rises }
 import ./dots { Dots }
@@ -63,13 +63,14 @@ fn Scale.axis_row(self) -> Int { top_margin + @rows }
 
 fn round_down(number: F64) -> Int { number.floor().to_int() else panic("every rise is finite") }
 
-fn limit_rise(study: Study) -> F64 { study.unit.hot_spot_limit - F64(study.overload.ambient) }
+fn rise_to(limit: F64, study: Study) -> F64 { limit - F64(study.overload.ambient) }
 
 fn scale_for(study: Study, columns: Int, rows: Int) -> Scale {
   claim result.span == span(study) and result.columns == columns
 
   end = span(study)
-  var peak = limit_rise(study)
+  var peak = rise_to(study.unit.hot_spot_limit, study)
+  if study.unit.top_oil_limit is some(limit) { peak = max(peak, rise_to(limit, study)) }
   for rises in study.outcome.curve.rises[..=end] { peak = max(peak, rises.hot_spot_over_ambient()) }
   least = round_down(peak / (F64(rows) - 0.75)) + 1
   kelvins_per_row = row_kelvins.first_where(kelvins => kelvins >= least) else least
@@ -84,7 +85,7 @@ pub fn draw(edit frame: Frame, study: Study) {
   }
 
   scale = scale_for(study, columns, rows)
-  draw_legend(edit frame, scale)
+  draw_legend(edit frame, scale, study)
   draw_rise_axes(edit frame, scale, study.overload.ambient)
   draw_time_axis(edit frame, scale)
   draw_stages(edit frame, scale, study)
@@ -92,11 +93,12 @@ pub fn draw(edit frame: Frame, study: Study) {
   draw_allowed(edit frame, scale, study)
 }
 
-fn draw_legend(edit frame: Frame, scale: Scale) {
+fn draw_legend(edit frame: Frame, scale: Scale, study: Study) {
   frame.put(0, 0, "Rise K  ", axis_style)
   frame.append("⠒⠒ hot spot  ", hot_spot_style)
   frame.append("⠒⠒ top oil  ", top_oil_style)
   frame.append("⠂⠂ limit  ", limit_style)
+  if study.unit.top_oil_limit is not none { frame.append("⠒ ⠒ oil limit  ", top_oil_style) }
   frame.append("┊ stage on", stage_style)
   frame.put(left_margin + scale.columns, 0, "  °C   ", axis_style)
 }
@@ -156,16 +158,25 @@ fn mark_stage(edit frame: Frame, scale: Scale, index: Size, moment: Second, edit
 
 fn draw_curves(edit frame: Frame, scale: Scale, study: Study) {
   var dots = Dots(scale.columns, scale.rows)
-  if limit_rise(study) >= 0.0 {
-    for column in 0..scale.columns {
-      dots.set(2 * column, scale.dot_y(limit_rise(study)), limit_style)
-    }
+
+  // One limit is dotted and the other dashed, so that they can be told apart without color too.
+  draw_limit(edit dots, scale, rise_to(study.unit.hot_spot_limit, study), limit_style, dash: 1)
+  if study.unit.top_oil_limit is some(limit) {
+    draw_limit(edit dots, scale, rise_to(limit, study), top_oil_style, dash: 2)
   }
 
   shown = study.outcome.curve.rises[..=scale.span]
   join_points(edit dots, scale, shown, top_oil_style, rises => rises.top_oil)
   join_points(edit dots, scale, shown, hot_spot_style, rises => rises.hot_spot_over_ambient())
   dots.draw(edit frame, left_margin, top_margin)
+}
+
+// Draws a level line, whose dashes and gaps are each `dash` dots long.
+fn draw_limit(edit dots: Dots, scale: Scale, rise: F64, style: Style, dash: Int) {
+  if rise < 0.0 { return }
+  for x in 0..2 * scale.columns {
+    if x / dash % 2 == 0 { dots.set(x, scale.dot_y(rise), style) }
+  }
 }
 
 // Every second is plotted, so no peak or corner can fall between two columns.

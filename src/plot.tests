@@ -1,6 +1,6 @@
 import ./overload { Overload }
 import ./picture { Picture, text_of }
-import ./samples { plausible_unit, three_stages, unit_with }
+import ./samples { pine_gap, plausible_unit, three_stages, unit_in, unit_with }
 import ./unit { Unit }
 
 fn drawn(study: Study, size: (Int, Int) = (80, 13)) -> Text {
@@ -27,6 +27,18 @@ test "the sample's plot has both curves, the limit, each stage and the allowed d
     "     └┬─1────2┬──3────┬───────┬────────┬───────┬───────┬────────┬───────┬┘ h:mm",
     "     0:00    0:15    0:30    0:45     1:00    1:15    1:30     1:45    2:00",
   ]
+}
+
+test "the top oil's limit is dashed, and the hot spot's dotted" {
+  lines = drawn(Study(unit_in(pine_gap("110")), Overload {})).lines()
+  expect lines[0].contains("⠂⠂ limit  ⠒ ⠒ oil limit  ┊ stage on")
+  expect lines[1].starts_with("     │⠄⠄⠄⠄⠄⠄⠄⠄") and lines[4].starts_with("  72 ┤⠉ ⠉ ⠉ ⠉ ")
+  expect not drawn(Study(unit_in(pine_gap("")), Overload {})).contains("oil limit")
+}
+
+test "both limits are drawn when they're equal, far apart or on either side of the ambient" {
+  study = Study(unit_in(pine_gap(each("140", "250", "35", "34.9"))), Overload {})
+  expect_true_picture(study, Window { columns: 80, rows: 13 })
 }
 
 test "a hotter day lowers the limit and moves the mark" {
@@ -169,10 +181,18 @@ fn expect_curves_drawn(plot: Picture, study: Study, end: Int) {
     for column in 0..plot.columns { limit.add((2 * column, height_of(headroom, per_row))) }
   }
 
+  // The top oil's limit has both dots of every other cell.
+  var oil_limit = Set<(Int, Int)>()
+  if study.unit.top_oil_limit is some(celsius) and celsius >= F64(study.overload.ambient) {
+    y = height_of(celsius - F64(study.overload.ambient), per_row)
+    for column in 0..plot.columns by 2 { oil_limit.extend([(2 * column, y), (2 * column + 1, y)]) }
+  }
+
   // Where lines share a cell, it has the color of the last of them here.
   var dots = Set<(Int, Int)>(), colors = Map<(Int, Int), tui.Color>()
   for (line, color) in [
     (limit, tui.Color.red),
+    (oil_limit, tui.Color.cyan),
     (top_oil, tui.Color.cyan),
     (hot_spot, tui.Color.yellow),
   ] {
