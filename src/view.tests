@@ -209,6 +209,15 @@ test "the top oil's limit ends the overload if it's reached first" {
   expect too_hot.starts_with("Allowed: no time") and too_hot.contains("Top oil 77.2 of 75 °C")
 }
 
+test "at 80 by 24, limits and a filed load with decimals are whole" {
+  file = pine_gap("110.25").replace(",140,", ",137.25,").replace("180,,", "180,pump 120.25 1 90,")
+  var viewer = Viewer()
+  viewer.app = App.new(fleet.parse(file))
+  screen = viewer.press("\r{down.repeat(4)}{shift_right.repeat(3)}").text()
+  expect screen.contains(" of 137.25 °C") and screen.contains(" of 110.25 °C")
+  expect says(screen, "1 pump (was 120.25) 150.25 % stays off")
+}
+
 test "a change that's refused says why, until the next one" {
   blocked = "\r{down.repeat(4)}{shift_right.repeat(2)}"
   expect says(screen_after(blocked), "90 %") and says(screen_after(blocked), "each stage must")
