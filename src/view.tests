@@ -7,7 +7,9 @@ import ./cooling { Load, Percent, Stage, Stages }
 import ./fleet { Entry }
 import ./overload { Overload }
 import ./plot
-import ./samples { header, maple_flats, pine_gap, plausible_unit, rated_stages, row, three_stages }
+import ./samples {
+  header, maple_flats, pine_gap, plausible_unit, rated_stages, row, three_stages, unit_in,
+}
 import ./study { Study }
 import ./unit { Unit }
 
@@ -379,22 +381,23 @@ fn duration_of(allowed: Allowance) -> (Text, Int) {
 fn expect_outcome_shown(screen: Frame, asked: Asked) {
   fresh = Study(Unit { ..asked.filed, stages: Stages.accept(asked.stages) }, asked.overload)
   (text, allowed, hours) = (screen.text(), fresh.outcome.allowance, fresh.outcome.hours_of_life)
+  result = result_of(text)
   (duration, length) = duration_of(allowed)
   (filed, filed_length) = duration_of(Study(asked.filed, asked.overload).outcome.allowance)
-  expect result_of(text).contains("The file's stages") == (length > filed_length)
+  expect result.contains("The file's stages") == (length > filed_length)
   if length > filed_length {
     only = if filed_length < 0 { "" } else { "only " }
-    expect result_of(text).contains("The file's stages allow {only}{filed}")
+    expect result.contains("The file's stages allow {only}{filed}")
   }
 
   (rises, air) = (fresh.outcome.curve.rises[allowed.seconds()], F64(asked.overload.ambient))
   hot_spot = air + (rises.top_oil + rises.hot_spot)
-  expect says(text, "Allowed: {duration}")
-  expect says(text, "Hot spot {hot_spot.to_fixed(1)} of {asked.filed.hot_spot_limit} °C")
+  expect says(result, "Allowed: {duration}")
+  expect says(result, "Hot spot {hot_spot.to_fixed(1)} of {asked.filed.hot_spot_limit} °C")
   oil_limit = if asked.filed.top_oil_limit is some(limit) { "of {limit} " } else { "" }
-  expect says(text, "Top oil {(air + rises.top_oil).to_fixed(1)} {oil_limit}°C")
-  expect says(text, "Life lost: {(hours / 1800.0).to_fixed(4)} %")
-  expect says(text, " {hours.to_fixed(1)} h of normal life")
+  expect says(result, "Top oil {(air + rises.top_oil).to_fixed(1)} {oil_limit}°C")
+  expect says(result, "Life lost: {(hours / 1800.0).to_fixed(4)} %")
+  expect says(result, " {hours.to_fixed(1)} h of normal life")
 
   // The plot fills the rows between the name and the panels.
   panels = text.lines().find_where(line => line.contains("Proposal")) else panic("no panels")
@@ -497,4 +500,51 @@ test "no window, however small, shows the longer duration without the file's" {
       if screen.contains("1:59") { expect screen.contains("1:25:57") }
     }
   }
+}
+
+// Holds the last stage off if there's room to, which can bring both warnings.
+fn expect_nothing_cut_short(unit: Unit, overload_presses: Int) {
+  entry = Entry { line: 2, station: "Elm", serial: "1", reading: :accepted(unit) }
+  var viewer = Viewer { app: App.new([entry]), session: ui.Session.new((80, 24)) }
+  var asked = Asked(entry, Overload {}), keys = "\r"
+  for (setting, presses) in [(1, overload_presses), (3 + asked.stages.size, 4)] {
+    keys.add(down.repeat(setting - asked.selected) + shift_right.repeat(presses))
+    asked.selected = setting
+    for _ in 0..presses {
+      if asked.after_change(10) is some(next) { asked = copy next }
+    }
+  }
+
+  screen = viewer.press(keys)
+  expect_outcome_shown(screen, asked)
+  expect result_of(screen.text()).contains("A stage stays off, so it may run hotter.")
+    == asked.stages.any(
+      stage => stage.switching_load > Load(asked.overload.level) and not stage.has_own_rise
+    )
+  expect not screen.text().contains("…") and says(screen.text(), "q quit")
+}
+
+type LimitDecimals = Int where 0 <= it <= 16
+
+test "at 80 by 24, every figure and warning is whole, however many digits it has" (
+  seed: u64,
+  decimals: LimitDecimals,
+  presses: Presses,
+) {
+  unit = plausible_unit(seed)
+  fraction = "0.{"7".repeat(decimals)}0".to_float() else panic("it's a number")
+  expect_nothing_cut_short(
+    Unit {
+      ..unit,
+      hot_spot_limit: unit.hot_spot_limit + fraction,
+      top_oil_limit: unit.top_oil_limit.map(limit => limit + fraction),
+    },
+    presses - 1,
+  )
+}
+
+test "so is the loss of life of a whole day just under the highest limit" {
+  file = header + "Elm,1,40,90,41.7,4.5,0.8,6,250,0.8,1,\n"
+  expect_nothing_cut_short(unit_in(file), 0)
+  expect result_after(file, "").starts_with("Allowed: at least 24 h Hot spot 24")
 }
