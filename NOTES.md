@@ -24,7 +24,7 @@ There are none.
 - The plot shows both rises over the ambient air, so changing the ambient moves the limits and the mark, and not the rises. A limit below the ambient isn't drawn. It goes on past the allowed duration as if the overload did.
 - A change that would leave a setting's range, or make a stage meet its neighbor, is refused whole.
 - The warning that the file's stages allow less compares the two at the same proposal. "No time" is shorter than 0:00:00, and a tie doesn't warn. It stands above the duration, so that no window shows that without it.
-- In a window of 80 by 24, every figure and warning is whole and in sight.
+- In a window of 80 by 24, every figure and warning is whole and in sight. A moved stage loses the word "Stage" if that makes room for its filed load.
 - The proposal carries over to the next unit that's opened. Moved switching points don't.
 - The search ignores case and accents, and what's typed in full comes first: a serial, alone or with its station, then a station alone, and then a serial among other words.
 - A station's name is cut short if that keeps the serial and the rating in sight.

@@ -8,6 +8,7 @@ import ./cooling { Load }
 import ./overload { Engagement, clock }
 import ./plot
 import ./study { Refusal, Setting, Study }
+import ./unit { Limit }
 
 const help = "↑↓ choose   ←→ change   Shift ←→ by 10   Esc find another   q quit"
 const bold = Style { bold: true }
@@ -17,6 +18,10 @@ const alarm = Style { color: :red, bold: true }
 // Rows for the settings, which scroll past the most. The panels grow if the result needs more.
 const fewest_rows = 7
 const most_rows = 12
+
+// Columns for the result. Past the most its figures wrap, so that the settings keep their room.
+const fewest_columns = 24
+const most_columns = 27
 
 table explain(refusal: Refusal) -> Str {
   :out_of_range => "Not changed: that's outside this setting's range."
@@ -32,7 +37,7 @@ pub fn show(edit open: OpenUnit) {
       ui.with_size(height: :fixed(rows), (columns, _) => settings(edit open, columns))
     })
 
-    ui.panel("Result", width: :fixed(28), padding: (1, 0), () => figures(open.study))
+    result_panel(open.study)
   })
 
   if open.refusal is some(refusal) {
@@ -59,7 +64,7 @@ fn settings(edit open: OpenUnit, columns: Int) {
   name_width = Size((columns - 25).clamp(8, 26))
   all = open.study.settings()
   selected = ui.list("settings", all.size, open.selected, position => {
-    (name, value, remark) = describe(open, all[position])
+    (name, value, remark) = describe(open, all[position], name_width)
     ui.row(() => {
       ui.label(name, width: :fixed(name_width))
       ui.label("{value.pad_start(8)}  {remark}", width: :fill)
@@ -70,7 +75,7 @@ fn settings(edit open: OpenUnit, columns: Int) {
 }
 
 // Returns a setting's name, its value and a remark.
-fn describe(open: OpenUnit, setting: Setting) -> (Text, Text, Text) {
+fn describe(open: OpenUnit, setting: Setting, name_width: Size) -> (Text, Text, Text) {
   overload = open.study.overload
   match setting {
     :ambient => ("Ambient", "{overload.ambient} °C", "")
@@ -82,8 +87,12 @@ fn describe(open: OpenUnit, setting: Setting) -> (Text, Text, Text) {
       stage = open.study.unit.stages.list[index]
       filed = open.study.filed.stages.list[index].switching_load
       moved = if stage.switching_load == filed { "" } else { " (was {number(filed)})" }
+      name = "Stage {index + 1} {stage.equipment.name}{moved}"
+
+      // The filed load matters more than the first word.
+      is_crowded = not moved.is_empty() and name.size > name_width
       (
-        "Stage {index + 1} {stage.equipment.name}{moved}",
+        if is_crowded { name.trim_prefix("Stage ") } else { name },
         "{number(stage.switching_load)} %",
         engagement_text(overload.engagement(stage.switching_load)),
       )
@@ -99,44 +108,49 @@ fn engagement_text(engagement: Engagement) -> Text {
   }
 }
 
-fn duration(study: Study) {
-  var runs = List<Run>()
-
-  // The warning comes first, and in the same paragraph, so that a window that cuts it short can't
-  // show the longer duration.
-  if study.shorter_as_filed() is some(filed) {
-    time = if filed is :no_time { "no time" } else { "only {clock(filed.seconds())}" }
-    runs.push(Run { text: "The file's stages allow {time}\n", style: warning })
-  }
-
-  runs.push(match study.outcome.allowance {
+fn figures(study: Study) -> List<Run> {
+  (allowed, hours) = (study.outcome.allowance, study.outcome.hours_of_life)
+  duration = match allowed {
     :no_time => Run { text: "Allowed: no time", style: alarm }
     :until(second) => Run { text: "Allowed: {clock(second)}", style: bold }
     :whole_day => Run { text: "Allowed: at least 24 h", style: bold }
-  })
+  }
 
-  ui.styled_text(runs)
+  (rises, ambient) = (study.outcome.curve.rises[allowed.seconds()], study.overload.ambient)
+  [
+    duration,
+    temperature("Hot spot", rises.hot_spot_celsius(ambient), study.unit.hot_spot_limit),
+    temperature("Top oil", rises.top_oil_celsius(ambient), study.unit.top_oil_limit),
+    Run { text: "Life lost: {allowance.percent_of_life(hours).to_fixed(4)} %", style: bold },
+    Run { text: "{hours.to_fixed(1)} h of normal life" },
+  ]
 }
 
-fn figures(study: Study) {
-  duration(study)
-  (allowed, hours) = (study.outcome.allowance, study.outcome.hours_of_life)
-  rises = study.outcome.curve.rises[allowed.seconds()]
-  ambient = study.overload.ambient
-  ui.label(
-    "Hot spot {rises.hot_spot_celsius(ambient).to_fixed(1)} of {study.unit.hot_spot_limit} °C"
-  )
-  of_limit = study.unit.top_oil_limit.map(limit => " of {limit}") else ""
-  ui.label("Top oil {rises.top_oil_celsius(ambient).to_fixed(1)}{of_limit} °C")
-  ui.label("Life lost: {allowance.percent_of_life(hours).to_fixed(4)} %", style: bold)
-  ui.label("{hours.to_fixed(1)} h of normal life")
+fn temperature(name: Str, celsius: F64, limit: Limit?) -> Run {
+  of_limit = limit.map(highest => " of {highest}") else ""
+  Run { text: "{name} {celsius.to_fixed(1)}{of_limit} °C" }
+}
+
+// It's all one paragraph, which a short window cuts from the end. So no window can show a longer
+// duration than the file's without the warning that's above it.
+fn result_panel(study: Study) {
+  var lines = figures(study)
+  widest = lines.map(line => unicode.display_width(line.text)).max() else panic("there are five")
+  if study.shorter_as_filed() is some(filed) {
+    time = if filed is :no_time { "no time" } else { "only {clock(filed.seconds())}" }
+    lines.insert(0, Run { text: "The file's stages allow {time}", style: warning })
+  }
 
   // If the file doesn't say what a stage takes off the rise, the model flatters a unit without it.
   if study.unit.stages.list.any(stage => {
     not stage.has_own_rise and study.overload.engagement(stage.switching_load) is :stays_off
   }) {
-    ui.text("A stage stays off, so it may run hotter.", style: warning)
+    lines.push(Run { text: "A stage stays off, so it may run hotter.", style: warning })
   }
+
+  for edit line in lines[1..] { line.text.insert(0, "\n") }
+  width = widest.clamp(fewest_columns, most_columns) + 4
+  ui.panel("Result", width: :fixed(width), padding: (1, 0), () => ui.styled_text(lines))
 }
 
 fn mva(study: Study, percent: Int) -> Text {

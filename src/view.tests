@@ -497,7 +497,8 @@ test "no window, however small, shows the longer duration without the file's" {
     for rows in 0..=24 {
       viewer.session.resize((columns, rows))
       screen = viewer.press("").text()
-      if screen.contains("1:59") { expect screen.contains("1:25:57") }
+      result = result_of(screen).replace(" ", "")  // The narrowest windows break a time in two.
+      if screen.contains("1:59") or result.contains("1:59") { expect result.contains("1:25:57") }
     }
   }
 }
