@@ -36,6 +36,8 @@ Rise K  ⠒⠒ hot spot  ⠒⠒ top oil  ⠂⠂ limit  ┊ stage on             
 
 Up and Down choose a setting. Left and Right change it by 1, or by 10 with Shift. Esc or `/` goes back to the search, and `q` quits. The ambient can be from -60 to 60 °C, the overload from 100 to 300 %, the load before it from 0 to 100 %, and the climb from 0 to 720 minutes. The fleet file is never changed.
 
+In this model, less cooling can buy time. So whenever moved switching points allow longer than the file's own would at the same proposal, the result says so, as in "The file's stages allow only 5:32:57".
+
 ## The fleet file
 It's CSV in UTF-8, with a header and a row for each unit. The columns may be in any order, and others are ignored. Every number in this table has to be above 0.
 
@@ -62,9 +64,11 @@ The file doesn't count a unit's stages. So if it's cut off just after a stage, n
 
 ## What's proved
 Each item ends with where its proof stops.
-- **The rises carry over when a stage switches.** Every second starts from exactly the rises that the one before ended with, and moves them no more than that second's share of the way to where they're heading. That bound takes the rises to be from 0 to 2,000 K and the share from 0 to 1, which is only tested, as is the formula for a second's heating.
-- **A stage engages at the first whole second when the load reaches its switching load.** The constants that are looked up for any second are those of the last stage that's on by then. That the curve is heated with those constants, and so switches at that moment, is only tested.
-- **The allowed duration stops one second short of the unit's own limit,** at the proposed ambient, and the hot spot is below the limit until then. It's zero if the unit starts that hot, and "at least 24 h" only if the limit isn't reached in that time. This is about the hot spot as it's computed at each whole second, so it's only as right as the formula.
+- **The rises carry over when a stage switches,** also where it changes the rated rise. Every second starts from exactly the rises that the one before ended with, and moves them no more than that second's share of the way to where they're heading. That bound takes the rises to be from 0 to 2,000 K and the share from 0 to 1, which is only tested, as is the formula for a second's heating.
+- **A stage engages at the first whole second when the load reaches its switching load.** The constants that are looked up for any second, including the rated top-oil rise, are those of the last stage that's on by then. That the curve is heated with those constants, and so switches at that moment, is only tested.
+- **The allowed duration stops one second short of the first of the unit's own limits to be reached,** at the proposed ambient. Until then the hot spot is below its limit, and so is the top oil if it has one. It's zero if either starts that hot, and "at least 24 h" only if neither limit is reached in that time. This is about the temperatures as they're computed at each whole second, so it's only as right as the formula. Reading the limits from the file is only tested.
+- **A study reports the file's duration exactly when its own is longer,** and that's what the unit as it was opened allows at the current proposal. Showing it as a warning on the screen is only tested.
+- **No stage that's read has a higher rated rise than the one before it,** and one with no rise of its own keeps that one. That a fifth word becomes the stage's rise, that the first stage is held to `top_oil_rise`, and that every good list is accepted, are only tested.
 - **A list of well-formed stages is accepted exactly when its switching loads strictly increase,** and they still do after one is moved. No accepted stage has an exponent outside its bounds. Reading the stages from the file's text is only tested.
 - **The curve has a point for every second from 0 to 24 hours.** The plot's span includes the allowed duration and the moment each stage engages, and its seconds are spread evenly between the axes, to within a column. When the stages are drawn, each one that engages is marked for its own moment, and no other is. What ends up in the screen's cells is only tested.
 - **A study's curve, allowed duration and loss of life are always those of its unit and its current settings.** A change is refused, and changes nothing, exactly when it would leave the setting's range or make a stage meet or pass its neighbor. Otherwise it changes that one setting by that amount. Which key changes which setting, and the formula for the loss of life, are only tested.
@@ -76,7 +80,7 @@ The range of each number in the fleet file, including every exponent's bounds, i
 ## What's only tested
 - The rises at every second, the allowed duration and the loss of life are compared with a separate integration of the model's equations, in src/model.tests. Both the unit and the overload are generated. The model comes from the same reading of the loading guide, and nothing is compared with a real transformer.
 - Generated plots are read back from their cells, at sizes up to 400 by 80. The axes, every dot of the curves and the limits, each stage's line and number, and the allowed duration have to be where they belong.
-- After generated keys, every setting and figure on the screen, and the plot, have to match a fresh study of what was asked for.
+- After generated keys, every setting and figure on the screen, and the plot, have to match a fresh study of what was asked for, and each warning has to show just when it should. At 80 by 24 no figure or warning is cut short, and no smaller window that was tried shows a longer duration without the file's.
 - Generated units read back from the fleet file unchanged, and generated stage lists are accepted only if they keep the rule. Every row is listed, and can be found by its own name. Other columns change nothing, a ragged row is refused alone, and two stray quotes can't hide a row.
 - In generated fleets of lookalike names, a station or a serial that's typed in full comes first. From 60 columns, a long station name doesn't hide a serial of up to 18 characters.
-- test/run.stet drives the built program on a terminal with 100,000 units.
+- test/run.stet drives the built program on a terminal with 100,000 units and a ragged row.

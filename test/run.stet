@@ -1,5 +1,5 @@
 // Types into the built program, PROGRAM, on a terminal of its own, and checks what it draws.
-// The fleet has 100,000 units, which is far more than a utility's.
+// The fleet has 100,000 units, which is far more than a utility's, and a ragged row.
 import exec
 import io
 import net
@@ -23,6 +23,7 @@ fn save_fleet() {
     text.add("fan 80 0.85 150; fan 100 0.9 120; pump 120 1.0 90\n")
   }
 
+  text.add("Pine Gap,PG-1,40,65,15,4.5,0.8,6,140,0.8,180\n")  // It's a cell short.
   io.save("fleet.csv", text)
 }
 
@@ -40,18 +41,24 @@ fn main() {
   :started(child) = exec.start("{program} fleet.csv", options) else panic("it didn't start")
   terminal = Exec.stream(child, :input) else panic("it has no terminal")
   var screen = tui.Pane.new(80, 24, 0)
-  wait_for(terminal, edit screen, "100,000 of 100,000 match")
+  wait_for(terminal, edit screen, "100,001 of 100,001 match, 1 refused")
   terminal.add("we-098765".bytes)
   wait_for(terminal, edit screen, "Station 24691  WE-098765")
-  wait_for(terminal, edit screen, " 1 of 100,000 match")
+  wait_for(terminal, edit screen, " 1 of 100,001 match")
   terminal.add("\r".bytes)
   wait_for(terminal, edit screen, "allowed 1:25:57")
-  terminal.add("\x1b[C".repeat(15).bytes)  // Right, from 35 °C to 50 °C
+  terminal.add("\x1b[B".repeat(6).bytes)     // Down, to the pump
+  terminal.add("\x1b[1;2C".repeat(3).bytes)  // Shift-Right, from 120 % to 150 %
+  wait_for(terminal, edit screen, "allowed 1:59:45")
+  wait_for(terminal, edit screen, "only 1:25:57")
+  wait_for(terminal, edit screen, "may run hotter.")
+  terminal.add(("\x1b[1;2D".repeat(3) + "\x1b[A".repeat(6)).bytes)  // and back
+  terminal.add("\x1b[C".repeat(15).bytes)                           // Right, from 35 °C to 50 °C
   wait_for(terminal, edit screen, "allowed 0:47:05")
   terminal.add("\x1b".bytes)
-  wait_for(terminal, edit screen, " 1 of 100,000 match")
+  wait_for(terminal, edit screen, " 1 of 100,001 match")
   terminal.add("\x1b".bytes)
-  wait_for(terminal, edit screen, "100,000 of 100,000 match")
+  wait_for(terminal, edit screen, "100,001 of 100,001 match, 1 refused")
   terminal.add("\x1b".bytes)
 
   // Read to the end, since it can't end while the terminal's buffer is full.
