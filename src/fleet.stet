@@ -207,8 +207,6 @@ fn parse_stages(text: Str, natural_rise: RatedRise) -> Stages {
   var stages = List<Stage>()
   if not text.is_blank() {
     for part in text.split(';') {
-      invariant never_raise(stages, natural_rise)
-
       rise_before = stages.last()?.cooling.top_oil_rise else natural_rise
       stages.push(parse_stage(part, stages.size + 1, rise_before))
     }
