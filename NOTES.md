@@ -21,7 +21,7 @@ There are none.
 - Each second is heated at the load that it ends with, which errs on the hot side.
 - The loss of life is all the aging up to the allowed duration, with normal aging not subtracted and the cooling afterward not added. It assumes thermally upgraded paper, which lasts 180,000 hours at 110 °C.
 - The temperatures in the result are those at the allowed duration.
-- The plot shows both rises over the ambient air, so changing the ambient moves the limits and the mark, and not the rises. A limit below the ambient isn't drawn. It goes on past the allowed duration as if the overload did.
+- The plot shows both rises over the ambient air, so changing the ambient moves the limits and the mark, and not the rises. It goes on past the allowed duration as if the overload did. A limit below the ambient isn't drawn.
 - A change that would leave a setting's range, or make a stage meet its neighbor, is refused whole.
 - The warning that the file's stages allow less compares the two at the same proposal. "No time" is shorter than 0:00:00, and a tie doesn't warn. It stands above the duration, so that no window shows that without it.
 - In a window of 80 by 24, every figure and warning is whole and in sight. A moved stage loses the word "Stage" if that makes room for its filed load.

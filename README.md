@@ -60,7 +60,7 @@ A stage is `fan` or `pump`, its switching load (0 to 300 % of nameplate, with up
 
 A row that breaks a rule is refused, and the rest of the fleet still opens. The search shows the reason, as it does for Willow Bend in the demo, and it's also printed to standard error. A row with too few or too many cells is refused too, and listed under whatever stands in its station and serial positions. But a lone stray quote stops the whole file from opening.
 
-The file doesn't count a unit's stages. So if it's cut off just after a stage, nothing shows that the later ones are missing, and the allowed duration may be too long.
+The file doesn't count a unit's stages. So if it's cut off just after a stage, nothing shows that the later ones are missing, and the allowed duration may be too long. The same goes for a cut partway through a stage's last number, which can turn a rise of 50 into 5.
 
 ## What's proved
 Each item ends with where its proof stops.
