@@ -344,12 +344,23 @@ test "a heading of two lines, with years after it, isn't taken for a row" {
   expect parse(text).map(entry => entry.reading is :accepted(_)) == [false, true]
 }
 
-test "any text at all can stand in a quoted cell of a whole row" (note: Text) {
+test "a note of any text is accepted, unless it looks like joined rows" (any_note: Text) {
   var lines = table_with_notes(each(0, 12))
   column = lines[0].find("notes") else panic("there's a column of notes")
-  lines[1][column] = each(note[..], "a\r\r\n\n\"b\"\r", "\u{feff}")
+  note = each(any_note[..], "a\r\r\n\n\"b\"\r", "\u{feff}", ",,\n,,,,,,,,8,,")
+  lines[1][column] = note
+  looks_joined = note.contains("\n")
+    and note.count(",") >= 12
+    and note.split(',').any(part => part.trim().to_float() is not none)
+
   entries = parse(lines.map(cells => written(cells)).join("\n"))
-  expect entries.size == 4 and entries.all(entry => entry.reading is :accepted(_))
+  (noted, others) = (entries[..entries.size - 3], entries[entries.size - 3..])
+  expect others.all(entry => entry.reading is :accepted(_))
+  if looks_joined {
+    expect noted.size > 0 and noted.all(entry => entry.reading is :refused(_))
+  } else {
+    expect noted.size == 1 and noted[0].reading is :accepted(_)
+  }
 }
 
 test "a note of several lines is still just a note" {

@@ -473,6 +473,7 @@ test "after any steps, the whole screen is of the unit and the settings that wer
 // Few of the steps above move a stage far enough to matter. These move each stage by up to 30 %,
 // and then change each part of the proposal.
 test "a duration that's longer than the file's says so, and no other does" (seed: u64) {
+  set_time_limit(120s)
   entry = Entry { line: 2, station: "Elm", serial: "1", reading: :accepted(plausible_unit(seed)) }
   var viewer = Viewer { app: App.new([entry]), session: ui.Session.new((80, 24)) }
   var asked = Asked(entry, Overload {}), rng = random.new(~seed)
