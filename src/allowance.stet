@@ -1,12 +1,12 @@
 // How long an overload may last, and how much of the insulation's life that uses up.
 import ./curve { Curve, Rises }
-import ./overload { Ambient, Second, horizon }
+import ./overload { Ambient, LifeBudget, Second, horizon }
 import ./unit { Unit }
 
 pub type Allowance =
   | no_time        // The hot spot or the top oil is at its limit before the overload begins.
-  | until(Second)  // One of them reaches its limit one second after this.
-  | whole_day      // Both stay below their limits up to the horizon.
+  | until(Second)  // A second later, one of them reaches its limit or the budget is overspent.
+  | whole_day      // None of that happens up to the horizon.
 
 pub fn Allowance.seconds(self) -> Second {
   // Other claims are stated in terms of this one's result.
@@ -32,15 +32,38 @@ spec fn is_below_limits(curve: Curve, ambient: Int, unit: Unit, second: Second) 
     and if unit.top_oil_limit is some(limit) { F64(ambient) + rises.top_oil < limit } else { true }
 }
 
-// Both temperatures are below their limits all through this allowance, and one of them reaches its
-// limit a second later.
-pub spec fn Allowance.is_exact(self, curve: Curve, ambient: Int, unit: Unit) -> Bool {
+// The aging from time zero to `end`, in seconds of normal life.
+spec fn aging_until(curve: Curve, ambient: Ambient, end: Int) -> F64 {
+  if not 0 < end <= horizon { return 0.0 }
+  aging_until(curve, ambient, end - 1) + aging_rate(curve.rises[end].hot_spot_celsius(ambient))
+}
+
+spec fn is_within_budget(curve: Curve, ambient: Ambient, budget: LifeBudget, end: Int) -> Bool {
+  budget == 0 or aging_until(curve, ambient, end) / 3600.0 <= F64(budget)
+}
+
+// Both temperatures are below their limits, and the life that's lost is within the budget, all
+// through this allowance. A second later, one of the three isn't.
+pub spec fn Allowance.is_exact(
+  self,
+  curve: Curve,
+  ambient: Ambient,
+  unit: Unit,
+  budget: LifeBudget,
+) -> Bool {
   match self {
     :no_time => not is_below_limits(curve, ambient, unit, 0)
     :until(last) => last < horizon
-      and every second in 0..=last { is_below_limits(curve, ambient, unit, second) }
-      and not is_below_limits(curve, ambient, unit, last + 1)
-    :whole_day => every second in 0..=horizon { is_below_limits(curve, ambient, unit, second) }
+      and every second in 0..=last {
+        is_below_limits(curve, ambient, unit, second)
+          and is_within_budget(curve, ambient, budget, second)
+      }
+      and not (is_below_limits(curve, ambient, unit, last + 1)
+        and is_within_budget(curve, ambient, budget, last + 1))
+    :whole_day => every second in 0..=horizon {
+      is_below_limits(curve, ambient, unit, second)
+        and is_within_budget(curve, ambient, budget, second)
+    }
   }
 }
 
@@ -52,20 +75,35 @@ fn has_reached_limit(rises: Rises, ambient: Ambient, unit: Unit) -> Bool {
   not rises.hot_spot_celsius(ambient) < unit.hot_spot_limit
 }
 
-pub fn find(curve: Curve, ambient: Ambient, unit: Unit) -> Allowance {
+pub fn find(curve: Curve, ambient: Ambient, unit: Unit, budget: LifeBudget = 0) -> Allowance {
   // The allowed duration never goes past a moment when either temperature is at its limit.
   claim every second in 0..=horizon {
     is_below_limits(curve, ambient, unit, second) or result.seconds() <= max(second - 1, 0)
   }
 
-  // Nor does it stop short.
-  claim result.is_exact(curve, ambient, unit)
+  // It never spends more life than the budget.
+  claim budget == 0 or hours_of_life(curve, ambient, result.seconds()) <= F64(budget)
 
-  match curve.rises.find_where(rises => has_reached_limit(rises, ambient, unit)) {
-    none => :whole_day
-    some(0) => :no_time
-    some(first) => :until(first - 1)
+  // Nor does it stop short.
+  claim result.is_exact(curve, ambient, unit, budget)
+
+  if has_reached_limit(curve.rises[0], ambient, unit) { return :no_time }
+  var aging = 0.0
+  for last in 0..horizon {
+    invariant budget == 0 or identical(aging, aging_until(curve, ambient, last))
+    invariant every second in 0..=last {
+      is_below_limits(curve, ambient, unit, second)
+        and is_within_budget(curve, ambient, budget, second)
+    }
+
+    next = curve.rises[last + 1]
+    if has_reached_limit(next, ambient, unit) { return :until(last) }
+    if budget == 0 { continue }
+    aging += aging_rate(next.hot_spot_celsius(ambient))
+    if not aging / 3600.0 <= F64(budget) { return :until(last) }
   }
+
+  :whole_day
 }
 
 // These are IEEE C57.91's figures for thermally upgraded paper, which ages normally at 110 °C.
@@ -80,8 +118,15 @@ fn aging_rate(hot_spot_celsius: F64) -> F64 {
 
 // Returns the hours of normal life that are used up from time zero to `end`.
 pub fn hours_of_life(curve: Curve, ambient: Ambient, end: Second) -> F64 {
+  claim identical(result, aging_until(curve, ambient, end) / 3600.0)
+
   var seconds = 0.0
-  for rises in curve.rises[1..=end] { seconds += aging_rate(rises.hot_spot_celsius(ambient)) }
+  for done, rises in curve.rises[1..=end] {
+    invariant identical(seconds, aging_until(curve, ambient, done))
+
+    seconds += aging_rate(rises.hot_spot_celsius(ambient))
+  }
+
   seconds / 3600.0
 }
 

@@ -67,3 +67,13 @@ test "a day at 110 °C costs a day of life" {
   expect hours_of_life(steady_curve(), 45, 0) == 0.0
   expect percent_of_life(24.0).is_near(0.0133, 0.0001)
 }
+
+test "a budget may be spent to the last second, and no further" {
+  expect find(steady_curve(), 35, limited(140.0), budget: 24) == :whole_day
+  expect find(steady_curve(), 35, limited(140.0), budget: 23) == :until(23 * 3600)
+}
+
+test "a budget that one second would overspend allows 0:00:00" {
+  curve = Curve(Unit { ..unit_with(""), hot_spot_rise: 130.0 }, Overload { load_before: 100 })
+  expect find(curve, 60, limited(250.0), budget: 1) == :until(0)
+}

@@ -13,6 +13,7 @@ pub type Ambient = Int where -60 <= it <= 60    // °C
 pub type LoadBefore = Int where 0 <= it <= 100  // percent of nameplate
 pub type Level = Int where 100 <= it <= 300     // percent of nameplate
 pub type RampMinutes = Int where 0 <= it <= 720
+pub type LifeBudget = Int where 0 <= it <= 1000  // hours of normal life, or 0 for no budget
 
 // The load has long been steady at `load_before`. It climbs in a straight line to `level`, and
 // stays there.
@@ -21,6 +22,7 @@ pub data Overload {
   level: Level = 140,
   load_before: LoadBefore = 70,
   ramp_minutes: RampMinutes = 30,
+  life_budget: LifeBudget = 0,
 }
 
 pub type Engagement = already_on | at(Second) | stays_off

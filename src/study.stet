@@ -2,7 +2,7 @@
 import ./allowance { Allowance }
 import ./cooling { Load, Percent, Stage }
 import ./curve { Curve }
-import ./overload { Ambient, Level, LoadBefore, Overload, RampMinutes, horizon }
+import ./overload { Ambient, Level, LifeBudget, LoadBefore, Overload, RampMinutes, horizon }
 import ./unit { Unit }
 
 pub data Outcome { curve: Curve, allowance: Allowance, hours_of_life: F64 }
@@ -21,8 +21,11 @@ fn Outcome.new(unit: Unit, overload: Overload) -> Outcome {
     }
   }
 
-  // It stops just short of one of those same limits, and not of some lower one.
-  claim result.allowance.is_exact(result.curve, overload.ambient, unit)
+  // The life that it costs is within the proposed budget.
+  claim overload.life_budget == 0 or result.hours_of_life <= F64(overload.life_budget)
+
+  // It stops just short of one of those same limits or that budget, and not of some lower one.
+  claim result.allowance.is_exact(result.curve, overload.ambient, unit, overload.life_budget)
 
   // The curve is this unit's under this overload, and the aging is counted to the allowed duration.
   claim identical(result.curve, Curve(unit, overload))
@@ -32,12 +35,12 @@ fn Outcome.new(unit: Unit, overload: Overload) -> Outcome {
   )
 
   curve = Curve(unit, overload)
-  allowed = allowance.find(curve, overload.ambient, unit)
+  allowed = allowance.find(curve, overload.ambient, unit, overload.life_budget)
   hours_of_life = allowance.hours_of_life(curve, overload.ambient, allowed.seconds())
   Outcome { curve, allowance: allowed, hours_of_life }
 }
 
-pub type Setting = ambient | level | load_before | ramp | switching_load(Size)
+pub type Setting = ambient | level | load_before | ramp | life_budget | switching_load(Size)
 pub type Refusal = out_of_range | out_of_order
 
 pub type Study {
@@ -76,7 +79,7 @@ pub fn Study.shorter_as_filed(self) -> Allowance? {
 }
 
 pub fn Study.settings(self) -> List<Setting> {
-  var settings: List<Setting> = [:ambient, :level, :load_before, :ramp]
+  var settings: List<Setting> = [:ambient, :level, :load_before, :ramp, :life_budget]
   for index in 0..@unit.stages.list.size { settings.push(:switching_load(index)) }
   settings
 }
@@ -88,6 +91,7 @@ spec fn Study.hundredths(self, setting: Setting) -> Int {
     :level => 100 * @overload.level
     :load_before => 100 * @overload.load_before
     :ramp => 100 * @overload.ramp_minutes
+    :life_budget => 100 * @overload.life_budget
     :switching_load(index) => @unit.stages.list.get(index)?.switching_load.units else 0
   }
 }
@@ -99,6 +103,7 @@ spec fn Study.refusal_of(self, setting: Setting, hundredths: Int) -> Refusal? {
     :level => (100, 300)
     :load_before => (0, 100)
     :ramp => (0, 720)
+    :life_budget => (0, 1000)
     :switching_load(_) => (0, 300)
   }
 
@@ -120,7 +125,7 @@ spec fn differ_only_in_switching_loads(a: Unit, b: Unit) -> Bool {
     }
 }
 
-// `change` is in the setting's own unit: degrees, percentage points or minutes.
+// `change` is in the setting's own unit: degrees, percentage points, minutes or hours.
 pub fn Study.adjust(edit self, setting: Setting, change: i8) {
   spec wanted = (old self).hundredths(setting) + 100 * change
 
@@ -149,6 +154,8 @@ pub fn Study.adjust(edit self, setting: Setting, change: i8) {
       LoadBefore.of(overload.load_before + change) else fail Refusal.out_of_range
     :ramp => overload.ramp_minutes =
       RampMinutes.of(overload.ramp_minutes + change) else fail Refusal.out_of_range
+    :life_budget => overload.life_budget =
+      LifeBudget.of(overload.life_budget + change) else fail Refusal.out_of_range
     :switching_load(index) => {
       load = Load.of(unit.stages.list[index].switching_load + Percent(change))
         else fail Refusal.out_of_range

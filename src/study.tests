@@ -18,6 +18,19 @@ fn first_reaching(points: [model.Point], ambient: Int, unit: Unit, margin: F64) 
   }) else horizon + 1
 }
 
+// Returns the first second at which the model's aging, times `factor`, is over the budget, or else
+// a day and a second.
+fn first_overspending(points: [model.Point], overload: Overload, factor: F64) -> Int {
+  if overload.life_budget == 0 { return horizon + 1 }
+  var hours = 0.0
+  for second in 1..points.size {
+    hours += model.hours_of_life(points[second - 1..=second], overload.ambient)
+    if factor * hours > F64(overload.life_budget) { return second }
+  }
+
+  horizon + 1
+}
+
 // The curve lies between the model's and the one for a load that climbs a second sooner, to within
 // 0.001 K. So the figures have to lie between theirs.
 fn expect_model_agrees(unit: Unit, overload: Overload) {
@@ -26,19 +39,26 @@ fn expect_model_agrees(unit: Unit, overload: Overload) {
   on_time = model.points(unit, overload, min(allowed + 1, horizon))
   early = model.points(unit, overload, min(allowed + 1, horizon), lead: 1)
   expect allowed <= max(first_reaching(on_time, ambient, unit, 0.001) - 1, 0)
-  expect allowed >= first_reaching(early, ambient, unit, -0.001) - 1
 
   // 0.001 K changes the rate of aging by less than 0.04 %.
+  expect allowed < first_overspending(on_time, overload, 0.9996)
+  expect allowed + 1 >= min(
+    first_reaching(early, ambient, unit, -0.001),
+    first_overspending(early, overload, 1.0004),
+  )
+  expect overload.life_budget == 0 or outcome.hours_of_life <= F64(overload.life_budget)
   expect outcome.hours_of_life >= 0.9996 * model.hours_of_life(on_time[..=allowed], ambient)
   expect outcome.hours_of_life <= 1.0004 * model.hours_of_life(early[..=allowed], ambient)
 }
 
 test "a plausible unit's outcome agrees with the plain model" (seed: u64, overload: Overload) {
   expect_model_agrees(plausible_unit(seed), overload)
+  expect_model_agrees(plausible_unit(seed), Overload { ..overload, life_budget: 0 })
 }
 
 test "any accepted unit's outcome agrees with the plain model" (unit: Unit, overload: Overload) {
   expect_model_agrees(unit, overload)
+  expect_model_agrees(unit, Overload { ..overload, life_budget: 0 })
 }
 
 test "a unit is judged by its own limit, above or below the usual 140 °C" {
@@ -56,15 +76,18 @@ test "each setting changes its own value" {
   study.adjust(:level, 2)
   study.adjust(:load_before, -3)
   study.adjust(:ramp, 4)
+  study.adjust(:life_budget, 6)
   study.adjust(:switching_load(1), -5)
-  expect study.overload == Overload { ambient: 36, level: 142, load_before: 67, ramp_minutes: 34 }
+  expect study.overload
+    == Overload { ambient: 36, level: 142, load_before: 67, ramp_minutes: 34, life_budget: 6 }
   expect study.unit == unit_with("fan 80 0.85 150; fan 95 0.9 120; pump 120 1.0 90")
 }
 
 test "a change to any setting changes the outcome" {
   var study = sample()
   before = study.outcome.allowance
-  study.adjust(each(study.settings()), 10)
+  setting = each(study.settings())
+  study.adjust(setting, if setting is :life_budget { 5 } else { 10 })  // The sample loses 7.3 h.
   expect study.outcome.allowance != before
 }
 
@@ -74,6 +97,7 @@ test "a setting can't leave its range" {
   expect study.adjust(:level, -41) fails :out_of_range
   expect study.adjust(:load_before, 31) fails :out_of_range
   expect study.adjust(:ramp, -31) fails :out_of_range
+  expect study.adjust(:life_budget, -1) fails :out_of_range
   expect study.adjust(:switching_load(0), -81) fails :out_of_range
 }
 

@@ -83,6 +83,11 @@ fn describe(open: OpenUnit, setting: Setting, name_width: Size) -> (Text, Text, 
     :load_before =>
       ("Load before", "{overload.load_before} %", mva(open.study, overload.load_before))
     :ramp => ("Load climbs for", "{overload.ramp_minutes} min", "")
+    :life_budget => (
+      "Life budget",
+      if overload.life_budget == 0 { "none" } else { "{overload.life_budget} h" },
+      "",
+    )
     :switching_load(index) => {
       stage = open.study.unit.stages.list[index]
       filed = open.study.filed.stages.list[index].switching_load
@@ -117,12 +122,14 @@ fn figures(study: Study) -> List<Run> {
   }
 
   (rises, ambient) = (study.outcome.curve.rises[allowed.seconds()], study.overload.ambient)
+  budget = study.overload.life_budget
+  life = if budget == 0 { "h of normal life" } else { "of {budget} h of life" }
   [
     duration,
     temperature("Hot spot", rises.hot_spot_celsius(ambient), study.unit.hot_spot_limit),
     temperature("Top oil", rises.top_oil_celsius(ambient), study.unit.top_oil_limit),
     Run { text: "Life lost: {allowance.percent_of_life(hours).to_fixed(4)} %", style: bold },
-    Run { text: "{hours.to_fixed(1)} h of normal life" },
+    Run { text: "{hours.to_fixed(1)} {life}" },
   ]
 }
 

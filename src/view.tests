@@ -21,6 +21,12 @@ const shift_right = "\x1b[1;2C"
 const shift_left = "\x1b[1;2D"
 const escape = "\x1b"
 
+// Positions among the settings, and the keys that lead there from the top.
+const first_stage = 5
+const to_budget = down.repeat(4)
+const to_first_stage = down.repeat(first_stage)
+const to_pump = down.repeat(first_stage + 2)
+
 type Viewer { app: App, session: ui.Session }
 
 fn Viewer.new(size: (Int, Int) = (80, 24)) -> Viewer {
@@ -113,21 +119,21 @@ test "the arrows change the chosen setting, and the result follows" {
 }
 
 test "a moved stage shows its filed load and its new moment" {
-  screen = screen_after("\r{down.repeat(4)}{shift_right}")
+  screen = screen_after("\r{to_first_stage}{shift_right}")
   expect says(screen, "Stage 1 fan (was 80) 90 % on at 0:08:35")
-  expect says(screen_after("\r{down.repeat(4)}{shift_left}"), "70 % already on")
+  expect says(screen_after("\r{to_first_stage}{shift_left}"), "70 % already on")
 }
 
 test "a wide window has room for the whole of a filed load" {
   var viewer = Viewer((90, 24))
   viewer.app = App.new(fleet.parse(header + row("Elm", "1", "pump 100.25 1.0 90")))
-  screen = viewer.press("\r{down.repeat(4)}{right}").text()
+  screen = viewer.press("\r{to_first_stage}{right}").text()
   expect screen.contains("Stage 1 pump (was 100.25)") and says(screen, "101.25 % on at")
 }
 
 test "a stage that stays off brings a warning" {
   expect not says(screen_after("\r"), "A stage stays off")
-  screen = screen_after("\r{down.repeat(6)}{shift_right.repeat(3)}")
+  screen = screen_after("\r{to_pump}{shift_right.repeat(3)}")
   expect says(screen, "150 % stays off") and says(screen, "A stage stays off")
 }
 
@@ -138,7 +144,7 @@ fn result_of(screen: Str) -> Text {
 }
 
 test "a pump that's put off until later says that the file allows less" {
-  slow_climb = "\r{down.repeat(3)}{shift_right.repeat(33)}{down.repeat(3)}"
+  slow_climb = "\r{down.repeat(3)}{shift_right.repeat(33)}{down.repeat(first_stage - 1)}"
   filed = result_of(screen_after(slow_climb))
   expect filed.contains("Allowed: 5:32:57") and not filed.contains("stage")
 
@@ -154,12 +160,12 @@ test "the warning says so if the file's stages allow no time" {
   // Below nameplate, the fan's smaller exponent leaves the oil hotter before the overload.
   file = header + row("Elm", "1", "fan 70 0.6 90").replace("140", "84")
   expect result_after(file, "").starts_with("Allowed: no time")
-  expect result_after(file, down.repeat(4) + right)
+  expect result_after(file, to_first_stage + right)
     .starts_with("The file's stages allow no time Allowed: 0:")
 }
 
 test "both warnings show whole at 80 by 24, with every figure" {
-  result = result_of(screen_after("\r{down.repeat(6)}{shift_right.repeat(3)}"))
+  result = result_of(screen_after("\r{to_pump}{shift_right.repeat(3)}"))
   expect result.contains("Allowed: 1:59:45") and result.contains("h of normal life")
   expect result.contains("The file's stages allow only 1:25:57")
   expect result.contains("A stage stays off, so it may run hotter.") and not result.contains("…")
@@ -187,12 +193,16 @@ test "a stage with a rise of its own stays off with no warning, unless that buys
   lighter = down + shift_left.repeat(2)
   expect result_after(file, lighter).starts_with("Allowed: at least 24 h")
 
-  held_off = result_after(file, lighter + down.repeat(5) + shift_right.repeat(3))
+  held_off = result_after(file, lighter + down.repeat(first_stage + 1) + shift_right.repeat(3))
   expect held_off.starts_with("Allowed: 3:31:23") and not held_off.contains("stage")
 
   heavier = result_after(
     file,
-    lighter + down.repeat(5) + shift_right.repeat(3) + up.repeat(5) + shift_right.repeat(2),
+    lighter
+      + down.repeat(first_stage + 1)
+      + shift_right.repeat(3)
+      + up.repeat(first_stage + 1)
+      + shift_right.repeat(2),
   )
   expect heavier.starts_with("The file's stages allow only 0:49:57 Allowed: 0:50:35")
   expect not heavier.contains("stays off")
@@ -215,13 +225,42 @@ test "at 80 by 24, limits and a filed load with decimals are whole" {
   file = pine_gap("110.25").replace(",140,", ",137.25,").replace("180,,", "180,pump 120.25 1 90,")
   var viewer = Viewer()
   viewer.app = App.new(fleet.parse(file))
-  screen = viewer.press("\r{down.repeat(4)}{shift_right.repeat(3)}").text()
+  screen = viewer.press("\r{to_first_stage}{shift_right.repeat(3)}").text()
   expect screen.contains(" of 137.25 °C") and screen.contains(" of 110.25 °C")
   expect says(screen, "1 pump (was 120.25) 150.25 % stays off")
 }
 
+test "a life budget ends the overload, and the plot and the figures follow" {
+  lighter = "\r{down}{shift_left}{left.repeat(8)}{up}{to_budget}"
+  expect says(screen_after(lighter), "Life budget none")
+  expect result_of(screen_after(lighter)).starts_with("Allowed: at least 24 h")
+
+  to_24 = shift_right.repeat(2) + right.repeat(4)
+  screen = screen_after(lighter + to_24)
+  expect says(screen, "Life budget 24 h") and says(screen, "allowed 4:10:30")
+  expect result_of(screen).starts_with("Allowed: 4:10:30 Hot spot 136.4 of 140 °C")
+  expect result_of(screen).ends_with(" 24.0 of 24 h of life")
+  expect says(screen_after("\r{to_budget}{to_24}"), "Allowed: 1:25:57")
+  expect says(screen_after("\r{to_budget}{right.repeat(5)}"), "Allowed: 1:16:41")
+}
+
+test "a life budget runs from none to 1,000 hours" {
+  to_none = "\r{to_budget}{right}{left}"
+  expect says(screen_after(to_none), "Life budget none")
+  expect not says(screen_after(to_none), "Not changed")
+  expect says(screen_after(to_none + left), "outside this setting's range")
+  highest = screen_after("\r{to_budget}{shift_right.repeat(100)}{right}")
+  expect says(highest, "7.3 of 1000 h of life") and says(highest, "outside this setting's range")
+}
+
+test "the file's stages are held to the budget too" {
+  screen =
+    screen_after("\r{to_pump}{shift_right.repeat(3)}{up.repeat(7)}{to_budget}{right.repeat(5)}")
+  expect result_of(screen).starts_with("The file's stages allow only 1:16:41 Allowed: 1:29:37")
+}
+
 test "a change that's refused says why, until the next one" {
-  blocked = "\r{down.repeat(4)}{shift_right.repeat(2)}"
+  blocked = "\r{to_first_stage}{shift_right.repeat(2)}"
   expect says(screen_after(blocked), "90 %") and says(screen_after(blocked), "each stage must")
   expect not says(screen_after(blocked + each(right, down)), "Not changed")
   expect says(screen_after("\r{shift_right.repeat(3)}"), "outside this setting's range")
@@ -236,7 +275,7 @@ test "a unit that's too hot already is allowed no time" {
 
 test "the proposal carries over to the next unit, and moved stages don't" {
   var viewer = Viewer()
-  _ = viewer.press("\r{right}{down.repeat(4)}{right}{escape}")
+  _ = viewer.press("\r{right}{to_first_stage}{right}{escape}")
   screen = viewer.press("\r").text()
   expect says(screen, "Ambient 36 °C") and says(screen, "Stage 1 fan 80 %")
   expect viewer.press("/fork\r").text().starts_with(" Dry Fork  MC-931")
@@ -330,8 +369,9 @@ fn Asked.after_change(self, change: Int) -> Asked? {
     1 => next.overload.level = try overload.Level.of(@overload.level + change)
     2 => next.overload.load_before = try overload.LoadBefore.of(@overload.load_before + change)
     3 => next.overload.ramp_minutes = try overload.RampMinutes.of(@overload.ramp_minutes + change)
+    4 => next.overload.life_budget = try overload.LifeBudget.of(@overload.life_budget + change)
     else => {
-      edit stage = next.stages[@selected - 4]
+      edit stage = next.stages[@selected - first_stage]
       stage.switching_load = try Load.of(stage.switching_load + Percent(change))
       _ = Stages.accept(next.stages) catch _ { return none }
     }
@@ -345,6 +385,8 @@ fn expect_settings_shown(screen: Str, asked: Asked) {
   expect says(screen, "{asked.name} {rating} MVA")
   expect says(screen, "Ambient {proposal.ambient} °C")
   expect says(screen, "Load climbs for {proposal.ramp_minutes} min")
+  budget = if proposal.life_budget == 0 { "none" } else { "{proposal.life_budget} h" }
+  expect says(screen, "Life budget {budget}")
   for (name, percent) in [
     ("Overload", Int(proposal.level)),
     ("Load before", proposal.load_before),
@@ -397,7 +439,10 @@ fn expect_outcome_shown(screen: Frame, asked: Asked) {
   oil_limit = if asked.filed.top_oil_limit is some(limit) { "of {limit} " } else { "" }
   expect says(result, "Top oil {(air + rises.top_oil).to_fixed(1)} {oil_limit}°C")
   expect says(result, "Life lost: {(hours / 1800.0).to_fixed(4)} %")
-  expect says(result, " {hours.to_fixed(1)} h of normal life")
+  expect says(result, match asked.overload.life_budget {
+    0 => " {hours.to_fixed(1)} h of normal life"
+    budget => " {hours.to_fixed(1)} of {budget} h of life"
+  })
 
   // The plot fills the rows between the name and the panels.
   panels = text.lines().find_where(line => line.contains("Proposal")) else panic("no panels")
@@ -413,8 +458,9 @@ table Arrow | keys: Str   | change: Int {
   much_more | shift_right | 10
 }
 
-type Step = move_up | move_down(Presses) | change(Arrow, Presses) | open(Choice) | resize(Growth)
+type Step = move_up | move_down(Rows) | change(Arrow, Presses) | open(Choice) | resize(Growth)
 type Presses = Int where 1 <= it <= 4
+type Rows = Int where 1 <= it <= first_stage
 type Choice = Int where 0 <= it <= 2
 type Growth = Int where 0 <= it <= 20
 type Steps = List<Step> where it.size <= 12
@@ -441,7 +487,7 @@ test "after any steps, the whole screen is of the unit and the settings that wer
         viewer.press(up)
       }
       :move_down(presses) => {
-        asked.selected = min(asked.selected + presses, 3 + asked.stages.size)
+        asked.selected = min(asked.selected + presses, first_stage - 1 + asked.stages.size)
         viewer.press(down.repeat(presses))
       }
       :change(arrow, presses) => {
@@ -478,7 +524,7 @@ test "a duration that's longer than the file's says so, and no other does" (seed
   var viewer = Viewer { app: App.new([entry]), session: ui.Session.new((80, 24)) }
   var asked = Asked(entry, Overload {}), rng = random.new(~seed)
   _ = viewer.press("\r")
-  for setting in reverse 0..4 + asked.stages.size {
+  for setting in reverse 0..first_stage + asked.stages.size {
     arrow = if rng.chance(0.5) { Arrow.much_less } else { Arrow.much_more }
     presses = rng.between(1, 3)
     asked.selected = setting
@@ -486,14 +532,14 @@ test "a duration that's longer than the file's says so, and no other does" (seed
       if asked.after_change(arrow.change) is some(next) { asked = copy next }
     }
 
-    keys = up.repeat(8) + down.repeat(setting) + arrow.keys.repeat(presses)
+    keys = up.repeat(first_stage + 4) + down.repeat(setting) + arrow.keys.repeat(presses)
     expect_outcome_shown(viewer.press(keys), asked)
   }
 }
 
 test "no window, however small, shows the longer duration without the file's" {
   var viewer = Viewer()
-  _ = viewer.press("\r{down.repeat(6)}{shift_right.repeat(3)}")
+  _ = viewer.press("\r{to_pump}{shift_right.repeat(3)}")
   for columns in 0..=80 by 4 {
     for rows in 0..=24 {
       viewer.session.resize((columns, rows))
@@ -509,7 +555,7 @@ fn expect_nothing_cut_short(unit: Unit, overload_presses: Int) {
   entry = Entry { line: 2, station: "Elm", serial: "1", reading: :accepted(unit) }
   var viewer = Viewer { app: App.new([entry]), session: ui.Session.new((80, 24)) }
   var asked = Asked(entry, Overload {}), keys = "\r"
-  for (setting, presses) in [(1, overload_presses), (3 + asked.stages.size, 4)] {
+  for (setting, presses) in [(1, overload_presses), (first_stage - 1 + asked.stages.size, 4)] {
     keys.add(down.repeat(setting - asked.selected) + shift_right.repeat(presses))
     asked.selected = setting
     for _ in 0..presses {
