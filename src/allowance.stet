@@ -106,6 +106,24 @@ pub fn find(curve: Curve, ambient: Ambient, unit: Unit, budget: LifeBudget = 0) 
   :whole_day
 }
 
+pub table Cause | words: Str {
+  hot_spot      | "hot spot"
+  top_oil       | "top oil"
+  life          | "life"
+}
+
+// Returns what ends this allowance. On a tie, that's the first of the causes above.
+pub fn Allowance.cause(self, curve: Curve, ambient: Ambient, unit: Unit) -> Cause? {
+  rises = match self {
+    :no_time => curve.rises[0]
+    :until(last) => curve.rises[last + 1]
+    :whole_day => return none
+  }
+
+  if not rises.hot_spot_celsius(ambient) < unit.hot_spot_limit { return :hot_spot }
+  if has_reached_limit(rises, ambient, unit) { :top_oil } else { :life }
+}
+
 // These are IEEE C57.91's figures for thermally upgraded paper, which ages normally at 110 °C.
 const normal_life_hours = 180_000.0
 const aging_constant = 15_000.0

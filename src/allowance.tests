@@ -77,3 +77,18 @@ test "a budget that one second would overspend allows 0:00:00" {
   curve = Curve(Unit { ..unit_with(""), hot_spot_rise: 130.0 }, Overload { load_before: 100 })
   expect find(curve, 60, limited(250.0), budget: 1) == :until(0)
 }
+
+test "on a tie, the hot spot ends an allowance before the top oil, and that before the budget" {
+  curve = Curve(unit_with(""), Overload {})
+  :until(last) = find(curve, 35, limited(140.0), budget: 1) else panic("the budget ends it")
+  next = curve.rises[last + 1]
+  (hot_spot, oil) = (next.hot_spot_celsius(35), next.top_oil_celsius(35))
+  for (unit, cause) in [
+    (limited(hot_spot, oil), Cause.hot_spot),
+    (limited(140.0, oil), Cause.top_oil),
+    (limited(140.0, 120.0), Cause.life),
+  ] {
+    allowed = find(curve, 35, unit, budget: 1)
+    expect allowed == :until(last) and allowed.cause(curve, 35, unit) == cause
+  }
+}

@@ -14,6 +14,7 @@ pub type LoadBefore = Int where 0 <= it <= 100  // percent of nameplate
 pub type Level = Int where 100 <= it <= 300     // percent of nameplate
 pub type RampMinutes = Int where 0 <= it <= 720
 pub type LifeBudget = Int where 0 <= it <= 1000  // hours of normal life, or 0 for no budget
+pub type Quarters = Int where 1 <= it <= 96      // quarters of an hour
 
 // The load has long been steady at `load_before`. It climbs in a straight line to `level`, and
 // stays there.
@@ -23,7 +24,45 @@ pub data Overload {
   load_before: LoadBefore = 70,
   ramp_minutes: RampMinutes = 30,
   life_budget: LifeBudget = 0,
+  needed_quarters: Quarters = 16,
 }
+
+// All of a proposal but its level, which is what a unit's most load depends on.
+pub data Conditions {
+  ambient: Ambient,
+  load_before: LoadBefore,
+  ramp_minutes: RampMinutes,
+  life_budget: LifeBudget,
+  needed_quarters: Quarters,
+}
+
+pub fn Overload.conditions(self) -> Conditions {
+  claim result.at(@level) == self
+
+  Conditions {
+    ambient: @ambient,
+    load_before: @load_before,
+    ramp_minutes: @ramp_minutes,
+    life_budget: @life_budget,
+    needed_quarters: @needed_quarters,
+  }
+}
+
+pub fn Conditions.at(self, level: Level) -> Overload {
+  claim result.level == level
+
+  Overload {
+    ambient: @ambient,
+    level,
+    load_before: @load_before,
+    ramp_minutes: @ramp_minutes,
+    life_budget: @life_budget,
+    needed_quarters: @needed_quarters,
+  }
+}
+
+// A longer climb is needed instead, so that no load is rated without being reached.
+pub fn Conditions.needed_seconds(self) -> Second { 60 * max(15 * @needed_quarters, @ramp_minutes) }
 
 pub type Engagement = already_on | at(Second) | stays_off
 

@@ -148,10 +148,7 @@ fn result_panel(study: Study) {
     lines.insert(0, Run { text: "The file's stages allow {time}", style: warning })
   }
 
-  // If the file doesn't say what a stage takes off the rise, the model flatters a unit without it.
-  if study.unit.stages.list.any(stage => {
-    not stage.has_own_rise and study.overload.engagement(stage.switching_load) is :stays_off
-  }) {
+  if study.unit.leaves_unrated_stage_off(study.overload) {
     lines.push(Run { text: "A stage stays off, so it may run hotter.", style: warning })
   }
 

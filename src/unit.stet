@@ -1,5 +1,6 @@
 // A transformer's rating and thermal constants. Rises are in kelvins, and temperatures in °C.
 import ./cooling { Cooling, Exponent, RatedRise, Stages, TimeConstant }
+import ./overload { Overload }
 
 pub type Rating = F64 where it > 0.0 and it.is_finite(), "must be a number above 0"
 
@@ -19,4 +20,11 @@ pub data Unit {
   top_oil_limit: Limit?,
   natural_cooling: Cooling,  // with every fan and pump off
   stages: Stages,
+}
+
+// If the file doesn't say what a stage takes off the rise, the model flatters a unit without it.
+pub fn Unit.leaves_unrated_stage_off(self, overload: Overload) -> Bool {
+  @stages.list.any(stage => {
+    not stage.has_own_rise and overload.engagement(stage.switching_load) is :stays_off
+  })
 }

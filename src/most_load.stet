@@ -1,0 +1,45 @@
+// The most load that a unit can carry for the needed time.
+import ./allowance { Allowance, Cause }
+import ./curve { Curve }
+import ./overload { Conditions, Level }
+import ./unit { Unit }
+
+pub data MostLoad {
+  percent: Level?,      // none if even 100 % falls short
+  limited_by: Cause?,   // what ends the first percent that falls short, or none at 300 %
+  has_stage_off: Bool,  // a stage with no rise of its own stays off at `percent`
+}
+
+// Tries every percent in turn. One that falls short can lie below one that doesn't, since a heavier
+// load starts more stages, and sooner.
+pub fn find(unit: Unit, conditions: Conditions) -> MostLoad {
+  for level in 100..=300 {
+    cause = shortfall(unit, conditions, level) else continue
+    return MostLoad(unit, conditions, Level.of(level - 1), cause)
+  }
+
+  MostLoad(unit, conditions, 300, none)
+}
+
+fn MostLoad.new(
+  unit: Unit,
+  conditions: Conditions,
+  percent: Level?,
+  limited_by: Cause?,
+) -> MostLoad {
+  has_stage_off = percent is some(level) and unit.leaves_unrated_stage_off(conditions.at(level))
+  MostLoad { percent, limited_by, has_stage_off }
+}
+
+// Returns what ends this load before the needed time, if anything does.
+fn shortfall(unit: Unit, conditions: Conditions, level: Level) -> Cause? {
+  curve = Curve(unit, conditions.at(level))
+  allowed = allowance.find(curve, conditions.ambient, unit, conditions.life_budget)
+  if allowed.seconds() >= conditions.needed_seconds() { return none }
+  allowed.cause(curve, conditions.ambient, unit)
+}
+
+// "None" is lower than any percent.
+pub fn MostLoad.is_higher_than(self, other: MostLoad) -> Bool {
+  @percent is some(own) and not (other.percent is some(others) and others >= own)
+}

@@ -1,0 +1,71 @@
+import ./overload { Overload, clock }
+import ./samples { maple_flats, pine_gap, rated_stages, header, three_stages, unit_in, unit_with }
+import ./study { Study }
+
+fn most(unit: Unit, overload: Overload) -> MostLoad { find(unit, overload.conditions()) }
+
+fn allowed(unit: Unit, overload: Overload, level: Level) -> Text {
+  clock(Study(unit, Overload { ..overload, level }).outcome.allowance.seconds())
+}
+
+test "the most load is the last percent that's allowed the needed time" {
+  unit = unit_with(three_stages)
+  expect most(unit, Overload {})
+    == MostLoad { percent: 124, limited_by: :hot_spot, has_stage_off: false }
+  expect allowed(unit, Overload {}, 124) == "4:38:07"
+    and allowed(unit, Overload {}, 125) == "3:55:07"
+}
+
+test "a life budget lowers it, to none if 100 % falls short" {
+  unit = unit_with(three_stages)
+  expect most(unit, Overload { life_budget: 24 })
+    == MostLoad { percent: 122, limited_by: :life, has_stage_off: false }
+  expect most(unit, Overload { life_budget: 1 })
+    == MostLoad { percent: none, limited_by: :life, has_stage_off: false }
+  expect allowed(unit, Overload { life_budget: 1 }, 100) == "2:55:36"
+}
+
+test "a load that falls short ends the search, even if a pump saves a heavier one" {
+  (unit, all_day) = (unit_in(header + maple_flats(rated_stages)), Overload { needed_quarters: 96 })
+  expect most(unit, all_day)
+    == MostLoad { percent: 116, limited_by: :hot_spot, has_stage_off: false }
+  expect allowed(unit, all_day, 117) == "7:14:17"
+  expect [120, 121, 122].all(level => allowed(unit, all_day, level) == "24:00:00")
+}
+
+test "exactly the needed time is enough, and a longer climb is needed instead" {
+  unit = unit_with(three_stages)
+  expect most(unit, Overload { needed_quarters: each(1, 2) }).percent == 191
+  expect allowed(unit, Overload {}, 191) == "0:30:00"
+  expect most(unit, Overload { ramp_minutes: 360, needed_quarters: each(1, 24) }).percent == 133
+}
+
+test "the top oil can end it, even before the overload begins" {
+  expect most(unit_in(pine_gap("110")), Overload {})
+    == MostLoad { percent: 125, limited_by: :top_oil, has_stage_off: false }
+  expect most(unit_in(pine_gap("75")), Overload {})
+    == MostLoad { percent: none, limited_by: :top_oil, has_stage_off: false }
+}
+
+test "nothing limits a unit that carries 300 %" {
+  unit = Unit { ..unit_with("fan 300 0.9 150"), hot_spot_limit: 250.0 }
+  expect most(unit, Overload { ambient: -60, needed_quarters: 1 })
+    == MostLoad { percent: 300, limited_by: none, has_stage_off: false }
+}
+
+test "it's marked only if a four-word stage stays off at that very load" {
+  expect most(unit_with(""), Overload {}).percent == 136
+  expect most(unit_with("fan 136.01 0.8 180"), Overload {}).has_stage_off
+  expect not most(
+    unit_with(each("fan 136 0.8 180", "fan 200 0.8 180 50")),
+    Overload {},
+  ).has_stage_off
+}
+
+test "none is lower than any percent" {
+  percents: List<Level?> = [none, 100, 101, 300]
+  loads = percents.map(percent => MostLoad { percent, limited_by: none, has_stage_off: false })
+  for rank, load in loads {
+    for other_rank, other in loads { expect load.is_higher_than(other) == (rank > other_rank) }
+  }
+}
