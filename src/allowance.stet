@@ -67,7 +67,7 @@ pub spec fn Allowance.is_exact(
   }
 }
 
-fn has_reached_limit(rises: Rises, ambient: Ambient, unit: Unit) -> Bool {
+pub fn has_reached_limit(rises: Rises, ambient: Ambient, unit: Unit) -> Bool {
   if unit.top_oil_limit is some(limit) and not rises.top_oil_celsius(ambient) < limit {
     return true
   }
@@ -130,7 +130,7 @@ const aging_constant = 15_000.0
 const normal_kelvins = 383.0
 
 // Returns how many times faster than normal the insulation ages.
-fn aging_rate(hot_spot_celsius: F64) -> F64 {
+pub fn aging_rate(hot_spot_celsius: F64) -> F64 {
   (aging_constant / normal_kelvins - aging_constant / (hot_spot_celsius + 273.0)).exp()
 }
 

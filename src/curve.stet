@@ -79,7 +79,7 @@ pub fn Curve.new(unit: Unit, overload: Overload) -> Curve {
   Curve { rises }
 }
 
-fn starting_rises(unit: Unit, overload: Overload) -> Rises {
+pub fn starting_rises(unit: Unit, overload: Overload) -> Rises {
   ultimate_rises(unit, cooling_before(unit, overload), F64(overload.load_before) / 100.0)
 }
 
@@ -91,10 +91,31 @@ fn drive_during(unit: Unit, overload: Overload, second: Second) -> Drive {
     // The load is highest at the end of the second, so this errs on the hot side.
     ultimate: ultimate_rises(unit, cooling, overload.load_at(second + 1)),
     share: Rises {
-      top_oil: share_per_second(cooling.oil_minutes),
-      hot_spot: share_per_second(unit.winding_minutes),
+      top_oil: share_over(1, cooling.oil_minutes),
+      hot_spot: share_over(1, unit.winding_minutes),
     },
   }
+}
+
+// Returns what these rises come to if the drive of the last second before `to` applies all the way
+// from `from`. The load never falls, so the curve is no hotter, unless a stage engages in between.
+pub fn Rises.ceiling_after(
+  self,
+  unit: Unit,
+  overload: Overload,
+  from: Second,
+  to: Second,
+) -> Rises {
+  require from < to
+
+  cooling = cooling_during(unit, overload, from)
+  @after_second(Drive {
+    ultimate: ultimate_rises(unit, cooling, overload.load_at(to)),
+    share: Rises {
+      top_oil: share_over(to - from, cooling.oil_minutes),
+      hot_spot: share_over(to - from, unit.winding_minutes),
+    },
+  })
 }
 
 // `cooling` is that of the last stage that's on, or the unit's natural cooling if none is.
@@ -140,4 +161,6 @@ fn ultimate_rises(unit: Unit, cooling: Cooling, load: F64) -> Rises {
   }
 }
 
-fn share_per_second(minutes: TimeConstant) -> F64 { -(-1.0 / (60.0 * minutes)).expm1() }
+fn share_over(seconds: Int, minutes: TimeConstant) -> F64 {
+  -(-F64(seconds) / (60.0 * minutes)).expm1()
+}

@@ -1,5 +1,6 @@
 // The most load that a unit can carry for the needed time.
 import ./allowance { Allowance, Cause }
+import ./ceiling
 import ./curve { Curve }
 import ./overload { Conditions, Level }
 import ./unit { Unit }
@@ -14,6 +15,7 @@ pub data MostLoad {
 // load starts more stages, and sooner.
 pub fn find(unit: Unit, conditions: Conditions) -> MostLoad {
   for level in 100..=300 {
+    if ceiling.clears(unit, conditions.at(level), conditions.needed_seconds()) { continue }
     cause = shortfall(unit, conditions, level) else continue
     return MostLoad(unit, conditions, Level.of(level - 1), cause)
   }

@@ -1,11 +1,14 @@
+import ./cooling { Load }
 import ./overload { Overload, clock }
-import ./samples { maple_flats, pine_gap, rated_stages, header, three_stages, unit_in, unit_with }
-import ./study { Study }
+import ./samples {
+  maple_flats, pine_gap, plausible_unit, rated_stages, header, three_stages, unit_in, unit_with,
+}
+import ./study { Outcome }
 
 fn most(unit: Unit, overload: Overload) -> MostLoad { find(unit, overload.conditions()) }
 
 fn allowed(unit: Unit, overload: Overload, level: Level) -> Text {
-  clock(Study(unit, Overload { ..overload, level }).outcome.allowance.seconds())
+  clock(Outcome(unit, Overload { ..overload, level }).allowance.seconds())
 }
 
 test "the most load is the last percent that's allowed the needed time" {
@@ -68,4 +71,47 @@ test "none is lower than any percent" {
   for rank, load in loads {
     for other_rank, other in loads { expect load.is_higher_than(other) == (rank > other_rank) }
   }
+}
+
+// The ticket's rule, by a study of every percent and with no shortcut.
+fn slow_most_load(unit: Unit, overload: Overload) -> MostLoad {
+  needed = max(900 * overload.needed_quarters, 60 * overload.ramp_minutes)
+  var most = MostLoad { percent: none, limited_by: none, has_stage_off: false }
+  for level in 100..=300 {
+    outcome = Outcome(unit, Overload { ..overload, level })
+    if outcome.allowance.seconds() < needed {
+      rises = outcome.curve.rises[if outcome.allowance is :until(last) { last + 1 } else { 0 }]
+      air = F64(overload.ambient)
+      most.limited_by = if air + (rises.top_oil + rises.hot_spot) >= unit.hot_spot_limit {
+        :hot_spot
+      } else if unit.top_oil_limit is some(limit) and air + rises.top_oil >= limit {
+        :top_oil
+      } else {
+        :life
+      }
+
+      break
+    }
+
+    most.percent = level
+    most.has_stage_off =
+      unit.stages.list.any(stage => not stage.has_own_rise and stage.switching_load > Load(level))
+  }
+
+  most
+}
+
+test "a plausible unit's most load is what a study of every percent gives" (
+  seed: u64,
+  overload: Overload,
+  has_budget: Bool,
+) {
+  set_time_limit(120s)
+  proposal = Overload { ..overload, life_budget: if has_budget { overload.life_budget } else { 0 } }
+  expect most(plausible_unit(seed), proposal) == slow_most_load(plausible_unit(seed), proposal)
+}
+
+test "so is any accepted unit's" (unit: Unit, overload: Overload) {
+  set_time_limit(120s)
+  expect most(unit, overload) == slow_most_load(unit, overload)
 }

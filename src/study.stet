@@ -7,7 +7,7 @@ import ./unit { Unit }
 
 pub data Outcome { curve: Curve, allowance: Allowance, hours_of_life: F64 }
 
-fn Outcome.new(unit: Unit, overload: Overload) -> Outcome {
+pub fn Outcome.new(unit: Unit, overload: Overload) -> Outcome {
   // The allowed duration is judged by this unit's own limits, at the proposed ambient temperature.
   claim every second in 0..=horizon {
     result.curve.rises[second].hot_spot_celsius(overload.ambient) < unit.hot_spot_limit
