@@ -41,6 +41,14 @@ fn shortfall(unit: Unit, conditions: Conditions, level: Level) -> Cause? {
   allowed.cause(curve, conditions.ambient, unit)
 }
 
+pub fn MostLoad.percent_text(self) -> Text {
+  percent = @percent else return "none"
+  if @has_stage_off { "{percent} %*" } else { "{percent} %" }
+}
+
+// It's short so that it can share a row with the figures.
+pub const mark_explanation = "* a stage is off, may run hotter"
+
 // "None" is lower than any percent.
 pub fn MostLoad.is_higher_than(self, other: MostLoad) -> Bool {
   @percent is some(own) and not (other.percent is some(others) and others >= own)

@@ -9,6 +9,8 @@ pub fn clock(second: Second) -> Text {
   "{second / 3600}:{(second / 60 % 60).zero_pad(2)}:{(second % 60).zero_pad(2)}"
 }
 
+pub fn short_clock(minutes: Int) -> Text { "{minutes / 60}:{(minutes % 60).zero_pad(2)}" }
+
 pub type Ambient = Int where -60 <= it <= 60    // °C
 pub type LoadBefore = Int where 0 <= it <= 100  // percent of nameplate
 pub type Level = Int where 100 <= it <= 300     // percent of nameplate

@@ -2,7 +2,7 @@
 import extra/tui { Frame, Style }
 import ./curve { Rises }
 import ./dots { Dots }
-import ./overload { Second, clock, horizon }
+import ./overload { Second, clock, horizon, short_clock }
 import ./study { Study }
 
 const top_oil_style = Style { color: :cyan }
@@ -120,7 +120,7 @@ fn draw_time_axis(edit frame: Frame, scale: Scale) {
     minutes => minutes * 60 * scale.columns >= tick_width * scale.span
   ) else panic("the narrowest plot has room for the longest step")
   for minutes in 0..=scale.span / 60 by step {
-    (column, label) = (scale.column(minutes * 60), "{minutes / 60}:{(minutes % 60).zero_pad(2)}")
+    (column, label) = (scale.column(minutes * 60), short_clock(minutes))
     frame.put(column, row, "┬", axis_style)
     frame.put(column - label.size + 3, row + 1, label, axis_style)
   }

@@ -2,7 +2,10 @@
 import ./allowance { Allowance }
 import ./cooling { Load, Percent, Stage }
 import ./curve { Curve }
-import ./overload { Ambient, Level, LifeBudget, LoadBefore, Overload, RampMinutes, horizon }
+import ./most_load { MostLoad }
+import ./overload {
+  Ambient, Level, LifeBudget, LoadBefore, Overload, Quarters, RampMinutes, horizon,
+}
 import ./unit { Unit }
 
 pub data Outcome { curve: Curve, allowance: Allowance, hours_of_life: F64 }
@@ -40,7 +43,15 @@ pub fn Outcome.new(unit: Unit, overload: Overload) -> Outcome {
   Outcome { curve, allowance: allowed, hours_of_life }
 }
 
-pub type Setting = ambient | level | load_before | ramp | life_budget | switching_load(Size)
+pub type Setting =
+  | ambient
+  | level
+  | load_before
+  | ramp
+  | life_budget
+  | needed
+  | switching_load(Size)
+
 pub type Refusal = out_of_range | out_of_order
 
 pub type Study {
@@ -48,18 +59,31 @@ pub type Study {
   pub readonly filed: Unit,  // as the fleet file has it, with no switching point moved
   pub readonly overload: Overload,
   pub readonly outcome: Frozen<Outcome>,
+  pub readonly most_load: MostLoad,
   filed_allowance: Allowance,
+  filed_most_load: MostLoad,
 }
-  // Neither result is ever left over from earlier settings.
+  // No result is ever left over from earlier settings.
   claim identical(@outcome.value, Outcome.new(@unit, @overload))
   claim @filed_allowance == Outcome.new(@filed, @overload).allowance
+  claim @most_load == most_load.find(@unit, @overload.conditions())
+  claim @filed_most_load == most_load.find(@filed, @overload.conditions())
 
 pub fn Study.new(take unit: Unit, overload: Overload) -> Study {
   claim identical(result.unit, old unit) and result.overload == overload
   claim identical(result.filed, old unit)
 
   outcome = Frozen.of(Outcome(unit, overload))
-  Study { unit, filed: unit, overload, filed_allowance: outcome.allowance, outcome }
+  most = most_load.find(unit, overload.conditions())
+  Study {
+    unit,
+    filed: unit,
+    overload,
+    filed_allowance: outcome.allowance,
+    outcome,
+    most_load: most,
+    filed_most_load: most,
+  }
 }
 
 // Returns what the file's own stages allow at this proposal, if the moved ones allow longer.
@@ -78,8 +102,17 @@ pub fn Study.shorter_as_filed(self) -> Allowance? {
   if @outcome.allowance.is_longer_than(@filed_allowance) { @filed_allowance } else { none }
 }
 
+// Returns the most load with the file's own stages, if the moved ones raise it.
+pub fn Study.lower_as_filed(self) -> MostLoad? {
+  spec filed = most_load.find(@filed, @overload.conditions())
+  claim result
+    == if (@most_load.percent else 99) > (filed.percent else 99) { some(filed) } else { none }
+
+  if @most_load.is_higher_than(@filed_most_load) { @filed_most_load } else { none }
+}
+
 pub fn Study.settings(self) -> List<Setting> {
-  var settings: List<Setting> = [:ambient, :level, :load_before, :ramp, :life_budget]
+  var settings: List<Setting> = [:ambient, :level, :load_before, :ramp, :life_budget, :needed]
   for index in 0..@unit.stages.list.size { settings.push(:switching_load(index)) }
   settings
 }
@@ -92,6 +125,7 @@ spec fn Study.hundredths(self, setting: Setting) -> Int {
     :load_before => 100 * @overload.load_before
     :ramp => 100 * @overload.ramp_minutes
     :life_budget => 100 * @overload.life_budget
+    :needed => 100 * @overload.needed_quarters
     :switching_load(index) => @unit.stages.list.get(index)?.switching_load.units else 0
   }
 }
@@ -104,6 +138,7 @@ spec fn Study.refusal_of(self, setting: Setting, hundredths: Int) -> Refusal? {
     :load_before => (0, 100)
     :ramp => (0, 720)
     :life_budget => (0, 1000)
+    :needed => (1, 96)
     :switching_load(_) => (0, 300)
   }
 
@@ -125,7 +160,8 @@ spec fn differ_only_in_switching_loads(a: Unit, b: Unit) -> Bool {
     }
 }
 
-// `change` is in the setting's own unit: degrees, percentage points, minutes or hours.
+// `change` is in the setting's own unit: degrees, percentage points, minutes, hours or quarter
+// hours.
 pub fn Study.adjust(edit self, setting: Setting, change: i8) {
   spec wanted = (old self).hundredths(setting) + 100 * change
 
@@ -156,6 +192,8 @@ pub fn Study.adjust(edit self, setting: Setting, change: i8) {
       RampMinutes.of(overload.ramp_minutes + change) else fail Refusal.out_of_range
     :life_budget => overload.life_budget =
       LifeBudget.of(overload.life_budget + change) else fail Refusal.out_of_range
+    :needed => overload.needed_quarters =
+      Quarters.of(overload.needed_quarters + change) else fail Refusal.out_of_range
     :switching_load(index) => {
       load = Load.of(unit.stages.list[index].switching_load + Percent(change))
         else fail Refusal.out_of_range
@@ -163,18 +201,28 @@ pub fn Study.adjust(edit self, setting: Setting, change: i8) {
     }
   }
 
-  // A second curve is only needed when the proposal changes while a stage is moved.
   outcome = Frozen.of(Outcome(unit, overload))
-  filed_allowance = if overload == @overload {
-    @filed_allowance
+  most = most_load.find(unit, overload.conditions())
+
+  // The file's stages need working out only when the proposal changes while a stage is moved.
+  (filed_allowance, filed_most_load) = if overload == @overload {
+    (@filed_allowance, @filed_most_load)
   } else if unit == @filed {
     proof equal_units_are_identical(unit, @filed)
-    outcome.allowance
+    (outcome.allowance, most)
   } else {
-    Outcome(@filed, overload).allowance
+    (Outcome(@filed, overload).allowance, most_load.find(@filed, overload.conditions()))
   }
 
-  self = Study { unit, filed: @filed, overload, outcome, filed_allowance }
+  self = Study {
+    unit,
+    filed: @filed,
+    overload,
+    outcome,
+    most_load: most,
+    filed_allowance,
+    filed_most_load,
+  }
 }
 
 // None of a unit's floats can be zero, which would be equal to its negative.

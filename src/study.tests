@@ -77,18 +77,27 @@ test "each setting changes its own value" {
   study.adjust(:load_before, -3)
   study.adjust(:ramp, 4)
   study.adjust(:life_budget, 6)
+  study.adjust(:needed, -7)
   study.adjust(:switching_load(1), -5)
-  expect study.overload
-    == Overload { ambient: 36, level: 142, load_before: 67, ramp_minutes: 34, life_budget: 6 }
+  expect study.overload == Overload {
+    ambient: 36,
+    level: 142,
+    load_before: 67,
+    ramp_minutes: 34,
+    life_budget: 6,
+    needed_quarters: 9,
+  }
+
   expect study.unit == unit_with("fan 80 0.85 150; fan 95 0.9 120; pump 120 1.0 90")
 }
 
-test "a change to any setting changes the outcome" {
+test "a change to any setting changes the outcome, or for the needed time the most load" {
   var study = sample()
-  before = study.outcome.allowance
+  (before, most_before) = (study.outcome.allowance, study.most_load)
   setting = each(study.settings())
   study.adjust(setting, if setting is :life_budget { 5 } else { 10 })  // The sample loses 7.3 h.
-  expect study.outcome.allowance != before
+  expect (study.outcome.allowance == before) == (setting is :needed)
+  if setting is :needed { expect study.most_load != most_before }
 }
 
 test "a setting can't leave its range" {
@@ -98,6 +107,7 @@ test "a setting can't leave its range" {
   expect study.adjust(:load_before, 31) fails :out_of_range
   expect study.adjust(:ramp, -31) fails :out_of_range
   expect study.adjust(:life_budget, -1) fails :out_of_range
+  expect study.adjust(:needed, each(-16, 81)) fails :out_of_range
   expect study.adjust(:switching_load(0), -81) fails :out_of_range
 }
 

@@ -5,7 +5,8 @@ import extra/tui { Run, Style }
 import ./allowance
 import ./app { OpenUnit }
 import ./cooling { Load }
-import ./overload { Engagement, clock }
+import ./most_load
+import ./overload { Engagement, clock, short_clock }
 import ./plot
 import ./study { Refusal, Setting, Study }
 import ./unit { Limit }
@@ -17,7 +18,10 @@ const alarm = Style { color: :red, bold: true }
 
 // Rows for the settings, which scroll past the most. The panels grow if the result needs more.
 const fewest_rows = 7
-const most_rows = 12
+const most_rows = 14
+
+// In a window of 24 rows or fewer, they scroll past this many, which leaves the plot 8.
+const most_rows_at_24 = 11
 
 // Columns for the result. Past the most its figures wrap, so that the settings keep their room.
 const fewest_columns = 24
@@ -29,9 +33,19 @@ table explain(refusal: Refusal) -> Str {
 }
 
 pub fn show(edit open: OpenUnit) {
-  ui.with_size(height: :fixed(1), (columns, _) => title(open, columns))
+  ui.with_size((columns, rows) => draw(edit open, columns, rows))
+  if ui.is_pressed(:left) { open.adjust_selected(-1) }
+  if ui.is_pressed(:right) { open.adjust_selected(1) }
+  if ui.is_pressed(:left, mods: :shift) { open.adjust_selected(-10) }
+  if ui.is_pressed(:right, mods: :shift) { open.adjust_selected(10) }
+}
+
+fn draw(edit open: OpenUnit, window_columns: Int, window_rows: Int) {
+  title(open, window_columns)
   ui.canvas((edit frame) => plot.draw(edit frame, open.study))
-  rows = open.study.settings().size.clamp(fewest_rows, most_rows)
+  most_load_line(open.study, window_columns)
+  room = (most_rows_at_24 + window_rows - 24).clamp(most_rows_at_24, most_rows)
+  rows = open.study.settings().size.clamp(fewest_rows, room)
   ui.row(height: :fit, () => {
     ui.panel("Proposal", width: :fill, padding: (1, 0), () => {
       ui.with_size(height: :fixed(rows), (columns, _) => settings(edit open, columns))
@@ -45,11 +59,6 @@ pub fn show(edit open: OpenUnit) {
   } else {
     ui.label(help, style: ui.theme().muted)
   }
-
-  if ui.is_pressed(:left) { open.adjust_selected(-1) }
-  if ui.is_pressed(:right) { open.adjust_selected(1) }
-  if ui.is_pressed(:left, mods: :shift) { open.adjust_selected(-10) }
-  if ui.is_pressed(:right, mods: :shift) { open.adjust_selected(10) }
 }
 
 // A long station name gives way, so that the serial and the rating stay in sight.
@@ -57,6 +66,28 @@ fn title(open: OpenUnit, columns: Int) {
   rest = "  {open.serial}  {open.study.unit.rating_mva} MVA"
   station = unicode.truncate(" {open.station}", columns - unicode.display_width(rest))
   ui.label("{station}{rest}", style: bold)
+}
+
+fn most_load_line(study: Study, columns: Int) {
+  (most, filed) = (study.most_load, study.lower_as_filed())
+  in_mva = most.percent.map(percent => ", {mva(study, percent)}") else ""
+  own = " Most load: {most.percent_text()}{in_mva}"
+  beside = filed.map(lower => " (file's {lower.percent_text()})") else ""
+
+  // A raised load never shows without the file's. An ellipsis may take the last column.
+  if filed is not none and own.size + beside.size >= columns {
+    return ui.label(" Enlarge the window to see the most load.", style: ui.theme().muted)
+  }
+
+  var runs: List<Run> = [
+    Run { text: own, style: if most.percent is none { alarm } else { bold } },
+    Run { text: beside, style: warning },
+  ]
+  if most.has_stage_off or filed?.has_stage_off == true {
+    runs.push(Run { text: "  {most_load.mark_explanation}", style: warning })
+  }
+
+  ui.styled_text(runs)
 }
 
 fn settings(edit open: OpenUnit, columns: Int) {
@@ -88,6 +119,14 @@ fn describe(open: OpenUnit, setting: Setting, name_width: Size) -> (Text, Text, 
       if overload.life_budget == 0 { "none" } else { "{overload.life_budget} h" },
       "",
     )
+    :needed => {
+      (minutes, climb) = (15 * overload.needed_quarters, overload.ramp_minutes)
+      (
+        "Needed for",
+        short_clock(minutes),
+        if climb > minutes { "climb is {short_clock(climb)}" } else { "" },
+      )
+    }
     :switching_load(index) => {
       stage = open.study.unit.stages.list[index]
       filed = open.study.filed.stages.list[index].switching_load
@@ -157,8 +196,6 @@ fn result_panel(study: Study) {
   ui.panel("Result", width: :fixed(width), padding: (1, 0), () => ui.styled_text(lines))
 }
 
-fn mva(study: Study, percent: Int) -> Text {
-  "{(study.unit.rating_mva * F64(percent) / 100.0).to_fixed(1)} MVA"
-}
+fn mva(study: Study, percent: Int) -> Text { "{study.unit.mva_text(percent)} MVA" }
 
 fn number(load: Load) -> Text { load.text().without_trailing_zeros() }

@@ -22,6 +22,10 @@ pub data Unit {
   stages: Stages,
 }
 
+pub fn Unit.mva_text(self, percent: Int) -> Text {
+  (@rating_mva * F64(percent) / 100.0).to_fixed(1)
+}
+
 // If the file doesn't say what a stage takes off the rise, the model flatters a unit without it.
 pub fn Unit.leaves_unrated_stage_off(self, overload: Overload) -> Bool {
   @stages.list.any(stage => {

@@ -5,6 +5,7 @@ import extra/tui { Frame }
 import ./allowance { Allowance }
 import ./cooling { Load, Percent, Stage, Stages }
 import ./fleet { Entry }
+import ./most_load { MostLoad }
 import ./overload { Overload }
 import ./plot
 import ./samples {
@@ -22,8 +23,9 @@ const shift_left = "\x1b[1;2D"
 const escape = "\x1b"
 
 // Positions among the settings, and the keys that lead there from the top.
-const first_stage = 5
+const first_stage = 6
 const to_budget = down.repeat(4)
+const to_needed = down.repeat(5)
 const to_first_stage = down.repeat(first_stage)
 const to_pump = down.repeat(first_stage + 2)
 
@@ -254,9 +256,64 @@ test "a life budget runs from none to 1,000 hours" {
 }
 
 test "the file's stages are held to the budget too" {
-  screen =
-    screen_after("\r{to_pump}{shift_right.repeat(3)}{up.repeat(7)}{to_budget}{right.repeat(5)}")
+  screen = screen_after("\r{to_pump}{shift_right.repeat(3)}{up.repeat(4)}{right.repeat(5)}")
   expect result_of(screen).starts_with("The file's stages allow only 1:16:41 Allowed: 1:29:37")
+}
+
+test "the most load shows with each study, whatever Overload is set to" {
+  keys = each("", shift_left.repeat(4), shift_right.repeat(16))
+  expect most_load_row(screen_after("\r{down}{keys}")) == "Most load: 124 %, 49.6 MVA"
+}
+
+test "the most load follows the budget" {
+  to_24 = shift_right.repeat(2) + right.repeat(4)
+  expect most_load_row(screen_after("\r{to_budget}{to_24}")) == "Most load: 122 %, 48.8 MVA"
+  expect most_load_row(screen_after("\r{to_budget}{right}")) == "Most load: none"
+}
+
+test "the needed time runs from 0:15 to 24:00, and gives way to a longer climb" {
+  expect says(screen_after("\r"), "Needed for 4:00")
+  shortest = screen_after("\r{to_needed}{shift_left}{left.repeat(6)}")
+  expect says(shortest, "Needed for 0:15 climb is 0:30") and says(shortest, "Not changed")
+  expect most_load_row(shortest) == "Most load: 191 %, 76.4 MVA"
+  longest = screen_after("\r{to_needed}{shift_right.repeat(8)}{right}")
+  expect says(longest, "Needed for 24:00") and says(longest, "Not changed")
+}
+
+test "a most load that moved stages raise has the file's beside it, with every warning whole" {
+  screen = screen_after("\r{to_pump}{shift_right.repeat(3)}")
+  expect most_load_row(screen)
+    == "Most load: 129 %*, 51.6 MVA (file's 124 %)  * a stage is off, may run hotter"
+  expect result_of(screen).contains("The file's stages allow only 1:25:57")
+  expect result_of(screen).contains("A stage stays off, so it may run hotter.")
+  expect not screen.contains("…")
+}
+
+test "one that they lower has nothing beside it" {
+  var viewer = Viewer()
+  viewer.app = App.new(fleet.parse(header + maple_flats(rated_stages)))
+  expect most_load_row(viewer.press("\r").text()) == "Most load: 123 %, 49.2 MVA"
+  moved = viewer.press(to_pump + shift_right.repeat(3)).text()
+  expect most_load_row(moved) == "Most load: 119 %, 47.6 MVA"
+}
+
+test "the file's most load may be none" {
+  var viewer = Viewer()
+  viewer.app = App.new(fleet.parse(header + row("Elm", "1", "fan 100 1.0 1").replace("140", "105")))
+  expect most_load_row(viewer.press("\r").text()) == "Most load: none"
+  moved = viewer.press(to_first_stage + shift_right).text()
+  expect most_load_row(moved).contains(" MVA (file's none)  * a stage is off")
+}
+
+test "eight stages scroll at 80 by 24 so that the plot keeps its rows, and fit in 27" {
+  stages = List.filled_by(8, index => "fan {80 + 5 * index} 0.9 120").join(";")
+  var viewer = Viewer()
+  viewer.app = App.new(fleet.parse(header + row("Elm", "1", stages)))
+  screen = viewer.press("\r{down.repeat(13)}").text()
+  expect screen.lines()[7].contains("h:mm") and says(screen, "Stage 8 fan 115 % on at 0:19:18")
+  viewer.session.resize((80, 27))
+  taller = viewer.press("").text()
+  expect says(taller, "Ambient 35 °C") and says(taller, "Stage 8 fan")
 }
 
 test "a change that's refused says why, until the next one" {
@@ -370,6 +427,8 @@ fn Asked.after_change(self, change: Int) -> Asked? {
     2 => next.overload.load_before = try overload.LoadBefore.of(@overload.load_before + change)
     3 => next.overload.ramp_minutes = try overload.RampMinutes.of(@overload.ramp_minutes + change)
     4 => next.overload.life_budget = try overload.LifeBudget.of(@overload.life_budget + change)
+    5 => next.overload.needed_quarters =
+      try overload.Quarters.of(@overload.needed_quarters + change)
     else => {
       edit stage = next.stages[@selected - first_stage]
       stage.switching_load = try Load.of(stage.switching_load + Percent(change))
@@ -387,6 +446,9 @@ fn expect_settings_shown(screen: Str, asked: Asked) {
   expect says(screen, "Load climbs for {proposal.ramp_minutes} min")
   budget = if proposal.life_budget == 0 { "none" } else { "{proposal.life_budget} h" }
   expect says(screen, "Life budget {budget}")
+  quarters = proposal.needed_quarters
+  expect says(screen, "Needed for {quarters / 4}:{(quarters % 4 * 15).zero_pad(2)} ")
+  expect says(screen, "climb is") == (proposal.ramp_minutes > 15 * quarters)
   for (name, percent) in [
     ("Overload", Int(proposal.level)),
     ("Load before", proposal.load_before),
@@ -420,12 +482,35 @@ fn duration_of(allowed: Allowance) -> (Text, Int) {
   }
 }
 
+// Returns the row with the most load, without the blanks at its ends.
+fn most_load_row(screen: Str) -> Text {
+  screen.lines().first_where(line => line.contains("Most load"))?.trim() else ""
+}
+
+fn expect_most_load_shown(screen: Str, own: MostLoad, filed: MostLoad, rating: F64) {
+  var expected = "Most load: none", is_marked = own.has_stage_off
+  if own.percent is some(percent) {
+    mva = (rating * F64(percent) / 100.0).to_fixed(1)
+    expected = "Most load: {percent} %{if is_marked { "*" } else { "" }}, {mva} MVA"
+    if filed.percent is none { expected.add(" (file's none)") }
+    if filed.percent is some(lower) and lower < percent {
+      expected.add(" (file's {lower} %{if filed.has_stage_off { "*" } else { "" }})")
+      if filed.has_stage_off { is_marked = true }
+    }
+  }
+
+  if is_marked { expected.add("  * a stage is off, may run hotter") }
+  expect most_load_row(screen) == expected
+}
+
 fn expect_outcome_shown(screen: Frame, asked: Asked) {
   fresh = Study(Unit { ..asked.filed, stages: Stages.accept(asked.stages) }, asked.overload)
   (text, allowed, hours) = (screen.text(), fresh.outcome.allowance, fresh.outcome.hours_of_life)
   result = result_of(text)
   (duration, length) = duration_of(allowed)
-  (filed, filed_length) = duration_of(Study(asked.filed, asked.overload).outcome.allowance)
+  as_filed = Study(asked.filed, asked.overload)
+  expect_most_load_shown(text, fresh.most_load, as_filed.most_load, asked.filed.rating_mva)
+  (filed, filed_length) = duration_of(as_filed.outcome.allowance)
   expect result.contains("The file's stages") == (length > filed_length)
   if length > filed_length {
     only = if filed_length < 0 { "" } else { "only " }
@@ -444,11 +529,12 @@ fn expect_outcome_shown(screen: Frame, asked: Asked) {
     budget => " {hours.to_fixed(1)} of {budget} h of life"
   })
 
-  // The plot fills the rows between the name and the panels.
-  panels = text.lines().find_where(line => line.contains("Proposal")) else panic("no panels")
-  var plotted = Frame.new((screen.columns, panels - 1))
+  // The plot fills the rows between the name and the most load, and has at least 8.
+  end = text.lines().find_where(line => line.contains("Most load")) else panic("no most load")
+  expect end - 1 >= 8 and text.lines()[end + 1].contains("Proposal")
+  var plotted = Frame.new((screen.columns, end - 1))
   plot.draw(edit plotted, fresh)
-  expect screen.runs()[1..panels] == plotted.runs()[..]
+  expect screen.runs()[1..end] == plotted.runs()[..]
 }
 
 table Arrow | keys: Str   | change: Int {
@@ -537,7 +623,7 @@ test "a duration that's longer than the file's says so, and no other does" (seed
   }
 }
 
-test "no window, however small, shows the longer duration without the file's" {
+test "no window, however small, shows the longer duration or the higher load without the file's" {
   var viewer = Viewer()
   _ = viewer.press("\r{to_pump}{shift_right.repeat(3)}")
   for columns in 0..=80 by 4 {
@@ -545,6 +631,10 @@ test "no window, however small, shows the longer duration without the file's" {
       viewer.session.resize((columns, rows))
       screen = viewer.press("").text()
       result = result_of(screen).replace(" ", "")  // The narrowest windows break a time in two.
+      if screen.contains("load: 1") or screen.contains("51.6") {
+        expect screen.contains("129 %*, 51.6 MVA (file's 124 %)")
+      }
+
       if screen.contains("1:59") or result.contains("1:59") { expect result.contains("1:25:57") }
     }
   }

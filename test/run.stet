@@ -47,12 +47,13 @@ fn main() {
   wait_for(terminal, edit screen, " 1 of 100,001 match")
   terminal.add("\r".bytes)
   wait_for(terminal, edit screen, "allowed 1:25:57")
-  terminal.add("\x1b[B".repeat(7).bytes)     // Down, to the pump
+  terminal.add("\x1b[B".repeat(8).bytes)     // Down, to the pump
   terminal.add("\x1b[1;2C".repeat(3).bytes)  // Shift-Right, from 120 % to 150 %
   wait_for(terminal, edit screen, "allowed 1:59:45")
   wait_for(terminal, edit screen, "only 1:25:57")
   wait_for(terminal, edit screen, "may run hotter.")
-  terminal.add(("\x1b[1;2D".repeat(3) + "\x1b[A".repeat(7)).bytes)  // and back
+  wait_for(terminal, edit screen, "Most load: 129 %*, 51.6 MVA (file's 124 %)")
+  terminal.add(("\x1b[1;2D".repeat(3) + "\x1b[A".repeat(8)).bytes)  // and back
   terminal.add("\x1b[C".repeat(15).bytes)                           // Right, from 35 °C to 50 °C
   wait_for(terminal, edit screen, "allowed 0:47:05")
   terminal.add("\x1b".bytes)
