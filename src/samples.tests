@@ -7,6 +7,8 @@ import ./unit { Unit }
 pub const header = "station,serial,rating_mva,top_oil_rise,hot_spot_rise,loss_ratio,"
   + "winding_exponent,winding_minutes,hot_spot_limit,oil_exponent,oil_minutes,stages\n"
 
+pub const demo: Str = embed "../demo/fleet.csv"
+
 pub const three_stages = "fan 80 0.85 150; fan 100 0.9 120; pump 120 1.0 90"
 
 pub fn row(station: Str, serial: Str, stages: Str) -> Text {

@@ -1,0 +1,75 @@
+// The most load of every unit that a search matched, worked out a unit at a time.
+import ./finder { Finder }
+import ./fleet { Entry }
+import ./most_load { MostLoad }
+import ./overload { Conditions }
+
+// A rank is a position among the finder's matches. The lists are frozen because the whole state is
+// copied for each key.
+pub type Ratings {
+  pub readonly finder: Finder,
+  pub readonly conditions: Conditions,
+  loads: Frozen<List<MostLoad?>>,  // by rank, for those that are done
+  order: Frozen<List<Size>>,       // the ranks as they're listed, or empty until all are done
+  pub readonly selected: Size = 0,
+  rank_to_select: Size? = none,
+}
+
+// `most` is none if the entry was refused.
+pub data Row { entry: read Entry, most: MostLoad? }
+
+pub fn Ratings.new(take finder: Finder, conditions: Conditions) -> Ratings {
+  Ratings { finder, conditions, loads: Frozen.of([]), order: Frozen.of([]) }
+}
+
+// Starts again if these aren't the table's conditions. The same unit will be selected.
+pub fn Ratings.rework(edit self, conditions: Conditions) {
+  if conditions == @conditions { return }
+  self = Ratings { ..Ratings(@finder, conditions), rank_to_select: @order.get(@selected) }
+}
+
+pub fn Ratings.done_count(self) -> Size { @loads.size }
+pub fn Ratings.is_finished(self) -> Bool { @loads.size == @finder.match_count() }
+
+// A table has no rows until it's finished, since any unit may turn out to be the first.
+pub fn Ratings.row_count(self) -> Size { @order.size }
+
+pub fn Ratings.at(self, position: Size) -> Row {
+  require position < @row_count()
+
+  rank = @order[position]
+  Row { entry: entry_at(@finder, rank), most: @loads[rank] }
+}
+
+pub fn Ratings.select(edit self, position: Size) { @selected = position }
+
+pub fn Ratings.rate_next(edit self) {
+  require not @is_finished()
+
+  most = rate(entry_at(@finder, @loads.size), @conditions)
+  @loads.edit_value(loads => loads.push(most))
+  if @loads.size < @finder.match_count() { return }
+
+  var order = List.filled_by(@loads.size, rank => Size(rank))
+  order.sort_by(rank => (grade(@loads[rank]), entry_at(@finder, rank).line))
+  if @rank_to_select is some(rank) {
+    @selected = order.find(rank) else panic("every rank is listed")
+  }
+
+  @order = Frozen.of(order)
+}
+
+fn entry_at(finder: Finder, rank: Size) -> read Entry {
+  finder.at(rank) else panic("the rank is below the count")
+}
+
+fn rate(entry: Entry, conditions: Conditions) -> MostLoad? {
+  :accepted(unit) = entry.reading else return none
+  most_load.find(unit, conditions)
+}
+
+// Refused units come first, then those with no most load, and then the lowest percent.
+fn grade(most: MostLoad?) -> Int {
+  rated = most else return 0
+  rated.percent else 1
+}

@@ -1,0 +1,99 @@
+import ./overload { Overload }
+import ./samples { demo, header, plausible_unit, row }
+import ./study { Study }
+
+fn finish(edit ratings: Ratings) {
+  while not ratings.is_finished() { ratings.rate_next() }
+}
+
+fn rated(file: Str, overload: Overload) -> Ratings {
+  var ratings = Ratings(Finder(fleet.parse(file)), overload.conditions())
+  finish(edit ratings)
+  ratings
+}
+
+fn summary(ratings: Ratings) -> List<Text> {
+  List.filled_by(ratings.row_count(), position => {
+    listed = ratings.at(position)
+    most = listed.most else return "{listed.entry.serial} refused"
+    "{listed.entry.serial} {most.percent_text()} {most.limited_by?.words else ""}"
+  })
+}
+
+test "the demo is listed from the refused unit up to the highest percent" {
+  expect summary(rated(demo, Overload {})) == [
+    "SI-49003 refused",
+    "HY-61544 115 % hot spot",
+    "WE-20418 121 % hot spot",
+    "MF-1 123 % hot spot",
+    "WE-20417 124 % hot spot",
+    "SI-48820 124 % hot spot",
+    "GE-80266 124 %* hot spot",
+    "WE-31009 127 % hot spot",
+    "WE-31010 127 % hot spot",
+    "GE-77310 129 % hot spot",
+    "MC-00931 129 % hot spot",
+    "PR-12077 129 % hot spot",
+    "AB-55102 132 % hot spot",
+  ]
+}
+
+test "none comes between the refused and the lowest percent" {
+  file =
+    header + row("Elm", "A", "") + row("Elm", "B", "").replace("140", "80") + row("Elm", "C", "fan")
+  expect summary(rated(file, Overload {})) == ["C refused", "B none hot spot", "A 136 % hot spot"]
+}
+
+test "it's reworked for other conditions, and not for another level, with the same unit selected" {
+  var ratings = rated(demo, Overload {})
+  ratings.select(1)
+  ratings.rework(Overload { level: 115 }.conditions())
+  expect ratings.is_finished()
+
+  ratings.rework(Overload { ambient: 45, life_budget: 24 }.conditions())
+  expect ratings.done_count() == 0 and ratings.row_count() == 0
+  finish(edit ratings)
+  expect summary(ratings)[..4]
+    == ["SI-49003 refused", "MF-1 104 % life", "HY-61544 109 % hot spot", "SI-48820 113 % life"]
+  expect ratings.at(ratings.selected).entry.serial == "HY-61544"
+}
+
+// With so few names and units, many rows are alike but for their lines, and the search reorders
+// them.
+data Sample { station: Few, serial: Few, unit: Few? }
+type Few = Int where 0 <= it <= 2
+type Samples = List<Sample> where it.size <= 12
+
+test "each match is listed once, in order, with the most load of its own study" (
+  samples: Samples,
+  typed: Few?,
+  seed: u32,
+  overload: Overload,
+) {
+  var finder = Finder(List.filled_by(samples.size, index => Entry {
+    line: index + 2,
+    station: "Sub {samples[index].station}",
+    serial: "{samples[index].serial}",
+    reading: if samples[index].unit is some(n) {
+      :accepted(plausible_unit(u64(seed) + u64(n)))
+    } else {
+      :refused("why")
+    },
+  }))
+
+  if typed is some(digit) { finder.search("{digit}") }
+  var expected = List<(Int, Int, MostLoad?)>()
+  for index, sample in samples {
+    if typed is some(digit) and sample.station != digit and sample.serial != digit { continue }
+    most = sample.unit.map(n => Study(plausible_unit(u64(seed) + u64(n)), overload).most_load)
+    expected.push((if most is some(load) { load.percent else 99 } else { -1 }, index + 2, most))
+  }
+
+  expected.sort_by(((percent, line, _)) => (percent, line))
+  var ratings = Ratings(finder, overload.conditions())
+  finish(edit ratings)
+  expect ratings.row_count() == expected.size
+  for position, (_, line, most) in expected {
+    expect ratings.at(position).entry.line == line and ratings.at(position).most == most
+  }
+}
