@@ -2,10 +2,16 @@
 import ./finder { Finder }
 import ./fleet { Entry }
 import ./overload { Overload }
+import ./ratings { Ratings }
 import ./study { Refusal, Study }
 
-// `overload` is what the next unit to be opened starts with.
-pub type App { pub finder: Finder, pub open: OpenUnit? = none, overload: Overload = Overload {} }
+// `overload` is what the next unit to be opened starts with. An open unit covers the table.
+pub type App {
+  pub finder: Finder,
+  pub ratings: Ratings? = none,
+  pub open: OpenUnit? = none,
+  overload: Overload = Overload {},
+}
 
 pub type OpenUnit {
   pub readonly station: Text,
@@ -38,12 +44,33 @@ pub fn App.open_selected(edit self) {
   }
 }
 
+// Starts a table of the matches, unless there are none.
+pub fn App.rate_matches(edit self) {
+  if @finder.match_count() > 0 { @ratings = Ratings(@finder, @overload.conditions()) }
+}
+
+// Opens the table's selected unit at its most load. Does nothing if it was refused, or isn't listed
+// yet.
+pub fn App.open_rated(edit self) {
+  ratings = @ratings else return
+  if ratings.selected >= ratings.row_count() { return }
+  row = ratings.at(ratings.selected)
+  :accepted(unit) = row.entry.reading else return
+  overload = ratings.conditions.at(row.most?.percent else 100)
+  @open = OpenUnit {
+    station: row.entry.station,
+    serial: row.entry.serial,
+    study: Study(unit, overload),
+  }
+}
+
 pub fn App.close(edit self) {
   // The proposal carries over, and the fleet keeps nothing of the moved switching points.
   claim if old @open is some(closed) { @overload == closed.study.overload }
   claim @open is none and identical(@finder, old @finder)
 
   if @open.take() is some(closed) { @overload = closed.study.overload }
+  if edit @ratings is some(ratings) { ratings.rework(@overload.conditions()) }
 }
 
 pub fn OpenUnit.select(edit self, position: Size) {

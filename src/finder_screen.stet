@@ -29,7 +29,10 @@ pub fn show(edit app: App) {
     status(app.finder)
   })
 
-  ui.label("↑↓ choose   Enter open   Esc clear, or quit", style: ui.theme().muted)
+  ui.label(
+    "↑↓ choose   Enter open   Tab rate all matches   Esc clear, or quit",
+    style: ui.theme().muted,
+  )
   if ui.is_pressed(:escape) {
     if app.finder.typed.is_empty() { ui.quit() } else { app.finder.search("") }
   }
@@ -51,7 +54,7 @@ fn matches(edit finder: Finder) {
   finder.select(selected)
 }
 
-fn highlighted_name(finder: Finder, entry: Entry) {
+pub fn highlighted_name(finder: Finder, entry: Entry) {
   ranges = finder.matched_offsets(entry).map(start => {
     tui.StyledRange { start, end: start + 1, style: matched_style }
   })

@@ -41,6 +41,8 @@ pub fn Ratings.at(self, position: Size) -> Row {
   Row { entry: entry_at(@finder, rank), most: @loads[rank] }
 }
 
+pub fn Ratings.has_marks(self) -> Bool { @loads.any(most => most?.has_stage_off == true) }
+
 pub fn Ratings.select(edit self, position: Size) { @selected = position }
 
 pub fn Ratings.rate_next(edit self) {

@@ -11,7 +11,7 @@ import ./plot
 import ./study { Refusal, Setting, Study }
 import ./unit { Limit }
 
-const help = "↑↓ choose   ←→ change   Shift ←→ by 10   Esc find another   q quit"
+const arrow_help = "↑↓ choose   ←→ change   Shift ←→ by 10"
 const bold = Style { bold: true }
 const warning = Style { color: :yellow }
 const alarm = Style { color: :red, bold: true }
@@ -32,15 +32,17 @@ table explain(refusal: Refusal) -> Str {
   :out_of_order => "Not changed: each stage must switch on at a higher load than the one before."
 }
 
-pub fn show(edit open: OpenUnit) {
-  ui.with_size((columns, rows) => draw(edit open, columns, rows))
+pub fn show(edit open: OpenUnit, is_from_table: Bool) {
+  help =
+    "{arrow_help}   Esc {if is_from_table { "back to the table" } else { "find another" }}   q quit"
+  ui.with_size((columns, rows) => draw(edit open, help, columns, rows))
   if ui.is_pressed(:left) { open.adjust_selected(-1) }
   if ui.is_pressed(:right) { open.adjust_selected(1) }
   if ui.is_pressed(:left, mods: :shift) { open.adjust_selected(-10) }
   if ui.is_pressed(:right, mods: :shift) { open.adjust_selected(10) }
 }
 
-fn draw(edit open: OpenUnit, window_columns: Int, window_rows: Int) {
+fn draw(edit open: OpenUnit, help: Str, window_columns: Int, window_rows: Int) {
   title(open, window_columns)
   ui.canvas((edit frame) => plot.draw(edit frame, open.study))
   most_load_line(open.study, window_columns)

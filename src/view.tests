@@ -9,7 +9,7 @@ import ./most_load { MostLoad }
 import ./overload { Overload }
 import ./plot
 import ./samples {
-  header, maple_flats, pine_gap, plausible_unit, rated_stages, row, three_stages, unit_in,
+  demo, header, maple_flats, pine_gap, plausible_unit, rated_stages, row, three_stages, unit_in,
 }
 import ./study { Study }
 import ./unit { Unit }
@@ -685,4 +685,119 @@ test "so is the loss of life of a whole day just under the highest limit" {
   file = header + "Elm,1,40,90,41.7,4.5,0.8,6,250,0.8,1,\n"
   expect_nothing_cut_short(unit_in(file), 0)
   expect result_after(file, "").starts_with("Allowed: at least 24 h Hot spot 24")
+}
+
+fn viewer_of(file: Str) -> Viewer {
+  Viewer { app: App.new(fleet.parse(file)), session: ui.Session.new((80, 24)) }
+}
+
+// Returns the table's lines between its headings and the rule below, however they're spaced.
+fn table_of(screen: Frame) -> List<Text> {
+  lines = screen.text().lines().map(line => line.replace("│", " ").words().list().join(" "))
+  top = lines.find("Station and serial Most load MVA Limited by Line") else return []
+  bottom = lines.find_last_where(line => line.starts_with("──")) else panic("there's no rule")
+  lines[top + 1..bottom].filter(line => not line.is_empty())
+}
+
+test "Tab lists every match with its most load, and all of the demo fits at 80 by 24" {
+  var viewer = viewer_of(demo)
+  screen = viewer.press("\t")
+  expect table_of(screen) == [
+    "Willow Bend SI-49003 refused 14",
+    "stage 2: its switching load must be above stage 1's",
+    "Granite Falls HY-61544 115 % 345.0 hot spot 8",
+    "Alder Creek WE-20418 121 % 48.4 hot spot 3",
+    "Maple Flats MF-1 123 % 49.2 hot spot 11",
+    "Alder Creek WE-20417 124 % 49.6 hot spot 2",
+    "Elm Street SI-48820 124 % 74.4 hot spot 7",
+    "Oak Ridge GE-80266 124 %* 93.0 hot spot 12",
+    "Harbor North WE-31009 127 % 63.5 hot spot 9",
+    "Harbor South WE-31010 127 % 63.5 hot spot 10",
+    "Birch Hollow GE-77310 129 % 32.3 hot spot 4",
+    "Dry Fork MC-00931 129 % 12.9 hot spot 6",
+    "Peñasco PR-12077 129 % 25.8 hot spot 13",
+    "Cedar Point AB-55102 132 % 246.8 hot spot 5",
+  ]
+  expect says(
+    screen.text(),
+    "35 °C, 70 % before, a climb of 30 min, no life budget, needed for 4:00",
+  )
+  expect says(screen.text(), "13 units * a stage is off, may run hotter")
+}
+
+test "Enter opens a unit at its most load, and Esc returns to the table, reworked if need be" {
+  var viewer = viewer_of(demo)
+  before = viewer.press("\t{down}").text()
+  opened = viewer.press("\r").text()
+  expect says(opened, "HY-61544")
+    and says(opened, "Overload 115 %")
+    and says(opened, "Allowed: 5:10:24")
+  expect says(opened, "Esc back to the table")
+
+  // Neither the level nor a moved stage is part of the table's proposal.
+  expect viewer.press("{down}{right}{to_first_stage}{shift_right}{escape}").text() == before
+
+  screen =
+    viewer.press("\r{shift_right}{to_budget}{shift_right.repeat(2)}{right.repeat(4)}{escape}")
+  expect table_of(screen)[2..5] == [
+    "Maple Flats MF-1 104 % 41.6 life 11",
+    "Granite Falls HY-61544 109 % 327.0 hot spot 8",
+    "Elm Street SI-48820 113 % 67.8 life 7",
+  ]
+  expect says(
+    screen.text(),
+    "45 °C, 70 % before, a climb of 30 min, life budget 24 h, needed for 4:00",
+  )
+  expect ui.highlighted_text(screen).contains("HY-61544")
+}
+
+test "a unit with no most load opens at 100 %, and a refused one doesn't open" {
+  var viewer = viewer_of(header + row("Elm", "1", "").replace("140", "80") + row("Ash", "2", "fan"))
+  screen = viewer.press("\t\r")
+  expect table_of(screen).last() == "Elm 1 none hot spot 2"
+    and not says(screen.text(), "may run hotter")
+  expect says(viewer.press("{down}\r").text(), "Overload 100 %")
+}
+
+test "Esc leaves the table for the search as it was, and so does / from a unit" {
+  var viewer = viewer_of(demo)
+  before = viewer.press("harbor{down}")
+  expect table_of(viewer.press("\t")).size == 2
+  expect viewer.press(each(escape, "\r/")).runs() == before.runs()
+}
+
+test "Tab does nothing with no match" {
+  expect screen_after("zzz\t") == screen_after("zzz")
+  expect screen_after("zzz\tz") == screen_after("zzzz")
+}
+
+test "the table has the current proposal and the file's stages" {
+  var viewer = Viewer()
+  keys = "alder\r{to_pump}{shift_right.repeat(3)}{up.repeat(5)}{shift_right.repeat(33)}{escape}"
+  _ = viewer.press(keys)
+  screen = viewer.press("\t")
+  expect table_of(screen) == ["Alder Creek WE-20417 133 % 53.2 hot spot 2"]
+  expect says(screen.text().replace("│", ""), "needed for 4:00 (climb is 6:00)")
+}
+
+test "nothing limits a unit at 300 %, and a long name leaves every figure whole" {
+  var viewer =
+    viewer_of(header + "{"Elm ".repeat(30)},T-7777777777777777,1000,1,1,4.5,0.8,6,140,0.8,180,\n")
+  expect table_of(viewer.press("\t"))[0].ends_with("… T-7777777777777777 300 % 3000.0 2")
+}
+
+test "a long table shows how many are done, lists nothing until then, and can be left meanwhile" {
+  var viewer = viewer_of(header + row("Elm", "1", "fan").repeat(249) + row("Ash", "2", ""))
+  screen = viewer.press("\t\r")
+  expect says(screen.text(), "100 of 250 done") and table_of(screen).is_empty()
+  viewer.session.advance(1ms)
+  expect says(viewer.press("").text(), "200 of 250 done")
+  if each(true, false) {
+    expect says(viewer.press(escape).text(), "Find a transformer")
+  } else {
+    viewer.session.advance(1ms)
+    expect says(viewer.press("").text(), "250 units")
+  }
+
+  expect viewer.session.next_timeout() is none
 }

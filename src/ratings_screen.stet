@@ -1,0 +1,102 @@
+// The third screen: the most load of every unit that the search matched.
+import extra/term_ui as ui
+import extra/tui { Style }
+import ./finder { Finder }
+import ./finder_screen
+import ./most_load
+import ./overload { Conditions, short_clock }
+import ./ratings { Ratings, Row }
+
+const help = "↑↓ choose   Enter open   Esc back   q quit"
+const warning = Style { color: :yellow }
+const refused_style = Style { color: :red }
+
+// Keys are read between slices of the work, so a slice ends after this long, or this many units.
+const slice_time = 30ms
+const slice_units = 100
+
+pub fn work(edit ratings: Ratings) {
+  start = Clock.monotonic()
+  for _ in 0..slice_units {
+    if ratings.is_finished() or Clock.monotonic() - start >= slice_time { return }
+    ratings.rate_next()
+  }
+}
+
+pub fn show(edit ratings: Ratings) {
+  if not ratings.is_finished() and ui.every("work", 1ms) { work(edit ratings) }
+  ui.panel("Ratings, with the file's stages", height: :fill, padding: (1, 0), () => {
+    ui.text(proposal_text(ratings.conditions))
+    ui.separator()
+    if ratings.is_finished() { rows(edit ratings) } else { progress(ratings) }
+  })
+
+  ui.label(help, style: ui.theme().muted)
+}
+
+fn proposal_text(conditions: Conditions) -> Text {
+  (minutes, climb) = (15 * conditions.needed_quarters, conditions.ramp_minutes)
+  instead = if climb > minutes { " (climb is {short_clock(climb)})" } else { "" }
+  budget = if conditions.life_budget == 0 {
+    "no life budget"
+  } else {
+    "life budget {conditions.life_budget} h"
+  }
+
+  "{conditions.ambient} °C, {conditions.load_before} % before, a climb of {climb} min, {budget}, "
+    + "needed for {short_clock(minutes)}{instead}"
+}
+
+fn progress(ratings: Ratings) {
+  (done, total) = (ratings.done_count(), ratings.finder.match_count())
+  ui.label("{done.with_commas()} of {total.with_commas()} done")
+  ui.progress_bar(done, total)
+}
+
+fn rows(edit ratings: Ratings) {
+  ui.with_size((columns, _) => {
+    // The last column is the scrollbar's, and is kept for it so that the headings line up.
+    width = Size(max(columns - 1, 0))
+    ui.row(width: :fixed(width), style: Style { bold: true }, () => {
+      ui.label("Station and serial", width: :fill)
+      ui.label(cells("Most load", "MVA", "Limited by", "Line"))
+    })
+
+    selected = ui.list("ratings", ratings.row_count(), ratings.selected, position => {
+      show_row(ratings.finder, ratings.at(position), width)
+    })
+
+    ratings.select(selected)
+  })
+
+  ui.separator()
+  ui.row(gap: 2, () => {
+    count = ratings.row_count()
+    ui.label("{count.with_commas()} {if count == 1 { "unit" } else { "units" }}")
+    if ratings.has_marks() { ui.label(most_load.mark_explanation, style: warning) }
+  })
+}
+
+fn show_row(finder: Finder, row: Row, width: Size) {
+  (percent, mva, cause) = match (row.entry.reading, row.most) {
+    (:accepted(unit), some(most)) => (
+      most.percent_text() + (if most.has_stage_off { "" } else { " " }),
+      most.percent.map(level => unit.mva_text(level)) else "",
+      most.limited_by?.words else "",
+    )
+    else => ("refused ", "", "")
+  }
+
+  ui.row(width: :fixed(width), () => {
+    finder_screen.highlighted_name(finder, row.entry)
+    ui.label(cells(percent, mva, cause, "{row.entry.line}"))
+  })
+
+  if row.entry.reading is :refused(reason) {
+    ui.column(padding: (2, 0), () => ui.text(reason, style: refused_style))
+  }
+}
+
+fn cells(percent: Str, mva: Str, cause: Str, line: Str) -> Text {
+  " {percent.pad_start(9)} {mva.pad_start(7)}  {cause.pad_end(10)} {line.pad_start(6)}"
+}
