@@ -13,7 +13,10 @@ pub type Ratings {
   order: Frozen<List<Size>>,       // the ranks as they're listed, or empty until all are done
   pub readonly selected: Size = 0,
   rank_to_select: Size? = none,
+  pub last_save: Save? = none,
 }
+
+pub type Save = saved(name: Text) | failed(reason: Text)
 
 // `most` is none if the entry was refused.
 pub data Row { entry: read Entry, most: MostLoad? }

@@ -5,10 +5,13 @@ import ./finder { Finder }
 import ./finder_screen
 import ./most_load
 import ./overload { Conditions, short_clock }
-import ./ratings { Ratings, Row }
+import ./ratings { Ratings, Row, Save }
+import ./ratings_file
 
-const help = "↑↓ choose   Enter open   Esc back   q quit"
+const help = "↑↓ choose   Enter open   s save   Esc back   q quit"
 const warning = Style { color: :yellow }
+const saved_style = Style { color: :green }
+const alarm = Style { color: :red, bold: true }
 const refused_style = Style { color: :red }
 
 // Keys are read between slices of the work, so a slice ends after this long, or this many units.
@@ -31,7 +34,20 @@ pub fn show(edit ratings: Ratings) {
     if ratings.is_finished() { rows(edit ratings) } else { progress(ratings) }
   })
 
+  match ratings.last_save {
+    some(:saved(name)) => ui.text("Saved as {name}", style: saved_style)
+    some(:failed(reason)) => ui.text("Not saved: {reason}", style: alarm)
+    none => {}
+  }
+
   ui.label(help, style: ui.theme().muted)
+  if ui.is_pressed(:char('s')) { ratings.last_save = save(ratings) }
+}
+
+fn save(ratings: Ratings) -> Save {
+  if not ratings.is_finished() { return :failed("press s again once the table is finished.") }
+  name = ratings_file.save(ratings) catch e { return :failed(e.unquoted()) }
+  :saved(name)
 }
 
 fn proposal_text(conditions: Conditions) -> Text {

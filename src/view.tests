@@ -1,5 +1,7 @@
 // A Session runs the view with no terminal.
+import io
 import random
+import system { FakeDisk }
 import extra/term_ui as ui
 import extra/tui { Frame }
 import ./allowance { Allowance }
@@ -13,6 +15,8 @@ import ./samples {
 }
 import ./study { Study }
 import ./unit { Unit }
+
+with Fs, Disk, FileInfo, FileControl = FakeDisk.new()
 
 const up = "\x1b[A"
 const down = "\x1b[B"
@@ -800,4 +804,33 @@ test "a long table shows how many are done, lists nothing until then, and can be
   }
 
   expect viewer.session.next_timeout() is none
+}
+
+test "s saves the table under a new name each time, and says which" {
+  var viewer = viewer_of(demo)
+  _ = viewer.press("\r{shift_right}{to_budget}{shift_right.repeat(2)}{right.repeat(4)}{escape}")
+  expect says(viewer.press("alder\ts").text(), "Saved as ratings.csv")
+  expect says(viewer.press("s").text(), "Saved as ratings-2.csv")
+  expect io.read_text(each("ratings.csv", "ratings-2.csv")).lines()[1..] == [
+    "Alder Creek,WE-20418,3,114,45.6,life,a stage stays off,45,70,30,240,24",
+    "Alder Creek,WE-20417,2,117,46.8,life,a stage stays off,45,70,30,240,24",
+  ]
+
+  // A reworked table hasn't been saved.
+  expect not says(viewer.press("\r{right}{escape}").text(), "Saved")
+}
+
+test "a save that fails says why, and the table stays open" {
+  Fs.denied = ["."]
+  var viewer = viewer_of(demo)
+  screen = viewer.press("\ts")
+  expect says(screen.text(), "Not saved: ratings.csv: access is denied")
+  expect table_of(screen).size == 14 and Fs.files.is_empty()
+}
+
+test "an unfinished table isn't saved" {
+  var viewer = viewer_of(header + row("Elm", "1", "fan").repeat(150))
+  expect says(viewer.press("\ts").text(), "Not saved: press s again once the table is finished.")
+  viewer.session.advance(1ms)
+  expect says(viewer.press("").text(), "150 units") and Fs.files.is_empty()
 }

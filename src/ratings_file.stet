@@ -1,0 +1,65 @@
+// Saves a finished table as CSV in the current folder.
+import csv
+import io
+import ./ratings { Ratings, Row }
+import ./overload { Conditions }
+
+const header = "station,serial,line,most_percent,most_mva,limited_by,note,"
+  + "ambient,load_before,climb_minutes,needed_minutes,life_budget\n"
+
+// How long the screen waits for another program that's saving under the same name.
+const longest_wait = 1s
+
+// Returns the name that it took, which is the first that's free.
+pub fn save(ratings: Ratings) -> Text {
+  require ratings.is_finished()
+
+  contents = text(ratings)
+  var number = 0
+  loop {
+    number += 1
+    path: Path = if number == 1 { "ratings.csv" } else { "ratings-{number}.csv" }
+    io.save_new(path, contents, wait: longest_wait) catch io.Error { reason: :exists, .. } {
+      continue
+    }
+
+    return path.display().trim_prefix("./")
+  }
+}
+
+fn text(ratings: Ratings) -> Text {
+  var out: Text = header
+  for position in 0..ratings.row_count() {
+    cells = unit_cells(ratings.at(position)) + proposal_cells(ratings.conditions)
+    csv.add_exact_row(edit out, cells, ',', line_ending: :lf)
+  }
+
+  out
+}
+
+fn unit_cells(row: Row) -> List<Text> {
+  entry = row.entry
+  name: List<Text> = [entry.station, entry.serial, "{entry.line}"]
+  match entry.reading {
+    :refused(reason) => name + ["", "", "", "refused: {reason}"]
+    :accepted(unit) => {
+      most = row.most else panic("every accepted unit is rated")
+      name + [
+        most.percent.map(percent => "{percent}") else "",
+        most.percent.map(percent => unit.mva_text(percent)) else "",
+        most.limited_by?.words else "",
+        if most.has_stage_off { "a stage stays off" } else { "" },
+      ]
+    }
+  }
+}
+
+fn proposal_cells(conditions: Conditions) -> List<Text> {
+  [
+    "{conditions.ambient}",
+    "{conditions.load_before}",
+    "{conditions.ramp_minutes}",
+    "{15 * conditions.needed_quarters}",
+    if conditions.life_budget == 0 { "" } else { "{conditions.life_budget}" },
+  ]
+}
