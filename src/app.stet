@@ -46,6 +46,14 @@ pub fn App.open_selected(edit self) {
 
 // Starts a table of the matches, unless there are none.
 pub fn App.rate_matches(edit self) {
+  claim if @finder.match_count() > 0 {
+    @ratings is some(started)
+      and identical(started.finder, @finder)
+      and started.conditions == @overload.conditions()
+  } else {
+    identical(@ratings, old @ratings)
+  }
+
   if @finder.match_count() > 0 { @ratings = Ratings(@finder, @overload.conditions()) }
 }
 
@@ -68,6 +76,9 @@ pub fn App.close(edit self) {
   // The proposal carries over, and the fleet keeps nothing of the moved switching points.
   claim if old @open is some(closed) { @overload == closed.study.overload }
   claim @open is none and identical(@finder, old @finder)
+
+  // The table that this uncovers is never for an earlier proposal.
+  claim if @ratings is some(shown) { shown.conditions == @overload.conditions() }
 
   if @open.take() is some(closed) { @overload = closed.study.overload }
   if edit @ratings is some(ratings) { ratings.rework(@overload.conditions()) }

@@ -3,6 +3,7 @@ import ./allowance { Allowance, Cause }
 import ./ceiling
 import ./curve { Curve }
 import ./overload { Conditions, Level }
+import ./study { Outcome }
 import ./unit { Unit }
 
 pub data MostLoad {
@@ -11,10 +12,34 @@ pub data MostLoad {
   has_stage_off: Bool,  // a stage with no rise of its own stays off at `percent`
 }
 
+// This covers the needed time, and the whole of the climb.
+spec fn is_enough(allowed: Allowance, conditions: Conditions) -> Bool {
+  allowed.seconds() >= 900 * conditions.needed_quarters
+    and allowed.seconds() >= 60 * conditions.ramp_minutes
+}
+
 // Tries every percent in turn. One that falls short can lie below one that doesn't, since a heavier
 // load starts more stages, and sooner.
 pub fn find(unit: Unit, conditions: Conditions) -> MostLoad {
-  for level in 100..=300 {
+  spec most = result.percent else 99
+
+  // Every percent up to it is allowed long enough, unless the quick bound is wrong.
+  claim every level in 100..=most {
+    ceiling.clears(unit, conditions.at(level), conditions.needed_seconds())
+      or is_enough(Outcome.new(unit, conditions.at(level)).allowance, conditions)
+  }
+
+  // The next, if there is one, isn't.
+  claim most == 300
+    or not is_enough(Outcome.new(unit, conditions.at(most + 1)).allowance, conditions)
+  claim (result.limited_by is none) == (most == 300)
+
+  for level in 100..301 {
+    invariant every lower in 100..level {
+      ceiling.clears(unit, conditions.at(lower), conditions.needed_seconds())
+        or is_enough(Outcome.new(unit, conditions.at(lower)).allowance, conditions)
+    }
+
     if ceiling.clears(unit, conditions.at(level), conditions.needed_seconds()) { continue }
     cause = shortfall(unit, conditions, level) else continue
     return MostLoad(unit, conditions, Level.of(level - 1), cause)
@@ -35,6 +60,8 @@ fn MostLoad.new(
 
 // Returns what ends this load before the needed time, if anything does.
 fn shortfall(unit: Unit, conditions: Conditions, level: Level) -> Cause? {
+  claim (result is none) == is_enough(Outcome.new(unit, conditions.at(level)).allowance, conditions)
+
   curve = Curve(unit, conditions.at(level))
   allowed = allowance.find(curve, conditions.ambient, unit, conditions.life_budget)
   if allowed.seconds() >= conditions.needed_seconds() { return none }

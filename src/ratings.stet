@@ -15,6 +15,16 @@ pub type Ratings {
   rank_to_select: Size? = none,
   pub last_save: Save? = none,
 }
+  // Each load is its own unit's, under these conditions.
+  claim @loads.size <= @finder.match_count()
+  claim every rank, most in @loads.value { most == rate(entry_at(@finder, rank), @conditions) }
+
+  // A finished table lists each match exactly once.
+  claim if @loads.size == @finder.match_count() {
+    is_permutation(@order.value, ranks(@loads.size))
+  } else {
+    @order.size == 0
+  }
 
 pub type Save = saved(name: Text) | failed(reason: Text)
 
@@ -22,11 +32,15 @@ pub type Save = saved(name: Text) | failed(reason: Text)
 pub data Row { entry: read Entry, most: MostLoad? }
 
 pub fn Ratings.new(take finder: Finder, conditions: Conditions) -> Ratings {
+  claim identical(result.finder, old finder) and result.conditions == conditions
+
   Ratings { finder, conditions, loads: Frozen.of([]), order: Frozen.of([]) }
 }
 
 // Starts again if these aren't the table's conditions. The same unit will be selected.
 pub fn Ratings.rework(edit self, conditions: Conditions) {
+  claim @conditions == conditions and identical(@finder, old @finder)
+
   if conditions == @conditions { return }
   self = Ratings { ..Ratings(@finder, conditions), rank_to_select: @order.get(@selected) }
 }
@@ -39,6 +53,9 @@ pub fn Ratings.row_count(self) -> Size { @order.size }
 
 pub fn Ratings.at(self, position: Size) -> Row {
   require position < @row_count()
+
+  claim result.most == rate(result.entry, @conditions)
+  claim @finder.at(@order[position]) is some(entry) and identical(result.entry, entry)
 
   rank = @order[position]
   Row { entry: entry_at(@finder, rank), most: @loads[rank] }
@@ -55,7 +72,7 @@ pub fn Ratings.rate_next(edit self) {
   @loads.edit_value(loads => loads.push(most))
   if @loads.size < @finder.match_count() { return }
 
-  var order = List.filled_by(@loads.size, rank => Size(rank))
+  var order = ranks(@loads.size)
   order.sort_by(rank => (grade(@loads[rank]), entry_at(@finder, rank).line))
   if @rank_to_select is some(rank) {
     @selected = order.find(rank) else panic("every rank is listed")
@@ -64,11 +81,24 @@ pub fn Ratings.rate_next(edit self) {
   @order = Frozen.of(order)
 }
 
+fn ranks(count: Size) -> List<Size> {
+  claim result.size == count and every index, rank in result { rank == index }
+
+  List.filled_by(count, rank => Size(rank))
+}
+
 fn entry_at(finder: Finder, rank: Size) -> read Entry {
   finder.at(rank) else panic("the rank is below the count")
 }
 
 fn rate(entry: Entry, conditions: Conditions) -> MostLoad? {
+  // This is what Study's claims say that its most load is.
+  claim if entry.reading is :accepted(unit) {
+    result == most_load.find(unit, conditions)
+  } else {
+    result is none
+  }
+
   :accepted(unit) = entry.reading else return none
   most_load.find(unit, conditions)
 }

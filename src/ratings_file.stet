@@ -14,6 +14,9 @@ const longest_wait = 1s
 pub fn save(ratings: Ratings) -> Text {
   require ratings.is_finished()
 
+  // It can't replace a file or leave part of one, since `save_new` is all that it calls.
+  claim never uses files except [io.save_new]
+
   contents = text(ratings)
   var number = 0
   loop {

@@ -32,6 +32,8 @@ pub fn Outcome.new(unit: Unit, overload: Overload) -> Outcome {
 
   // The curve is this unit's under this overload, and the aging is counted to the allowed duration.
   claim identical(result.curve, Curve(unit, overload))
+  claim result.allowance
+    == allowance.find(result.curve, overload.ambient, unit, overload.life_budget)
   claim identical(
     result.hours_of_life,
     allowance.hours_of_life(result.curve, overload.ambient, result.allowance.seconds()),
