@@ -27,6 +27,32 @@ fn save_fleet() {
   io.save("fleet.csv", text)
 }
 
+// The whole fleet would take over a minute, so Esc has to cut that short. The proposal is at 50 °C.
+fn rate_fleet(terminal: net.Conn, edit screen: tui.Pane) {
+  terminal.add("\t".bytes)
+  wait_for(terminal, edit screen, " of 100,001 done")
+  terminal.add("\x1b".bytes)
+  wait_for(terminal, edit screen, "100,001 of 100,001 match, 1 refused")
+
+  terminal.add("we-0427".bytes)
+  wait_for(terminal, edit screen, "856 of 100,001 match")
+  terminal.add("\t".bytes)
+  wait_for(terminal, edit screen, "856 units")
+  for name in ["ratings.csv", "ratings-2.csv"] {
+    terminal.add("s".bytes)
+    wait_for(terminal, edit screen, "Saved as {name}")
+    rows = io.read_text("./{name}")
+      .lines()
+      .count(line => line.ends_with(",116,46.4,hot spot,a stage stays off,50,70,30,240,"))
+    if rows != 856 { panic("{name} has {rows} of the rows") }
+  }
+
+  terminal.add("\x1b".bytes)
+  wait_for(terminal, edit screen, "856 of 100,001 match")
+  terminal.add("\x1b".bytes)
+  wait_for(terminal, edit screen, "100,001 of 100,001 match, 1 refused")
+}
+
 fn main() {
   save_fleet()
   program = settings.program("PROGRAM") else panic("PROGRAM isn't set")
@@ -60,6 +86,7 @@ fn main() {
   wait_for(terminal, edit screen, " 1 of 100,001 match")
   terminal.add("\x1b".bytes)
   wait_for(terminal, edit screen, "100,001 of 100,001 match, 1 refused")
+  rate_fleet(terminal, edit screen)
   terminal.add("\x1b".bytes)
 
   // Read to the end, since it can't end while the terminal's buffer is full.
