@@ -1,6 +1,6 @@
 # Cooling Stage Allowance Viewer
 
-Shows how long a power transformer can carry an overload. Type parts of a station or a serial, pick the unit, and see its top-oil and hot-spot rises, when each fan and pump stage engages, the allowed duration and the loss of life. It uses the exponential model of IEEE C57.91, clause 7, at every second for 24 hours. The load climbs in a straight line from a steady earlier load. The loss of life stops at the allowed duration, so it leaves out the aging while the unit cools afterward.
+Shows how long a power transformer can carry an overload, and the most that it can carry for a needed time. Type parts of a station or a serial, pick the unit, and see its top-oil and hot-spot rises, when each fan and pump stage engages, the allowed duration and the loss of life. It uses the exponential model of IEEE C57.91, clause 7, at every second for 24 hours. The load climbs in a straight line from a steady earlier load. The loss of life stops at the allowed duration, so it leaves out the aging while the unit cools afterward.
 
     stet release -o out/allowance
     out/allowance demo/fleet.csv
@@ -10,33 +10,73 @@ Type `alder` and press Enter:
 ```text
  Alder Creek  WE-20417  40 MVA
 Rise K  ⠒⠒ hot spot  ⠒⠒ top oil  ⠂⠂ limit  ┊ stage on                      °C
-     │  ┊    ┊   ┊                                   ┃                   │
- 120 ┤  ┊    ┊   ┊                                   ┃               ⢀⣀⣀⣀├ 155
-     │⠂⠂⠂⠂⠂⠂⠂⠂⠂⠂⠂⠂⠂⠂⠂⠂⠂⠂⠂⠂⠂⠂⠂⠂⠂⠂⠂⠂⠂⠂⠂⠂⠂⠂⠂⣂⣂⣂⣂⣂⣂⡦⠦⠦⠦⠦⠦┃⠒⠒⠒⠒⠒⠒⠒⠋⠋⠋⠋⠋⠋⠋⠋⠋⠂⠂⠂│
-  90 ┤  ┊    ┊   ┊       ⢀⣀⣀⣠⠤⠤⠤⠖⠒⠒⠒⠋⠉⠉⠉⠉⠁           ┃                   ├ 125
-     │  ┊    ┊   ┊ ⢀⣀⡤⠴⠚⠉⠉                           ┃          ⢀⣀⣀⣀⣀⣀⣀⣀⣀│
-  60 ┤  ┊   ⣀⣀⣠⠤⠴⠒⠋⠉                  ⣀⣀⣀⣀⣀⣠⠤⠤⠤⠤⠤⠴⠒⠒⠒┃⠒⠒⠚⠉⠉⠉⠉⠉⠉⠉⠉        ├ 95
-     │⠒⠒⠒⠚⠉⠉⠁┊   ┊   ⣀⣀⣀⣀⡤⠤⠤⠤⠖⠒⠒⠒⠚⠉⠉⠉⠉⠁              ┃                   │
-  30 ┤⠒⠒⠒⠒⠒⠒⠒⠒⠒⠋⠉⠉⠉⠉⠉⠁                               ┃                   ├ 65
+ 120 ┤  ┊    ┊   ┊                                   ┃         ⢀⣀⣀⣀⣀⣀⣀⣀⣀⣀├ 155
+     │⠁⠁⠁⠁⠁⠁⠁⠁⠁⠁⠁⠁⠁⠁⠁⠁⠁⠁⠁⠁⠁⠁⠁⠁⠁⠁⣁⣁⣁⣁⣁⣁⡥⠥⠥⠥⠥⠥⠥⠗⠓⠓⠓⠓⠓⠓⠓┃⠉⠉⠉⠉⠉⠉⠉⠉⠉⠉⠁⠁⠁⠁⠁⠁⠁⠁⠁│
+  80 ┤  ┊    ┊   ┊  ⢀⣀⣠⠤⠴⠒⠒⠚⠉⠉⠉⠉⠁                    ┃                ⢀⣀⣀├ 115
+     │  ┊ ⢀⣀⣀⣀⠤⠤⠴⠒⠚⠉⠉              ⣀⣀⣀⣀⣀⣀⣠⠤⠤⠤⠤⠤⠤⠤⠴⠒⠒⠒┃⠒⠒⠒⠒⠒⠋⠉⠉⠉⠉⠉⠉⠉⠉⠉⠉⠉  │
+  40 ┤⣉⣉⣉⣉⣉⣀⣀⣀⣀⣀⣀⣀⡤⠤⠤⠤⠤⠴⠒⠒⠒⠒⠒⠋⠉⠉⠉⠉⠉⠁                 ┃                   ├ 75
      │  ┊    ┊   ┊                                   ┃                   │
    0 ┤  ┊    ┊   ┊                   allowed 1:25:57 ┃                   ├ 35
      └┬─1────2┬──3────┬───────┬────────┬───────┬───────┬────────┬───────┬┘ h:mm
      0:00    0:15    0:30    0:45     1:00    1:15    1:30     1:45    2:00
+ Most load: 124 %, 49.6 MVA
 ╭ Proposal ────────────────────────────────────────╮╭ Result ──────────────────╮
 │ Ambient                   35 °C                  ││ Allowed: 1:25:57         │
 │ Overload                  140 %  56.0 MVA        ││ Hot spot 140.0 of 140 °C │
 │ Load before                70 %  28.0 MVA        ││ Top oil 97.2 °C          │
 │ Load climbs for          30 min                  ││ Life lost: 0.0041 %      │
-│ Stage 1 fan                80 %  on at 0:04:18   ││ 7.3 h of normal life     │
+│ Life budget                none                  ││ 7.3 h of normal life     │
+│ Needed for                 4:00                  ││                          │
+│ Stage 1 fan                80 %  on at 0:04:18   ││                          │
 │ Stage 2 fan               100 %  on at 0:12:52   ││                          │
 │ Stage 3 pump              120 %  on at 0:21:26   ││                          │
 ╰──────────────────────────────────────────────────╯╰──────────────────────────╯
 ↑↓ choose   ←→ change   Shift ←→ by 10   Esc find another   q quit
 ```
 
-Up and Down choose a setting. Left and Right change it by 1, or by 10 with Shift. Esc or `/` goes back to the search, and `q` quits. The ambient can be from -60 to 60 °C, the overload from 100 to 300 %, the load before it from 0 to 100 %, and the climb from 0 to 720 minutes. The fleet file is never changed.
+Up and Down choose a setting. Left and Right change it by 1, or by 10 with Shift. Esc or `/` goes back to the search, and `q` quits. The ambient can be from -60 to 60 °C, the overload from 100 to 300 %, the load before it from 0 to 100 %, and the climb from 0 to 720 minutes. The fleet file is never changed. At 80 by 24, the settings scroll if a unit has more than five stages.
 
 In this model, less cooling can buy time. So whenever moved switching points allow longer than the file's own would at the same proposal, the result says so, as in "The file's stages allow only 5:32:57".
+
+## Heat-wave ratings
+**Life budget** is "none", or from 1 to 1,000 hours of normal life. The allowed duration then also ends at the last whole second when the life lost is within the budget, and the result reads as in "24.0 of 24 h of life". The plot, the other figures and the warning about the file's stages follow it. Like the loss of life, it leaves out the aging while the unit cools afterward.
+
+**Needed for** runs from 0:15 to 24:00, in steps of 15 minutes, or ten steps with Shift. It counts from the start of the climb. If the climb is longer, that's needed instead, so that no load is rated without being reached, and the setting says so, as in "climb is 6:00".
+
+**The most load** stands under the plot, whatever Overload is set to. It's the highest whole percent, up to 300, such that it and every whole percent from 100 up to it are allowed at least the needed time. It's "none" if 100 % falls short. A heavier load may be allowed longer because it starts a pump, but a real load may land lower, where the pump stays off. So needed for 24:00, MF-1 in the demo is rated 116 %, though 120 % is allowed all day.
+
+```text
+ Most load: 129 %*, 51.6 MVA (file's 124 %)  * a stage is off, may run hotter
+```
+
+It follows moved switching points, and if they raise it, the file's own shows beside it. A `*` marks a load at which a four-word stage stays off. The file doesn't say how much cooling is missing without that stage, so the unit may run hotter than the model does.
+
+### The table
+Tab on the search screen rates every match, at the current proposal and with the file's stages:
+
+```text
+Station and serial                     Most load     MVA  Limited by   Line
+Willow Bend  SI-49003                   refused                          14
+  stage 2: its switching load must be above stage 1's
+Granite Falls  HY-61544                   115 %    345.0  hot spot        8
+Alder Creek  WE-20418                     121 %     48.4  hot spot        3
+Maple Flats  MF-1                         123 %     49.2  hot spot       11
+Alder Creek  WE-20417                     124 %     49.6  hot spot        2
+Elm Street  SI-48820                      124 %     74.4  hot spot        7
+```
+
+"Limited by" is what ends the first percent that falls short: `hot spot`, `top oil` or `life`, and the first of those on a tie. It's blank at 300 %. Refused units come first, then "none", then the lowest percent, and ties go by line. A thousand units take about a second, or five with a 12-hour climb. Meanwhile it shows how many are done.
+
+Esc returns to the search, even before the table is finished. Enter opens the selected unit at its most load, or at 100 % for "none". Esc from there returns to the table, which is reworked if you've changed the ambient, the load before, the climb, the budget or the needed time.
+
+`s` saves a finished table, in its order, to `ratings.csv` in the current folder. It never replaces a file, but takes the first free of `ratings-2.csv`, `ratings-3.csv` and so on. The screen gives the name, or why it failed, and a failure leaves no partial file.
+
+```text
+station,serial,line,most_percent,most_mva,limited_by,note,ambient,load_before,climb_minutes,needed_minutes,life_budget
+Alder Creek,WE-20418,3,114,45.6,life,a stage stays off,45,70,30,240,24
+```
+
+Every row repeats the proposal, with a blank for no budget. The percent and MVA are blank for "none" or a refused unit. `note` is blank, `a stage stays off`, or `refused: ` and the reason.
 
 ## The fleet file
 It's CSV in UTF-8, with a header and a row for each unit. The columns may be in any order, and others are ignored. Every number in this table has to be above 0.
@@ -54,7 +94,7 @@ It's CSV in UTF-8, with a header and a row for each unit. The columns may be in 
 | `oil_exponent`, `oil_minutes` | The exponent n, from 0.6 to 1, and the oil's time constant, with every stage off |
 | `stages` | Blank, or a list such as `fan 80 0.9 150; pump 120 1.0 90` |
 
-The allowed duration is the last whole second before the hot spot or the top oil reaches its limit. With a limit on the oil, the result reads as in "Top oil 110.0 of 110 °C", and the plot draws that limit dashed, where the hot spot's is dotted.
+The allowed duration is the last whole second before the hot spot or the top oil reaches its limit, unless a life budget ends it sooner. With a limit on the oil, the result reads as in "Top oil 110.0 of 110 °C", and the plot draws that limit dashed, where the hot spot's is dotted.
 
 A stage is `fan` or `pump`, its switching load (0 to 300 % of nameplate, with up to two decimals), and the oil's exponent and time constant once it's on. It may have a fifth word, as in `fan 80 0.85 150 68`, which is the top-oil rise at nameplate load once it's on. That has to be above 0, and no higher than the rise that applies before it. A stage with four words keeps the rise before it, so it gets no credit for its cooling, and the result warns if it stays off. Maple Flats in the demo has a rise for each stage.
 
@@ -66,7 +106,11 @@ The file doesn't count a unit's stages. So if it's cut off just after a stage, n
 Each item ends with where its proof stops.
 - **The rises carry over when a stage switches,** also where it changes the rated rise. Every second starts from exactly the rises that the one before ended with, and moves them no more than that second's share of the way to where they're heading. That bound takes the rises to be from 0 to 2,000 K and the share from 0 to 1, which is only tested, as is the formula for a second's heating.
 - **A stage engages at the first whole second when the load reaches its switching load.** The constants that are looked up for any second, including the rated top-oil rise, are those of the last stage that's on by then. That the curve is heated with those constants, and so switches at that moment, is only tested.
-- **The allowed duration stops one second short of the first of the unit's own limits to be reached,** at the proposed ambient. Until then the hot spot is below its limit, and so is the top oil if it has one. It's zero if either starts that hot, and "at least 24 h" only if neither limit is reached in that time. This is about the temperatures as they're computed at each whole second, so it's only as right as the formula. Reading the limits from the file is only tested.
+- **The allowed duration stops one second short of the first of the unit's own limits to be reached, or of overspending the life budget,** at the proposed ambient. Until then the hot spot is below its limit, so is the top oil if it has one, and the life lost is within any budget. It's zero if either starts that hot, and "at least 24 h" only if none of the three happens in that time. This is about the temperatures as they're computed at each whole second, so it's only as right as the formulas for heating and aging. Reading the limits from the file is only tested.
+- **The percent after a most load isn't allowed the needed time,** and nor is 100 % if it's "none". Each percent from 100 up to it either is allowed that time in its own study, or was cleared by a quick upper bound on its temperatures and aging. Nearly all are cleared that way, and that the bound never clears a load that falls short is only tested. So are the mark, and which cause is named.
+- **A study's most load is always that of its unit and its current settings, whatever Overload is,** and it reports the file's exactly when its own is higher. Showing them is only tested.
+- **A finished table lists each match exactly once,** with the most load that a study of the file's unit gives under the table's proposal. That's the current proposal when the table starts, and whenever a unit is closed. The rows' order, which unit Enter opens, and what reaches the screen and the file are only tested.
+- **Saving touches files only by a library call that writes a whole new file or none.** That the call does so, and the choice of the name, are only tested.
 - **A study reports the file's duration exactly when its own is longer,** and that's what the unit as it was opened allows at the current proposal. Showing it as a warning on the screen is only tested.
 - **No stage that's read has a higher rated rise than the one before it,** and one with no rise of its own keeps that one. That a fifth word becomes the stage's rise, that the first stage is held to `top_oil_rise`, and that every good list is accepted, are only tested.
 - **A list of well-formed stages is accepted exactly when its switching loads strictly increase,** and they still do after one is moved. No accepted stage has an exponent outside its bounds. Reading the stages from the file's text is only tested.
@@ -78,9 +122,11 @@ Each item ends with where its proof stops.
 The range of each number in the fleet file, including every exponent's bounds, is checked as the file is read. The program isn't proved free of panics, so an index or a sum that the compiler can't prove safe is checked as it runs.
 
 ## What's only tested
-- The rises at every second, the allowed duration and the loss of life are compared with a separate integration of the model's equations, in src/model.tests. Both the unit and the overload are generated. The model comes from the same reading of the loading guide, and nothing is compared with a real transformer.
+- The rises at every second, the allowed duration with and without a budget, and the loss of life are compared with a separate integration of the model's equations, in src/model.tests. Both the unit and the overload are generated. The model comes from the same reading of the loading guide, and nothing is compared with a real transformer.
+- The most load of generated units is compared with a full study of every percent. The quick bound has to refuse one second more than is allowed, and a limit that's only just touched.
+- Generated tables are compared with each match's own study, and their files are read back. Saving is tried with names that are taken, a full or failing disk, and several saves at once.
 - Generated plots are read back from their cells, at sizes up to 400 by 80. The axes, every dot of the curves and the limits, each stage's line and number, and the allowed duration have to be where they belong.
-- After generated keys, every setting and figure on the screen, and the plot, have to match a fresh study of what was asked for, and each warning has to show just when it should. At 80 by 24 no figure or warning is cut short, and no smaller window that was tried shows a longer duration without the file's.
+- After generated keys, every setting and figure on the screen, and the plot, have to match a fresh study of what was asked for, and each warning has to show just when it should. At 80 by 24 no figure or warning is cut short, and the plot has at least 8 rows. No smaller window that was tried shows a longer duration or a higher most load without the file's.
 - Generated units read back from the fleet file unchanged, and generated stage lists are accepted only if they keep the rule. Every row is listed, and can be found by its own name. Other columns change nothing, a ragged row is refused alone, and two stray quotes can't hide a row.
 - In generated fleets of lookalike names, a station or a serial that's typed in full comes first. From 60 columns, a long station name doesn't hide a serial of up to 18 characters.
-- test/run.stet drives the built program on a terminal with 100,000 units and a ragged row.
+- test/run.stet drives the built program on a terminal with 100,000 units and a ragged row. It leaves a table of them all partway, and saves one of 856.
