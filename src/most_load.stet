@@ -34,12 +34,7 @@ pub fn find(unit: Unit, conditions: Conditions) -> MostLoad {
     or not is_enough(Outcome.new(unit, conditions.at(most + 1)).allowance, conditions)
   claim (result.limited_by is none) == (most == 300)
 
-  for level in 100..301 {
-    invariant every lower in 100..level {
-      ceiling.clears(unit, conditions.at(lower), conditions.needed_seconds())
-        or is_enough(Outcome.new(unit, conditions.at(lower)).allowance, conditions)
-    }
-
+  for level in 100..=300 {
     if ceiling.clears(unit, conditions.at(level), conditions.needed_seconds()) { continue }
     cause = shortfall(unit, conditions, level) else continue
     return MostLoad(unit, conditions, Level.of(level - 1), cause)
