@@ -49,6 +49,8 @@ pub fn Stages.accept(take list: List<Stage>) -> Stages {
   Stages { list }
 }
 
+pub fn Stages.first(self, count: Size) -> Stages { Stages { list: @list.first_items(count) } }
+
 // Returns false, and changes nothing, if the stage would meet or pass one of its neighbors.
 pub fn Stages.move(edit self, index: Size, switching_load: Load) -> Bool {
   require index < @list.size

@@ -13,9 +13,10 @@ fn percent_at(overload: Overload, time: F64) -> F64 {
   F64(overload.load_before) + F64(overload.level - overload.load_before) * time / ramp
 }
 
-fn cooling_at(unit: Unit, percent: F64) -> Cooling {
+fn cooling_at(unit: Unit, out: [Size], percent: F64) -> Cooling {
   var cooling = unit.natural_cooling
-  for stage in unit.stages.list {
+  for index, stage in unit.stages.list {
+    if out.has(index) { break }
     if percent + 1e-9 >= F64(stage.switching_load) { cooling = stage.cooling }
   }
 
@@ -46,10 +47,16 @@ fn step(rise: F64, from: F64, to: F64, minutes: F64) -> F64 {
 }
 
 // Returns the rises at each second from 0 to `seconds`. The load climbs `lead` seconds ahead of
-// time, though the stages still switch on time.
-pub fn points(unit: Unit, overload: Overload, seconds: Int, lead: Int = 0) -> List<Point> {
+// time, though the stages still switch on time. `out` has the stages that are out of service.
+pub fn points(
+  unit: Unit,
+  overload: Overload,
+  seconds: Int,
+  lead: Int = 0,
+  out: [Size] = [],
+) -> List<Point> {
   before = F64(overload.load_before)
-  var oil = settled_oil(unit, cooling_at(unit, before), before)
+  var oil = settled_oil(unit, cooling_at(unit, out, before), before)
   var winding = settled_winding(unit, before), all = List<Point>()
   var oil_targets = (0.0, 0.0), winding_targets = (0.0, 0.0), oil_minutes = 0.0
   for second in 0..=seconds {
@@ -57,7 +64,7 @@ pub fn points(unit: Unit, overload: Overload, seconds: Int, lead: Int = 0) -> Li
 
     // The targets stay as they are once the load has stopped climbing.
     if second <= overload.ramp_minutes * 60 {
-      cooling = cooling_at(unit, percent_at(overload, F64(second)))
+      cooling = cooling_at(unit, out, percent_at(overload, F64(second)))
       start = percent_at(overload, F64(second + lead))
       end = percent_at(overload, F64(second + lead + 1))
       oil_targets = (settled_oil(unit, cooling, start), settled_oil(unit, cooling, end))

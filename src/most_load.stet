@@ -2,6 +2,7 @@
 import ./allowance { Allowance, Cause }
 import ./ceiling
 import ./curve { Curve }
+import ./outage { Outage }
 import ./overload { Conditions, Level }
 import ./study { Outcome }
 import ./unit { Unit }
@@ -20,36 +21,42 @@ spec fn is_enough(allowed: Allowance, conditions: Conditions) -> Bool {
 
 // Tries every percent in turn. One that falls short can lie below one that doesn't, since a heavier
 // load starts more stages, and sooner.
-pub fn find(unit: Unit, conditions: Conditions) -> MostLoad {
+pub fn find(unit: Unit, conditions: Conditions, outage: Outage = Outage()) -> MostLoad {
   spec most = result.percent else 99
 
   // Every percent up to it is allowed long enough, unless the quick bound is wrong.
   claim every level in 100..=most {
-    ceiling.clears(unit, conditions.at(level), conditions.needed_seconds())
-      or is_enough(Outcome.new(unit, conditions.at(level)).allowance, conditions)
+    ceiling.clears(unit.working(outage), conditions.at(level), conditions.needed_seconds())
+      or is_enough(Outcome.new(unit.working(outage), conditions.at(level)).allowance, conditions)
   }
 
   // The next, if there is one, isn't.
   claim most == 300
-    or not is_enough(Outcome.new(unit, conditions.at(most + 1)).allowance, conditions)
+    or not is_enough(
+      Outcome.new(unit.working(outage), conditions.at(most + 1)).allowance,
+      conditions,
+    )
   claim (result.limited_by is none) == (most == 300)
 
+  working = unit.working(outage)
   for level in 100..=300 {
-    if ceiling.clears(unit, conditions.at(level), conditions.needed_seconds()) { continue }
-    cause = shortfall(unit, conditions, level) else continue
-    return MostLoad(unit, conditions, Level.of(level - 1), cause)
+    if ceiling.clears(working, conditions.at(level), conditions.needed_seconds()) { continue }
+    cause = shortfall(working, conditions, level) else continue
+    return MostLoad(unit, conditions, outage, Level.of(level - 1), cause)
   }
 
-  MostLoad(unit, conditions, 300, none)
+  MostLoad(unit, conditions, outage, 300, none)
 }
 
 fn MostLoad.new(
   unit: Unit,
   conditions: Conditions,
+  outage: Outage,
   percent: Level?,
   limited_by: Cause?,
 ) -> MostLoad {
-  has_stage_off = percent is some(level) and unit.leaves_unrated_stage_off(conditions.at(level))
+  has_stage_off =
+    percent is some(level) and unit.leaves_unrated_stage_off(conditions.at(level), outage)
   MostLoad { percent, limited_by, has_stage_off }
 }
 

@@ -1,7 +1,8 @@
-import ./cooling { Load }
+import ./cooling { Load, Stages }
 import ./overload { Overload, clock }
 import ./samples {
-  maple_flats, pine_gap, plausible_unit, rated_stages, header, three_stages, unit_in, unit_with,
+  maple_flats, pine_gap, plausible_unit, rated_stages, header, some_outage, three_stages, unit_in,
+  unit_with,
 }
 import ./study { Outcome }
 
@@ -114,4 +115,19 @@ test "a plausible unit's most load is what a study of every percent gives" (
 test "so is any accepted unit's" (unit: Unit, overload: Overload) {
   set_time_limit(120s)
   expect most(unit, overload) == slow_most_load(unit, overload)
+}
+
+test "with stages out, it's that of the ones before them, and a later four-word stage marks it" (
+  seed: u64,
+  overload: Overload,
+) {
+  unit = plausible_unit(seed)
+  (outage, stages) = (some_outage(unit, seed), unit.stages.list)
+  first_out = outage.stages.first() else stages.size
+  var expected = most(Unit { ..unit, stages: Stages.accept(stages[..first_out]) }, overload)
+  if expected.percent is not none and stages[first_out..].any(stage => not stage.has_own_rise) {
+    expected.has_stage_off = true
+  }
+
+  expect find(unit, overload.conditions(), outage) == expected
 }

@@ -2,6 +2,7 @@
 import random
 import ./cooling { Cooling, Load, Percent, RatedRise, Stage, Stages }
 import ./fleet
+import ./outage { Outage }
 import ./unit { Unit }
 
 pub const header = "station,serial,rating_mva,top_oil_rise,hot_spot_rise,loss_ratio,"
@@ -73,4 +74,16 @@ pub fn plausible_unit(seed: u64) -> Unit {
     natural_cooling: plausible_cooling(edit rng, natural_rise),
     stages: Stages.accept(stages),
   }
+}
+
+// Takes out about a third of the stages that can be, in no particular order.
+pub fn some_outage(unit: Unit, seed: u64) -> Outage {
+  var rng = random.new(~seed), outage = Outage()
+  var order = List.filled_by(unit.stages.list.size, index => Size(index))
+  rng.shuffle(edit order)
+  for index in order {
+    if unit.stages.list[index].has_own_rise and rng.chance(0.35) { outage.toggle(index) }
+  }
+
+  outage
 }

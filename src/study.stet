@@ -3,6 +3,7 @@ import ./allowance { Allowance }
 import ./cooling { Load, Percent, Stage }
 import ./curve { Curve }
 import ./most_load { MostLoad }
+import ./outage { Outage }
 import ./overload {
   Ambient, Level, LifeBudget, LoadBefore, Overload, Quarters, RampMinutes, horizon,
 }
@@ -54,11 +55,12 @@ pub type Setting =
   | needed
   | switching_load(Size)
 
-pub type Refusal = out_of_range | out_of_order
+pub type Refusal = out_of_range | out_of_order | no_own_rise
 
 pub type Study {
-  pub readonly unit: Unit,
+  pub readonly unit: Unit,   // with every stage, in service or not
   pub readonly filed: Unit,  // as the fleet file has it, with no switching point moved
+  pub readonly outage: Outage,
   pub readonly overload: Overload,
   pub readonly outcome: Frozen<Outcome>,
   pub readonly most_load: MostLoad,
@@ -66,29 +68,36 @@ pub type Study {
   filed_most_load: MostLoad,
 }
   // No result is ever left over from earlier settings.
-  claim identical(@outcome.value, Outcome.new(@unit, @overload))
+  claim identical(@outcome.value, Outcome.new(@unit.working(@outage), @overload))
   claim @filed_allowance == Outcome.new(@filed, @overload).allowance
-  claim @most_load == most_load.find(@unit, @overload.conditions())
+  claim @most_load == most_load.find(@unit, @overload.conditions(), @outage)
   claim @filed_most_load == most_load.find(@filed, @overload.conditions())
 
-pub fn Study.new(take unit: Unit, overload: Overload) -> Study {
+pub fn Study.new(take unit: Unit, overload: Overload, outage: Outage = Outage()) -> Study {
   claim identical(result.unit, old unit) and result.overload == overload
-  claim identical(result.filed, old unit)
+  claim identical(result.filed, old unit) and result.outage == outage
 
-  outcome = Frozen.of(Outcome(unit, overload))
-  most = most_load.find(unit, overload.conditions())
+  outcome = Frozen.of(Outcome(unit.working(outage), overload))
+  most = most_load.find(unit, overload.conditions(), outage)
+  (filed_allowance, filed_most_load) = if outage.is_empty() {
+    (outcome.allowance, most)
+  } else {
+    (Outcome(unit, overload).allowance, most_load.find(unit, overload.conditions()))
+  }
+
   Study {
     unit,
     filed: unit,
+    outage,
     overload,
-    filed_allowance: outcome.allowance,
     outcome,
     most_load: most,
-    filed_most_load: most,
+    filed_allowance,
+    filed_most_load,
   }
 }
 
-// Returns what the file's own stages allow at this proposal, if the moved ones allow longer.
+// Returns what the file's own stages, all in service, allow at this proposal, if that's shorter.
 pub fn Study.shorter_as_filed(self) -> Allowance? {
   spec shown = @outcome.allowance
   spec filed = Outcome.new(@filed, @overload).allowance
@@ -104,7 +113,7 @@ pub fn Study.shorter_as_filed(self) -> Allowance? {
   if @outcome.allowance.is_longer_than(@filed_allowance) { @filed_allowance } else { none }
 }
 
-// Returns the most load with the file's own stages, if the moved ones raise it.
+// Returns the most load with the file's own stages, all in service, if that's lower.
 pub fn Study.lower_as_filed(self) -> MostLoad? {
   spec filed = most_load.find(@filed, @overload.conditions())
   claim result
@@ -172,6 +181,7 @@ pub fn Study.adjust(edit self, setting: Setting, change: i8) {
     none => succeeds
     some(:out_of_range) => fails :out_of_range
     some(:out_of_order) => fails :out_of_order
+    some(:no_own_rise) => false
   }
 
   // It's made in full or not at all, and it changes nothing else.
@@ -181,6 +191,7 @@ pub fn Study.adjust(edit self, setting: Setting, change: i8) {
   }
 
   claim differ_only_in_switching_loads(@unit, old @unit) and identical(@filed, old @filed)
+  claim @outage == old @outage
   claim if fails { identical(self, old self) }
 
   var unit = @unit, overload = copy @overload
@@ -203,13 +214,13 @@ pub fn Study.adjust(edit self, setting: Setting, change: i8) {
     }
   }
 
-  outcome = Frozen.of(Outcome(unit, overload))
-  most = most_load.find(unit, overload.conditions())
+  outcome = Frozen.of(Outcome(unit.working(@outage), overload))
+  most = most_load.find(unit, overload.conditions(), @outage)
 
-  // The file's stages need working out only when the proposal changes while a stage is moved.
+  // The file's stages need working out only when the proposal changes while one is moved or out.
   (filed_allowance, filed_most_load) = if overload == @overload {
     (@filed_allowance, @filed_most_load)
-  } else if unit == @filed {
+  } else if unit == @filed and @outage.is_empty() {
     proof equal_units_are_identical(unit, @filed)
     (outcome.allowance, most)
   } else {
@@ -219,12 +230,23 @@ pub fn Study.adjust(edit self, setting: Setting, change: i8) {
   self = Study {
     unit,
     filed: @filed,
+    outage: @outage,
     overload,
     outcome,
     most_load: most,
     filed_allowance,
     filed_most_load,
   }
+}
+
+// Takes the stage out of service, or puts it back if it's out.
+pub fn Study.toggle_service(edit self, index: Size) {
+  require index < @unit.stages.list.size
+
+  if not @unit.stages.list[index].has_own_rise { fail Refusal.no_own_rise }
+  @outage.toggle(index)
+  @outcome = Frozen.of(Outcome(@unit.working(@outage), @overload))
+  @most_load = most_load.find(@unit, @overload.conditions(), @outage)
 }
 
 // None of a unit's floats can be zero, which would be equal to its negative.

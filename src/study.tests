@@ -1,5 +1,7 @@
 import ./model
-import ./samples { plausible_unit, three_stages, unit_with }
+import ./samples {
+  header, maple_flats, plausible_unit, rated_stages, some_outage, three_stages, unit_in, unit_with,
+}
 
 fn sample() -> Study { Study(unit_with(three_stages), Overload {}) }
 
@@ -33,11 +35,11 @@ fn first_overspending(points: [model.Point], overload: Overload, factor: F64) ->
 
 // The curve lies between the model's and the one for a load that climbs a second sooner, to within
 // 0.001 K. So the figures have to lie between theirs.
-fn expect_model_agrees(unit: Unit, overload: Overload) {
-  outcome = Study(unit, overload).outcome
+fn expect_model_agrees(unit: Unit, overload: Overload, outage: Outage = Outage()) {
+  outcome = Study(unit, overload, outage).outcome
   (allowed, ambient) = (outcome.allowance.seconds(), overload.ambient)
-  on_time = model.points(unit, overload, min(allowed + 1, horizon))
-  early = model.points(unit, overload, min(allowed + 1, horizon), lead: 1)
+  on_time = model.points(unit, overload, min(allowed + 1, horizon), out: outage.stages)
+  early = model.points(unit, overload, min(allowed + 1, horizon), lead: 1, out: outage.stages)
   expect allowed <= max(first_reaching(on_time, ambient, unit, 0.001) - 1, 0)
 
   // 0.001 K changes the rate of aging by less than 0.04 %.
@@ -59,6 +61,11 @@ test "a plausible unit's outcome agrees with the plain model" (seed: u64, overlo
 test "any accepted unit's outcome agrees with the plain model" (unit: Unit, overload: Overload) {
   expect_model_agrees(unit, overload)
   expect_model_agrees(unit, Overload { ..overload, life_budget: 0 })
+}
+
+test "so does one with stages out of service" (seed: u64, overload: Overload) {
+  unit = plausible_unit(seed)
+  expect_model_agrees(unit, overload, some_outage(unit, seed))
 }
 
 test "a unit is judged by its own limit, above or below the usual 140 °C" {
@@ -134,4 +141,59 @@ test "a move that gains nothing doesn't warn, and nor does one that's taken back
   study.adjust(:level, 30)
   study.adjust(:switching_load(2), -30)
   expect study.shorter_as_filed() is none
+}
+
+fn rated_sample() -> Study {
+  Study(unit_in(header + maple_flats(rated_stages)), Overload { level: 125 })
+}
+
+fn figures(study: Study) -> Text {
+  "{overload.clock(study.outcome.allowance.seconds())} {study.most_load.percent_text()}"
+}
+
+test "a unit is worked out with only the stages before the first that's out" {
+  var study = rated_sample()
+  expect figures(study) == "2:54:48 123 %"
+  for (index, expected) in [
+    (2, "2:05:16 119 %"),
+    (1, "1:38:43 113 %"),
+    (2, "1:38:43 113 %"),
+    (0, "1:22:19 106 %"),
+    (1, "1:22:19 106 %"),
+    (0, "2:54:48 123 %"),
+  ] {
+    study.toggle_service(Size(index))
+    expect figures(study) == expected
+  }
+}
+
+test "a four-word stage can't be taken out" {
+  var study = sample()
+  expect study.toggle_service(each(0, 1, 2)) fails :no_own_rise
+  expect study == sample()
+}
+
+// A position among the settings, and a change to that one. With no change, it's toggled instead.
+type Actions = List<(u8, i8?)> where it.size <= 8
+
+test "putting every stage back gives the study that there'd be if none had been out" (
+  seed: u64,
+  actions: Actions,
+) {
+  unit = plausible_unit(seed)
+  var study = Study(unit, Overload {}, some_outage(unit, seed))
+  var never_out = Study(unit, Overload {})
+  settings = study.settings()
+  for (position, change) in actions {
+    setting = settings[settings.size - 1 - position % settings.size]
+    if change is some(amount) {
+      study.adjust(setting, amount) catch _ {}
+      never_out.adjust(setting, amount) catch _ {}
+    } else if setting is :switching_load(index) {
+      study.toggle_service(index) catch :no_own_rise {}
+    }
+  }
+
+  for index in copy study.outage.stages { study.toggle_service(index) }
+  expect study == never_out
 }

@@ -30,6 +30,7 @@ const most_columns = 27
 table explain(refusal: Refusal) -> Str {
   :out_of_range => "Not changed: that's outside this setting's range."
   :out_of_order => "Not changed: each stage must switch on at a higher load than the one before."
+  :no_own_rise  => "Not changed: the file doesn't say how much cooling this stage gives."
 }
 
 pub fn show(edit open: OpenUnit, is_from_table: Bool) {
@@ -189,7 +190,7 @@ fn result_panel(study: Study) {
     lines.insert(0, Run { text: "The file's stages allow {time}", style: warning })
   }
 
-  if study.unit.leaves_unrated_stage_off(study.overload) {
+  if study.unit.leaves_unrated_stage_off(study.overload, study.outage) {
     lines.push(Run { text: "A stage stays off, so it may run hotter.", style: warning })
   }
 

@@ -1,5 +1,6 @@
 // A transformer's rating and thermal constants. Rises are in kelvins, and temperatures in °C.
 import ./cooling { Cooling, Exponent, RatedRise, Stages, TimeConstant }
+import ./outage { Outage }
 import ./overload { Overload }
 
 pub type Rating = F64 where it > 0.0 and it.is_finite(), "must be a number above 0"
@@ -26,9 +27,18 @@ pub fn Unit.mva_text(self, percent: Int) -> Text {
   (@rating_mva * F64(percent) / 100.0).to_fixed(1)
 }
 
+// Returns the unit as it's worked out, which is with only the stages before the first that's out.
+pub fn Unit.working(self, outage: Outage) -> Unit {
+  first_out = outage.stages.min() else return self
+  Unit { ..self, stages: @stages.first(first_out) }
+}
+
 // If the file doesn't say what a stage takes off the rise, the model flatters a unit without it.
-pub fn Unit.leaves_unrated_stage_off(self, overload: Overload) -> Bool {
-  @stages.list.any(stage => {
-    not stage.has_own_rise and overload.engagement(stage.switching_load) is :stays_off
-  })
+pub fn Unit.leaves_unrated_stage_off(self, overload: Overload, outage: Outage) -> Bool {
+  for index, stage in @stages.list {
+    is_off = not outage.counts(index) or overload.engagement(stage.switching_load) is :stays_off
+    if is_off and not stage.has_own_rise { return true }
+  }
+
+  false
 }

@@ -1,0 +1,24 @@
+// Which of a unit's fan and pump stages are out of service.
+
+// The positions are kept in order, so that two outages of the same stages are equal.
+pub type Outage { pub readonly stages: List<Size> }
+
+pub fn Outage.new() -> Outage { Outage { stages: [] } }
+
+pub fn Outage.is_empty(self) -> Bool { @stages.is_empty() }
+
+pub fn Outage.has(self, index: Size) -> Bool { @stages.has(index) }
+
+// Each stage's figures assume that those before it are running, so a stage counts only if it's
+// before the first that's out.
+pub fn Outage.counts(self, index: Size) -> Bool { @stages.all(out => index < out) }
+
+// Takes the stage out of service, or puts it back if it's out.
+pub fn Outage.toggle(edit self, index: Size) {
+  if @has(index) {
+    @stages.retain(out => out != index)
+  } else {
+    @stages.push(index)
+    @stages.sort()
+  }
+}
