@@ -93,3 +93,10 @@ pub fn OpenUnit.adjust_selected(edit self, change: i8) {
   @refusal = none
   @study.adjust(@study.settings()[@selected], change) catch refusal { @refusal = refusal }
 }
+
+// Does nothing unless a stage is selected.
+pub fn OpenUnit.toggle_selected(edit self) {
+  :switching_load(index) = @study.settings()[@selected] else return
+  @refusal = none
+  @study.toggle_service(index) catch refusal { @refusal = refusal }
+}

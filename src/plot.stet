@@ -129,19 +129,22 @@ fn draw_time_axis(edit frame: Frame, scale: Scale) {
 fn draw_stages(edit frame: Frame, scale: Scale, study: Study) {
   // Every stage that engages is marked, whether before the allowed duration or after it.
   claim every position, stage in study.unit.stages.list {
-    if study.overload.engagement(stage.switching_load) is :at(second) {
+    if study.outage.counts(position)
+        and study.overload.engagement(stage.switching_load) is :at(second) {
       mark_stage(index: position, moment: second) called
     }
   }
 
-  // No mark is made at any other moment.
+  // No mark is made at any other moment, or for a stage that's out of service or not counted.
   claim before mark_stage(_, _, position, second, _) {
     study.unit.stages.list.get(position) is some(stage)
+      and study.outage.counts(position)
       and study.overload.engagement(stage.switching_load) == :at(second)
   }
 
   var free_column = 0
   for index, stage in study.unit.stages.list {
+    if not study.outage.counts(index) { continue }
     :at(moment) = study.overload.engagement(stage.switching_load) else continue
     mark_stage(edit frame, scale, index, moment, edit free_column)
   }

@@ -1,6 +1,6 @@
 import ./overload { Overload }
 import ./picture { Picture, text_of }
-import ./samples { pine_gap, plausible_unit, three_stages, unit_in, unit_with }
+import ./samples { pine_gap, plausible_unit, some_outage, three_stages, unit_in, unit_with }
 import ./unit { Unit }
 
 fn drawn(study: Study, size: (Int, Int) = (80, 13)) -> Text {
@@ -104,6 +104,7 @@ fn expect_even_time_axis(plot: Picture, end: Int) {
 fn expect_stages_marked(plot: Picture, study: Study, end: Int) {
   var stage_columns = List<Int>(), numbers = ""
   for index, stage in study.unit.stages.list {
+    if study.outage.stages.has(index) { break }
     :at(moment) = study.overload.engagement(stage.switching_load) else continue
     column = plot.column_of(moment, end)
     stage_columns.push(column)
@@ -227,6 +228,11 @@ test "a plausible unit's plot reads back as its study" (
   window: Window,
 ) {
   expect_true_picture(Study(plausible_unit(seed), overload), window)
+}
+
+test "so does one with stages out of service" (seed: u64, overload: Overload, window: Window) {
+  unit = plausible_unit(seed)
+  expect_true_picture(Study(unit, overload, some_outage(unit, seed)), window)
 }
 
 test "any accepted unit's plot reads back as its study" (

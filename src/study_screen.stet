@@ -6,12 +6,12 @@ import ./allowance
 import ./app { OpenUnit }
 import ./cooling { Load }
 import ./most_load
-import ./overload { Engagement, clock, short_clock }
+import ./overload { clock, short_clock }
 import ./plot
 import ./study { Refusal, Setting, Study }
 import ./unit { Limit }
 
-const arrow_help = "↑↓ choose   ←→ change   Shift ←→ by 10"
+const change_help = "↑↓ choose  ←→ change  Shift ←→ by 10  o stage out"
 const bold = Style { bold: true }
 const warning = Style { color: :yellow }
 const alarm = Style { color: :red, bold: true }
@@ -30,17 +30,18 @@ const most_columns = 27
 table explain(refusal: Refusal) -> Str {
   :out_of_range => "Not changed: that's outside this setting's range."
   :out_of_order => "Not changed: each stage must switch on at a higher load than the one before."
-  :no_own_rise  => "Not changed: the file doesn't say how much cooling this stage gives."
+  :no_own_rise  => "Not changed: the file doesn't say how much cooling would be lost without it."
 }
 
 pub fn show(edit open: OpenUnit, is_from_table: Bool) {
   help =
-    "{arrow_help}   Esc {if is_from_table { "back to the table" } else { "find another" }}   q quit"
+    "{change_help}  Esc {if is_from_table { "back to the table" } else { "find another" }}  q quit"
   ui.with_size((columns, rows) => draw(edit open, help, columns, rows))
   if ui.is_pressed(:left) { open.adjust_selected(-1) }
   if ui.is_pressed(:right) { open.adjust_selected(1) }
   if ui.is_pressed(:left, mods: :shift) { open.adjust_selected(-10) }
   if ui.is_pressed(:right, mods: :shift) { open.adjust_selected(10) }
+  if ui.is_pressed(:char('o')) { open.toggle_selected() }
 }
 
 fn draw(edit open: OpenUnit, help: Str, window_columns: Int, window_rows: Int) {
@@ -141,14 +142,16 @@ fn describe(open: OpenUnit, setting: Setting, name_width: Size) -> (Text, Text, 
       (
         if is_crowded { name.trim_prefix("Stage ") } else { name },
         "{number(stage.switching_load)} %",
-        engagement_text(overload.engagement(stage.switching_load)),
+        stage_remark(open.study, index),
       )
     }
   }
 }
 
-fn engagement_text(engagement: Engagement) -> Text {
-  match engagement {
+fn stage_remark(study: Study, index: Size) -> Text {
+  if study.outage.has(index) { return "out of service" }
+  if not study.outage.counts(index) { return "not counted" }
+  match study.overload.engagement(study.unit.stages.list[index].switching_load) {
     :already_on => "already on"
     :at(second) => "on at {clock(second)}"
     :stays_off => "stays off"

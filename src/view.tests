@@ -409,7 +409,14 @@ test "whatever is pressed, at any size, the screen is of the current settings" (
 }
 
 // What the engineer has asked for so far, kept without the program's own state.
-data Asked { name: Text, filed: Unit, stages: List<Stage>, overload: Overload, selected: Int }
+data Asked {
+  name: Text,
+  filed: Unit,
+  stages: List<Stage>,
+  out: Set<Size> = Set(),
+  overload: Overload,
+  selected: Int,
+}
 
 fn Asked.new(entry: Entry, overload: Overload) -> Asked {
   :accepted(filed) = entry.reading else panic("every sample is accepted")
@@ -443,6 +450,20 @@ fn Asked.after_change(self, change: Int) -> Asked? {
   next
 }
 
+// Returns false if it has to be refused.
+fn Asked.toggle(edit self, index: Size) -> Bool {
+  if not @stages[index].has_own_rise { return false }
+  if not @out.swap_remove(index) { @out.add(index) }
+  true
+}
+
+fn Asked.first_out(self) -> Size { @out.keys().min() else @stages.size }
+
+fn Asked.has_unrated_stage_off(self, level: Int) -> Bool {
+  @stages.any(stage => stage.switching_load > Load(level) and not stage.has_own_rise)
+    or @stages[@first_out()..].any(stage => not stage.has_own_rise)
+}
+
 fn expect_settings_shown(screen: Str, asked: Asked) {
   (proposal, rating) = (asked.overload, asked.filed.rating_mva)
   expect says(screen, "{asked.name} {rating} MVA")
@@ -464,6 +485,8 @@ fn expect_settings_shown(screen: Str, asked: Asked) {
     (load, filed) = (stage.switching_load, asked.filed.stages.list[index].switching_load)
     was = if load == filed { "" } else { " (was {F64(filed)})" }
     moment = match proposal.engagement(load) {
+      _ if asked.out.has(index) => "out of service"
+      _ if index > asked.first_out() => "not counted"
       :already_on => "already on"
       :at(second) => "on at {overload.clock(second)}"
       :stays_off => "stays off"
@@ -472,9 +495,7 @@ fn expect_settings_shown(screen: Str, asked: Asked) {
     expect says(screen, "Stage {index + 1} {stage.equipment.name}{was} {F64(load)} % {moment}")
   }
 
-  expect says(screen, "A stage stays off") == asked.stages.any(
-    stage => stage.switching_load > Load(proposal.level) and not stage.has_own_rise
-  )
+  expect says(screen, "A stage stays off") == asked.has_unrated_stage_off(proposal.level)
 }
 
 // Returns how a duration is worded, and a number that's larger for a longer one.
@@ -508,12 +529,15 @@ fn expect_most_load_shown(screen: Str, own: MostLoad, filed: MostLoad, rating: F
 }
 
 fn expect_outcome_shown(screen: Frame, asked: Asked) {
-  fresh = Study(Unit { ..asked.filed, stages: Stages.accept(asked.stages) }, asked.overload)
+  counted = Stages.accept(asked.stages[..asked.first_out()])
+  fresh = Study(Unit { ..asked.filed, stages: counted }, asked.overload)
   (text, allowed, hours) = (screen.text(), fresh.outcome.allowance, fresh.outcome.hours_of_life)
   result = result_of(text)
   (duration, length) = duration_of(allowed)
   as_filed = Study(asked.filed, asked.overload)
-  expect_most_load_shown(text, fresh.most_load, as_filed.most_load, asked.filed.rating_mva)
+  has_stage_off = fresh.most_load.percent is some(level) and asked.has_unrated_stage_off(level)
+  most = MostLoad { ..fresh.most_load, has_stage_off }
+  expect_most_load_shown(text, most, as_filed.most_load, asked.filed.rating_mva)
   (filed, filed_length) = duration_of(as_filed.outcome.allowance)
   expect result.contains("The file's stages") == (length > filed_length)
   if length > filed_length {
@@ -548,7 +572,14 @@ table Arrow | keys: Str   | change: Int {
   much_more | shift_right | 10
 }
 
-type Step = move_up | move_down(Rows) | change(Arrow, Presses) | open(Choice) | resize(Growth)
+type Step =
+  | move_up
+  | move_down(Rows)
+  | change(Arrow, Presses)
+  | toggle
+  | open(Choice)
+  | resize(Growth)
+
 type Presses = Int where 1 <= it <= 4
 type Rows = Int where 1 <= it <= first_stage
 type Choice = Int where 0 <= it <= 2
@@ -588,6 +619,13 @@ test "after any steps, the whole screen is of the unit and the settings that wer
         }
 
         viewer.press(arrow.keys.repeat(presses))
+      }
+      :toggle => {
+        if Size.of(asked.selected - first_stage) is some(index) {
+          is_refused = not asked.toggle(index)
+        }
+
+        viewer.press("o")
       }
       :open(choice) => {
         (asked, is_refused) = (Asked(entries[choice], asked.overload), false)
@@ -660,9 +698,7 @@ fn expect_nothing_cut_short(unit: Unit, overload_presses: Int) {
   screen = viewer.press(keys)
   expect_outcome_shown(screen, asked)
   expect result_of(screen.text()).contains("A stage stays off, so it may run hotter.")
-    == asked.stages.any(
-      stage => stage.switching_load > Load(asked.overload.level) and not stage.has_own_rise
-    )
+    == asked.has_unrated_stage_off(asked.overload.level)
   expect not screen.text().contains("…") and says(screen.text(), "q quit")
 }
 
@@ -833,4 +869,142 @@ test "an unfinished table isn't saved" {
   expect says(viewer.press("\ts").text(), "Not saved: press s again once the table is finished.")
   viewer.session.advance(1ms)
   expect says(viewer.press("").text(), "150 units") and Fs.files.is_empty()
+}
+
+// Opens the demo's MF-1, and leaves Overload selected, at 125 %.
+const mf_1_at_125 = "mf-1\r{down}{shift_left}{left.repeat(5)}"
+
+// The keys that choose a stage, counted from 1, from wherever the choice is.
+fn to_stage(number: Int) -> Text {
+  up.repeat(first_stage + 4) + down.repeat(first_stage + number - 1)
+}
+
+fn out(number: Int) -> Text { to_stage(number) + "o" }
+
+// Returns the result up to the end of the allowed duration, and the most load's row.
+fn headlines(screen: Frame) -> Text {
+  (result, _) = result_of(screen.text()).cut_text(" Hot spot")
+  "{result}; {most_load_row(screen.text())}"
+}
+
+// Returns the stages' numbers on the plot's time axis.
+fn plotted_stages(screen: Frame) -> Text {
+  axis = screen.text().lines().first_where(line => line.contains("h:mm")) else panic("no plot")
+  axis.char_list().filter(glyph => glyph.is_digit()).map(digit => "{digit}").join("")
+}
+
+test "o takes a stage out of service, and o again puts it back" {
+  var viewer = viewer_of(demo)
+  before = viewer.press(mf_1_at_125 + to_stage(3))
+  expect headlines(before) == "Allowed: 2:54:48; Most load: 123 %, 49.2 MVA"
+  expect says(before.text(), "pump 120 % on at 0:27:17") and plotted_stages(before) == "123"
+
+  screen = viewer.press("o")
+  expect headlines(screen) == "Allowed: 2:05:16; Most load: 119 %, 47.6 MVA"
+  expect says(screen.text(), "80 % on at 0:05:28") and says(screen.text(), "100 % on at 0:16:22")
+  expect says(screen.text(), "pump 120 % out of service") and plotted_stages(screen) == "12"
+  expect not result_of(screen.text()).contains("stage")
+  expect viewer.press("o").runs() == before.runs()
+}
+
+test "a later stage isn't counted, and one that's out still moves between its neighbors" {
+  var viewer = viewer_of(demo)
+  screen = viewer.press(mf_1_at_125 + out(2))
+  expect headlines(screen) == "Allowed: 1:38:43; Most load: 113 %, 45.2 MVA"
+  expect says(screen.text(), "pump 120 % not counted") and plotted_stages(screen) == "1"
+
+  moved = viewer.press(shift_right + right.repeat(9))
+  expect says(moved.text(), "(was 100) 119 % out of service")
+    and headlines(moved) == headlines(screen)
+  refused = viewer.press(right).text()
+  expect says(refused, "119 % out of service") and says(refused, "each stage must")
+}
+
+test "several stages can be out, and each is put back by itself" {
+  var viewer = viewer_of(demo)
+  screen = viewer.press(mf_1_at_125 + each(out(1) + out(3), out(3) + out(1)))
+  expect says(screen.text(), "80 % out of service") and says(screen.text(), "120 % out of service")
+  expect says(screen.text(), "100 % not counted") and plotted_stages(screen) == ""
+  expect headlines(screen) == "Allowed: 1:22:19; Most load: 106 %, 42.4 MVA"
+  expect headlines(viewer.press(out(1))) == "Allowed: 2:05:16; Most load: 119 %, 47.6 MVA"
+}
+
+test "a stage that's out doesn't run at the load before either" {
+  var viewer = viewer_of(demo)
+  screen = viewer.press("mf-1\r{down.repeat(2)}{shift_right.repeat(2)}")
+  expect says(screen.text(), "80 % already on")
+  expect headlines(screen) == "Allowed: 0:35:53; Most load: 118 %, 47.2 MVA"
+  expect headlines(viewer.press(out(1))) == "Allowed: 0:22:39; Most load: 102 %, 40.8 MVA"
+  expect headlines(viewer.press(up.repeat(4) + shift_right)) == "Allowed: no time; Most load: none"
+}
+
+test "an outage that buys time says that the file's stages allow less" {
+  var viewer = viewer_of(demo)
+  expect headlines(viewer.press("mf-1\r{out(3)}"))
+    .starts_with("The file's stages allow only 0:49:57 Allowed: 0:50:35;")
+}
+
+// The pump is said to take nothing off the rise, so the model does better without it.
+const idle_pump = row("Alder Creek", "WE-20417", "{three_stages} 50")
+
+test "one that raises the most load has the file's beside it" {
+  var viewer = viewer_of(header + idle_pump)
+  expect most_load_row(viewer.press("\r{out(3)}").text())
+    == "Most load: 129 %, 51.6 MVA (file's 124 %)"
+}
+
+test "o is refused on a four-word stage, does nothing on another setting, and is a letter in the search" {
+  var viewer = viewer_of(demo)
+  before = viewer.press("we-20417\r{down}{shift_left}{left.repeat(5)}{up}")
+  expect viewer.press("o").runs() == before.runs()
+
+  screen = viewer.press(out(3)).text()
+  expect says(
+    screen,
+    "Not changed: the file doesn't say how much cooling would be lost without it.",
+  )
+  expect says(screen, "Allowed: 3:55:07") and says(screen, "pump 120 % on at 0:27:17")
+  expect says(screen_after("o"), "│ o │")
+}
+
+test "a four-word stage that isn't counted stays off, and at 80 by 24 every warning is whole" {
+  var viewer = viewer_of(header + maple_flats(rated_stages.trim_suffix(" 50")))
+  screen = viewer.press(mf_1_at_125 + out(2))
+  expect headlines(screen)
+    == "The file's stages allow only 1:29:59 Allowed: 1:38:43; "
+      + "Most load: 113 %*, 45.2 MVA  * a stage is off, may run hotter"
+  expect result_of(screen.text()).ends_with("A stage stays off, so it may run hotter.")
+  expect not screen.text().contains("…")
+}
+
+test "at 80 by 24 the key is named, with all the others" {
+  var viewer = viewer_of(demo)
+  (keys, back) = each(("mf-1\r", "find another"), ("mf-1\t\r", "back to the table"))
+  expect says(viewer.press(keys).text(), "Shift ←→ by 10 o stage out Esc {back} q quit")
+}
+
+// Few generated steps take a stage out. These try each stage, move it, and then change the
+// proposal.
+test "with any stages out, the whole screen is of what was asked for" (seed: u64) {
+  set_time_limit(120s)
+  entry = Entry { line: 2, station: "Elm", serial: "1", reading: :accepted(plausible_unit(seed)) }
+  var viewer = Viewer { app: App.new([entry]), session: ui.Session.new((80, 24)) }
+  var asked = Asked(entry, Overload {}), rng = random.new(~seed)
+  _ = viewer.press("\r")
+  for setting in reverse 0..first_stage + asked.stages.size {
+    asked.selected = setting
+    _ = viewer.press(up.repeat(first_stage + 4) + down.repeat(setting))
+    if Size.of(setting - first_stage) is some(index) and rng.chance(0.6) {
+      expect says(viewer.press("o").text(), "Not changed") == not asked.toggle(index)
+    }
+
+    arrow = if rng.chance(0.5) { Arrow.much_less } else { Arrow.much_more }
+    if asked.after_change(arrow.change) is some(next) { asked = copy next }
+    screen = viewer.press(arrow.keys)
+    expect_outcome_shown(screen, asked)
+    expect not screen.text().contains("…")
+  }
+
+  viewer.session.resize((90, 24))
+  expect_settings_shown(viewer.press("").text(), asked)
 }
