@@ -1,24 +1,32 @@
 // The program's state, which knows nothing about the screen.
 import ./finder { Finder }
 import ./fleet { Entry }
+import ./outage { Outages }
 import ./overload { Overload }
 import ./ratings { Ratings }
 import ./study { Refusal, Study }
 
-// `overload` is what the next unit to be opened starts with. An open unit covers the table.
+// `overload` is what the next unit to be opened starts with. An open unit covers the table, and its
+// outage is copied to `outages` when it's closed.
 pub type App {
   pub finder: Finder,
   pub ratings: Ratings? = none,
   pub open: OpenUnit? = none,
   overload: Overload = Overload {},
+  outages: Outages = Outages(),
 }
 
 pub type OpenUnit {
+  line: Size,
   pub readonly station: Text,
   pub readonly serial: Text,
   pub readonly study: Study,
   pub readonly selected: Size = 0,        // a position in the study's settings
   pub readonly refusal: Refusal? = none,  // why the last change wasn't made
+}
+
+fn OpenUnit.new(entry: Entry, take study: Study) -> OpenUnit {
+  OpenUnit { line: entry.line, station: entry.station, serial: entry.serial, study }
 }
 
 pub fn App.new(take entries: List<Entry>) -> App { App { finder: Finder.new(entries) } }
@@ -40,7 +48,7 @@ pub fn App.open_selected(edit self) {
   claim identical(@finder, old @finder)
 
   if @finder.at(@finder.selected) is some(entry) and entry.reading is :accepted(unit) {
-    @open = OpenUnit { station: entry.station, serial: entry.serial, study: Study(unit, @overload) }
+    @open = OpenUnit(entry, Study(unit, @overload, @outages.at(entry.line)))
   }
 }
 
@@ -54,7 +62,9 @@ pub fn App.rate_matches(edit self) {
     identical(@ratings, old @ratings)
   }
 
-  if @finder.match_count() > 0 { @ratings = Ratings(@finder, @overload.conditions()) }
+  if @finder.match_count() > 0 {
+    @ratings = Ratings(@finder, @overload.conditions(), @outages)
+  }
 }
 
 // Opens the table's selected unit at its most load. Does nothing if it was refused, or isn't listed
@@ -65,11 +75,7 @@ pub fn App.open_rated(edit self) {
   row = ratings.at(ratings.selected)
   :accepted(unit) = row.entry.reading else return
   overload = ratings.conditions.at(row.most?.percent else 100)
-  @open = OpenUnit {
-    station: row.entry.station,
-    serial: row.entry.serial,
-    study: Study(unit, overload),
-  }
+  @open = OpenUnit(row.entry, Study(unit, overload, @outages.at(row.entry.line)))
 }
 
 pub fn App.close(edit self) {
@@ -80,8 +86,12 @@ pub fn App.close(edit self) {
   // The table that this uncovers is never for an earlier proposal.
   claim if @ratings is some(shown) { shown.conditions == @overload.conditions() }
 
-  if @open.take() is some(closed) { @overload = closed.study.overload }
-  if edit @ratings is some(ratings) { ratings.rework(@overload.conditions()) }
+  if @open.take() is some(closed) {
+    @overload = closed.study.overload
+    @outages.set(closed.line, closed.study.outage)
+  }
+
+  if edit @ratings is some(ratings) { ratings.rework(@overload.conditions(), @outages) }
 }
 
 pub fn OpenUnit.select(edit self, position: Size) {

@@ -22,3 +22,15 @@ pub fn Outage.toggle(edit self, index: Size) {
     @stages.sort()
   }
 }
+
+// The fleet's outages. A row is known by its line in the file, since two may have the same name.
+pub type Outages { by_line: Map<Size, Outage> }
+
+pub fn Outages.new() -> Outages { Outages { by_line: Map() } }
+
+pub fn Outages.at(self, line: Size) -> Outage { @by_line.get(line) else Outage() }
+
+// An empty outage isn't kept, so that putting every stage back leaves no trace.
+pub fn Outages.set(edit self, line: Size, outage: Outage) {
+  if outage.is_empty() { _ = @by_line.swap_remove(line) } else { @by_line[line] = outage }
+}

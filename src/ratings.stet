@@ -2,6 +2,7 @@
 import ./finder { Finder }
 import ./fleet { Entry }
 import ./most_load { MostLoad }
+import ./outage { Outages }
 import ./overload { Conditions }
 
 // A rank is a position among the finder's matches. The lists are frozen because the whole state is
@@ -9,15 +10,18 @@ import ./overload { Conditions }
 pub type Ratings {
   pub readonly finder: Finder,
   pub readonly conditions: Conditions,
+  pub readonly outages: Outages,
   loads: Frozen<List<MostLoad?>>,  // by rank, for those that are done
   order: Frozen<List<Size>>,       // the ranks as they're listed, or empty until all are done
   pub readonly selected: Size = 0,
   rank_to_select: Size? = none,
   pub last_save: Save? = none,
 }
-  // Each load is its own unit's, under these conditions.
+  // Each load is its own unit's, under these conditions and with its own stages out.
   claim @loads.size <= @finder.match_count()
-  claim every rank, most in @loads.value { most == rate(entry_at(@finder, rank), @conditions) }
+  claim every rank, most in @loads.value {
+    most == rate(entry_at(@finder, rank), @conditions, @outages)
+  }
 
   // A finished table lists each match exactly once.
   claim if @loads.size == @finder.match_count() {
@@ -31,18 +35,18 @@ pub type Save = saved(name: Text) | failed(reason: Text)
 // `most` is none if the entry was refused.
 pub data Row { entry: read Entry, most: MostLoad? }
 
-pub fn Ratings.new(take finder: Finder, conditions: Conditions) -> Ratings {
+pub fn Ratings.new(take finder: Finder, conditions: Conditions, outages: Outages) -> Ratings {
   claim identical(result.finder, old finder) and result.conditions == conditions
 
-  Ratings { finder, conditions, loads: Frozen.of([]), order: Frozen.of([]) }
+  Ratings { finder, conditions, outages, loads: Frozen.of([]), order: Frozen.of([]) }
 }
 
-// Starts again if these aren't the table's conditions. The same unit will be selected.
-pub fn Ratings.rework(edit self, conditions: Conditions) {
+// Starts again if these aren't the table's conditions and outages. The same unit will be selected.
+pub fn Ratings.rework(edit self, conditions: Conditions, outages: Outages) {
   claim @conditions == conditions and identical(@finder, old @finder)
 
-  if conditions == @conditions { return }
-  self = Ratings { ..Ratings(@finder, conditions), rank_to_select: @order.get(@selected) }
+  if conditions == @conditions and outages == @outages { return }
+  self = Ratings { ..Ratings(@finder, conditions, outages), rank_to_select: @order.get(@selected) }
 }
 
 pub fn Ratings.done_count(self) -> Size { @loads.size }
@@ -54,7 +58,7 @@ pub fn Ratings.row_count(self) -> Size { @order.size }
 pub fn Ratings.at(self, position: Size) -> Row {
   require position < @row_count()
 
-  claim result.most == rate(result.entry, @conditions)
+  claim result.most == rate(result.entry, @conditions, @outages)
   claim @finder.at(@order[position]) is some(entry) and identical(result.entry, entry)
 
   rank = @order[position]
@@ -68,7 +72,7 @@ pub fn Ratings.select(edit self, position: Size) { @selected = position }
 pub fn Ratings.rate_next(edit self) {
   require not @is_finished()
 
-  most = rate(entry_at(@finder, @loads.size), @conditions)
+  most = rate(entry_at(@finder, @loads.size), @conditions, @outages)
   @loads.edit_value(loads => loads.push(most))
   if @loads.size < @finder.match_count() { return }
 
@@ -91,16 +95,16 @@ fn entry_at(finder: Finder, rank: Size) -> read Entry {
   finder.at(rank) else panic("the rank is below the count")
 }
 
-fn rate(entry: Entry, conditions: Conditions) -> MostLoad? {
+fn rate(entry: Entry, conditions: Conditions, outages: Outages) -> MostLoad? {
   // This is what Study's claims say that its most load is.
   claim if entry.reading is :accepted(unit) {
-    result == most_load.find(unit, conditions)
+    result == most_load.find(unit, conditions, outages.at(entry.line))
   } else {
     result is none
   }
 
   :accepted(unit) = entry.reading else return none
-  most_load.find(unit, conditions)
+  most_load.find(unit, conditions, outages.at(entry.line))
 }
 
 // Refused units come first, then those with no most load, and then the lowest percent.

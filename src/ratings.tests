@@ -1,5 +1,6 @@
+import ./outage { Outage }
 import ./overload { Overload }
-import ./samples { demo, header, plausible_unit, row }
+import ./samples { demo, header, plausible_unit, row, some_outage }
 import ./study { Study }
 
 fn finish(edit ratings: Ratings) {
@@ -7,7 +8,7 @@ fn finish(edit ratings: Ratings) {
 }
 
 fn rated(file: Str, overload: Overload) -> Ratings {
-  var ratings = Ratings(Finder(fleet.parse(file)), overload.conditions())
+  var ratings = Ratings(Finder(fleet.parse(file)), overload.conditions(), Outages())
   finish(edit ratings)
   ratings
 }
@@ -47,10 +48,10 @@ test "none comes between the refused and the lowest percent" {
 test "it's reworked for other conditions, and not for another level, with the same unit selected" {
   var ratings = rated(demo, Overload {})
   ratings.select(1)
-  ratings.rework(Overload { level: 115 }.conditions())
+  ratings.rework(Overload { level: 115 }.conditions(), Outages())
   expect ratings.is_finished()
 
-  ratings.rework(Overload { ambient: 45, life_budget: 24 }.conditions())
+  ratings.rework(Overload { ambient: 45, life_budget: 24 }.conditions(), Outages())
   expect ratings.done_count() == 0 and ratings.row_count() == 0
   finish(edit ratings)
   expect summary(ratings)[..4]
@@ -60,7 +61,7 @@ test "it's reworked for other conditions, and not for another level, with the sa
 
 // With so few names and units, many rows are alike but for their lines, and the search reorders
 // them.
-data Sample { station: Few, serial: Few, unit: Few? }
+data Sample { station: Few, serial: Few, unit: Few?, outage_seed: u8? }
 type Few = Int where 0 <= it <= 2
 type Samples = List<Sample> where it.size <= 12
 
@@ -82,15 +83,22 @@ test "each match is listed once, in order, with the most load of its own study" 
   }))
 
   if typed is some(digit) { finder.search("{digit}") }
-  var expected = List<(Int, Int, MostLoad?)>()
+  var expected = List<(Int, Int, MostLoad?)>(), outages = Outages()
   for index, sample in samples {
     if typed is some(digit) and sample.station != digit and sample.serial != digit { continue }
-    most = sample.unit.map(n => Study(plausible_unit(u64(seed) + u64(n)), overload).most_load)
+    var most: MostLoad? = none
+    if sample.unit is some(n) {
+      unit = plausible_unit(u64(seed) + u64(n))
+      outage = sample.outage_seed.map(other => some_outage(unit, other)) else Outage()
+      outages.set(index + 2, outage)
+      most = Study(unit, overload, outage).most_load
+    }
+
     expected.push((if most is some(load) { load.percent else 99 } else { -1 }, index + 2, most))
   }
 
   expected.sort_by(((percent, line, _)) => (percent, line))
-  var ratings = Ratings(finder, overload.conditions())
+  var ratings = Ratings(finder, overload.conditions(), outages)
   finish(edit ratings)
   expect ratings.row_count() == expected.size
   for position, (_, line, most) in expected {

@@ -3,6 +3,7 @@ import system { FakeDisk }
 import tasks
 import ./finder { Finder }
 import ./fleet { Entry }
+import ./outage { Outages }
 import ./overload { Overload }
 import ./samples { demo, pine_gap, plausible_unit }
 
@@ -11,7 +12,7 @@ with Fs, Disk, FileInfo, FileControl = FakeDisk.new()
 fn rated(take entries: List<Entry>, typed: Str, overload: Overload) -> Ratings {
   var finder = Finder(entries)
   finder.search(typed)
-  var ratings = Ratings(finder, overload.conditions())
+  var ratings = Ratings(finder, overload.conditions(), Outages())
   while not ratings.is_finished() { ratings.rate_next() }
   ratings
 }

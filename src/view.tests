@@ -599,6 +599,7 @@ test "after any steps, the whole screen is of the unit and the settings that wer
 
   var viewer = Viewer { app: App.new(entries), session: ui.Session.new((90, 24)) }
   var asked = Asked(entries[0], Overload {}), is_refused = false
+  var opened = 0, out_by_row = List.filled(3, Set<Size>())
   _ = viewer.press("\r")
   for step in steps {
     selected_before = asked.selected
@@ -628,7 +629,9 @@ test "after any steps, the whole screen is of the unit and the settings that wer
         viewer.press("o")
       }
       :open(choice) => {
-        (asked, is_refused) = (Asked(entries[choice], asked.overload), false)
+        out_by_row[opened] = asked.out
+        asked = Asked { ..Asked(entries[choice], asked.overload), out: out_by_row[choice] }
+        (opened, is_refused) = (choice, false)
         viewer.press("/\x7f{choice}\r")
       }
       :resize(growth) => {
@@ -1007,4 +1010,59 @@ test "with any stages out, the whole screen is of what was asked for" (seed: u64
 
   viewer.session.resize((90, 24))
   expect_settings_shown(viewer.press("").text(), asked)
+}
+
+test "a stage stays out for its own row alone, until a restart, and a moved one is forgotten" {
+  file = header + maple_flats(rated_stages).repeat(2)
+  back = each(escape, "/")
+  var viewer = viewer_of(file)
+  first = viewer.press(mf_1_at_125 + out(2) + to_stage(1) + shift_right)
+  expect headlines(first).starts_with("Allowed: 1:37:42;")
+
+  _ = viewer.press(back)
+  second = viewer.press("{down}\r")
+  expect headlines(second).starts_with("Allowed: 2:54:48;") and plotted_stages(second) == "123"
+
+  _ = viewer.press(back)
+  again = viewer.press("{up}\r")
+  expect headlines(again) == "Allowed: 1:38:43; Most load: 113 %, 45.2 MVA"
+  expect says(again.text(), "Stage 1 fan 80 %") and says(again.text(), "100 % out of service")
+
+  _ = viewer.press(out(2) + back)
+  expect headlines(viewer.press("\r")).starts_with("Allowed: 2:54:48;")
+
+  viewer = viewer_of(file)
+  expect headlines(viewer.press(mf_1_at_125)).starts_with("Allowed: 2:54:48;")
+  expect headlines(viewer.press("/{down}\r")).starts_with("Allowed: 2:54:48;")
+}
+
+test "a unit that's opened again is still compared with the file's stages, all in service" {
+  var viewer = viewer_of(header + idle_pump)
+  before = headlines(viewer.press("\r{out(3)}"))
+  expect before.starts_with("The file's stages allow only 1:25:57") and before.contains("(file's")
+  expect headlines(viewer.press("/\r")) == before
+}
+
+test "the table, its file and a unit that's opened from it all leave out a stage that's out" {
+  var viewer = viewer_of(header + maple_flats(rated_stages).repeat(2))
+  rows = table_of(viewer.press("{down}\r{out(3)}/\ts"))
+  expect rows.first() == "Maple Flats MF-1 119 % 47.6 hot spot 3"
+  expect rows.last() == "Maple Flats MF-1 123 % 49.2 hot spot 2"
+  expect io.read_text("ratings.csv").lines()[1..] == [
+    "Maple Flats,MF-1,3,119,47.6,hot spot,,35,70,30,240,",
+    "Maple Flats,MF-1,2,123,49.2,hot spot,,35,70,30,240,",
+  ]
+
+  opened = viewer.press("\r").text()
+  expect says(opened, "Overload 119 %") and says(opened, "pump 120 % out of service")
+}
+
+test "the table is reworked when a stage is taken out or put back, and not if it's both" {
+  var viewer = viewer_of(demo)
+  before = viewer.press("\t{down.repeat(3)}")
+  screen = viewer.press("\r{out(2)}{escape}")
+  expect table_of(screen)[2] == "Maple Flats MF-1 113 % 45.2 hot spot 11"
+  expect ui.highlighted_text(screen).contains("MF-1")
+  expect viewer.press("\r{out(2)}{escape}").runs() == before.runs()
+  expect says(viewer.press("s\r{out(2)}o{escape}").text(), "Saved as ratings.csv")
 }
