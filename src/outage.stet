@@ -28,6 +28,8 @@ pub type Outages { by_line: Map<Size, Outage> }
 
 pub fn Outages.new() -> Outages { Outages { by_line: Map() } }
 
+pub fn Outages.is_empty(self) -> Bool { @by_line.is_empty() }
+
 pub fn Outages.at(self, line: Size) -> Outage { @by_line.get(line) else Outage() }
 
 // An empty outage isn't kept, so that putting every stage back leaves no trace.

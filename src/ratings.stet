@@ -11,16 +11,16 @@ pub type Ratings {
   pub readonly finder: Finder,
   pub readonly conditions: Conditions,
   pub readonly outages: Outages,
-  loads: Frozen<List<MostLoad?>>,  // by rank, for those that are done
-  order: Frozen<List<Size>>,       // the ranks as they're listed, or empty until all are done
+  loads: Frozen<List<Rated?>>,  // by rank, for those that are done
+  order: Frozen<List<Size>>,    // the ranks as they're listed, or empty until all are done
   pub readonly selected: Size = 0,
   rank_to_select: Size? = none,
   pub last_save: Save? = none,
 }
   // Each load is its own unit's, under these conditions and with its own stages out.
   claim @loads.size <= @finder.match_count()
-  claim every rank, most in @loads.value {
-    most == rate(entry_at(@finder, rank), @conditions, @outages)
+  claim every rank, rated in @loads.value {
+    rated == rate(entry_at(@finder, rank), @conditions, @outages)
   }
 
   // A finished table lists each match exactly once.
@@ -32,8 +32,11 @@ pub type Ratings {
 
 pub type Save = saved(name: Text) | failed(reason: Text)
 
+// `lower_as_filed` is the most load with every stage in service, if that's lower.
+data Rated { most: MostLoad, lower_as_filed: MostLoad? }
+
 // `most` is none if the entry was refused.
-pub data Row { entry: read Entry, most: MostLoad? }
+pub data Row { entry: read Entry, most: MostLoad?, lower_as_filed: MostLoad? }
 
 pub fn Ratings.new(take finder: Finder, conditions: Conditions, outages: Outages) -> Ratings {
   claim identical(result.finder, old finder) and result.conditions == conditions
@@ -58,26 +61,35 @@ pub fn Ratings.row_count(self) -> Size { @order.size }
 pub fn Ratings.at(self, position: Size) -> Row {
   require position < @row_count()
 
-  claim result.most == rate(result.entry, @conditions, @outages)
+  spec rated = rate(result.entry, @conditions, @outages)
+  claim result.most == rated?.most and result.lower_as_filed == rated?.lower_as_filed
   claim @finder.at(@order[position]) is some(entry) and identical(result.entry, entry)
 
   rank = @order[position]
-  Row { entry: entry_at(@finder, rank), most: @loads[rank] }
+  Row {
+    entry: entry_at(@finder, rank),
+    most: @loads[rank]?.most,
+    lower_as_filed: @loads[rank]?.lower_as_filed,
+  }
 }
 
-pub fn Ratings.has_marks(self) -> Bool { @loads.any(most => most?.has_stage_off == true) }
+pub fn Ratings.has_marks(self) -> Bool {
+  @loads.any(
+    rated => rated?.most.has_stage_off == true or rated?.lower_as_filed?.has_stage_off == true
+  )
+}
 
 pub fn Ratings.select(edit self, position: Size) { @selected = position }
 
 pub fn Ratings.rate_next(edit self) {
   require not @is_finished()
 
-  most = rate(entry_at(@finder, @loads.size), @conditions, @outages)
-  @loads.edit_value(loads => loads.push(most))
+  rated = rate(entry_at(@finder, @loads.size), @conditions, @outages)
+  @loads.edit_value(loads => loads.push(rated))
   if @loads.size < @finder.match_count() { return }
 
   var order = ranks(@loads.size)
-  order.sort_by(rank => (grade(@loads[rank]), entry_at(@finder, rank).line))
+  order.sort_by(rank => (grade(@loads[rank]?.most), entry_at(@finder, rank).line))
   if @rank_to_select is some(rank) {
     @selected = order.find(rank) else panic("every rank is listed")
   }
@@ -95,16 +107,19 @@ fn entry_at(finder: Finder, rank: Size) -> read Entry {
   finder.at(rank) else panic("the rank is below the count")
 }
 
-fn rate(entry: Entry, conditions: Conditions, outages: Outages) -> MostLoad? {
+fn rate(entry: Entry, conditions: Conditions, outages: Outages) -> Rated? {
   // This is what Study's claims say that its most load is.
   claim if entry.reading is :accepted(unit) {
-    result == most_load.find(unit, conditions, outages.at(entry.line))
+    result?.most == most_load.find(unit, conditions, outages.at(entry.line))
   } else {
     result is none
   }
 
   :accepted(unit) = entry.reading else return none
-  most_load.find(unit, conditions, outages.at(entry.line))
+  outage = outages.at(entry.line)
+  most = most_load.find(unit, conditions, outage)
+  filed = if outage.is_empty() { most } else { most_load.find(unit, conditions) }
+  Rated { most, lower_as_filed: if most.is_higher_than(filed) { filed } else { none } }
 }
 
 // Refused units come first, then those with no most load, and then the lowest percent.

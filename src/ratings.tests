@@ -83,25 +83,29 @@ test "each match is listed once, in order, with the most load of its own study" 
   }))
 
   if typed is some(digit) { finder.search("{digit}") }
-  var expected = List<(Int, Int, MostLoad?)>(), outages = Outages()
+  var expected = List<(Int, Int, MostLoad?, MostLoad?)>(), outages = Outages()
   for index, sample in samples {
     if typed is some(digit) and sample.station != digit and sample.serial != digit { continue }
-    var most: MostLoad? = none
+    var most: MostLoad? = none, filed: MostLoad? = none
     if sample.unit is some(n) {
       unit = plausible_unit(u64(seed) + u64(n))
       outage = sample.outage_seed.map(other => some_outage(unit, other)) else Outage()
       outages.set(index + 2, outage)
-      most = Study(unit, overload, outage).most_load
+      study = Study(unit, overload, outage)
+      (most, filed) = (study.most_load, study.lower_as_filed())
     }
 
-    expected.push((if most is some(load) { load.percent else 99 } else { -1 }, index + 2, most))
+    expected.push(
+      (if most is some(load) { load.percent else 99 } else { -1 }, index + 2, most, filed)
+    )
   }
 
-  expected.sort_by(((percent, line, _)) => (percent, line))
+  expected.sort_by(((percent, line, _, _)) => (percent, line))
   var ratings = Ratings(finder, overload.conditions(), outages)
   finish(edit ratings)
   expect ratings.row_count() == expected.size
-  for position, (_, line, most) in expected {
+  for position, (_, line, most, filed) in expected {
     expect ratings.at(position).entry.line == line and ratings.at(position).most == most
+    expect ratings.at(position).lower_as_filed == filed
   }
 }

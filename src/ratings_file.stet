@@ -47,11 +47,17 @@ fn unit_cells(row: Row) -> List<Text> {
     :refused(reason) => name + ["", "", "", "refused: {reason}"]
     :accepted(unit) => {
       most = row.most else panic("every accepted unit is rated")
+      var notes = List<Text>()
+      if most.has_stage_off { notes.push("a stage stays off") }
+      if row.lower_as_filed is some(filed) {
+        notes.push("the file's stages give {filed.percent_text()}")
+      }
+
       name + [
         most.percent.map(percent => "{percent}") else "",
         most.percent.map(percent => unit.mva_text(percent)) else "",
         most.limited_by?.words else "",
-        if most.has_stage_off { "a stage stays off" } else { "" },
+        notes.join("; "),
       ]
     }
   }

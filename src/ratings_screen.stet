@@ -1,7 +1,6 @@
 // The third screen: the most load of every unit that the search matched.
 import extra/term_ui as ui
-import extra/tui { Style }
-import ./finder { Finder }
+import extra/tui { Run, Style }
 import ./finder_screen
 import ./most_load
 import ./overload { Conditions, short_clock }
@@ -28,7 +27,8 @@ pub fn work(edit ratings: Ratings) {
 
 pub fn show(edit ratings: Ratings) {
   if not ratings.is_finished() and ui.every("work", 1ms) { work(edit ratings) }
-  ui.panel("Ratings, with the file's stages", height: :fill, padding: (1, 0), () => {
+  less = if ratings.outages.is_empty() { "" } else { ", less any that are out of service" }
+  ui.panel("Ratings, with the file's stages{less}", height: :fill, padding: (1, 0), () => {
     ui.text(proposal_text(ratings.conditions))
     ui.separator()
     if ratings.is_finished() { rows(edit ratings) } else { progress(ratings) }
@@ -79,7 +79,7 @@ fn rows(edit ratings: Ratings) {
     })
 
     selected = ui.list("ratings", ratings.row_count(), ratings.selected, position => {
-      show_row(ratings.finder, ratings.at(position), width)
+      show_row(ratings, ratings.at(position), width)
     })
 
     ratings.select(selected)
@@ -93,7 +93,7 @@ fn rows(edit ratings: Ratings) {
   })
 }
 
-fn show_row(finder: Finder, row: Row, width: Size) {
+fn show_row(ratings: Ratings, row: Row, width: Size) {
   (percent, mva, cause) = match (row.entry.reading, row.most) {
     (:accepted(unit), some(most)) => (
       most.percent_text() + (if most.has_stage_off { "" } else { " " }),
@@ -103,14 +103,28 @@ fn show_row(finder: Finder, row: Row, width: Size) {
     else => ("refused ", "", "")
   }
 
+  // It's all one text, which is cut from the end. So a raised load never shows without the file's.
+  beside = row.lower_as_filed.map(filed => " (file's {filed.percent_text()})") else ""
+  figures = [
+    Run { text: beside, style: warning },
+    Run { text: cells(percent, mva, cause, "{row.entry.line}") },
+  ]
   ui.row(width: :fixed(width), () => {
-    finder_screen.highlighted_name(finder, row.entry)
-    ui.label(cells(percent, mva, cause, "{row.entry.line}"))
+    finder_screen.highlighted_name(ratings.finder, row.entry)
+    ui.styled_text(figures, wraps: false)
   })
 
   if row.entry.reading is :refused(reason) {
     ui.column(padding: (2, 0), () => ui.text(reason, style: refused_style))
   }
+
+  numbers = ratings.outages.at(row.entry.line).stages.map(index => "{index + 1}")
+  if numbers.is_empty() { return }
+  noun = if numbers.size == 1 { "stage" } else { "stages" }
+  ui.column(
+    padding: (2, 0),
+    () => ui.text("{noun} {numbers.join(", ")} out of service", style: warning),
+  )
 }
 
 fn cells(percent: Str, mva: Str, cause: Str, line: Str) -> Text {

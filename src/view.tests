@@ -1066,3 +1066,33 @@ test "the table is reworked when a stage is taken out or put back, and not if it
   expect viewer.press("\r{out(2)}{escape}").runs() == before.runs()
   expect says(viewer.press("s\r{out(2)}o{escape}").text(), "Saved as ratings.csv")
 }
+
+test "the table names the stages that are out" {
+  var viewer = viewer_of(demo)
+  screen = viewer.press("mf-1\r{out(3)}/\t")
+  expect table_of(screen) == ["Maple Flats MF-1 119 % 47.6 hot spot 11", "stage 3 out of service"]
+  expect says(screen.text(), "the file's stages, less any that are out of service")
+  expect table_of(viewer.press("\r{out(1)}{escape}"))[1] == "stages 1, 3 out of service"
+}
+
+test "a rating that an outage raises has the file's with it, in any window and in the file" {
+  var viewer = viewer_of(header + idle_pump)
+  expect table_of(viewer.press("\r{out(3)}/\ts"))[0]
+    == "Alder Creek WE-20417 (file's 124 %) 129 % 51.6 hot spot 2"
+  expect io.read_text("ratings.csv").lines()[1]
+    == "Alder Creek,WE-20417,2,129,51.6,hot spot,the file's stages give 124 %,35,70,30,240,"
+  for columns in 0..=80 {
+    for rows in 0..=24 by 2 {
+      viewer.session.resize((columns, rows))
+      screen = viewer.press("").text()
+      if screen.contains("129") or screen.contains("51.6") { expect says(screen, "(file's 124 %)") }
+    }
+  }
+}
+
+test "the file's rating keeps its own mark, which is explained" {
+  var viewer = viewer_of(header + idle_pump.replace("\n", "; fan 200 1.0 90\n"))
+  screen = viewer.press("\r{out(3)}/\ts")
+  expect says(screen.text(), "(file's 124 %*) 129 %*") and says(screen.text(), "* a stage is off")
+  expect io.read_text("ratings.csv").contains(",a stage stays off; the file's stages give 124 %*,")
+}
