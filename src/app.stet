@@ -41,11 +41,13 @@ pub fn App.open_selected(edit self) {
       and identical(opened.study.unit, unit)
       and identical(opened.study.filed, unit)
       and opened.study.overload == old @overload
+      and opened.line == entry.line
+      and opened.study.outage == @outages.at(entry.line)
   } else {
     identical(@open, old @open)
   }
 
-  claim identical(@finder, old @finder)
+  claim identical(@finder, old @finder) and identical(@outages, old @outages)
 
   if @finder.at(@finder.selected) is some(entry) and entry.reading is :accepted(unit) {
     @open = OpenUnit(entry, Study(unit, @overload, @outages.at(entry.line)))
@@ -58,6 +60,7 @@ pub fn App.rate_matches(edit self) {
     @ratings is some(started)
       and identical(started.finder, @finder)
       and started.conditions == @overload.conditions()
+      and started.outages == @outages
   } else {
     identical(@ratings, old @ratings)
   }
@@ -70,6 +73,11 @@ pub fn App.rate_matches(edit self) {
 // Opens the table's selected unit at its most load. Does nothing if it was refused, or isn't listed
 // yet.
 pub fn App.open_rated(edit self) {
+  // The unit has the stages out that its own row had.
+  claim identical(@open, old @open)
+    or (@open is some(opened) and opened.study.outage == @outages.at(opened.line))
+  claim identical(@outages, old @outages)
+
   ratings = @ratings else return
   if ratings.selected >= ratings.row_count() { return }
   row = ratings.at(ratings.selected)
@@ -83,8 +91,20 @@ pub fn App.close(edit self) {
   claim if old @open is some(closed) { @overload == closed.study.overload }
   claim @open is none and identical(@finder, old @finder)
 
-  // The table that this uncovers is never for an earlier proposal.
-  claim if @ratings is some(shown) { shown.conditions == @overload.conditions() }
+  // The stages that are out are kept for that row, and every other row keeps its own.
+  claim every line: Size {
+    @outages.at(line)
+      == if old @open is some(closed) and closed.line == line {
+        closed.study.outage
+      } else {
+        (old @outages).at(line)
+      }
+  }
+
+  // The table that this uncovers is never for an earlier proposal, or earlier outages.
+  claim if @ratings is some(shown) {
+    shown.conditions == @overload.conditions() and shown.outages == @outages
+  }
 
   if @open.take() is some(closed) {
     @overload = closed.study.overload

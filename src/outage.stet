@@ -15,6 +15,9 @@ pub fn Outage.counts(self, index: Size) -> Bool { @stages.all(out => index < out
 
 // Takes the stage out of service, or puts it back if it's out.
 pub fn Outage.toggle(edit self, index: Size) {
+  claim @has(index) != (old self).has(index)
+  claim every other: Size { other == index or @has(other) == (old self).has(other) }
+
   if @has(index) {
     @stages.retain(out => out != index)
   } else {
@@ -34,5 +37,9 @@ pub fn Outages.at(self, line: Size) -> Outage { @by_line.get(line) else Outage()
 
 // An empty outage isn't kept, so that putting every stage back leaves no trace.
 pub fn Outages.set(edit self, line: Size, outage: Outage) {
+  // It's kept for this row, and for no other.
+  claim @at(line) == outage
+  claim every other: Size { other == line or @at(other) == (old self).at(other) }
+
   if outage.is_empty() { _ = @by_line.swap_remove(line) } else { @by_line[line] = outage }
 }

@@ -40,13 +40,14 @@ pub data Row { entry: read Entry, most: MostLoad?, lower_as_filed: MostLoad? }
 
 pub fn Ratings.new(take finder: Finder, conditions: Conditions, outages: Outages) -> Ratings {
   claim identical(result.finder, old finder) and result.conditions == conditions
+  claim result.outages == outages
 
   Ratings { finder, conditions, outages, loads: Frozen.of([]), order: Frozen.of([]) }
 }
 
 // Starts again if these aren't the table's conditions and outages. The same unit will be selected.
 pub fn Ratings.rework(edit self, conditions: Conditions, outages: Outages) {
-  claim @conditions == conditions and identical(@finder, old @finder)
+  claim @conditions == conditions and @outages == outages and identical(@finder, old @finder)
 
   if conditions == @conditions and outages == @outages { return }
   self = Ratings { ..Ratings(@finder, conditions, outages), rank_to_select: @order.get(@selected) }
@@ -113,6 +114,13 @@ fn rate(entry: Entry, conditions: Conditions, outages: Outages) -> Rated? {
     result?.most == most_load.find(unit, conditions, outages.at(entry.line))
   } else {
     result is none
+  }
+
+  // The file's own is given exactly when it's lower.
+  claim if entry.reading is :accepted(unit) and result is some(rated) {
+    filed = most_load.find(unit, conditions)
+    rated.lower_as_filed
+      == if (rated.most.percent else 99) > (filed.percent else 99) { some(filed) } else { none }
   }
 
   :accepted(unit) = entry.reading else return none

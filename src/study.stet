@@ -243,10 +243,30 @@ pub fn Study.adjust(edit self, setting: Setting, change: i8) {
 pub fn Study.toggle_service(edit self, index: Size) {
   require index < @unit.stages.list.size
 
+  // Only a four-word stage is refused, and then nothing changes.
+  claim succeeds == (old @unit).stages.list[index].has_own_rise
+  claim if fails { identical(self, old self) }
+
+  // Otherwise it changes that stage's service, and no setting.
+  claim if succeeds { @outage.has(index) != (old @outage).has(index) }
+  claim every other: Size {
+    other == index or @outage.has(other) == (old @outage).has(other)
+  }
+
+  claim identical(@unit, old @unit) and identical(@filed, old @filed) and @overload == old @overload
+
   if not @unit.stages.list[index].has_own_rise { fail Refusal.no_own_rise }
   @outage.toggle(index)
   @outcome = Frozen.of(Outcome(@unit.working(@outage), @overload))
   @most_load = most_load.find(@unit, @overload.conditions(), @outage)
+}
+
+// With every stage back, a study has the figures of one that never had any out.
+pub proof fn outages_leave_no_trace(study: Study) {
+  require study.outage.is_empty()
+
+  claim identical(study.outcome.value, Outcome.new(study.unit, study.overload))
+  claim study.most_load == most_load.find(study.unit, study.overload.conditions())
 }
 
 // None of a unit's floats can be zero, which would be equal to its negative.

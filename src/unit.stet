@@ -29,6 +29,19 @@ pub fn Unit.mva_text(self, percent: Int) -> Text {
 
 // Returns the unit as it's worked out, which is with only the stages before the first that's out.
 pub fn Unit.working(self, outage: Outage) -> Unit {
+  // A stage that's out isn't in the result, so nothing that's worked out from that can run it.
+  claim every out in outage.stages { result.stages.list.size <= out }
+
+  // It has just the stages that count, in their places, and nothing else about it changes.
+  claim every index in 0..@stages.list.size {
+    (index < result.stages.list.size) == outage.counts(index)
+  }
+
+  claim result.stages.list.size <= @stages.list.size
+  claim every index, stage in result.stages.list { identical(stage, @stages.list[index]) }
+  claim identical(result, Unit { ..self, stages: result.stages })
+  claim if outage.is_empty() { identical(result, self) }
+
   first_out = outage.stages.min() else return self
   Unit { ..self, stages: @stages.first(first_out) }
 }
