@@ -1,5 +1,5 @@
 // Types into the built program, PROGRAM, on a terminal of its own, and checks what it draws.
-// The fleet has 100,000 units, which is far more than a utility's, and a ragged row.
+// The fleet has over 100,000 units, which is far more than a utility's, and a ragged row.
 import exec
 import io
 import net
@@ -23,19 +23,38 @@ fn save_fleet() {
     text.add("fan 80 0.85 150; fan 100 0.9 120; pump 120 1.0 90\n")
   }
 
+  text.add("Maple Flats,MF-1,40,80,25,4.5,0.8,6,140,0.8,180,")
+  text.add("fan 80 0.85 150 68; fan 100 0.9 120 58; pump 120 1.0 90 50\n")
   text.add("Pine Gap,PG-1,40,65,15,4.5,0.8,6,140,0.8,180\n")  // It's a cell short.
   io.save("fleet.csv", text)
+}
+
+// Leaves the pump out, and the search empty.
+fn take_pump_out(terminal: net.Conn, edit screen: tui.Pane) {
+  terminal.add("mf-1\r".bytes)
+  wait_for(terminal, edit screen, "allowed 0:49:57")
+  terminal.add(("\x1b[B".repeat(8) + "o").bytes)
+  wait_for(terminal, edit screen, "120 %  out of service")
+  wait_for(terminal, edit screen, "allowed 0:50:35")
+  wait_for(terminal, edit screen, "only 0:49:57")
+  terminal.add("/\t".bytes)
+  wait_for(terminal, edit screen, "stage 3 out of service")
+  wait_for(terminal, edit screen, "119 %")
+  terminal.add("\x1b".bytes)
+  wait_for(terminal, edit screen, " 1 of 100,002 match")
+  terminal.add("\x1b".bytes)
+  wait_for(terminal, edit screen, "100,002 of 100,002 match")
 }
 
 // The whole fleet would take over a minute, so Esc has to cut that short. The proposal is at 50 °C.
 fn rate_fleet(terminal: net.Conn, edit screen: tui.Pane) {
   terminal.add("\t".bytes)
-  wait_for(terminal, edit screen, " of 100,001 done")
+  wait_for(terminal, edit screen, " of 100,002 done")
   terminal.add("\x1b".bytes)
-  wait_for(terminal, edit screen, "100,001 of 100,001 match, 1 refused")
+  wait_for(terminal, edit screen, "100,002 of 100,002 match, 1 refused")
 
   terminal.add("we-0427".bytes)
-  wait_for(terminal, edit screen, "856 of 100,001 match")
+  wait_for(terminal, edit screen, "856 of 100,002 match")
   terminal.add("\t".bytes)
   wait_for(terminal, edit screen, "856 units")
   for name in ["ratings.csv", "ratings-2.csv"] {
@@ -48,9 +67,9 @@ fn rate_fleet(terminal: net.Conn, edit screen: tui.Pane) {
   }
 
   terminal.add("\x1b".bytes)
-  wait_for(terminal, edit screen, "856 of 100,001 match")
+  wait_for(terminal, edit screen, "856 of 100,002 match")
   terminal.add("\x1b".bytes)
-  wait_for(terminal, edit screen, "100,001 of 100,001 match, 1 refused")
+  wait_for(terminal, edit screen, "100,002 of 100,002 match, 1 refused")
 }
 
 fn main() {
@@ -67,10 +86,11 @@ fn main() {
   :started(child) = exec.start("{program} fleet.csv", options) else panic("it didn't start")
   terminal = Exec.stream(child, :input) else panic("it has no terminal")
   var screen = tui.Pane.new(80, 24, 0)
-  wait_for(terminal, edit screen, "100,001 of 100,001 match, 1 refused")
+  wait_for(terminal, edit screen, "100,002 of 100,002 match, 1 refused")
+  take_pump_out(terminal, edit screen)
   terminal.add("we-098765".bytes)
   wait_for(terminal, edit screen, "Station 24691  WE-098765")
-  wait_for(terminal, edit screen, " 1 of 100,001 match")
+  wait_for(terminal, edit screen, " 1 of 100,002 match")
   terminal.add("\r".bytes)
   wait_for(terminal, edit screen, "allowed 1:25:57")
   terminal.add("\x1b[B".repeat(8).bytes)     // Down, to the pump
@@ -83,9 +103,9 @@ fn main() {
   terminal.add("\x1b[C".repeat(15).bytes)                           // Right, from 35 °C to 50 °C
   wait_for(terminal, edit screen, "allowed 0:47:05")
   terminal.add("\x1b".bytes)
-  wait_for(terminal, edit screen, " 1 of 100,001 match")
+  wait_for(terminal, edit screen, " 1 of 100,002 match")
   terminal.add("\x1b".bytes)
-  wait_for(terminal, edit screen, "100,001 of 100,001 match, 1 refused")
+  wait_for(terminal, edit screen, "100,002 of 100,002 match, 1 refused")
   rate_fleet(terminal, edit screen)
   terminal.add("\x1b".bytes)
 
