@@ -31,12 +31,27 @@ Rise K  ⠒⠒ hot spot  ⠒⠒ top oil  ⠂⠂ limit  ┊ stage on             
 │ Stage 2 fan               100 %  on at 0:12:52   ││                          │
 │ Stage 3 pump              120 %  on at 0:21:26   ││                          │
 ╰──────────────────────────────────────────────────╯╰──────────────────────────╯
-↑↓ choose   ←→ change   Shift ←→ by 10   Esc find another   q quit
+↑↓ choose  ←→ change  Shift ←→ by 10  o stage out  Esc find another  q quit
 ```
 
 Up and Down choose a setting. Left and Right change it by 1, or by 10 with Shift. Esc or `/` goes back to the search, and `q` quits. The ambient can be from -60 to 60 °C, the overload from 100 to 300 %, the load before it from 0 to 100 %, and the climb from 0 to 720 minutes. The fleet file is never changed. At 80 by 24, the settings scroll if a unit has more than five stages.
 
-In this model, less cooling can buy time. So whenever moved switching points allow longer than the file's own would at the same proposal, the result says so, as in "The file's stages allow only 5:32:57".
+In this model, less cooling can buy time. So whenever moved switching points or stages that are out of service allow longer than the file's stages, all in service, would at the same proposal, the result says so, as in "The file's stages allow only 5:32:57".
+
+## A failed fan or pump
+Choose a stage and press `o` to take it out of service, and `o` again to put it back. The curve, the result and the most load follow at once. Here is MF-1 in the demo at 125 %, where that cuts the allowed duration from 2:54:48 to 1:38:43, and the most load from 123 to 113 %:
+
+```text
+Stage 1 fan                80 %  on at 0:05:28
+Stage 2 fan               100 %  out of service
+Stage 3 pump              120 %  not counted
+```
+
+A stage that's out never runs, even at the load before. Each stage's figures assume that those before it are running, so the unit is worked out with only the stages before the first that's out, and a later one is "not counted". Neither kind is drawn on the plot, and both count as staying off. Their switching points move as usual.
+
+A four-word stage can't be taken out, since the file doesn't say how much cooling would be lost. Give it a fifth word, as in [The fleet file](#the-fleet-file).
+
+A stage stays out until you put it back or quit, for its own row of the file alone, and in the ratings table too. Moved switching points are forgotten when you leave the unit.
 
 ## Heat-wave ratings
 **Life budget** is "none", or from 1 to 1,000 hours of normal life. The allowed duration then also ends at the last whole second when the life lost is within the budget, and the result reads as in "24.0 of 24 h of life". The plot, the other figures and the warning about the file's stages follow it. Like the loss of life, it leaves out the aging while the unit cools afterward.
@@ -49,10 +64,10 @@ In this model, less cooling can buy time. So whenever moved switching points all
  Most load: 129 %*, 51.6 MVA (file's 124 %)  * a stage is off, may run hotter
 ```
 
-It follows moved switching points, and if they raise it, the file's own shows beside it. A `*` marks a load at which a four-word stage stays off. The file doesn't say how much cooling is missing without that stage, so the unit may run hotter than the model does.
+It follows moved switching points and stages that are out, and if they raise it, the file's own shows beside it. A `*` marks a load at which a four-word stage stays off. The file doesn't say how much cooling is missing without that stage, so the unit may run hotter than the model does.
 
 ### The table
-Tab on the search screen rates every match, at the current proposal and with the file's stages:
+Tab on the search screen rates every match, at the current proposal and with the file's stages, less any that are out of service:
 
 ```text
 Station and serial                     Most load     MVA  Limited by   Line
@@ -67,7 +82,9 @@ Elm Street  SI-48820                      124 %     74.4  hot spot        7
 
 "Limited by" is what ends the first percent that falls short: `hot spot`, `top oil` or `life`, and the first of those on a tie. It's blank at 300 %. Refused units come first, then "none", then the lowest percent, and ties go by line. A thousand units take about a second, or five with a 12-hour climb. Meanwhile it shows how many are done.
 
-Esc returns to the search, even before the table is finished. Enter opens the selected unit at its most load, or at 100 % for "none". Esc from there returns to the table, which is reworked if you've changed the ambient, the load before, the climb, the budget or the needed time.
+A unit's outage is named under its row, as in "stage 3 out of service". If that raises its most load, the file's own shows beside it.
+
+Esc returns to the search, even before the table is finished. Enter opens the selected unit at its most load, or at 100 % for "none". Esc from there returns to the table, which is reworked if you've changed the ambient, the load before, the climb, the budget, the needed time or which stages are out.
 
 `s` saves a finished table, in its order, to `ratings.csv` in the current folder. It never replaces a file, but takes the first free of `ratings-2.csv`, `ratings-3.csv` and so on. The screen gives the name, or why it failed, and a failure leaves no partial file.
 
@@ -76,7 +93,7 @@ station,serial,line,most_percent,most_mva,limited_by,note,ambient,load_before,cl
 Alder Creek,WE-20418,3,114,45.6,life,a stage stays off,45,70,30,240,24
 ```
 
-Every row repeats the proposal, with a blank for no budget. The percent and MVA are blank for "none" or a refused unit. `note` is blank, `a stage stays off`, or `refused: ` and the reason.
+Every row repeats the proposal, with a blank for no budget. The percent and MVA are blank for "none" or a refused unit. `note` is blank, `a stage stays off`, or `refused: ` and the reason. The saved figures follow stages that are out, but the file doesn't name those. If they raise a most load, the note ends as in `the file's stages give 124 %`, after a semicolon if it has both.
 
 ## The fleet file
 It's CSV in UTF-8, with a header and a row for each unit. The columns may be in any order, and others are ignored. Every number in this table has to be above 0.
@@ -106,15 +123,18 @@ The file doesn't count a unit's stages. So if it's cut off just after a stage, n
 Each item ends with where its proof stops.
 - **The rises carry over when a stage switches,** also where it changes the rated rise. Every second starts from exactly the rises that the one before ended with, and moves them no more than that second's share of the way to where they're heading. That bound takes the rises to be from 0 to 2,000 K and the share from 0 to 1, which is only tested, as is the formula for a second's heating.
 - **A stage engages at the first whole second when the load reaches its switching load.** The constants that are looked up for any second, including the rated top-oil rise, are those of the last stage that's on by then. That the curve is heated with those constants, and so switches at that moment, is only tested.
+- **A stage that's out of service never cools its unit.** A study's curve, allowed duration and most load are worked out from a unit that has just the stages before the first that's out, and is otherwise the same. Taking a stage out or putting it back changes no other stage's service and no setting, and is refused exactly for a four-word stage. Which stage `o` acts on, what its row reads, and that a later four-word stage brings the warning and the mark, are only tested.
+- **With every stage back, a study has the figures of one that never had any out,** at the same settings and switching points.
+- **Leaving a unit keeps its outage under its line of the file, and changes no other line's.** A unit that's opened has the outage that's kept under its line. That each row has a line of its own, and that a unit from the table is opened under the right line, are only tested.
 - **The allowed duration stops one second short of the first of the unit's own limits to be reached, or of overspending the life budget,** at the proposed ambient. Until then the hot spot is below its limit, so is the top oil if it has one, and the life lost is within any budget. It's zero if either starts that hot, and "at least 24 h" only if none of the three happens in that time. This is about the temperatures as they're computed at each whole second, so it's only as right as the formulas for heating and aging. Reading the limits from the file is only tested.
 - **The percent after a most load isn't allowed the needed time,** and nor is 100 % if it's "none". Each percent from 100 up to it either is allowed that time in its own study, or was cleared by a quick upper bound on its temperatures and aging. Nearly all are cleared that way, and that the bound never clears a load that falls short is only tested. So are the mark, and which cause is named.
 - **A study's most load is always that of its unit and its current settings, whatever Overload is,** and it reports the file's exactly when its own is higher. Showing them is only tested.
-- **A finished table lists each match exactly once,** with the most load that a study of the file's unit gives under the table's proposal. That's the current proposal when the table starts, and whenever a unit is closed. The rows' order, which unit Enter opens, and what reaches the screen and the file are only tested.
+- **A finished table lists each match exactly once,** with the most load that a study of the file's unit gives under the table's proposal and with that row's stages out. Those are the current proposal and outages when the table starts, and whenever a unit is closed. A row has the file's most load exactly when its own is higher. The rows' order, which unit Enter opens, and what reaches the screen and the file are only tested.
 - **Saving touches files only by a library call that writes a whole new file or none.** That the call does so, and the choice of the name, are only tested.
-- **A study reports the file's duration exactly when its own is longer,** and that's what the unit as it was opened allows at the current proposal. Showing it as a warning on the screen is only tested.
+- **A study reports the file's duration exactly when its own is longer,** and that's what the unit as it was opened, with every stage in service, allows at the current proposal. Showing it as a warning on the screen is only tested.
 - **No stage that's read has a higher rated rise than the one before it,** and one with no rise of its own keeps that one. That a fifth word becomes the stage's rise, that the first stage is held to `top_oil_rise`, and that every good list is accepted, are only tested.
 - **A list of well-formed stages is accepted exactly when its switching loads strictly increase,** and they still do after one is moved. No accepted stage has an exponent outside its bounds. Reading the stages from the file's text is only tested.
-- **The curve has a point for every second from 0 to 24 hours.** The plot's span includes the allowed duration and the moment each stage engages, and its seconds are spread evenly between the axes, to within a column. When the stages are drawn, each one that engages is marked for its own moment, and no other is. What ends up in the screen's cells is only tested.
+- **The curve has a point for every second from 0 to 24 hours.** The plot's span includes the allowed duration and the moment each stage engages, and its seconds are spread evenly between the axes, to within a column. When the stages are drawn, each one that engages is marked for its own moment, and no other is, nor any that's out of service or not counted. What ends up in the screen's cells is only tested.
 - **A study's curve, allowed duration and loss of life are always those of its unit and its current settings.** A change is refused, and changes nothing, exactly when it would leave the setting's range or make a stage meet or pass its neighbor. Otherwise it changes that one setting by that amount. Which key changes which setting, and the formula for the loss of life, are only tested.
 - **Every row that was read is listed at first, and the unit that's opened is the selected row's,** under that row's name and with the last proposal. That every row of the file is read, and what a search matches and in what order, are only tested.
 
@@ -122,11 +142,11 @@ Each item ends with where its proof stops.
 The range of each number in the fleet file, including every exponent's bounds, is checked as the file is read. The program isn't proved free of panics, so an index or a sum that the compiler can't prove safe is checked as it runs.
 
 ## What's only tested
-- The rises at every second, the allowed duration with and without a budget, and the loss of life are compared with a separate integration of the model's equations, in src/model.tests. Both the unit and the overload are generated. The model comes from the same reading of the loading guide, and nothing is compared with a real transformer.
+- The rises at every second, the allowed duration with and without a budget, and the loss of life are compared with a separate integration of the model's equations, in src/model.tests. Both the unit and the overload are generated, and so are stages that are out. The model comes from the same reading of the loading guide, and nothing is compared with a real transformer.
 - The most load of generated units is compared with a full study of every percent. The quick bound has to refuse one second more than is allowed, and a limit that's only just touched.
 - Generated tables are compared with each match's own study, and their files are read back. Saving is tried with names that are taken, a full or failing disk, and several saves at once.
 - Generated plots are read back from their cells, at sizes up to 400 by 80. The axes, every dot of the curves and the limits, each stage's line and number, and the allowed duration have to be where they belong.
-- After generated keys, every setting and figure on the screen, and the plot, have to match a fresh study of what was asked for, and each warning has to show just when it should. At 80 by 24 no figure or warning is cut short, and the plot has at least 8 rows. No smaller window that was tried shows a longer duration or a higher most load without the file's.
+- After generated keys, including `o`, every setting and figure on the screen, and the plot, have to match a fresh study of what was asked for, and each warning has to show just when it should. At 80 by 24 no figure or warning is cut short, and the plot has at least 8 rows. No smaller window that was tried shows a longer duration or a higher most load without the file's.
 - Generated units read back from the fleet file unchanged, and generated stage lists are accepted only if they keep the rule. Every row is listed, and can be found by its own name. Other columns change nothing, a ragged row is refused alone, and two stray quotes can't hide a row.
 - In generated fleets of lookalike names, a station or a serial that's typed in full comes first. From 60 columns, a long station name doesn't hide a serial of up to 18 characters.
-- test/run.stet drives the built program on a terminal with 100,000 units and a ragged row. It leaves a table of them all partway, and saves one of 856.
+- test/run.stet drives the built program on a terminal with 100,000 units and a ragged row. It takes a pump out, leaves a table of them all partway, and saves one of 856.
