@@ -120,23 +120,41 @@ A row that breaks a rule is refused, and the rest of the fleet still opens. The 
 The file doesn't count a unit's stages. So if it's cut off just after a stage, nothing shows that the later ones are missing, and the allowed duration may be too long. The same goes for a cut partway through a stage's last number, which can turn a rise of 50 into 5.
 
 ## What's proved
-Each item ends with where its proof stops.
-- **The rises carry over when a stage switches,** also where it changes the rated rise. Every second starts from exactly the rises that the one before ended with, and moves them no more than that second's share of the way to where they're heading. That bound takes the rises to be from 0 to 2,000 K and the share from 0 to 1, which is only tested, as is the formula for a second's heating.
-- **A stage engages at the first whole second when the load reaches its switching load.** The constants that are looked up for any second, including the rated top-oil rise, are those of the last stage that's on by then. That the curve is heated with those constants, and so switches at that moment, is only tested.
-- **A stage that's out of service never cools its unit.** A study's curve, allowed duration and most load are worked out from a unit that has just the stages before the first that's out, and is otherwise the same. Taking a stage out or putting it back changes no other stage's service and no setting, and is refused exactly for a four-word stage. Which stage `o` acts on, what its row reads, and that a later four-word stage brings the warning and the mark, are only tested.
-- **With every stage back, a study has the figures of one that never had any out,** at the same settings and switching points.
-- **Leaving a unit keeps its outage under its line of the file, and changes no other line's.** A unit that's opened has the outage that's kept under its line. That each row has a line of its own, and that a unit from the table is opened under the right line, are only tested.
-- **The allowed duration stops one second short of the first of the unit's own limits to be reached, or of overspending the life budget,** at the proposed ambient. Until then the hot spot is below its limit, so is the top oil if it has one, and the life lost is within any budget. It's zero if either starts that hot, and "at least 24 h" only if none of the three happens in that time. This is about the temperatures as they're computed at each whole second, so it's only as right as the formulas for heating and aging. Reading the limits from the file is only tested.
-- **The percent after a most load isn't allowed the needed time,** and nor is 100 % if it's "none". Each percent from 100 up to it either is allowed that time in its own study, or was cleared by a quick upper bound on its temperatures and aging. Nearly all are cleared that way, and that the bound never clears a load that falls short is only tested. So are the mark, and which cause is named.
-- **A study's most load is always that of its unit and its current settings, whatever Overload is,** and it reports the file's exactly when its own is higher. Showing them is only tested.
-- **A finished table lists each match exactly once,** with the most load that a study of the file's unit gives under the table's proposal and with that row's stages out. Those are the current proposal and outages when the table starts, and whenever a unit is closed. A row has the file's most load exactly when its own is higher. The rows' order, which unit Enter opens, and what reaches the screen and the file are only tested.
-- **Saving touches files only by a library call that writes a whole new file or none.** That the call does so, and the choice of the name, are only tested.
-- **A study reports the file's duration exactly when its own is longer,** and that's what the unit as it was opened, with every stage in service, allows at the current proposal. Showing it as a warning on the screen is only tested.
-- **No stage that's read has a higher rated rise than the one before it,** and one with no rise of its own keeps that one. That a fifth word becomes the stage's rise, that the first stage is held to `top_oil_rise`, and that every good list is accepted, are only tested.
-- **A list of well-formed stages is accepted exactly when its switching loads strictly increase,** and they still do after one is moved. No accepted stage has an exponent outside its bounds. Reading the stages from the file's text is only tested.
-- **The curve has a point for every second from 0 to 24 hours.** The plot's span includes the allowed duration and the moment each stage engages, and its seconds are spread evenly between the axes, to within a column. When the stages are drawn, each one that engages is marked for its own moment, and no other is, nor any that's out of service or not counted. What ends up in the screen's cells is only tested.
-- **A study's curve, allowed duration and loss of life are always those of its unit and its current settings.** A change is refused, and changes nothing, exactly when it would leave the setting's range or make a stage meet or pass its neighbor. Otherwise it changes that one setting by that amount. Which key changes which setting, and the formula for the loss of life, are only tested.
-- **Every row that was read is listed at first, and the unit that's opened is the selected row's,** under that row's name and with the last proposal. That every row of the file is read, and what a search matches and in what order, are only tested.
+The proofs start from a unit that has been read, and end at the figures that are worked out for it. So for every rule below, these are only tested:
+- The formulas for heating and aging. A proof about a temperature or a loss of life is about the figure that the program computes, at each whole second.
+- Reading the file: that no row is missed, and that its numbers, stages and line reach the right unit.
+- What each key does, and what reaches the screen or a saved table, including every warning, mark and MVA.
+
+**The allowed duration**
+- It ends at the last second before the hot spot or the top oil reaches the unit's limit, or the life budget is overspent. It's "no time" if either starts at its limit, and "at least 24 h" only if none of the three happens in that time.
+- A study's curve, allowed duration, loss of life and most load are always for its unit and its current settings. The most load doesn't depend on Overload.
+- Whenever moved stages or outages give more time or load than the file's stages, all in service, the study also has the file's figure to warn with. Otherwise it has none.
+
+**The most load**
+- That every percent up to the most load is allowed the needed time is **not proved**. Nearly all of them are passed by a quick estimate that's meant to err on the hot side, and that it does is only tested. It's proved for any percent that the estimate doesn't pass.
+- The next percent falls short, and so does 100 % if the most load is "none". Which limit is named for that is only tested.
+- A finished table lists each match exactly once, with the most load that its own study gives, and with the file's too if that's lower. It's for the current proposal and outages when it starts, and whenever you return from a unit. The rows' order is only tested.
+
+**Stages**
+- The rises carry over when a stage switches: every second starts from exactly the rises that the one before ended with. That they then change only gradually rests on the formula for heating.
+- A stage's moment is the first whole second when the load reaches its switching load. That the curve switches to its constants at that moment is only tested.
+- A list of well-formed stages is accepted exactly when its switching loads strictly increase, and they still do after one is moved. No accepted stage has an exponent outside its bounds.
+- No stage has a higher rated rise than the stage before it, and a four-word stage keeps the same rise. That the first is held to `top_oil_rise` is only tested.
+
+**Stages that are out of service**
+- A stage that's out never cools its unit, since every figure is worked out with only the stages before the first that's out. Less cooling can still buy time in this model, which is why there's a warning.
+- Taking a stage out or putting it back changes no other stage's service, and no setting. It's refused for a four-word stage, and for no other.
+- With every stage back, a study has the figures of one that never had any out.
+- An outage is kept for its own line of the file alone, and is there again when you open that unit from the search.
+
+**The plot**
+- The curve has a point for every second from 0 to 24 hours. The plot's time axis is evenly spaced, to within a column, and includes the allowed duration and each stage's moment.
+- Each stage that engages is marked for its own moment. No other is marked, nor any that's out of service or not counted.
+
+**Searching, changing and saving**
+- Every row that was read is listed at first. Opening one from the search studies that row's unit, under its name and with the last proposal. What a search matches, in what order, and which unit opens from the table, are only tested.
+- A change to a setting is refused, and changes nothing, exactly when it would leave the setting's range or make a stage meet or pass its neighbor. Otherwise it changes that one setting by the amount asked.
+- Saving touches files only by one library call, which is meant to write a whole new file or none. That it does, and the choice of the name, are only tested.
 
 ## What's checked at run time
 The range of each number in the fleet file, including every exponent's bounds, is checked as the file is read. The program isn't proved free of panics, so an index or a sum that the compiler can't prove safe is checked as it runs.
