@@ -1,5 +1,39 @@
 # Reviews
 
+## 2027-01-07, second review, of commit 7d857d2
+**One bug was found.** The built program was driven on a real terminal, where the review below hadn't looked. Its ten questions still stand.
+
+### The bug: two ditto marks and a short row give a unit another's figures, and hide that other
+Both rows have a ditto mark under `maker`, a column that isn't used. Dry Fork has no stages, and lacks its last comma.
+
+```text
+station,serial,maker,rating_mva,top_oil_rise,hot_spot_rise,loss_ratio,winding_exponent,winding_minutes,hot_spot_limit,oil_exponent,oil_minutes,stages
+Dry Fork,MC-00931,",10,55,20,3,0.8,4,130,0.8,180
+Cedar Point,AB-55102,",187,36,28.6,4.87,1.0,5,140,0.8,240,fan 60 0.9 180; pump 85 1.0 105
+```
+
+**The right answer** is to list both units, and refuse Dry Fork at least, with a reason. NOTES.md's rule 6 says that no unit goes missing. README.md says that a row with too few cells is refused, and that "two stray quotes can't hide a row". Either slip alone is caught: with the comma put back, both rows are refused for a stray quote.
+
+**The program** lists only Dry Fork, and accepts it with all of Cedar Point's figures. The 10 MVA unit opens as 187 MVA, and its most load is 132 %, **246.8 MVA**, where its own is 129 %, 12.9 MVA. Tab and `s` save `Dry Fork,MC-00931,2,132,246.8,hot spot,,35,70,30,240,`. Cedar Point isn't listed or saved. Nothing is refused, and standard error is empty.
+
+A unit is also lost in these ways:
+- **The second row is the short one.** Add a last column `note` to the demo's header. The rows are the demo's Cedar Point with `,"` after it, and then `Dry Fork,MC-00931,10,55,20,3,0.8,4,130,0.8,180,"`. Cedar Point is accepted, and Dry Fork is gone without a word.
+- **The quotes are in different columns, and a row is far too short.** Under the header above, the rows are `Dry Fork,MC-00931,",10,55` and then `Cedar Point",AB-55102,x,187,` with the rest as above. Dry Fork is refused for having 15 cells, and Cedar Point is never mentioned.
+
+NOTES.md's line on how joined rows are recognized lets all three through, so it's at odds with rule 6.
+
+### What else was tried
+- **Fleet files.** 12,000 copies of the demo, damaged with quotes, line endings, byte-order marks, NULs and huge numbers, were read or turned away with no panic. Their figures weren't checked. Also a file that's replaced while it's open, and two files joined whose columns differ in order.
+- **Search.** 38 searches in Greek, Turkish, Polish, German, Vietnamese, Korean and others, with decomposed accents and typographic punctuation.
+- **Keys.** A whole session in one burst, a paste into a study, modifier keys, the mouse, and a window of 300 by 90.
+- **The table.** Paging through 300 rows, of which 100 were refused, and taking stages out from it. Enter opened the highlighted unit, which was still selected after each rework.
+- **Size.** With a 12-hour climb, a budget and 24:00 needed, a key took about 20 ms, or 36 ms with 500 stages. A table of 30,000 units took 37 s, and was saved whole past 500 taken names. A folder that can't be written gave its reason.
+
+### For the owner to decide
+1. **Should a second header with its columns in another order stop the file?** Join two files, where the second swaps `winding_minutes` and `oil_minutes`. Its header is refused as a unit ("rating_mva: must be a number"), but its rows are read by the first header. WE-20417 is then allowed 2:27:56 instead of 1:25:57, and rated 129 % instead of 124 %, with no warning of its own.
+2. **Should the search treat more spellings as the same?** `GROSSENHAIN` doesn't find Großenhain, nor `großröhrsdorf` GROSSRÖHRSDORF, though those are their usual capitals. `o'fallon` doesn't find O’Fallon with a curly apostrophe, nor `winston-salem` a name with an en dash.
+3. **Should the plot say "no time" when the result does?** For a unit that starts past its limit, it says "allowed 0:00:00", which NOTES.md counts as longer.
+
 ## 2027-01-07, of commit 8348827
 **No bug was found.** The built program was driven on a real terminal.
 
