@@ -22,6 +22,11 @@ pub fn maple_flats(stages: Str) -> Text {
   "Maple Flats,MF-1,40,80,25,4.5,0.8,6,140,0.8,180,{stages}\n"
 }
 
+pub const dry_fork = "Dry Fork,MC-00931,10,55,20,3,0.8,4,130,0.8,180,\n"
+
+// Adds cells to the end of a header or a row.
+pub fn extended(line: Str, cells: Str) -> Text { "{line.trim_suffix("\n")},{cells}\n" }
+
 // A whole file, whose last column is the top oil's limit.
 pub fn pine_gap(limit: Str) -> Text {
   header.replace("\n", ",top_oil_limit\n")

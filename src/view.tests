@@ -1,4 +1,5 @@
 // A Session runs the view with no terminal.
+import csv
 import io
 import random
 import system { FakeDisk }
@@ -11,7 +12,8 @@ import ./most_load { MostLoad }
 import ./overload { Overload }
 import ./plot
 import ./samples {
-  demo, header, maple_flats, pine_gap, plausible_unit, rated_stages, row, three_stages, unit_in,
+  demo, dry_fork, extended, header, maple_flats, pine_gap, plausible_unit, rated_stages, row,
+  three_stages, unit_in,
 }
 import ./study { Study }
 import ./unit { Unit }
@@ -1095,4 +1097,54 @@ test "the file's rating keeps its own mark, which is explained" {
   screen = viewer.press("\r{out(3)}/\ts")
   expect says(screen.text(), "(file's 124 %*) 129 %*") and says(screen.text(), "* a stage is off")
   expect io.read_text("ratings.csv").contains(",a stage stays off; the file's stages give 124 %*,")
+}
+
+const mf_1 = maple_flats(rated_stages)
+const cedar_figures = "187,36,28.6,4.87,1.0,5,140,0.8,240,fan 60 0.9 180; pump 85 1.0 105\n"
+
+// Rates and saves a whole file, and returns each row's name, line, percent and MVA, or "refused".
+fn saved_ratings(file: Str) -> List<Text> {
+  var viewer = viewer_of(file)
+  _ = viewer.press("\ts")
+  rows = csv.rows(io.read_text("ratings.csv"), ',')
+  io.remove("ratings.csv")
+  rows[1..].map(cells => {
+    mark = if cells[6].starts_with("refused: ") { "refused" } else { "" }
+    "{cells[..5].join(" ")} {mark}".words().list().join(" ")
+  })
+}
+
+test "two ditto marks and a short row don't give a unit another's figures" {
+  rows = each(
+    "Dry Fork,MC-00931,\",10,55,20,3,0.8,4,130,0.8,180\nCedar Point,AB-55102,\",",
+    "Dry Fork,MC-00931,\",10,55\nCedar Point\",AB-55102,x,",
+  )
+  file = header.replace("serial,", "serial,maker,") + rows + cedar_figures
+  expect saved_ratings(file) == ["Dry Fork MC-00931 2 refused", "Cedar Point AB-55102 3 refused"]
+
+  var viewer = viewer_of(file)
+  screen = viewer.press("").text()
+  expect says(screen, "MC-00931 refused 2") and says(screen, "AB-55102 refused 3")
+  expect says(screen, "remove the quotes")
+}
+
+test "nor do they hide the second row, if that's the short one" {
+  file = extended(header, "note")
+    + extended("Cedar Point,AB-55102,{cedar_figures}", `"`)
+    + dry_fork.replace("\n", "\"\n")
+    + extended(mf_1, "")
+  expect saved_ratings(file) == [
+    "Cedar Point AB-55102 2 refused",
+    "Dry Fork MC-00931 3 refused",
+    "Maple Flats MF-1 4 123 49.2",
+  ]
+}
+
+fn noted(note: Str) -> Text { extended(header, "note") + extended(mf_1, "\"{note}\"") }
+
+test "a note may have a line break or a comma, but not both" {
+  expect saved_ratings(noted(each("Fan replaced\nsee log", "Fan replaced, see log")))
+    == ["Maple Flats MF-1 2 123 49.2"]
+  expect saved_ratings(noted("Fan replaced,\nsee log"))
+    == ["Maple Flats MF-1 2 refused", "see log 3 refused"]
 }
