@@ -328,6 +328,51 @@ test "wherever two stray quotes are, no unit is lost or given another's values u
   }
 }
 
+// Returns the line with each number of cells that it might have, and a quote in each cell in turn.
+fn slips_of(whole: List<Text>, opens: Bool) -> List<List<Text>> {
+  var slips = List<List<Text>>()
+  for count in 2..=whole.size + 1 {
+    for column in 0..count {
+      var cells = copy whole
+      cells.grow_to(count, "")
+      cells.truncate(count)
+      if opens { cells[column].insert(0, `"`) } else { cells[column].push('"') }
+      slips.push(cells)
+    }
+  }
+
+  slips
+}
+
+test "two stray quotes in rows of any length leave each listed, and none with another's figures" {
+  clean = table_with_notes(each(0, 2, 12))
+  [some(station), some(serial)] =
+    [clean[0].find("station"), clean[0].find("serial")] else panic("the header has both")
+  filed = parse(file_of(clean))
+  (first_line, last_line) = each((1, 2), (2, 4))
+  for opening in slips_of(clean[first_line], opens: true) {
+    for closing in slips_of(clean[last_line], opens: false) {
+      // This is README.md's limit: the two lines make one whole row, with no comma in its quotes.
+      reads_as_one_row = last_line == first_line + 1
+        and opening[opening.size - 1].has('"')
+        and closing[0].has('"')
+        and opening.size + closing.size - 1 == 13
+      if reads_as_one_row { continue }
+
+      var lines = copy clean
+      (lines[first_line], lines[last_line]) = (opening, closing)
+      entries = parse(file_of(lines))
+      expect entries.map(entry => entry.line) == [2, 3, 4, 5]
+      for index, entry in entries {
+        name = [station, serial].map(at => (lines[index + 1].get(at) else "").replace(`"`, ""))
+        expect entry.name() == name.join("  ")
+        is_joined = first_line <= index + 1 <= last_line
+        expect if is_joined { entry.reading is :refused(_) } else { entry == filed[index] }
+      }
+    }
+  }
+}
+
 test "stray quotes in two columns don't hide a row, even one that was short" {
   second = row(`Ash"`, "2", "").trim_end()
   text = header + row("Elm", "1", `"`) + each(second[..], second.trim_suffix(","))
