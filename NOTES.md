@@ -10,7 +10,7 @@
 3. A unit's stages are accepted only if their switching loads strictly increase and every exponent is within its bounds. That stays so when I move a switching point.
 4. A plot's time grid starts at zero, is evenly spaced in whole seconds, and includes the moment each stage engages.
 5. The curve and the figures on the screen are for the unit and the settings on the screen, never for earlier ones.
-6. No unit in the fleet file goes missing. If one can't be used, I'm told why.
+6. No unit in the fleet file goes missing or is given another's figures, short of the limits that README.md gives. If one can't be used, I'm told why.
 7. Moving a switching point, or taking a stage out of service, never shows me a longer duration or more load than the file's stages, all in service, without telling me so.
 8. Every whole percent from 100 up to a most load that I'm shown is allowed the needed time, and the next, if any, isn't.
 9. I'm never allowed to spend more life than my budget.
@@ -42,5 +42,5 @@
 - A station's name is cut short if that keeps the serial and the rating in sight.
 - Two rows may have the same station and serial. Both are listed, with their line numbers.
 - A ragged row's station or serial is blank if the row is too short to have it. A line of nothing but spaces is a row of one cell.
-- Two stray quotes, such as ditto marks, can join rows into one. So each line of a row is refused if a cell has a line break, a whole row's commas and a number between them, or if the row is ragged and two of its lines each have a number and over three quarters of a row's cells. A header that has swallowed a row counts as an unclosed quote.
+- A line of a refused row that has only its opening or closing quote isn't blank, so it's listed, with no name.
 - A file that isn't well-formed CSV, apart from ragged rows, or that lacks or repeats a column that's used, or has no units ends the program with exit code 1.

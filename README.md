@@ -115,8 +115,20 @@ The allowed duration is the last whole second before the hot spot or the top oil
 
 A stage is `fan` or `pump`, its switching load (0 to 300 % of nameplate, with up to two decimals), and the oil's exponent and time constant once it's on. It may have a fifth word, as in `fan 80 0.85 150 68`, which is the top-oil rise at nameplate load once it's on. That has to be above 0, and no higher than the rise that applies before it. A stage with four words keeps the rise before it, so it gets no credit for its cooling, and the result warns if it stays off. Maple Flats in the demo has a rise for each stage.
 
-A row that breaks a rule is refused, and the rest of the fleet still opens. The search shows the reason, as it does for Willow Bend in the demo, and it's also printed to standard error. A row with too few or too many cells is refused too, and listed under whatever stands in its station and serial positions. But a lone stray quote stops the whole file from opening.
+A row that breaks a rule is refused, and the rest of the fleet still opens. The search shows the reason, as it does for Willow Bend in the demo, and it's also printed to standard error. A row with too few or too many cells is refused too, and listed under whatever stands in its station and serial positions. But a lone stray quote stops the whole file from opening. A file that's stopped ends the program with a message and exit code 1.
 
+### Rows of several lines
+Two stray quotes, such as ditto marks, join the lines between them into one row. So a row that runs over several lines is refused if it has too few or too many cells, or if any cell has both a line break and a comma. Each of its lines that isn't blank is listed, with a reason that says what to remove. That refuses some honest notes too. Other line breaks are allowed.
+
+In the header, a cell with both stops the file. So does a header that has swallowed a row, which is known by a number and at least ten cells after its line break, where no row is as wide as the header.
+
+What this can't catch:
+- Two lines that together make exactly one whole row, where one quote opens the last cell of the first and the other closes the first cell of the second. That's read as one unit with a line break in a cell, so the second is missing, and the first may have its figures. Lines of one cell between them are lost too.
+- A row that the header swallows in that way, if it doesn't meet the test above. It isn't listed.
+- Rows that are parted by a lone CR between two stray quotes, since only LF or CR LF ends a line.
+- Each line is listed under whatever stands in its station and serial positions. If a refused note comes before those columns, that may not be the unit's name, so go by the line number.
+
+### Files that are cut short
 The file doesn't count a unit's stages. So if it's cut off just after a stage, nothing shows that the later ones are missing, and the allowed duration may be too long. The same goes for a cut partway through a stage's last number, which can turn a rise of 50 into 5.
 
 ## What's proved
@@ -165,6 +177,6 @@ The range of each number in the fleet file, including every exponent's bounds, i
 - Generated tables are compared with each match's own study, and their files are read back. Saving is tried with names that are taken, a full or failing disk, and several saves at once.
 - Generated plots are read back from their cells, at sizes up to 400 by 80. The axes, every dot of the curves and the limits, each stage's line and number, and the allowed duration have to be where they belong.
 - After generated keys, including `o`, every setting and figure on the screen, and the plot, have to match a fresh study of what was asked for, and each warning has to show just when it should. At 80 by 24 no figure or warning is cut short, and the plot has at least 8 rows. No smaller window that was tried shows a longer duration or a higher most load without the file's.
-- Generated units read back from the fleet file unchanged, and generated stage lists are accepted only if they keep the rule. Every row is listed, and can be found by its own name. Other columns change nothing, a ragged row is refused alone, and two stray quotes can't hide a row.
+- Generated units read back from the fleet file unchanged, and generated stage lists are accepted only if they keep the rule. Every row is listed, and can be found by its own name. Other columns change nothing, and a ragged row is refused alone. Two stray quotes are tried in every cell of rows of 2 to 14 cells, and neither hide a row nor give it another's figures, short of the limits in [Rows of several lines](#rows-of-several-lines).
 - In generated fleets of lookalike names, a station or a serial that's typed in full comes first. From 60 columns, a long station name doesn't hide a serial of up to 18 characters.
 - test/run.stet drives the built program on a terminal with 100,000 units and a ragged row. It takes a pump out, leaves a table of them all partway, and saves one of 856.

@@ -13,6 +13,7 @@ pub type Reading = accepted(Unit) | refused(Text)
 pub fn Entry.name(self) -> Text { "{@station}  {@serial}" }
 
 pub data MissingColumn { name: Text }
+pub data JoinedHeader { line: Size }
 
 type Name = Text where not it.is_empty(), "can't be blank"
 
@@ -51,7 +52,7 @@ pub fn parse(text: Str) -> List<Entry> {
   while reader.next() {
     (cells, width) = (reader.row[..], header.names.size)
     if cells.size == width { has_whole_row = true }
-    if hides_rows(cells, width) or (cells.size != width and spans_rows(cells, width)) {
+    if may_join_rows(cells, width) {
       entries.append(refuse_joined_rows(header, reader.line, cells))
     } else if cells.size != width {
       entries.push(header.entry(reader.line, cells, :refused("it has {header.mismatch(cells)}")))
@@ -86,7 +87,7 @@ type Header {
 fn Header.read(edit reader: csv.Reader) -> Header {
   cells: List<Text> = if reader.next() { reader.row } else { [] }
   line = reader.line
-  if hides_rows(cells, cells.size) { fail csv.ParseError { line, kind: :unclosed_quote } }
+  if may_join_rows(cells, cells.size) { fail JoinedHeader { line } }
 
   used = csv.column_names<Row>()
   names = cells.map(heading => {
@@ -120,40 +121,51 @@ fn Header.mismatch(self, cells: [Text]) -> Text {
   "{cells.size.with_noun("cell", "cells")} where the header has {@names.size}"
 }
 
-// Two stray quotes in a column, such as ditto marks, make one well-formed cell of all that's
-// between them. Unlike a note of several lines, that has a whole row's commas, and numbers between
-// them.
-fn hides_rows(cells: [Text], width: Size) -> Bool {
-  cells.any(text => text.has('\n') and text.split(',').count() >= width and has_number(text))
-}
-
-// Two stray quotes in different columns make a ragged row, whose joined cell may have no comma at
-// all. But its lines still look like rows.
-fn spans_rows(cells: [Text], width: Size) -> Bool {
-  cells.join(",").lines().count(line => looks_like_row(line, width)) >= 2
+// Two stray quotes, such as ditto marks, make one well-formed cell of all that's between them. That
+// takes in a comma or makes the row ragged, short of the limits that README.md gives.
+fn may_join_rows(cells: [Text], width: Size) -> Bool {
+  cells.any(cell => cell.has('\n') and (cell.has(',') or cells.size != width))
 }
 
 // It may be a little short, since it may have been ragged to begin with.
 fn looks_like_row(line: Str, width: Size) -> Bool {
-  4 * line.split(',').count() > 3 * width and has_number(line)
+  4 * line.split(',').count() > 3 * width
+    and line.split(',').any(part => part.trim().to_float() is not none)
 }
 
-fn has_number(text: Str) -> Bool {
-  text.split(',').any(part => part.trim().to_float() is not none)
+// Returns the cells that each of a row's lines would have, if no quotes had joined them.
+fn split_into_lines(cells: [Text]) -> List<List<Text>> {
+  var lines = List<List<Text>>(), current = List<Text>()
+  for cell in cells {
+    if not cell.has('\n') {
+      current.push(cell)
+      continue
+    }
+
+    for index, part in cell.split('\n').list() {
+      if index > 0 { lines.push(replace(edit current, [])) }
+      for piece in part.split(',') { current.push(piece) }
+    }
+  }
+
+  lines.push(current)
+  lines
 }
 
 // Returns an entry for each line of the row, so that each unit can still be found.
 fn refuse_joined_rows(header: Header, first_line: Size, cells: [Text]) -> List<Entry> {
-  text = cells.join(",")
-  last_line = first_line + text.count("\n")
+  lines = split_into_lines(cells)
+  last_line = first_line + lines.size - 1
   var reason = "a stray quote seems to join lines {first_line} to {last_line} into one row"
   if cells.size != header.names.size { reason.add(", of {header.mismatch(cells)}") }
+  reason.add(": remove the quotes, or if they hold a note, its line breaks")
 
   var entries = List<Entry>()
-  for offset, line in text.lines() {
-    if line.is_blank() { continue }
-    parts = line.split(',').map(part => "{part}")
-    entries.push(header.entry(first_line + offset, parts, :refused(reason)))
+  for offset, parts in lines {
+    // The first and last lines are never blank in the file, since each has a quote.
+    line = first_line + offset
+    if first_line < line < last_line and parts.join(",").is_blank() { continue }
+    entries.push(header.entry(line, parts, :refused(reason)))
   }
 
   entries

@@ -1,4 +1,6 @@
-import ./samples { header, maple_flats, pine_gap, plausible_unit, row, three_stages, unit_in }
+import ./samples {
+  extended, header, maple_flats, pine_gap, plausible_unit, row, three_stages, unit_in,
+}
 
 fn refusal(line: Str) -> Text? {
   if parse(header + line)[0].reading is :refused(reason) { reason } else { none }
@@ -267,6 +269,8 @@ test "a stray quote or a repeated column fails the file, and doesn't hide a row 
   expect parse("Hot_Spot_Limit,{header}90,{row("Elm", "1", "")}") fails csv.ParseError { .. }
 }
 
+const what_to_remove = "remove the quotes, or if they hold a note, its line breaks"
+
 test "ditto marks on two rows don't hide the second" {
   text = header.replace("\n", ",notes\n")
     + row("Elm", "1", ",new")
@@ -276,7 +280,8 @@ test "ditto marks on two rows don't hide the second" {
   entries = parse(text)
   expect entries.map(entry => (entry.line, entry.serial[..], entry.reading is :accepted(_)))
     == [(2, "1", true), (3, "2", false), (4, "3", false), (5, "4", true)]
-  expect entries[2].reading == :refused("a stray quote seems to join lines 3 to 4 into one row")
+  expect entries[2].reading
+    == :refused("a stray quote seems to join lines 3 to 4 into one row: {what_to_remove}")
 }
 
 // The cells of a header and four different units, with a column of notes at this position.
@@ -380,7 +385,7 @@ test "stray quotes in two columns don't hide a row, even one that was short" {
   expect entries.map(entry => entry.name()) == ["Elm  1", "Ash  2"]
   expect entries[1].reading is :refused(reason)
     and reason.starts_with("a stray quote seems to join lines 2 to 3 into one row, of 2")
-    and reason.ends_with(" cells where the header has 12")
+    and reason.ends_with(" cells where the header has 12: {what_to_remove}")
 }
 
 test "a heading of two lines, with years after it, isn't taken for a row" {
@@ -389,14 +394,14 @@ test "a heading of two lines, with years after it, isn't taken for a row" {
   expect parse(text).map(entry => entry.reading is :accepted(_)) == [false, true]
 }
 
-test "a note of any text is accepted, unless it looks like joined rows" (any_note: Text) {
+test "a note of any text is accepted, unless it has both a line break and a comma" (
+  any_note: Text,
+) {
   var lines = table_with_notes(each(0, 12))
   column = lines[0].find("notes") else panic("there's a column of notes")
-  note = each(any_note[..], "a\r\r\n\n\"b\"\r", "\u{feff}", ",,\n,,,,,,,,8,,")
+  note = each(any_note[..], "a\r\r\n\n\"b\"\r", "\u{feff}", ",,\n,,,,,,,,8,,", ",\n")
   lines[1][column] = note
-  looks_joined = note.contains("\n")
-    and note.count(",") >= 12
-    and note.split(',').any(part => part.trim().to_float() is not none)
+  looks_joined = note.contains("\n") and note.contains(",")
 
   entries = parse(lines.map(cells => written(cells)).join("\n"))
   (noted, others) = (entries[..entries.size - 3], entries[entries.size - 3..])
@@ -408,17 +413,43 @@ test "a note of any text is accepted, unless it looks like joined rows" (any_not
   }
 }
 
-test "a note of several lines is still just a note" {
+test "a note of several lines is still just a note, unless it has a comma" {
   var lines = table_with_notes(each(0, 2, 6, 12))
   column = lines[0].find("notes") else panic("there's a column of notes")
-  lines[1][column] = each(
-    "\"Rewound in 1998, 2004, 2011\nNew fans, pumps\"",
-    "\"Checked:\n{"oil, ".repeat(30)}\n{"fans, ".repeat(30)}\"",
-    "\"Gases: {"12, ".repeat(30)}\"",
+  (note, refused_count) = each(
+    ("Rewound in 1998\nNew fans and pumps", 0),
+    ("Gases: {"12, ".repeat(30)}", 0),
+    ("Rewound in 1998, 2004, 2011\nNew fans, pumps", 2),
+    ("Checked:\n{"oil, ".repeat(30)}\n{"fans, ".repeat(30)}", 3),
   )
+  lines[1][column] = "\"{note}\""
 
-  entries = parse(file_of(lines))
-  expect entries.size == 4 and entries.all(entry => entry.reading is :accepted(_))
+  expect parse(file_of(lines)).map(entry => entry.reading is :accepted(_))
+    == List.filled(refused_count, false) + List.filled(if refused_count == 0 { 4 } else { 3 }, true)
+}
+
+test "a line break and a comma in different cells are allowed" {
+  text = extended(header, "note") + row(`"Alder, North"`, "T-1", ",\"Fan replaced\nsee log\"")
+  expect parse(text) == parse(header + row(`"Alder, North"`, "T-1", ""))
+}
+
+test "each line of a refused note is listed unless it's blank, and a quoted name stays whole" {
+  text = extended(header, "note") + row(`"Alder, North"`, "T-1", ",\"Fan,\n\n \n,\nsee log\n\"")
+  entries = parse(text.replace("\n", each("\n", "\r\n")))
+  expect entries.map(entry => (entry.line, entry.name()))
+    == [(2, "Alder, North  T-1"), (5, "  "), (6, "see log  "), (7, "  ")]
+  reason = "a stray quote seems to join lines 2 to 7 into one row: {what_to_remove}"
+  expect entries.all(entry => entry.reading == :refused(reason))
+}
+
+test "a header fails the file if a heading has a line break and a comma, or it swallowed a row" {
+  rows = row("Elm", "1", ",") + row("Ash", "2", ",")
+  expect parse(extended(header, "\"Peak load,\nMW\"") + rows) fails JoinedHeader { line: 1 }
+  expect parse(extended(header, `"`) + row("Oak", "3", `,"`) + rows) fails JoinedHeader { line: 1 }
+  expect parse(extended(header, `"note`) + row(`Oak"`, "3", ",") + rows) fails csv.ParseError {
+    line: 1,
+    kind: :unclosed_quote,
+  }
 }
 
 test "a row may be longer than the CSV library's usual limit" {
@@ -455,20 +486,30 @@ test "a ragged row is refused alone, under what's in its station and serial posi
   var text = file_of([names]), expected = List<Entry>()
   for index, count in counts {
     var cells = copy lines[1 + index % 4]
-
-    // A note's second line, with many more cells after it, can't be told from a row of its own.
-    is_noted = has_note and (count else 13) <= 17
-    cells[12 - turn] = if is_noted { "Rewound, 1998\nNew fans" } else { "-" }
+    cells[12 - turn] = if has_note { "Rewound in 1998\nNew fans" } else { "-" }
     whole = parse(file_of([names]) + "\n" + written(cells))[0]
     cells.truncate(count else 13)
     cells.grow_to(count else 13, "")
-    reason = "it has {cells.size.with_noun("cell", "cells")} where the header has 13"
-    expected.push(Entry {
-      line: text.count("\n") + 2,
-      station: cells.get((13 - turn) % 13) else "",
-      serial: cells.get((14 - turn) % 13) else "",
-      reading: if cells.size == 13 { whole.reading } else { :refused(reason) },
-    })
+    line = text.count("\n") + 2
+    mismatch = "{cells.size.with_noun("cell", "cells")} where the header has 13"
+    var reading = whole.reading, listed: List<List<Text>> = [cells]
+    if cells.size != 13 { reading = :refused("it has {mismatch}") }
+
+    // If it has kept its note of two lines, it's refused as those two.
+    if cells.size != 13 and has_note and cells.size > 12 - turn {
+      joined = "a stray quote seems to join lines {line} to {line + 1} into one row"
+      reading = :refused("{joined}, of {mismatch}: {what_to_remove}")
+      listed = csv.rows(cells.join(","), ',')
+    }
+
+    for offset, parts in listed {
+      expected.push(Entry {
+        line: line + offset,
+        station: parts.get((13 - turn) % 13) else "",
+        serial: parts.get((14 - turn) % 13) else "",
+        reading,
+      })
+    }
 
     expect whole.reading is :accepted(_)
     text.add("\n" + written(cells))

@@ -2,7 +2,7 @@
 import sockets { FakeSignals }
 import system { FakeDisk, FakeEnv, FakeLog, FakeStdin, FakeStdout }
 import unix { FakeTerminal }
-import ./samples { header, row, three_stages }
+import ./samples { extended, header, row, three_stages }
 
 fn disk_with_fleet() -> FakeDisk {
   var disk = FakeDisk.new()
@@ -104,4 +104,11 @@ test "a file that can't be used ends the program before the screen opens" {
   expect complaint_about(header + "Elm,\"1\n").starts_with("allowance: line 2")
   io.remove("fleet.csv")
   expect main() == 1 and Log.lines.any(line => line.contains("no such file"))
+}
+
+test "a heading with a line break and a comma stops the file, and says what to remove" {
+  run_as_written()
+  expect complaint_about(extended(header, "\"Peak load,\nMW\"") + row("Elm", "1", ","))
+    == "allowance: line 1: a quote isn't closed, or a heading has both a line break and a comma: "
+      + "remove the quote or comma"
 }

@@ -1125,7 +1125,7 @@ test "two ditto marks and a short row don't give a unit another's figures" {
   var viewer = viewer_of(file)
   screen = viewer.press("").text()
   expect says(screen, "MC-00931 refused 2") and says(screen, "AB-55102 refused 3")
-  expect says(screen, "remove the quotes")
+  expect says(screen.replace("│", ""), "remove the quotes, or if they hold a note, its line breaks")
 }
 
 test "nor do they hide the second row, if that's the short one" {
