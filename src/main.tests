@@ -2,7 +2,7 @@
 import sockets { FakeSignals }
 import system { FakeDisk, FakeEnv, FakeLog, FakeStdin, FakeStdout }
 import unix { FakeTerminal }
-import ./samples { extended, header, row, three_stages }
+import ./samples { extended, header, maple_flats, rated_stages, row, three_stages }
 
 fn disk_with_fleet() -> FakeDisk {
   var disk = FakeDisk.new()
@@ -88,6 +88,7 @@ test "ragged rows are reported, and the viewer still opens" {
 
 fn complaint_about(contents: Str) -> Text {
   io.save("fleet.csv", contents)
+  Stdin.after(1s, "\x1b")  // This closes the viewer, if it wrongly opens.
   expect main() == 1 and Stdout.out.is_empty()
   Log.lines.last() else panic("nothing was reported")
 }
@@ -111,4 +112,12 @@ test "a heading with a line break and a comma stops the file, and says what to r
   expect complaint_about(extended(header, "\"Peak load,\nMW\"") + row("Elm", "1", ","))
     == "allowance: line 1: a quote isn't closed, or a heading has both a line break and a comma: "
       + "remove the quote or comma"
+}
+
+test "a misnamed column for the oil's limit stops the file, and both headings are given" {
+  run_as_written()
+  heading = each("Top Oil Limit", "top-oil-limit", "Oil temp limit (C)", "OilLimit", "Oil limit °C")
+  expect complaint_about(extended(header, heading) + extended(maple_flats(rated_stages), "95"))
+    == "allowance: line 1: if the column \"{heading}\" is the top oil's limit, head it "
+      + "top_oil_limit, and otherwise rename it"
 }

@@ -1148,3 +1148,11 @@ test "a note may have a line break or a comma, but not both" {
   expect saved_ratings(noted("Fan replaced,\nsee log"))
     == ["Maple Flats MF-1 2 refused", "see log 3 refused"]
 }
+
+test "the oil's limit is read in any case, and other columns about oil are ignored" {
+  (headings, cells) = each(("TOP_OIL_LIMIT", "95"), ("TOP_OIL_LIMIT,oil_pressure_limit", "95,2"))
+  var viewer = viewer_of(extended(header, headings) + extended(mf_1, cells))
+  expect table_of(viewer.press("\t")) == ["Maple Flats MF-1 103 % 41.2 top oil 2"]
+  expect saved_ratings(extended(header, "oil_type") + extended(mf_1, "95"))
+    == ["Maple Flats MF-1 2 123 49.2"]
+}
