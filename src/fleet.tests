@@ -257,6 +257,53 @@ test "two columns for the top oil's limit fail the file" {
   }
 }
 
+table Word | text: Str {
+  top      | "top"
+  oil      | "oil"
+  limit    | "limit"
+  max      | "max (°C)"
+}
+
+data Spelled { word: Word, capitals: u8, gap: u8 }
+type Heading = List<Spelled> where it.size <= 4
+
+fn spell(heading: Heading) -> Text {
+  heading
+    .map(part => {
+      var letters = copy part.word.text.bytes
+      for index, edit letter in letters {
+        if ((part.capitals >> (index % 8)) & 1) == 1 { letter = letter.upper_ascii() }
+      }
+
+      (letters.into_text() else panic("it's still text")) + ["_", "", " ", "-", "\n"][part.gap % 5]
+    })
+    .join("")
+}
+
+test "a limit under any heading that speaks of the oil's limit is used, or else stops the file" (
+  heading: Heading,
+  position: Turn,
+) {
+  var lines = csv.rows(header + row("Elm", "1", ""), ',')
+  lines[0].insert(position, spell(heading).trim_suffix("_"))
+  lines[1].insert(position, "95")
+  words = heading.map(part => part.word)
+  is_limit = words.has(:oil) and words.has(:limit)
+
+  // Beside the real column, it's just another.
+  (top, cells) = (written(lines[0]), written(lines[1]))
+  if lines[0][position].trim().lower_ascii() != "top_oil_limit" {
+    expect unit_in("{top},top_oil_limit\n{cells},90").top_oil_limit == 90.0
+  }
+
+  unit = unit_in("{top}\n{cells}") catch _ {
+    expect is_limit
+    return
+  }
+
+  expect unit.top_oil_limit == if is_limit { some(95.0) } else { none }
+}
+
 test "a row with no name is still listed, and so is one that repeats another" {
   repeated = row("Elm", "1", "")
   entries = parse(header + repeated + repeated + row("", "2", "") + "\n" + ",".repeat(11))
