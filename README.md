@@ -117,6 +117,11 @@ A stage is `fan` or `pump`, its switching load (0 to 300 % of nameplate, with up
 
 A row that breaks a rule is refused, and the rest of the fleet still opens. The search shows the reason, as it does for Willow Bend in the demo, and it's also printed to standard error. A row with too few or too many cells is refused too, and listed under whatever stands in its station and serial positions. But a lone stray quote stops the whole file from opening. A file that's stopped ends the program with a message and exit code 1.
 
+### A misnamed oil limit
+Headings are read in any case. If there's no `top_oil_limit` column, a heading that contains both "oil" and "limit", such as `Top Oil Limit`, stops the file. The message gives that heading and the right one. That goes for `coil_limit` too, so rename it, or add a blank `top_oil_limit` column.
+
+It can't catch a heading that lacks either word, such as `Max oil temp`, or limits that stand in another column beside a `top_oil_limit` one. Those are ignored.
+
 ### Rows of several lines
 Two stray quotes, such as ditto marks, join the lines between them into one row. So a row that runs over several lines is refused if it has too few or too many cells, or if any cell has both a line break and a comma. Each of its lines that isn't blank is listed, with a reason that says what to remove. That refuses some honest notes too. Other line breaks are allowed.
 
@@ -177,6 +182,6 @@ The range of each number in the fleet file, including every exponent's bounds, i
 - Generated tables are compared with each match's own study, and their files are read back. Saving is tried with names that are taken, a full or failing disk, and several saves at once.
 - Generated plots are read back from their cells, at sizes up to 400 by 80. The axes, every dot of the curves and the limits, each stage's line and number, and the allowed duration have to be where they belong.
 - After generated keys, including `o`, every setting and figure on the screen, and the plot, have to match a fresh study of what was asked for, and each warning has to show just when it should. At 80 by 24 no figure or warning is cut short, and the plot has at least 8 rows. No smaller window that was tried shows a longer duration or a higher most load without the file's.
-- Generated units read back from the fleet file unchanged, and generated stage lists are accepted only if they keep the rule. Every row is listed, and can be found by its own name. Other columns change nothing, and a ragged row is refused alone. Two stray quotes are tried in every cell of rows of 2 to 14 cells, and neither hide a row nor give it another's figures, short of the limits in [Rows of several lines](#rows-of-several-lines).
+- Generated units read back from the fleet file unchanged, and generated stage lists are accepted only if they keep the rule. Every row is listed, and can be found by its own name. Other columns change nothing, a limit under a generated heading with "oil" and "limit" is used or stops the file, and a ragged row is refused alone. Two stray quotes are tried in every cell of rows of 2 to 14 cells, and neither hide a row nor give it another's figures, short of the limits in [Rows of several lines](#rows-of-several-lines).
 - In generated fleets of lookalike names, a station or a serial that's typed in full comes first. From 60 columns, a long station name doesn't hide a serial of up to 18 characters.
 - test/run.stet drives the built program on a terminal with 100,000 units and a ragged row. It takes a pump out, leaves a table of them all partway, and saves one of 856.

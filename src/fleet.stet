@@ -13,7 +13,7 @@ pub type Reading = accepted(Unit) | refused(Text)
 pub fn Entry.name(self) -> Text { "{@station}  {@serial}" }
 
 pub data MissingColumn { name: Text }
-pub data JoinedHeader { line: Size }
+pub data BadHeader { line: Size, problem: Text }
 
 type Name = Text where not it.is_empty(), "can't be blank"
 
@@ -87,7 +87,13 @@ type Header {
 fn Header.read(edit reader: csv.Reader) -> Header {
   cells: List<Text> = if reader.next() { reader.row } else { [] }
   line = reader.line
-  if may_join_rows(cells, cells.size) { fail JoinedHeader { line } }
+  if may_join_rows(cells, cells.size) {
+    fail BadHeader {
+      line,
+      problem: "a quote isn't closed, or a heading has both a line break and a comma: "
+        + "remove the quote or comma",
+    }
+  }
 
   used = csv.column_names<Row>()
   names = cells.map(heading => {
@@ -103,8 +109,22 @@ fn Header.read(edit reader: csv.Reader) -> Header {
     if not names.has(name) and not optional_columns.has(name) { fail MissingColumn { name } }
   }
 
+  // That column may be left out, so a slip in its name would drop the limit unannounced.
+  if not names.has("top_oil_limit") and cells.first_where(speaks_of_oil_limit) is some(heading) {
+    fail BadHeader {
+      line,
+      problem: "if the column \"{heading}\" is the top oil's limit, head it top_oil_limit, "
+        + "and otherwise rename it",
+    }
+  }
+
   may_hold_row = cells.join(",").cut('\n').1 is some(rest) and looks_like_row(rest, used.size)
   Header { line, names, may_hold_row }
+}
+
+fn speaks_of_oil_limit(heading: Text) -> Bool {
+  lower = heading.lower_ascii()
+  lower.contains("oil") and lower.contains("limit")
 }
 
 fn Header.entry(self, line: Size, cells: [Text], take reading: Reading) -> Entry {

@@ -491,8 +491,8 @@ test "each line of a refused note is listed unless it's blank, and a quoted name
 
 test "a header fails the file if a heading has a line break and a comma, or it swallowed a row" {
   rows = row("Elm", "1", ",") + row("Ash", "2", ",")
-  expect parse(extended(header, "\"Peak load,\nMW\"") + rows) fails JoinedHeader { line: 1 }
-  expect parse(extended(header, `"`) + row("Oak", "3", `,"`) + rows) fails JoinedHeader { line: 1 }
+  expect parse(extended(header, "\"Peak load,\nMW\"") + rows) fails BadHeader { line: 1, .. }
+  expect parse(extended(header, `"`) + row("Oak", "3", `,"`) + rows) fails BadHeader { line: 1, .. }
   expect parse(extended(header, `"note`) + row(`Oak"`, "3", ",") + rows) fails csv.ParseError {
     line: 1,
     kind: :unclosed_quote,

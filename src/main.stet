@@ -42,9 +42,6 @@ fn report_refusals(entries: [Entry]) {
   }
 }
 
-const joined_header: LogLine =
-  "a quote isn't closed, or a heading has both a line break and a comma: remove the quote or comma"
-
 fn main() -> u8 {
   options = cli.read<Options>("allowance") catch e { return cli.report(e) }
   entries = fleet.parse(io.read_text(options.fleet.path())) catch e {
@@ -52,7 +49,8 @@ fn main() -> u8 {
       io.Error(problem) => io.report(1, "allowance: {problem}")
       csv.ParseError(bad) => io.report(1, "allowance: line {bad.line}: {bad.kind.message()}")
       fleet.MissingColumn(column) => io.report(1, "allowance: there's no column {column.name}")
-      fleet.JoinedHeader(bad) => io.report(1, "allowance: line {bad.line}: {joined_header}")
+      fleet.BadHeader(bad) =>
+        io.report(1, "allowance: line {bad.line}: {system.unquoted_line(bad.problem)}")
     }
   }
 
