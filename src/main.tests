@@ -2,7 +2,7 @@
 import sockets { FakeSignals }
 import system { FakeDisk, FakeEnv, FakeLog, FakeStdin, FakeStdout }
 import unix { FakeTerminal }
-import ./samples { extended, header, maple_flats, rated_stages, row, three_stages }
+import ./samples { dry_fork, extended, header, maple_flats, rated_stages, row, three_stages }
 
 fn disk_with_fleet() -> FakeDisk {
   var disk = FakeDisk.new()
@@ -120,4 +120,19 @@ test "a misnamed column for the oil's limit stops the file, and both headings ar
   expect complaint_about(extended(header, heading) + extended(maple_flats(rated_stages), "95"))
     == "allowance: line 1: if the column \"{heading}\" is the top oil's limit, head it "
       + "top_oil_limit, and otherwise rename it"
+}
+
+test "a second header with other columns stops the file, and its line is given" {
+  run_as_written()
+  alder = row("Alder Creek", "WE-20417", three_stages)
+  swapped = "station,serial,rating_mva,top_oil_rise,hot_spot_rise,loss_ratio,"
+    + "winding_exponent,oil_minutes,hot_spot_limit,oil_exponent,winding_minutes,stages\n"
+    + alder.replace(",6,140,0.8,180,", ",180,140,0.8,6,")
+  second = each(
+    swapped,
+    extended(header, "top_oil_limit") + extended(alder, "95"),
+    header.replace(",stages", ",notes") + alder,
+  )
+  expect complaint_about(header + dry_fork + second)
+    == "allowance: line 3: a second header must have the same columns as the first, in the same places"
 }

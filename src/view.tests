@@ -1156,3 +1156,11 @@ test "the oil's limit is read in any case, and other columns about oil are ignor
   expect saved_ratings(extended(header, "oil_type") + extended(mf_1, "95"))
     == ["Maple Flats MF-1 2 123 49.2"]
 }
+
+test "a second header with the same columns is refused alone" {
+  quoted = header.trim_end().split(',').map(name => "\"{name}\"").join(",") + "\n"
+  top = each("", "\u{feff}") + each(header[..], quoted[..])
+  ratings = saved_ratings(top + dry_fork + top + row("Alder Creek", "WE-20417", three_stages))
+  expect ratings[0].ends_with("station serial 3 refused")
+  expect ratings[1..] == ["Alder Creek WE-20417 4 124 49.6", "Dry Fork MC-00931 2 129 12.9"]
+}
