@@ -1,5 +1,5 @@
 import ./samples {
-  extended, header, maple_flats, pine_gap, plausible_unit, row, three_stages, unit_in,
+  dry_fork, extended, header, maple_flats, pine_gap, plausible_unit, row, three_stages, unit_in,
 }
 
 fn refusal(line: Str) -> Text? {
@@ -579,4 +579,58 @@ test "a lone stray quote stops the file, even in or after a ragged row" {
 test "a file that isn't a fleet's table fails as a whole" {
   expect parse("") fails MissingColumn { name: "station" }
   expect parse(header.replace(",stages", "")) fails MissingColumn { name: "stages" }
+}
+
+type Column = Int where 0 <= it <= 13
+type Swaps = List<(Column, Column)> where it.size <= 2
+
+// How one of two joined files is written. Its columns are the first's, but for the swaps.
+data Export { swaps: Swaps, has_oil_limit: Bool, has_mark: Bool, is_in_capitals: Bool }
+
+// The cells of a header and two units. The last column is for ditto marks.
+fn Export.table(self, shared_swaps: Swaps) -> List<List<Text>> {
+  last = if @has_oil_limit { "top_oil_limit" } else { "owner" }
+  rows = extended(row("Elm", "1", three_stages), "95,-") + extended(dry_fork, "105,-")
+  var lines = csv.rows(extended(header, "{last},notes") + rows, ',')
+  for edit cells in lines {
+    for (a, b) in shared_swaps + @swaps { cells.swap(a, b) }
+    cells.push("-")
+  }
+
+  if @is_in_capitals { lines[0] = lines[0].map(name => " {name.upper_ascii()}") }
+  if @has_mark { lines[0][0].insert(0, "\u{feff}") }
+  lines
+}
+
+fn used_columns(names: [Text]) -> Set<(Text, Size)> {
+  var used = Set<(Text, Size)>()
+  for position, name in names {
+    plain = name.replace("\u{feff}", "").trim().lower_ascii()
+    if not ["owner", "notes", "-"].has(plain) { used.add((plain, position)) }
+  }
+
+  used
+}
+
+test "each unit of two joined files is read as in its own, or else the file is stopped" (
+  shared_swaps: Swaps,
+  first: Export,
+  second: Export,
+  has_dittos: Bool,
+) {
+  (top, bottom) = (Export { ..first, swaps: [] }.table(shared_swaps), second.table(shared_swaps))
+  var lines = top + bottom
+  if has_dittos { (lines[2][14], lines[4][14]) = (`"`, `"`) }  // These take in the second header.
+  if used_columns(top[0]) != used_columns(bottom[0]) {
+    expect parse(file_of(lines)) fails BadHeader { line: 4, .. }
+    return
+  }
+
+  entries = parse(file_of(lines))
+  own = parse(file_of(top))
+    + parse(file_of(bottom)).map(unit => Entry { ..unit, line: unit.line + 3 })
+  expect own.all(entry => entry.reading is :accepted(_))
+  expect entries.map(entry => entry.line) == [2, 3, 4, 5, 6]
+  expect entries.filter(entry => entry.reading is :accepted(_))
+    == own.filter(entry => not (has_dittos and 3 <= entry.line <= 5))
 }
