@@ -122,6 +122,11 @@ Headings are read in any case. If there's no `top_oil_limit` column, a heading t
 
 It can't catch a heading that lacks either word, such as `Max oil temp`, or limits that stand in another column beside a `top_oil_limit` one. Those are ignored.
 
+### Joined files
+A later row with both `serial` and `rating_mva` among its cells is a second header. It's read as the first is, in any case and with or without a byte-order mark, and its headings are held to the same rules. Unless it has the same used columns in the same places, it stops the file, and the message gives its line. Otherwise it's refused alone. One that stray quotes have joined to other rows is checked too.
+
+It can't catch a file that's joined without its header, or whose header has another name for `serial` or `rating_mva`, or has one of them run into the last cell of a file with no final line ending. Those rows are read by the first header.
+
 ### Rows of several lines
 Two stray quotes, such as ditto marks, join the lines between them into one row. So a row that runs over several lines is refused if it has too few or too many cells, or if any cell has both a line break and a comma. Each of its lines that isn't blank is listed, with a reason that says what to remove. That refuses some honest notes too. Other line breaks are allowed.
 
@@ -183,5 +188,6 @@ The range of each number in the fleet file, including every exponent's bounds, i
 - Generated plots are read back from their cells, at sizes up to 400 by 80. The axes, every dot of the curves and the limits, each stage's line and number, and the allowed duration have to be where they belong.
 - After generated keys, including `o`, every setting and figure on the screen, and the plot, have to match a fresh study of what was asked for, and each warning has to show just when it should. At 80 by 24 no figure or warning is cut short, and the plot has at least 8 rows. No smaller window that was tried shows a longer duration or a higher most load without the file's.
 - Generated units read back from the fleet file unchanged, and generated stage lists are accepted only if they keep the rule. Every row is listed, and can be found by its own name. Other columns change nothing, a limit under a generated heading with "oil" and "limit" is used or stops the file, and a ragged row is refused alone. Two stray quotes are tried in every cell of rows of 2 to 14 cells, and neither hide a row nor give it another's figures, short of the limits in [Rows of several lines](#rows-of-several-lines).
+- Each unit of two generated files that are joined reads as in its own file, or the file is stopped at the second header.
 - In generated fleets of lookalike names, a station or a serial that's typed in full comes first. From 60 columns, a long station name doesn't hide a serial of up to 18 characters.
 - test/run.stet drives the built program on a terminal with 100,000 units and a ragged row. It takes a pump out, leaves a table of them all partway, and saves one of 856.

@@ -36,14 +36,19 @@ data Row {
 Row is csv.Csv
 
 const optional_columns: [Str; 1] = ["top_oil_limit"]
+const byte_order_mark = "\u{feff}"
 
 type BadStage { number: Int, problem: Text }
 
 // Fails only if the file as a whole can't be read as a table with the right columns.
 pub fn parse(text: Str) -> List<Entry> {
+  // A second header may begin with a byte-order mark too, and the reader allows no quote after one.
+  readable = text.replace("\n{byte_order_mark}\"", "\n\"")
+
   // A reader with names stops at a ragged row, so this one has none, and passes on the whole rows.
-  var reader = csv.reader(text, ',')
-  header = Header.read(edit reader)
+  var reader = csv.reader(readable, ',')
+  headings: List<Text> = if reader.next() { reader.row } else { [] }
+  header = Header.read(reader.line, headings)
   var decoder = csv.named_line_reader(',')
   decoder.max_row_bytes = system.no_limit
   pass_on(header.names, edit decoder)
@@ -52,6 +57,7 @@ pub fn parse(text: Str) -> List<Entry> {
   while reader.next() {
     (cells, width) = (reader.row[..], header.names.size)
     if cells.size == width { has_whole_row = true }
+    header.check_for_second(reader.line, cells)
     if may_join_rows(cells, width) {
       entries.append(refuse_joined_rows(header, reader.line, cells))
     } else if cells.size != width {
@@ -84,9 +90,7 @@ type Header {
   may_hold_row: Bool,  // what follows a line break in it looks like a unit's row
 }
 
-fn Header.read(edit reader: csv.Reader) -> Header {
-  cells: List<Text> = if reader.next() { reader.row } else { [] }
-  line = reader.line
+fn Header.read(line: Size, cells: [Text]) -> Header {
   if may_join_rows(cells, cells.size) {
     fail BadHeader {
       line,
@@ -97,7 +101,7 @@ fn Header.read(edit reader: csv.Reader) -> Header {
 
   used = csv.column_names<Row>()
   names = cells.map(heading => {
-    name = heading.trim().lower_ascii()
+    name = trim_heading(heading).lower_ascii()
     if used.has(name) { name } else { Text() }
   })
 
@@ -125,6 +129,34 @@ fn Header.read(edit reader: csv.Reader) -> Header {
 fn speaks_of_oil_limit(heading: Text) -> Bool {
   lower = heading.lower_ascii()
   lower.contains("oil") and lower.contains("limit")
+}
+
+fn trim_heading(heading: Str) -> Str { heading.trim_prefix(byte_order_mark).trim() }
+
+fn is_header(cells: [Text]) -> Bool {
+  ["serial", "rating_mva"].all(name => {
+    cells.any(cell => trim_heading(cell).equals_no_case_ascii(name))
+  })
+}
+
+// Every row is read by this header, so the file fails if a later one has other columns. That holds
+// even if stray quotes have joined it to the rows around it.
+fn Header.check_for_second(self, line: Size, cells: [Text]) {
+  if is_header(cells) {
+    if not @has_same_columns(line, cells) {
+      fail BadHeader {
+        line,
+        problem: "a second header must have the same columns as the first, in the same places",
+      }
+    }
+  } else if may_join_rows(cells, @names.size) {
+    for offset, parts in split_into_lines(cells) { @check_for_second(line + offset, parts) }
+  }
+}
+
+fn Header.has_same_columns(self, line: Size, cells: [Text]) -> Bool {
+  second = Header.read(line, cells) catch MissingColumn(_) { return false }
+  csv.column_names<Row>().all(name => second.names.find(name) == @names.find(name))
 }
 
 fn Header.entry(self, line: Size, cells: [Text], take reading: Reading) -> Entry {

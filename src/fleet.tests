@@ -634,3 +634,23 @@ test "each unit of two joined files is read as in its own, or else the file is s
   expect entries.filter(entry => entry.reading is :accepted(_))
     == own.filter(entry => not (has_dittos and 3 <= entry.line <= 5))
 }
+
+test "a second header is held to the rules for the first, and may add a column that isn't used" {
+  top = header + dry_fork
+  expect parse(
+    top + extended(header, each("Top Oil Limit", "\"Peak load,\nMW\""))
+  ) fails BadHeader { line: 3, .. }
+  expect parse(top + extended(header, "stages")) fails csv.ParseError {
+    line: 3,
+    kind: :duplicate_column,
+  }
+
+  expect parse(top + extended(header, "notes"))[1].reading
+    == :refused("it has 13 cells where the header has 12")
+}
+
+test "a second header is found after a row with no line ending, and one name doesn't make one" {
+  expect parse(header + dry_fork.trim_end() + header) fails BadHeader { line: 2, .. }
+  text = extended(header, "note") + row("Elm", "1", each(",serial", `,"serial,rating_mva"`))
+  expect parse(text) == parse(header + row("Elm", "1", ""))
+}
