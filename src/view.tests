@@ -1164,3 +1164,33 @@ test "a second header with the same columns is refused alone" {
   expect ratings[0].ends_with("station serial 3 refused")
   expect ratings[1..] == ["Alder Creek WE-20417 4 124 49.6", "Dry Fork MC-00931 2 129 12.9"]
 }
+
+fn mf_1_rated(mva: Str) -> Text { mf_1.replace("MF-1,40,", "MF-1,{mva},") }
+
+test "an MVA is rounded down in a study, the table and the saved file" {
+  file = header + mf_1_rated("2.5")
+  var viewer = viewer_of(file)
+  expect table_of(viewer.press("\t")) == ["Maple Flats MF-1 123 % 3.0 hot spot 2"]
+  screen = viewer.press("\r").text()
+  expect most_load_row(screen) == "Most load: 123 %, 3.0 MVA"
+  expect says(screen, "Overload 123 % 3.0 MVA") and says(screen, "Load before 70 % 1.7 MVA")
+  expect says(viewer.press(down + right).text(), "Overload 124 % 3.1 MVA")
+  expect saved_ratings(file) == ["Maple Flats MF-1 2 123 3.0"]
+}
+
+test "an exact tenth of an MVA stays as it is" {
+  rating = each("2.3", "4.1", "8.2")
+  var viewer = viewer_of(header + mf_1_rated(rating))
+  expect says(viewer.press("\r{down}{shift_left.repeat(4)}").text(), "Overload 100 % {rating} MVA")
+}
+
+test "a rating above 10,000 MVA is refused, and the rest of the fleet opens" {
+  file = header + mf_1_rated(each("1e308", "10000.1")) + mf_1_rated("10000")
+  var viewer = viewer_of(file)
+  expect table_of(viewer.press("\t")) == [
+    "Maple Flats MF-1 refused 2",
+    "rating_mva: must be at most 10000",
+    "Maple Flats MF-1 123 % 12300.0 hot spot 3",
+  ]
+  expect most_load_row(viewer.press("{down}\r").text()) == "Most load: 123 %, 12300.0 MVA"
+}
