@@ -5,7 +5,7 @@ import ./finder { Finder }
 import ./fleet { Entry }
 import ./outage { Outages }
 import ./overload { Overload }
-import ./samples { demo, pine_gap, plausible_unit }
+import ./samples { demo, mva_at, pine_gap, plausible_unit }
 
 with Fs, Disk, FileInfo, FileControl = FakeDisk.new()
 
@@ -71,6 +71,10 @@ test "any table reads back row for row, whatever its names and reasons hold" (
     expect cells.size == 12 and cells[..3] == [entry.station, entry.serial, "{entry.line}"]
     expect cells[3].to_int() == percent.map(level => Int(level))
       and cells[4].is_empty() == (percent is none)
+    if entry.reading is :accepted(unit) and percent is some(level) {
+      expect cells[4] == mva_at(unit.rating_mva, level)
+    }
+
     if entry.reading is :refused(reason) { expect cells[6] == "refused: {reason}" }
     expect cells[7..11].map(cell => cell.to_int() else panic("it's a number")) == [
       Int(overload.ambient),

@@ -81,6 +81,12 @@ pub fn plausible_unit(seed: u64) -> Unit {
   }
 }
 
+// The MVA to show for a plausible unit, whose rating is a whole number.
+pub fn mva_at(rating: F64, percent: Int) -> Text {
+  hundredths = (rating.to_int() else panic("it's a whole number")) * percent
+  "{hundredths / 100}.{hundredths % 100 / 10}"
+}
+
 // Takes out about a third of the stages that can be, in no particular order.
 pub fn some_outage(unit: Unit, seed: u64) -> Outage {
   var rng = random.new(~seed), outage = Outage()

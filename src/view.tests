@@ -12,8 +12,8 @@ import ./most_load { MostLoad }
 import ./overload { Overload }
 import ./plot
 import ./samples {
-  demo, dry_fork, extended, header, maple_flats, pine_gap, plausible_unit, rated_stages, row,
-  three_stages, unit_in,
+  demo, dry_fork, extended, header, maple_flats, mva_at, pine_gap, plausible_unit, rated_stages,
+  row, three_stages, unit_in,
 }
 import ./study { Study }
 import ./unit { Unit }
@@ -480,7 +480,7 @@ fn expect_settings_shown(screen: Str, asked: Asked) {
     ("Overload", Int(proposal.level)),
     ("Load before", proposal.load_before),
   ] {
-    expect says(screen, "{name} {percent} % {(rating * F64(percent) / 100.0).to_fixed(1)} MVA")
+    expect says(screen, "{name} {percent} % {mva_at(rating, percent)} MVA")
   }
 
   for index, stage in asked.stages {
@@ -517,7 +517,7 @@ fn most_load_row(screen: Str) -> Text {
 fn expect_most_load_shown(screen: Str, own: MostLoad, filed: MostLoad, rating: F64) {
   var expected = "Most load: none", is_marked = own.has_stage_off
   if own.percent is some(percent) {
-    mva = (rating * F64(percent) / 100.0).to_fixed(1)
+    mva = mva_at(rating, percent)
     expected = "Most load: {percent} %{if is_marked { "*" } else { "" }}, {mva} MVA"
     if filed.percent is none { expected.add(" (file's none)") }
     if filed.percent is some(lower) and lower < percent {
