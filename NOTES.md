@@ -17,6 +17,7 @@
 10. The ratings table and its file hold each match exactly once, with the most load that its own study gives.
 11. A stage that's out of service never cools its unit.
 12. Putting every stage back gives me exactly the figures that I'd have had if none had been out.
+13. No MVA that I'm shown, or that's saved, is above the load that it stands for.
 
 ## Other rules
 - Times are counted from when the load starts to climb, and not from when it passes nameplate.

@@ -66,6 +66,8 @@ A stage stays out until you put it back or quit, for its own row of the file alo
 
 It follows moved switching points and stages that are out, and if they raise it, the file's own shows beside it. A `*` marks a load at which a four-word stage stays off. The file doesn't say how much cooling is missing without that stage, so the unit may run hotter than the model does.
 
+Every MVA that's worked out from a percent is rounded down to a tenth, on each screen and in a saved table, and an exact tenth stays as it is. So 123 % of 2.5 MVA shows as 3.0. A rating is read to about 16 digits, and any further ones are rounded to the nearest.
+
 ### The table
 Tab on the search screen rates every match, at the current proposal and with the file's stages, less any that are out of service:
 
@@ -101,7 +103,7 @@ It's CSV in UTF-8, with a header and a row for each unit. The columns may be in 
 | Column | What it holds |
 |-|-|
 | `station`, `serial` | Text that isn't blank |
-| `rating_mva` | The nameplate rating |
+| `rating_mva` | The nameplate rating, up to 10,000 |
 | `top_oil_rise` | The rise over ambient at nameplate load with every stage off, up to 200 K |
 | `hot_spot_rise` | The rise over the top oil at nameplate load, up to 200 K |
 | `loss_ratio` | Load loss at nameplate divided by no-load loss, up to 1,000 |
@@ -157,6 +159,9 @@ The proofs start from a unit that has been read, and end at the figures that are
 - The next percent falls short, and so does 100 % if the most load is "none". Which limit is named for that is only tested.
 - A finished table lists each match exactly once, with the most load that its own study gives, and with the file's too if that's lower. It's for the current proposal and outages when it starts, and whenever you return from a unit. The rows' order is only tested.
 
+**MVA**
+- The number of tenths that's worked out from a rating's digits and a percent is never above that load, nor a whole tenth below it. Getting the digits, and writing the figure, are only tested.
+
 **Stages**
 - The rises carry over when a stage switches: every second starts from exactly the rises that the one before ended with. That they then change only gradually rests on the formula for heating.
 - A stage's moment is the first whole second when the load reaches its switching load. That the curve switches to its constants at that moment is only tested.
@@ -184,6 +189,7 @@ The range of each number in the fleet file, including every exponent's bounds, i
 ## What's only tested
 - The rises at every second, the allowed duration with and without a budget, and the loss of life are compared with a separate integration of the model's equations, in src/model.tests. Both the unit and the overload are generated, and so are stages that are out. The model comes from the same reading of the loading guide, and nothing is compared with a real transformer.
 - The most load of generated units is compared with a full study of every percent. The quick bound has to refuse one second more than is allowed, and a limit that's only just touched.
+- The MVA of generated ratings is compared with exact arithmetic, at every percent.
 - Generated tables are compared with each match's own study, and their files are read back. Saving is tried with names that are taken, a full or failing disk, and several saves at once.
 - Generated plots are read back from their cells, at sizes up to 400 by 80. The axes, every dot of the curves and the limits, each stage's line and number, and the allowed duration have to be where they belong.
 - After generated keys, including `o`, every setting and figure on the screen, and the plot, have to match a fresh study of what was asked for, and each warning has to show just when it should. At 80 by 24 no figure or warning is cut short, and the plot has at least 8 rows. No smaller window that was tried shows a longer duration or a higher most load without the file's.

@@ -222,7 +222,7 @@ fn refusal_with(column: Str, value: Str) -> Text? {
 
 test "each constant is accepted up to the ends of its range, and refused past them" {
   (column, lowest, highest, too_low, too_high) = each(
-    ("rating_mva", "0.001", "1e9", "0", "1e999"),
+    ("rating_mva", "0.001", "10000", "0", "10000.001"),
     ("top_oil_rise", "0.001", "200", "0", "200.001"),
     ("hot_spot_rise", "0.001", "200", "0", "200.001"),
     ("loss_ratio", "0.001", "1000", "0", "1000.001"),
@@ -234,7 +234,7 @@ test "each constant is accepted up to the ends of its range, and refused past th
   )
 
   expect refusal_with(column, lowest) is none and refusal_with(column, highest) is none
-  for value in [too_low, too_high, "-1", "", "nan", "inf", "x"] {
+  for value in [too_low, too_high, "-1", "", "1e999", "nan", "inf", "x"] {
     expect refusal_with(column, value) is some(reason) and reason.starts_with("{column}: ")
   }
 }

@@ -202,6 +202,6 @@ fn result_panel(study: Study) {
   ui.panel("Result", width: :fixed(width), padding: (1, 0), () => ui.styled_text(lines))
 }
 
-fn mva(study: Study, percent: Int) -> Text { "{study.unit.mva_text(percent)} MVA" }
+fn mva(study: Study, percent: Size) -> Text { "{study.unit.mva_text(percent)} MVA" }
 
 fn number(load: Load) -> Text { load.text().without_trailing_zeros() }

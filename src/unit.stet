@@ -3,7 +3,8 @@ import ./cooling { Cooling, Exponent, RatedRise, Stages, TimeConstant }
 import ./outage { Outage }
 import ./overload { Overload }
 
-pub type Rating = F64 where it > 0.0 and it.is_finite(), "must be a number above 0"
+type Positive = F64 where it > 0.0 and it.is_finite(), "must be a number above 0"
+pub type Rating = Positive where it <= 10_000.0, "must be at most 10000"
 
 // This range is far wider than any real unit's, and keeps every figure finite.
 pub type LossRatio = F64 where 0.0 < it <= 1000.0, "must be above 0 and at most 1000"
@@ -23,8 +24,37 @@ pub data Unit {
   stages: Stages,
 }
 
-pub fn Unit.mva_text(self, percent: Int) -> Text {
-  (@rating_mva * F64(percent) / 100.0).to_fixed(1)
+// Operators load to this figure, so it's rounded down. It's worked out from the rating's decimal
+// digits, since the float for an exact tenth such as 2.3 may be just below it.
+pub fn Unit.mva_text(self, percent: Size) -> Text {
+  (digits, exponent) = @rating_mva.decimal_digits() else panic("a rating is finite")
+  tenths = tenths_of_mva(digits, exponent, percent)
+  "{tenths / 10}.{tenths % 10}"
+}
+
+// The rating is `digits` times ten to the `exponent`.
+fn tenths_of_mva(digits: Int, exponent: Int, percent: Size) -> i128 {
+  require digits >= 0
+
+  // It's never above the load, nor a whole tenth below it. A negative power counts as 1 here.
+  spec load = digits * percent * 10.power(exponent)
+  spec tenth = 10 * 10.power(-exponent)
+  claim result * tenth <= load < (result + 1) * tenth
+
+  var hundredths = i128(digits) * percent
+  for done in 0..max(exponent, 0) {
+    invariant hundredths == digits * percent * 10.power(done)
+
+    hundredths *= 10
+  }
+
+  for done in 0..max(-exponent, 0) {
+    invariant hundredths * 10.power(done) <= load < (hundredths + 1) * 10.power(done)
+
+    hundredths /= 10
+  }
+
+  hundredths / 10
 }
 
 // Returns the unit as it's worked out, which is with only the stages before the first that's out.

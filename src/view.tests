@@ -758,7 +758,7 @@ test "Tab lists every match with its most load, and all of the demo fits at 80 b
     "Oak Ridge GE-80266 124 %* 93.0 hot spot 12",
     "Harbor North WE-31009 127 % 63.5 hot spot 9",
     "Harbor South WE-31010 127 % 63.5 hot spot 10",
-    "Birch Hollow GE-77310 129 % 32.3 hot spot 4",
+    "Birch Hollow GE-77310 129 % 32.2 hot spot 4",
     "Dry Fork MC-00931 129 % 12.9 hot spot 6",
     "Peñasco PR-12077 129 % 25.8 hot spot 13",
     "Cedar Point AB-55102 132 % 246.8 hot spot 5",
