@@ -1194,3 +1194,34 @@ test "a rating above 10,000 MVA is refused, and the rest of the fleet opens" {
   ]
   expect most_load_row(viewer.press("{down}\r").text()) == "Most load: 123 %, 12300.0 MVA"
 }
+
+// Presses the keys in a unit's study, and then saves the table and returns its first row.
+fn Viewer.saved_after(edit self, keys: Str) -> Text {
+  _ = @press("\r{keys}/\ts")
+  saved = io.read_text("ratings.csv")
+  io.remove("ratings.csv")
+  _ = @press(escape)
+  saved.lines()[1]
+}
+
+test "a saved row's note names the stages that are out, even if there's no most load" {
+  var viewer = viewer_of(demo)
+  _ = viewer.press("mf-1")
+  expect viewer.saved_after(out(3))
+    == "Maple Flats,MF-1,11,119,47.6,hot spot,stage 3 out of service,35,70,30,240,"
+  expect viewer.saved_after(out(1))
+    == `Maple Flats,MF-1,11,106,42.4,hot spot,"stages 1, 3 out of service",35,70,30,240,`
+  expect viewer.saved_after(down.repeat(2) + shift_right.repeat(3) + out(3))
+    == "Maple Flats,MF-1,11,,,hot spot,stage 1 out of service,35,100,30,240,"
+  expect viewer.saved_after(down.repeat(2) + shift_left.repeat(3) + out(1))
+    == "Maple Flats,MF-1,11,123,49.2,hot spot,,35,70,30,240,"
+}
+
+test "a saved note has words where the screens have a mark" {
+  var viewer = viewer_of(header + row("Elm", "1", "fan 80 0.9 120 50; pump 150 1.0 90"))
+  expect viewer.saved_after(out(1))
+    == "Elm,1,2,136,54.4,hot spot,stage 1 out of service; "
+      + "a stage stays off; the file's stages give 129 % with a stage off,35,70,30,240,"
+  expect says(viewer.press("\t").text(), "(file's 129 %*) 136 %* 54.4")
+  expect says(viewer.press("\r").text(), "Most load: 136 %*, 54.4 MVA (file's 129 %*)")
+}
