@@ -5,7 +5,8 @@ import ./finder { Finder }
 import ./fleet { Entry }
 import ./outage { Outages }
 import ./overload { Overload }
-import ./samples { demo, mva_at, pine_gap, plausible_unit }
+import ./samples { demo, mva_at, pine_gap, plausible_unit, some_outage }
+import ./study { Study }
 
 with Fs, Disk, FileInfo, FileControl = FakeDisk.new()
 
@@ -82,6 +83,52 @@ test "any table reads back row for row, whatever its names and reasons hold" (
       overload.ramp_minutes,
       15 * overload.needed_quarters,
     ]
+  }
+}
+
+// Reads back the positions of the stages that a note begins by naming, and the note's other parts.
+fn read_note(note: Str) -> (List<Int>, List<Text>) {
+  parts = note.split_text("; ").filter(part => not part.is_empty()).map(part => "{part}")
+  named = parts.first()?.strip_suffix(" out of service") else return ([], parts)
+  (noun, some(numbers)) = named.cut(' ') else panic("{note} names no stage")
+  out = numbers.split_text(", ").map(number => (number.to_int() else panic("it's a number")) - 1)
+  expect noun == if out.size == 1 { "stage" } else { "stages" }
+  (out, copy parts[1..])
+}
+
+// The rows have the same name, so only their lines tell whose outage is whose.
+test "a saved row names exactly the stages that were out, and has its study's warnings in words" (
+  seed: u32,
+  overload: Overload,
+) {
+  units = List.filled_by(4, index => plausible_unit(u64(seed) + u64(index)))
+  var entries = List<Entry>(), outages = Outages()
+  for index, unit in units {
+    entries.push(Entry { line: index + 2, station: "Elm", serial: "1", reading: :accepted(unit) })
+    outages.set(index + 2, some_outage(unit, u64(seed) + u64(index)))
+  }
+
+  var ratings = Ratings(Finder(entries), overload.conditions(), outages)
+  while not ratings.is_finished() { ratings.rate_next() }
+  rows = csv.rows(text(ratings), ',')[1..]
+  expect rows.size == units.size
+  for cells in rows {
+    line = Size(cells[2].to_int() else panic("it's a number"))
+    (unit, outage) = (units[line - 2], outages.at(line))
+    study = Study(unit, overload, outage)
+    (named, others) = read_note(cells[6])
+    expect named == outage.stages.sorted().map(index => Int(index))
+    expect cells[3].to_int() == study.most_load.percent.map(level => Int(level))
+
+    var warnings = List<Text>()
+    if study.most_load.has_stage_off { warnings.push("a stage stays off") }
+    if study.lower_as_filed() is some(filed) {
+      warnings.push(
+        "the file's stages give {filed.percent_text().replace("*", " with a stage off")}"
+      )
+    }
+
+    expect others == warnings
   }
 }
 
