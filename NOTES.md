@@ -1,9 +1,5 @@
 # Notes
 
-## Open questions
-- Should the ratings table follow stages that are out of service? It was asked for "with the file's stages", and the request for `o` doesn't mention it. It does follow them, since rules 10 and 11 would break if it rated a unit with a failed pump running.
-- Should a saved table name the stages that are out? Its `note` was given three forms, so it doesn't. It only adds the file's most load where that's lower, for rule 7.
-
 ## Rules that must always hold
 1. When a stage switches, the temperature rises carry over unchanged, also where it changes the rated rise. Only their rates change.
 2. I'm never allowed to run past the time at which the hot spot or the top oil first reaches its limit.
@@ -18,6 +14,7 @@
 11. A stage that's out of service never cools its unit.
 12. Putting every stage back gives me exactly the figures that I'd have had if none had been out.
 13. No MVA that I'm shown, or that's saved, is above the load that it stands for.
+14. A saved row names exactly the stages that were out when it was rated.
 
 ## Other rules
 - Times are counted from when the load starts to climb, and not from when it passes nameplate.

@@ -95,7 +95,12 @@ station,serial,line,most_percent,most_mva,limited_by,note,ambient,load_before,cl
 Alder Creek,WE-20418,3,114,45.6,life,a stage stays off,45,70,30,240,24
 ```
 
-Every row repeats the proposal, with a blank for no budget. The percent and MVA are blank for "none" or a refused unit. `note` is blank, `a stage stays off`, or `refused: ` and the reason. The saved figures follow stages that are out, but the file doesn't name those. If they raise a most load, the note ends as in `the file's stages give 124 %`, after a semicolon if it has both.
+Every row repeats the proposal, with a blank for no budget. The percent and MVA are blank for "none" or a refused unit. A refused unit's `note` is `refused: ` and the reason. Any other has those of these that apply, in this order, with a semicolon and a space between them:
+- The stages that were out when it was rated, as in `stage 3 out of service` or `stages 1, 3 out of service`, even if the most load is "none".
+- `a stage stays off`, where the screens mark the most load with a `*`.
+- `the file's stages give 124 %`, if the outage raised the most load. That ends in ` with a stage off` where the screens mark it with a `*`.
+
+The file can't name an outage that you haven't entered, or one that began after it was saved.
 
 ## The fleet file
 It's CSV in UTF-8, with a header and a row for each unit. The columns may be in any order, and others are ignored. Every number in this table has to be above 0.
@@ -157,7 +162,7 @@ The proofs start from a unit that has been read, and end at the figures that are
 **The most load**
 - That every percent up to the most load is allowed the needed time is **not proved**. Nearly all of them are passed by a quick estimate that's meant to err on the hot side, and that it does is only tested. It's proved for any percent that the estimate doesn't pass.
 - The next percent falls short, and so does 100 % if the most load is "none". Which limit is named for that is only tested.
-- A finished table lists each match exactly once, with the most load that its own study gives, and with the file's too if that's lower. It's for the current proposal and outages when it starts, and whenever you return from a unit. The rows' order is only tested.
+- A finished table lists each match exactly once, with the most load that its own study gives, and with the file's too if that's lower. It's for the current proposal and outages when it starts, and whenever you return from a unit, and each row carries the outage that it was rated with. Putting that into words is only tested. The rows' order is only tested.
 
 **MVA**
 - The number of tenths that's worked out from a rating's digits and a percent is never above that load, nor a whole tenth below it. Getting the digits, and writing the figure, are only tested.
@@ -190,7 +195,7 @@ The range of each number in the fleet file, including every exponent's bounds, i
 - The rises at every second, the allowed duration with and without a budget, and the loss of life are compared with a separate integration of the model's equations, in src/model.tests. Both the unit and the overload are generated, and so are stages that are out. The model comes from the same reading of the loading guide, and nothing is compared with a real transformer.
 - The most load of generated units is compared with a full study of every percent. The quick bound has to refuse one second more than is allowed, and a limit that's only just touched.
 - The MVA of generated ratings is compared with exact arithmetic, at every percent.
-- Generated tables are compared with each match's own study, and their files are read back. Saving is tried with names that are taken, a full or failing disk, and several saves at once.
+- Generated tables are compared with each match's own study, and their files are read back, including the stages that each note names. Saving is tried with names that are taken, a full or failing disk, and several saves at once.
 - Generated plots are read back from their cells, at sizes up to 400 by 80. The axes, every dot of the curves and the limits, each stage's line and number, and the allowed duration have to be where they belong.
 - After generated keys, including `o`, every setting and figure on the screen, and the plot, have to match a fresh study of what was asked for, and each warning has to show just when it should. At 80 by 24 no figure or warning is cut short, and the plot has at least 8 rows. No smaller window that was tried shows a longer duration or a higher most load without the file's.
 - Generated units read back from the fleet file unchanged, and generated stage lists are accepted only if they keep the rule. Every row is listed, and can be found by its own name. Other columns change nothing, a limit under a generated heading with "oil" and "limit" is used or stops the file, and a ragged row is refused alone. Two stray quotes are tried in every cell of rows of 2 to 14 cells, and neither hide a row nor give it another's figures, short of the limits in [Rows of several lines](#rows-of-several-lines).

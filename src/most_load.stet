@@ -70,9 +70,9 @@ fn shortfall(unit: Unit, conditions: Conditions, level: Level) -> Cause? {
   allowed.cause(curve, conditions.ambient, unit)
 }
 
-pub fn MostLoad.percent_text(self) -> Text {
+pub fn MostLoad.percent_text(self, mark: Str = "*") -> Text {
   percent = @percent else return "none"
-  if @has_stage_off { "{percent} %*" } else { "{percent} %" }
+  if @has_stage_off { "{percent} %{mark}" } else { "{percent} %" }
 }
 
 // It's short so that it can share a row with the figures.

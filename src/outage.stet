@@ -26,6 +26,13 @@ pub fn Outage.toggle(edit self, index: Size) {
   }
 }
 
+// Names the stages as the table and its file do, or returns none if all are in service.
+pub fn Outage.words(self) -> Text? {
+  if @is_empty() { return none }
+  noun = if @stages.size == 1 { "stage" } else { "stages" }
+  "{noun} {@stages.map(index => "{index + 1}").join(", ")} out of service"
+}
+
 // The fleet's outages. A row is known by its line in the file, since two may have the same name.
 pub type Outages { by_line: Map<Size, Outage> }
 

@@ -2,7 +2,7 @@
 import ./finder { Finder }
 import ./fleet { Entry }
 import ./most_load { MostLoad }
-import ./outage { Outages }
+import ./outage { Outage, Outages }
 import ./overload { Conditions }
 
 // A rank is a position among the finder's matches. The lists are frozen because the whole state is
@@ -36,7 +36,7 @@ pub type Save = saved(name: Text) | failed(reason: Text)
 data Rated { most: MostLoad, lower_as_filed: MostLoad? }
 
 // `most` is none if the entry was refused.
-pub data Row { entry: read Entry, most: MostLoad?, lower_as_filed: MostLoad? }
+pub data Row { entry: read Entry, outage: Outage, most: MostLoad?, lower_as_filed: MostLoad? }
 
 pub fn Ratings.new(take finder: Finder, conditions: Conditions, outages: Outages) -> Ratings {
   claim identical(result.finder, old finder) and result.conditions == conditions
@@ -66,9 +66,14 @@ pub fn Ratings.at(self, position: Size) -> Row {
   claim result.most == rated?.most and result.lower_as_filed == rated?.lower_as_filed
   claim @finder.at(@order[position]) is some(entry) and identical(result.entry, entry)
 
+  // Its outage is the one that it was rated with.
+  claim result.outage == @outages.at(result.entry.line)
+
   rank = @order[position]
+  entry = entry_at(@finder, rank)
   Row {
-    entry: entry_at(@finder, rank),
+    entry,
+    outage: @outages.at(entry.line),
     most: @loads[rank]?.most,
     lower_as_filed: @loads[rank]?.lower_as_filed,
   }

@@ -1,6 +1,7 @@
 // Saves a finished table as CSV in the current folder.
 import csv
 import io
+import ./most_load { MostLoad }
 import ./ratings { Ratings, Row }
 import ./overload { Conditions }
 
@@ -47,20 +48,26 @@ fn unit_cells(row: Row) -> List<Text> {
     :refused(reason) => name + ["", "", "", "refused: {reason}"]
     :accepted(unit) => {
       most = row.most else panic("every accepted unit is rated")
-      var notes = List<Text>()
-      if most.has_stage_off { notes.push("a stage stays off") }
-      if row.lower_as_filed is some(filed) {
-        notes.push("the file's stages give {filed.percent_text()}")
-      }
-
       name + [
         most.percent.map(percent => "{percent}") else "",
         most.percent.map(percent => unit.mva_text(percent)) else "",
         most.limited_by?.words else "",
-        notes.join("; "),
+        note(row, most),
       ]
     }
   }
+}
+
+// The file has no room to explain the screens' mark, so it's put in words.
+fn note(row: Row, most: MostLoad) -> Text {
+  var parts = List<Text>()
+  if row.outage.words() is some(words) { parts.push(words) }
+  if most.has_stage_off { parts.push("a stage stays off") }
+  if row.lower_as_filed is some(filed) {
+    parts.push("the file's stages give {filed.percent_text(mark: " with a stage off")}")
+  }
+
+  parts.join("; ")
 }
 
 fn proposal_cells(conditions: Conditions) -> List<Text> {

@@ -118,13 +118,9 @@ fn show_row(ratings: Ratings, row: Row, width: Size) {
     ui.column(padding: (2, 0), () => ui.text(reason, style: refused_style))
   }
 
-  numbers = ratings.outages.at(row.entry.line).stages.map(index => "{index + 1}")
-  if numbers.is_empty() { return }
-  noun = if numbers.size == 1 { "stage" } else { "stages" }
-  ui.column(
-    padding: (2, 0),
-    () => ui.text("{noun} {numbers.join(", ")} out of service", style: warning),
-  )
+  if row.outage.words() is some(words) {
+    ui.column(padding: (2, 0), () => ui.text(words, style: warning))
+  }
 }
 
 fn cells(percent: Str, mva: Str, cause: Str, line: Str) -> Text {

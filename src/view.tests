@@ -1051,7 +1051,7 @@ test "the table, its file and a unit that's opened from it all leave out a stage
   expect rows.first() == "Maple Flats MF-1 119 % 47.6 hot spot 3"
   expect rows.last() == "Maple Flats MF-1 123 % 49.2 hot spot 2"
   expect io.read_text("ratings.csv").lines()[1..] == [
-    "Maple Flats,MF-1,3,119,47.6,hot spot,,35,70,30,240,",
+    "Maple Flats,MF-1,3,119,47.6,hot spot,stage 3 out of service,35,70,30,240,",
     "Maple Flats,MF-1,2,123,49.2,hot spot,,35,70,30,240,",
   ]
 
@@ -1082,7 +1082,8 @@ test "a rating that an outage raises has the file's with it, in any window and i
   expect table_of(viewer.press("\r{out(3)}/\ts"))[0]
     == "Alder Creek WE-20417 (file's 124 %) 129 % 51.6 hot spot 2"
   expect io.read_text("ratings.csv").lines()[1]
-    == "Alder Creek,WE-20417,2,129,51.6,hot spot,the file's stages give 124 %,35,70,30,240,"
+    == "Alder Creek,WE-20417,2,129,51.6,hot spot,"
+      + "stage 3 out of service; the file's stages give 124 %,35,70,30,240,"
   for columns in 0..=80 {
     for rows in 0..=24 by 2 {
       viewer.session.resize((columns, rows))
@@ -1096,7 +1097,9 @@ test "the file's rating keeps its own mark, which is explained" {
   var viewer = viewer_of(header + idle_pump.replace("\n", "; fan 200 1.0 90\n"))
   screen = viewer.press("\r{out(3)}/\ts")
   expect says(screen.text(), "(file's 124 %*) 129 %*") and says(screen.text(), "* a stage is off")
-  expect io.read_text("ratings.csv").contains(",a stage stays off; the file's stages give 124 %*,")
+  expect io.read_text("ratings.csv").contains(
+    ",stage 3 out of service; a stage stays off; the file's stages give 124 % with a stage off,"
+  )
 }
 
 const mf_1 = maple_flats(rated_stages)
