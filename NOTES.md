@@ -35,8 +35,8 @@
 - Overload is no part of a table's proposal, so changing it doesn't rework the table. Leaving a unit with other stages out than it had reworks all of it. A reworked table keeps the same unit selected.
 - A table lists nothing until it's finished. Until then Enter does nothing, and `s` says that it can't save yet. Enter does nothing on a refused unit.
 - From a unit that was opened in the table, Esc returns to the table and `/` to the search.
-- In a saved table, `needed_minutes` is the setting, even if the climb is longer. Lines end in LF. Stations and serials are exactly as the fleet file has them, even one that a spreadsheet would take for a formula.
-- The search ignores case and accents, and what's typed in full comes first: a serial, alone or with its station, then a station alone, and then a serial among other words.
+- In a saved table, `needed_minutes` is the setting, even if the climb is longer. Lines end in LF.
+- What's typed in full comes first in the search: a serial, alone or with its station, then a station alone, and then a serial among other words.
 - A station's name is cut short if that keeps the serial and the rating in sight.
 - Two rows may have the same station and serial. Both are listed, with their line numbers.
 - A ragged row's station or serial is blank if the row is too short to have it. A line of nothing but spaces is a row of one cell.

@@ -34,7 +34,7 @@ Rise K  ⠒⠒ hot spot  ⠒⠒ top oil  ⠂⠂ limit  ┊ stage on             
 ↑↓ choose  ←→ change  Shift ←→ by 10  o stage out  Esc find another  q quit
 ```
 
-Up and Down choose a setting. Left and Right change it by 1, or by 10 with Shift. Esc or `/` goes back to the search, and `q` quits. The ambient can be from -60 to 60 °C, the overload from 100 to 300 %, the load before it from 0 to 100 %, and the climb from 0 to 720 minutes. The fleet file is never changed. At 80 by 24, the settings scroll if a unit has more than five stages.
+Up and Down choose a setting. Left and Right change it by 1, or by 10 with Shift. Esc or `/` goes back to the search, and `q` quits. The ambient can be from -60 to 60 °C, the overload from 100 to 300 %, the load before it from 0 to 100 %, and the climb from 0 to 720 minutes. The fleet file is never changed. At 80 by 24, the settings scroll if a unit has more than five stages. A window under 80 by 24 may hide a warning. The search ignores case and accents, but it tells ß from ss, and curly punctuation from plain.
 
 In this model, less cooling can buy time. So whenever moved switching points or stages that are out of service allow longer than the file's stages, all in service, would at the same proposal, the result says so, as in "The file's stages allow only 5:32:57".
 
@@ -64,7 +64,7 @@ A stage stays out until you put it back or quit, for its own row of the file alo
  Most load: 129 %*, 51.6 MVA (file's 124 %)  * a stage is off, may run hotter
 ```
 
-It follows moved switching points and stages that are out, and if they raise it, the file's own shows beside it. A `*` marks a load at which a four-word stage stays off. The file doesn't say how much cooling is missing without that stage, so the unit may run hotter than the model does.
+It follows moved switching points and stages that are out, and if they raise it, the file's own shows beside it. A `*` marks a load at which a four-word stage stays off. The file doesn't say how much cooling is missing without that stage, so the unit may run hotter than the model does. A most load's mark speaks for that load alone, and a stage may stay off at a lower one without it.
 
 Every MVA that's worked out from a percent is rounded down to a tenth, on each screen and in a saved table, and an exact tenth stays as it is. So 123 % of 2.5 MVA shows as 3.0. A rating is read to about 16 digits, and any further ones are rounded to the nearest.
 
@@ -100,7 +100,7 @@ Every row repeats the proposal, with a blank for no budget. The percent and MVA 
 - `a stage stays off`, where the screens mark the most load with a `*`.
 - `the file's stages give 124 %`, if the outage raised the most load. That ends in ` with a stage off` where the screens mark it with a `*`.
 
-The file can't name an outage that you haven't entered, or one that began after it was saved.
+The file can't name an outage that you haven't entered, or one that began after it was saved. Names are saved exactly as the fleet file has them, so a spreadsheet may take one such as `=1+1` for a formula.
 
 ## The fleet file
 It's CSV in UTF-8, with a header and a row for each unit. The columns may be in any order, and others are ignored. Every number in this table has to be above 0.
