@@ -201,4 +201,4 @@ The range of each number in the fleet file, including every exponent's bounds, i
 - Generated units read back from the fleet file unchanged, and generated stage lists are accepted only if they keep the rule. Every row is listed, and can be found by its own name. Other columns change nothing, a limit under a generated heading with "oil" and "limit" is used or stops the file, and a ragged row is refused alone. Two stray quotes are tried in every cell of rows of 2 to 14 cells, and neither hide a row nor give it another's figures, short of the limits in [Rows of several lines](#rows-of-several-lines).
 - Each unit of two generated files that are joined reads as in its own file, or the file is stopped at the second header.
 - In generated fleets of lookalike names, a station or a serial that's typed in full comes first. From 60 columns, a long station name doesn't hide a serial of up to 18 characters.
-- test/run.stet drives the built program on a terminal with 100,000 units and a ragged row. It takes a pump out, leaves a table of them all partway, and saves one of 856.
+- test/run.stet drives the built program on a terminal with 100,000 units and a ragged row. It takes a pump out and saves that rating, leaves a table of them all partway, and saves one of 856.

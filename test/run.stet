@@ -40,6 +40,11 @@ fn take_pump_out(terminal: net.Conn, edit screen: tui.Pane) {
   terminal.add("/\t".bytes)
   wait_for(terminal, edit screen, "stage 3 out of service")
   wait_for(terminal, edit screen, "119 %")
+  terminal.add("s".bytes)
+  wait_for(terminal, edit screen, "Saved as ratings.csv")
+  saved = io.read_text("ratings.csv")
+  if not saved.contains(",119,47.6,hot spot,stage 3 out of service,") { panic("it saved {saved}") }
+  io.remove("ratings.csv")
   terminal.add("\x1b".bytes)
   wait_for(terminal, edit screen, " 1 of 100,002 match")
   terminal.add("\x1b".bytes)
