@@ -41,5 +41,5 @@
 - Two rows may have the same station and serial. Both are listed, with their line numbers.
 - A ragged row's station or serial is blank if the row is too short to have it. A line of nothing but spaces is a row of one cell.
 - A line of a refused row that has only its opening or closing quote isn't blank, so it's listed, with no name.
-- A line of a refused row counts as a second header if `serial` and `rating_mva` stand between its commas, even if it's really part of a note. A quote may follow a byte-order mark at the start of any line.
+- A quote may follow a byte-order mark at the start of any line.
 - A file that isn't well-formed CSV, apart from ragged rows, or that lacks or repeats a column that's used, or has no units ends the program with exit code 1.

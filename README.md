@@ -130,7 +130,7 @@ Headings are read in any case. If there's no `top_oil_limit` column, a heading t
 It can't catch a heading that lacks either word, such as `Max oil temp`, or limits that stand in another column beside a `top_oil_limit` one. Those are ignored.
 
 ### Joined files
-A later row with both `serial` and `rating_mva` among its cells is a second header. It's read as the first is, in any case and with or without a byte-order mark, and its headings are held to the same rules. Unless it has the same used columns in the same places, it stops the file, and the message gives its line. Otherwise it's refused alone. One that stray quotes have joined to other rows is checked too.
+A later row with both `serial` and `rating_mva` among its cells is a second header. It's read as the first is, in any case and with or without a byte-order mark, and its headings are held to the same rules. Unless it has the same used columns in the same places, it stops the file, and the message gives its line. Otherwise it's refused alone. One that stray quotes have joined to other rows is checked too, if it names every required column.
 
 It can't catch a file that's joined without its header, or whose header has another name for `serial` or `rating_mva`, or has one of them run into the last cell of a file with no final line ending. Those rows are read by the first header.
 

@@ -133,16 +133,13 @@ fn speaks_of_oil_limit(heading: Text) -> Bool {
 
 fn trim_heading(heading: Str) -> Str { heading.trim_prefix(byte_order_mark).trim() }
 
-fn is_header(cells: [Text]) -> Bool {
-  ["serial", "rating_mva"].all(name => {
-    cells.any(cell => trim_heading(cell).equals_no_case_ascii(name))
-  })
+fn has_heading(cells: [Text], name: Str) -> Bool {
+  cells.any(cell => trim_heading(cell).equals_no_case_ascii(name))
 }
 
-// Every row is read by this header, so the file fails if a later one has other columns. That holds
-// even if stray quotes have joined it to the rows around it.
+// Every row is read by this header, so the file fails if a later one has other columns.
 fn Header.check_for_second(self, line: Size, cells: [Text]) {
-  if is_header(cells) {
+  if has_heading(cells, "serial") and has_heading(cells, "rating_mva") {
     if not @has_same_columns(line, cells) {
       fail BadHeader {
         line,
@@ -150,7 +147,11 @@ fn Header.check_for_second(self, line: Size, cells: [Text]) {
       }
     }
   } else if may_join_rows(cells, @names.size) {
-    for offset, parts in split_into_lines(cells) { @check_for_second(line + offset, parts) }
+    // Stray quotes may have taken one in. A note may name a few columns, but hardly all of them.
+    required = csv.column_names<Row>().filter(name => not optional_columns.has(name))
+    for offset, parts in split_into_lines(cells) {
+      if required.all(name => has_heading(parts, name)) { @check_for_second(line + offset, parts) }
+    }
   }
 }
 

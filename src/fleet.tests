@@ -654,3 +654,9 @@ test "a second header is found after a row with no line ending, and one name doe
   text = extended(header, "note") + row("Elm", "1", each(",serial", `,"serial,rating_mva"`))
   expect parse(text) == parse(header + row("Elm", "1", ""))
 }
+
+test "a note that names two columns on a line of its own is only refused" {
+  text = extended(header, "note") + row("Elm", "1", ",\"\nserial,rating_mva\"")
+  expect parse(text).map(entry => (entry.line, entry.reading is :refused(_)))
+    == [(2, true), (3, true)]
+}
