@@ -1,5 +1,8 @@
 # Notes
 
+## Open questions
+- Should a second header that stray quotes have taken into a cell stop the file? The rule for rows of several lines would only refuse its line. It does stop the file if it names every required column and its columns differ, since the rows below would be misread, which breaks rules 2 and 8. So a note with such a line stops the file too.
+
 ## Rules that must always hold
 1. When a stage switches, the temperature rises carry over unchanged, also where it changes the rated rise. Only their rates change.
 2. I'm never allowed to run past the time at which the hot spot or the top oil first reaches its limit.

@@ -441,16 +441,38 @@ test "a heading of two lines, with years after it, isn't taken for a row" {
   expect parse(text).map(entry => entry.reading is :accepted(_)) == [false, true]
 }
 
+// A note with such a line can't be told from a second header between two stray quotes.
+fn is_other_header(line: Str, first: [Text]) -> Bool {
+  cells = line.split(',').map(cell => cell.trim().lower_ascii())
+  required = header.trim().split(',').list()
+  required.all(name => cells.has(name))
+    and required.any(name => cells.find(name) != first.find(name))
+}
+
 test "a note of any text is accepted, unless it has both a line break and a comma" (
   any_note: Text,
 ) {
   var lines = table_with_notes(each(0, 12))
   column = lines[0].find("notes") else panic("there's a column of notes")
-  note = each(any_note[..], "a\r\r\n\n\"b\"\r", "\u{feff}", ",,\n,,,,,,,,8,,", ",\n")
+  note = each(
+    any_note[..],
+    header,
+    "\n{header}",
+    "a\r\r\n\n\"b\"\r",
+    "\u{feff}",
+    ",,\n,,,,,,,,8,,",
+    ",\n",
+  )
   lines[1][column] = note
   looks_joined = note.contains("\n") and note.contains(",")
 
-  entries = parse(lines.map(cells => written(cells)).join("\n"))
+  text = lines.map(cells => written(cells)).join("\n")
+  if looks_joined and lines[1].join(",").lines().any(line => is_other_header(line, lines[0])) {
+    expect parse(text) fails BadHeader { .. }
+    return
+  }
+
+  entries = parse(text)
   (noted, others) = (entries[..entries.size - 3], entries[entries.size - 3..])
   expect others.all(entry => entry.reading is :accepted(_))
   if looks_joined {
