@@ -2,7 +2,7 @@
 import sockets { FakeSignals }
 import system { FakeDisk, FakeEnv, FakeLog, FakeStdin, FakeStdout }
 import unix { FakeTerminal }
-import ./samples { dry_fork, extended, header, maple_flats, rated_stages, row, three_stages }
+import ./samples { dry_fork, extended, header, mf_1, row, three_stages }
 
 fn disk_with_fleet() -> FakeDisk {
   var disk = FakeDisk.new()
@@ -117,7 +117,7 @@ test "a heading with a line break and a comma stops the file, and says what to r
 test "a misnamed column for the oil's limit stops the file, and both headings are given" {
   run_as_written()
   heading = each("Top Oil Limit", "top-oil-limit", "Oil temp limit (C)", "OilLimit", "Oil limit °C")
-  expect complaint_about(extended(header, heading) + extended(maple_flats(rated_stages), "95"))
+  expect complaint_about(extended(header, heading) + extended(mf_1, "95"))
     == "allowance: line 1: if the column \"{heading}\" is the top oil's limit, head it "
       + "top_oil_limit, and otherwise rename it"
 }

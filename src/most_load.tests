@@ -1,8 +1,7 @@
 import ./cooling { Load, Stages }
 import ./overload { Overload, clock }
 import ./samples {
-  maple_flats, pine_gap, plausible_unit, rated_stages, header, some_outage, three_stages, unit_in,
-  unit_with,
+  header, mf_1, pine_gap, plausible_unit, some_outage, three_stages, unit_in, unit_with,
 }
 import ./study { Outcome }
 
@@ -30,7 +29,7 @@ test "a life budget lowers it, to none if 100 % falls short" {
 }
 
 test "a load that falls short ends the search, even if a pump saves a heavier one" {
-  (unit, all_day) = (unit_in(header + maple_flats(rated_stages)), Overload { needed_quarters: 96 })
+  (unit, all_day) = (unit_in(header + mf_1), Overload { needed_quarters: 96 })
   expect most(unit, all_day)
     == MostLoad { percent: 116, limited_by: :hot_spot, has_stage_off: false }
   expect allowed(unit, all_day, 117) == "7:14:17"

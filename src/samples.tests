@@ -22,6 +22,16 @@ pub fn maple_flats(stages: Str) -> Text {
   "Maple Flats,MF-1,40,80,25,4.5,0.8,6,140,0.8,180,{stages}\n"
 }
 
+pub const mf_1 = maple_flats(rated_stages)
+
+// The pump is said to take nothing off the rise, so the model does better without it.
+pub const idle_pump = row("Alder Creek", "WE-20417", "{three_stages} 50")
+
+pub const three_units = header
+  + row("Alder Creek", "WE-20417", three_stages)
+  + row("Dry Fork", "MC-931", "")
+  + row("Willow Bend", "SI-49003", "fan 100 0.9 140; pump 90 1.0 90")
+
 pub const dry_fork = "Dry Fork,MC-00931,10,55,20,3,0.8,4,130,0.8,180,\n"
 
 // Adds cells to the end of a header or a row.
@@ -50,13 +60,15 @@ fn plausible_cooling(edit rng: random.Rng, top_oil_rise: RatedRise) -> Cooling {
   }
 }
 
+pub const most_stages = 5
+
 // A generated Unit leans toward the ends of its ranges. This one is more like a real unit, so its
 // stages engage and its limit is reached partway through the day, and no two constants are alike.
 pub fn plausible_unit(seed: u64) -> Unit {
   var rng = random.new(seed), stages = List<Stage>(), hundredths = 4000
   natural_rise = between(edit rng, 30.0, 70.0)
   var rise = natural_rise
-  for _ in 0..rng.below(6) {
+  for _ in 0..rng.below(most_stages + 1) {
     has_own_rise = rng.chance(0.5)
     if has_own_rise { rise *= between(edit rng, 0.8, 1.0) }
     hundredths += rng.between(1, 4000)

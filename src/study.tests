@@ -1,7 +1,5 @@
 import ./model
-import ./samples {
-  header, maple_flats, plausible_unit, rated_stages, some_outage, three_stages, unit_in, unit_with,
-}
+import ./samples { header, mf_1, plausible_unit, some_outage, three_stages, unit_in, unit_with }
 
 fn sample() -> Study { Study(unit_with(three_stages), Overload {}) }
 
@@ -143,9 +141,7 @@ test "a move that gains nothing doesn't warn, and nor does one that's taken back
   expect study.shorter_as_filed() is none
 }
 
-fn rated_sample() -> Study {
-  Study(unit_in(header + maple_flats(rated_stages)), Overload { level: 125 })
-}
+fn rated_sample() -> Study { Study(unit_in(header + mf_1), Overload { level: 125 }) }
 
 fn figures(study: Study) -> Text {
   "{overload.clock(study.outcome.allowance.seconds())} {study.most_load.percent_text()}"

@@ -1,5 +1,3 @@
-// A Session runs the view with no terminal.
-import csv
 import io
 import random
 import system { FakeDisk }
@@ -12,48 +10,18 @@ import ./most_load { MostLoad }
 import ./overload { Overload }
 import ./plot
 import ./samples {
-  demo, dry_fork, extended, header, maple_flats, mva_at, pine_gap, plausible_unit, rated_stages,
-  row, three_stages, unit_in,
+  demo, dry_fork, extended, header, idle_pump, maple_flats, mf_1, mva_at, pine_gap, plausible_unit,
+  rated_stages, row, three_stages, unit_in,
 }
 import ./study { Study }
 import ./unit { Unit }
+import ./viewer {
+  Viewer, down, escape, saved_figures, first_stage, left, most_load_row, out, result_of, right,
+  says, screen_after, shift_left, shift_right, table_of, to_budget, to_first_stage, to_needed,
+  to_pump, to_setting, to_stage, up,
+}
 
 with Fs, Disk, FileInfo, FileControl = FakeDisk.new()
-
-const up = "\x1b[A"
-const down = "\x1b[B"
-const right = "\x1b[C"
-const left = "\x1b[D"
-const shift_right = "\x1b[1;2C"
-const shift_left = "\x1b[1;2D"
-const escape = "\x1b"
-
-// Positions among the settings, and the keys that lead there from the top.
-const first_stage = 6
-const to_budget = down.repeat(4)
-const to_needed = down.repeat(5)
-const to_first_stage = down.repeat(first_stage)
-const to_pump = down.repeat(first_stage + 2)
-
-type Viewer { app: App, session: ui.Session }
-
-fn Viewer.new(size: (Int, Int) = (80, 24)) -> Viewer {
-  text = header
-    + row("Alder Creek", "WE-20417", three_stages)
-    + row("Dry Fork", "MC-931", "")
-    + row("Willow Bend", "SI-49003", "fan 100 0.9 140; pump 90 1.0 90")
-  Viewer { app: App.new(fleet.parse(text)), session: ui.Session.new(size) }
-}
-
-fn Viewer.press(edit self, keys: Str) -> Frame {
-  @session.send_keys(keys)
-  @session.render((edit provider) => with ui.View = edit provider { show(edit @app) })
-}
-
-fn screen_after(keys: Str) -> Text {
-  var viewer = Viewer()
-  viewer.press(keys).text()
-}
 
 test "the whole fleet is listed at first" {
   screen = screen_after("")
@@ -99,9 +67,6 @@ test "Esc clears the search, and then quits" {
   expect viewer.session.has_quit()
 }
 
-// Returns whether the screen has these words in a row, however they're spaced.
-fn says(screen: Str, words: Str) -> Bool { screen.words().list().join(" ").contains(words) }
-
 test "Enter opens a unit, with its engagements, allowed duration and loss of life" {
   screen = screen_after("alder\r")
   expect says(screen, "Alder Creek WE-20417 40 MVA") and says(screen, "Overload 140 % 56.0 MVA")
@@ -133,8 +98,7 @@ test "a moved stage shows its filed load and its new moment" {
 }
 
 test "a wide window has room for the whole of a filed load" {
-  var viewer = Viewer((90, 24))
-  viewer.app = App.new(fleet.parse(header + row("Elm", "1", "pump 100.25 1.0 90")))
+  var viewer = Viewer(header + row("Elm", "1", "pump 100.25 1.0 90"), size: (90, 24))
   screen = viewer.press("\r{to_first_stage}{right}").text()
   expect screen.contains("Stage 1 pump (was 100.25)") and says(screen, "101.25 % on at")
 }
@@ -143,12 +107,6 @@ test "a stage that stays off brings a warning" {
   expect not says(screen_after("\r"), "A stage stays off")
   screen = screen_after("\r{to_pump}{shift_right.repeat(3)}")
   expect says(screen, "150 % stays off") and says(screen, "A stage stays off")
-}
-
-// Returns the words in the Result panel, so that a line that wraps there reads as one.
-fn result_of(screen: Str) -> Text {
-  lines = screen.lines().filter_map(line => line.cut_text("││").1)
-  lines.join(" ").replace("│", " ").words().list().join(" ")
 }
 
 test "a pump that's put off until later says that the file allows less" {
@@ -180,14 +138,10 @@ test "both warnings show whole at 80 by 24, with every figure" {
 }
 
 // Opens the file's first unit, and returns the result after these keys.
-fn result_after(file: Str, keys: Str) -> Text {
-  var viewer = Viewer()
-  viewer.app = App.new(fleet.parse(file))
-  result_of(viewer.press("\r{keys}").text())
-}
+fn result_after(file: Str, keys: Str) -> Text { result_of(screen_after("\r{keys}", file)) }
 
 test "a stage is credited with the rise that it takes off" {
-  file = header + maple_flats(rated_stages)
+  file = header + mf_1
   result = result_after(file, "")
   expect result.starts_with("Allowed: 0:49:57") and result.contains("Top oil 97.4 °C")
   expect result.ends_with(" 4.6 h of normal life")
@@ -197,7 +151,7 @@ test "a stage is credited with the rise that it takes off" {
 }
 
 test "a stage with a rise of its own stays off with no warning, unless that buys time" {
-  file = header + maple_flats(rated_stages)
+  file = header + mf_1
   lighter = down + shift_left.repeat(2)
   expect result_after(file, lighter).starts_with("Allowed: at least 24 h")
 
@@ -231,8 +185,7 @@ test "the top oil's limit ends the overload if it's reached first" {
 
 test "at 80 by 24, limits and a filed load with decimals are whole" {
   file = pine_gap("110.25").replace(",140,", ",137.25,").replace("180,,", "180,pump 120.25 1 90,")
-  var viewer = Viewer()
-  viewer.app = App.new(fleet.parse(file))
+  var viewer = Viewer(file)
   screen = viewer.press("\r{to_first_stage}{shift_right.repeat(3)}").text()
   expect screen.contains(" of 137.25 °C") and screen.contains(" of 110.25 °C")
   expect says(screen, "1 pump (was 120.25) 150.25 % stays off")
@@ -296,16 +249,14 @@ test "a most load that moved stages raise has the file's beside it, with every w
 }
 
 test "one that they lower has nothing beside it" {
-  var viewer = Viewer()
-  viewer.app = App.new(fleet.parse(header + maple_flats(rated_stages)))
+  var viewer = Viewer(header + mf_1)
   expect most_load_row(viewer.press("\r").text()) == "Most load: 123 %, 49.2 MVA"
   moved = viewer.press(to_pump + shift_right.repeat(3)).text()
   expect most_load_row(moved) == "Most load: 119 %, 47.6 MVA"
 }
 
 test "the file's most load may be none" {
-  var viewer = Viewer()
-  viewer.app = App.new(fleet.parse(header + row("Elm", "1", "fan 100 1.0 1").replace("140", "105")))
+  var viewer = Viewer(header + row("Elm", "1", "fan 100 1.0 1").replace("140", "105"))
   expect most_load_row(viewer.press("\r").text()) == "Most load: none"
   moved = viewer.press(to_first_stage + shift_right).text()
   expect most_load_row(moved).contains(" MVA (file's none)  * a stage is off")
@@ -313,8 +264,7 @@ test "the file's most load may be none" {
 
 test "eight stages scroll at 80 by 24 so that the plot keeps its rows, and fit in 27" {
   stages = List.filled_by(8, index => "fan {80 + 5 * index} 0.9 120").join(";")
-  var viewer = Viewer()
-  viewer.app = App.new(fleet.parse(header + row("Elm", "1", stages)))
+  var viewer = Viewer(header + row("Elm", "1", stages))
   screen = viewer.press("\r{down.repeat(13)}").text()
   expect screen.lines()[7].contains("h:mm") and says(screen, "Stage 8 fan 115 % on at 0:19:18")
   viewer.session.resize((80, 27))
@@ -330,8 +280,7 @@ test "a change that's refused says why, until the next one" {
 }
 
 test "a unit that's too hot already is allowed no time" {
-  var viewer = Viewer()
-  viewer.app = App.new(fleet.parse(header + row("Elm", "1", "").replace(",140,", ",80,")))
+  var viewer = Viewer(header + row("Elm", "1", "").replace(",140,", ",80,"))
   screen = viewer.press("\r").text()
   expect says(screen, "Allowed: no time") and says(screen, "Hot spot 81.6 of 80 °C")
 }
@@ -353,16 +302,14 @@ test "q quits from a unit, and is only a letter in the search" {
 }
 
 test "a narrow window still shows each value and moment" {
-  var viewer = Viewer((64, 24))
+  var viewer = Viewer(size: (64, 24))
   screen = viewer.press("\r").text()
   expect says(screen, "35 °C") and says(screen, "120 % on at 0:21:26")
 }
 
 test "units at a station with a long name can be told apart" {
   station = "North Fork Feather River Hydroelectric Switchyard 230 kV"
-  var viewer = Viewer()
-  viewer.app =
-    App.new(fleet.parse(header + row(station, "WE-20417", "") + row(station, "WE-20418", "")))
+  var viewer = Viewer(header + row(station, "WE-20417", "") + row(station, "WE-20418", ""))
   screen = viewer.press("").text()
   expect says(screen, "North Fork") and says(screen, "WE-20417") and says(screen, "WE-20418")
 }
@@ -379,8 +326,7 @@ test "both screens show a unit's whole serial and rating, however long its stati
 ) {
   station = "Elm" + (if is_wide { "東" } else { "x" }).repeat(letters)
   serial = "T-{"7".repeat(digits)}"
-  var viewer = Viewer((columns, 24))
-  viewer.app = App.new(fleet.parse(header + row(station, serial, "")))
+  var viewer = Viewer(header + row(station, serial, ""), size: (columns, 24))
   for keys in ["", "elm t-7", "\r"] {
     screen = viewer.press(keys).text()
     expect says(screen, "Elm") and says(screen, " {serial} 40 MVA")
@@ -395,7 +341,7 @@ test "whatever is pressed, at any size, the screen is of the current settings" (
   columns: u8,
   rows: u8,
 ) {
-  var viewer = Viewer((columns, rows))
+  var viewer = Viewer(size: (columns, rows))
   _ = viewer.press("\r")
   for choice in choices.first_items(20) {
     events = viewer.session.active_events()
@@ -509,11 +455,6 @@ fn duration_of(allowed: Allowance) -> (Text, Int) {
   }
 }
 
-// Returns the row with the most load, without the blanks at its ends.
-fn most_load_row(screen: Str) -> Text {
-  screen.lines().first_where(line => line.contains("Most load"))?.trim() else ""
-}
-
 fn expect_most_load_shown(screen: Str, own: MostLoad, filed: MostLoad, rating: F64) {
   var expected = "Most load: none", is_marked = own.has_stage_off
   if own.percent is some(percent) {
@@ -599,7 +540,7 @@ test "after any steps, the whole screen is of the unit and the settings that wer
     reading: :accepted(plausible_unit(u64(seed) + u64(index))),
   })
 
-  var viewer = Viewer { app: App.new(entries), session: ui.Session.new((90, 24)) }
+  var viewer = Viewer.of_entries(entries, size: (90, 24))
   var asked = Asked(entries[0], Overload {}), is_refused = false
   var opened = 0, out_by_row = List.filled(3, Set<Size>())
   _ = viewer.press("\r")
@@ -654,7 +595,7 @@ test "after any steps, the whole screen is of the unit and the settings that wer
 test "a duration that's longer than the file's says so, and no other does" (seed: u64) {
   set_time_limit(120s)
   entry = Entry { line: 2, station: "Elm", serial: "1", reading: :accepted(plausible_unit(seed)) }
-  var viewer = Viewer { app: App.new([entry]), session: ui.Session.new((80, 24)) }
+  var viewer = Viewer.of_entries([entry])
   var asked = Asked(entry, Overload {}), rng = random.new(~seed)
   _ = viewer.press("\r")
   for setting in reverse 0..first_stage + asked.stages.size {
@@ -665,7 +606,7 @@ test "a duration that's longer than the file's says so, and no other does" (seed
       if asked.after_change(arrow.change) is some(next) { asked = copy next }
     }
 
-    keys = up.repeat(first_stage + 4) + down.repeat(setting) + arrow.keys.repeat(presses)
+    keys = to_setting(setting) + arrow.keys.repeat(presses)
     expect_outcome_shown(viewer.press(keys), asked)
   }
 }
@@ -690,7 +631,7 @@ test "no window, however small, shows the longer duration or the higher load wit
 // Holds the last stage off if there's room to, which can bring both warnings.
 fn expect_nothing_cut_short(unit: Unit, overload_presses: Int) {
   entry = Entry { line: 2, station: "Elm", serial: "1", reading: :accepted(unit) }
-  var viewer = Viewer { app: App.new([entry]), session: ui.Session.new((80, 24)) }
+  var viewer = Viewer.of_entries([entry])
   var asked = Asked(entry, Overload {}), keys = "\r"
   for (setting, presses) in [(1, overload_presses), (first_stage - 1 + asked.stages.size, 4)] {
     keys.add(down.repeat(setting - asked.selected) + shift_right.repeat(presses))
@@ -732,20 +673,8 @@ test "so is the loss of life of a whole day just under the highest limit" {
   expect result_after(file, "").starts_with("Allowed: at least 24 h Hot spot 24")
 }
 
-fn viewer_of(file: Str) -> Viewer {
-  Viewer { app: App.new(fleet.parse(file)), session: ui.Session.new((80, 24)) }
-}
-
-// Returns the table's lines between its headings and the rule below, however they're spaced.
-fn table_of(screen: Frame) -> List<Text> {
-  lines = screen.text().lines().map(line => line.replace("│", " ").words().list().join(" "))
-  top = lines.find("Station and serial Most load MVA Limited by Line") else return []
-  bottom = lines.find_last_where(line => line.starts_with("──")) else panic("there's no rule")
-  lines[top + 1..bottom].filter(line => not line.is_empty())
-}
-
 test "Tab lists every match with its most load, and all of the demo fits at 80 by 24" {
-  var viewer = viewer_of(demo)
+  var viewer = Viewer(demo)
   screen = viewer.press("\t")
   expect table_of(screen) == [
     "Willow Bend SI-49003 refused 14",
@@ -771,7 +700,7 @@ test "Tab lists every match with its most load, and all of the demo fits at 80 b
 }
 
 test "Enter opens a unit at its most load, and Esc returns to the table, reworked if need be" {
-  var viewer = viewer_of(demo)
+  var viewer = Viewer(demo)
   before = viewer.press("\t{down}").text()
   opened = viewer.press("\r").text()
   expect says(opened, "HY-61544")
@@ -797,7 +726,7 @@ test "Enter opens a unit at its most load, and Esc returns to the table, reworke
 }
 
 test "a unit with no most load opens at 100 %, and a refused one doesn't open" {
-  var viewer = viewer_of(header + row("Elm", "1", "").replace("140", "80") + row("Ash", "2", "fan"))
+  var viewer = Viewer(header + row("Elm", "1", "").replace("140", "80") + row("Ash", "2", "fan"))
   screen = viewer.press("\t\r")
   expect table_of(screen).last() == "Elm 1 none hot spot 2"
     and not says(screen.text(), "may run hotter")
@@ -805,7 +734,7 @@ test "a unit with no most load opens at 100 %, and a refused one doesn't open" {
 }
 
 test "Esc leaves the table for the search as it was, and so does / from a unit" {
-  var viewer = viewer_of(demo)
+  var viewer = Viewer(demo)
   before = viewer.press("harbor{down}")
   expect table_of(viewer.press("\t")).size == 2
   expect viewer.press(each(escape, "\r/")).runs() == before.runs()
@@ -827,12 +756,12 @@ test "the table has the current proposal and the file's stages" {
 
 test "nothing limits a unit at 300 %, and a long name leaves every figure whole" {
   var viewer =
-    viewer_of(header + "{"Elm ".repeat(30)},T-7777777777777777,1000,1,1,4.5,0.8,6,140,0.8,180,\n")
+    Viewer(header + "{"Elm ".repeat(30)},T-7777777777777777,1000,1,1,4.5,0.8,6,140,0.8,180,\n")
   expect table_of(viewer.press("\t"))[0].ends_with("… T-7777777777777777 300 % 3000.0 2")
 }
 
 test "a long table shows how many are done, lists nothing until then, and can be left meanwhile" {
-  var viewer = viewer_of(header + row("Elm", "1", "fan").repeat(249) + row("Ash", "2", ""))
+  var viewer = Viewer(header + row("Elm", "1", "fan").repeat(249) + row("Ash", "2", ""))
   screen = viewer.press("\t\r")
   expect says(screen.text(), "100 of 250 done") and table_of(screen).is_empty()
   viewer.session.advance(1ms)
@@ -848,7 +777,7 @@ test "a long table shows how many are done, lists nothing until then, and can be
 }
 
 test "s saves the table under a new name each time, and says which" {
-  var viewer = viewer_of(demo)
+  var viewer = Viewer(demo)
   _ = viewer.press("\r{shift_right}{to_budget}{shift_right.repeat(2)}{right.repeat(4)}{escape}")
   expect says(viewer.press("alder\ts").text(), "Saved as ratings.csv")
   expect says(viewer.press("s").text(), "Saved as ratings-2.csv")
@@ -863,14 +792,14 @@ test "s saves the table under a new name each time, and says which" {
 
 test "a save that fails says why, and the table stays open" {
   Fs.denied = ["."]
-  var viewer = viewer_of(demo)
+  var viewer = Viewer(demo)
   screen = viewer.press("\ts")
   expect says(screen.text(), "Not saved: ratings.csv: access is denied")
   expect table_of(screen).size == 14 and Fs.files.is_empty()
 }
 
 test "an unfinished table isn't saved" {
-  var viewer = viewer_of(header + row("Elm", "1", "fan").repeat(150))
+  var viewer = Viewer(header + row("Elm", "1", "fan").repeat(150))
   expect says(viewer.press("\ts").text(), "Not saved: press s again once the table is finished.")
   viewer.session.advance(1ms)
   expect says(viewer.press("").text(), "150 units") and Fs.files.is_empty()
@@ -878,13 +807,6 @@ test "an unfinished table isn't saved" {
 
 // Opens the demo's MF-1, and leaves Overload selected, at 125 %.
 const mf_1_at_125 = "mf-1\r{down}{shift_left}{left.repeat(5)}"
-
-// The keys that choose a stage, counted from 1, from wherever the choice is.
-fn to_stage(number: Int) -> Text {
-  up.repeat(first_stage + 4) + down.repeat(first_stage + number - 1)
-}
-
-fn out(number: Int) -> Text { to_stage(number) + "o" }
 
 // Returns the result up to the end of the allowed duration, and the most load's row.
 fn headlines(screen: Frame) -> Text {
@@ -899,7 +821,7 @@ fn plotted_stages(screen: Frame) -> Text {
 }
 
 test "o takes a stage out of service, and o again puts it back" {
-  var viewer = viewer_of(demo)
+  var viewer = Viewer(demo)
   before = viewer.press(mf_1_at_125 + to_stage(3))
   expect headlines(before) == "Allowed: 2:54:48; Most load: 123 %, 49.2 MVA"
   expect says(before.text(), "pump 120 % on at 0:27:17") and plotted_stages(before) == "123"
@@ -913,7 +835,7 @@ test "o takes a stage out of service, and o again puts it back" {
 }
 
 test "a later stage isn't counted, and one that's out still moves between its neighbors" {
-  var viewer = viewer_of(demo)
+  var viewer = Viewer(demo)
   screen = viewer.press(mf_1_at_125 + out(2))
   expect headlines(screen) == "Allowed: 1:38:43; Most load: 113 %, 45.2 MVA"
   expect says(screen.text(), "pump 120 % not counted") and plotted_stages(screen) == "1"
@@ -926,7 +848,7 @@ test "a later stage isn't counted, and one that's out still moves between its ne
 }
 
 test "several stages can be out, and each is put back by itself" {
-  var viewer = viewer_of(demo)
+  var viewer = Viewer(demo)
   screen = viewer.press(mf_1_at_125 + each(out(1) + out(3), out(3) + out(1)))
   expect says(screen.text(), "80 % out of service") and says(screen.text(), "120 % out of service")
   expect says(screen.text(), "100 % not counted") and plotted_stages(screen) == ""
@@ -935,7 +857,7 @@ test "several stages can be out, and each is put back by itself" {
 }
 
 test "a stage that's out doesn't run at the load before either" {
-  var viewer = viewer_of(demo)
+  var viewer = Viewer(demo)
   screen = viewer.press("mf-1\r{down.repeat(2)}{shift_right.repeat(2)}")
   expect says(screen.text(), "80 % already on")
   expect headlines(screen) == "Allowed: 0:35:53; Most load: 118 %, 47.2 MVA"
@@ -944,22 +866,19 @@ test "a stage that's out doesn't run at the load before either" {
 }
 
 test "an outage that buys time says that the file's stages allow less" {
-  var viewer = viewer_of(demo)
+  var viewer = Viewer(demo)
   expect headlines(viewer.press("mf-1\r{out(3)}"))
     .starts_with("The file's stages allow only 0:49:57 Allowed: 0:50:35;")
 }
 
-// The pump is said to take nothing off the rise, so the model does better without it.
-const idle_pump = row("Alder Creek", "WE-20417", "{three_stages} 50")
-
 test "one that raises the most load has the file's beside it" {
-  var viewer = viewer_of(header + idle_pump)
+  var viewer = Viewer(header + idle_pump)
   expect most_load_row(viewer.press("\r{out(3)}").text())
     == "Most load: 129 %, 51.6 MVA (file's 124 %)"
 }
 
 test "o is refused on a four-word stage, does nothing on another setting, and is a letter in the search" {
-  var viewer = viewer_of(demo)
+  var viewer = Viewer(demo)
   before = viewer.press("we-20417\r{down}{shift_left}{left.repeat(5)}{up}")
   expect viewer.press("o").runs() == before.runs()
 
@@ -973,7 +892,7 @@ test "o is refused on a four-word stage, does nothing on another setting, and is
 }
 
 test "a four-word stage that isn't counted stays off, and at 80 by 24 every warning is whole" {
-  var viewer = viewer_of(header + maple_flats(rated_stages.trim_suffix(" 50")))
+  var viewer = Viewer(header + maple_flats(rated_stages.trim_suffix(" 50")))
   screen = viewer.press(mf_1_at_125 + out(2))
   expect headlines(screen)
     == "The file's stages allow only 1:29:59 Allowed: 1:38:43; "
@@ -983,7 +902,7 @@ test "a four-word stage that isn't counted stays off, and at 80 by 24 every warn
 }
 
 test "at 80 by 24 the key is named, with all the others" {
-  var viewer = viewer_of(demo)
+  var viewer = Viewer(demo)
   (keys, back) = each(("mf-1\r", "find another"), ("mf-1\t\r", "back to the table"))
   expect says(viewer.press(keys).text(), "Shift ←→ by 10 o stage out Esc {back} q quit")
 }
@@ -993,12 +912,12 @@ test "at 80 by 24 the key is named, with all the others" {
 test "with any stages out, the whole screen is of what was asked for" (seed: u64) {
   set_time_limit(120s)
   entry = Entry { line: 2, station: "Elm", serial: "1", reading: :accepted(plausible_unit(seed)) }
-  var viewer = Viewer { app: App.new([entry]), session: ui.Session.new((80, 24)) }
+  var viewer = Viewer.of_entries([entry])
   var asked = Asked(entry, Overload {}), rng = random.new(~seed)
   _ = viewer.press("\r")
   for setting in reverse 0..first_stage + asked.stages.size {
     asked.selected = setting
-    _ = viewer.press(up.repeat(first_stage + 4) + down.repeat(setting))
+    _ = viewer.press(to_setting(setting))
     if Size.of(setting - first_stage) is some(index) and rng.chance(0.6) {
       expect says(viewer.press("o").text(), "Not changed") == not asked.toggle(index)
     }
@@ -1015,9 +934,9 @@ test "with any stages out, the whole screen is of what was asked for" (seed: u64
 }
 
 test "a stage stays out for its own row alone, until a restart, and a moved one is forgotten" {
-  file = header + maple_flats(rated_stages).repeat(2)
+  file = header + mf_1.repeat(2)
   back = each(escape, "/")
-  var viewer = viewer_of(file)
+  var viewer = Viewer(file)
   first = viewer.press(mf_1_at_125 + out(2) + to_stage(1) + shift_right)
   expect headlines(first).starts_with("Allowed: 1:37:42;")
 
@@ -1033,20 +952,20 @@ test "a stage stays out for its own row alone, until a restart, and a moved one 
   _ = viewer.press(out(2) + back)
   expect headlines(viewer.press("\r")).starts_with("Allowed: 2:54:48;")
 
-  viewer = viewer_of(file)
+  viewer = Viewer(file)
   expect headlines(viewer.press(mf_1_at_125)).starts_with("Allowed: 2:54:48;")
   expect headlines(viewer.press("/{down}\r")).starts_with("Allowed: 2:54:48;")
 }
 
 test "a unit that's opened again is still compared with the file's stages, all in service" {
-  var viewer = viewer_of(header + idle_pump)
+  var viewer = Viewer(header + idle_pump)
   before = headlines(viewer.press("\r{out(3)}"))
   expect before.starts_with("The file's stages allow only 1:25:57") and before.contains("(file's")
   expect headlines(viewer.press("/\r")) == before
 }
 
 test "the table, its file and a unit that's opened from it all leave out a stage that's out" {
-  var viewer = viewer_of(header + maple_flats(rated_stages).repeat(2))
+  var viewer = Viewer(header + mf_1.repeat(2))
   rows = table_of(viewer.press("{down}\r{out(3)}/\ts"))
   expect rows.first() == "Maple Flats MF-1 119 % 47.6 hot spot 3"
   expect rows.last() == "Maple Flats MF-1 123 % 49.2 hot spot 2"
@@ -1060,7 +979,7 @@ test "the table, its file and a unit that's opened from it all leave out a stage
 }
 
 test "the table is reworked when a stage is taken out or put back, and not if it's both" {
-  var viewer = viewer_of(demo)
+  var viewer = Viewer(demo)
   before = viewer.press("\t{down.repeat(3)}")
   screen = viewer.press("\r{out(2)}{escape}")
   expect table_of(screen)[2] == "Maple Flats MF-1 113 % 45.2 hot spot 11"
@@ -1070,7 +989,7 @@ test "the table is reworked when a stage is taken out or put back, and not if it
 }
 
 test "the table names the stages that are out" {
-  var viewer = viewer_of(demo)
+  var viewer = Viewer(demo)
   screen = viewer.press("mf-1\r{out(3)}/\t")
   expect table_of(screen) == ["Maple Flats MF-1 119 % 47.6 hot spot 11", "stage 3 out of service"]
   expect says(screen.text(), "the file's stages, less any that are out of service")
@@ -1078,7 +997,7 @@ test "the table names the stages that are out" {
 }
 
 test "a rating that an outage raises has the file's with it, in any window and in the file" {
-  var viewer = viewer_of(header + idle_pump)
+  var viewer = Viewer(header + idle_pump)
   expect table_of(viewer.press("\r{out(3)}/\ts"))[0]
     == "Alder Creek WE-20417 (file's 124 %) 129 % 51.6 hot spot 2"
   expect io.read_text("ratings.csv").lines()[1]
@@ -1094,7 +1013,7 @@ test "a rating that an outage raises has the file's with it, in any window and i
 }
 
 test "the file's rating keeps its own mark, which is explained" {
-  var viewer = viewer_of(header + idle_pump.replace("\n", "; fan 200 1.0 90\n"))
+  var viewer = Viewer(header + idle_pump.replace("\n", "; fan 200 1.0 90\n"))
   screen = viewer.press("\r{out(3)}/\ts")
   expect says(screen.text(), "(file's 124 %*) 129 %*") and says(screen.text(), "* a stage is off")
   expect io.read_text("ratings.csv").contains(
@@ -1102,20 +1021,7 @@ test "the file's rating keeps its own mark, which is explained" {
   )
 }
 
-const mf_1 = maple_flats(rated_stages)
 const cedar_figures = "187,36,28.6,4.87,1.0,5,140,0.8,240,fan 60 0.9 180; pump 85 1.0 105\n"
-
-// Rates and saves a whole file, and returns each row's name, line, percent and MVA, or "refused".
-fn saved_ratings(file: Str) -> List<Text> {
-  var viewer = viewer_of(file)
-  _ = viewer.press("\ts")
-  rows = csv.rows(io.read_text("ratings.csv"), ',')
-  io.remove("ratings.csv")
-  rows[1..].map(cells => {
-    mark = if cells[6].starts_with("refused: ") { "refused" } else { "" }
-    "{cells[..5].join(" ")} {mark}".words().list().join(" ")
-  })
-}
 
 test "two ditto marks and a short row don't give a unit another's figures" {
   rows = each(
@@ -1123,9 +1029,9 @@ test "two ditto marks and a short row don't give a unit another's figures" {
     "Dry Fork,MC-00931,\",10,55\nCedar Point\",AB-55102,x,",
   )
   file = header.replace("serial,", "serial,maker,") + rows + cedar_figures
-  expect saved_ratings(file) == ["Dry Fork MC-00931 2 refused", "Cedar Point AB-55102 3 refused"]
+  expect saved_figures(file) == ["Dry Fork MC-00931 2 refused", "Cedar Point AB-55102 3 refused"]
 
-  var viewer = viewer_of(file)
+  var viewer = Viewer(file)
   screen = viewer.press("").text()
   expect says(screen, "MC-00931 refused 2") and says(screen, "AB-55102 refused 3")
   expect says(screen.replace("│", ""), "remove the quotes, or if they hold a note, its line breaks")
@@ -1136,7 +1042,7 @@ test "nor do they hide the second row, if that's the short one" {
     + extended("Cedar Point,AB-55102,{cedar_figures}", `"`)
     + dry_fork.replace("\n", "\"\n")
     + extended(mf_1, "")
-  expect saved_ratings(file) == [
+  expect saved_figures(file) == [
     "Cedar Point AB-55102 2 refused",
     "Dry Fork MC-00931 3 refused",
     "Maple Flats MF-1 4 123 49.2",
@@ -1146,24 +1052,24 @@ test "nor do they hide the second row, if that's the short one" {
 fn noted(note: Str) -> Text { extended(header, "note") + extended(mf_1, "\"{note}\"") }
 
 test "a note may have a line break or a comma, but not both" {
-  expect saved_ratings(noted(each("Fan replaced\nsee log", "Fan replaced, see log")))
+  expect saved_figures(noted(each("Fan replaced\nsee log", "Fan replaced, see log")))
     == ["Maple Flats MF-1 2 123 49.2"]
-  expect saved_ratings(noted("Fan replaced,\nsee log"))
+  expect saved_figures(noted("Fan replaced,\nsee log"))
     == ["Maple Flats MF-1 2 refused", "see log 3 refused"]
 }
 
 test "the oil's limit is read in any case, and other columns about oil are ignored" {
   (headings, cells) = each(("TOP_OIL_LIMIT", "95"), ("TOP_OIL_LIMIT,oil_pressure_limit", "95,2"))
-  var viewer = viewer_of(extended(header, headings) + extended(mf_1, cells))
+  var viewer = Viewer(extended(header, headings) + extended(mf_1, cells))
   expect table_of(viewer.press("\t")) == ["Maple Flats MF-1 103 % 41.2 top oil 2"]
-  expect saved_ratings(extended(header, "oil_type") + extended(mf_1, "95"))
+  expect saved_figures(extended(header, "oil_type") + extended(mf_1, "95"))
     == ["Maple Flats MF-1 2 123 49.2"]
 }
 
 test "a second header with the same columns is refused alone" {
   quoted = header.trim_end().split(',').map(name => "\"{name}\"").join(",") + "\n"
   top = each("", "\u{feff}") + each(header[..], quoted[..])
-  ratings = saved_ratings(top + dry_fork + top + row("Alder Creek", "WE-20417", three_stages))
+  ratings = saved_figures(top + dry_fork + top + row("Alder Creek", "WE-20417", three_stages))
   expect ratings[0].ends_with("station serial 3 refused")
   expect ratings[1..] == ["Alder Creek WE-20417 4 124 49.6", "Dry Fork MC-00931 2 129 12.9"]
 }
@@ -1172,24 +1078,24 @@ fn mf_1_rated(mva: Str) -> Text { mf_1.replace("MF-1,40,", "MF-1,{mva},") }
 
 test "an MVA is rounded down in a study, the table and the saved file" {
   file = header + mf_1_rated("2.5")
-  var viewer = viewer_of(file)
+  var viewer = Viewer(file)
   expect table_of(viewer.press("\t")) == ["Maple Flats MF-1 123 % 3.0 hot spot 2"]
   screen = viewer.press("\r").text()
   expect most_load_row(screen) == "Most load: 123 %, 3.0 MVA"
   expect says(screen, "Overload 123 % 3.0 MVA") and says(screen, "Load before 70 % 1.7 MVA")
   expect says(viewer.press(down + right).text(), "Overload 124 % 3.1 MVA")
-  expect saved_ratings(file) == ["Maple Flats MF-1 2 123 3.0"]
+  expect saved_figures(file) == ["Maple Flats MF-1 2 123 3.0"]
 }
 
 test "an exact tenth of an MVA stays as it is" {
   rating = each("2.3", "4.1", "8.2")
-  var viewer = viewer_of(header + mf_1_rated(rating))
+  var viewer = Viewer(header + mf_1_rated(rating))
   expect says(viewer.press("\r{down}{shift_left.repeat(4)}").text(), "Overload 100 % {rating} MVA")
 }
 
 test "a rating above 10,000 MVA is refused, and the rest of the fleet opens" {
   file = header + mf_1_rated(each("1e308", "10000.1")) + mf_1_rated("10000")
-  var viewer = viewer_of(file)
+  var viewer = Viewer(file)
   expect table_of(viewer.press("\t")) == [
     "Maple Flats MF-1 refused 2",
     "rating_mva: must be at most 10000",
@@ -1198,33 +1104,25 @@ test "a rating above 10,000 MVA is refused, and the rest of the fleet opens" {
   expect most_load_row(viewer.press("{down}\r").text()) == "Most load: 123 %, 12300.0 MVA"
 }
 
-// Presses the keys in a unit's study, and then saves the table and returns its first row.
-fn Viewer.saved_after(edit self, keys: Str) -> Text {
-  _ = @press("\r{keys}/\ts")
-  saved = io.read_text("ratings.csv")
-  io.remove("ratings.csv")
-  _ = @press(escape)
-  saved.lines()[1]
-}
-
 test "a saved row's note names the stages that are out, even if there's no most load" {
-  var viewer = viewer_of(demo)
+  var viewer = Viewer(demo)
   _ = viewer.press("mf-1")
-  expect viewer.saved_after(out(3))
-    == "Maple Flats,MF-1,11,119,47.6,hot spot,stage 3 out of service,35,70,30,240,"
-  expect viewer.saved_after(out(1))
-    == `Maple Flats,MF-1,11,106,42.4,hot spot,"stages 1, 3 out of service",35,70,30,240,`
-  expect viewer.saved_after(down.repeat(2) + shift_right.repeat(3) + out(3))
-    == "Maple Flats,MF-1,11,,,hot spot,stage 1 out of service,35,100,30,240,"
-  expect viewer.saved_after(down.repeat(2) + shift_left.repeat(3) + out(1))
-    == "Maple Flats,MF-1,11,123,49.2,hot spot,,35,70,30,240,"
+  expect viewer.saved_after("\r{out(3)}/")
+    == ["Maple Flats,MF-1,11,119,47.6,hot spot,stage 3 out of service,35,70,30,240,"]
+  expect viewer.saved_after("\r{out(1)}/")
+    == [`Maple Flats,MF-1,11,106,42.4,hot spot,"stages 1, 3 out of service",35,70,30,240,`]
+  expect viewer.saved_after("\r{down.repeat(2)}{shift_right.repeat(3)}{out(3)}/")
+    == ["Maple Flats,MF-1,11,,,hot spot,stage 1 out of service,35,100,30,240,"]
+  expect viewer.saved_after("\r{down.repeat(2)}{shift_left.repeat(3)}{out(1)}/")
+    == ["Maple Flats,MF-1,11,123,49.2,hot spot,,35,70,30,240,"]
 }
 
 test "a saved note has words where the screens have a mark" {
-  var viewer = viewer_of(header + row("Elm", "1", "fan 80 0.9 120 50; pump 150 1.0 90"))
-  expect viewer.saved_after(out(1))
-    == "Elm,1,2,136,54.4,hot spot,stage 1 out of service; "
-      + "a stage stays off; the file's stages give 129 % with a stage off,35,70,30,240,"
+  var viewer = Viewer(header + row("Elm", "1", "fan 80 0.9 120 50; pump 150 1.0 90"))
+  expect viewer.saved_after("\r{out(1)}/") == [
+    "Elm,1,2,136,54.4,hot spot,stage 1 out of service; "
+      + "a stage stays off; the file's stages give 129 % with a stage off,35,70,30,240,",
+  ]
   expect says(viewer.press("\t").text(), "(file's 129 %*) 136 %* 54.4")
   expect says(viewer.press("\r").text(), "Most load: 136 %*, 54.4 MVA (file's 129 %*)")
 }
