@@ -3,17 +3,12 @@ import random
 import system { FakeDisk }
 import extra/term_ui as ui
 import extra/tui { Frame }
-import ./allowance { Allowance }
-import ./cooling { Load, Percent, Stage, Stages }
-import ./fleet { Entry }
-import ./most_load { MostLoad }
-import ./overload { Overload }
-import ./plot
+import ./asked { Arrow, Asked, Trial, expect_outcome_shown, expect_settings_shown }
+import ./overload
 import ./samples {
   demo, dry_fork, extended, header, idle_pump, maple_flats, mf_1, mva_at, pine_gap, plausible_unit,
   rated_stages, row, three_stages, unit_in,
 }
-import ./study { Study }
 import ./unit { Unit }
 import ./viewer {
   Viewer, down, escape, saved_figures, first_stage, left, most_load_row, out, result_of, right,
@@ -356,165 +351,6 @@ test "whatever is pressed, at any size, the screen is of the current settings" (
   }
 }
 
-// What the engineer has asked for so far, kept without the program's own state.
-data Asked {
-  name: Text,
-  filed: Unit,
-  stages: List<Stage>,
-  out: Set<Size> = Set(),
-  overload: Overload,
-  selected: Int,
-}
-
-fn Asked.new(entry: Entry, overload: Overload) -> Asked {
-  :accepted(filed) = entry.reading else panic("every sample is accepted")
-  Asked {
-    name: "{entry.station} {entry.serial}",
-    filed,
-    stages: filed.stages.list,
-    overload,
-    selected: 0,
-  }
-}
-
-// Returns none if the change has to be refused.
-fn Asked.after_change(self, change: Int) -> Asked? {
-  var next = self
-  match @selected {
-    0 => next.overload.ambient = try overload.Ambient.of(@overload.ambient + change)
-    1 => next.overload.level = try overload.Level.of(@overload.level + change)
-    2 => next.overload.load_before = try overload.LoadBefore.of(@overload.load_before + change)
-    3 => next.overload.ramp_minutes = try overload.RampMinutes.of(@overload.ramp_minutes + change)
-    4 => next.overload.life_budget = try overload.LifeBudget.of(@overload.life_budget + change)
-    5 => next.overload.needed_quarters =
-      try overload.Quarters.of(@overload.needed_quarters + change)
-    else => {
-      edit stage = next.stages[@selected - first_stage]
-      stage.switching_load = try Load.of(stage.switching_load + Percent(change))
-      _ = Stages.accept(next.stages) catch _ { return none }
-    }
-  }
-
-  next
-}
-
-// Returns false if it has to be refused.
-fn Asked.toggle(edit self, index: Size) -> Bool {
-  if not @stages[index].has_own_rise { return false }
-  if not @out.swap_remove(index) { @out.add(index) }
-  true
-}
-
-fn Asked.first_out(self) -> Size { @out.keys().min() else @stages.size }
-
-fn Asked.has_unrated_stage_off(self, level: Int) -> Bool {
-  @stages.any(stage => stage.switching_load > Load(level) and not stage.has_own_rise)
-    or @stages[@first_out()..].any(stage => not stage.has_own_rise)
-}
-
-fn expect_settings_shown(screen: Str, asked: Asked) {
-  (proposal, rating) = (asked.overload, asked.filed.rating_mva)
-  expect says(screen, "{asked.name} {rating} MVA")
-  expect says(screen, "Ambient {proposal.ambient} °C")
-  expect says(screen, "Load climbs for {proposal.ramp_minutes} min")
-  budget = if proposal.life_budget == 0 { "none" } else { "{proposal.life_budget} h" }
-  expect says(screen, "Life budget {budget}")
-  quarters = proposal.needed_quarters
-  expect says(screen, "Needed for {quarters / 4}:{(quarters % 4 * 15).zero_pad(2)} ")
-  expect says(screen, "climb is") == (proposal.ramp_minutes > 15 * quarters)
-  for (name, percent) in [
-    ("Overload", Int(proposal.level)),
-    ("Load before", proposal.load_before),
-  ] {
-    expect says(screen, "{name} {percent} % {mva_at(rating, percent)} MVA")
-  }
-
-  for index, stage in asked.stages {
-    (load, filed) = (stage.switching_load, asked.filed.stages.list[index].switching_load)
-    was = if load == filed { "" } else { " (was {F64(filed)})" }
-    moment = match proposal.engagement(load) {
-      _ if asked.out.has(index) => "out of service"
-      _ if index > asked.first_out() => "not counted"
-      :already_on => "already on"
-      :at(second) => "on at {overload.clock(second)}"
-      :stays_off => "stays off"
-    }
-
-    expect says(screen, "Stage {index + 1} {stage.equipment.name}{was} {F64(load)} % {moment}")
-  }
-
-  expect says(screen, "A stage stays off") == asked.has_unrated_stage_off(proposal.level)
-}
-
-// Returns how a duration is worded, and a number that's larger for a longer one.
-fn duration_of(allowed: Allowance) -> (Text, Int) {
-  match allowed {
-    :no_time => ("no time", -1)
-    :until(second) => (overload.clock(second), second)
-    :whole_day => ("at least 24 h", 86_400)
-  }
-}
-
-fn expect_most_load_shown(screen: Str, own: MostLoad, filed: MostLoad, rating: F64) {
-  var expected = "Most load: none", is_marked = own.has_stage_off
-  if own.percent is some(percent) {
-    mva = mva_at(rating, percent)
-    expected = "Most load: {percent} %{if is_marked { "*" } else { "" }}, {mva} MVA"
-    if filed.percent is none { expected.add(" (file's none)") }
-    if filed.percent is some(lower) and lower < percent {
-      expected.add(" (file's {lower} %{if filed.has_stage_off { "*" } else { "" }})")
-      if filed.has_stage_off { is_marked = true }
-    }
-  }
-
-  if is_marked { expected.add("  * a stage is off, may run hotter") }
-  expect most_load_row(screen) == expected
-}
-
-fn expect_outcome_shown(screen: Frame, asked: Asked) {
-  counted = Stages.accept(asked.stages[..asked.first_out()])
-  fresh = Study(Unit { ..asked.filed, stages: counted }, asked.overload)
-  (text, allowed, hours) = (screen.text(), fresh.outcome.allowance, fresh.outcome.hours_of_life)
-  result = result_of(text)
-  (duration, length) = duration_of(allowed)
-  as_filed = Study(asked.filed, asked.overload)
-  has_stage_off = fresh.most_load.percent is some(level) and asked.has_unrated_stage_off(level)
-  most = MostLoad { ..fresh.most_load, has_stage_off }
-  expect_most_load_shown(text, most, as_filed.most_load, asked.filed.rating_mva)
-  (filed, filed_length) = duration_of(as_filed.outcome.allowance)
-  expect result.contains("The file's stages") == (length > filed_length)
-  if length > filed_length {
-    only = if filed_length < 0 { "" } else { "only " }
-    expect result.contains("The file's stages allow {only}{filed}")
-  }
-
-  (rises, air) = (fresh.outcome.curve.rises[allowed.seconds()], F64(asked.overload.ambient))
-  hot_spot = air + (rises.top_oil + rises.hot_spot)
-  expect says(result, "Allowed: {duration}")
-  expect says(result, "Hot spot {hot_spot.to_fixed(1)} of {asked.filed.hot_spot_limit} °C")
-  oil_limit = if asked.filed.top_oil_limit is some(limit) { "of {limit} " } else { "" }
-  expect says(result, "Top oil {(air + rises.top_oil).to_fixed(1)} {oil_limit}°C")
-  expect says(result, "Life lost: {(hours / 1800.0).to_fixed(4)} %")
-  expect says(result, match asked.overload.life_budget {
-    0 => " {hours.to_fixed(1)} h of normal life"
-    budget => " {hours.to_fixed(1)} of {budget} h of life"
-  })
-
-  // The plot fills the rows between the name and the most load, and has at least 8.
-  end = text.lines().find_where(line => line.contains("Most load")) else panic("no most load")
-  expect end - 1 >= 8 and text.lines()[end + 1].contains("Proposal")
-  var plotted = Frame.new((screen.columns, end - 1))
-  plot.draw(edit plotted, fresh)
-  expect screen.runs()[1..end] == plotted.runs()[..]
-}
-
-table Arrow | keys: Str   | change: Int {
-  less      | left        | -1
-  more      | right       | 1
-  much_less | shift_left  | -10
-  much_more | shift_right | 10
-}
-
 type Step =
   | move_up
   | move_down(Rows)
@@ -533,60 +369,31 @@ test "after any steps, the whole screen is of the unit and the settings that wer
   seed: u32,
   steps: Steps,
 ) {
-  entries = List.filled_by(3, index => Entry {
-    line: index + 2,
-    station: "Elm",
-    serial: "T-{index}",
-    reading: :accepted(plausible_unit(u64(seed) + u64(index))),
-  })
-
-  var viewer = Viewer.of_entries(entries, size: (90, 24))
-  var asked = Asked(entries[0], Overload {}), is_refused = false
-  var opened = 0, out_by_row = List.filled(3, Set<Size>())
-  _ = viewer.press("\r")
+  units = List.filled_by(3, index => plausible_unit(u64(seed) + u64(index)))
+  var trial = Trial(units, size: (90, 24)), opened = 0, out_by_row = List.filled(3, Set<Size>())
   for step in steps {
-    selected_before = asked.selected
+    (selected, last) = (trial.asked.selected, trial.asked.setting_count() - 1)
     screen = match step {
-      :move_up => {
-        asked.selected = max(asked.selected - 1, 0)
-        viewer.press(up)
-      }
-      :move_down(presses) => {
-        asked.selected = min(asked.selected + presses, first_stage - 1 + asked.stages.size)
-        viewer.press(down.repeat(presses))
-      }
-      :change(arrow, presses) => {
-        for _ in 0..presses {
-          changed = asked.after_change(arrow.change)
-          is_refused = changed is none
-          if changed is some(next) { asked = copy next }
-        }
-
-        viewer.press(arrow.keys.repeat(presses))
-      }
-      :toggle => {
-        if Size.of(asked.selected - first_stage) is some(index) {
-          is_refused = not asked.toggle(index)
-        }
-
-        viewer.press("o")
-      }
+      :move_up => trial.move(max(selected - 1, 0), up)
+      :move_down(presses) => trial.move(min(selected + presses, last), down.repeat(presses))
+      :change(arrow, presses) => trial.change(arrow, presses)
+      :toggle => trial.toggle()
       :open(choice) => {
-        out_by_row[opened] = asked.out
-        asked = Asked { ..Asked(entries[choice], asked.overload), out: out_by_row[choice] }
-        (opened, is_refused) = (choice, false)
-        viewer.press("/\x7f{choice}\r")
+        out_by_row[opened] = trial.asked.out
+        fresh = Asked(choice, units[choice], trial.asked.overload)
+        trial.asked = Asked { ..fresh, out: out_by_row[choice] }
+        (opened, trial.is_refused) = (choice, false)
+        trial.viewer.press("/\x7f{choice}\r")
       }
       :resize(growth) => {
-        viewer.session.resize((90 + growth, 24 + growth))
-        viewer.press("")
+        trial.viewer.session.resize((90 + growth, 24 + growth))
+        trial.viewer.press("")
       }
     }
 
-    if asked.selected != selected_before { is_refused = false }
-    expect says(screen.text(), "Not changed") == is_refused
-    expect_settings_shown(screen.text(), asked)
-    expect_outcome_shown(screen, asked)
+    expect says(screen.text(), "Not changed") == trial.is_refused
+    expect_settings_shown(screen.text(), trial.asked)
+    expect_outcome_shown(screen, trial.asked)
   }
 }
 
@@ -594,20 +401,11 @@ test "after any steps, the whole screen is of the unit and the settings that wer
 // and then change each part of the proposal.
 test "a duration that's longer than the file's says so, and no other does" (seed: u64) {
   set_time_limit(120s)
-  entry = Entry { line: 2, station: "Elm", serial: "1", reading: :accepted(plausible_unit(seed)) }
-  var viewer = Viewer.of_entries([entry])
-  var asked = Asked(entry, Overload {}), rng = random.new(~seed)
-  _ = viewer.press("\r")
-  for setting in reverse 0..first_stage + asked.stages.size {
-    arrow = if rng.chance(0.5) { Arrow.much_less } else { Arrow.much_more }
-    presses = rng.between(1, 3)
-    asked.selected = setting
-    for _ in 0..presses {
-      if asked.after_change(arrow.change) is some(next) { asked = copy next }
-    }
-
-    keys = to_setting(setting) + arrow.keys.repeat(presses)
-    expect_outcome_shown(viewer.press(keys), asked)
+  var trial = Trial([plausible_unit(seed)]), rng = random.new(~seed)
+  for setting in reverse 0..trial.asked.setting_count() {
+    trial.choose(setting)
+    screen = trial.change(Arrow.either_way(edit rng), presses: rng.between(1, 3))
+    expect_outcome_shown(screen, trial.asked)
   }
 }
 
@@ -630,21 +428,14 @@ test "no window, however small, shows the longer duration or the higher load wit
 
 // Holds the last stage off if there's room to, which can bring both warnings.
 fn expect_nothing_cut_short(unit: Unit, overload_presses: Int) {
-  entry = Entry { line: 2, station: "Elm", serial: "1", reading: :accepted(unit) }
-  var viewer = Viewer.of_entries([entry])
-  var asked = Asked(entry, Overload {}), keys = "\r"
-  for (setting, presses) in [(1, overload_presses), (first_stage - 1 + asked.stages.size, 4)] {
-    keys.add(down.repeat(setting - asked.selected) + shift_right.repeat(presses))
-    asked.selected = setting
-    for _ in 0..presses {
-      if asked.after_change(10) is some(next) { asked = copy next }
-    }
-  }
-
-  screen = viewer.press(keys)
-  expect_outcome_shown(screen, asked)
+  var trial = Trial([unit])
+  trial.choose(1)  // Overload
+  _ = trial.change(:much_more, overload_presses)
+  trial.choose(trial.asked.setting_count() - 1)
+  screen = trial.change(:much_more, presses: 4)
+  expect_outcome_shown(screen, trial.asked)
   expect result_of(screen.text()).contains("A stage stays off, so it may run hotter.")
-    == asked.has_unrated_stage_off(asked.overload.level)
+    == trial.asked.has_unrated_stage_off(trial.asked.overload.level)
   expect not screen.text().contains("…") and says(screen.text(), "q quit")
 }
 
@@ -911,26 +702,21 @@ test "at 80 by 24 the key is named, with all the others" {
 // proposal.
 test "with any stages out, the whole screen is of what was asked for" (seed: u64) {
   set_time_limit(120s)
-  entry = Entry { line: 2, station: "Elm", serial: "1", reading: :accepted(plausible_unit(seed)) }
-  var viewer = Viewer.of_entries([entry])
-  var asked = Asked(entry, Overload {}), rng = random.new(~seed)
-  _ = viewer.press("\r")
-  for setting in reverse 0..first_stage + asked.stages.size {
-    asked.selected = setting
-    _ = viewer.press(to_setting(setting))
-    if Size.of(setting - first_stage) is some(index) and rng.chance(0.6) {
-      expect says(viewer.press("o").text(), "Not changed") == not asked.toggle(index)
+  var trial = Trial([plausible_unit(seed)]), rng = random.new(~seed)
+  for setting in reverse 0..trial.asked.setting_count() {
+    trial.choose(setting)
+    if setting >= first_stage and rng.chance(0.6) {
+      toggled = trial.toggle()
+      expect says(toggled.text(), "Not changed") == trial.is_refused
     }
 
-    arrow = if rng.chance(0.5) { Arrow.much_less } else { Arrow.much_more }
-    if asked.after_change(arrow.change) is some(next) { asked = copy next }
-    screen = viewer.press(arrow.keys)
-    expect_outcome_shown(screen, asked)
+    screen = trial.change(Arrow.either_way(edit rng), presses: 1)
+    expect_outcome_shown(screen, trial.asked)
     expect not screen.text().contains("…")
   }
 
-  viewer.session.resize((90, 24))
-  expect_settings_shown(viewer.press("").text(), asked)
+  trial.viewer.session.resize((90, 24))
+  expect_settings_shown(trial.viewer.press("").text(), trial.asked)
 }
 
 test "a stage stays out for its own row alone, until a restart, and a moved one is forgotten" {
