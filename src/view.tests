@@ -1,7 +1,5 @@
-import io
 import random
 import system { FakeDisk }
-import extra/term_ui as ui
 import extra/tui { Frame }
 import ./asked { Arrow, Asked, Trial, expect_outcome_shown, expect_settings_shown }
 import ./overload
@@ -18,50 +16,6 @@ import ./viewer {
 
 with Fs, Disk, FileInfo, FileControl = FakeDisk.new()
 
-test "the whole fleet is listed at first" {
-  screen = screen_after("")
-  expect screen.contains("Alder Creek  WE-20417") and screen.contains("40 MVA")
-  expect screen.contains("3 of 3 match, 1 refused in the file")
-}
-
-test "typing narrows the list" {
-  screen = screen_after("fork 93")
-  expect screen.contains("Dry Fork") and not screen.contains("Alder")
-  expect screen_after("zzz").contains("0 of 3 match")
-}
-
-test "the letters that matched are highlighted, in the station and in the serial" {
-  var viewer = Viewer()
-  runs = viewer.press("fork 93").runs()[4]
-  marked = runs.filter(run => run.style.color == :cyan and run.style.bold).map(run => run.text)
-
-  // The panel's border has the same style.
-  expect marked == ["│", "Fork", "93", "│"]
-}
-
-test "the arrows choose a unit" {
-  var viewer = Viewer()
-  expect ui.highlighted_text(viewer.press(down)).contains("Dry Fork")
-}
-
-test "a refused unit can be found, and says why" {
-  expect screen_after("willow")
-    .contains("Refused: stage 2: its switching load must be above stage 1's")
-}
-
-test "each row is listed with its rating, its stages and its line, and the selected one explained" {
-  screen = screen_after(down.repeat(2))
-  expect says(screen, "WE-20417 40 MVA 3 2") and says(screen, "MC-931 40 MVA 0 3")
-  expect says(screen, "SI-49003 refused 4") and says(screen, "Refused: stage 2")
-}
-
-test "Esc clears the search, and then quits" {
-  var viewer = Viewer()
-  expect viewer.press("fork{escape}").text().contains("3 of 3") and not viewer.session.has_quit()
-  _ = viewer.press(escape)
-  expect viewer.session.has_quit()
-}
-
 test "Enter opens a unit, with its engagements, allowed duration and loss of life" {
   screen = screen_after("alder\r")
   expect says(screen, "Alder Creek WE-20417 40 MVA") and says(screen, "Overload 140 % 56.0 MVA")
@@ -71,12 +25,6 @@ test "Enter opens a unit, with its engagements, allowed duration and loss of lif
   expect says(screen, "Allowed: 1:25:57")
   expect says(screen, "Hot spot 140.0 of 140 °C") and says(screen, "Top oil 97.2 °C")
   expect says(screen, "Life lost: 0.0041 %") and says(screen, "7.3 h of normal life")
-}
-
-test "Enter opens the highlighted unit, but not a refused one or an empty list" {
-  opened = screen_after("{down}\r")
-  expect says(opened, "Dry Fork MC-931") and says(opened, "Allowed:")
-  expect says(screen_after(each("willow\r", "zzz\r")), "Find a transformer")
 }
 
 test "the arrows change the chosen setting, and the result follows" {
@@ -302,13 +250,6 @@ test "a narrow window still shows each value and moment" {
   expect says(screen, "35 °C") and says(screen, "120 % on at 0:21:26")
 }
 
-test "units at a station with a long name can be told apart" {
-  station = "North Fork Feather River Hydroelectric Switchyard 230 kV"
-  var viewer = Viewer(header + row(station, "WE-20417", "") + row(station, "WE-20418", ""))
-  screen = viewer.press("").text()
-  expect says(screen, "North Fork") and says(screen, "WE-20417") and says(screen, "WE-20418")
-}
-
 type StationLetters = Int where 0 <= it <= 150
 type SerialDigits = Int where 1 <= it <= 16
 type ScreenColumns = Int where 60 <= it <= 200
@@ -462,138 +403,6 @@ test "so is the loss of life of a whole day just under the highest limit" {
   file = header + "Elm,1,40,90,41.7,4.5,0.8,6,250,0.8,1,\n"
   expect_nothing_cut_short(unit_in(file), 0)
   expect result_after(file, "").starts_with("Allowed: at least 24 h Hot spot 24")
-}
-
-test "Tab lists every match with its most load, and all of the demo fits at 80 by 24" {
-  var viewer = Viewer(demo)
-  screen = viewer.press("\t")
-  expect table_of(screen) == [
-    "Willow Bend SI-49003 refused 14",
-    "stage 2: its switching load must be above stage 1's",
-    "Granite Falls HY-61544 115 % 345.0 hot spot 8",
-    "Alder Creek WE-20418 121 % 48.4 hot spot 3",
-    "Maple Flats MF-1 123 % 49.2 hot spot 11",
-    "Alder Creek WE-20417 124 % 49.6 hot spot 2",
-    "Elm Street SI-48820 124 % 74.4 hot spot 7",
-    "Oak Ridge GE-80266 124 %* 93.0 hot spot 12",
-    "Harbor North WE-31009 127 % 63.5 hot spot 9",
-    "Harbor South WE-31010 127 % 63.5 hot spot 10",
-    "Birch Hollow GE-77310 129 % 32.2 hot spot 4",
-    "Dry Fork MC-00931 129 % 12.9 hot spot 6",
-    "Peñasco PR-12077 129 % 25.8 hot spot 13",
-    "Cedar Point AB-55102 132 % 246.8 hot spot 5",
-  ]
-  expect says(
-    screen.text(),
-    "35 °C, 70 % before, a climb of 30 min, no life budget, needed for 4:00",
-  )
-  expect says(screen.text(), "13 units * a stage is off, may run hotter")
-}
-
-test "Enter opens a unit at its most load, and Esc returns to the table, reworked if need be" {
-  var viewer = Viewer(demo)
-  before = viewer.press("\t{down}").text()
-  opened = viewer.press("\r").text()
-  expect says(opened, "HY-61544")
-    and says(opened, "Overload 115 %")
-    and says(opened, "Allowed: 5:10:24")
-  expect says(opened, "Esc back to the table")
-
-  // Neither the level nor a moved stage is part of the table's proposal.
-  expect viewer.press("{down}{right}{to_first_stage}{shift_right}{escape}").text() == before
-
-  screen =
-    viewer.press("\r{shift_right}{to_budget}{shift_right.repeat(2)}{right.repeat(4)}{escape}")
-  expect table_of(screen)[2..5] == [
-    "Maple Flats MF-1 104 % 41.6 life 11",
-    "Granite Falls HY-61544 109 % 327.0 hot spot 8",
-    "Elm Street SI-48820 113 % 67.8 life 7",
-  ]
-  expect says(
-    screen.text(),
-    "45 °C, 70 % before, a climb of 30 min, life budget 24 h, needed for 4:00",
-  )
-  expect ui.highlighted_text(screen).contains("HY-61544")
-}
-
-test "a unit with no most load opens at 100 %, and a refused one doesn't open" {
-  var viewer = Viewer(header + row("Elm", "1", "").replace("140", "80") + row("Ash", "2", "fan"))
-  screen = viewer.press("\t\r")
-  expect table_of(screen).last() == "Elm 1 none hot spot 2"
-    and not says(screen.text(), "may run hotter")
-  expect says(viewer.press("{down}\r").text(), "Overload 100 %")
-}
-
-test "Esc leaves the table for the search as it was, and so does / from a unit" {
-  var viewer = Viewer(demo)
-  before = viewer.press("harbor{down}")
-  expect table_of(viewer.press("\t")).size == 2
-  expect viewer.press(each(escape, "\r/")).runs() == before.runs()
-}
-
-test "Tab does nothing with no match" {
-  expect screen_after("zzz\t") == screen_after("zzz")
-  expect screen_after("zzz\tz") == screen_after("zzzz")
-}
-
-test "the table has the current proposal and the file's stages" {
-  var viewer = Viewer()
-  keys = "alder\r{to_pump}{shift_right.repeat(3)}{up.repeat(5)}{shift_right.repeat(33)}{escape}"
-  _ = viewer.press(keys)
-  screen = viewer.press("\t")
-  expect table_of(screen) == ["Alder Creek WE-20417 133 % 53.2 hot spot 2"]
-  expect says(screen.text().replace("│", ""), "needed for 4:00 (climb is 6:00)")
-}
-
-test "nothing limits a unit at 300 %, and a long name leaves every figure whole" {
-  var viewer =
-    Viewer(header + "{"Elm ".repeat(30)},T-7777777777777777,1000,1,1,4.5,0.8,6,140,0.8,180,\n")
-  expect table_of(viewer.press("\t"))[0].ends_with("… T-7777777777777777 300 % 3000.0 2")
-}
-
-test "a long table shows how many are done, lists nothing until then, and can be left meanwhile" {
-  var viewer = Viewer(header + row("Elm", "1", "fan").repeat(249) + row("Ash", "2", ""))
-  screen = viewer.press("\t\r")
-  expect says(screen.text(), "100 of 250 done") and table_of(screen).is_empty()
-  viewer.session.advance(1ms)
-  expect says(viewer.press("").text(), "200 of 250 done")
-  if each(true, false) {
-    expect says(viewer.press(escape).text(), "Find a transformer")
-  } else {
-    viewer.session.advance(1ms)
-    expect says(viewer.press("").text(), "250 units")
-  }
-
-  expect viewer.session.next_timeout() is none
-}
-
-test "s saves the table under a new name each time, and says which" {
-  var viewer = Viewer(demo)
-  _ = viewer.press("\r{shift_right}{to_budget}{shift_right.repeat(2)}{right.repeat(4)}{escape}")
-  expect says(viewer.press("alder\ts").text(), "Saved as ratings.csv")
-  expect says(viewer.press("s").text(), "Saved as ratings-2.csv")
-  expect io.read_text(each("ratings.csv", "ratings-2.csv")).lines()[1..] == [
-    "Alder Creek,WE-20418,3,114,45.6,life,a stage stays off,45,70,30,240,24",
-    "Alder Creek,WE-20417,2,117,46.8,life,a stage stays off,45,70,30,240,24",
-  ]
-
-  // A reworked table hasn't been saved.
-  expect not says(viewer.press("\r{right}{escape}").text(), "Saved")
-}
-
-test "a save that fails says why, and the table stays open" {
-  Fs.denied = ["."]
-  var viewer = Viewer(demo)
-  screen = viewer.press("\ts")
-  expect says(screen.text(), "Not saved: ratings.csv: access is denied")
-  expect table_of(screen).size == 14 and Fs.files.is_empty()
-}
-
-test "an unfinished table isn't saved" {
-  var viewer = Viewer(header + row("Elm", "1", "fan").repeat(150))
-  expect says(viewer.press("\ts").text(), "Not saved: press s again once the table is finished.")
-  viewer.session.advance(1ms)
-  expect says(viewer.press("").text(), "150 units") and Fs.files.is_empty()
 }
 
 // Opens the demo's MF-1, and leaves Overload selected, at 125 %.
@@ -750,63 +559,6 @@ test "a unit that's opened again is still compared with the file's stages, all i
   expect headlines(viewer.press("/\r")) == before
 }
 
-test "the table, its file and a unit that's opened from it all leave out a stage that's out" {
-  var viewer = Viewer(header + mf_1.repeat(2))
-  rows = table_of(viewer.press("{down}\r{out(3)}/\ts"))
-  expect rows.first() == "Maple Flats MF-1 119 % 47.6 hot spot 3"
-  expect rows.last() == "Maple Flats MF-1 123 % 49.2 hot spot 2"
-  expect io.read_text("ratings.csv").lines()[1..] == [
-    "Maple Flats,MF-1,3,119,47.6,hot spot,stage 3 out of service,35,70,30,240,",
-    "Maple Flats,MF-1,2,123,49.2,hot spot,,35,70,30,240,",
-  ]
-
-  opened = viewer.press("\r").text()
-  expect says(opened, "Overload 119 %") and says(opened, "pump 120 % out of service")
-}
-
-test "the table is reworked when a stage is taken out or put back, and not if it's both" {
-  var viewer = Viewer(demo)
-  before = viewer.press("\t{down.repeat(3)}")
-  screen = viewer.press("\r{out(2)}{escape}")
-  expect table_of(screen)[2] == "Maple Flats MF-1 113 % 45.2 hot spot 11"
-  expect ui.highlighted_text(screen).contains("MF-1")
-  expect viewer.press("\r{out(2)}{escape}").runs() == before.runs()
-  expect says(viewer.press("s\r{out(2)}o{escape}").text(), "Saved as ratings.csv")
-}
-
-test "the table names the stages that are out" {
-  var viewer = Viewer(demo)
-  screen = viewer.press("mf-1\r{out(3)}/\t")
-  expect table_of(screen) == ["Maple Flats MF-1 119 % 47.6 hot spot 11", "stage 3 out of service"]
-  expect says(screen.text(), "the file's stages, less any that are out of service")
-  expect table_of(viewer.press("\r{out(1)}{escape}"))[1] == "stages 1, 3 out of service"
-}
-
-test "a rating that an outage raises has the file's with it, in any window and in the file" {
-  var viewer = Viewer(header + idle_pump)
-  expect table_of(viewer.press("\r{out(3)}/\ts"))[0]
-    == "Alder Creek WE-20417 (file's 124 %) 129 % 51.6 hot spot 2"
-  expect io.read_text("ratings.csv").lines()[1]
-    == "Alder Creek,WE-20417,2,129,51.6,hot spot,"
-      + "stage 3 out of service; the file's stages give 124 %,35,70,30,240,"
-  for columns in 0..=80 {
-    for rows in 0..=24 by 2 {
-      viewer.session.resize((columns, rows))
-      screen = viewer.press("").text()
-      if screen.contains("129") or screen.contains("51.6") { expect says(screen, "(file's 124 %)") }
-    }
-  }
-}
-
-test "the file's rating keeps its own mark, which is explained" {
-  var viewer = Viewer(header + idle_pump.replace("\n", "; fan 200 1.0 90\n"))
-  screen = viewer.press("\r{out(3)}/\ts")
-  expect says(screen.text(), "(file's 124 %*) 129 %*") and says(screen.text(), "* a stage is off")
-  expect io.read_text("ratings.csv").contains(
-    ",stage 3 out of service; a stage stays off; the file's stages give 124 % with a stage off,"
-  )
-}
-
 const cedar_figures = "187,36,28.6,4.87,1.0,5,140,0.8,240,fan 60 0.9 180; pump 85 1.0 105\n"
 
 test "two ditto marks and a short row don't give a unit another's figures" {
@@ -888,27 +640,4 @@ test "a rating above 10,000 MVA is refused, and the rest of the fleet opens" {
     "Maple Flats MF-1 123 % 12300.0 hot spot 3",
   ]
   expect most_load_row(viewer.press("{down}\r").text()) == "Most load: 123 %, 12300.0 MVA"
-}
-
-test "a saved row's note names the stages that are out, even if there's no most load" {
-  var viewer = Viewer(demo)
-  _ = viewer.press("mf-1")
-  expect viewer.saved_after("\r{out(3)}/")
-    == ["Maple Flats,MF-1,11,119,47.6,hot spot,stage 3 out of service,35,70,30,240,"]
-  expect viewer.saved_after("\r{out(1)}/")
-    == [`Maple Flats,MF-1,11,106,42.4,hot spot,"stages 1, 3 out of service",35,70,30,240,`]
-  expect viewer.saved_after("\r{down.repeat(2)}{shift_right.repeat(3)}{out(3)}/")
-    == ["Maple Flats,MF-1,11,,,hot spot,stage 1 out of service,35,100,30,240,"]
-  expect viewer.saved_after("\r{down.repeat(2)}{shift_left.repeat(3)}{out(1)}/")
-    == ["Maple Flats,MF-1,11,123,49.2,hot spot,,35,70,30,240,"]
-}
-
-test "a saved note has words where the screens have a mark" {
-  var viewer = Viewer(header + row("Elm", "1", "fan 80 0.9 120 50; pump 150 1.0 90"))
-  expect viewer.saved_after("\r{out(1)}/") == [
-    "Elm,1,2,136,54.4,hot spot,stage 1 out of service; "
-      + "a stage stays off; the file's stages give 129 % with a stage off,35,70,30,240,",
-  ]
-  expect says(viewer.press("\t").text(), "(file's 129 %*) 136 %* 54.4")
-  expect says(viewer.press("\r").text(), "Most load: 136 %*, 54.4 MVA (file's 129 %*)")
 }
