@@ -1,6 +1,11 @@
+import system { FakeDisk }
 import ./samples {
-  dry_fork, extended, header, maple_flats, pine_gap, plausible_unit, row, three_stages, unit_in,
+  dry_fork, extended, header, maple_flats, mf_1, pine_gap, plausible_unit, row, three_stages,
+  unit_in,
 }
+import ./viewer { Viewer, saved_figures, says, table_of }
+
+with Fs, Disk, FileInfo, FileControl = FakeDisk.new()
 
 fn refusal(line: Str) -> Text? {
   if parse(header + line)[0].reading is :refused(reason) { reason } else { none }
@@ -681,4 +686,57 @@ test "a note that names two columns on a line of its own is only refused" {
   text = extended(header, "note") + row("Elm", "1", ",\"\nserial,rating_mva\"")
   expect parse(text).map(entry => (entry.line, entry.reading is :refused(_)))
     == [(2, true), (3, true)]
+}
+
+const cedar_figures = "187,36,28.6,4.87,1.0,5,140,0.8,240,fan 60 0.9 180; pump 85 1.0 105\n"
+
+test "two ditto marks and a short row don't give a unit another's figures" {
+  rows = each(
+    "Dry Fork,MC-00931,\",10,55,20,3,0.8,4,130,0.8,180\nCedar Point,AB-55102,\",",
+    "Dry Fork,MC-00931,\",10,55\nCedar Point\",AB-55102,x,",
+  )
+  file = header.replace("serial,", "serial,maker,") + rows + cedar_figures
+  expect saved_figures(file) == ["Dry Fork MC-00931 2 refused", "Cedar Point AB-55102 3 refused"]
+
+  var viewer = Viewer(file)
+  screen = viewer.press("").text()
+  expect says(screen, "MC-00931 refused 2") and says(screen, "AB-55102 refused 3")
+  expect says(screen.replace("│", ""), "remove the quotes, or if they hold a note, its line breaks")
+}
+
+test "nor do they hide the second row, if that's the short one" {
+  file = extended(header, "note")
+    + extended("Cedar Point,AB-55102,{cedar_figures}", `"`)
+    + dry_fork.replace("\n", "\"\n")
+    + extended(mf_1, "")
+  expect saved_figures(file) == [
+    "Cedar Point AB-55102 2 refused",
+    "Dry Fork MC-00931 3 refused",
+    "Maple Flats MF-1 4 123 49.2",
+  ]
+}
+
+fn noted(note: Str) -> Text { extended(header, "note") + extended(mf_1, "\"{note}\"") }
+
+test "a note may have a line break or a comma, but not both" {
+  expect saved_figures(noted(each("Fan replaced\nsee log", "Fan replaced, see log")))
+    == ["Maple Flats MF-1 2 123 49.2"]
+  expect saved_figures(noted("Fan replaced,\nsee log"))
+    == ["Maple Flats MF-1 2 refused", "see log 3 refused"]
+}
+
+test "the oil's limit is read in any case, and other columns about oil are ignored" {
+  (headings, cells) = each(("TOP_OIL_LIMIT", "95"), ("TOP_OIL_LIMIT,oil_pressure_limit", "95,2"))
+  var viewer = Viewer(extended(header, headings) + extended(mf_1, cells))
+  expect table_of(viewer.press("\t")) == ["Maple Flats MF-1 103 % 41.2 top oil 2"]
+  expect saved_figures(extended(header, "oil_type") + extended(mf_1, "95"))
+    == ["Maple Flats MF-1 2 123 49.2"]
+}
+
+test "a second header with the same columns is refused alone" {
+  quoted = header.trim_end().split(',').map(name => "\"{name}\"").join(",") + "\n"
+  top = each("", "\u{feff}") + each(header[..], quoted[..])
+  ratings = saved_figures(top + dry_fork + top + row("Alder Creek", "WE-20417", three_stages))
+  expect ratings[0].ends_with("station serial 3 refused")
+  expect ratings[1..] == ["Alder Creek WE-20417 4 124 49.6", "Dry Fork MC-00931 2 129 12.9"]
 }
