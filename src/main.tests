@@ -2,7 +2,7 @@
 import sockets { FakeSignals }
 import system { FakeDisk, FakeEnv, FakeLog, FakeStdin, FakeStdout }
 import unix { FakeTerminal }
-import ./samples { dry_fork, extended, header, mf_1, row, three_stages }
+import ./samples { demo, dry_fork, extended, header, mf_1, row, three_stages }
 
 fn disk_with_fleet() -> FakeDisk {
   var disk = FakeDisk.new()
@@ -24,6 +24,14 @@ test "Esc quits, and the terminal is put back" {
   Stdin.after(1s, "\x1b")
   expect main() == 0 and Terminal.mode is :normal
   expect Stdout.out.contains("WE-20417")
+}
+
+test "q quits from the table" {
+  run_as_written()
+  io.save("fleet.csv", demo)
+  Stdin.after(1s, "\t")
+  Stdin.after(2s, "q")
+  expect main() == 0 and Stdout.out.contains("345.0")
 }
 
 test "Ctrl-C isn't a success" {
@@ -86,7 +94,16 @@ test "ragged rows are reported, and the viewer still opens" {
   ]
 }
 
-fn complaint_about(contents: Str) -> Text {
+test "a line of spaces is reported as a row of one cell, and the rows around it are rated" {
+  run_as_written()
+  io.save("fleet.csv", header + dry_fork + "   \n" + mf_1)
+  Stdin.after(1s, "\t")
+  Stdin.after(2s, "q")
+  expect main() == 0 and Stdout.out.contains("129 %") and Stdout.out.contains("123 %")
+  expect Log.lines == ["allowance: line 3 is refused: it has 1 cell where the header has 12"]
+}
+
+fn complaint_about(contents: [u8]) -> Text {
   io.save("fleet.csv", contents)
   Stdin.after(1s, "\x1b")  // This closes the viewer, if it wrongly opens.
   expect main() == 1 and Stdout.out.is_empty()
@@ -105,6 +122,12 @@ test "a file that can't be used ends the program before the screen opens" {
   expect complaint_about(header + "Elm,\"1\n").starts_with("allowance: line 2")
   io.remove("fleet.csv")
   expect main() == 1 and Log.lines.any(line => line.contains("no such file"))
+}
+
+test "a file in Latin-1 ends the program before the screen opens" {
+  run_as_written()
+  latin_1 = demo.char_list().map(letter => u8(Int(letter)))
+  expect complaint_about(latin_1).contains("isn't UTF-8 text")
 }
 
 test "a heading with a line break and a comma stops the file, and says what to remove" {

@@ -374,6 +374,15 @@ test "a narrow window still shows each value and moment" {
   expect says(screen, "35 °C") and says(screen, "120 % on at 0:21:26")
 }
 
+test "a raised most load shows in 44 columns, and in 43 gives way to a request for more" {
+  var viewer = Viewer(demo, size: (44, 24))
+  screen = viewer.press("we-20417\r{to_pump}{shift_right.repeat(3)}").text()
+  expect most_load_row(screen).starts_with("Most load: 129 %*, 51.6 MVA (file's 124 %)")
+  viewer.session.resize((43, 24))
+  narrower = viewer.press("").text()
+  expect says(narrower, "Enlarge the window to see the most load.") and not says(narrower, "129")
+}
+
 test "no window, however small, shows the longer duration or the higher load without the file's" {
   var viewer = Viewer()
   _ = viewer.press("\r{to_pump}{shift_right.repeat(3)}")

@@ -1,10 +1,10 @@
 // What spans the screens. Each screen's own tests are in the file beside it.
 import system { FakeDisk }
 import ./overload
-import ./samples { header, mf_1, row }
+import ./samples { demo, header, mf_1, row }
 import ./viewer {
-  Viewer, down, escape, most_load_row, right, saved_figures, says, shift_left, table_of,
-  to_first_stage,
+  Viewer, down, escape, left, most_load_row, out, right, saved_figures, says, shift_left,
+  shift_right, table_of, to_first_stage,
 }
 
 with Fs, Disk, FileInfo, FileControl = FakeDisk.new()
@@ -17,6 +17,15 @@ test "the proposal carries over to the next unit, and moved stages don't" {
   screen = viewer.press("\r").text()
   expect says(screen, "Ambient 36 °C") and says(screen, "Stage 1 fan 80 %")
   expect viewer.press("/fork\r").text().starts_with(" Dry Fork  MC-931")
+}
+
+test "the Overload that the table opens a unit at carries over to the next unit" {
+  var viewer = Viewer(demo)
+  opened = viewer.press("\t{down}\r").text()
+  expect says(opened, "HY-61544") and says(opened, "Overload 115 %")
+  next = viewer.press("/dry fork\r").text()
+  expect says(next, "Dry Fork") and says(next, "Overload 115 % 11.5 MVA")
+  expect says(next, "Allowed: at least 24 h")
 }
 
 test "q quits from a unit, and is only a letter in the search" {
@@ -99,4 +108,37 @@ test "a rating above 10,000 MVA is refused, and the rest of the fleet opens" {
     "Maple Flats MF-1 123 % 12300.0 hot spot 3",
   ]
   expect most_load_row(viewer.press("{down}\r").text()) == "Most load: 123 %, 12300.0 MVA"
+}
+
+test "with every stage out, the study, the table and its file each name all of them" {
+  var viewer = Viewer(demo)
+  study = viewer.press("mf-1\r{out(1)}{out(2)}{out(3)}").text()
+  expect study.count("out of service") == 3 and not study.contains("not counted")
+  expect says(viewer.press("/\t").text(), "│ 1 unit │")
+  expect viewer.saved_after(escape)
+    == [`Maple Flats,MF-1,11,106,42.4,hot spot,"stages 1, 2, 3 out of service",35,70,30,240,`]
+}
+
+test "a budget and a climb that outlasts the needed time reach the table and its file" {
+  var viewer = Viewer(demo)
+  climb = down.repeat(3) + shift_right.repeat(33)
+  budget = down + shift_right.repeat(2) + right.repeat(4)
+  needed = down + shift_left + left.repeat(5)
+  expect most_load_row(viewer.press("mf-1\r{climb}{budget}{needed}").text())
+    == "Most load: 128 %, 51.2 MVA"
+  expect says(
+    viewer.press("/\t").text().replace("│", ""),
+    "35 °C, 70 % before, a climb of 360 min, life budget 24 h, needed for 0:15 (climb is 6:00)",
+  )
+  expect viewer.saved_after(escape) == ["Maple Flats,MF-1,11,128,51.2,hot spot,,35,70,360,15,24"]
+}
+
+test "where only an outage gives a most load, each screen and the file say that the file's is none" {
+  var viewer = Viewer(header + "Elm,1,40,50,25,4.5,0.8,6,105,0.8,180,fan 100 1.0 1 50\n")
+  expect most_load_row(viewer.press("\r").text()) == "Most load: none"
+  expect most_load_row(viewer.press(out(1)).text()) == "Most load: 100 %, 40.0 MVA (file's none)"
+  expect table_of(viewer.press("/\t"))[0] == "Elm 1 (file's none) 100 % 40.0 hot spot 2"
+  expect viewer.saved_after(escape) == [
+    "Elm,1,2,100,40.0,hot spot,stage 1 out of service; the file's stages give none,35,70,30,240,",
+  ]
 }
