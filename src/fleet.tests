@@ -1,4 +1,5 @@
 import system { FakeDisk }
+import ./headings { BadHeader, MissingColumn }
 import ./samples { dry_fork, extended, header, mf_1, pine_gap, row, three_stages, unit_in }
 import ./viewer { Viewer, saved_figures, says, table_of }
 

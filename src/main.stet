@@ -10,6 +10,7 @@ import terminal
 import extra/term_ui as ui
 import ./app { App }
 import ./fleet { Entry }
+import ./headings
 import ./view
 
 // Shows how long each transformer in FLEET, a CSV file, can carry an overload.
@@ -48,8 +49,8 @@ fn main() -> u8 {
     return match e {
       io.Error(problem) => io.report(1, "allowance: {problem}")
       csv.ParseError(bad) => io.report(1, "allowance: line {bad.line}: {bad.kind.message()}")
-      fleet.MissingColumn(column) => io.report(1, "allowance: there's no column {column.name}")
-      fleet.BadHeader(bad) =>
+      headings.MissingColumn(column) => io.report(1, "allowance: there's no column {column.name}")
+      headings.BadHeader(bad) =>
         io.report(1, "allowance: line {bad.line}: {system.unquoted_line(bad.problem)}")
     }
   }
