@@ -1,4 +1,5 @@
 // Fleet files and units that several modules' tests share.
+import csv
 import random
 import ./cooling { Cooling, Load, Percent, RatedRise, Stage, Stages }
 import ./fleet
@@ -42,6 +43,33 @@ pub fn pine_gap(limit: Str) -> Text {
   header.replace("\n", ",top_oil_limit\n")
     + "Pine Gap,PG-1,40,65,15,4.5,0.8,6,140,0.8,180,,{limit}\n"
 }
+
+// The cells of a header and four different units, with a column of notes at this position.
+pub fn table_with_notes(position: Size) -> List<List<Text>> {
+  var text = copy header
+  for index in 0..4 {
+    text.add(row("Elm", "T-{index}", "fan 8{index} 0.9 90").replace(",40,", ",4{index},"))
+  }
+
+  var lines = csv.rows(text, ',')
+  for index, edit cells in lines {
+    cells.insert(position, if index == 0 { "notes" } else { "" })
+  }
+
+  lines
+}
+
+// Joins the cells as they are, so a quote among them is a stray one.
+pub fn file_of(lines: [List<Text>]) -> Text { lines.map(cells => cells.join(",")).join("\n") }
+
+// Writes a row as a spreadsheet does, with quotes wherever they're needed.
+pub fn written(cells: [Text]) -> Text {
+  var writer = csv.Writer.for_programs(',')
+  writer.write_row(cells)
+  writer.take_text().trim_end()
+}
+
+pub const what_to_remove = "remove the quotes, or if they hold a note, its line breaks"
 
 pub fn unit_in(file: Str) -> Unit {
   :accepted(unit) = fleet.parse(file)[0].reading else panic("the sample was refused")
