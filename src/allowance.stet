@@ -1,6 +1,6 @@
 // How long an overload may last, and how much of the insulation's life that uses up.
 import ./curve { Curve, Rises }
-import ./overload { Ambient, LifeBudget, Second, horizon }
+import ./proposal { Ambient, LifeBudget, Second, horizon }
 import ./unit { Unit }
 
 pub type Allowance =

@@ -2,17 +2,17 @@
 import ./finder { Finder }
 import ./fleet { Entry }
 import ./outage { Outages }
-import ./overload { Overload }
+import ./proposal { Proposal }
 import ./ratings { Ratings }
 import ./study { Refusal, Study }
 
-// `overload` is what the next unit to be opened starts with. An open unit covers the table, and its
+// `proposal` is what the next unit to be opened starts with. An open unit covers the table, and its
 // outage is copied to `outages` when it's closed.
 pub type App {
   pub finder: Finder,
   pub ratings: Ratings? = none,
   pub open: OpenUnit? = none,
-  overload: Overload = Overload {},
+  proposal: Proposal = Proposal {},
   outages: Outages = Outages(),
 }
 
@@ -40,7 +40,7 @@ pub fn App.open_selected(edit self) {
       and opened.serial == entry.serial
       and identical(opened.study.unit, unit)
       and identical(opened.study.filed, unit)
-      and opened.study.overload == old @overload
+      and opened.study.proposal == old @proposal
       and opened.line == entry.line
       and opened.study.outage == @outages.at(entry.line)
   } else {
@@ -50,7 +50,7 @@ pub fn App.open_selected(edit self) {
   claim identical(@finder, old @finder) and identical(@outages, old @outages)
 
   if @finder.at(@finder.selected) is some(entry) and entry.reading is :accepted(unit) {
-    @open = OpenUnit(entry, Study(unit, @overload, @outages.at(entry.line)))
+    @open = OpenUnit(entry, Study(unit, @proposal, @outages.at(entry.line)))
   }
 }
 
@@ -59,14 +59,14 @@ pub fn App.rate_matches(edit self) {
   claim if @finder.match_count() > 0 {
     @ratings is some(started)
       and identical(started.finder, @finder)
-      and started.conditions == @overload.conditions()
+      and started.conditions == @proposal.conditions()
       and started.outages == @outages
   } else {
     identical(@ratings, old @ratings)
   }
 
   if @finder.match_count() > 0 {
-    @ratings = Ratings(@finder, @overload.conditions(), @outages)
+    @ratings = Ratings(@finder, @proposal.conditions(), @outages)
   }
 }
 
@@ -82,13 +82,13 @@ pub fn App.open_rated(edit self) {
   if ratings.selected >= ratings.row_count() { return }
   row = ratings.at(ratings.selected)
   :accepted(unit) = row.entry.reading else return
-  overload = ratings.conditions.at(row.most?.percent else 100)
-  @open = OpenUnit(row.entry, Study(unit, overload, @outages.at(row.entry.line)))
+  proposal = ratings.conditions.at(row.most?.percent else 100)
+  @open = OpenUnit(row.entry, Study(unit, proposal, @outages.at(row.entry.line)))
 }
 
 pub fn App.close(edit self) {
   // The proposal carries over, and the fleet keeps nothing of the moved switching points.
-  claim if old @open is some(closed) { @overload == closed.study.overload }
+  claim if old @open is some(closed) { @proposal == closed.study.proposal }
   claim @open is none and identical(@finder, old @finder)
 
   // The stages that are out are kept for that row, and every other row keeps its own.
@@ -103,15 +103,15 @@ pub fn App.close(edit self) {
 
   // The table that this uncovers is never for an earlier proposal, or earlier outages.
   claim if @ratings is some(shown) {
-    shown.conditions == @overload.conditions() and shown.outages == @outages
+    shown.conditions == @proposal.conditions() and shown.outages == @outages
   }
 
   if @open.take() is some(closed) {
-    @overload = closed.study.overload
+    @proposal = closed.study.proposal
     @outages.set(closed.line, closed.study.outage)
   }
 
-  if edit @ratings is some(ratings) { ratings.rework(@overload.conditions(), @outages) }
+  if edit @ratings is some(ratings) { ratings.rework(@proposal.conditions(), @outages) }
 }
 
 pub fn OpenUnit.select(edit self, position: Size) {

@@ -6,7 +6,7 @@ import ./allowance { Allowance }
 import ./cooling { Load, Percent, Stage, Stages }
 import ./fleet { Entry }
 import ./most_load { MostLoad }
-import ./overload { Overload }
+import ./proposal { Proposal, clock }
 import ./plot
 import ./samples { mva_at }
 import ./study { Study }
@@ -22,25 +22,26 @@ pub data Asked {
   filed: Unit,
   stages: List<Stage>,
   out: Set<Size> = Set(),
-  overload: Overload,
+  proposal: Proposal,
   selected: Int,
 }
 
-pub fn Asked.new(number: Int, filed: Unit, overload: Overload) -> Asked {
-  Asked { name: "Elm T-{number}", filed, stages: filed.stages.list, overload, selected: 0 }
+pub fn Asked.new(number: Int, filed: Unit, proposal: Proposal) -> Asked {
+  Asked { name: "Elm T-{number}", filed, stages: filed.stages.list, proposal, selected: 0 }
 }
 
 // Returns none if the change has to be refused.
 fn Asked.after_change(self, change: Int) -> Asked? {
   var next = self
   match @selected {
-    0 => next.overload.ambient = try overload.Ambient.of(@overload.ambient + change)
-    1 => next.overload.level = try overload.Level.of(@overload.level + change)
-    2 => next.overload.load_before = try overload.LoadBefore.of(@overload.load_before + change)
-    3 => next.overload.ramp_minutes = try overload.RampMinutes.of(@overload.ramp_minutes + change)
-    4 => next.overload.life_budget = try overload.LifeBudget.of(@overload.life_budget + change)
-    5 => next.overload.needed_quarters =
-      try overload.Quarters.of(@overload.needed_quarters + change)
+    0 => next.proposal.ambient = try proposal.Ambient.of(@proposal.ambient + change)
+    1 => next.proposal.overload = try proposal.Overload.of(@proposal.overload + change)
+    2 => next.proposal.load_before = try proposal.LoadBefore.of(@proposal.load_before + change)
+    3 => next.proposal.climb_minutes =
+      try proposal.ClimbMinutes.of(@proposal.climb_minutes + change)
+    4 => next.proposal.life_budget = try proposal.LifeBudget.of(@proposal.life_budget + change)
+    5 => next.proposal.needed_quarters =
+      try proposal.Quarters.of(@proposal.needed_quarters + change)
     else => {
       edit stage = next.stages[@selected - first_stage]
       stage.switching_load = try Load.of(stage.switching_load + Percent(change))
@@ -60,25 +61,25 @@ fn Asked.toggle(edit self, index: Size) -> Bool {
 
 fn Asked.first_out(self) -> Size { @out.keys().min() else @stages.size }
 
-pub fn Asked.has_unrated_stage_off(self, level: Int) -> Bool {
-  @stages.any(stage => stage.switching_load > Load(level) and not stage.has_own_rise)
+pub fn Asked.has_unrated_stage_off(self, overload: Int) -> Bool {
+  @stages.any(stage => stage.switching_load > Load(overload) and not stage.has_own_rise)
     or @stages[@first_out()..].any(stage => not stage.has_own_rise)
 }
 
 pub fn Asked.setting_count(self) -> Size { first_stage + @stages.size }
 
 pub fn expect_settings_shown(screen: Str, asked: Asked) {
-  (proposal, rating) = (asked.overload, asked.filed.rating_mva)
+  (proposal, rating) = (asked.proposal, asked.filed.rating_mva)
   expect says(screen, "{asked.name} {rating} MVA")
   expect says(screen, "Ambient {proposal.ambient} °C")
-  expect says(screen, "Load climbs for {proposal.ramp_minutes} min")
+  expect says(screen, "Load climbs for {proposal.climb_minutes} min")
   budget = if proposal.life_budget == 0 { "none" } else { "{proposal.life_budget} h" }
   expect says(screen, "Life budget {budget}")
   quarters = proposal.needed_quarters
   expect says(screen, "Needed for {quarters / 4}:{(quarters % 4 * 15).zero_pad(2)} ")
-  expect says(screen, "climb is") == (proposal.ramp_minutes > 15 * quarters)
+  expect says(screen, "climb is") == (proposal.climb_minutes > 15 * quarters)
   for (name, percent) in [
-    ("Overload", Int(proposal.level)),
+    ("Overload", Int(proposal.overload)),
     ("Load before", proposal.load_before),
   ] {
     expect says(screen, "{name} {percent} % {mva_at(rating, percent)} MVA")
@@ -91,21 +92,21 @@ pub fn expect_settings_shown(screen: Str, asked: Asked) {
       _ if asked.out.has(index) => "out of service"
       _ if index > asked.first_out() => "not counted"
       :already_on => "already on"
-      :at(second) => "on at {overload.clock(second)}"
+      :at(second) => "on at {clock(second)}"
       :stays_off => "stays off"
     }
 
     expect says(screen, "Stage {index + 1} {stage.equipment.name}{was} {F64(load)} % {moment}")
   }
 
-  expect says(screen, "A stage stays off") == asked.has_unrated_stage_off(proposal.level)
+  expect says(screen, "A stage stays off") == asked.has_unrated_stage_off(proposal.overload)
 }
 
 // Returns how a duration is worded, and a number that's larger for a longer one.
 fn duration_of(allowed: Allowance) -> (Text, Int) {
   match allowed {
     :no_time => ("no time", -1)
-    :until(second) => (overload.clock(second), second)
+    :until(second) => (clock(second), second)
     :whole_day => ("at least 24 h", 86_400)
   }
 }
@@ -128,12 +129,13 @@ fn expect_most_load_shown(screen: Str, own: MostLoad, filed: MostLoad, rating: F
 
 pub fn expect_outcome_shown(screen: Frame, asked: Asked) {
   counted = Stages.accept(asked.stages[..asked.first_out()])
-  fresh = Study(Unit { ..asked.filed, stages: counted }, asked.overload)
+  fresh = Study(Unit { ..asked.filed, stages: counted }, asked.proposal)
   (text, allowed, hours) = (screen.text(), fresh.outcome.allowance, fresh.outcome.hours_of_life)
   result = result_of(text)
   (duration, length) = duration_of(allowed)
-  as_filed = Study(asked.filed, asked.overload)
-  has_stage_off = fresh.most_load.percent is some(level) and asked.has_unrated_stage_off(level)
+  as_filed = Study(asked.filed, asked.proposal)
+  has_stage_off =
+    fresh.most_load.percent is some(overload) and asked.has_unrated_stage_off(overload)
   most = MostLoad { ..fresh.most_load, has_stage_off }
   expect_most_load_shown(text, most, as_filed.most_load, asked.filed.rating_mva)
   (filed, filed_length) = duration_of(as_filed.outcome.allowance)
@@ -143,14 +145,14 @@ pub fn expect_outcome_shown(screen: Frame, asked: Asked) {
     expect result.contains("The file's stages allow {only}{filed}")
   }
 
-  (rises, air) = (fresh.outcome.curve.rises[allowed.seconds()], F64(asked.overload.ambient))
+  (rises, air) = (fresh.outcome.curve.rises[allowed.seconds()], F64(asked.proposal.ambient))
   hot_spot = air + (rises.top_oil + rises.hot_spot)
   expect says(result, "Allowed: {duration}")
   expect says(result, "Hot spot {hot_spot.to_fixed(1)} of {asked.filed.hot_spot_limit} °C")
   oil_limit = if asked.filed.top_oil_limit is some(limit) { "of {limit} " } else { "" }
   expect says(result, "Top oil {(air + rises.top_oil).to_fixed(1)} {oil_limit}°C")
   expect says(result, "Life lost: {(hours / 1800.0).to_fixed(4)} %")
-  expect says(result, match asked.overload.life_budget {
+  expect says(result, match asked.proposal.life_budget {
     0 => " {hours.to_fixed(1)} h of normal life"
     budget => " {hours.to_fixed(1)} of {budget} h of life"
   })
@@ -188,7 +190,7 @@ pub fn Trial.new(units: [Unit], size: (Int, Int) = (80, 24)) -> Trial {
 
   var viewer = Viewer.of_entries(entries, size)
   _ = viewer.press("\r")
-  Trial { viewer, asked: Asked(0, units[0], Overload {}) }
+  Trial { viewer, asked: Asked(0, units[0], Proposal {}) }
 }
 
 // `keys` are what leads to that position.

@@ -2,7 +2,7 @@
 // on the hot side. Working out every second of every percent would take up to half a second a unit.
 import ./allowance
 import ./curve { Rises }
-import ./overload { Overload, Second }
+import ./proposal { Proposal, Second }
 import ./unit { Unit }
 
 // A day of the curve's own steps gathers less than 1e-7 K of rounding.
@@ -12,17 +12,17 @@ const margin = 1e-6
 const step_counts = [16, 128, 1024]
 
 // If this is true, the overload is allowed at least until `end`. If not, it still may be.
-pub fn clears(unit: Unit, overload: Overload, end: Second) -> Bool {
+pub fn clears(unit: Unit, proposal: Proposal, end: Second) -> Bool {
   require end > 0
 
-  step_counts.any(count => clears_in_steps(unit, overload, end, end.ceil_div(count)))
+  step_counts.any(count => clears_in_steps(unit, proposal, end, end.ceil_div(count)))
 }
 
-fn clears_in_steps(unit: Unit, overload: Overload, end: Second, step_seconds: Int) -> Bool {
-  var rises = curve.starting_rises(unit, overload), aging = 0.0, from = 0
+fn clears_in_steps(unit: Unit, proposal: Proposal, end: Second, step_seconds: Int) -> Bool {
+  var rises = curve.starting_rises(unit, proposal), aging = 0.0, from = 0
   while from < end {
-    to = steady_until(unit, overload, from, min(from + step_seconds, end))
-    next = rises.ceiling_after(unit, overload, from, to)
+    to = steady_until(unit, proposal, from, min(from + step_seconds, end))
+    next = rises.ceiling_after(unit, proposal, from, to)
 
     // Within a step each rise moves one way, so it's highest at one end or the other.
     peak = Rises {
@@ -30,10 +30,10 @@ fn clears_in_steps(unit: Unit, overload: Overload, end: Second, step_seconds: In
       hot_spot: max(rises.hot_spot, next.hot_spot) + margin,
     }
 
-    if allowance.has_reached_limit(peak, overload.ambient, unit) { return false }
-    if overload.life_budget > 0 {
-      aging += F64(to - from) * allowance.aging_rate(peak.hot_spot_celsius(overload.ambient))
-      if not aging / 3600.0 <= F64(overload.life_budget) { return false }
+    if allowance.has_reached_limit(peak, proposal.ambient, unit) { return false }
+    if proposal.life_budget > 0 {
+      aging += F64(to - from) * allowance.aging_rate(peak.hot_spot_celsius(proposal.ambient))
+      if not aging / 3600.0 <= F64(proposal.life_budget) { return false }
     }
 
     (rises, from) = (next, to)
@@ -43,9 +43,9 @@ fn clears_in_steps(unit: Unit, overload: Overload, end: Second, step_seconds: In
 }
 
 // Returns the first moment after `from` when a stage engages, or `latest` if that's sooner.
-fn steady_until(unit: Unit, overload: Overload, from: Second, latest: Second) -> Second {
+fn steady_until(unit: Unit, proposal: Proposal, from: Second, latest: Second) -> Second {
   for stage in unit.stages.list {
-    if overload.engagement(stage.switching_load) is :at(moment) and moment > from {
+    if proposal.engagement(stage.switching_load) is :at(moment) and moment > from {
       return min(moment, latest)
     }
   }

@@ -1,71 +1,71 @@
 import ./curve { Curve }
-import ./overload { LifeBudget, horizon }
+import ./proposal { LifeBudget, horizon }
 import ./samples { plausible_unit, three_stages, unit_with }
 import ./unit { Limit }
 
-fn allowed_seconds(unit: Unit, overload: Overload) -> Second {
-  allowance.find(Curve(unit, overload), overload.ambient, unit, overload.life_budget).seconds()
+fn allowed_seconds(unit: Unit, proposal: Proposal) -> Second {
+  allowance.find(Curve(unit, proposal), proposal.ambient, unit, proposal.life_budget).seconds()
 }
 
 // One second too many is the hardest to refuse, and so are steps of one second.
-fn expect_no_more_cleared(unit: Unit, overload: Overload) {
-  allowed = allowed_seconds(unit, overload)
+fn expect_no_more_cleared(unit: Unit, proposal: Proposal) {
+  allowed = allowed_seconds(unit, proposal)
   if allowed == horizon { return }
   for end in [allowed + 1, (allowed + 1 + horizon) / 2, horizon] {
-    expect not clears(unit, overload, end)
-    for step in [1, 7, horizon] { expect not clears_in_steps(unit, overload, end, step) }
+    expect not clears(unit, proposal, end)
+    for step in [1, 7, horizon] { expect not clears_in_steps(unit, proposal, end, step) }
   }
 }
 
 test "a plausible unit is never cleared for longer than it's allowed" (
   seed: u64,
-  overload: Overload,
+  proposal: Proposal,
 ) {
-  expect_no_more_cleared(plausible_unit(seed), overload)
-  expect_no_more_cleared(plausible_unit(seed), Overload { ..overload, life_budget: 0 })
+  expect_no_more_cleared(plausible_unit(seed), proposal)
+  expect_no_more_cleared(plausible_unit(seed), Proposal { ..proposal, life_budget: 0 })
 }
 
-test "nor is any accepted unit" (unit: Unit, overload: Overload) {
-  expect_no_more_cleared(unit, overload)
+test "nor is any accepted unit" (unit: Unit, proposal: Proposal) {
+  expect_no_more_cleared(unit, proposal)
 }
 
 // The peak is often just before a stage that cools, in the middle of what would be one step.
-fn expect_peaks_refused(unit: Unit, proposal: Overload) {
-  (rises, overload) = (Curve(unit, proposal).rises, Overload { ..proposal, life_budget: 0 })
-  end = overload.conditions().needed_seconds()
-  hot_spot = rises[..=end].map(each => each.hot_spot_celsius(overload.ambient)).max()
+fn expect_peaks_refused(unit: Unit, drawn: Proposal) {
+  (rises, proposal) = (Curve(unit, drawn).rises, Proposal { ..drawn, life_budget: 0 })
+  end = proposal.conditions().needed_seconds()
+  hot_spot = rises[..=end].map(each => each.hot_spot_celsius(proposal.ambient)).max()
     else panic("it has a start")
-  top_oil = rises[..=end].map(each => each.top_oil_celsius(overload.ambient)).max()
+  top_oil = rises[..=end].map(each => each.top_oil_celsius(proposal.ambient)).max()
     else panic("it has a start")
   if Limit.of(hot_spot) is some(hot_spot_limit) {
-    expect not clears(Unit { ..unit, hot_spot_limit, top_oil_limit: none }, overload, end)
+    expect not clears(Unit { ..unit, hot_spot_limit, top_oil_limit: none }, proposal, end)
   }
 
   if Limit.of(top_oil) is some(limit) {
-    expect not clears(Unit { ..unit, hot_spot_limit: 250.0, top_oil_limit: limit }, overload, end)
+    expect not clears(Unit { ..unit, hot_spot_limit: 250.0, top_oil_limit: limit }, proposal, end)
   }
 }
 
-test "a limit that's only just touched isn't cleared" (seed: u64, unit: Unit, overload: Overload) {
-  expect_peaks_refused(plausible_unit(seed), overload)
-  expect_peaks_refused(unit, overload)
+test "a limit that's only just touched isn't cleared" (seed: u64, unit: Unit, proposal: Proposal) {
+  expect_peaks_refused(plausible_unit(seed), proposal)
+  expect_peaks_refused(unit, proposal)
 }
 
 test "nor is one that's touched just before a pump cools the oil" {
   unit = unit_with("fan 101.37 1.0 2; pump 133.33 0.6 1 5")
-  expect_peaks_refused(unit, Overload {
-    ramp_minutes: each(7, 30, 720),
+  expect_peaks_refused(unit, Proposal {
+    climb_minutes: each(7, 30, 720),
     needed_quarters: each(1, 96),
   })
 }
 
 test "a load is cleared for all but the last 1 % of its allowance, which keeps the search quick" {
-  overload = Overload {
-    ramp_minutes: each(0, 30, 720),
-    level: each(125, 200),
+  proposal = Proposal {
+    climb_minutes: each(0, 30, 720),
+    overload: each(125, 200),
     life_budget: LifeBudget(each(0, 5)),
   }
 
   unit = unit_with(three_stages)
-  expect clears(unit, overload, allowed_seconds(unit, overload) * 99 / 100)
+  expect clears(unit, proposal, allowed_seconds(unit, proposal) * 99 / 100)
 }

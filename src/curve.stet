@@ -1,6 +1,6 @@
 // The temperature rises through an overload, by the exponential model of IEEE C57.91, clause 7.
 import ./cooling { Cooling, Load, TimeConstant }
-import ./overload { Ambient, Overload, Second, horizon }
+import ./proposal { Ambient, Proposal, Second, horizon }
 import ./unit { Unit }
 
 // The top oil's rise is over the ambient air, and the hot spot's is over the top oil.
@@ -46,29 +46,29 @@ spec fn moves_gradually(from: F64, to: F64, ultimate: F64, share: F64) -> Bool {
 pub type Curve { pub readonly rises: List<Rises> }
   claim @rises.size == horizon + 1
 
-pub fn Curve.new(unit: Unit, overload: Overload) -> Curve {
+pub fn Curve.new(unit: Unit, proposal: Proposal) -> Curve {
   // Each second starts from exactly the rises that the last one ended with, even if a stage has
   // switched between them.
-  claim identical(result.rises[0], starting_rises(unit, overload))
+  claim identical(result.rises[0], starting_rises(unit, proposal))
   claim every second in 0..horizon {
     identical(
       result.rises[second + 1],
-      result.rises[second].after_second(drive_during(unit, overload, second)),
+      result.rises[second].after_second(drive_during(unit, proposal, second)),
     )
   }
 
-  var rises: List<Rises> = [starting_rises(unit, overload)]
+  var rises: List<Rises> = [starting_rises(unit, proposal)]
 
-  // Nothing about the drive changes once the ramp is over.
-  held = drive_during(unit, overload, overload.ramp_seconds())
+  // Nothing about the drive changes once the climb is over.
+  held = drive_during(unit, proposal, proposal.climb_seconds())
   for second in 0..horizon {
-    invariant rises.size == second + 1 and identical(rises[0], starting_rises(unit, overload))
+    invariant rises.size == second + 1 and identical(rises[0], starting_rises(unit, proposal))
     invariant every done in 0..second {
-      identical(rises[done + 1], rises[done].after_second(drive_during(unit, overload, done)))
+      identical(rises[done + 1], rises[done].after_second(drive_during(unit, proposal, done)))
     }
 
-    drive = if second < overload.ramp_seconds() {
-      drive_during(unit, overload, second)
+    drive = if second < proposal.climb_seconds() {
+      drive_during(unit, proposal, second)
     } else {
       held
     }
@@ -79,17 +79,17 @@ pub fn Curve.new(unit: Unit, overload: Overload) -> Curve {
   Curve { rises }
 }
 
-pub fn starting_rises(unit: Unit, overload: Overload) -> Rises {
-  ultimate_rises(unit, cooling_before(unit, overload), F64(overload.load_before) / 100.0)
+pub fn starting_rises(unit: Unit, proposal: Proposal) -> Rises {
+  ultimate_rises(unit, cooling_before(unit, proposal), F64(proposal.load_before) / 100.0)
 }
 
-fn drive_during(unit: Unit, overload: Overload, second: Second) -> Drive {
+fn drive_during(unit: Unit, proposal: Proposal, second: Second) -> Drive {
   require second < horizon
 
-  cooling = cooling_during(unit, overload, second)
+  cooling = cooling_during(unit, proposal, second)
   Drive {
     // The load is highest at the end of the second, so this errs on the hot side.
-    ultimate: ultimate_rises(unit, cooling, overload.load_at(second + 1)),
+    ultimate: ultimate_rises(unit, cooling, proposal.load_at(second + 1)),
     share: Rises {
       top_oil: share_over(1, cooling.oil_minutes),
       hot_spot: share_over(1, unit.winding_minutes),
@@ -102,15 +102,15 @@ fn drive_during(unit: Unit, overload: Overload, second: Second) -> Drive {
 pub fn Rises.ceiling_after(
   self,
   unit: Unit,
-  overload: Overload,
+  proposal: Proposal,
   from: Second,
   to: Second,
 ) -> Rises {
   require from < to
 
-  cooling = cooling_during(unit, overload, from)
+  cooling = cooling_during(unit, proposal, from)
   @after_second(Drive {
-    ultimate: ultimate_rises(unit, cooling, overload.load_at(to)),
+    ultimate: ultimate_rises(unit, cooling, proposal.load_at(to)),
     share: Rises {
       top_oil: share_over(to - from, cooling.oil_minutes),
       hot_spot: share_over(to - from, unit.winding_minutes),
@@ -126,26 +126,26 @@ spec fn is_of_last_stage_on(cooling: Cooling, unit: Unit, is_on: fn(Load) -> Boo
   }
 }
 
-fn cooling_before(unit: Unit, overload: Overload) -> Cooling {
-  claim is_of_last_stage_on(result, unit, load => overload.engagement(load) is :already_on)
+fn cooling_before(unit: Unit, proposal: Proposal) -> Cooling {
+  claim is_of_last_stage_on(result, unit, load => proposal.engagement(load) is :already_on)
 
-  running = unit.stages.list.partition_point(stage => overload.starts_with(stage.switching_load))
+  running = unit.stages.list.partition_point(stage => proposal.starts_with(stage.switching_load))
   cooling_with(unit, running)
 }
 
-fn cooling_during(unit: Unit, overload: Overload, second: Second) -> Cooling {
-  claim is_of_last_stage_on(result, unit, load => overload.engagement(load).is_running_at(second))
+fn cooling_during(unit: Unit, proposal: Proposal, second: Second) -> Cooling {
+  claim is_of_last_stage_on(result, unit, load => proposal.engagement(load).is_running_at(second))
 
-  cooling_with(unit, stages_running(unit, overload, second))
+  cooling_with(unit, stages_running(unit, proposal, second))
 }
 
-fn stages_running(unit: Unit, overload: Overload, second: Second) -> Size {
+fn stages_running(unit: Unit, proposal: Proposal, second: Second) -> Size {
   // The curve switches each stage at the very moment that's reported for it.
   claim every index, stage in unit.stages.list {
-    (index < result) == overload.engagement(stage.switching_load).is_running_at(second)
+    (index < result) == proposal.engagement(stage.switching_load).is_running_at(second)
   }
 
-  unit.stages.list.partition_point(stage => overload.has_reached(stage.switching_load, second))
+  unit.stages.list.partition_point(stage => proposal.has_reached(stage.switching_load, second))
 }
 
 fn cooling_with(unit: Unit, running: Size) -> Cooling {

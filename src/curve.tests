@@ -2,12 +2,12 @@ import ./model
 import ./samples { plausible_unit, three_stages, unit_with }
 
 test "at nameplate load, the rises stay at their rated values" {
-  curve = Curve(unit_with(three_stages), Overload { load_before: 100, level: 100 })
+  curve = Curve(unit_with(three_stages), Proposal { load_before: 100, overload: 100 })
   expect curve.rises.all(rises => rises == Rises { top_oil: 50.0, hot_spot: 25.0 })
 }
 
 test "a sudden overload follows the loading guide's closed form" {
-  curve = Curve(unit_with("fan 110 0.9 120"), Overload { level: 150, ramp_minutes: 0 })
+  curve = Curve(unit_with("fan 110 0.9 120"), Proposal { overload: 150, climb_minutes: 0 })
 
   // The oil heads from 50 (3.205 / 5.5)^0.8 = 32.460 for 50 (11.125 / 5.5)^0.9 = 94.257, and the
   // hot spot from 25 (0.7)^1.6 = 14.129 for 25 (1.5)^1.6 = 47.828. One time constant covers 63.212
@@ -19,10 +19,10 @@ test "a sudden overload follows the loading guide's closed form" {
 }
 
 test "when a stage engages, the rises carry over and only the rate changes" {
-  overload = Overload { load_before: 70, level: 140, ramp_minutes: 30 }
-  without = Curve(unit_with(""), overload).rises
-  staged = Curve(unit_with("pump 105 1.0 60"), overload).rises
-  expect overload.engagement(105) == :at(900)
+  proposal = Proposal { load_before: 70, overload: 140, climb_minutes: 30 }
+  without = Curve(unit_with(""), proposal).rises
+  staged = Curve(unit_with("pump 105 1.0 60"), proposal).rises
+  expect proposal.engagement(105) == :at(900)
   expect staged[..=900] == without[..=900]
 
   // The time constant falls from 180 minutes to 60, and the oil heads a little higher.
@@ -32,9 +32,9 @@ test "when a stage engages, the rises carry over and only the rate changes" {
 }
 
 test "when a stage lowers the rated rise, the rises carry over and the oil heads lower" {
-  overload = Overload { load_before: 70, level: 140, ramp_minutes: 30 }
-  kept = Curve(unit_with("pump 105 1.0 60"), overload).rises
-  lowered = Curve(unit_with("pump 105 1.0 60 10"), overload).rises
+  proposal = Proposal { load_before: 70, overload: 140, climb_minutes: 30 }
+  kept = Curve(unit_with("pump 105 1.0 60"), proposal).rises
+  lowered = Curve(unit_with("pump 105 1.0 60 10"), proposal).rises
   expect lowered[..=900] == kept[..=900] and lowered[901].hot_spot == kept[901].hot_spot
   expect -0.01 < (lowered[901] - lowered[900]).top_oil < 0.0
   expect (5.0 * lowered[horizon].top_oil).is_near(kept[horizon].top_oil, 0.001)
@@ -42,14 +42,14 @@ test "when a stage lowers the rated rise, the rises carry over and the oil heads
 
 test "the oil starts from the rated rise of the last stage that's already on" {
   unit = unit_with("fan 80 0.85 150 45; fan 100 0.9 120; pump 101 1.0 90 30")
-  curve = Curve(unit, Overload { load_before: 100, ramp_minutes: each(0, 30) })
+  curve = Curve(unit, Proposal { load_before: 100, climb_minutes: each(0, 30) })
   expect curve.rises[0].top_oil == 45.0
 }
 
-test "the curve agrees with the plain model, and is never cooler" (overload: Overload) {
+test "the curve agrees with the plain model, and is never cooler" (proposal: Proposal) {
   unit = unit_with(three_stages)
-  curve = Curve(unit, overload)
-  expected = model.points(unit, overload, 13 * 3600)
+  curve = Curve(unit, proposal)
+  expected = model.points(unit, proposal, 13 * 3600)
 
   // Each second is heated at its final load, so the curve may run up to a second ahead.
   for second in 0..expected.size - 1 by 7 {
@@ -61,35 +61,35 @@ test "the curve agrees with the plain model, and is never cooler" (overload: Ove
 
 // Each second is heated at its final load, so the curve is at least as hot as the model, and no
 // hotter than the model would be if the load climbed a second sooner.
-fn expect_model_agrees(unit: Unit, overload: Overload) {
-  on_time = model.points(unit, overload, horizon)
-  early = model.points(unit, overload, horizon, lead: 1)
-  for second, rises in Curve(unit, overload).rises {
+fn expect_model_agrees(unit: Unit, proposal: Proposal) {
+  on_time = model.points(unit, proposal, horizon)
+  early = model.points(unit, proposal, horizon, lead: 1)
+  for second, rises in Curve(unit, proposal).rises {
     (low, high) = (on_time[second], early[second])
     expect low.top_oil - 0.001 <= rises.top_oil <= high.top_oil + 0.001
     expect low.hot_spot - 0.001 <= rises.top_oil + rises.hot_spot <= high.hot_spot + 0.001
   }
 }
 
-test "a plausible unit's curve agrees with the plain model" (seed: u64, overload: Overload) {
-  expect_model_agrees(plausible_unit(seed), overload)
+test "a plausible unit's curve agrees with the plain model" (seed: u64, proposal: Proposal) {
+  expect_model_agrees(plausible_unit(seed), proposal)
 }
 
-test "any accepted unit's curve agrees with the plain model" (unit: Unit, overload: Overload) {
-  expect_model_agrees(unit, overload)
+test "any accepted unit's curve agrees with the plain model" (unit: Unit, proposal: Proposal) {
+  expect_model_agrees(unit, proposal)
 }
 
 test "the hot spot settles by the unit's own winding exponent" {
   // At twice the nameplate load, 25 K is multiplied by 4 to the power of the exponent.
   (winding_exponent, settled) = each((0.6, 57.435), (0.8, 75.786), (1.0, 100.0))
-  curve = Curve(Unit { ..unit_with(""), winding_exponent }, Overload { level: 200 })
+  curve = Curve(Unit { ..unit_with(""), winding_exponent }, Proposal { overload: 200 })
   expect curve.rises[horizon].hot_spot.is_near(settled, 0.001)
 }
 
 test "no accepted unit has a rise that's negative or isn't finite" (
   unit: Unit,
-  overload: Overload,
+  proposal: Proposal,
 ) {
-  curve = Curve(unit, overload)
+  curve = Curve(unit, proposal)
   expect curve.rises.all(rises => 0.0 <= rises.top_oil < 2000.0 and 0.0 <= rises.hot_spot < 2000.0)
 }

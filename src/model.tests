@@ -1,16 +1,16 @@
 // A plain model to test against. It integrates the loading guide's differential equations under a
 // load that climbs smoothly, and calls none of the program's code.
 import ./cooling { Cooling }
-import ./overload { Overload }
+import ./proposal { Proposal }
 import ./unit { Unit }
 
 // Both rises are over the ambient air.
 pub data Point { top_oil: F64, hot_spot: F64 }
 
-fn percent_at(overload: Overload, time: F64) -> F64 {
-  ramp = F64(overload.ramp_minutes) * 60.0
-  if time >= ramp { return F64(overload.level) }
-  F64(overload.load_before) + F64(overload.level - overload.load_before) * time / ramp
+fn percent_at(proposal: Proposal, time: F64) -> F64 {
+  climb = F64(proposal.climb_minutes) * 60.0
+  if time >= climb { return F64(proposal.overload) }
+  F64(proposal.load_before) + F64(proposal.overload - proposal.load_before) * time / climb
 }
 
 fn cooling_at(unit: Unit, out: [Size], percent: F64) -> Cooling {
@@ -50,12 +50,12 @@ fn step(rise: F64, from: F64, to: F64, minutes: F64) -> F64 {
 // time, though the stages still switch on time. `out` has the stages that are out of service.
 pub fn points(
   unit: Unit,
-  overload: Overload,
+  proposal: Proposal,
   seconds: Int,
   lead: Int = 0,
   out: [Size] = [],
 ) -> List<Point> {
-  before = F64(overload.load_before)
+  before = F64(proposal.load_before)
   var oil = settled_oil(unit, cooling_at(unit, out, before), before)
   var winding = settled_winding(unit, before), all = List<Point>()
   var oil_targets = (0.0, 0.0), winding_targets = (0.0, 0.0), oil_minutes = 0.0
@@ -63,10 +63,10 @@ pub fn points(
     all.push(Point { top_oil: oil, hot_spot: oil + winding })
 
     // The targets stay as they are once the load has stopped climbing.
-    if second <= overload.ramp_minutes * 60 {
-      cooling = cooling_at(unit, out, percent_at(overload, F64(second)))
-      start = percent_at(overload, F64(second + lead))
-      end = percent_at(overload, F64(second + lead + 1))
+    if second <= proposal.climb_minutes * 60 {
+      cooling = cooling_at(unit, out, percent_at(proposal, F64(second)))
+      start = percent_at(proposal, F64(second + lead))
+      end = percent_at(proposal, F64(second + lead + 1))
       oil_targets = (settled_oil(unit, cooling, start), settled_oil(unit, cooling, end))
       winding_targets = (settled_winding(unit, start), settled_winding(unit, end))
       oil_minutes = cooling.oil_minutes

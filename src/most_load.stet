@@ -3,12 +3,12 @@ import ./allowance { Allowance, Cause }
 import ./ceiling
 import ./curve { Curve }
 import ./outage { Outage }
-import ./overload { Conditions, Level }
+import ./proposal { Conditions, Overload }
 import ./study { Outcome }
 import ./unit { Unit }
 
 pub data MostLoad {
-  percent: Level?,      // none if even 100 % falls short
+  percent: Overload?,   // none if even 100 % falls short
   limited_by: Cause?,   // what ends the first percent that falls short, or none at 300 %
   has_stage_off: Bool,  // a stage with no rise of its own stays off at `percent`
 }
@@ -16,7 +16,7 @@ pub data MostLoad {
 // This covers the needed time, and the whole of the climb.
 spec fn is_enough(allowed: Allowance, conditions: Conditions) -> Bool {
   allowed.seconds() >= 900 * conditions.needed_quarters
-    and allowed.seconds() >= 60 * conditions.ramp_minutes
+    and allowed.seconds() >= 60 * conditions.climb_minutes
 }
 
 // Tries every percent in turn. One that falls short can lie below one that doesn't, since a heavier
@@ -25,9 +25,9 @@ pub fn find(unit: Unit, conditions: Conditions, outage: Outage = Outage()) -> Mo
   spec most = result.percent else 99
 
   // Every percent up to it is allowed long enough, unless the quick bound is wrong.
-  claim every level in 100..=most {
-    ceiling.clears(unit.working(outage), conditions.at(level), conditions.needed_seconds())
-      or is_enough(Outcome.new(unit.working(outage), conditions.at(level)).allowance, conditions)
+  claim every overload in 100..=most {
+    ceiling.clears(unit.working(outage), conditions.at(overload), conditions.needed_seconds())
+      or is_enough(Outcome.new(unit.working(outage), conditions.at(overload)).allowance, conditions)
   }
 
   // The next, if there is one, isn't.
@@ -39,10 +39,10 @@ pub fn find(unit: Unit, conditions: Conditions, outage: Outage = Outage()) -> Mo
   claim (result.limited_by is none) == (most == 300)
 
   working = unit.working(outage)
-  for level in 100..=300 {
-    if ceiling.clears(working, conditions.at(level), conditions.needed_seconds()) { continue }
-    cause = shortfall(working, conditions, level) else continue
-    return MostLoad(unit, conditions, outage, Level.of(level - 1), cause)
+  for overload in 100..=300 {
+    if ceiling.clears(working, conditions.at(overload), conditions.needed_seconds()) { continue }
+    cause = shortfall(working, conditions, overload) else continue
+    return MostLoad(unit, conditions, outage, Overload.of(overload - 1), cause)
   }
 
   MostLoad(unit, conditions, outage, 300, none)
@@ -52,19 +52,20 @@ fn MostLoad.new(
   unit: Unit,
   conditions: Conditions,
   outage: Outage,
-  percent: Level?,
+  percent: Overload?,
   limited_by: Cause?,
 ) -> MostLoad {
   has_stage_off =
-    percent is some(level) and unit.leaves_unrated_stage_off(conditions.at(level), outage)
+    percent is some(overload) and unit.leaves_unrated_stage_off(conditions.at(overload), outage)
   MostLoad { percent, limited_by, has_stage_off }
 }
 
 // Returns what ends this load before the needed time, if anything does.
-fn shortfall(unit: Unit, conditions: Conditions, level: Level) -> Cause? {
-  claim (result is none) == is_enough(Outcome.new(unit, conditions.at(level)).allowance, conditions)
+fn shortfall(unit: Unit, conditions: Conditions, overload: Overload) -> Cause? {
+  claim (result is none)
+    == is_enough(Outcome.new(unit, conditions.at(overload)).allowance, conditions)
 
-  curve = Curve(unit, conditions.at(level))
+  curve = Curve(unit, conditions.at(overload))
   allowed = allowance.find(curve, conditions.ambient, unit, conditions.life_budget)
   if allowed.seconds() >= conditions.needed_seconds() { return none }
   allowed.cause(curve, conditions.ambient, unit)

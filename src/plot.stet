@@ -2,7 +2,7 @@
 import extra/tui { Frame, Style }
 import ./curve { Rises }
 import ./dots { Dots }
-import ./overload { Second, clock, horizon, short_clock }
+import ./proposal { Second, clock, horizon, short_clock }
 import ./study { Study }
 
 const top_oil_style = Style { color: :cyan }
@@ -28,10 +28,10 @@ const row_kelvins = [1, 2, 3, 4, 5, 6, 8, 10, 12, 15, 20, 25, 30, 40, 50, 75, 10
 fn span(study: Study) -> Second {
   claim result > 0 and result >= study.outcome.allowance.seconds()
   claim every stage in study.unit.stages.list {
-    if study.overload.engagement(stage.switching_load) is :at(moment) { moment <= result }
+    if study.proposal.engagement(stage.switching_load) is :at(moment) { moment <= result }
   }
 
-  needed = max(study.outcome.allowance.seconds(), study.overload.ramp_seconds())
+  needed = max(study.outcome.allowance.seconds(), study.proposal.climb_seconds())
   for minutes in span_minutes {
     if minutes * 60 > needed + needed / 8 { return minutes * 60 }
   }
@@ -63,7 +63,7 @@ fn Scale.axis_row(self) -> Int { top_margin + @rows }
 
 fn round_down(number: F64) -> Int { number.floor().to_int() else panic("every rise is finite") }
 
-fn rise_to(limit: F64, study: Study) -> F64 { limit - F64(study.overload.ambient) }
+fn rise_to(limit: F64, study: Study) -> F64 { limit - F64(study.proposal.ambient) }
 
 fn scale_for(study: Study, columns: Int, rows: Int) -> Scale {
   claim result.span == span(study) and result.columns == columns
@@ -86,7 +86,7 @@ pub fn draw(edit frame: Frame, study: Study) {
 
   scale = scale_for(study, columns, rows)
   draw_legend(edit frame, scale, study)
-  draw_rise_axes(edit frame, scale, study.overload.ambient)
+  draw_rise_axes(edit frame, scale, study.proposal.ambient)
   draw_time_axis(edit frame, scale)
   draw_stages(edit frame, scale, study)
   draw_curves(edit frame, scale, study)
@@ -130,7 +130,7 @@ fn draw_stages(edit frame: Frame, scale: Scale, study: Study) {
   // Every stage that engages is marked, whether before the allowed duration or after it.
   claim every position, stage in study.unit.stages.list {
     if study.outage.counts(position)
-        and study.overload.engagement(stage.switching_load) is :at(second) {
+        and study.proposal.engagement(stage.switching_load) is :at(second) {
       mark_stage(index: position, moment: second) called
     }
   }
@@ -139,13 +139,13 @@ fn draw_stages(edit frame: Frame, scale: Scale, study: Study) {
   claim before mark_stage(_, _, position, second, _) {
     study.unit.stages.list.get(position) is some(stage)
       and study.outage.counts(position)
-      and study.overload.engagement(stage.switching_load) == :at(second)
+      and study.proposal.engagement(stage.switching_load) == :at(second)
   }
 
   var free_column = 0
   for index, stage in study.unit.stages.list {
     if not study.outage.counts(index) { continue }
-    :at(moment) = study.overload.engagement(stage.switching_load) else continue
+    :at(moment) = study.proposal.engagement(stage.switching_load) else continue
     mark_stage(edit frame, scale, index, moment, edit free_column)
   }
 }

@@ -1,4 +1,4 @@
-import ./overload { Overload }
+import ./proposal { Proposal }
 import ./picture { Picture, text_of }
 import ./samples { pine_gap, plausible_unit, some_outage, three_stages, unit_in, unit_with }
 import ./unit { Unit }
@@ -9,10 +9,10 @@ fn drawn(study: Study, size: (Int, Int) = (80, 13)) -> Text {
   frame.text()
 }
 
-fn sample(overload: Overload) -> Study { Study(unit_with(three_stages), overload) }
+fn sample(proposal: Proposal) -> Study { Study(unit_with(three_stages), proposal) }
 
 test "the sample's plot has both curves, the limit, each stage and the allowed duration" {
-  expect drawn(sample(Overload {})).lines().map(line => line.trim_end()) == [
+  expect drawn(sample(Proposal {})).lines().map(line => line.trim_end()) == [
     "Rise K  ⠒⠒ hot spot  ⠒⠒ top oil  ⠂⠂ limit  ┊ stage on                      °C",
     "     │  ┊    ┊   ┊                                   ┃                   │",
     " 120 ┤  ┊    ┊   ┊                                   ┃               ⢀⣀⣀⣀├ 155",
@@ -30,34 +30,34 @@ test "the sample's plot has both curves, the limit, each stage and the allowed d
 }
 
 test "the top oil's limit is dashed, and the hot spot's dotted" {
-  lines = drawn(Study(unit_in(pine_gap("110")), Overload {})).lines()
+  lines = drawn(Study(unit_in(pine_gap("110")), Proposal {})).lines()
   expect lines[0].contains("⠂⠂ limit  ⠒ ⠒ oil limit  ┊ stage on")
   expect lines[1].starts_with("     │⠄⠄⠄⠄⠄⠄⠄⠄") and lines[4].starts_with("  72 ┤⠉ ⠉ ⠉ ⠉ ")
-  expect not drawn(Study(unit_in(pine_gap("")), Overload {})).contains("oil limit")
+  expect not drawn(Study(unit_in(pine_gap("")), Proposal {})).contains("oil limit")
 }
 
 test "both limits are drawn when they're equal, far apart or on either side of the ambient" {
-  study = Study(unit_in(pine_gap(each("140", "250", "35", "34.9"))), Overload {})
+  study = Study(unit_in(pine_gap(each("140", "250", "35", "34.9"))), Proposal {})
   expect_true_picture(study, Window { columns: 80, rows: 13 })
 }
 
 test "a hotter day lowers the limit and moves the mark" {
-  plot = drawn(sample(Overload { ambient: 50 }))
+  plot = drawn(sample(Proposal { ambient: 50 }))
   expect plot.contains("  96 ┤⡀⡀")  // The limit is now a rise of 90, at the bottom of this row.
   expect plot.contains("├ 146") and plot.contains("allowed 0:47:05")
 }
 
 test "there's no mark if the limit is never reached, and no number for a stage that stays off" {
-  plot = drawn(sample(Overload { level: 110 }))
+  plot = drawn(sample(Proposal { overload: 110 }))
   expect plot.contains("24:00") and plot.contains("└12─") and not plot.contains("allowed")
 }
 
 test "stages that engage together are all numbered" {
-  expect drawn(sample(Overload { ramp_minutes: 0 })).contains("└123─")
+  expect drawn(sample(Proposal { climb_minutes: 0 })).contains("└123─")
 }
 
 test "the plot reaches a stage that engages after the limit" {
-  study = Study(unit_with("pump 300 1.0 90"), Overload { level: 300, ramp_minutes: 600 })
+  study = Study(unit_with("pump 300 1.0 90"), Proposal { overload: 300, climb_minutes: 600 })
   expect study.outcome.allowance.seconds() < 5 * 3600 and span(study) == 12 * 3600
 
   // Ten hours is five sixths of the way along, far to the right of the allowed duration.
@@ -67,20 +67,20 @@ test "the plot reaches a stage that engages after the limit" {
 }
 
 test "a narrow plot shows the whole of the allowed duration, and both axes" {
-  expect drawn(sample(Overload {}), (33, 6)).lines()[3] == "   0 ┤⠉⠉⠉⠉ 1:25:57 ┃      ├ 35"
+  expect drawn(sample(Proposal {}), (33, 6)).lines()[3] == "   0 ┤⠉⠉⠉⠉ 1:25:57 ┃      ├ 35"
 }
 
 test "a window that's too small says so" {
-  expect drawn(sample(Overload {}), each((80, 5), (32, 13))).contains("Enlarge the window")
+  expect drawn(sample(Proposal {}), each((80, 5), (32, 13))).contains("Enlarge the window")
 }
 
 test "any accepted unit can be drawn at any size" (
   unit: Unit,
-  overload: Overload,
+  proposal: Proposal,
   columns: u8,
   rows: u8,
 ) {
-  plot = drawn(Study(unit, overload), (columns, rows))
+  plot = drawn(Study(unit, proposal), (columns, rows))
   expect plot.contains("h:mm") == (columns >= 33 and rows >= 6)
 }
 
@@ -105,7 +105,7 @@ fn expect_stages_marked(plot: Picture, study: Study, end: Int) {
   var stage_columns = List<Int>(), numbers = ""
   for index, stage in study.unit.stages.list {
     if study.outage.stages.has(index) { break }
-    :at(moment) = study.overload.engagement(stage.switching_load) else continue
+    :at(moment) = study.proposal.engagement(stage.switching_load) else continue
     column = plot.column_of(moment, end)
     stage_columns.push(column)
     numbers = numbers.pad_end(column) + "{index + 1}"
@@ -172,20 +172,20 @@ fn line_through(plot: Picture, rises: [F64], per_row: Int) -> Set<(Int, Int)> {
 }
 
 fn expect_curves_drawn(plot: Picture, study: Study, end: Int) {
-  per_row = read_rise_axes(plot, study.overload.ambient)
+  per_row = read_rise_axes(plot, study.proposal.ambient)
   shown = study.outcome.curve.rises[..=end]
   top_oil = line_through(plot, shown.map(rises => rises.top_oil), per_row)
   hot_spot = line_through(plot, shown.map(rises => rises.top_oil + rises.hot_spot), per_row)
   var limit = Set<(Int, Int)>()
-  headroom = study.unit.hot_spot_limit - F64(study.overload.ambient)
+  headroom = study.unit.hot_spot_limit - F64(study.proposal.ambient)
   if headroom >= 0.0 {
     for column in 0..plot.columns { limit.add((2 * column, height_of(headroom, per_row))) }
   }
 
   // The top oil's limit has both dots of every other cell.
   var oil_limit = Set<(Int, Int)>()
-  if study.unit.top_oil_limit is some(celsius) and celsius >= F64(study.overload.ambient) {
-    y = height_of(celsius - F64(study.overload.ambient), per_row)
+  if study.unit.top_oil_limit is some(celsius) and celsius >= F64(study.proposal.ambient) {
+    y = height_of(celsius - F64(study.proposal.ambient), per_row)
     for column in 0..plot.columns by 2 { oil_limit.extend([(2 * column, y), (2 * column + 1, y)]) }
   }
 
@@ -224,21 +224,21 @@ fn expect_true_picture(study: Study, window: Window) {
 
 test "a plausible unit's plot reads back as its study" (
   seed: u64,
-  overload: Overload,
+  proposal: Proposal,
   window: Window,
 ) {
-  expect_true_picture(Study(plausible_unit(seed), overload), window)
+  expect_true_picture(Study(plausible_unit(seed), proposal), window)
 }
 
-test "so does one with stages out of service" (seed: u64, overload: Overload, window: Window) {
+test "so does one with stages out of service" (seed: u64, proposal: Proposal, window: Window) {
   unit = plausible_unit(seed)
-  expect_true_picture(Study(unit, overload, some_outage(unit, seed)), window)
+  expect_true_picture(Study(unit, proposal, some_outage(unit, seed)), window)
 }
 
 test "any accepted unit's plot reads back as its study" (
   unit: Unit,
-  overload: Overload,
+  proposal: Proposal,
   window: Window,
 ) {
-  expect_true_picture(Study(unit, overload), window)
+  expect_true_picture(Study(unit, proposal), window)
 }

@@ -3,7 +3,7 @@ import ./finder { Finder }
 import ./fleet { Entry }
 import ./most_load { MostLoad }
 import ./outage { Outage, Outages }
-import ./overload { Conditions }
+import ./proposal { Conditions }
 
 // A rank is a position among the finder's matches. The lists are frozen because the whole state is
 // copied for each key.

@@ -1,5 +1,5 @@
 import ./outage { Outage }
-import ./overload { Overload }
+import ./proposal { Proposal }
 import ./samples { demo, header, plausible_unit, row, some_outage }
 import ./study { Study }
 
@@ -7,8 +7,8 @@ fn finish(edit ratings: Ratings) {
   while not ratings.is_finished() { ratings.rate_next() }
 }
 
-fn rated(file: Str, overload: Overload) -> Ratings {
-  var ratings = Ratings(Finder(fleet.parse(file)), overload.conditions(), Outages())
+fn rated(file: Str, proposal: Proposal) -> Ratings {
+  var ratings = Ratings(Finder(fleet.parse(file)), proposal.conditions(), Outages())
   finish(edit ratings)
   ratings
 }
@@ -22,7 +22,7 @@ fn summary(ratings: Ratings) -> List<Text> {
 }
 
 test "the demo is listed from the refused unit up to the highest percent" {
-  expect summary(rated(demo, Overload {})) == [
+  expect summary(rated(demo, Proposal {})) == [
     "SI-49003 refused",
     "HY-61544 115 % hot spot",
     "WE-20418 121 % hot spot",
@@ -42,16 +42,16 @@ test "the demo is listed from the refused unit up to the highest percent" {
 test "none comes between the refused and the lowest percent" {
   file =
     header + row("Elm", "A", "") + row("Elm", "B", "").replace("140", "80") + row("Elm", "C", "fan")
-  expect summary(rated(file, Overload {})) == ["C refused", "B none hot spot", "A 136 % hot spot"]
+  expect summary(rated(file, Proposal {})) == ["C refused", "B none hot spot", "A 136 % hot spot"]
 }
 
-test "it's reworked for other conditions, and not for another level, with the same unit selected" {
-  var ratings = rated(demo, Overload {})
+test "it's reworked for other conditions, and not for another overload, with the same unit selected" {
+  var ratings = rated(demo, Proposal {})
   ratings.select(1)
-  ratings.rework(Overload { level: 115 }.conditions(), Outages())
+  ratings.rework(Proposal { overload: 115 }.conditions(), Outages())
   expect ratings.is_finished()
 
-  ratings.rework(Overload { ambient: 45, life_budget: 24 }.conditions(), Outages())
+  ratings.rework(Proposal { ambient: 45, life_budget: 24 }.conditions(), Outages())
   expect ratings.done_count() == 0 and ratings.row_count() == 0
   finish(edit ratings)
   expect summary(ratings)[..4]
@@ -69,7 +69,7 @@ test "each match is listed once, in order, with the most load of its own study" 
   samples: Samples,
   typed: Few?,
   seed: u32,
-  overload: Overload,
+  proposal: Proposal,
 ) {
   var finder = Finder(List.filled_by(samples.size, index => Entry {
     line: index + 2,
@@ -91,7 +91,7 @@ test "each match is listed once, in order, with the most load of its own study" 
       unit = plausible_unit(u64(seed) + u64(n))
       outage = sample.outage_seed.map(other => some_outage(unit, other)) else Outage()
       outages.set(index + 2, outage)
-      study = Study(unit, overload, outage)
+      study = Study(unit, proposal, outage)
       (most, filed) = (study.most_load, study.lower_as_filed())
     }
 
@@ -101,7 +101,7 @@ test "each match is listed once, in order, with the most load of its own study" 
   }
 
   expected.sort_by(((percent, line, _, _)) => (percent, line))
-  var ratings = Ratings(finder, overload.conditions(), outages)
+  var ratings = Ratings(finder, proposal.conditions(), outages)
   finish(edit ratings)
   expect ratings.row_count() == expected.size
   for position, (_, line, most, filed) in expected {

@@ -3,7 +3,7 @@ import csv
 import io
 import ./most_load { MostLoad }
 import ./ratings { Ratings, Row }
-import ./overload { Conditions }
+import ./proposal { Conditions }
 
 const header = "station,serial,line,most_percent,most_mva,limited_by,note,"
   + "ambient,load_before,climb_minutes,needed_minutes,life_budget\n"
@@ -74,7 +74,7 @@ fn proposal_cells(conditions: Conditions) -> List<Text> {
   [
     "{conditions.ambient}",
     "{conditions.load_before}",
-    "{conditions.ramp_minutes}",
+    "{conditions.climb_minutes}",
     "{15 * conditions.needed_quarters}",
     if conditions.life_budget == 0 { "" } else { "{conditions.life_budget}" },
   ]

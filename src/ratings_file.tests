@@ -4,22 +4,22 @@ import tasks
 import ./finder { Finder }
 import ./fleet { Entry }
 import ./outage { Outages }
-import ./overload { Overload }
+import ./proposal { Proposal }
 import ./samples { demo, mva_at, pine_gap, plausible_unit, some_outage }
 import ./study { Study }
 
 with Fs, Disk, FileInfo, FileControl = FakeDisk.new()
 
-fn rated(take entries: List<Entry>, typed: Str, overload: Overload) -> Ratings {
+fn rated(take entries: List<Entry>, typed: Str, proposal: Proposal) -> Ratings {
   var finder = Finder(entries)
   finder.search(typed)
-  var ratings = Ratings(finder, overload.conditions(), Outages())
+  var ratings = Ratings(finder, proposal.conditions(), Outages())
   while not ratings.is_finished() { ratings.rate_next() }
   ratings
 }
 
 fn alder() -> Ratings {
-  rated(fleet.parse(demo), "alder", Overload { ambient: 45, life_budget: 24 })
+  rated(fleet.parse(demo), "alder", Proposal { ambient: 45, life_budget: 24 })
 }
 
 const alder_file = """
@@ -38,7 +38,7 @@ test "a refused unit and one with no most load have no figures" {
   rows = [(1, "110"), (2, "75"), (3, "hot")].map(
     ((number, limit)) => "\"Pine Gap, East\",PG-{number},40,65,15,4.5,0.8,6,140,0.8,180,,{limit}\n"
   )
-  expect text(rated(fleet.parse("{top}\n{rows.join("")}"), "", Overload {})).lines()[1..] == [
+  expect text(rated(fleet.parse("{top}\n{rows.join("")}"), "", Proposal {})).lines()[1..] == [
     `"Pine Gap, East",PG-3,4,,,,refused: top_oil_limit: must be a number,35,70,30,240,`,
     `"Pine Gap, East",PG-2,3,,,top oil,,35,70,30,240,`,
     `"Pine Gap, East",PG-1,2,125,50.0,top oil,,35,70,30,240,`,
@@ -50,7 +50,7 @@ type Names = List<(Text, Text, Text?)> where it.size <= 6
 test "any table reads back row for row, whatever its names and reasons hold" (
   names: Names,
   seed: u32,
-  overload: Overload,
+  proposal: Proposal,
 ) {
   entries = List.filled_by(names.size, index => Entry {
     line: index + 2,
@@ -63,25 +63,25 @@ test "any table reads back row for row, whatever its names and reasons hold" (
     },
   })
 
-  ratings = rated(entries, "", overload)
+  ratings = rated(entries, "", proposal)
   rows = csv.rows(text(ratings), ',')
   expect rows.size == names.size + 1
   for position, cells in rows[1..] {
     listed = ratings.at(position)
     (entry, percent) = (listed.entry, listed.most?.percent)
     expect cells.size == 12 and cells[..3] == [entry.station, entry.serial, "{entry.line}"]
-    expect cells[3].to_int() == percent.map(level => Int(level))
+    expect cells[3].to_int() == percent.map(overload => Int(overload))
       and cells[4].is_empty() == (percent is none)
-    if entry.reading is :accepted(unit) and percent is some(level) {
-      expect cells[4] == mva_at(unit.rating_mva, level)
+    if entry.reading is :accepted(unit) and percent is some(overload) {
+      expect cells[4] == mva_at(unit.rating_mva, overload)
     }
 
     if entry.reading is :refused(reason) { expect cells[6] == "refused: {reason}" }
     expect cells[7..11].map(cell => cell.to_int() else panic("it's a number")) == [
-      Int(overload.ambient),
-      overload.load_before,
-      overload.ramp_minutes,
-      15 * overload.needed_quarters,
+      Int(proposal.ambient),
+      proposal.load_before,
+      proposal.climb_minutes,
+      15 * proposal.needed_quarters,
     ]
   }
 }
@@ -99,7 +99,7 @@ fn read_note(note: Str) -> (List<Int>, List<Text>) {
 // The rows have the same name, so only their lines tell whose outage is whose.
 test "a saved row names exactly the stages that were out, and has its study's warnings in words" (
   seed: u32,
-  overload: Overload,
+  proposal: Proposal,
 ) {
   units = List.filled_by(4, index => plausible_unit(u64(seed) + u64(index)))
   var entries = List<Entry>(), outages = Outages()
@@ -108,17 +108,17 @@ test "a saved row names exactly the stages that were out, and has its study's wa
     outages.set(index + 2, some_outage(unit, u64(seed) + u64(index)))
   }
 
-  var ratings = Ratings(Finder(entries), overload.conditions(), outages)
+  var ratings = Ratings(Finder(entries), proposal.conditions(), outages)
   while not ratings.is_finished() { ratings.rate_next() }
   rows = csv.rows(text(ratings), ',')[1..]
   expect rows.size == units.size
   for cells in rows {
     line = Size(cells[2].to_int() else panic("it's a number"))
     (unit, outage) = (units[line - 2], outages.at(line))
-    study = Study(unit, overload, outage)
+    study = Study(unit, proposal, outage)
     (named, others) = read_note(cells[6])
     expect named == outage.stages.sorted().map(index => Int(index))
-    expect cells[3].to_int() == study.most_load.percent.map(level => Int(level))
+    expect cells[3].to_int() == study.most_load.percent.map(overload => Int(overload))
 
     var warnings = List<Text>()
     if study.most_load.has_stage_off { warnings.push("a stage stays off") }

@@ -3,7 +3,7 @@ import extra/term_ui as ui
 import extra/tui { Run, Style }
 import ./finder_screen
 import ./most_load
-import ./overload { Conditions, short_clock }
+import ./proposal { Conditions, short_clock }
 import ./ratings { Ratings, Row, Save }
 import ./ratings_file
 
@@ -51,7 +51,7 @@ fn save(ratings: Ratings) -> Save {
 }
 
 fn proposal_text(conditions: Conditions) -> Text {
-  (minutes, climb) = (15 * conditions.needed_quarters, conditions.ramp_minutes)
+  (minutes, climb) = (15 * conditions.needed_quarters, conditions.climb_minutes)
   instead = if climb > minutes { " (climb is {short_clock(climb)})" } else { "" }
   budget = if conditions.life_budget == 0 {
     "no life budget"
@@ -97,7 +97,7 @@ fn show_row(ratings: Ratings, row: Row, width: Size) {
   (percent, mva, cause) = match (row.entry.reading, row.most) {
     (:accepted(unit), some(most)) => (
       most.percent_text() + (if most.has_stage_off { "" } else { " " }),
-      most.percent.map(level => unit.mva_text(level)) else "",
+      most.percent.map(overload => unit.mva_text(overload)) else "",
       most.limited_by?.words else "",
     )
     else => ("refused ", "", "")

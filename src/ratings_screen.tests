@@ -76,7 +76,7 @@ test "Enter opens a unit at its most load, and Esc returns to the table, reworke
     and says(opened, "Allowed: 5:10:24")
   expect says(opened, "Esc back to the table")
 
-  // Neither the level nor a moved stage is part of the table's proposal.
+  // Neither Overload nor a moved stage is part of the table's proposal.
   expect viewer.press("{down}{right}{to_first_stage}{shift_right}{escape}").text() == before
 
   screen =

@@ -4,53 +4,53 @@ import ./cooling { Load, Percent, Stage }
 import ./curve { Curve }
 import ./most_load { MostLoad }
 import ./outage { Outage }
-import ./overload {
-  Ambient, Level, LifeBudget, LoadBefore, Overload, Quarters, RampMinutes, horizon,
+import ./proposal {
+  Ambient, Overload, LifeBudget, LoadBefore, Proposal, Quarters, ClimbMinutes, horizon,
 }
 import ./unit { Unit }
 
 pub data Outcome { curve: Curve, allowance: Allowance, hours_of_life: F64 }
 
-pub fn Outcome.new(unit: Unit, overload: Overload) -> Outcome {
+pub fn Outcome.new(unit: Unit, proposal: Proposal) -> Outcome {
   // The allowed duration is judged by this unit's own limits, at the proposed ambient temperature.
   claim every second in 0..=horizon {
-    result.curve.rises[second].hot_spot_celsius(overload.ambient) < unit.hot_spot_limit
+    result.curve.rises[second].hot_spot_celsius(proposal.ambient) < unit.hot_spot_limit
       or result.allowance.seconds() <= second
   }
 
   claim if unit.top_oil_limit is some(limit) {
     every second in 0..=horizon {
-      result.curve.rises[second].top_oil_celsius(overload.ambient) < limit
+      result.curve.rises[second].top_oil_celsius(proposal.ambient) < limit
         or result.allowance.seconds() <= second
     }
   }
 
   // The life that it costs is within the proposed budget.
-  claim overload.life_budget == 0 or result.hours_of_life <= F64(overload.life_budget)
+  claim proposal.life_budget == 0 or result.hours_of_life <= F64(proposal.life_budget)
 
   // It stops just short of one of those same limits or that budget, and not of some lower one.
-  claim result.allowance.is_exact(result.curve, overload.ambient, unit, overload.life_budget)
+  claim result.allowance.is_exact(result.curve, proposal.ambient, unit, proposal.life_budget)
 
   // The curve is this unit's under this overload, and the aging is counted to the allowed duration.
-  claim identical(result.curve, Curve(unit, overload))
+  claim identical(result.curve, Curve(unit, proposal))
   claim result.allowance
-    == allowance.find(result.curve, overload.ambient, unit, overload.life_budget)
+    == allowance.find(result.curve, proposal.ambient, unit, proposal.life_budget)
   claim identical(
     result.hours_of_life,
-    allowance.hours_of_life(result.curve, overload.ambient, result.allowance.seconds()),
+    allowance.hours_of_life(result.curve, proposal.ambient, result.allowance.seconds()),
   )
 
-  curve = Curve(unit, overload)
-  allowed = allowance.find(curve, overload.ambient, unit, overload.life_budget)
-  hours_of_life = allowance.hours_of_life(curve, overload.ambient, allowed.seconds())
+  curve = Curve(unit, proposal)
+  allowed = allowance.find(curve, proposal.ambient, unit, proposal.life_budget)
+  hours_of_life = allowance.hours_of_life(curve, proposal.ambient, allowed.seconds())
   Outcome { curve, allowance: allowed, hours_of_life }
 }
 
 pub type Setting =
   | ambient
-  | level
+  | overload
   | load_before
-  | ramp
+  | climb
   | life_budget
   | needed
   | switching_load(Size)
@@ -61,35 +61,35 @@ pub type Study {
   pub readonly unit: Unit,   // with every stage, in service or not
   pub readonly filed: Unit,  // as the fleet file has it, with no switching point moved
   pub readonly outage: Outage,
-  pub readonly overload: Overload,
+  pub readonly proposal: Proposal,
   pub readonly outcome: Frozen<Outcome>,
   pub readonly most_load: MostLoad,
   filed_allowance: Allowance,
   filed_most_load: MostLoad,
 }
   // No result is ever left over from earlier settings.
-  claim identical(@outcome.value, Outcome.new(@unit.working(@outage), @overload))
-  claim @filed_allowance == Outcome.new(@filed, @overload).allowance
-  claim @most_load == most_load.find(@unit, @overload.conditions(), @outage)
-  claim @filed_most_load == most_load.find(@filed, @overload.conditions())
+  claim identical(@outcome.value, Outcome.new(@unit.working(@outage), @proposal))
+  claim @filed_allowance == Outcome.new(@filed, @proposal).allowance
+  claim @most_load == most_load.find(@unit, @proposal.conditions(), @outage)
+  claim @filed_most_load == most_load.find(@filed, @proposal.conditions())
 
-pub fn Study.new(take unit: Unit, overload: Overload, outage: Outage = Outage()) -> Study {
-  claim identical(result.unit, old unit) and result.overload == overload
+pub fn Study.new(take unit: Unit, proposal: Proposal, outage: Outage = Outage()) -> Study {
+  claim identical(result.unit, old unit) and result.proposal == proposal
   claim identical(result.filed, old unit) and result.outage == outage
 
-  outcome = Frozen.of(Outcome(unit.working(outage), overload))
-  most = most_load.find(unit, overload.conditions(), outage)
+  outcome = Frozen.of(Outcome(unit.working(outage), proposal))
+  most = most_load.find(unit, proposal.conditions(), outage)
   (filed_allowance, filed_most_load) = if outage.is_empty() {
     (outcome.allowance, most)
   } else {
-    (Outcome(unit, overload).allowance, most_load.find(unit, overload.conditions()))
+    (Outcome(unit, proposal).allowance, most_load.find(unit, proposal.conditions()))
   }
 
   Study {
     unit,
     filed: unit,
     outage,
-    overload,
+    proposal,
     outcome,
     most_load: most,
     filed_allowance,
@@ -100,7 +100,7 @@ pub fn Study.new(take unit: Unit, overload: Overload, outage: Outage = Outage())
 // Returns what the file's own stages, all in service, allow at this proposal, if that's shorter.
 pub fn Study.shorter_as_filed(self) -> Allowance? {
   spec shown = @outcome.allowance
-  spec filed = Outcome.new(@filed, @overload).allowance
+  spec filed = Outcome.new(@filed, @proposal).allowance
 
   // Not one second is gained unannounced.
   claim if shown.seconds() > filed.seconds() { result == filed }
@@ -115,7 +115,7 @@ pub fn Study.shorter_as_filed(self) -> Allowance? {
 
 // Returns the most load with the file's own stages, all in service, if that's lower.
 pub fn Study.lower_as_filed(self) -> MostLoad? {
-  spec filed = most_load.find(@filed, @overload.conditions())
+  spec filed = most_load.find(@filed, @proposal.conditions())
   claim result
     == if (@most_load.percent else 99) > (filed.percent else 99) { some(filed) } else { none }
 
@@ -123,7 +123,7 @@ pub fn Study.lower_as_filed(self) -> MostLoad? {
 }
 
 pub fn Study.settings(self) -> List<Setting> {
-  var settings: List<Setting> = [:ambient, :level, :load_before, :ramp, :life_budget, :needed]
+  var settings: List<Setting> = [:ambient, :overload, :load_before, :climb, :life_budget, :needed]
   for index in 0..@unit.stages.list.size { settings.push(:switching_load(index)) }
   settings
 }
@@ -131,12 +131,12 @@ pub fn Study.settings(self) -> List<Setting> {
 // A setting's value, in hundredths of its own unit.
 spec fn Study.hundredths(self, setting: Setting) -> Int {
   match setting {
-    :ambient => 100 * @overload.ambient
-    :level => 100 * @overload.level
-    :load_before => 100 * @overload.load_before
-    :ramp => 100 * @overload.ramp_minutes
-    :life_budget => 100 * @overload.life_budget
-    :needed => 100 * @overload.needed_quarters
+    :ambient => 100 * @proposal.ambient
+    :overload => 100 * @proposal.overload
+    :load_before => 100 * @proposal.load_before
+    :climb => 100 * @proposal.climb_minutes
+    :life_budget => 100 * @proposal.life_budget
+    :needed => 100 * @proposal.needed_quarters
     :switching_load(index) => @unit.stages.list.get(index)?.switching_load.units else 0
   }
 }
@@ -145,9 +145,9 @@ spec fn Study.hundredths(self, setting: Setting) -> Int {
 spec fn Study.refusal_of(self, setting: Setting, hundredths: Int) -> Refusal? {
   (low, high) = match setting {
     :ambient => (-60, 60)
-    :level => (100, 300)
+    :overload => (100, 300)
     :load_before => (0, 100)
-    :ramp => (0, 720)
+    :climb => (0, 720)
     :life_budget => (0, 1000)
     :needed => (1, 96)
     :switching_load(_) => (0, 300)
@@ -194,19 +194,20 @@ pub fn Study.adjust(edit self, setting: Setting, change: i8) {
   claim @outage == old @outage
   claim if fails { identical(self, old self) }
 
-  var unit = @unit, overload = copy @overload
+  var unit = @unit, proposal = copy @proposal
   match setting {
     :ambient =>
-      overload.ambient = Ambient.of(overload.ambient + change) else fail Refusal.out_of_range
-    :level => overload.level = Level.of(overload.level + change) else fail Refusal.out_of_range
-    :load_before => overload.load_before =
-      LoadBefore.of(overload.load_before + change) else fail Refusal.out_of_range
-    :ramp => overload.ramp_minutes =
-      RampMinutes.of(overload.ramp_minutes + change) else fail Refusal.out_of_range
-    :life_budget => overload.life_budget =
-      LifeBudget.of(overload.life_budget + change) else fail Refusal.out_of_range
-    :needed => overload.needed_quarters =
-      Quarters.of(overload.needed_quarters + change) else fail Refusal.out_of_range
+      proposal.ambient = Ambient.of(proposal.ambient + change) else fail Refusal.out_of_range
+    :overload =>
+      proposal.overload = Overload.of(proposal.overload + change) else fail Refusal.out_of_range
+    :load_before => proposal.load_before =
+      LoadBefore.of(proposal.load_before + change) else fail Refusal.out_of_range
+    :climb => proposal.climb_minutes =
+      ClimbMinutes.of(proposal.climb_minutes + change) else fail Refusal.out_of_range
+    :life_budget => proposal.life_budget =
+      LifeBudget.of(proposal.life_budget + change) else fail Refusal.out_of_range
+    :needed => proposal.needed_quarters =
+      Quarters.of(proposal.needed_quarters + change) else fail Refusal.out_of_range
     :switching_load(index) => {
       load = Load.of(unit.stages.list[index].switching_load + Percent(change))
         else fail Refusal.out_of_range
@@ -214,24 +215,24 @@ pub fn Study.adjust(edit self, setting: Setting, change: i8) {
     }
   }
 
-  outcome = Frozen.of(Outcome(unit.working(@outage), overload))
-  most = most_load.find(unit, overload.conditions(), @outage)
+  outcome = Frozen.of(Outcome(unit.working(@outage), proposal))
+  most = most_load.find(unit, proposal.conditions(), @outage)
 
   // The file's stages need working out only when the proposal changes while one is moved or out.
-  (filed_allowance, filed_most_load) = if overload == @overload {
+  (filed_allowance, filed_most_load) = if proposal == @proposal {
     (@filed_allowance, @filed_most_load)
   } else if unit == @filed and @outage.is_empty() {
     proof equal_units_are_identical(unit, @filed)
     (outcome.allowance, most)
   } else {
-    (Outcome(@filed, overload).allowance, most_load.find(@filed, overload.conditions()))
+    (Outcome(@filed, proposal).allowance, most_load.find(@filed, proposal.conditions()))
   }
 
   self = Study {
     unit,
     filed: @filed,
     outage: @outage,
-    overload,
+    proposal,
     outcome,
     most_load: most,
     filed_allowance,
@@ -253,20 +254,20 @@ pub fn Study.toggle_service(edit self, index: Size) {
     other == index or @outage.has(other) == (old @outage).has(other)
   }
 
-  claim identical(@unit, old @unit) and identical(@filed, old @filed) and @overload == old @overload
+  claim identical(@unit, old @unit) and identical(@filed, old @filed) and @proposal == old @proposal
 
   if not @unit.stages.list[index].has_own_rise { fail Refusal.no_own_rise }
   @outage.toggle(index)
-  @outcome = Frozen.of(Outcome(@unit.working(@outage), @overload))
-  @most_load = most_load.find(@unit, @overload.conditions(), @outage)
+  @outcome = Frozen.of(Outcome(@unit.working(@outage), @proposal))
+  @most_load = most_load.find(@unit, @proposal.conditions(), @outage)
 }
 
 // With every stage back, a study has the figures of one that never had any out.
 pub proof fn outages_leave_no_trace(study: Study) {
   require study.outage.is_empty()
 
-  claim identical(study.outcome.value, Outcome.new(study.unit, study.overload))
-  claim study.most_load == most_load.find(study.unit, study.overload.conditions())
+  claim identical(study.outcome.value, Outcome.new(study.unit, study.proposal))
+  claim study.most_load == most_load.find(study.unit, study.proposal.conditions())
 }
 
 // None of a unit's floats can be zero, which would be equal to its negative.

@@ -1,7 +1,7 @@
 import ./model
 import ./samples { header, mf_1, plausible_unit, some_outage, three_stages, unit_in, unit_with }
 
-fn sample() -> Study { Study(unit_with(three_stages), Overload {}) }
+fn sample() -> Study { Study(unit_with(three_stages), Proposal {}) }
 
 test "the sample's outcome matches an integration in hundredths of a second" {
   // That reached 140 °C after 5,157.5 seconds, and used 7.34 hours of life.
@@ -20,12 +20,12 @@ fn first_reaching(points: [model.Point], ambient: Int, unit: Unit, margin: F64) 
 
 // Returns the first second at which the model's aging, times `factor`, is over the budget, or else
 // a day and a second.
-fn first_overspending(points: [model.Point], overload: Overload, factor: F64) -> Int {
-  if overload.life_budget == 0 { return horizon + 1 }
+fn first_overspending(points: [model.Point], proposal: Proposal, factor: F64) -> Int {
+  if proposal.life_budget == 0 { return horizon + 1 }
   var hours = 0.0
   for second in 1..points.size {
-    hours += model.hours_of_life(points[second - 1..=second], overload.ambient)
-    if factor * hours > F64(overload.life_budget) { return second }
+    hours += model.hours_of_life(points[second - 1..=second], proposal.ambient)
+    if factor * hours > F64(proposal.life_budget) { return second }
   }
 
   horizon + 1
@@ -33,43 +33,43 @@ fn first_overspending(points: [model.Point], overload: Overload, factor: F64) ->
 
 // The curve lies between the model's and the one for a load that climbs a second sooner, to within
 // 0.001 K. So the figures have to lie between theirs.
-fn expect_model_agrees(unit: Unit, overload: Overload, outage: Outage = Outage()) {
-  outcome = Study(unit, overload, outage).outcome
-  (allowed, ambient) = (outcome.allowance.seconds(), overload.ambient)
-  on_time = model.points(unit, overload, min(allowed + 1, horizon), out: outage.stages)
-  early = model.points(unit, overload, min(allowed + 1, horizon), lead: 1, out: outage.stages)
+fn expect_model_agrees(unit: Unit, proposal: Proposal, outage: Outage = Outage()) {
+  outcome = Study(unit, proposal, outage).outcome
+  (allowed, ambient) = (outcome.allowance.seconds(), proposal.ambient)
+  on_time = model.points(unit, proposal, min(allowed + 1, horizon), out: outage.stages)
+  early = model.points(unit, proposal, min(allowed + 1, horizon), lead: 1, out: outage.stages)
   expect allowed <= max(first_reaching(on_time, ambient, unit, 0.001) - 1, 0)
 
   // 0.001 K changes the rate of aging by less than 0.04 %.
-  expect allowed < first_overspending(on_time, overload, 0.9996)
+  expect allowed < first_overspending(on_time, proposal, 0.9996)
   expect allowed + 1 >= min(
     first_reaching(early, ambient, unit, -0.001),
-    first_overspending(early, overload, 1.0004),
+    first_overspending(early, proposal, 1.0004),
   )
-  expect overload.life_budget == 0 or outcome.hours_of_life <= F64(overload.life_budget)
+  expect proposal.life_budget == 0 or outcome.hours_of_life <= F64(proposal.life_budget)
   expect outcome.hours_of_life >= 0.9996 * model.hours_of_life(on_time[..=allowed], ambient)
   expect outcome.hours_of_life <= 1.0004 * model.hours_of_life(early[..=allowed], ambient)
 }
 
-test "a plausible unit's outcome agrees with the plain model" (seed: u64, overload: Overload) {
-  expect_model_agrees(plausible_unit(seed), overload)
-  expect_model_agrees(plausible_unit(seed), Overload { ..overload, life_budget: 0 })
+test "a plausible unit's outcome agrees with the plain model" (seed: u64, proposal: Proposal) {
+  expect_model_agrees(plausible_unit(seed), proposal)
+  expect_model_agrees(plausible_unit(seed), Proposal { ..proposal, life_budget: 0 })
 }
 
-test "any accepted unit's outcome agrees with the plain model" (unit: Unit, overload: Overload) {
-  expect_model_agrees(unit, overload)
-  expect_model_agrees(unit, Overload { ..overload, life_budget: 0 })
+test "any accepted unit's outcome agrees with the plain model" (unit: Unit, proposal: Proposal) {
+  expect_model_agrees(unit, proposal)
+  expect_model_agrees(unit, Proposal { ..proposal, life_budget: 0 })
 }
 
-test "so does one with stages out of service" (seed: u64, overload: Overload) {
+test "so does one with stages out of service" (seed: u64, proposal: Proposal) {
   unit = plausible_unit(seed)
-  expect_model_agrees(unit, overload, some_outage(unit, seed))
+  expect_model_agrees(unit, proposal, some_outage(unit, seed))
 }
 
 test "a unit is judged by its own limit, above or below the usual 140 °C" {
   limit = each(95.5, 130.0, 160.0, 250.0)
   unit = Unit { ..unit_with(three_stages), hot_spot_limit: limit }
-  outcome = Study(unit, Overload { level: 250 }).outcome
+  outcome = Study(unit, Proposal { overload: 250 }).outcome
   last = outcome.allowance.seconds()
   expect outcome.curve.rises[last].hot_spot_celsius(35) < limit
   expect outcome.curve.rises[last + 1].hot_spot_celsius(35) >= limit
@@ -78,17 +78,17 @@ test "a unit is judged by its own limit, above or below the usual 140 °C" {
 test "each setting changes its own value" {
   var study = sample()
   study.adjust(:ambient, 1)
-  study.adjust(:level, 2)
+  study.adjust(:overload, 2)
   study.adjust(:load_before, -3)
-  study.adjust(:ramp, 4)
+  study.adjust(:climb, 4)
   study.adjust(:life_budget, 6)
   study.adjust(:needed, -7)
   study.adjust(:switching_load(1), -5)
-  expect study.overload == Overload {
+  expect study.proposal == Proposal {
     ambient: 36,
-    level: 142,
+    overload: 142,
     load_before: 67,
-    ramp_minutes: 34,
+    climb_minutes: 34,
     life_budget: 6,
     needed_quarters: 9,
   }
@@ -108,9 +108,9 @@ test "a change to any setting changes the outcome, or for the needed time the mo
 test "a setting can't leave its range" {
   var study = sample()
   expect study.adjust(:ambient, 26) fails :out_of_range
-  expect study.adjust(:level, -41) fails :out_of_range
+  expect study.adjust(:overload, -41) fails :out_of_range
   expect study.adjust(:load_before, 31) fails :out_of_range
-  expect study.adjust(:ramp, -31) fails :out_of_range
+  expect study.adjust(:climb, -31) fails :out_of_range
   expect study.adjust(:life_budget, -1) fails :out_of_range
   expect study.adjust(:needed, each(-16, 81)) fails :out_of_range
   expect study.adjust(:switching_load(0), -81) fails :out_of_range
@@ -134,17 +134,17 @@ test "a move that gains nothing doesn't warn, and nor does one that's taken back
   var study = sample()
   study.adjust(:switching_load(2), 30)
   expect study.shorter_as_filed() == :until(5157)
-  study.adjust(:level, -30)
+  study.adjust(:overload, -30)
   expect study.outcome.allowance == :whole_day and study.shorter_as_filed() is none
-  study.adjust(:level, 30)
+  study.adjust(:overload, 30)
   study.adjust(:switching_load(2), -30)
   expect study.shorter_as_filed() is none
 }
 
-fn rated_sample() -> Study { Study(unit_in(header + mf_1), Overload { level: 125 }) }
+fn rated_sample() -> Study { Study(unit_in(header + mf_1), Proposal { overload: 125 }) }
 
 fn figures(study: Study) -> Text {
-  "{overload.clock(study.outcome.allowance.seconds())} {study.most_load.percent_text()}"
+  "{proposal.clock(study.outcome.allowance.seconds())} {study.most_load.percent_text()}"
 }
 
 test "a unit is worked out with only the stages before the first that's out" {
@@ -177,8 +177,8 @@ test "putting every stage back gives the study that there'd be if none had been 
   actions: Actions,
 ) {
   unit = plausible_unit(seed)
-  var study = Study(unit, Overload {}, some_outage(unit, seed))
-  var never_out = Study(unit, Overload {})
+  var study = Study(unit, Proposal {}, some_outage(unit, seed))
+  var never_out = Study(unit, Proposal {})
   settings = study.settings()
   for (position, change) in actions {
     setting = settings[settings.size - 1 - position % settings.size]

@@ -6,7 +6,7 @@ import ./allowance
 import ./app { OpenUnit }
 import ./cooling { Load }
 import ./most_load
-import ./overload { clock, short_clock }
+import ./proposal { clock, short_clock }
 import ./plot
 import ./study { Refusal, Setting, Study }
 import ./unit { Limit }
@@ -111,20 +111,20 @@ fn settings(edit open: OpenUnit, columns: Int) {
 
 // Returns a setting's name, its value and a remark.
 fn describe(open: OpenUnit, setting: Setting, name_width: Size) -> (Text, Text, Text) {
-  overload = open.study.overload
+  proposal = open.study.proposal
   match setting {
-    :ambient => ("Ambient", "{overload.ambient} °C", "")
-    :level => ("Overload", "{overload.level} %", mva(open.study, overload.level))
+    :ambient => ("Ambient", "{proposal.ambient} °C", "")
+    :overload => ("Overload", "{proposal.overload} %", mva(open.study, proposal.overload))
     :load_before =>
-      ("Load before", "{overload.load_before} %", mva(open.study, overload.load_before))
-    :ramp => ("Load climbs for", "{overload.ramp_minutes} min", "")
+      ("Load before", "{proposal.load_before} %", mva(open.study, proposal.load_before))
+    :climb => ("Load climbs for", "{proposal.climb_minutes} min", "")
     :life_budget => (
       "Life budget",
-      if overload.life_budget == 0 { "none" } else { "{overload.life_budget} h" },
+      if proposal.life_budget == 0 { "none" } else { "{proposal.life_budget} h" },
       "",
     )
     :needed => {
-      (minutes, climb) = (15 * overload.needed_quarters, overload.ramp_minutes)
+      (minutes, climb) = (15 * proposal.needed_quarters, proposal.climb_minutes)
       (
         "Needed for",
         short_clock(minutes),
@@ -151,7 +151,7 @@ fn describe(open: OpenUnit, setting: Setting, name_width: Size) -> (Text, Text, 
 fn stage_remark(study: Study, index: Size) -> Text {
   if study.outage.has(index) { return "out of service" }
   if not study.outage.counts(index) { return "not counted" }
-  match study.overload.engagement(study.unit.stages.list[index].switching_load) {
+  match study.proposal.engagement(study.unit.stages.list[index].switching_load) {
     :already_on => "already on"
     :at(second) => "on at {clock(second)}"
     :stays_off => "stays off"
@@ -166,8 +166,8 @@ fn figures(study: Study) -> List<Run> {
     :whole_day => Run { text: "Allowed: at least 24 h", style: bold }
   }
 
-  (rises, ambient) = (study.outcome.curve.rises[allowed.seconds()], study.overload.ambient)
-  budget = study.overload.life_budget
+  (rises, ambient) = (study.outcome.curve.rises[allowed.seconds()], study.proposal.ambient)
+  budget = study.proposal.life_budget
   life = if budget == 0 { "h of normal life" } else { "of {budget} h of life" }
   [
     duration,
@@ -193,7 +193,7 @@ fn result_panel(study: Study) {
     lines.insert(0, Run { text: "The file's stages allow {time}", style: warning })
   }
 
-  if study.unit.leaves_unrated_stage_off(study.overload, study.outage) {
+  if study.unit.leaves_unrated_stage_off(study.proposal, study.outage) {
     lines.push(Run { text: "A stage stays off, so it may run hotter.", style: warning })
   }
 

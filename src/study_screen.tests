@@ -409,7 +409,7 @@ fn expect_nothing_cut_short(unit: Unit, overload_presses: Int) {
   screen = trial.change(:much_more, presses: 4)
   expect_outcome_shown(screen, trial.asked)
   expect result_of(screen.text()).contains("A stage stays off, so it may run hotter.")
-    == trial.asked.has_unrated_stage_off(trial.asked.overload.level)
+    == trial.asked.has_unrated_stage_off(trial.asked.proposal.overload)
   expect not screen.text().contains("…") and says(screen.text(), "q quit")
 }
 
@@ -469,7 +469,7 @@ test "after any steps, the whole screen is of the unit and the settings that wer
       :toggle => trial.toggle()
       :open(choice) => {
         out_by_row[opened] = trial.asked.out
-        fresh = Asked(choice, units[choice], trial.asked.overload)
+        fresh = Asked(choice, units[choice], trial.asked.proposal)
         trial.asked = Asked { ..fresh, out: out_by_row[choice] }
         (opened, trial.is_refused) = (choice, false)
         trial.viewer.press("/\x7f{choice}\r")

@@ -1,7 +1,7 @@
 // A transformer's rating and thermal constants. Rises are in kelvins, and temperatures in °C.
 import ./cooling { Cooling, Exponent, RatedRise, Stages, TimeConstant }
 import ./outage { Outage }
-import ./overload { Overload }
+import ./proposal { Proposal }
 
 type Positive = F64 where it > 0.0 and it.is_finite(), "must be a number above 0"
 pub type Rating = Positive where it <= 10_000.0, "must be at most 10000"
@@ -77,9 +77,9 @@ pub fn Unit.working(self, outage: Outage) -> Unit {
 }
 
 // If the file doesn't say what a stage takes off the rise, the model flatters a unit without it.
-pub fn Unit.leaves_unrated_stage_off(self, overload: Overload, outage: Outage) -> Bool {
+pub fn Unit.leaves_unrated_stage_off(self, proposal: Proposal, outage: Outage) -> Bool {
   for index, stage in @stages.list {
-    is_off = not outage.counts(index) or overload.engagement(stage.switching_load) is :stays_off
+    is_off = not outage.counts(index) or proposal.engagement(stage.switching_load) is :stays_off
     if is_off and not stage.has_own_rise { return true }
   }
 

@@ -1,6 +1,6 @@
 // What spans the screens. Each screen's own tests are in the file beside it.
 import system { FakeDisk }
-import ./overload
+import ./proposal
 import ./samples { demo, header, mf_1, row }
 import ./viewer {
   Viewer, down, escape, left, most_load_row, out, right, saved_figures, says, shift_left,
@@ -49,9 +49,9 @@ test "whatever is pressed, at any size, the screen is of the current settings" (
     screen = viewer.press("").text()
     open = viewer.app.open else continue
     if columns >= 80 and rows >= 24 and open.study.outcome.allowance is :until(second) {
-      time = overload.clock(second)
+      time = proposal.clock(second)
       expect says(screen, "Allowed: {time}") and says(screen, "allowed {time}")
-      expect says(screen, "Ambient {open.study.overload.ambient} °C")
+      expect says(screen, "Ambient {open.study.proposal.ambient} °C")
     }
   }
 }

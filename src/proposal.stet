@@ -13,58 +13,58 @@ pub fn short_clock(minutes: Int) -> Text { "{minutes / 60}:{(minutes % 60).zero_
 
 pub type Ambient = Int where -60 <= it <= 60    // °C
 pub type LoadBefore = Int where 0 <= it <= 100  // percent of nameplate
-pub type Level = Int where 100 <= it <= 300     // percent of nameplate
-pub type RampMinutes = Int where 0 <= it <= 720
+pub type Overload = Int where 100 <= it <= 300  // percent of nameplate
+pub type ClimbMinutes = Int where 0 <= it <= 720
 pub type LifeBudget = Int where 0 <= it <= 1000  // hours of normal life, or 0 for no budget
 pub type Quarters = Int where 1 <= it <= 96      // quarters of an hour
 
-// The load has long been steady at `load_before`. It climbs in a straight line to `level`, and
+// The load has long been steady at `load_before`. It climbs in a straight line to `overload`, and
 // stays there.
-pub data Overload {
+pub data Proposal {
   ambient: Ambient = 35,
-  level: Level = 140,
+  overload: Overload = 140,
   load_before: LoadBefore = 70,
-  ramp_minutes: RampMinutes = 30,
+  climb_minutes: ClimbMinutes = 30,
   life_budget: LifeBudget = 0,
   needed_quarters: Quarters = 16,
 }
 
-// All of a proposal but its level, which is what a unit's most load depends on.
+// All of a proposal but its overload, which is what a unit's most load depends on.
 pub data Conditions {
   ambient: Ambient,
   load_before: LoadBefore,
-  ramp_minutes: RampMinutes,
+  climb_minutes: ClimbMinutes,
   life_budget: LifeBudget,
   needed_quarters: Quarters,
 }
 
-pub fn Overload.conditions(self) -> Conditions {
-  claim result.at(@level) == self
+pub fn Proposal.conditions(self) -> Conditions {
+  claim result.at(@overload) == self
 
   Conditions {
     ambient: @ambient,
     load_before: @load_before,
-    ramp_minutes: @ramp_minutes,
+    climb_minutes: @climb_minutes,
     life_budget: @life_budget,
     needed_quarters: @needed_quarters,
   }
 }
 
-pub fn Conditions.at(self, level: Level) -> Overload {
-  claim result.level == level
+pub fn Conditions.at(self, overload: Overload) -> Proposal {
+  claim result.overload == overload
 
-  Overload {
+  Proposal {
     ambient: @ambient,
-    level,
+    overload,
     load_before: @load_before,
-    ramp_minutes: @ramp_minutes,
+    climb_minutes: @climb_minutes,
     life_budget: @life_budget,
     needed_quarters: @needed_quarters,
   }
 }
 
 // A longer climb is needed instead, so that no load is rated without being reached.
-pub fn Conditions.needed_seconds(self) -> Second { 60 * max(15 * @needed_quarters, @ramp_minutes) }
+pub fn Conditions.needed_seconds(self) -> Second { 60 * max(15 * @needed_quarters, @climb_minutes) }
 
 pub type Engagement = already_on | at(Second) | stays_off
 
@@ -76,46 +76,46 @@ pub spec fn Engagement.is_running_at(self, second: Int) -> Bool {
   }
 }
 
-pub fn Overload.ramp_seconds(self) -> Second { @ramp_minutes * 60 }
+pub fn Proposal.climb_seconds(self) -> Second { @climb_minutes * 60 }
 
 // Returns the load as a multiple of the nameplate rating.
-pub fn Overload.load_at(self, second: Second) -> F64 {
-  if second >= @ramp_seconds() { return F64(@level) / 100.0 }
-  F64(@scaled_ramp_load(second)) / F64(100 * @ramp_seconds())
+pub fn Proposal.load_at(self, second: Second) -> F64 {
+  if second >= @climb_seconds() { return F64(@overload) / 100.0 }
+  F64(@scaled_climb_load(second)) / F64(100 * @climb_seconds())
 }
 
-// The load partway up the ramp, in percent, times the ramp's length. It's a whole number, so
+// The load partway up the climb, in percent, times the climb's length. It's a whole number, so
 // rounding can't move a switching moment.
-fn Overload.scaled_ramp_load(self, second: Second) -> Int {
-  @load_before * @ramp_seconds() + (@level - @load_before) * second
+fn Proposal.scaled_climb_load(self, second: Second) -> Int {
+  @load_before * @climb_seconds() + (@overload - @load_before) * second
 }
 
-pub fn Overload.starts_with(self, load: Load) -> Bool { load <= Load(@load_before) }
+pub fn Proposal.starts_with(self, load: Load) -> Bool { load <= Load(@load_before) }
 
-pub fn Overload.has_reached(self, load: Load, second: Second) -> Bool {
-  if second >= @ramp_seconds() { return load <= Load(@level) }
-  load.units * @ramp_seconds() <= 100 * @scaled_ramp_load(second)
+pub fn Proposal.has_reached(self, load: Load, second: Second) -> Bool {
+  if second >= @climb_seconds() { return load <= Load(@overload) }
+  load.units * @climb_seconds() <= 100 * @scaled_climb_load(second)
 }
 
 // Whether the straight line from the earlier load to the overload is at `load` or above it. This
 // calls none of the code above, so that a slip there can't change the rule too.
-spec fn Overload.is_at_least(self, load: Load, second: Int) -> Bool {
-  ramp = 60 * @ramp_minutes
-  if second >= ramp { return 100 * @level >= load.units }
-  100 * (@load_before * (ramp - second) + @level * second) >= load.units * ramp
+spec fn Proposal.is_at_least(self, load: Load, second: Int) -> Bool {
+  climb = 60 * @climb_minutes
+  if second >= climb { return 100 * @overload >= load.units }
+  100 * (@load_before * (climb - second) + @overload * second) >= load.units * climb
 }
 
 // Returns when a stage with this switching load engages.
-pub fn Overload.engagement(self, load: Load) -> Engagement {
+pub fn Proposal.engagement(self, load: Load) -> Engagement {
   // The moment that's reported is the first second at which the load is high enough.
   claim every second: Second { @has_reached(load, second) == result.is_running_at(second) }
   claim every second: Second { @is_at_least(load, second) == result.is_running_at(second) }
   claim (result is :already_on) == @starts_with(load)
   claim (result is :already_on) == (load.units <= 100 * @load_before)
-  claim if result is :at(moment) { moment <= @ramp_seconds() }
+  claim if result is :at(moment) { moment <= @climb_seconds() }
 
   if @starts_with(load) { return :already_on }
-  if load > Load(@level) { return :stays_off }
+  if load > Load(@overload) { return :stays_off }
   climb_needed = load.units - 100 * @load_before
-  :at((climb_needed * @ramp_seconds()).ceil_div(100 * (@level - @load_before)))
+  :at((climb_needed * @climb_seconds()).ceil_div(100 * (@overload - @load_before)))
 }

@@ -1,43 +1,43 @@
-const ramp = Overload { load_before: 70, level: 140, ramp_minutes: 30 }
+const climb = Proposal { load_before: 70, overload: 140, climb_minutes: 30 }
 
 test "the load climbs in a straight line, and then holds" {
-  expect ramp.load_at(0) == 0.7 and ramp.load_at(900) == 1.05
-  expect ramp.load_at(each(1800, 1801, horizon)) == 1.4
+  expect climb.load_at(0) == 0.7 and climb.load_at(900) == 1.05
+  expect climb.load_at(each(1800, 1801, horizon)) == 1.4
 }
 
 test "a stage engages at the first whole second when the load has reached its switching load" {
-  expect ramp.engagement(105) == :at(900)
-  expect ramp.engagement(80) == :at(258)  // The load passes 80 % after 257.1 seconds.
-  expect ramp.engagement(70.01) == :at(1)
-  expect ramp.engagement(140) == :at(1800)
+  expect climb.engagement(105) == :at(900)
+  expect climb.engagement(80) == :at(258)  // The load passes 80 % after 257.1 seconds.
+  expect climb.engagement(70.01) == :at(1)
+  expect climb.engagement(140) == :at(1800)
 }
 
-test "a stage outside the ramp's loads doesn't switch" {
-  expect ramp.engagement(each(0, 70)) == :already_on
-  expect ramp.engagement(140.01) == :stays_off
+test "a stage outside the climb's loads doesn't switch" {
+  expect climb.engagement(each(0, 70)) == :already_on
+  expect climb.engagement(140.01) == :stays_off
 }
 
 test "a sudden overload engages its stages at time zero" {
-  sudden = Overload { ..ramp, ramp_minutes: 0 }
+  sudden = Proposal { ..climb, climb_minutes: 0 }
   expect sudden.load_at(0) == 1.4 and sudden.engagement(each(71, 140)) == :at(0)
 }
 
 test "a load that stays at nameplate switches nothing" {
-  flat = Overload { load_before: 100, level: 100 }
+  flat = Proposal { load_before: 100, overload: 100 }
   expect flat.engagement(100) == :already_on and flat.engagement(100.01) == :stays_off
 }
 
 // The moment is found in whole numbers, and the heating uses a float.
 test "the load that heats the unit first reaches a stage's load at the reported moment" (
-  overload: Overload,
+  proposal: Proposal,
   load: Load,
 ) {
   is_reached = List.filled_by(
-    overload.ramp_minutes * 60 + 1,
-    second => 100.0 * overload.load_at(second) + 1e-9 >= F64(load),
+    proposal.climb_minutes * 60 + 1,
+    second => 100.0 * proposal.load_at(second) + 1e-9 >= F64(load),
   )
 
-  expect is_reached.find(true) == match overload.engagement(load) {
+  expect is_reached.find(true) == match proposal.engagement(load) {
     :already_on => 0
     :at(moment) => moment
     :stays_off => none
