@@ -1,11 +1,11 @@
 import ./model
-import ./proposal { Proposal }
+import ./proposal { Conditions, Proposal }
 import ./samples { three_stages, unit_with }
 import ./unit { Limit }
 
 // The hot spot stays exactly 75 K above the ambient air.
 fn steady_curve() -> Curve {
-  Curve(unit_with(""), Proposal { load_before: 100, overload: 100 })
+  Curve(unit_with(""), Conditions { load_before: 100 }.at(100))
 }
 
 fn limited(hot_spot_limit: F64, top_oil_limit: Limit? = none) -> Unit {
@@ -19,7 +19,7 @@ test "top oil that's exactly at its limit has reached it" {
 
 test "the oil's first crossing counts, even if a stage then cools it" {
   unit = Unit { ..unit_with("pump 150 0.8 30 30"), hot_spot_limit: 200.0, top_oil_limit: 100.0 }
-  curve = Curve(unit, Proposal { overload: 150, climb_minutes: 720 })
+  curve = Curve(unit, Conditions { climb_minutes: 720 }.at(150))
   expect curve.rises[horizon].top_oil_celsius(35) < 100.0
   expect find(curve, 35, unit) is :until(second) and second < 720 * 60
 }
@@ -31,7 +31,7 @@ test "a hot spot that's exactly at its limit has reached it" {
 
 test "the first crossing counts, even if the hot spot then cools" {
   // The exponent drops when the pump starts at the top of the climb, and the oil cools again.
-  proposal = Proposal { ambient: 30, load_before: 100, overload: 150, climb_minutes: 600 }
+  proposal = Conditions { ambient: 30, load_before: 100, climb_minutes: 600 }.at(150)
   curve = Curve(unit_with("fan 50 1.0 30; pump 150 0.6 30"), proposal)
   expect curve.rises[horizon].hot_spot_celsius(30) < 160.0
   expect find(curve, 30, limited(160.0)) is :until(second) and second < 600 * 60
@@ -39,19 +39,19 @@ test "the first crossing counts, even if the hot spot then cools" {
 
 test "the allowed duration is within two seconds of the plain model's" (proposal: Proposal) {
   unit = unit_with(three_stages)
-  allowed = find(Curve(unit, proposal), proposal.ambient, limited(140.0)).seconds()
+  allowed = find(Curve(unit, proposal), proposal.conditions.ambient, limited(140.0)).seconds()
   points = model.points(unit, proposal, min(allowed + 2, horizon))
-  reached = points.find_where(point => F64(proposal.ambient) + point.hot_spot >= 140.0)
+  reached = points.find_where(point => F64(proposal.conditions.ambient) + point.hot_spot >= 140.0)
   expect if reached is some(first) { allowed <= first } else { allowed >= horizon - 1 }
 }
 
 test "a hotter day or a heavier load never buys time" (proposal: Proposal) {
   unit = unit_with("")
   curve = Curve(unit, proposal)
-  allowed = find(curve, proposal.ambient, limited(140.0)).seconds()
+  allowed = find(curve, proposal.conditions.ambient, limited(140.0)).seconds()
   expect find(curve, 60, limited(140.0)).seconds() <= allowed
   heavier = Curve(unit, Proposal { ..proposal, overload: 300 })
-  expect find(heavier, proposal.ambient, limited(140.0)).seconds() <= allowed
+  expect find(heavier, proposal.conditions.ambient, limited(140.0)).seconds() <= allowed
 }
 
 test "aging matches the loading guide's table" {
@@ -74,7 +74,10 @@ test "a budget may be spent to the last second, and no further" {
 }
 
 test "a budget that one second would overspend allows 0:00:00" {
-  curve = Curve(Unit { ..unit_with(""), hot_spot_rise: 130.0 }, Proposal { load_before: 100 })
+  curve = Curve(
+    Unit { ..unit_with(""), hot_spot_rise: 130.0 },
+    Proposal { conditions: Conditions { load_before: 100 } },
+  )
   expect find(curve, 60, limited(250.0), budget: 1) == :until(0)
 }
 

@@ -59,15 +59,13 @@ pub fn App.rate_matches(edit self) {
   claim if @finder.match_count() > 0 {
     @ratings is some(started)
       and identical(started.finder, @finder)
-      and started.conditions == @proposal.conditions()
+      and started.conditions == @proposal.conditions
       and started.outages == @outages
   } else {
     identical(@ratings, old @ratings)
   }
 
-  if @finder.match_count() > 0 {
-    @ratings = Ratings(@finder, @proposal.conditions(), @outages)
-  }
+  if @finder.match_count() > 0 { @ratings = Ratings(@finder, @proposal.conditions, @outages) }
 }
 
 // Opens the table's selected unit at its most load. Does nothing if it was refused, or isn't listed
@@ -103,7 +101,7 @@ pub fn App.close(edit self) {
 
   // The table that this uncovers is never for an earlier proposal, or earlier outages.
   claim if @ratings is some(shown) {
-    shown.conditions == @proposal.conditions() and shown.outages == @outages
+    shown.conditions == @proposal.conditions and shown.outages == @outages
   }
 
   if @open.take() is some(closed) {
@@ -111,7 +109,7 @@ pub fn App.close(edit self) {
     @outages.set(closed.line, closed.study.outage)
   }
 
-  if edit @ratings is some(ratings) { ratings.rework(@proposal.conditions(), @outages) }
+  if edit @ratings is some(ratings) { ratings.rework(@proposal.conditions, @outages) }
 }
 
 pub fn OpenUnit.select(edit self, position: Size) {

@@ -33,15 +33,14 @@ pub fn Asked.new(number: Int, filed: Unit, proposal: Proposal) -> Asked {
 // Returns none if the change has to be refused.
 fn Asked.after_change(self, change: Int) -> Asked? {
   var next = self
+  edit conditions = next.proposal.conditions
   match @selected {
-    0 => next.proposal.ambient = try proposal.Ambient.of(@proposal.ambient + change)
+    0 => conditions.ambient = try proposal.Ambient.of(conditions.ambient + change)
     1 => next.proposal.overload = try proposal.Overload.of(@proposal.overload + change)
-    2 => next.proposal.load_before = try proposal.LoadBefore.of(@proposal.load_before + change)
-    3 => next.proposal.climb_minutes =
-      try proposal.ClimbMinutes.of(@proposal.climb_minutes + change)
-    4 => next.proposal.life_budget = try proposal.LifeBudget.of(@proposal.life_budget + change)
-    5 => next.proposal.needed_quarters =
-      try proposal.Quarters.of(@proposal.needed_quarters + change)
+    2 => conditions.load_before = try proposal.LoadBefore.of(conditions.load_before + change)
+    3 => conditions.climb_minutes = try proposal.ClimbMinutes.of(conditions.climb_minutes + change)
+    4 => conditions.life_budget = try proposal.LifeBudget.of(conditions.life_budget + change)
+    5 => conditions.needed_quarters = try proposal.Quarters.of(conditions.needed_quarters + change)
     else => {
       edit stage = next.stages[@selected - first_stage]
       stage.switching_load = try Load.of(stage.switching_load + Percent(change))
@@ -70,17 +69,18 @@ pub fn Asked.setting_count(self) -> Size { first_stage + @stages.size }
 
 pub fn expect_settings_shown(screen: Str, asked: Asked) {
   (proposal, rating) = (asked.proposal, asked.filed.rating_mva)
+  conditions = proposal.conditions
   expect says(screen, "{asked.name} {rating} MVA")
-  expect says(screen, "Ambient {proposal.ambient} °C")
-  expect says(screen, "Load climbs for {proposal.climb_minutes} min")
-  budget = if proposal.life_budget == 0 { "none" } else { "{proposal.life_budget} h" }
+  expect says(screen, "Ambient {conditions.ambient} °C")
+  expect says(screen, "Load climbs for {conditions.climb_minutes} min")
+  budget = if conditions.life_budget == 0 { "none" } else { "{conditions.life_budget} h" }
   expect says(screen, "Life budget {budget}")
-  quarters = proposal.needed_quarters
+  quarters = conditions.needed_quarters
   expect says(screen, "Needed for {quarters / 4}:{(quarters % 4 * 15).zero_pad(2)} ")
-  expect says(screen, "climb is") == (proposal.climb_minutes > 15 * quarters)
+  expect says(screen, "climb is") == (conditions.climb_minutes > 15 * quarters)
   for (name, percent) in [
     ("Overload", Int(proposal.overload)),
-    ("Load before", proposal.load_before),
+    ("Load before", conditions.load_before),
   ] {
     expect says(screen, "{name} {percent} % {mva_at(rating, percent)} MVA")
   }
@@ -145,14 +145,15 @@ pub fn expect_outcome_shown(screen: Frame, asked: Asked) {
     expect result.contains("The file's stages allow {only}{filed}")
   }
 
-  (rises, air) = (fresh.outcome.curve.rises[allowed.seconds()], F64(asked.proposal.ambient))
+  (rises, air) =
+    (fresh.outcome.curve.rises[allowed.seconds()], F64(asked.proposal.conditions.ambient))
   hot_spot = air + (rises.top_oil + rises.hot_spot)
   expect says(result, "Allowed: {duration}")
   expect says(result, "Hot spot {hot_spot.to_fixed(1)} of {asked.filed.hot_spot_limit} °C")
   oil_limit = if asked.filed.top_oil_limit is some(limit) { "of {limit} " } else { "" }
   expect says(result, "Top oil {(air + rises.top_oil).to_fixed(1)} {oil_limit}°C")
   expect says(result, "Life lost: {(hours / 1800.0).to_fixed(4)} %")
-  expect says(result, match asked.proposal.life_budget {
+  expect says(result, match asked.proposal.conditions.life_budget {
     0 => " {hours.to_fixed(1)} h of normal life"
     budget => " {hours.to_fixed(1)} of {budget} h of life"
   })

@@ -19,6 +19,7 @@ pub fn clears(unit: Unit, proposal: Proposal, end: Second) -> Bool {
 }
 
 fn clears_in_steps(unit: Unit, proposal: Proposal, end: Second, step_seconds: Int) -> Bool {
+  conditions = proposal.conditions
   var rises = curve.starting_rises(unit, proposal), aging = 0.0, from = 0
   while from < end {
     to = steady_until(unit, proposal, from, min(from + step_seconds, end))
@@ -30,10 +31,10 @@ fn clears_in_steps(unit: Unit, proposal: Proposal, end: Second, step_seconds: In
       hot_spot: max(rises.hot_spot, next.hot_spot) + margin,
     }
 
-    if allowance.has_reached_limit(peak, proposal.ambient, unit) { return false }
-    if proposal.life_budget > 0 {
-      aging += F64(to - from) * allowance.aging_rate(peak.hot_spot_celsius(proposal.ambient))
-      if not aging / 3600.0 <= F64(proposal.life_budget) { return false }
+    if allowance.has_reached_limit(peak, conditions.ambient, unit) { return false }
+    if conditions.life_budget > 0 {
+      aging += F64(to - from) * allowance.aging_rate(peak.hot_spot_celsius(conditions.ambient))
+      if not aging / 3600.0 <= F64(conditions.life_budget) { return false }
     }
 
     (rises, from) = (next, to)

@@ -1,10 +1,11 @@
 import ./curve { Curve }
-import ./proposal { LifeBudget, horizon }
-import ./samples { plausible_unit, three_stages, unit_with }
+import ./proposal { Conditions, LifeBudget, horizon }
+import ./samples { plausible_unit, three_stages, unit_with, without_budget }
 import ./unit { Limit }
 
 fn allowed_seconds(unit: Unit, proposal: Proposal) -> Second {
-  allowance.find(Curve(unit, proposal), proposal.ambient, unit, proposal.life_budget).seconds()
+  conditions = proposal.conditions
+  allowance.find(Curve(unit, proposal), conditions.ambient, unit, conditions.life_budget).seconds()
 }
 
 // One second too many is the hardest to refuse, and so are steps of one second.
@@ -22,7 +23,7 @@ test "a plausible unit is never cleared for longer than it's allowed" (
   proposal: Proposal,
 ) {
   expect_no_more_cleared(plausible_unit(seed), proposal)
-  expect_no_more_cleared(plausible_unit(seed), Proposal { ..proposal, life_budget: 0 })
+  expect_no_more_cleared(plausible_unit(seed), without_budget(proposal))
 }
 
 test "nor is any accepted unit" (unit: Unit, proposal: Proposal) {
@@ -31,11 +32,11 @@ test "nor is any accepted unit" (unit: Unit, proposal: Proposal) {
 
 // The peak is often just before a stage that cools, in the middle of what would be one step.
 fn expect_peaks_refused(unit: Unit, drawn: Proposal) {
-  (rises, proposal) = (Curve(unit, drawn).rises, Proposal { ..drawn, life_budget: 0 })
-  end = proposal.conditions().needed_seconds()
-  hot_spot = rises[..=end].map(each => each.hot_spot_celsius(proposal.ambient)).max()
+  (rises, proposal) = (Curve(unit, drawn).rises, without_budget(drawn))
+  end = proposal.conditions.needed_seconds()
+  hot_spot = rises[..=end].map(each => each.hot_spot_celsius(proposal.conditions.ambient)).max()
     else panic("it has a start")
-  top_oil = rises[..=end].map(each => each.top_oil_celsius(proposal.ambient)).max()
+  top_oil = rises[..=end].map(each => each.top_oil_celsius(proposal.conditions.ambient)).max()
     else panic("it has a start")
   if Limit.of(hot_spot) is some(hot_spot_limit) {
     expect not clears(Unit { ..unit, hot_spot_limit, top_oil_limit: none }, proposal, end)
@@ -54,18 +55,13 @@ test "a limit that's only just touched isn't cleared" (seed: u64, unit: Unit, pr
 test "nor is one that's touched just before a pump cools the oil" {
   unit = unit_with("fan 101.37 1.0 2; pump 133.33 0.6 1 5")
   expect_peaks_refused(unit, Proposal {
-    climb_minutes: each(7, 30, 720),
-    needed_quarters: each(1, 96),
+    conditions: Conditions { climb_minutes: each(7, 30, 720), needed_quarters: each(1, 96) },
   })
 }
 
 test "a load is cleared for all but the last 1 % of its allowance, which keeps the search quick" {
-  proposal = Proposal {
-    climb_minutes: each(0, 30, 720),
-    overload: each(125, 200),
-    life_budget: LifeBudget(each(0, 5)),
-  }
-
+  conditions = Conditions { climb_minutes: each(0, 30, 720), life_budget: LifeBudget(each(0, 5)) }
+  proposal = conditions.at(each(125, 200))
   unit = unit_with(three_stages)
   expect clears(unit, proposal, allowed_seconds(unit, proposal) * 99 / 100)
 }

@@ -80,7 +80,7 @@ pub fn Curve.new(unit: Unit, proposal: Proposal) -> Curve {
 }
 
 pub fn starting_rises(unit: Unit, proposal: Proposal) -> Rises {
-  ultimate_rises(unit, cooling_before(unit, proposal), F64(proposal.load_before) / 100.0)
+  ultimate_rises(unit, cooling_before(unit, proposal), F64(proposal.conditions.load_before) / 100.0)
 }
 
 fn drive_during(unit: Unit, proposal: Proposal, second: Second) -> Drive {

@@ -1,13 +1,14 @@
 import ./model
+import ./proposal { Conditions }
 import ./samples { plausible_unit, three_stages, unit_with }
 
 test "at nameplate load, the rises stay at their rated values" {
-  curve = Curve(unit_with(three_stages), Proposal { load_before: 100, overload: 100 })
+  curve = Curve(unit_with(three_stages), Conditions { load_before: 100 }.at(100))
   expect curve.rises.all(rises => rises == Rises { top_oil: 50.0, hot_spot: 25.0 })
 }
 
 test "a sudden overload follows the loading guide's closed form" {
-  curve = Curve(unit_with("fan 110 0.9 120"), Proposal { overload: 150, climb_minutes: 0 })
+  curve = Curve(unit_with("fan 110 0.9 120"), Conditions { climb_minutes: 0 }.at(150))
 
   // The oil heads from 50 (3.205 / 5.5)^0.8 = 32.460 for 50 (11.125 / 5.5)^0.9 = 94.257, and the
   // hot spot from 25 (0.7)^1.6 = 14.129 for 25 (1.5)^1.6 = 47.828. One time constant covers 63.212
@@ -19,7 +20,7 @@ test "a sudden overload follows the loading guide's closed form" {
 }
 
 test "when a stage engages, the rises carry over and only the rate changes" {
-  proposal = Proposal { load_before: 70, overload: 140, climb_minutes: 30 }
+  proposal = Conditions { load_before: 70, climb_minutes: 30 }.at(140)
   without = Curve(unit_with(""), proposal).rises
   staged = Curve(unit_with("pump 105 1.0 60"), proposal).rises
   expect proposal.engagement(105) == :at(900)
@@ -32,7 +33,7 @@ test "when a stage engages, the rises carry over and only the rate changes" {
 }
 
 test "when a stage lowers the rated rise, the rises carry over and the oil heads lower" {
-  proposal = Proposal { load_before: 70, overload: 140, climb_minutes: 30 }
+  proposal = Conditions { load_before: 70, climb_minutes: 30 }.at(140)
   kept = Curve(unit_with("pump 105 1.0 60"), proposal).rises
   lowered = Curve(unit_with("pump 105 1.0 60 10"), proposal).rises
   expect lowered[..=900] == kept[..=900] and lowered[901].hot_spot == kept[901].hot_spot
@@ -42,7 +43,10 @@ test "when a stage lowers the rated rise, the rises carry over and the oil heads
 
 test "the oil starts from the rated rise of the last stage that's already on" {
   unit = unit_with("fan 80 0.85 150 45; fan 100 0.9 120; pump 101 1.0 90 30")
-  curve = Curve(unit, Proposal { load_before: 100, climb_minutes: each(0, 30) })
+  curve = Curve(unit, Proposal {
+    conditions: Conditions { load_before: 100, climb_minutes: each(0, 30) },
+  })
+
   expect curve.rises[0].top_oil == 45.0
 }
 

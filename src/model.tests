@@ -8,9 +8,9 @@ import ./unit { Unit }
 pub data Point { top_oil: F64, hot_spot: F64 }
 
 fn percent_at(proposal: Proposal, time: F64) -> F64 {
-  climb = F64(proposal.climb_minutes) * 60.0
+  (before, climb) = (proposal.conditions.load_before, F64(proposal.conditions.climb_minutes) * 60.0)
   if time >= climb { return F64(proposal.overload) }
-  F64(proposal.load_before) + F64(proposal.overload - proposal.load_before) * time / climb
+  F64(before) + F64(proposal.overload - before) * time / climb
 }
 
 fn cooling_at(unit: Unit, out: [Size], percent: F64) -> Cooling {
@@ -55,7 +55,7 @@ pub fn points(
   lead: Int = 0,
   out: [Size] = [],
 ) -> List<Point> {
-  before = F64(proposal.load_before)
+  before = F64(proposal.conditions.load_before)
   var oil = settled_oil(unit, cooling_at(unit, out, before), before)
   var winding = settled_winding(unit, before), all = List<Point>()
   var oil_targets = (0.0, 0.0), winding_targets = (0.0, 0.0), oil_minutes = 0.0
@@ -63,7 +63,7 @@ pub fn points(
     all.push(Point { top_oil: oil, hot_spot: oil + winding })
 
     // The targets stay as they are once the load has stopped climbing.
-    if second <= proposal.climb_minutes * 60 {
+    if second <= proposal.conditions.climb_minutes * 60 {
       cooling = cooling_at(unit, out, percent_at(proposal, F64(second)))
       start = percent_at(proposal, F64(second + lead))
       end = percent_at(proposal, F64(second + lead + 1))

@@ -63,7 +63,7 @@ fn Scale.axis_row(self) -> Int { top_margin + @rows }
 
 fn round_down(number: F64) -> Int { number.floor().to_int() else panic("every rise is finite") }
 
-fn rise_to(limit: F64, study: Study) -> F64 { limit - F64(study.proposal.ambient) }
+fn rise_to(limit: F64, study: Study) -> F64 { limit - F64(study.proposal.conditions.ambient) }
 
 fn scale_for(study: Study, columns: Int, rows: Int) -> Scale {
   claim result.span == span(study) and result.columns == columns
@@ -86,7 +86,7 @@ pub fn draw(edit frame: Frame, study: Study) {
 
   scale = scale_for(study, columns, rows)
   draw_legend(edit frame, scale, study)
-  draw_rise_axes(edit frame, scale, study.proposal.ambient)
+  draw_rise_axes(edit frame, scale, study.proposal.conditions.ambient)
   draw_time_axis(edit frame, scale)
   draw_stages(edit frame, scale, study)
   draw_curves(edit frame, scale, study)

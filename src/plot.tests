@@ -1,4 +1,4 @@
-import ./proposal { Proposal }
+import ./proposal { Conditions, Proposal }
 import ./picture { Picture, text_of }
 import ./samples { pine_gap, plausible_unit, some_outage, three_stages, unit_in, unit_with }
 import ./unit { Unit }
@@ -42,7 +42,7 @@ test "both limits are drawn when they're equal, far apart or on either side of t
 }
 
 test "a hotter day lowers the limit and moves the mark" {
-  plot = drawn(sample(Proposal { ambient: 50 }))
+  plot = drawn(sample(Proposal { conditions: Conditions { ambient: 50 } }))
   expect plot.contains("  96 ┤⡀⡀")  // The limit is now a rise of 90, at the bottom of this row.
   expect plot.contains("├ 146") and plot.contains("allowed 0:47:05")
 }
@@ -53,11 +53,11 @@ test "there's no mark if the limit is never reached, and no number for a stage t
 }
 
 test "stages that engage together are all numbered" {
-  expect drawn(sample(Proposal { climb_minutes: 0 })).contains("└123─")
+  expect drawn(sample(Proposal { conditions: Conditions { climb_minutes: 0 } })).contains("└123─")
 }
 
 test "the plot reaches a stage that engages after the limit" {
-  study = Study(unit_with("pump 300 1.0 90"), Proposal { overload: 300, climb_minutes: 600 })
+  study = Study(unit_with("pump 300 1.0 90"), Conditions { climb_minutes: 600 }.at(300))
   expect study.outcome.allowance.seconds() < 5 * 3600 and span(study) == 12 * 3600
 
   // Ten hours is five sixths of the way along, far to the right of the allowed duration.
@@ -172,20 +172,21 @@ fn line_through(plot: Picture, rises: [F64], per_row: Int) -> Set<(Int, Int)> {
 }
 
 fn expect_curves_drawn(plot: Picture, study: Study, end: Int) {
-  per_row = read_rise_axes(plot, study.proposal.ambient)
+  per_row = read_rise_axes(plot, study.proposal.conditions.ambient)
   shown = study.outcome.curve.rises[..=end]
   top_oil = line_through(plot, shown.map(rises => rises.top_oil), per_row)
   hot_spot = line_through(plot, shown.map(rises => rises.top_oil + rises.hot_spot), per_row)
   var limit = Set<(Int, Int)>()
-  headroom = study.unit.hot_spot_limit - F64(study.proposal.ambient)
+  headroom = study.unit.hot_spot_limit - F64(study.proposal.conditions.ambient)
   if headroom >= 0.0 {
     for column in 0..plot.columns { limit.add((2 * column, height_of(headroom, per_row))) }
   }
 
   // The top oil's limit has both dots of every other cell.
   var oil_limit = Set<(Int, Int)>()
-  if study.unit.top_oil_limit is some(celsius) and celsius >= F64(study.proposal.ambient) {
-    y = height_of(celsius - F64(study.proposal.ambient), per_row)
+  if study.unit.top_oil_limit is some(celsius)
+      and celsius >= F64(study.proposal.conditions.ambient) {
+    y = height_of(celsius - F64(study.proposal.conditions.ambient), per_row)
     for column in 0..plot.columns by 2 { oil_limit.extend([(2 * column, y), (2 * column + 1, y)]) }
   }
 

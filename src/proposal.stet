@@ -20,47 +20,21 @@ pub type Quarters = Int where 1 <= it <= 96      // quarters of an hour
 
 // The load has long been steady at `load_before`. It climbs in a straight line to `overload`, and
 // stays there.
-pub data Proposal {
+pub data Proposal { overload: Overload = 140, conditions: Conditions = Conditions {} }
+
+// What a unit's most load depends on, which is all of a proposal but its overload.
+pub data Conditions {
   ambient: Ambient = 35,
-  overload: Overload = 140,
   load_before: LoadBefore = 70,
   climb_minutes: ClimbMinutes = 30,
   life_budget: LifeBudget = 0,
   needed_quarters: Quarters = 16,
 }
 
-// All of a proposal but its overload, which is what a unit's most load depends on.
-pub data Conditions {
-  ambient: Ambient,
-  load_before: LoadBefore,
-  climb_minutes: ClimbMinutes,
-  life_budget: LifeBudget,
-  needed_quarters: Quarters,
-}
-
-pub fn Proposal.conditions(self) -> Conditions {
-  claim result.at(@overload) == self
-
-  Conditions {
-    ambient: @ambient,
-    load_before: @load_before,
-    climb_minutes: @climb_minutes,
-    life_budget: @life_budget,
-    needed_quarters: @needed_quarters,
-  }
-}
-
 pub fn Conditions.at(self, overload: Overload) -> Proposal {
-  claim result.overload == overload
+  claim result.overload == overload and result.conditions == self
 
-  Proposal {
-    ambient: @ambient,
-    overload,
-    load_before: @load_before,
-    climb_minutes: @climb_minutes,
-    life_budget: @life_budget,
-    needed_quarters: @needed_quarters,
-  }
+  Proposal { overload, conditions: self }
 }
 
 // A longer climb is needed instead, so that no load is rated without being reached.
@@ -76,7 +50,7 @@ pub spec fn Engagement.is_running_at(self, second: Int) -> Bool {
   }
 }
 
-pub fn Proposal.climb_seconds(self) -> Second { @climb_minutes * 60 }
+pub fn Proposal.climb_seconds(self) -> Second { @conditions.climb_minutes * 60 }
 
 // Returns the load as a multiple of the nameplate rating.
 pub fn Proposal.load_at(self, second: Second) -> F64 {
@@ -87,10 +61,10 @@ pub fn Proposal.load_at(self, second: Second) -> F64 {
 // The load partway up the climb, in percent, times the climb's length. It's a whole number, so
 // rounding can't move a switching moment.
 fn Proposal.scaled_climb_load(self, second: Second) -> Int {
-  @load_before * @climb_seconds() + (@overload - @load_before) * second
+  @conditions.load_before * @climb_seconds() + (@overload - @conditions.load_before) * second
 }
 
-pub fn Proposal.starts_with(self, load: Load) -> Bool { load <= Load(@load_before) }
+pub fn Proposal.starts_with(self, load: Load) -> Bool { load <= Load(@conditions.load_before) }
 
 pub fn Proposal.has_reached(self, load: Load, second: Second) -> Bool {
   if second >= @climb_seconds() { return load <= Load(@overload) }
@@ -100,9 +74,9 @@ pub fn Proposal.has_reached(self, load: Load, second: Second) -> Bool {
 // Whether the straight line from the earlier load to the overload is at `load` or above it. This
 // calls none of the code above, so that a slip there can't change the rule too.
 spec fn Proposal.is_at_least(self, load: Load, second: Int) -> Bool {
-  climb = 60 * @climb_minutes
+  climb = 60 * @conditions.climb_minutes
   if second >= climb { return 100 * @overload >= load.units }
-  100 * (@load_before * (climb - second) + @overload * second) >= load.units * climb
+  100 * (@conditions.load_before * (climb - second) + @overload * second) >= load.units * climb
 }
 
 // Returns when a stage with this switching load engages.
@@ -111,11 +85,11 @@ pub fn Proposal.engagement(self, load: Load) -> Engagement {
   claim every second: Second { @has_reached(load, second) == result.is_running_at(second) }
   claim every second: Second { @is_at_least(load, second) == result.is_running_at(second) }
   claim (result is :already_on) == @starts_with(load)
-  claim (result is :already_on) == (load.units <= 100 * @load_before)
+  claim (result is :already_on) == (load.units <= 100 * @conditions.load_before)
   claim if result is :at(moment) { moment <= @climb_seconds() }
 
   if @starts_with(load) { return :already_on }
   if load > Load(@overload) { return :stays_off }
-  climb_needed = load.units - 100 * @load_before
-  :at((climb_needed * @climb_seconds()).ceil_div(100 * (@overload - @load_before)))
+  climb_needed = load.units - 100 * @conditions.load_before
+  :at((climb_needed * @climb_seconds()).ceil_div(100 * (@overload - @conditions.load_before)))
 }

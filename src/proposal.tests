@@ -1,4 +1,4 @@
-const climb = Proposal { load_before: 70, overload: 140, climb_minutes: 30 }
+const climb = Conditions { load_before: 70, climb_minutes: 30 }.at(140)
 
 test "the load climbs in a straight line, and then holds" {
   expect climb.load_at(0) == 0.7 and climb.load_at(900) == 1.05
@@ -18,12 +18,12 @@ test "a stage outside the climb's loads doesn't switch" {
 }
 
 test "a sudden overload engages its stages at time zero" {
-  sudden = Proposal { ..climb, climb_minutes: 0 }
+  sudden = Conditions { ..climb.conditions, climb_minutes: 0 }.at(140)
   expect sudden.load_at(0) == 1.4 and sudden.engagement(each(71, 140)) == :at(0)
 }
 
 test "a load that stays at nameplate switches nothing" {
-  flat = Proposal { load_before: 100, overload: 100 }
+  flat = Conditions { load_before: 100 }.at(100)
   expect flat.engagement(100) == :already_on and flat.engagement(100.01) == :stays_off
 }
 
@@ -33,7 +33,7 @@ test "the load that heats the unit first reaches a stage's load at the reported 
   load: Load,
 ) {
   is_reached = List.filled_by(
-    proposal.climb_minutes * 60 + 1,
+    proposal.conditions.climb_minutes * 60 + 1,
     second => 100.0 * proposal.load_at(second) + 1e-9 >= F64(load),
   )
 

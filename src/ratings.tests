@@ -7,8 +7,8 @@ fn finish(edit ratings: Ratings) {
   while not ratings.is_finished() { ratings.rate_next() }
 }
 
-fn rated(file: Str, proposal: Proposal) -> Ratings {
-  var ratings = Ratings(Finder(fleet.parse(file)), proposal.conditions(), Outages())
+fn rated(file: Str, conditions: Conditions) -> Ratings {
+  var ratings = Ratings(Finder(fleet.parse(file)), conditions, Outages())
   finish(edit ratings)
   ratings
 }
@@ -22,7 +22,7 @@ fn summary(ratings: Ratings) -> List<Text> {
 }
 
 test "the demo is listed from the refused unit up to the highest percent" {
-  expect summary(rated(demo, Proposal {})) == [
+  expect summary(rated(demo, Conditions {})) == [
     "SI-49003 refused",
     "HY-61544 115 % hot spot",
     "WE-20418 121 % hot spot",
@@ -42,16 +42,16 @@ test "the demo is listed from the refused unit up to the highest percent" {
 test "none comes between the refused and the lowest percent" {
   file =
     header + row("Elm", "A", "") + row("Elm", "B", "").replace("140", "80") + row("Elm", "C", "fan")
-  expect summary(rated(file, Proposal {})) == ["C refused", "B none hot spot", "A 136 % hot spot"]
+  expect summary(rated(file, Conditions {})) == ["C refused", "B none hot spot", "A 136 % hot spot"]
 }
 
 test "it's reworked for other conditions, and not for another overload, with the same unit selected" {
-  var ratings = rated(demo, Proposal {})
+  var ratings = rated(demo, Conditions {})
   ratings.select(1)
-  ratings.rework(Proposal { overload: 115 }.conditions(), Outages())
+  ratings.rework(Proposal { overload: 115 }.conditions, Outages())
   expect ratings.is_finished()
 
-  ratings.rework(Proposal { ambient: 45, life_budget: 24 }.conditions(), Outages())
+  ratings.rework(Conditions { ambient: 45, life_budget: 24 }, Outages())
   expect ratings.done_count() == 0 and ratings.row_count() == 0
   finish(edit ratings)
   expect summary(ratings)[..4]
@@ -101,7 +101,7 @@ test "each match is listed once, in order, with the most load of its own study" 
   }
 
   expected.sort_by(((percent, line, _, _)) => (percent, line))
-  var ratings = Ratings(finder, proposal.conditions(), outages)
+  var ratings = Ratings(finder, proposal.conditions, outages)
   finish(edit ratings)
   expect ratings.row_count() == expected.size
   for position, (_, line, most, filed) in expected {

@@ -10,16 +10,16 @@ import ./study { Study }
 
 with Fs, Disk, FileInfo, FileControl = FakeDisk.new()
 
-fn rated(take entries: List<Entry>, typed: Str, proposal: Proposal) -> Ratings {
+fn rated(take entries: List<Entry>, typed: Str, conditions: Conditions) -> Ratings {
   var finder = Finder(entries)
   finder.search(typed)
-  var ratings = Ratings(finder, proposal.conditions(), Outages())
+  var ratings = Ratings(finder, conditions, Outages())
   while not ratings.is_finished() { ratings.rate_next() }
   ratings
 }
 
 fn alder() -> Ratings {
-  rated(fleet.parse(demo), "alder", Proposal { ambient: 45, life_budget: 24 })
+  rated(fleet.parse(demo), "alder", Conditions { ambient: 45, life_budget: 24 })
 }
 
 const alder_file = """
@@ -38,7 +38,7 @@ test "a refused unit and one with no most load have no figures" {
   rows = [(1, "110"), (2, "75"), (3, "hot")].map(
     ((number, limit)) => "\"Pine Gap, East\",PG-{number},40,65,15,4.5,0.8,6,140,0.8,180,,{limit}\n"
   )
-  expect text(rated(fleet.parse("{top}\n{rows.join("")}"), "", Proposal {})).lines()[1..] == [
+  expect text(rated(fleet.parse("{top}\n{rows.join("")}"), "", Conditions {})).lines()[1..] == [
     `"Pine Gap, East",PG-3,4,,,,refused: top_oil_limit: must be a number,35,70,30,240,`,
     `"Pine Gap, East",PG-2,3,,,top oil,,35,70,30,240,`,
     `"Pine Gap, East",PG-1,2,125,50.0,top oil,,35,70,30,240,`,
@@ -63,7 +63,7 @@ test "any table reads back row for row, whatever its names and reasons hold" (
     },
   })
 
-  ratings = rated(entries, "", proposal)
+  ratings = rated(entries, "", proposal.conditions)
   rows = csv.rows(text(ratings), ',')
   expect rows.size == names.size + 1
   for position, cells in rows[1..] {
@@ -78,10 +78,10 @@ test "any table reads back row for row, whatever its names and reasons hold" (
 
     if entry.reading is :refused(reason) { expect cells[6] == "refused: {reason}" }
     expect cells[7..11].map(cell => cell.to_int() else panic("it's a number")) == [
-      Int(proposal.ambient),
-      proposal.load_before,
-      proposal.climb_minutes,
-      15 * proposal.needed_quarters,
+      Int(proposal.conditions.ambient),
+      proposal.conditions.load_before,
+      proposal.conditions.climb_minutes,
+      15 * proposal.conditions.needed_quarters,
     ]
   }
 }
@@ -108,7 +108,7 @@ test "a saved row names exactly the stages that were out, and has its study's wa
     outages.set(index + 2, some_outage(unit, u64(seed) + u64(index)))
   }
 
-  var ratings = Ratings(Finder(entries), proposal.conditions(), outages)
+  var ratings = Ratings(Finder(entries), proposal.conditions, outages)
   while not ratings.is_finished() { ratings.rate_next() }
   rows = csv.rows(text(ratings), ',')[1..]
   expect rows.size == units.size

@@ -4,6 +4,7 @@ import random
 import ./cooling { Cooling, Load, Percent, RatedRise, Stage, Stages }
 import ./fleet
 import ./outage { Outage }
+import ./proposal { Conditions, Proposal }
 import ./unit { Unit }
 
 pub const header = "station,serial,rating_mva,top_oil_rise,hot_spot_rise,loss_ratio,"
@@ -125,6 +126,10 @@ pub fn plausible_unit(seed: u64) -> Unit {
 pub fn mva_at(rating: F64, percent: Int) -> Text {
   hundredths = (rating.to_int() else panic("it's a whole number")) * percent
   "{hundredths / 100}.{hundredths % 100 / 10}"
+}
+
+pub fn without_budget(proposal: Proposal) -> Proposal {
+  Conditions { ..proposal.conditions, life_budget: 0 }.at(proposal.overload)
 }
 
 // Takes out about a third of the stages that can be, in no particular order.

@@ -12,37 +12,39 @@ import ./unit { Unit }
 pub data Outcome { curve: Curve, allowance: Allowance, hours_of_life: F64 }
 
 pub fn Outcome.new(unit: Unit, proposal: Proposal) -> Outcome {
+  spec ambient = proposal.conditions.ambient
+  spec budget = proposal.conditions.life_budget
+
   // The allowed duration is judged by this unit's own limits, at the proposed ambient temperature.
   claim every second in 0..=horizon {
-    result.curve.rises[second].hot_spot_celsius(proposal.ambient) < unit.hot_spot_limit
+    result.curve.rises[second].hot_spot_celsius(ambient) < unit.hot_spot_limit
       or result.allowance.seconds() <= second
   }
 
   claim if unit.top_oil_limit is some(limit) {
     every second in 0..=horizon {
-      result.curve.rises[second].top_oil_celsius(proposal.ambient) < limit
+      result.curve.rises[second].top_oil_celsius(ambient) < limit
         or result.allowance.seconds() <= second
     }
   }
 
   // The life that it costs is within the proposed budget.
-  claim proposal.life_budget == 0 or result.hours_of_life <= F64(proposal.life_budget)
+  claim budget == 0 or result.hours_of_life <= F64(budget)
 
   // It stops just short of one of those same limits or that budget, and not of some lower one.
-  claim result.allowance.is_exact(result.curve, proposal.ambient, unit, proposal.life_budget)
+  claim result.allowance.is_exact(result.curve, ambient, unit, budget)
 
   // The curve is this unit's under this overload, and the aging is counted to the allowed duration.
   claim identical(result.curve, Curve(unit, proposal))
-  claim result.allowance
-    == allowance.find(result.curve, proposal.ambient, unit, proposal.life_budget)
+  claim result.allowance == allowance.find(result.curve, ambient, unit, budget)
   claim identical(
     result.hours_of_life,
-    allowance.hours_of_life(result.curve, proposal.ambient, result.allowance.seconds()),
+    allowance.hours_of_life(result.curve, ambient, result.allowance.seconds()),
   )
 
-  curve = Curve(unit, proposal)
-  allowed = allowance.find(curve, proposal.ambient, unit, proposal.life_budget)
-  hours_of_life = allowance.hours_of_life(curve, proposal.ambient, allowed.seconds())
+  (curve, conditions) = (Curve(unit, proposal), proposal.conditions)
+  allowed = allowance.find(curve, conditions.ambient, unit, conditions.life_budget)
+  hours_of_life = allowance.hours_of_life(curve, conditions.ambient, allowed.seconds())
   Outcome { curve, allowance: allowed, hours_of_life }
 }
 
@@ -70,19 +72,19 @@ pub type Study {
   // No result is ever left over from earlier settings.
   claim identical(@outcome.value, Outcome.new(@unit.working(@outage), @proposal))
   claim @filed_allowance == Outcome.new(@filed, @proposal).allowance
-  claim @most_load == most_load.find(@unit, @proposal.conditions(), @outage)
-  claim @filed_most_load == most_load.find(@filed, @proposal.conditions())
+  claim @most_load == most_load.find(@unit, @proposal.conditions, @outage)
+  claim @filed_most_load == most_load.find(@filed, @proposal.conditions)
 
 pub fn Study.new(take unit: Unit, proposal: Proposal, outage: Outage = Outage()) -> Study {
   claim identical(result.unit, old unit) and result.proposal == proposal
   claim identical(result.filed, old unit) and result.outage == outage
 
   outcome = Frozen.of(Outcome(unit.working(outage), proposal))
-  most = most_load.find(unit, proposal.conditions(), outage)
+  most = most_load.find(unit, proposal.conditions, outage)
   (filed_allowance, filed_most_load) = if outage.is_empty() {
     (outcome.allowance, most)
   } else {
-    (Outcome(unit, proposal).allowance, most_load.find(unit, proposal.conditions()))
+    (Outcome(unit, proposal).allowance, most_load.find(unit, proposal.conditions))
   }
 
   Study {
@@ -115,7 +117,7 @@ pub fn Study.shorter_as_filed(self) -> Allowance? {
 
 // Returns the most load with the file's own stages, all in service, if that's lower.
 pub fn Study.lower_as_filed(self) -> MostLoad? {
-  spec filed = most_load.find(@filed, @proposal.conditions())
+  spec filed = most_load.find(@filed, @proposal.conditions)
   claim result
     == if (@most_load.percent else 99) > (filed.percent else 99) { some(filed) } else { none }
 
@@ -131,12 +133,12 @@ pub fn Study.settings(self) -> List<Setting> {
 // A setting's value, in hundredths of its own unit.
 spec fn Study.hundredths(self, setting: Setting) -> Int {
   match setting {
-    :ambient => 100 * @proposal.ambient
+    :ambient => 100 * @proposal.conditions.ambient
     :overload => 100 * @proposal.overload
-    :load_before => 100 * @proposal.load_before
-    :climb => 100 * @proposal.climb_minutes
-    :life_budget => 100 * @proposal.life_budget
-    :needed => 100 * @proposal.needed_quarters
+    :load_before => 100 * @proposal.conditions.load_before
+    :climb => 100 * @proposal.conditions.climb_minutes
+    :life_budget => 100 * @proposal.conditions.life_budget
+    :needed => 100 * @proposal.conditions.needed_quarters
     :switching_load(index) => @unit.stages.list.get(index)?.switching_load.units else 0
   }
 }
@@ -194,20 +196,19 @@ pub fn Study.adjust(edit self, setting: Setting, change: i8) {
   claim @outage == old @outage
   claim if fails { identical(self, old self) }
 
-  var unit = @unit, proposal = copy @proposal
+  var unit = @unit, overload = copy @proposal.overload, conditions = copy @proposal.conditions
   match setting {
     :ambient =>
-      proposal.ambient = Ambient.of(proposal.ambient + change) else fail Refusal.out_of_range
-    :overload =>
-      proposal.overload = Overload.of(proposal.overload + change) else fail Refusal.out_of_range
-    :load_before => proposal.load_before =
-      LoadBefore.of(proposal.load_before + change) else fail Refusal.out_of_range
-    :climb => proposal.climb_minutes =
-      ClimbMinutes.of(proposal.climb_minutes + change) else fail Refusal.out_of_range
-    :life_budget => proposal.life_budget =
-      LifeBudget.of(proposal.life_budget + change) else fail Refusal.out_of_range
-    :needed => proposal.needed_quarters =
-      Quarters.of(proposal.needed_quarters + change) else fail Refusal.out_of_range
+      conditions.ambient = Ambient.of(conditions.ambient + change) else fail Refusal.out_of_range
+    :overload => overload = Overload.of(overload + change) else fail Refusal.out_of_range
+    :load_before => conditions.load_before =
+      LoadBefore.of(conditions.load_before + change) else fail Refusal.out_of_range
+    :climb => conditions.climb_minutes =
+      ClimbMinutes.of(conditions.climb_minutes + change) else fail Refusal.out_of_range
+    :life_budget => conditions.life_budget =
+      LifeBudget.of(conditions.life_budget + change) else fail Refusal.out_of_range
+    :needed => conditions.needed_quarters =
+      Quarters.of(conditions.needed_quarters + change) else fail Refusal.out_of_range
     :switching_load(index) => {
       load = Load.of(unit.stages.list[index].switching_load + Percent(change))
         else fail Refusal.out_of_range
@@ -215,8 +216,9 @@ pub fn Study.adjust(edit self, setting: Setting, change: i8) {
     }
   }
 
+  proposal = conditions.at(overload)
   outcome = Frozen.of(Outcome(unit.working(@outage), proposal))
-  most = most_load.find(unit, proposal.conditions(), @outage)
+  most = most_load.find(unit, proposal.conditions, @outage)
 
   // The file's stages need working out only when the proposal changes while one is moved or out.
   (filed_allowance, filed_most_load) = if proposal == @proposal {
@@ -225,7 +227,7 @@ pub fn Study.adjust(edit self, setting: Setting, change: i8) {
     proof equal_units_are_identical(unit, @filed)
     (outcome.allowance, most)
   } else {
-    (Outcome(@filed, proposal).allowance, most_load.find(@filed, proposal.conditions()))
+    (Outcome(@filed, proposal).allowance, most_load.find(@filed, proposal.conditions))
   }
 
   self = Study {
@@ -259,7 +261,7 @@ pub fn Study.toggle_service(edit self, index: Size) {
   if not @unit.stages.list[index].has_own_rise { fail Refusal.no_own_rise }
   @outage.toggle(index)
   @outcome = Frozen.of(Outcome(@unit.working(@outage), @proposal))
-  @most_load = most_load.find(@unit, @proposal.conditions(), @outage)
+  @most_load = most_load.find(@unit, @proposal.conditions, @outage)
 }
 
 // With every stage back, a study has the figures of one that never had any out.
@@ -267,7 +269,7 @@ pub proof fn outages_leave_no_trace(study: Study) {
   require study.outage.is_empty()
 
   claim identical(study.outcome.value, Outcome.new(study.unit, study.proposal))
-  claim study.most_load == most_load.find(study.unit, study.proposal.conditions())
+  claim study.most_load == most_load.find(study.unit, study.proposal.conditions)
 }
 
 // None of a unit's floats can be zero, which would be equal to its negative.

@@ -1,5 +1,8 @@
 import ./model
-import ./samples { header, mf_1, plausible_unit, some_outage, three_stages, unit_in, unit_with }
+import ./proposal { Conditions }
+import ./samples {
+  header, mf_1, plausible_unit, some_outage, three_stages, unit_in, unit_with, without_budget,
+}
 
 fn sample() -> Study { Study(unit_with(three_stages), Proposal {}) }
 
@@ -21,11 +24,11 @@ fn first_reaching(points: [model.Point], ambient: Int, unit: Unit, margin: F64) 
 // Returns the first second at which the model's aging, times `factor`, is over the budget, or else
 // a day and a second.
 fn first_overspending(points: [model.Point], proposal: Proposal, factor: F64) -> Int {
-  if proposal.life_budget == 0 { return horizon + 1 }
+  if proposal.conditions.life_budget == 0 { return horizon + 1 }
   var hours = 0.0
   for second in 1..points.size {
-    hours += model.hours_of_life(points[second - 1..=second], proposal.ambient)
-    if factor * hours > F64(proposal.life_budget) { return second }
+    hours += model.hours_of_life(points[second - 1..=second], proposal.conditions.ambient)
+    if factor * hours > F64(proposal.conditions.life_budget) { return second }
   }
 
   horizon + 1
@@ -35,7 +38,7 @@ fn first_overspending(points: [model.Point], proposal: Proposal, factor: F64) ->
 // 0.001 K. So the figures have to lie between theirs.
 fn expect_model_agrees(unit: Unit, proposal: Proposal, outage: Outage = Outage()) {
   outcome = Study(unit, proposal, outage).outcome
-  (allowed, ambient) = (outcome.allowance.seconds(), proposal.ambient)
+  (allowed, ambient) = (outcome.allowance.seconds(), proposal.conditions.ambient)
   on_time = model.points(unit, proposal, min(allowed + 1, horizon), out: outage.stages)
   early = model.points(unit, proposal, min(allowed + 1, horizon), lead: 1, out: outage.stages)
   expect allowed <= max(first_reaching(on_time, ambient, unit, 0.001) - 1, 0)
@@ -46,19 +49,20 @@ fn expect_model_agrees(unit: Unit, proposal: Proposal, outage: Outage = Outage()
     first_reaching(early, ambient, unit, -0.001),
     first_overspending(early, proposal, 1.0004),
   )
-  expect proposal.life_budget == 0 or outcome.hours_of_life <= F64(proposal.life_budget)
+  expect proposal.conditions.life_budget == 0
+    or outcome.hours_of_life <= F64(proposal.conditions.life_budget)
   expect outcome.hours_of_life >= 0.9996 * model.hours_of_life(on_time[..=allowed], ambient)
   expect outcome.hours_of_life <= 1.0004 * model.hours_of_life(early[..=allowed], ambient)
 }
 
 test "a plausible unit's outcome agrees with the plain model" (seed: u64, proposal: Proposal) {
   expect_model_agrees(plausible_unit(seed), proposal)
-  expect_model_agrees(plausible_unit(seed), Proposal { ..proposal, life_budget: 0 })
+  expect_model_agrees(plausible_unit(seed), without_budget(proposal))
 }
 
 test "any accepted unit's outcome agrees with the plain model" (unit: Unit, proposal: Proposal) {
   expect_model_agrees(unit, proposal)
-  expect_model_agrees(unit, Proposal { ..proposal, life_budget: 0 })
+  expect_model_agrees(unit, without_budget(proposal))
 }
 
 test "so does one with stages out of service" (seed: u64, proposal: Proposal) {
@@ -84,14 +88,14 @@ test "each setting changes its own value" {
   study.adjust(:life_budget, 6)
   study.adjust(:needed, -7)
   study.adjust(:switching_load(1), -5)
-  expect study.proposal == Proposal {
-    ambient: 36,
-    overload: 142,
-    load_before: 67,
-    climb_minutes: 34,
-    life_budget: 6,
-    needed_quarters: 9,
-  }
+  expect study.proposal
+    == Conditions {
+      ambient: 36,
+      load_before: 67,
+      climb_minutes: 34,
+      life_budget: 6,
+      needed_quarters: 9,
+    }.at(142)
 
   expect study.unit == unit_with("fan 80 0.85 150; fan 95 0.9 120; pump 120 1.0 90")
 }

@@ -111,20 +111,20 @@ fn settings(edit open: OpenUnit, columns: Int) {
 
 // Returns a setting's name, its value and a remark.
 fn describe(open: OpenUnit, setting: Setting, name_width: Size) -> (Text, Text, Text) {
-  proposal = open.study.proposal
+  (overload, conditions) = (open.study.proposal.overload, open.study.proposal.conditions)
   match setting {
-    :ambient => ("Ambient", "{proposal.ambient} °C", "")
-    :overload => ("Overload", "{proposal.overload} %", mva(open.study, proposal.overload))
+    :ambient => ("Ambient", "{conditions.ambient} °C", "")
+    :overload => ("Overload", "{overload} %", mva(open.study, overload))
     :load_before =>
-      ("Load before", "{proposal.load_before} %", mva(open.study, proposal.load_before))
-    :climb => ("Load climbs for", "{proposal.climb_minutes} min", "")
+      ("Load before", "{conditions.load_before} %", mva(open.study, conditions.load_before))
+    :climb => ("Load climbs for", "{conditions.climb_minutes} min", "")
     :life_budget => (
       "Life budget",
-      if proposal.life_budget == 0 { "none" } else { "{proposal.life_budget} h" },
+      if conditions.life_budget == 0 { "none" } else { "{conditions.life_budget} h" },
       "",
     )
     :needed => {
-      (minutes, climb) = (15 * proposal.needed_quarters, proposal.climb_minutes)
+      (minutes, climb) = (15 * conditions.needed_quarters, conditions.climb_minutes)
       (
         "Needed for",
         short_clock(minutes),
@@ -166,8 +166,8 @@ fn figures(study: Study) -> List<Run> {
     :whole_day => Run { text: "Allowed: at least 24 h", style: bold }
   }
 
-  (rises, ambient) = (study.outcome.curve.rises[allowed.seconds()], study.proposal.ambient)
-  budget = study.proposal.life_budget
+  rises = study.outcome.curve.rises[allowed.seconds()]
+  (ambient, budget) = (study.proposal.conditions.ambient, study.proposal.conditions.life_budget)
   life = if budget == 0 { "h of normal life" } else { "of {budget} h of life" }
   [
     duration,

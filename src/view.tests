@@ -51,7 +51,7 @@ test "whatever is pressed, at any size, the screen is of the current settings" (
     if columns >= 80 and rows >= 24 and open.study.outcome.allowance is :until(second) {
       time = proposal.clock(second)
       expect says(screen, "Allowed: {time}") and says(screen, "allowed {time}")
-      expect says(screen, "Ambient {open.study.proposal.ambient} °C")
+      expect says(screen, "Ambient {open.study.proposal.conditions.ambient} °C")
     }
   }
 }
