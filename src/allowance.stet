@@ -38,8 +38,8 @@ spec fn aging_until(curve: Curve, ambient: Ambient, end: Int) -> F64 {
   aging_until(curve, ambient, end - 1) + aging_rate(curve.rises[end].hot_spot_celsius(ambient))
 }
 
-spec fn is_within_budget(curve: Curve, ambient: Ambient, budget: LifeBudget, end: Int) -> Bool {
-  budget == 0 or aging_until(curve, ambient, end) / 3600.0 <= F64(budget)
+spec fn is_within_budget(curve: Curve, ambient: Ambient, budget: LifeBudget?, end: Int) -> Bool {
+  if budget is some(hours) { aging_until(curve, ambient, end) / 3600.0 <= F64(hours) } else { true }
 }
 
 // Both temperatures are below their limits, and the life that's lost is within the budget, all
@@ -49,7 +49,7 @@ pub spec fn Allowance.is_exact(
   curve: Curve,
   ambient: Ambient,
   unit: Unit,
-  budget: LifeBudget,
+  budget: LifeBudget?,
 ) -> Bool {
   match self {
     :no_time => not is_below_limits(curve, ambient, unit, 0)
@@ -75,14 +75,16 @@ pub fn has_reached_limit(rises: Rises, ambient: Ambient, unit: Unit) -> Bool {
   not rises.hot_spot_celsius(ambient) < unit.hot_spot_limit
 }
 
-pub fn find(curve: Curve, ambient: Ambient, unit: Unit, budget: LifeBudget = 0) -> Allowance {
+pub fn find(curve: Curve, ambient: Ambient, unit: Unit, budget: LifeBudget? = none) -> Allowance {
   // The allowed duration never goes past a moment when either temperature is at its limit.
   claim every second in 0..=horizon {
     is_below_limits(curve, ambient, unit, second) or result.seconds() <= max(second - 1, 0)
   }
 
   // It never spends more life than the budget.
-  claim budget == 0 or hours_of_life(curve, ambient, result.seconds()) <= F64(budget)
+  claim if budget is some(hours) {
+    hours_of_life(curve, ambient, result.seconds()) <= F64(hours)
+  }
 
   // Nor does it stop short.
   claim result.is_exact(curve, ambient, unit, budget)
@@ -90,7 +92,7 @@ pub fn find(curve: Curve, ambient: Ambient, unit: Unit, budget: LifeBudget = 0) 
   if has_reached_limit(curve.rises[0], ambient, unit) { return :no_time }
   var aging = 0.0
   for last in 0..horizon {
-    invariant budget == 0 or identical(aging, aging_until(curve, ambient, last))
+    invariant budget is none or identical(aging, aging_until(curve, ambient, last))
     invariant every second in 0..=last {
       is_below_limits(curve, ambient, unit, second)
         and is_within_budget(curve, ambient, budget, second)
@@ -98,9 +100,9 @@ pub fn find(curve: Curve, ambient: Ambient, unit: Unit, budget: LifeBudget = 0) 
 
     next = curve.rises[last + 1]
     if has_reached_limit(next, ambient, unit) { return :until(last) }
-    if budget == 0 { continue }
+    hours = budget else continue
     aging += aging_rate(next.hot_spot_celsius(ambient))
-    if not aging / 3600.0 <= F64(budget) { return :until(last) }
+    if not aging / 3600.0 <= F64(hours) { return :until(last) }
   }
 
   :whole_day

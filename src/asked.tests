@@ -39,7 +39,10 @@ fn Asked.after_change(self, change: Int) -> Asked? {
     1 => next.proposal.overload = try proposal.Overload.of(@proposal.overload + change)
     2 => conditions.load_before = try proposal.LoadBefore.of(conditions.load_before + change)
     3 => conditions.climb_minutes = try proposal.ClimbMinutes.of(conditions.climb_minutes + change)
-    4 => conditions.life_budget = try proposal.LifeBudget.of(conditions.life_budget + change)
+    4 => conditions.life_budget = match (conditions.life_budget else 0) + change {
+      0 => none
+      hours => try proposal.LifeBudget.of(hours)
+    }
     5 => conditions.needed_quarters = try proposal.Quarters.of(conditions.needed_quarters + change)
     else => {
       edit stage = next.stages[@selected - first_stage]
@@ -73,7 +76,7 @@ pub fn expect_settings_shown(screen: Str, asked: Asked) {
   expect says(screen, "{asked.name} {rating} MVA")
   expect says(screen, "Ambient {conditions.ambient} °C")
   expect says(screen, "Load climbs for {conditions.climb_minutes} min")
-  budget = if conditions.life_budget == 0 { "none" } else { "{conditions.life_budget} h" }
+  budget = if conditions.life_budget is some(hours) { "{hours} h" } else { "none" }
   expect says(screen, "Life budget {budget}")
   quarters = conditions.needed_quarters
   expect says(screen, "Needed for {quarters / 4}:{(quarters % 4 * 15).zero_pad(2)} ")
@@ -154,8 +157,8 @@ pub fn expect_outcome_shown(screen: Frame, asked: Asked) {
   expect says(result, "Top oil {(air + rises.top_oil).to_fixed(1)} {oil_limit}°C")
   expect says(result, "Life lost: {(hours / 1800.0).to_fixed(4)} %")
   expect says(result, match asked.proposal.conditions.life_budget {
-    0 => " {hours.to_fixed(1)} h of normal life"
-    budget => " {hours.to_fixed(1)} of {budget} h of life"
+    none => " {hours.to_fixed(1)} h of normal life"
+    some(budget) => " {hours.to_fixed(1)} of {budget} h of life"
   })
 
   // The plot fills the rows between the name and the most load, and has at least 8.

@@ -32,9 +32,9 @@ fn clears_in_steps(unit: Unit, proposal: Proposal, end: Second, step_seconds: In
     }
 
     if allowance.has_reached_limit(peak, conditions.ambient, unit) { return false }
-    if conditions.life_budget > 0 {
+    if conditions.life_budget is some(hours) {
       aging += F64(to - from) * allowance.aging_rate(peak.hot_spot_celsius(conditions.ambient))
-      if not aging / 3600.0 <= F64(conditions.life_budget) { return false }
+      if not aging / 3600.0 <= F64(hours) { return false }
     }
 
     (rises, from) = (next, to)

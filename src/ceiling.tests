@@ -1,6 +1,6 @@
 import ./curve { Curve }
 import ./proposal { Conditions, LifeBudget, horizon }
-import ./samples { plausible_unit, three_stages, unit_with, without_budget }
+import ./samples { plausible_unit, three_stages, unit_with, with_budget }
 import ./unit { Limit }
 
 fn allowed_seconds(unit: Unit, proposal: Proposal) -> Second {
@@ -21,9 +21,10 @@ fn expect_no_more_cleared(unit: Unit, proposal: Proposal) {
 test "a plausible unit is never cleared for longer than it's allowed" (
   seed: u64,
   proposal: Proposal,
+  budget: LifeBudget,
 ) {
-  expect_no_more_cleared(plausible_unit(seed), proposal)
-  expect_no_more_cleared(plausible_unit(seed), without_budget(proposal))
+  expect_no_more_cleared(plausible_unit(seed), with_budget(proposal, budget))
+  expect_no_more_cleared(plausible_unit(seed), with_budget(proposal, none))
 }
 
 test "nor is any accepted unit" (unit: Unit, proposal: Proposal) {
@@ -32,7 +33,7 @@ test "nor is any accepted unit" (unit: Unit, proposal: Proposal) {
 
 // The peak is often just before a stage that cools, in the middle of what would be one step.
 fn expect_peaks_refused(unit: Unit, drawn: Proposal) {
-  (rises, proposal) = (Curve(unit, drawn).rises, without_budget(drawn))
+  (rises, proposal) = (Curve(unit, drawn).rises, with_budget(drawn, none))
   end = proposal.conditions.needed_seconds()
   hot_spot = rises[..=end].map(each => each.hot_spot_celsius(proposal.conditions.ambient)).max()
     else panic("it has a start")
@@ -60,7 +61,7 @@ test "nor is one that's touched just before a pump cools the oil" {
 }
 
 test "a load is cleared for all but the last 1 % of its allowance, which keeps the search quick" {
-  conditions = Conditions { climb_minutes: each(0, 30, 720), life_budget: LifeBudget(each(0, 5)) }
+  conditions = Conditions { climb_minutes: each(0, 30, 720), life_budget: each(none, 5) }
   proposal = conditions.at(each(125, 200))
   unit = unit_with(three_stages)
   expect clears(unit, proposal, allowed_seconds(unit, proposal) * 99 / 100)

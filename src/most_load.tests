@@ -1,5 +1,5 @@
 import ./cooling { Load, Stages }
-import ./proposal { clock }
+import ./proposal { LifeBudget, clock }
 import ./samples {
   header, mf_1, pine_gap, plausible_unit, some_outage, three_stages, unit_in, unit_with,
 }
@@ -103,10 +103,11 @@ fn slow_most_load(unit: Unit, conditions: Conditions) -> MostLoad {
 test "a plausible unit's most load is what a study of every percent gives" (
   seed: u64,
   drawn: Conditions,
+  budget: LifeBudget,
   has_budget: Bool,
 ) {
   set_time_limit(120s)
-  conditions = Conditions { ..drawn, life_budget: if has_budget { drawn.life_budget } else { 0 } }
+  conditions = Conditions { ..drawn, life_budget: if has_budget { budget } else { none } }
   expect find(plausible_unit(seed), conditions) == slow_most_load(plausible_unit(seed), conditions)
 }
 

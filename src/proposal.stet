@@ -15,7 +15,7 @@ pub type Ambient = Int where -60 <= it <= 60    // °C
 pub type LoadBefore = Int where 0 <= it <= 100  // percent of nameplate
 pub type Overload = Int where 100 <= it <= 300  // percent of nameplate
 pub type ClimbMinutes = Int where 0 <= it <= 720
-pub type LifeBudget = Int where 0 <= it <= 1000  // hours of normal life, or 0 for no budget
+pub type LifeBudget = Int where 1 <= it <= 1000  // hours of normal life
 pub type Quarters = Int where 1 <= it <= 96      // quarters of an hour
 
 // The load has long been steady at `load_before`. It climbs in a straight line to `overload`, and
@@ -27,7 +27,7 @@ pub data Conditions {
   ambient: Ambient = 35,
   load_before: LoadBefore = 70,
   climb_minutes: ClimbMinutes = 30,
-  life_budget: LifeBudget = 0,
+  life_budget: LifeBudget? = none,
   needed_quarters: Quarters = 16,
 }
 
@@ -37,8 +37,18 @@ pub fn Conditions.at(self, overload: Overload) -> Proposal {
   Proposal { overload, conditions: self }
 }
 
+// This is the setting, whatever the climb.
+pub fn Conditions.needed_minutes(self) -> Int { 15 * @needed_quarters }
+
 // A longer climb is needed instead, so that no load is rated without being reached.
-pub fn Conditions.needed_seconds(self) -> Second { 60 * max(15 * @needed_quarters, @climb_minutes) }
+fn Conditions.longer_climb(self) -> ClimbMinutes? {
+  if @climb_minutes > @needed_minutes() { @climb_minutes } else { none }
+}
+
+pub fn Conditions.needed_seconds(self) -> Second { 60 * (@longer_climb() else @needed_minutes()) }
+
+// What the screens put beside the needed time, if the climb is needed instead.
+pub fn Conditions.climb_remark(self) -> Text? { "climb is {short_clock(try @longer_climb())}" }
 
 pub type Engagement = already_on | at(Second) | stays_off
 

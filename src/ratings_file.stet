@@ -75,7 +75,7 @@ fn proposal_cells(conditions: Conditions) -> List<Text> {
     "{conditions.ambient}",
     "{conditions.load_before}",
     "{conditions.climb_minutes}",
-    "{15 * conditions.needed_quarters}",
-    if conditions.life_budget == 0 { "" } else { "{conditions.life_budget}" },
+    "{conditions.needed_minutes()}",
+    conditions.life_budget.map(hours => "{hours}") else "",
   ]
 }

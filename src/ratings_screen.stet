@@ -51,16 +51,11 @@ fn save(ratings: Ratings) -> Save {
 }
 
 fn proposal_text(conditions: Conditions) -> Text {
-  (minutes, climb) = (15 * conditions.needed_quarters, conditions.climb_minutes)
-  instead = if climb > minutes { " (climb is {short_clock(climb)})" } else { "" }
-  budget = if conditions.life_budget == 0 {
-    "no life budget"
-  } else {
-    "life budget {conditions.life_budget} h"
-  }
-
-  "{conditions.ambient} °C, {conditions.load_before} % before, a climb of {climb} min, {budget}, "
-    + "needed for {short_clock(minutes)}{instead}"
+  budget = conditions.life_budget.map(hours => "life budget {hours} h") else "no life budget"
+  instead = conditions.climb_remark().map(remark => " ({remark})") else ""
+  "{conditions.ambient} °C, {conditions.load_before} % before, "
+    + "a climb of {conditions.climb_minutes} min, {budget}, "
+    + "needed for {short_clock(conditions.needed_minutes())}{instead}"
 }
 
 fn progress(ratings: Ratings) {

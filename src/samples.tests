@@ -4,7 +4,7 @@ import random
 import ./cooling { Cooling, Load, Percent, RatedRise, Stage, Stages }
 import ./fleet
 import ./outage { Outage }
-import ./proposal { Conditions, Proposal }
+import ./proposal { Conditions, LifeBudget, Proposal }
 import ./unit { Unit }
 
 pub const header = "station,serial,rating_mva,top_oil_rise,hot_spot_rise,loss_ratio,"
@@ -128,8 +128,8 @@ pub fn mva_at(rating: F64, percent: Int) -> Text {
   "{hundredths / 100}.{hundredths % 100 / 10}"
 }
 
-pub fn without_budget(proposal: Proposal) -> Proposal {
-  Conditions { ..proposal.conditions, life_budget: 0 }.at(proposal.overload)
+pub fn with_budget(proposal: Proposal, life_budget: LifeBudget?) -> Proposal {
+  Conditions { ..proposal.conditions, life_budget }.at(proposal.overload)
 }
 
 // Takes out about a third of the stages that can be, in no particular order.

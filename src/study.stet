@@ -29,7 +29,7 @@ pub fn Outcome.new(unit: Unit, proposal: Proposal) -> Outcome {
   }
 
   // The life that it costs is within the proposed budget.
-  claim budget == 0 or result.hours_of_life <= F64(budget)
+  claim if budget is some(hours) { result.hours_of_life <= F64(hours) }
 
   // It stops just short of one of those same limits or that budget, and not of some lower one.
   claim result.allowance.is_exact(result.curve, ambient, unit, budget)
@@ -130,14 +130,14 @@ pub fn Study.settings(self) -> List<Setting> {
   settings
 }
 
-// A setting's value, in hundredths of its own unit.
+// A setting's value, in hundredths of its own unit. No budget is the step below 1 hour.
 spec fn Study.hundredths(self, setting: Setting) -> Int {
   match setting {
     :ambient => 100 * @proposal.conditions.ambient
     :overload => 100 * @proposal.overload
     :load_before => 100 * @proposal.conditions.load_before
     :climb => 100 * @proposal.conditions.climb_minutes
-    :life_budget => 100 * @proposal.conditions.life_budget
+    :life_budget => 100 * (@proposal.conditions.life_budget else 0)
     :needed => 100 * @proposal.conditions.needed_quarters
     :switching_load(index) => @unit.stages.list.get(index)?.switching_load.units else 0
   }
@@ -205,8 +205,11 @@ pub fn Study.adjust(edit self, setting: Setting, change: i8) {
       LoadBefore.of(conditions.load_before + change) else fail Refusal.out_of_range
     :climb => conditions.climb_minutes =
       ClimbMinutes.of(conditions.climb_minutes + change) else fail Refusal.out_of_range
-    :life_budget => conditions.life_budget =
-      LifeBudget.of(conditions.life_budget + change) else fail Refusal.out_of_range
+    :life_budget => {
+      hours = (conditions.life_budget else 0) + change  // None is the step below 1 hour.
+      if hours != 0 and LifeBudget.of(hours) is none { fail Refusal.out_of_range }
+      conditions.life_budget = LifeBudget.of(hours)
+    }
     :needed => conditions.needed_quarters =
       Quarters.of(conditions.needed_quarters + change) else fail Refusal.out_of_range
     :switching_load(index) => {

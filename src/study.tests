@@ -1,7 +1,7 @@
 import ./model
 import ./proposal { Conditions }
 import ./samples {
-  header, mf_1, plausible_unit, some_outage, three_stages, unit_in, unit_with, without_budget,
+  header, mf_1, plausible_unit, some_outage, three_stages, unit_in, unit_with, with_budget,
 }
 
 fn sample() -> Study { Study(unit_with(three_stages), Proposal {}) }
@@ -24,11 +24,11 @@ fn first_reaching(points: [model.Point], ambient: Int, unit: Unit, margin: F64) 
 // Returns the first second at which the model's aging, times `factor`, is over the budget, or else
 // a day and a second.
 fn first_overspending(points: [model.Point], proposal: Proposal, factor: F64) -> Int {
-  if proposal.conditions.life_budget == 0 { return horizon + 1 }
+  budget = proposal.conditions.life_budget else return horizon + 1
   var hours = 0.0
   for second in 1..points.size {
     hours += model.hours_of_life(points[second - 1..=second], proposal.conditions.ambient)
-    if factor * hours > F64(proposal.conditions.life_budget) { return second }
+    if factor * hours > F64(budget) { return second }
   }
 
   horizon + 1
@@ -49,20 +49,27 @@ fn expect_model_agrees(unit: Unit, proposal: Proposal, outage: Outage = Outage()
     first_reaching(early, ambient, unit, -0.001),
     first_overspending(early, proposal, 1.0004),
   )
-  expect proposal.conditions.life_budget == 0
-    or outcome.hours_of_life <= F64(proposal.conditions.life_budget)
+  if proposal.conditions.life_budget is some(hours) { expect outcome.hours_of_life <= F64(hours) }
   expect outcome.hours_of_life >= 0.9996 * model.hours_of_life(on_time[..=allowed], ambient)
   expect outcome.hours_of_life <= 1.0004 * model.hours_of_life(early[..=allowed], ambient)
 }
 
-test "a plausible unit's outcome agrees with the plain model" (seed: u64, proposal: Proposal) {
-  expect_model_agrees(plausible_unit(seed), proposal)
-  expect_model_agrees(plausible_unit(seed), without_budget(proposal))
+test "a plausible unit's outcome agrees with the plain model" (
+  seed: u64,
+  proposal: Proposal,
+  budget: LifeBudget,
+) {
+  expect_model_agrees(plausible_unit(seed), with_budget(proposal, budget))
+  expect_model_agrees(plausible_unit(seed), with_budget(proposal, none))
 }
 
-test "any accepted unit's outcome agrees with the plain model" (unit: Unit, proposal: Proposal) {
-  expect_model_agrees(unit, proposal)
-  expect_model_agrees(unit, without_budget(proposal))
+test "any accepted unit's outcome agrees with the plain model" (
+  unit: Unit,
+  proposal: Proposal,
+  budget: LifeBudget,
+) {
+  expect_model_agrees(unit, with_budget(proposal, budget))
+  expect_model_agrees(unit, with_budget(proposal, none))
 }
 
 test "so does one with stages out of service" (seed: u64, proposal: Proposal) {

@@ -118,19 +118,10 @@ fn describe(open: OpenUnit, setting: Setting, name_width: Size) -> (Text, Text, 
     :load_before =>
       ("Load before", "{conditions.load_before} %", mva(open.study, conditions.load_before))
     :climb => ("Load climbs for", "{conditions.climb_minutes} min", "")
-    :life_budget => (
-      "Life budget",
-      if conditions.life_budget == 0 { "none" } else { "{conditions.life_budget} h" },
-      "",
-    )
-    :needed => {
-      (minutes, climb) = (15 * conditions.needed_quarters, conditions.climb_minutes)
-      (
-        "Needed for",
-        short_clock(minutes),
-        if climb > minutes { "climb is {short_clock(climb)}" } else { "" },
-      )
-    }
+    :life_budget =>
+      ("Life budget", conditions.life_budget.map(hours => "{hours} h") else "none", "")
+    :needed =>
+      ("Needed for", short_clock(conditions.needed_minutes()), conditions.climb_remark() else "")
     :switching_load(index) => {
       stage = open.study.unit.stages.list[index]
       filed = open.study.filed.stages.list[index].switching_load
@@ -168,7 +159,7 @@ fn figures(study: Study) -> List<Run> {
 
   rises = study.outcome.curve.rises[allowed.seconds()]
   (ambient, budget) = (study.proposal.conditions.ambient, study.proposal.conditions.life_budget)
-  life = if budget == 0 { "h of normal life" } else { "of {budget} h of life" }
+  life = budget.map(most => "of {most} h of life") else "h of normal life"
   [
     duration,
     temperature("Hot spot", rises.hot_spot_celsius(ambient), study.unit.hot_spot_limit),
