@@ -80,7 +80,7 @@ pub fn App.open_rated(edit self) {
   if ratings.selected >= ratings.row_count() { return }
   row = ratings.at(ratings.selected)
   :accepted(unit) = row.entry.reading else return
-  proposal = ratings.conditions.at(row.most?.percent else 100)
+  proposal = ratings.conditions.at(row.rated?.most.percent else 100)
   @open = OpenUnit(row.entry, Study(unit, proposal, @outages.at(row.entry.line)))
 }
 

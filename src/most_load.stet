@@ -13,6 +13,10 @@ pub data MostLoad {
   has_stage_off: Bool,  // a stage with no rise of its own stays off at `percent`
 }
 
+// The highest percent that's allowed the needed time, for claims. The search starts at 100, so
+// "none" counts as 99: no percent passed, the next is 100, and it's lower than any other.
+pub spec fn MostLoad.last_passed(self) -> Int { @percent else 99 }
+
 // This covers the needed time, and the whole of the climb.
 spec fn is_enough(allowed: Allowance, conditions: Conditions) -> Bool {
   allowed.seconds() >= 900 * conditions.needed_quarters
@@ -22,7 +26,7 @@ spec fn is_enough(allowed: Allowance, conditions: Conditions) -> Bool {
 // Tries every percent in turn. One that falls short can lie below one that doesn't, since a heavier
 // load starts more stages, and sooner.
 pub fn find(unit: Unit, conditions: Conditions, outage: Outage = Outage()) -> MostLoad {
-  spec most = result.percent else 99
+  spec most = result.last_passed()
 
   // Every percent up to it is allowed long enough, unless the quick bound is wrong.
   claim every overload in 100..=most {
@@ -80,6 +84,22 @@ pub fn MostLoad.percent_text(self, mark: Str = "*") -> Text {
 pub const mark_explanation = "* a stage is off, may run hotter"
 
 // "None" is lower than any percent.
-pub fn MostLoad.is_higher_than(self, other: MostLoad) -> Bool {
+fn MostLoad.is_higher_than(self, other: MostLoad) -> Bool {
   @percent is some(own) and not (other.percent is some(others) and others >= own)
+}
+
+// A most load as it's reported. `lower_as_filed` is the one with the file's own stages, all in
+// service, if that's lower.
+pub data Rated { most: MostLoad, lower_as_filed: MostLoad? }
+
+// It has this most load, and it has the file's exactly when that's lower.
+pub spec fn Rated.reports(self, most: MostLoad, filed: MostLoad) -> Bool {
+  @most == most
+    and @lower_as_filed == if most.last_passed() > filed.last_passed() { some(filed) } else { none }
+}
+
+pub fn Rated.new(most: MostLoad, filed: MostLoad) -> Rated {
+  claim result.reports(most, filed)
+
+  Rated { most, lower_as_filed: if most.is_higher_than(filed) { filed } else { none } }
 }

@@ -1,7 +1,7 @@
 // The most load of every unit that a search matched, worked out a unit at a time.
 import ./finder { Finder }
 import ./fleet { Entry }
-import ./most_load { MostLoad }
+import ./most_load { MostLoad, Rated }
 import ./outage { Outage, Outages }
 import ./proposal { Conditions }
 
@@ -32,11 +32,8 @@ pub type Ratings {
 
 pub type Save = saved(name: Text) | failed(reason: Text)
 
-// `lower_as_filed` is the most load with every stage in service, if that's lower.
-data Rated { most: MostLoad, lower_as_filed: MostLoad? }
-
-// `most` is none if the entry was refused.
-pub data Row { entry: read Entry, outage: Outage, most: MostLoad?, lower_as_filed: MostLoad? }
+// `rated` is none if the entry was refused.
+pub data Row { entry: read Entry, outage: Outage, rated: Rated? }
 
 pub fn Ratings.new(take finder: Finder, conditions: Conditions, outages: Outages) -> Ratings {
   claim identical(result.finder, old finder) and result.conditions == conditions
@@ -62,8 +59,7 @@ pub fn Ratings.row_count(self) -> Size { @order.size }
 pub fn Ratings.at(self, position: Size) -> Row {
   require position < @row_count()
 
-  spec rated = rate(result.entry, @conditions, @outages)
-  claim result.most == rated?.most and result.lower_as_filed == rated?.lower_as_filed
+  claim result.rated == rate(result.entry, @conditions, @outages)
   claim @finder.at(@order[position]) is some(entry) and identical(result.entry, entry)
 
   // Its outage is the one that it was rated with.
@@ -71,12 +67,7 @@ pub fn Ratings.at(self, position: Size) -> Row {
 
   rank = @order[position]
   entry = entry_at(@finder, rank)
-  Row {
-    entry,
-    outage: @outages.at(entry.line),
-    most: @loads[rank]?.most,
-    lower_as_filed: @loads[rank]?.lower_as_filed,
-  }
+  Row { entry, outage: @outages.at(entry.line), rated: @loads[rank] }
 }
 
 pub fn Ratings.has_marks(self) -> Bool {
@@ -114,25 +105,21 @@ fn entry_at(finder: Finder, rank: Size) -> read Entry {
 }
 
 fn rate(entry: Entry, conditions: Conditions, outages: Outages) -> Rated? {
-  // This is what Study's claims say that its most load is.
+  // This is what Study's claims say of its own most load, and of the file's.
   claim if entry.reading is :accepted(unit) {
-    result?.most == most_load.find(unit, conditions, outages.at(entry.line))
+    result is some(rated)
+      and rated.reports(
+        most_load.find(unit, conditions, outages.at(entry.line)),
+        most_load.find(unit, conditions),
+      )
   } else {
     result is none
-  }
-
-  // The file's own is given exactly when it's lower.
-  claim if entry.reading is :accepted(unit) and result is some(rated) {
-    filed = most_load.find(unit, conditions)
-    rated.lower_as_filed
-      == if (rated.most.percent else 99) > (filed.percent else 99) { some(filed) } else { none }
   }
 
   :accepted(unit) = entry.reading else return none
   outage = outages.at(entry.line)
   most = most_load.find(unit, conditions, outage)
-  filed = if outage.is_empty() { most } else { most_load.find(unit, conditions) }
-  Rated { most, lower_as_filed: if most.is_higher_than(filed) { filed } else { none } }
+  Rated(most, filed: if outage.is_empty() { most } else { most_load.find(unit, conditions) })
 }
 
 // Refused units come first, then those with no most load, and then the lowest percent.

@@ -16,7 +16,7 @@ fn rated(file: Str, conditions: Conditions) -> Ratings {
 fn summary(ratings: Ratings) -> List<Text> {
   List.filled_by(ratings.row_count(), position => {
     listed = ratings.at(position)
-    most = listed.most else return "{listed.entry.serial} refused"
+    most = listed.rated?.most else return "{listed.entry.serial} refused"
     "{listed.entry.serial} {most.percent_text()} {most.limited_by?.words else ""}"
   })
 }
@@ -92,7 +92,7 @@ test "each match is listed once, in order, with the most load of its own study" 
       outage = sample.outage_seed.map(other => some_outage(unit, other)) else Outage()
       outages.set(index + 2, outage)
       study = Study(unit, proposal, outage)
-      (most, filed) = (study.most_load, study.lower_as_filed())
+      (most, filed) = (study.most_load, study.rated().lower_as_filed)
     }
 
     expected.push(
@@ -105,7 +105,7 @@ test "each match is listed once, in order, with the most load of its own study" 
   finish(edit ratings)
   expect ratings.row_count() == expected.size
   for position, (_, line, most, filed) in expected {
-    expect ratings.at(position).entry.line == line and ratings.at(position).most == most
-    expect ratings.at(position).lower_as_filed == filed
+    expect ratings.at(position).entry.line == line and ratings.at(position).rated?.most == most
+    expect ratings.at(position).rated?.lower_as_filed == filed
   }
 }

@@ -47,7 +47,7 @@ fn unit_cells(row: Row) -> List<Text> {
   match entry.reading {
     :refused(reason) => name + ["", "", "", "refused: {reason}"]
     :accepted(unit) => {
-      most = row.most else panic("every accepted unit is rated")
+      most = row.rated?.most else panic("every accepted unit is rated")
       name + [
         most.percent.map(percent => "{percent}") else "",
         most.percent.map(percent => unit.mva_text(percent)) else "",
@@ -63,7 +63,7 @@ fn note(row: Row, most: MostLoad) -> Text {
   var parts = List<Text>()
   if row.outage.words() is some(words) { parts.push(words) }
   if most.has_stage_off { parts.push("a stage stays off") }
-  if row.lower_as_filed is some(filed) {
+  if row.rated?.lower_as_filed is some(filed) {
     parts.push("the file's stages give {filed.percent_text(mark: " with a stage off")}")
   }
 

@@ -68,7 +68,7 @@ test "any table reads back row for row, whatever its names and reasons hold" (
   expect rows.size == names.size + 1
   for position, cells in rows[1..] {
     listed = ratings.at(position)
-    (entry, percent) = (listed.entry, listed.most?.percent)
+    (entry, percent) = (listed.entry, listed.rated?.most.percent)
     expect cells.size == 12 and cells[..3] == [entry.station, entry.serial, "{entry.line}"]
     expect cells[3].to_int() == percent.map(overload => Int(overload))
       and cells[4].is_empty() == (percent is none)
@@ -122,7 +122,7 @@ test "a saved row names exactly the stages that were out, and has its study's wa
 
     var warnings = List<Text>()
     if study.most_load.has_stage_off { warnings.push("a stage stays off") }
-    if study.lower_as_filed() is some(filed) {
+    if study.rated().lower_as_filed is some(filed) {
       warnings.push(
         "the file's stages give {filed.percent_text().replace("*", " with a stage off")}"
       )

@@ -89,7 +89,7 @@ fn rows(edit ratings: Ratings) {
 }
 
 fn show_row(ratings: Ratings, row: Row, width: Size) {
-  (percent, mva, cause) = match (row.entry.reading, row.most) {
+  (percent, mva, cause) = match (row.entry.reading, row.rated?.most) {
     (:accepted(unit), some(most)) => (
       most.percent_text() + (if most.has_stage_off { "" } else { " " }),
       most.percent.map(overload => unit.mva_text(overload)) else "",
@@ -99,7 +99,7 @@ fn show_row(ratings: Ratings, row: Row, width: Size) {
   }
 
   // It's all one text, which is cut from the end. So a raised load never shows without the file's.
-  beside = row.lower_as_filed.map(filed => " (file's {filed.percent_text()})") else ""
+  beside = (row.rated?.lower_as_filed).map(filed => " (file's {filed.percent_text()})") else ""
   figures = [
     Run { text: beside, style: warning },
     Run { text: cells(percent, mva, cause, "{row.entry.line}") },

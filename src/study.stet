@@ -2,7 +2,7 @@
 import ./allowance { Allowance }
 import ./cooling { Load, Percent, Stage }
 import ./curve { Curve }
-import ./most_load { MostLoad }
+import ./most_load { MostLoad, Rated }
 import ./outage { Outage }
 import ./proposal {
   Ambient, Overload, LifeBudget, LoadBefore, Proposal, Quarters, ClimbMinutes, horizon,
@@ -59,6 +59,14 @@ pub type Setting =
 
 pub type Refusal = out_of_range | out_of_order | no_own_rise
 
+// What a unit comes to with the file's own stages, all in service.
+data AsFiled { allowance: Allowance, most_load: MostLoad }
+
+spec fn AsFiled.is_of(self, filed: Unit, proposal: Proposal) -> Bool {
+  @allowance == Outcome.new(filed, proposal).allowance
+    and @most_load == most_load.find(filed, proposal.conditions)
+}
+
 pub type Study {
   pub readonly unit: Unit,   // with every stage, in service or not
   pub readonly filed: Unit,  // as the fleet file has it, with no switching point moved
@@ -66,37 +74,45 @@ pub type Study {
   pub readonly proposal: Proposal,
   pub readonly outcome: Frozen<Outcome>,
   pub readonly most_load: MostLoad,
-  filed_allowance: Allowance,
-  filed_most_load: MostLoad,
+  as_filed: AsFiled,
 }
   // No result is ever left over from earlier settings.
   claim identical(@outcome.value, Outcome.new(@unit.working(@outage), @proposal))
-  claim @filed_allowance == Outcome.new(@filed, @proposal).allowance
   claim @most_load == most_load.find(@unit, @proposal.conditions, @outage)
-  claim @filed_most_load == most_load.find(@filed, @proposal.conditions)
+  claim @as_filed.is_of(@filed, @proposal)
 
-pub fn Study.new(take unit: Unit, proposal: Proposal, outage: Outage = Outage()) -> Study {
-  claim identical(result.unit, old unit) and result.proposal == proposal
-  claim identical(result.filed, old unit) and result.outage == outage
+pub fn Study.new(unit: Unit, proposal: Proposal, outage: Outage = Outage()) -> Study {
+  claim identical(result.unit, unit) and result.proposal == proposal
+  claim identical(result.filed, unit) and result.outage == outage
+
+  work_out(unit, filed: unit, outage: outage, proposal: proposal, known: none)
+}
+
+// The file's figures depend on the proposal alone, so they're kept unless that changes.
+fn Study.rework(edit self, unit: Unit, outage: Outage, proposal: Proposal) {
+  known = if proposal == @proposal { some(@as_filed) } else { none }
+  self = work_out(unit, @filed, outage, proposal, known)
+}
+
+// Every study's figures come from here. `known` has the file's, if they needn't be worked out.
+fn work_out(unit: Unit, filed: Unit, outage: Outage, proposal: Proposal, known: AsFiled?) -> Study {
+  proved require if known is some(figures) { figures.is_of(filed, proposal) }
 
   outcome = Frozen.of(Outcome(unit.working(outage), proposal))
   most = most_load.find(unit, proposal.conditions, outage)
-  (filed_allowance, filed_most_load) = if outage.is_empty() {
-    (outcome.allowance, most)
+  as_filed = if known is some(figures) {
+    figures
+  } else if unit == filed and outage.is_empty() {
+    proof equal_units_are_identical(unit, filed)
+    AsFiled { allowance: outcome.allowance, most_load: most }
   } else {
-    (Outcome(unit, proposal).allowance, most_load.find(unit, proposal.conditions))
+    AsFiled {
+      allowance: Outcome(filed, proposal).allowance,
+      most_load: most_load.find(filed, proposal.conditions),
+    }
   }
 
-  Study {
-    unit,
-    filed: unit,
-    outage,
-    proposal,
-    outcome,
-    most_load: most,
-    filed_allowance,
-    filed_most_load,
-  }
+  Study { unit, filed: copy filed, outage, proposal, outcome, most_load: most, as_filed }
 }
 
 // Returns what the file's own stages, all in service, allow at this proposal, if that's shorter.
@@ -112,16 +128,13 @@ pub fn Study.shorter_as_filed(self) -> Allowance? {
     result == if filed is :no_time and shown == :until(0) { some(filed) } else { none }
   }
 
-  if @outcome.allowance.is_longer_than(@filed_allowance) { @filed_allowance } else { none }
+  if @outcome.allowance.is_longer_than(@as_filed.allowance) { @as_filed.allowance } else { none }
 }
 
-// Returns the most load with the file's own stages, all in service, if that's lower.
-pub fn Study.lower_as_filed(self) -> MostLoad? {
-  spec filed = most_load.find(@filed, @proposal.conditions)
-  claim result
-    == if (@most_load.percent else 99) > (filed.percent else 99) { some(filed) } else { none }
+pub fn Study.rated(self) -> Rated {
+  claim result.reports(@most_load, most_load.find(@filed, @proposal.conditions))
 
-  if @most_load.is_higher_than(@filed_most_load) { @filed_most_load } else { none }
+  Rated(@most_load, @as_filed.most_load)
 }
 
 pub fn Study.settings(self) -> List<Setting> {
@@ -196,7 +209,8 @@ pub fn Study.adjust(edit self, setting: Setting, change: i8) {
   claim @outage == old @outage
   claim if fails { identical(self, old self) }
 
-  var unit = @unit, overload = copy @proposal.overload, conditions = copy @proposal.conditions
+  var unit = copy @unit
+  var overload = copy @proposal.overload, conditions = copy @proposal.conditions
   match setting {
     :ambient =>
       conditions.ambient = Ambient.of(conditions.ambient + change) else fail Refusal.out_of_range
@@ -219,30 +233,7 @@ pub fn Study.adjust(edit self, setting: Setting, change: i8) {
     }
   }
 
-  proposal = conditions.at(overload)
-  outcome = Frozen.of(Outcome(unit.working(@outage), proposal))
-  most = most_load.find(unit, proposal.conditions, @outage)
-
-  // The file's stages need working out only when the proposal changes while one is moved or out.
-  (filed_allowance, filed_most_load) = if proposal == @proposal {
-    (@filed_allowance, @filed_most_load)
-  } else if unit == @filed and @outage.is_empty() {
-    proof equal_units_are_identical(unit, @filed)
-    (outcome.allowance, most)
-  } else {
-    (Outcome(@filed, proposal).allowance, most_load.find(@filed, proposal.conditions))
-  }
-
-  self = Study {
-    unit,
-    filed: @filed,
-    outage: @outage,
-    proposal,
-    outcome,
-    most_load: most,
-    filed_allowance,
-    filed_most_load,
-  }
+  @rework(unit, @outage, conditions.at(overload))
 }
 
 // Takes the stage out of service, or puts it back if it's out.
@@ -262,9 +253,9 @@ pub fn Study.toggle_service(edit self, index: Size) {
   claim identical(@unit, old @unit) and identical(@filed, old @filed) and @proposal == old @proposal
 
   if not @unit.stages.list[index].has_own_rise { fail Refusal.no_own_rise }
-  @outage.toggle(index)
-  @outcome = Frozen.of(Outcome(@unit.working(@outage), @proposal))
-  @most_load = most_load.find(@unit, @proposal.conditions, @outage)
+  var outage = copy @outage
+  outage.toggle(index)
+  @rework(@unit, outage, @proposal)
 }
 
 // With every stage back, a study has the figures of one that never had any out.

@@ -73,7 +73,7 @@ fn title(open: OpenUnit, columns: Int) {
 }
 
 fn most_load_line(study: Study, columns: Int) {
-  (most, filed) = (study.most_load, study.lower_as_filed())
+  (most, filed) = (study.most_load, study.rated().lower_as_filed)
   in_mva = most.percent.map(percent => ", {mva(study, percent)}") else ""
   own = " Most load: {most.percent_text()}{in_mva}"
   beside = filed.map(lower => " (file's {lower.percent_text()})") else ""
