@@ -1,10 +1,9 @@
 // The first screen: a search box above the units that match.
-import unicode
 import extra/term_ui as ui
-import extra/tui { Style }
 import ./app { App }
 import ./finder { Finder }
 import ./fleet { Entry }
+import ./screen_parts { highlighted_name, refused_style }
 
 const columns = [
   ui.TableColumn { title: "Station and serial" },
@@ -12,9 +11,6 @@ const columns = [
   ui.TableColumn { title: "Stages", width: :fixed(7), align: :right },
   ui.TableColumn { title: "Line", width: :fixed(7), align: :right },
 ]
-
-const refused_style = Style { color: :red }
-const matched_style = Style { color: :cyan, bold: true }
 
 pub fn show(edit app: App) {
   ui.panel("Find a transformer", height: :fill, padding: (1, 0), () => {
@@ -52,21 +48,6 @@ fn matches(edit finder: Finder) {
     },
   )
   finder.select(selected)
-}
-
-pub fn highlighted_name(finder: Finder, entry: Entry) {
-  ranges = finder.matched_offsets(entry).map(start => {
-    tui.StyledRange { start, end: start + 1, style: matched_style }
-  })
-
-  // A long station name gives way, since only the serial tells a station's units apart.
-  name = entry.name()
-  (station, rest) = (name[..entry.station.size], name[entry.station.size..])
-  ui.with_size(height: :fixed(1), (width, _) => ui.row(() => {
-    room = Size(max(width - unicode.display_width(rest), 0))
-    ui.styled_text(tui.styled_runs(station, ranges), wraps: false, width: :at_most(room))
-    ui.styled_text(tui.styled_runs(rest, ranges, offset: station.size), wraps: false)
-  }))
 }
 
 fn detail(entry: Entry, column: Size) {

@@ -80,9 +80,6 @@ pub fn MostLoad.percent_text(self, mark: Str = "*") -> Text {
   if @has_stage_off { "{percent} %{mark}" } else { "{percent} %" }
 }
 
-// It's short so that it can share a row with the figures.
-pub const mark_explanation = "* a stage is off, may run hotter"
-
 // "None" is lower than any percent.
 fn MostLoad.is_higher_than(self, other: MostLoad) -> Bool {
   @percent is some(own) and not (other.percent is some(others) and others >= own)
@@ -102,4 +99,9 @@ pub fn Rated.new(most: MostLoad, filed: MostLoad) -> Rated {
   claim result.reports(most, filed)
 
   Rated { most, lower_as_filed: if most.is_higher_than(filed) { filed } else { none } }
+}
+
+// Whether either most load is marked, so that a screen has to explain the mark.
+pub fn Rated.has_mark(self) -> Bool {
+  @most.has_stage_off or @lower_as_filed?.has_stage_off == true
 }

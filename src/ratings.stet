@@ -35,6 +35,15 @@ pub type Save = saved(name: Text) | failed(reason: Text)
 // `rated` is none if the entry was refused.
 pub data Row { entry: read Entry, outage: Outage, rated: Rated? }
 
+// The table and its file both take a row's figures from these. Each is blank if there's none.
+pub fn Row.mva_text(self) -> Text {
+  :accepted(unit) = @entry.reading else return ""
+  percent = @rated?.most.percent else return ""
+  unit.mva_text(percent)
+}
+
+pub fn Row.limit_text(self) -> Str { @rated?.most.limited_by?.words else "" }
+
 pub fn Ratings.new(take finder: Finder, conditions: Conditions, outages: Outages) -> Ratings {
   claim identical(result.finder, old finder) and result.conditions == conditions
   claim result.outages == outages
@@ -71,9 +80,7 @@ pub fn Ratings.at(self, position: Size) -> Row {
 }
 
 pub fn Ratings.has_marks(self) -> Bool {
-  @loads.any(
-    rated => rated?.most.has_stage_off == true or rated?.lower_as_filed?.has_stage_off == true
-  )
+  @loads.any(load => load is some(rated) and rated.has_mark())
 }
 
 pub fn Ratings.select(edit self, position: Size) { @selected = position }

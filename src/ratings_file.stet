@@ -1,9 +1,8 @@
 // Saves a finished table as CSV in the current folder.
 import csv
 import io
-import ./most_load { MostLoad }
-import ./ratings { Ratings, Row }
 import ./proposal { Conditions }
+import ./ratings { Ratings, Row }
 
 const header = "station,serial,line,most_percent,most_mva,limited_by,note,"
   + "ambient,load_before,climb_minutes,needed_minutes,life_budget\n"
@@ -42,28 +41,25 @@ fn text(ratings: Ratings) -> Text {
 }
 
 fn unit_cells(row: Row) -> List<Text> {
-  entry = row.entry
-  name: List<Text> = [entry.station, entry.serial, "{entry.line}"]
-  match entry.reading {
-    :refused(reason) => name + ["", "", "", "refused: {reason}"]
-    :accepted(unit) => {
-      most = row.rated?.most else panic("every accepted unit is rated")
-      name + [
-        most.percent.map(percent => "{percent}") else "",
-        most.percent.map(percent => unit.mva_text(percent)) else "",
-        most.limited_by?.words else "",
-        note(row, most),
-      ]
-    }
-  }
+  [
+    row.entry.station,
+    row.entry.serial,
+    "{row.entry.line}",
+    (row.rated?.most.percent).map(percent => "{percent}") else "",
+    row.mva_text(),
+    row.limit_text(),
+    note(row),
+  ]
 }
 
 // The file has no room to explain the screens' mark, so it's put in words.
-fn note(row: Row, most: MostLoad) -> Text {
+fn note(row: Row) -> Text {
+  if row.entry.reading is :refused(reason) { return "refused: {reason}" }
+  rated = row.rated else panic("every accepted unit is rated")
   var parts = List<Text>()
   if row.outage.words() is some(words) { parts.push(words) }
-  if most.has_stage_off { parts.push("a stage stays off") }
-  if row.rated?.lower_as_filed is some(filed) {
+  if rated.most.has_stage_off { parts.push("a stage stays off") }
+  if rated.lower_as_filed is some(filed) {
     parts.push("the file's stages give {filed.percent_text(mark: " with a stage off")}")
   }
 

@@ -1,17 +1,15 @@
 // The third screen: the most load of every unit that the search matched.
 import extra/term_ui as ui
 import extra/tui { Run, Style }
-import ./finder_screen
-import ./most_load
 import ./proposal { Conditions, short_clock }
 import ./ratings { Ratings, Row, Save }
 import ./ratings_file
+import ./screen_parts {
+  alarm, beside_most_load, bold, highlighted_name, mark_explanation, refused_style, warning,
+}
 
 const help = "↑↓ choose   Enter open   s save   Esc back   q quit"
-const warning = Style { color: :yellow }
 const saved_style = Style { color: :green }
-const alarm = Style { color: :red, bold: true }
-const refused_style = Style { color: :red }
 
 // Keys are read between slices of the work, so a slice ends after this long, or this many units.
 const slice_time = 30ms
@@ -68,7 +66,7 @@ fn rows(edit ratings: Ratings) {
   ui.with_size((columns, _) => {
     // The last column is the scrollbar's, and is kept for it so that the headings line up.
     width = Size(max(columns - 1, 0))
-    ui.row(width: :fixed(width), style: Style { bold: true }, () => {
+    ui.row(width: :fixed(width), style: bold, () => {
       ui.label("Station and serial", width: :fill)
       ui.label(cells("Most load", "MVA", "Limited by", "Line"))
     })
@@ -84,28 +82,23 @@ fn rows(edit ratings: Ratings) {
   ui.row(gap: 2, () => {
     count = ratings.row_count()
     ui.label("{count.with_commas()} {if count == 1 { "unit" } else { "units" }}")
-    if ratings.has_marks() { ui.label(most_load.mark_explanation, style: warning) }
+    if ratings.has_marks() { ui.label(mark_explanation, style: warning) }
   })
 }
 
 fn show_row(ratings: Ratings, row: Row, width: Size) {
-  (percent, mva, cause) = match (row.entry.reading, row.rated?.most) {
-    (:accepted(unit), some(most)) => (
-      most.percent_text() + (if most.has_stage_off { "" } else { " " }),
-      most.percent.map(overload => unit.mva_text(overload)) else "",
-      most.limited_by?.words else "",
-    )
-    else => ("refused ", "", "")
+  percent = match row.rated?.most {
+    some(most) => most.percent_text() + (if most.has_stage_off { "" } else { " " })
+    none => "refused "
   }
 
   // It's all one text, which is cut from the end. So a raised load never shows without the file's.
-  beside = (row.rated?.lower_as_filed).map(filed => " (file's {filed.percent_text()})") else ""
   figures = [
-    Run { text: beside, style: warning },
-    Run { text: cells(percent, mva, cause, "{row.entry.line}") },
+    beside_most_load(row.rated),
+    Run { text: cells(percent, row.mva_text(), row.limit_text(), "{row.entry.line}") },
   ]
   ui.row(width: :fixed(width), () => {
-    finder_screen.highlighted_name(ratings.finder, row.entry)
+    highlighted_name(ratings.finder, row.entry)
     ui.styled_text(figures, wraps: false)
   })
 

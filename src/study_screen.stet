@@ -1,20 +1,17 @@
 // The second screen: one unit's settings, and what the overload comes to.
 import unicode
 import extra/term_ui as ui
-import extra/tui { Run, Style }
+import extra/tui { Run }
 import ./allowance
 import ./app { OpenUnit }
 import ./cooling { Load }
-import ./most_load
-import ./proposal { clock, short_clock }
 import ./plot
+import ./proposal { clock, short_clock }
+import ./screen_parts { alarm, beside_most_load, bold, mark_explanation, warning }
 import ./study { Refusal, Setting, Study }
 import ./unit { Limit }
 
 const change_help = "↑↓ choose  ←→ change  Shift ←→ by 10  o stage out"
-const bold = Style { bold: true }
-const warning = Style { color: :yellow }
-const alarm = Style { color: :red, bold: true }
 
 // Rows for the settings, which scroll past the most. The panels grow if the result needs more.
 const fewest_rows = 7
@@ -73,22 +70,22 @@ fn title(open: OpenUnit, columns: Int) {
 }
 
 fn most_load_line(study: Study, columns: Int) {
-  (most, filed) = (study.most_load, study.rated().lower_as_filed)
+  (most, rated) = (study.most_load, study.rated())
   in_mva = most.percent.map(percent => ", {mva(study, percent)}") else ""
   own = " Most load: {most.percent_text()}{in_mva}"
-  beside = filed.map(lower => " (file's {lower.percent_text()})") else ""
+  beside = beside_most_load(rated)
 
   // A raised load never shows without the file's. An ellipsis may take the last column.
-  if filed is not none and own.size + beside.size >= columns {
+  if rated.lower_as_filed is not none and own.size + beside.text.size >= columns {
     return ui.label(" Enlarge the window to see the most load.", style: ui.theme().muted)
   }
 
   var runs: List<Run> = [
     Run { text: own, style: if most.percent is none { alarm } else { bold } },
-    Run { text: beside, style: warning },
+    beside,
   ]
-  if most.has_stage_off or filed?.has_stage_off == true {
-    runs.push(Run { text: "  {most_load.mark_explanation}", style: warning })
+  if rated.has_mark() {
+    runs.push(Run { text: "  {mark_explanation}", style: warning })
   }
 
   ui.styled_text(runs)
