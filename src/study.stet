@@ -4,9 +4,7 @@ import ./cooling { Load, Percent, Stage }
 import ./curve { Curve }
 import ./most_load { MostLoad, Rated }
 import ./outage { Outage }
-import ./proposal {
-  Ambient, Overload, LifeBudget, LoadBefore, Proposal, Quarters, ClimbMinutes, horizon,
-}
+import ./proposal { Ambient, Overload, LifeBudget, LoadBefore, Proposal, Quarters, ClimbMinutes }
 import ./unit { Unit }
 
 pub data Outcome { curve: Curve, allowance: Allowance, hours_of_life: F64 }
@@ -15,24 +13,12 @@ pub fn Outcome.new(unit: Unit, proposal: Proposal) -> Outcome {
   spec ambient = proposal.conditions.ambient
   spec budget = proposal.conditions.life_budget
 
-  // The allowed duration is judged by this unit's own limits, at the proposed ambient temperature.
-  claim every second in 0..=horizon {
-    result.curve.rises[second].hot_spot_celsius(ambient) < unit.hot_spot_limit
-      or result.allowance.seconds() <= second
-  }
-
-  claim if unit.top_oil_limit is some(limit) {
-    every second in 0..=horizon {
-      result.curve.rises[second].top_oil_celsius(ambient) < limit
-        or result.allowance.seconds() <= second
-    }
-  }
-
-  // The life that it costs is within the proposed budget.
-  claim if budget is some(hours) { result.hours_of_life <= F64(hours) }
-
-  // It stops just short of one of those same limits or that budget, and not of some lower one.
+  // The allowed duration ends just short of this unit's own limits or the proposed budget, at the
+  // proposed ambient temperature.
   claim result.allowance.is_exact(result.curve, ambient, unit, budget)
+
+  // The life that it costs is within that budget.
+  claim if budget is some(hours) { result.hours_of_life <= F64(hours) }
 
   // The curve is this unit's under this overload, and the aging is counted to the allowed duration.
   claim identical(result.curve, Curve(unit, proposal))

@@ -1,5 +1,5 @@
 import ./model
-import ./proposal { Conditions }
+import ./proposal { Conditions, horizon }
 import ./samples {
   header, mf_1, plausible_unit, some_outage, three_stages, unit_in, unit_with, with_budget,
 }
