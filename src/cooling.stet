@@ -5,8 +5,9 @@ pub type Percent = Decimal(2)
 // A load, as a percentage of the nameplate rating.
 pub type Load = Percent where 0 <= it <= 300, "must be from 0 to 300"
 
+pub type Positive = F64 where it > 0.0 and it.is_finite(), "must be a number above 0"
 pub type Exponent = F64 where 0.6 <= it <= 1.0, "must be from 0.6 to 1"
-pub type TimeConstant = F64 where it > 0.0 and it.is_finite(), "must be a number above 0"
+pub type TimeConstant = Positive
 
 // In kelvins. This range is far wider than any real unit's, and keeps every figure finite.
 pub type RatedRise = F64 where 0.0 < it <= 200.0, "must be above 0 and at most 200"

@@ -8,6 +8,7 @@ pub data Rises { top_oil: F64, hot_spot: F64 }
 
 Rises is vector
 
+// This is what `*` between two Rises calls, as in `after_step`.
 fn Rises.times(self, other: Rises) -> Rises {
   Rises { top_oil: @top_oil * other.top_oil, hot_spot: @hot_spot * other.hot_spot }
 }
@@ -20,12 +21,12 @@ pub fn Rises.hot_spot_celsius(self, ambient: Ambient) -> F64 {
   F64(ambient) + @hot_spot_over_ambient()
 }
 
-// Where the rises are heading, and the share of the way there that each covers in a second. This is
-// all that a stage can change.
+// Where the rises are heading, and the share of the way there that each covers in one step. A
+// curve's step is a second, and a ceiling's may be many. This is all that a stage can change.
 data Drive { ultimate: Rises, share: Rises }
 
-fn Rises.after_second(self, drive: Drive) -> Rises {
-  // Neither rise ever jumps, whatever the drive was a second ago.
+fn Rises.after_step(self, drive: Drive) -> Rises {
+  // Neither rise ever jumps, whatever the last step's drive was.
   claim moves_gradually(@top_oil, result.top_oil, drive.ultimate.top_oil, drive.share.top_oil)
   claim moves_gradually(@hot_spot, result.hot_spot, drive.ultimate.hot_spot, drive.share.hot_spot)
 
@@ -53,7 +54,7 @@ pub fn Curve.new(unit: Unit, proposal: Proposal) -> Curve {
   claim every second in 0..horizon {
     identical(
       result.rises[second + 1],
-      result.rises[second].after_second(drive_during(unit, proposal, second)),
+      result.rises[second].after_step(drive_during(unit, proposal, second)),
     )
   }
 
@@ -64,7 +65,7 @@ pub fn Curve.new(unit: Unit, proposal: Proposal) -> Curve {
   for second in 0..horizon {
     invariant rises.size == second + 1 and identical(rises[0], starting_rises(unit, proposal))
     invariant every done in 0..second {
-      identical(rises[done + 1], rises[done].after_second(drive_during(unit, proposal, done)))
+      identical(rises[done + 1], rises[done].after_step(drive_during(unit, proposal, done)))
     }
 
     drive = if second < proposal.climb_seconds() {
@@ -73,7 +74,7 @@ pub fn Curve.new(unit: Unit, proposal: Proposal) -> Curve {
       held
     }
 
-    rises.push(rises[second].after_second(drive))
+    rises.push(rises[second].after_step(drive))
   }
 
   Curve { rises }
@@ -109,7 +110,7 @@ pub fn Rises.ceiling_after(
   require from < to
 
   cooling = cooling_during(unit, proposal, from)
-  @after_second(Drive {
+  @after_step(Drive {
     ultimate: ultimate_rises(unit, cooling, proposal.load_at(to)),
     share: Rises {
       top_oil: share_over(to - from, cooling.oil_minutes),

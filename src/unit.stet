@@ -1,9 +1,8 @@
 // A transformer's rating and thermal constants. Rises are in kelvins, and temperatures in °C.
-import ./cooling { Cooling, Exponent, RatedRise, Stages, TimeConstant }
+import ./cooling { Cooling, Exponent, Positive, RatedRise, Stages, TimeConstant }
 import ./outage { Outage }
 import ./proposal { Proposal }
 
-type Positive = F64 where it > 0.0 and it.is_finite(), "must be a number above 0"
 pub type Rating = Positive where it <= 10_000.0, "must be at most 10000"
 
 // This range is far wider than any real unit's, and keeps every figure finite.
