@@ -37,6 +37,8 @@ test "the first crossing counts, even if the hot spot then cools" {
   expect find(curve, 30, limited(160.0)) is :until(second) and second < 600 * 60
 }
 
+// The tests of any unit in study.tests allow 0.001 K, which is many seconds where the curve is
+// flat.
 test "the allowed duration is within two seconds of the plain model's" (proposal: Proposal) {
   unit = unit_with(three_stages)
   allowed = find(Curve(unit, proposal), proposal.conditions.ambient, limited(140.0)).seconds()

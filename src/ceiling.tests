@@ -27,7 +27,7 @@ test "a plausible unit is never cleared for longer than it's allowed" (
   expect_no_more_cleared(plausible_unit(seed), with_budget(proposal, none))
 }
 
-test "nor is any accepted unit" (unit: Unit, proposal: Proposal) {
+test "no accepted unit is cleared for longer than it's allowed" (unit: Unit, proposal: Proposal) {
   expect_no_more_cleared(unit, proposal)
 }
 
@@ -53,7 +53,7 @@ test "a limit that's only just touched isn't cleared" (seed: u64, unit: Unit, pr
   expect_peaks_refused(unit, proposal)
 }
 
-test "nor is one that's touched just before a pump cools the oil" {
+test "a limit that's touched just before a pump cools the oil isn't cleared" {
   unit = unit_with("fan 101.37 1.0 2; pump 133.33 0.6 1 5")
   expect_peaks_refused(unit, Proposal {
     conditions: Conditions { climb_minutes: each(7, 30, 720), needed_quarters: each(1, 96) },

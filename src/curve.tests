@@ -50,7 +50,11 @@ test "the oil starts from the rated rise of the last stage that's already on" {
   expect curve.rises[0].top_oil == 45.0
 }
 
-test "the curve agrees with the plain model, and is never cooler" (proposal: Proposal) {
+// The tests of any unit, below, don't cover this. Their upper bound is another curve, which is
+// above this one's in places.
+test "the sample's curve is never cooler than the plain model, nor over a second ahead" (
+  proposal: Proposal,
+) {
   unit = unit_with(three_stages)
   curve = Curve(unit, proposal)
   expected = model.points(unit, proposal, 13 * 3600)

@@ -129,7 +129,7 @@ test "any row is found by its station, its serial or both" (station: Text, seria
   expect_found(station, serial)
 }
 
-test "so is one in another alphabet, or with signs that some pickers treat as operators" {
+test "a row is found in another alphabet, or with signs that some pickers treat as operators" {
   expect_found(each("İzmir", "ΒΟΛΟΣ", "Łódź", "Жигули", "東京"), each("!1", "^A$", "'a | b", "T/1"))
 }
 

@@ -17,7 +17,7 @@ test "the most load is the last percent that's allowed the needed time" {
     and allowed(unit, Conditions {}, 125) == "3:55:07"
 }
 
-test "a life budget lowers it, to none if 100 % falls short" {
+test "a life budget lowers the most load, to none if 100 % falls short" {
   unit = unit_with(three_stages)
   expect find(unit, Conditions { life_budget: 24 })
     == MostLoad { percent: 122, limited_by: :life, has_stage_off: false }
@@ -41,7 +41,7 @@ test "exactly the needed time is enough, and a longer climb is needed instead" {
   expect find(unit, Conditions { climb_minutes: 360, needed_quarters: each(1, 24) }).percent == 133
 }
 
-test "the top oil can end it, even before the overload begins" {
+test "the top oil can limit the most load, even before the overload begins" {
   expect find(unit_in(pine_gap("110")), Conditions {})
     == MostLoad { percent: 125, limited_by: :top_oil, has_stage_off: false }
   expect find(unit_in(pine_gap("75")), Conditions {})
@@ -54,7 +54,7 @@ test "nothing limits a unit that carries 300 %" {
     == MostLoad { percent: 300, limited_by: none, has_stage_off: false }
 }
 
-test "it's marked only if a four-word stage stays off at that very load" {
+test "a most load is marked only if a four-word stage stays off at that very load" {
   expect find(unit_with(""), Conditions {}).percent == 136
   expect find(unit_with("fan 136.01 0.8 180"), Conditions {}).has_stage_off
   expect not find(
@@ -71,7 +71,8 @@ test "none is lower than any percent" {
   }
 }
 
-// The ticket's rule, by a study of every percent and with no shortcut.
+// The highest percent that's allowed the needed time, along with every one from 100 up to it. It's
+// found by a study of each in turn, with no shortcut.
 fn slow_most_load(unit: Unit, conditions: Conditions) -> MostLoad {
   needed = max(900 * conditions.needed_quarters, 60 * conditions.climb_minutes)
   var most = MostLoad { percent: none, limited_by: none, has_stage_off: false }
@@ -111,12 +112,15 @@ test "a plausible unit's most load is what a study of every percent gives" (
   expect find(plausible_unit(seed), conditions) == slow_most_load(plausible_unit(seed), conditions)
 }
 
-test "so is any accepted unit's" (unit: Unit, conditions: Conditions) {
+test "any accepted unit's most load is what a study of every percent gives" (
+  unit: Unit,
+  conditions: Conditions,
+) {
   set_time_limit(120s)
   expect find(unit, conditions) == slow_most_load(unit, conditions)
 }
 
-test "with stages out, it's that of the ones before them, and a later four-word stage marks it" (
+test "the most load counts only the stages before an outage, and a later four-word stage marks it" (
   seed: u64,
   conditions: Conditions,
 ) {

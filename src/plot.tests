@@ -231,7 +231,11 @@ test "a plausible unit's plot reads back as its study" (
   expect_true_picture(Study(plausible_unit(seed), proposal), window)
 }
 
-test "so does one with stages out of service" (seed: u64, proposal: Proposal, window: Window) {
+test "a plot with stages out of service reads back as its study" (
+  seed: u64,
+  proposal: Proposal,
+  window: Window,
+) {
   unit = plausible_unit(seed)
   expect_true_picture(Study(unit, proposal, some_outage(unit, seed)), window)
 }

@@ -1,17 +1,7 @@
 import ./outage { Outage }
 import ./proposal { Proposal }
-import ./samples { demo, header, plausible_unit, row, some_outage }
+import ./samples { demo, finish, header, plausible_unit, rated, row, some_outage }
 import ./study { Study }
-
-fn finish(edit ratings: Ratings) {
-  while not ratings.is_finished() { ratings.rate_next() }
-}
-
-fn rated(file: Str, conditions: Conditions) -> Ratings {
-  var ratings = Ratings(Finder(fleet.parse(file)), conditions, Outages())
-  finish(edit ratings)
-  ratings
-}
 
 fn summary(ratings: Ratings) -> List<Text> {
   List.filled_by(ratings.row_count(), position => {
@@ -22,7 +12,7 @@ fn summary(ratings: Ratings) -> List<Text> {
 }
 
 test "the demo is listed from the refused unit up to the highest percent" {
-  expect summary(rated(demo, Conditions {})) == [
+  expect summary(rated(fleet.parse(demo))) == [
     "SI-49003 refused",
     "HY-61544 115 % hot spot",
     "WE-20418 121 % hot spot",
@@ -42,11 +32,11 @@ test "the demo is listed from the refused unit up to the highest percent" {
 test "none comes between the refused and the lowest percent" {
   file =
     header + row("Elm", "A", "") + row("Elm", "B", "").replace("140", "80") + row("Elm", "C", "fan")
-  expect summary(rated(file, Conditions {})) == ["C refused", "B none hot spot", "A 136 % hot spot"]
+  expect summary(rated(fleet.parse(file))) == ["C refused", "B none hot spot", "A 136 % hot spot"]
 }
 
-test "it's reworked for other conditions, and not for another overload, with the same unit selected" {
-  var ratings = rated(demo, Conditions {})
+test "a table is reworked for other conditions but not another overload, and keeps its selection" {
+  var ratings = rated(fleet.parse(demo))
   ratings.select(1)
   ratings.rework(Proposal { overload: 115 }.conditions, Outages())
   expect ratings.is_finished()
@@ -71,7 +61,7 @@ test "each match is listed once, in order, with the most load of its own study" 
   seed: u32,
   proposal: Proposal,
 ) {
-  var finder = Finder(List.filled_by(samples.size, index => Entry {
+  entries = List.filled_by(samples.size, index => Entry {
     line: index + 2,
     station: "Sub {samples[index].station}",
     serial: "{samples[index].serial}",
@@ -80,9 +70,8 @@ test "each match is listed once, in order, with the most load of its own study" 
     } else {
       :refused("why")
     },
-  }))
+  })
 
-  if typed is some(digit) { finder.search("{digit}") }
   var expected = List<(Int, Int, MostLoad?, MostLoad?)>(), outages = Outages()
   for index, sample in samples {
     if typed is some(digit) and sample.station != digit and sample.serial != digit { continue }
@@ -101,8 +90,7 @@ test "each match is listed once, in order, with the most load of its own study" 
   }
 
   expected.sort_by(((percent, line, _, _)) => (percent, line))
-  var ratings = Ratings(finder, proposal.conditions, outages)
-  finish(edit ratings)
+  ratings = rated(entries, proposal.conditions, typed.map(digit => "{digit}") else "", outages)
   expect ratings.row_count() == expected.size
   for position, (_, line, most, filed) in expected {
     expect ratings.at(position).entry.line == line and ratings.at(position).rated?.most == most

@@ -1,25 +1,16 @@
 import sim
 import system { FakeDisk }
 import tasks
-import ./finder { Finder }
 import ./fleet { Entry }
 import ./outage { Outages }
 import ./proposal { Proposal }
-import ./samples { demo, mva_at, pine_gap, plausible_unit, some_outage }
+import ./samples { demo, mva_at, pine_gap, plausible_unit, rated, some_outage }
 import ./study { Study }
 
 with Fs, Disk, FileInfo, FileControl = FakeDisk.new()
 
-fn rated(take entries: List<Entry>, typed: Str, conditions: Conditions) -> Ratings {
-  var finder = Finder(entries)
-  finder.search(typed)
-  var ratings = Ratings(finder, conditions, Outages())
-  while not ratings.is_finished() { ratings.rate_next() }
-  ratings
-}
-
 fn alder() -> Ratings {
-  rated(fleet.parse(demo), "alder", Conditions { ambient: 45, life_budget: 24 })
+  rated(fleet.parse(demo), Conditions { ambient: 45, life_budget: 24 }, typed: "alder")
 }
 
 const alder_file = """
@@ -38,7 +29,7 @@ test "a refused unit and one with no most load have no figures" {
   rows = [(1, "110"), (2, "75"), (3, "hot")].map(
     ((number, limit)) => "\"Pine Gap, East\",PG-{number},40,65,15,4.5,0.8,6,140,0.8,180,,{limit}\n"
   )
-  expect text(rated(fleet.parse("{top}\n{rows.join("")}"), "", Conditions {})).lines()[1..] == [
+  expect text(rated(fleet.parse("{top}\n{rows.join("")}"))).lines()[1..] == [
     `"Pine Gap, East",PG-3,4,,,,refused: top_oil_limit: must be a number,35,70,30,240,`,
     `"Pine Gap, East",PG-2,3,,,top oil,,35,70,30,240,`,
     `"Pine Gap, East",PG-1,2,125,50.0,top oil,,35,70,30,240,`,
@@ -63,7 +54,7 @@ test "any table reads back row for row, whatever its names and reasons hold" (
     },
   })
 
-  ratings = rated(entries, "", proposal.conditions)
+  ratings = rated(entries, proposal.conditions)
   rows = csv.rows(text(ratings), ',')
   expect rows.size == names.size + 1
   for position, cells in rows[1..] {
@@ -108,8 +99,7 @@ test "a saved row names exactly the stages that were out, and has its study's wa
     outages.set(index + 2, some_outage(unit, u64(seed) + u64(index)))
   }
 
-  var ratings = Ratings(Finder(entries), proposal.conditions, outages)
-  while not ratings.is_finished() { ratings.rate_next() }
+  ratings = rated(entries, proposal.conditions, outages: outages)
   rows = csv.rows(text(ratings), ',')[1..]
   expect rows.size == units.size
   for cells in rows {
@@ -132,7 +122,7 @@ test "a saved row names exactly the stages that were out, and has its study's wa
   }
 }
 
-test "it takes the first free name, and replaces nothing" {
+test "a save takes the first free name, and replaces nothing" {
   io.save("ratings.csv", "mine")
   io.make_folders("ratings-2.csv")
   io.save("ratings-4.csv", "")

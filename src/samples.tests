@@ -2,9 +2,11 @@
 import csv
 import random
 import ./cooling { Cooling, Load, Percent, RatedRise, Stage, Stages }
-import ./fleet
-import ./outage { Outage }
+import ./finder { Finder }
+import ./fleet { Entry }
+import ./outage { Outage, Outages }
 import ./proposal { Conditions, LifeBudget, Proposal }
+import ./ratings { Ratings }
 import ./unit { Unit }
 
 pub const header = "station,serial,rating_mva,top_oil_rise,hot_spot_rise,loss_ratio,"
@@ -142,4 +144,22 @@ pub fn some_outage(unit: Unit, seed: u64) -> Outage {
   }
 
   outage
+}
+
+pub fn finish(edit ratings: Ratings) {
+  while not ratings.is_finished() { ratings.rate_next() }
+}
+
+// The finished table of the entries that match what's typed.
+pub fn rated(
+  take entries: List<Entry>,
+  conditions: Conditions = Conditions {},
+  typed: Str = "",
+  outages: Outages = Outages(),
+) -> Ratings {
+  var finder = Finder(entries)
+  finder.search(typed)
+  var ratings = Ratings(finder, conditions, outages)
+  finish(edit ratings)
+  ratings
 }

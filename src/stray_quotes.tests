@@ -64,7 +64,7 @@ test "two ditto marks and a short row don't give a unit another's figures" {
   expect says(screen.replace("│", ""), "remove the quotes, or if they hold a note, its line breaks")
 }
 
-test "nor do they hide the second row, if that's the short one" {
+test "two ditto marks don't hide the second row, if that's a short one" {
   file = extended(header, "note")
     + extended("Cedar Point,AB-55102,{cedar_figures}", `"`)
     + dry_fork.replace("\n", "\"\n")

@@ -72,7 +72,10 @@ test "any accepted unit's outcome agrees with the plain model" (
   expect_model_agrees(unit, with_budget(proposal, none))
 }
 
-test "so does one with stages out of service" (seed: u64, proposal: Proposal) {
+test "an outcome with stages out of service agrees with the plain model" (
+  seed: u64,
+  proposal: Proposal,
+) {
   unit = plausible_unit(seed)
   expect_model_agrees(unit, proposal, some_outage(unit, seed))
 }

@@ -201,7 +201,7 @@ test "a most load that moved stages raise has the file's beside it, with every w
   expect not screen.contains("…")
 }
 
-test "one that they lower has nothing beside it" {
+test "a most load that moved stages lower has nothing beside it" {
   var viewer = Viewer(header + mf_1)
   expect most_load_row(viewer.press("\r").text()) == "Most load: 123 %, 49.2 MVA"
   moved = viewer.press(to_pump + shift_right.repeat(3)).text()
@@ -268,7 +268,7 @@ test "an outage that buys time says that the file's stages allow less" {
     .starts_with("The file's stages allow only 0:49:57 Allowed: 0:50:35;")
 }
 
-test "one that raises the most load has the file's beside it" {
+test "a most load that an outage raises has the file's beside it" {
   var viewer = Viewer(header + idle_pump)
   expect most_load_row(viewer.press("\r{out(3)}").text())
     == "Most load: 129 %, 51.6 MVA (file's 124 %)"
@@ -433,7 +433,7 @@ test "at 80 by 24, every figure and warning is whole, however many digits it has
   )
 }
 
-test "so is the loss of life of a whole day just under the highest limit" {
+test "at 80 by 24, the loss of life of a whole day just under the highest limit is whole" {
   file = header + "Elm,1,40,90,41.7,4.5,0.8,6,250,0.8,1,\n"
   expect_nothing_cut_short(unit_in(file), 0)
   expect result_after(file, "").starts_with("Allowed: at least 24 h Hot spot 24")

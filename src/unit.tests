@@ -29,7 +29,7 @@ test "an MVA is never above its load, nor a whole tenth below it" (
   expect_rounded_down(rating)
 }
 
-test "nor is it for a rating that's a hair from a tenth, or as small or large as can be" {
+test "an MVA is rounded down for a rating a hair from a tenth, or as small or large as can be" {
   rating = each(2.3, 4.1, 8.2, 0.1, 1.0 / 3.0, 0.1 / 3.0, 9999.9, 10_000.0)
   expect_rounded_down(rating)
   expect_rounded_down(rating.nextafter(0.0))
