@@ -35,11 +35,10 @@
 - A station's name is cut short if that keeps the serial and the rating in sight.
 - A table lists nothing until it's finished. Until then Enter does nothing, and `s` says that it can't save yet. Enter does nothing on a refused unit.
 - A table is reworked whole, and keeps the same unit selected. Changing Overload doesn't rework it.
-- From a unit that was opened in the table, `/` returns to the search.
 - In a saved table, `needed_minutes` is the setting, even if the climb is longer. Lines end in LF.
 
 **The fleet file**
 - Two rows may have the same station and serial. Both are listed, with their line numbers.
 - A refused line's station or serial is blank if the line is too short to have it. A line of nothing but spaces is a row of one cell, and a line that has only a refused row's opening or closing quote is listed too.
 - A quote may follow a byte-order mark at the start of any line.
-- A file is stopped if it isn't well-formed CSV, apart from ragged rows, or lacks or repeats a column that's used, or has no units.
+- A file is stopped if it isn't well-formed CSV, apart from ragged rows, or lacks or repeats a column that's used, or has no units. The message for a misnamed oil limit gives that heading and the right one, and the one for a second header gives its line.

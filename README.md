@@ -1,11 +1,25 @@
 # Cooling Stage Allowance Viewer
 
-Shows how long a power transformer can carry an overload, and the most that it can carry for a needed time. Type parts of a station or a serial, pick the unit, and see its top-oil and hot-spot rises, when each fan and pump stage engages, the allowed duration and the loss of life. It uses the exponential model of IEEE C57.91, clause 7, at every second for 24 hours. The load climbs in a straight line from a steady earlier load. The loss of life stops at the allowed duration, so it leaves out the aging while the unit cools afterward.
+This terminal program is for utility engineers who are asked to carry extra load through a heat wave. It reads a file of power transformers, and shows how long each can run above its nameplate rating, and the most load that it can carry for a needed time. You can see what a hotter day or a failed fan would change, and save a table of ratings for the whole fleet.
 
-    stet release -o out/allowance
-    out/allowance demo/fleet.csv
+It works out the temperatures at every second for 24 hours, by the exponential model of IEEE C57.91, clause 7. Some of its rules are [proved](#whats-proved), and the rest are [only tested](#whats-only-tested). Read its [limits](#limits) before you rely on a figure.
 
-Type `alder` and press Enter:
+## From a fleet file to a saved table
+The fleet file is CSV, with a row for each transformer, or unit. The demo, demo/fleet.csv, begins like this:
+
+```text
+station,serial,rating_mva,top_oil_rise,hot_spot_rise,loss_ratio,winding_exponent,winding_minutes,hot_spot_limit,oil_exponent,oil_minutes,stages
+Alder Creek,WE-20417,40,50,25,4.5,0.8,6,140,0.8,180,fan 80 0.85 150; fan 100 0.9 120; pump 120 1.0 90
+```
+
+That's a 40 MVA unit whose windings' hot spot must stay below 140 °C. Its last cell lists its cooling stages: two fans and a pump, which switch on at 80, 100 and 120 % of its rating.
+
+Build the program and open the demo, in a window of at least 80 columns by 24 rows:
+
+    stet build
+    tmp/main demo/fleet.csv
+
+**1. Type `alder`, and press Enter.** That searches the stations and serials, and opens a study of the best match:
 
 ```text
  Alder Creek  WE-20417  40 MVA
@@ -34,76 +48,28 @@ Rise K  ⠒⠒ hot spot  ⠒⠒ top oil  ⠂⠂ limit  ┊ stage on             
 ↑↓ choose  ←→ change  Shift ←→ by 10  o stage out  Esc find another  q quit
 ```
 
-Up and Down choose a setting. Left and Right change it by 1, or by 10 with Shift. Esc or `/` goes back to the search, and `q` quits. The ambient can be from -60 to 60 °C, the overload from 100 to 300 %, the load before it from 0 to 100 %, and the climb from 0 to 720 minutes. The fleet file is never changed. At 80 by 24, the settings scroll if a unit has more than five stages. A window under 80 by 24 may hide a warning. The search ignores case and accents, but it tells ß from ss, and curly punctuation from plain.
+The proposal is that on a day of 35 °C, the load climbs from 70 % to 140 % in 30 minutes, and stays there. The unit is allowed that for 1:25:57, when its hot spot is about to reach its limit. The most that it can carry for the four hours that are needed is 124 %.
 
-In this model, less cooling can buy time. So whenever moved switching points or stages that are out of service allow longer than the file's stages, all in service, would at the same proposal, the result says so, as in "The file's stages allow only 5:32:57".
-
-## A failed fan or pump
-Choose a stage and press `o` to take it out of service, and `o` again to put it back. The curve, the result and the most load follow at once. Here is MF-1 in the demo at 125 %, where that cuts the allowed duration from 2:54:48 to 1:38:43, and the most load from 123 to 113 %:
-
-```text
-Stage 1 fan                80 %  on at 0:05:28
-Stage 2 fan               100 %  out of service
-Stage 3 pump              120 %  not counted
-```
-
-A stage that's out never runs, even at the load before. Each stage's figures assume that those before it are running, so the unit is worked out with only the stages before the first that's out, and a later one is "not counted". Neither kind is drawn on the plot, and both count as staying off. Their switching points move as usual.
-
-A four-word stage can't be taken out, since the file doesn't say how much cooling would be lost. Give it a fifth word, as in [The fleet file](#the-fleet-file).
-
-A stage stays out until you put it back or quit, for its own row of the file alone, and in the ratings table too. Moved switching points are forgotten when you leave the unit.
-
-## Heat-wave ratings
-**Life budget** is "none", or from 1 to 1,000 hours of normal life. The allowed duration then also ends at the last whole second when the life lost is within the budget, and the result reads as in "24.0 of 24 h of life". The plot, the other figures and the warning about the file's stages follow it. Like the loss of life, it leaves out the aging while the unit cools afterward.
-
-**Needed for** runs from 0:15 to 24:00, in steps of 15 minutes, or ten steps with Shift. It counts from the start of the climb. If the climb is longer, that's needed instead, so that no load is rated without being reached, and the setting says so, as in "climb is 6:00".
-
-**The most load** stands under the plot, whatever Overload is set to. It's the highest whole percent, up to 300, such that it and every whole percent from 100 up to it are allowed at least the needed time. It's "none" if 100 % falls short. A heavier load may be allowed longer because it starts a pump, but a real load may land lower, where the pump stays off. So needed for 24:00, MF-1 in the demo is rated 116 %, though 120 % is allowed all day.
-
-```text
- Most load: 129 %*, 51.6 MVA (file's 124 %)  * a stage is off, may run hotter
-```
-
-It follows moved switching points and stages that are out, and if they raise it, the file's own shows beside it. A `*` marks a load at which a four-word stage stays off. The file doesn't say how much cooling is missing without that stage, so the unit may run hotter than the model does. A most load's mark speaks for that load alone, and a stage may stay off at a lower one without it.
-
-Every MVA that's worked out from a percent is rounded down to a tenth, on each screen and in a saved table, and an exact tenth stays as it is. So 123 % of 2.5 MVA shows as 3.0. A rating is read to about 16 digits, and any further ones are rounded to the nearest.
-
-### The table
-Tab on the search screen rates every match, at the current proposal and with the file's stages, less any that are out of service:
+**2. Press Esc to return to the search, and then Tab.** That rates every match. With nothing typed, it would rate the whole fleet.
 
 ```text
 Station and serial                     Most load     MVA  Limited by   Line
-Willow Bend  SI-49003                   refused                          14
-  stage 2: its switching load must be above stage 1's
-Granite Falls  HY-61544                   115 %    345.0  hot spot        8
 Alder Creek  WE-20418                     121 %     48.4  hot spot        3
-Maple Flats  MF-1                         123 %     49.2  hot spot       11
 Alder Creek  WE-20417                     124 %     49.6  hot spot        2
-Elm Street  SI-48820                      124 %     74.4  hot spot        7
 ```
 
-"Limited by" is what ends the first percent that falls short: `hot spot`, `top oil` or `life`, and the first of those on a tie. It's blank at 300 %. Refused units come first, then "none", then the lowest percent, and ties go by line. A thousand units take about a second, or five with a 12-hour climb. Meanwhile it shows how many are done.
-
-A unit's outage is named under its row, as in "stage 3 out of service". If that raises its most load, the file's own shows beside it.
-
-Esc returns to the search, even before the table is finished. Enter opens the selected unit at its most load, or at 100 % for "none". Esc from there returns to the table, which is reworked if you've changed the ambient, the load before, the climb, the budget, the needed time or which stages are out.
-
-`s` saves a finished table, in its order, to `ratings.csv` in the current folder. It never replaces a file, but takes the first free of `ratings-2.csv`, `ratings-3.csv` and so on. The screen gives the name, or why it failed, and a failure leaves no partial file.
+**3. Press `s` to save the table, and `q` to quit.** The current folder now has ratings.csv:
 
 ```text
 station,serial,line,most_percent,most_mva,limited_by,note,ambient,load_before,climb_minutes,needed_minutes,life_budget
-Alder Creek,WE-20418,3,114,45.6,life,a stage stays off,45,70,30,240,24
+Alder Creek,WE-20418,3,121,48.4,hot spot,,35,70,30,240,
+Alder Creek,WE-20417,2,124,49.6,hot spot,,35,70,30,240,
 ```
 
-Every row repeats the proposal, with a blank for no budget. The percent and MVA are blank for "none" or a refused unit. A refused unit's `note` is `refused: ` and the reason. Any other has those of these that apply, in this order, with a semicolon and a space between them:
-- The stages that were out when it was rated, as in `stage 3 out of service` or `stages 1, 3 out of service`, even if the most load is "none".
-- `a stage stays off`, where the screens mark the most load with a `*`.
-- `the file's stages give 124 %`, if the outage raised the most load. That ends in ` with a stage off` where the screens mark it with a `*`.
-
-The file can't name an outage that you haven't entered, or one that began after it was saved. Names are saved exactly as the fleet file has them, so a spreadsheet may take one such as `=1+1` for a formula.
+The demo also has one faulty row, Willow Bend, so you'll see a message that line 14 is refused. To make a proved and tested copy for others, run `stet release -o out/allowance`, which takes a few minutes.
 
 ## The fleet file
-It's CSV in UTF-8, with a header and a row for each unit. The columns may be in any order, and others are ignored. Every number in this table has to be above 0.
+The file has to be UTF-8, and the program never changes it. Headings are read in any case and any order, and other columns are ignored. Every number in this table has to be above 0.
 
 | Column | What it holds |
 |-|-|
@@ -118,41 +84,54 @@ It's CSV in UTF-8, with a header and a row for each unit. The columns may be in 
 | `oil_exponent`, `oil_minutes` | The exponent n, from 0.6 to 1, and the oil's time constant, with every stage off |
 | `stages` | Blank, or a list such as `fan 80 0.9 150; pump 120 1.0 90` |
 
-The allowed duration is the last whole second before the hot spot or the top oil reaches its limit, unless a life budget ends it sooner. With a limit on the oil, the result reads as in "Top oil 110.0 of 110 °C", and the plot draws that limit dashed, where the hot spot's is dotted.
+A stage has four words: `fan` or `pump`, its switching load (0 to 300 % of nameplate, with up to two decimals), and the oil's exponent and time constant once it's on. The switching loads have to strictly increase.
 
-A stage is `fan` or `pump`, its switching load (0 to 300 % of nameplate, with up to two decimals), and the oil's exponent and time constant once it's on. It may have a fifth word, as in `fan 80 0.85 150 68`, which is the top-oil rise at nameplate load once it's on. That has to be above 0, and no higher than the rise that applies before it. A stage with four words keeps the rise before it, so it gets no credit for its cooling, and the result warns if it stays off. Maple Flats in the demo has a rise for each stage.
+A fifth word, as in `fan 80 0.85 150 68`, is the top-oil rise at nameplate load once the stage is on. It has to be above 0, and no higher than the rise before it. A four-word stage keeps the rise before it, so it gets no credit for its cooling. Maple Flats in the demo has five words for each stage.
 
-A row that breaks a rule is refused, and the rest of the fleet still opens. The search shows the reason, as it does for Willow Bend in the demo, and it's also printed to standard error. A row with too few or too many cells is refused too, and listed under whatever stands in its station and serial positions. But a lone stray quote stops the whole file from opening. A file that's stopped ends the program with a message and exit code 1.
+A row that breaks a rule, or has too few or too many cells, is refused, and the rest of the fleet still opens. The search shows the reason, which is also printed to standard error. A fault in the whole file stops it, and the program then ends with a message and exit code 1.
 
-### A misnamed oil limit
-Headings are read in any case. If there's no `top_oil_limit` column, a heading that contains both "oil" and "limit", such as `Top Oil Limit`, stops the file. The message gives that heading and the right one. That goes for `coil_limit` too, so rename it, or add a blank `top_oil_limit` column.
+## Studying a unit
+Up and Down choose a setting. Left and Right change it by one step, or by ten with Shift. Esc goes back, `/` goes to the search, and `q` quits.
 
-It can't catch a heading that lacks either word, such as `Max oil temp`, or limits that stand in another column beside a `top_oil_limit` one. Those are ignored.
+| Setting | What it is | Range |
+|-|-|-|
+| Ambient | The air's temperature | -60 to 60 °C |
+| Overload | The load that's proposed | 100 to 300 % |
+| Load before | The steady load until then | 0 to 100 % |
+| Load climbs for | How long the load takes to climb, in a straight line | 0 to 720 minutes |
+| Life budget | The most aging that you'll accept | None, or 1 to 1,000 hours of normal life |
+| Needed for | How long the most load has to last, from the start of the climb | 0:15 to 24:00, in steps of 15 minutes |
+| Each stage | Its switching load, until you leave the unit | 0 to 300 %, between its neighbors |
 
-### Joined files
-A later row with both `serial` and `rating_mva` among its cells is a second header. It's read as the first is, in any case and with or without a byte-order mark, and its headings are held to the same rules. Unless it has the same used columns in the same places, it stops the file, and the message gives its line. Otherwise it's refused alone. One that stray quotes have joined to other rows is checked too, if it names every required column.
+**The allowed duration** is the last whole second before the hot spot or the top oil reaches its limit, or the life budget is overspent. The plot marks it, and draws the hot spot's limit dotted and the top oil's dashed.
 
-It can't catch a file that's joined without its header, or whose header has another name for `serial` or `rating_mva`, or has one of them run into the last cell of a file with no final line ending. Those rows are read by the first header.
+**The most load** is the highest whole percent, up to 300, such that every whole percent from 100 up to it is allowed the needed time. It's "none" if 100 % falls short. If the climb is longer than the needed time, it's needed instead, and the setting says so. A heavier load may be allowed longer because it starts a pump, but a real load may land lower, where the pump stays off. So for 24:00, MF-1 in the demo is rated 116 %, though 120 % is allowed all day.
 
-### Rows of several lines
-Two stray quotes, such as ditto marks, join the lines between them into one row. So a row that runs over several lines is refused if it has too few or too many cells, or if any cell has both a line break and a comma. Each of its lines that isn't blank is listed, with a reason that says what to remove. That refuses some honest notes too. Other line breaks are allowed.
+**To take a stage out of service,** choose it and press `o`, and press `o` again to put it back. It then never runs, even at the load before. Each stage's figures assume that those before it are running, so any later stage is "not counted", and stays off too. Switching points still move as usual. The stage is out for that row of the file alone, until you put it back or quit. A four-word stage can't be taken out, since the file doesn't say how much cooling would be lost.
 
-In the header, a cell with both stops the file. So does a header that has swallowed a row, which is known by a number and at least ten cells after its line break, where no row is as wide as the header.
+There are two kinds of warning:
+- **The unit may run hotter than the model** if a four-word stage stays off. The result says so, and a most load at which that happens is marked with a `*`.
+- **Less cooling can buy time in this model.** So each study is compared with "the file's stages", which are the stages as the fleet file has them, all in service, at the same proposal. If your changes allow longer, the result says so, as in "The file's stages allow only 1:25:57". If they raise the most load, the file's shows beside it, as in "129 %*, 51.6 MVA (file's 124 %)".
 
-What this can't catch:
-- Two lines that together make exactly one whole row, where one quote opens the last cell of the first and the other closes the first cell of the second. That's read as one unit with a line break in a cell, so the second is missing, and the first may have its figures. Lines of one cell between them are lost too.
-- A row that the header swallows in that way, if it doesn't meet the test above. It isn't listed.
-- Rows that are parted by a lone CR between two stray quotes, since only LF or CR LF ends a line.
-- Each line is listed under whatever stands in its station and serial positions. If a refused note comes before those columns, that may not be the unit's name, so go by the line number.
+## The table of ratings
+The table uses the current proposal and the file's stages, less any that are out of service, which it names under their unit. If an outage raises a most load, the file's shows beside it. Refused units come first, then "none", then the lowest percent, and ties go by line. "Limited by" is what ends the first percent that falls short: `hot spot`, `top oil` or `life`, and the first of those on a tie. It's blank at 300 %.
 
-### Files that are cut short
-The file doesn't count a unit's stages. So if it's cut off just after a stage, nothing shows that the later ones are missing, and the allowed duration may be too long. The same goes for a cut partway through a stage's last number, which can turn a rise of 50 into 5.
+A thousand units take about a second, or five with a 12-hour climb. Meanwhile the screen shows how many are done, and Esc returns to the search. Enter opens the selected unit at its most load, or at 100 % for "none". Esc from there returns to the table, which is reworked if you've changed its proposal or which stages are out.
+
+`s` saves a finished table, in its order. It never replaces a file, but takes the first free name of ratings.csv, ratings-2.csv and so on. The screen gives the name, or why it failed, and a failure leaves no partial file.
+
+Every saved row repeats the proposal, with a blank for no budget. The percent and MVA are blank for "none" or a refused unit, whose `note` is `refused: ` and the reason. Any other note has those of these that apply, in this order, with a semicolon and a space between them:
+- It names the stages that were out when the unit was rated, as in `stages 1, 3 out of service`, even if the most load is "none".
+- It says `a stage stays off` where the screens mark the most load with a `*`.
+- It says `the file's stages give 124 %` if the outage raised the most load, and adds ` with a stage off` if that figure is marked.
 
 ## What's proved
-The proofs start from a unit that has been read, and end at the figures that are worked out for it. So for every rule below, these are only tested:
-- The formulas for heating and aging. A proof about a temperature or a loss of life is about the figure that the program computes, at each whole second.
-- Reading the file: that no row is missed, and that its numbers, stages and line reach the right unit.
-- What each key does, and what reaches the screen or a saved table, including every warning, mark and MVA.
+The proofs start from a unit that has been read, and end at the figures that are worked out for it. So for every rule below, three things are only tested:
+- The formulas for heating and aging are only tested. A proof about a temperature or a loss of life is about the figure that the program computes, at each whole second.
+- Reading the file is only tested, including that no row is missed, and that its numbers, stages and line reach the right unit.
+- What each key does, and what reaches the screen or a saved table, are only tested, including every warning, mark and MVA.
+
+The program isn't proved free of panics, so an index or a sum that the compiler can't prove safe is checked as it runs. The range of each number in the fleet file, including every exponent's bounds, is checked as the file is read.
 
 **The allowed duration**
 - It ends at the last second before the hot spot or the top oil reaches the unit's limit, or the life budget is overspent. It's "no time" if either starts at its limit, and "at least 24 h" only if none of the three happens in that time.
@@ -188,17 +167,39 @@ The proofs start from a unit that has been read, and end at the figures that are
 - A change to a setting is refused, and changes nothing, exactly when it would leave the setting's range or make a stage meet or pass its neighbor. Otherwise it changes that one setting by the amount asked.
 - Saving touches files only by one library call, which is meant to write a whole new file or none. That it does, and the choice of the name, are only tested.
 
-## What's checked at run time
-The range of each number in the fleet file, including every exponent's bounds, is checked as the file is read. The program isn't proved free of panics, so an index or a sum that the compiler can't prove safe is checked as it runs.
-
 ## What's only tested
-- The rises at every second, the allowed duration with and without a budget, and the loss of life are compared with a separate integration of the model's equations, in src/model.tests. Both the unit and the overload are generated, and so are stages that are out. The model comes from the same reading of the loading guide, and nothing is compared with a real transformer.
-- The most load of generated units is compared with a full study of every percent. The quick bound has to refuse one second more than is allowed, and a limit that's only just touched.
+- The rises at every second, the allowed duration and the loss of life are compared with a separate integration of the model's equations, for generated units, proposals and outages. That comes from the same reading of the loading guide, and nothing is compared with a real transformer.
+- The most load of generated units is compared with a full study of every percent. The quick estimate has to refuse one second more than is allowed, and a limit that's only just touched.
 - The MVA of generated ratings is compared with exact arithmetic, at every percent.
-- Generated tables are compared with each match's own study, and their files are read back, including the stages that each note names. Saving is tried with names that are taken, a full or failing disk, and several saves at once.
-- Generated plots are read back from their cells, at sizes up to 400 by 80. The axes, every dot of the curves and the limits, each stage's line and number, and the allowed duration have to be where they belong.
-- After generated keys, including `o`, every setting and figure on the screen, and the plot, have to match a fresh study of what was asked for, and each warning has to show just when it should. At 80 by 24 no figure or warning is cut short, and the plot has at least 8 rows. No smaller window that was tried shows a longer duration or a higher most load without the file's.
-- Generated units read back from the fleet file unchanged, and generated stage lists are accepted only if they keep the rule. Every row is listed, and can be found by its own name. Other columns change nothing, a limit under a generated heading with "oil" and "limit" is used or stops the file, and a ragged row is refused alone. Two stray quotes are tried in every cell of rows of 2 to 14 cells, and neither hide a row nor give it another's figures, short of the limits in [Rows of several lines](#rows-of-several-lines).
-- Each unit of two generated files that are joined reads as in its own file, or the file is stopped at the second header.
+- Generated tables are compared with each match's own study, and their files are read back. Saving is tried with names that are taken, a full or failing disk, and several saves at once.
+- Generated plots are read back from their cells, at sizes up to 400 by 80, and every axis, dot and mark has to be where it belongs.
+- After generated keys, the whole screen has to match a fresh study of what was asked for, with just the right warnings. At 80 by 24 nothing is cut short, and the plot has at least 8 rows. No smaller window that was tried shows a longer duration or a higher most load without the file's.
+- Generated units read back from the fleet file unchanged, and every row is listed. Other columns, misnamed oil limits, ragged rows, joined files and pairs of stray quotes are tried too, short of the limits below.
 - In generated fleets of lookalike names, a station or a serial that's typed in full comes first. From 60 columns, a long station name doesn't hide a serial of up to 18 characters.
-- test/run.stet drives the built program on a terminal with 100,000 units and a ragged row. It takes a pump out and saves that rating, leaves a table of them all partway, and saves one of 856.
+- A script drives the built program on a terminal with 100,000 units, takes a pump out, and saves tables.
+
+## Limits
+### The figures
+- The loss of life and the life budget stop at the allowed duration, so they leave out the aging while the unit cools afterward.
+- A most load's `*` speaks for that load alone. A stage may stay off at a lower load without it.
+- Every MVA that's worked out from a percent is rounded down to a tenth, so 123 % of 2.5 MVA shows as 3.0, and an exact tenth stays as it is. A rating is read to about 16 digits, and any further ones are rounded to the nearest.
+
+### The screens and a saved table
+- A window under 80 by 24 may hide a warning. At 80 by 24, the settings scroll if a unit has more than five stages.
+- The search ignores case and accents, but it tells ß from ss, and curly punctuation from plain.
+- A saved table can't name an outage that you haven't entered, or one that began after it was saved.
+- Names are saved exactly as the fleet file has them, so a spreadsheet may take one such as `=1+1` for a formula.
+
+### Slips in the fleet file
+**A file that's cut short isn't always caught,** since the file doesn't count a unit's stages. If it's cut just after a stage, the later ones are missing, and the allowed duration may be too long. The same goes for a cut partway through a stage's last number, which can turn a rise of 50 into 5.
+
+**A misnamed oil limit stops the file** if there's no `top_oil_limit` column and a heading contains both "oil" and "limit". That goes for `coil_limit` too, so rename it, or add a blank `top_oil_limit` column. A heading that lacks either word, such as `Max oil temp`, is ignored, and so are limits in another column beside a `top_oil_limit` one.
+
+**A second header, from joining two files, stops the file** unless it has the same used columns in the same places, in which case it's refused alone. It's known by having both `serial` and `rating_mva` among its cells, in any case and with or without a byte-order mark, and it's held to the rules for the first. One that stray quotes have taken into a cell counts if it names every required column. A joined file is read by the first header if it has no header of its own, has another name for either of those two columns, or has one of them run into the last cell of a file with no final line ending.
+
+**A lone stray quote stops the file, but two of them,** such as ditto marks, join the lines between them into one row. So a row of several lines is refused if it has too few or too many cells, or if any cell has both a line break and a comma. That refuses some honest notes too, though other line breaks are allowed. Each of its lines that isn't blank is listed, with what to remove. In the header, a cell with both stops the file. So does a swallowed row, which is known by a number and at least ten cells after the header's line break, where no row is as wide as the header. These aren't caught:
+- Two lines may make exactly one whole row, where one quote opens the last cell of the first and the other closes the first cell of the second. The second unit is then missing, and the first may have its figures. Lines of one cell between them are lost too.
+- A row that the header swallows in that way isn't listed, if it doesn't meet the test above.
+- Rows that are parted by a lone CR between two stray quotes are read as one, since only LF or CR LF ends a line.
+
+**A refused line may be listed under the wrong name,** which is whatever stands in its station and serial positions. That happens if a refused note comes before those columns, for instance, so go by the line number.

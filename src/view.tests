@@ -36,6 +36,16 @@ test "q quits from a unit, and is only a letter in the search" {
   expect viewer.session.has_quit()
 }
 
+test "README.md's example leads from the demo to a saved table" {
+  var viewer = Viewer(demo)
+  study = viewer.press("alder\r").text()
+  expect says(study, "Allowed: 1:25:57") and most_load_row(study) == "Most load: 124 %, 49.6 MVA"
+  expect viewer.saved_after(escape) == [
+    "Alder Creek,WE-20418,3,121,48.4,hot spot,,35,70,30,240,",
+    "Alder Creek,WE-20417,2,124,49.6,hot spot,,35,70,30,240,",
+  ]
+}
+
 test "whatever is pressed, at any size, the screen is of the current settings" (
   choices: List<u8>,
   columns: u8,

@@ -52,7 +52,8 @@ pub fn Viewer.press(edit self, keys: Str) -> Frame {
 // Presses keys that end at the search, saves the table of its matches, and returns to the search.
 // The result is the file's lines below its header.
 pub fn Viewer.saved_after(edit self, keys: Str) -> List<Text> {
-  _ = @press("{keys}\ts{escape}")
+  _ = @press(keys)  // These go by themselves, since Esc with a Tab behind it is Alt-Tab.
+  _ = @press("\ts{escape}")
   saved = io.read_text("ratings.csv")
   io.remove("ratings.csv")
   saved.lines()[1..].map(line => "{line}")
